@@ -3,7 +3,7 @@ import server/scenarios { anonymous }
 import server/two_worlds
 import ./account { joined, signed_in }
 import ./main { play }
-import ./people { invited }
+import ./people { id_of, invited }
 
 // This fails if a user can see or change what's another's, or use what's only for coordinators. It
 // finds each export by itself.
@@ -36,6 +36,8 @@ fn set_up_users(name: Str) -> Customer {
   expect signed_out.post("/_calls/sign_out", "").status() == 204
   (leaver, leaver_id) = invited("left-{name}", :coordinator)
   cora.send(Server.people.set_disabled(leaver_id, true))
+  cora.send(Server.people.invite("new-{name}", "new-{name}@example.com"))
+  cora.send(Server.people.withdraw(id_of(cora, "new-{name}")))
   Customer {
     people: [user],
     staff: [copy cora],

@@ -1,15 +1,94 @@
-import server/scenarios
+import tasks
+import server/scenarios { TestClient }
 import ./account { joined, signed_in }
 import ./main { play }
+import ./people { id_of }
 
 with scenarios
 
-test "only a coordinator can add a household, and not under a name that's taken" {
+pub fn household_named(cora: TestClient, name: Str) -> Household? {
+  copy cora.send(Server.households.list()).first_where(it => it.name == name)
+}
+
+// Moves someone to the household that has this name, and adds that if it's new.
+pub fn move(cora: TestClient, name: Str, household: HouseholdName) {
+  id = household_named(cora, household)?.id else cora.send(Server.households.add(household))
+  set_home(cora, name, id)
+}
+
+pub fn set_home(cora: TestClient, name: Str, household_id: Text?) {
+  id = id_of(cora, name)
+  old_home = copy cora.send(Server.people.list()).first_where(it => it.id == id)?.household_id
+  _ = cora.send(Server.households.assign(id, Edit.of(old_home, household_id)))
+}
+
+// Has someone join, and puts them in a household.
+pub fn resident(cora: TestClient, name: Str, household: HouseholdName) -> TestClient {
+  person = joined(name)
+  move(cora, name, household)
+  person
+}
+
+test "no two households have the same name" {
+  play(() => {
+    (cora, taken) = (signed_in("cora"), "There's already a household with that name.")
+    rose = cora.send(Server.households.add("Rose Cottage"))
+    lodge = cora.send(Server.households.add("Lodge"))
+    expect cora.send(Server.households.add(" rose cottage")) fails e and e.message == taken
+    expect cora.send(Server.households.rename(rose, Edit.of("Rose Cottage", "LODGE"))) fails e
+      and e.message == taken
+    expect cora.send(Server.households.rename(lodge, Edit.of("Lodge", "LODGE"))) == "LODGE"
+  })
+}
+
+test "a neighbor can't change the households, or move into another" {
   play(() => {
     cora = signed_in("cora")
-    _ = cora.send(Server.households.add("Rose Cottage"))
-    expect cora.send(Server.households.add(" rose cottage")) fails e
-      and e.message == "There's already a household with that name."
-    expect joined("ann").send(Server.households.add("No. 2")) fails e and e.kind is :forbidden
+    (ann, id) = (joined("ann"), cora.send(Server.households.add("No. 2")))
+    seen = Seen.of(household_named(cora, "No. 2") else never)
+    moving_in = Server.households.assign(id_of(cora, "ann"), Edit.of(none, some(id)))
+    expect ann.send(moving_in) fails e and e.kind is :forbidden
+    expect ann.send(Server.households.add("No. 3")) fails e and e.kind is :forbidden
+    expect ann.send(Server.households.rename(id, Edit.of("No. 2", "Mine"))) fails e
+      and e.kind is :forbidden
+    expect ann.send(Server.households.remove(seen)) fails e and e.kind is :forbidden
+  })
+}
+
+test "a household can be removed once it's empty, and nobody can then move in" {
+  play(() => {
+    cora = signed_in("cora")
+    _ = resident(cora, "ann", "No. 1")
+    occupied = household_named(cora, "No. 1") else never
+    expect cora.send(Server.households.remove(Seen.of(occupied))) fails e
+      and e.message == "People still live there. Move them out first."
+
+    move(cora, "ann", "No. 2")
+    cora.send(Server.households.remove(Seen.of(household_named(cora, "No. 1") else never)))
+    expect set_home(cora, "ann", occupied.id) fails e
+      and e.message == "That household has been removed."
+  })
+}
+
+test "withdrawing an invitation takes that person out of their household" {
+  play(() => {
+    cora = signed_in("cora")
+    cora.send(Server.people.invite("ann", "ann@example.com"))
+    move(cora, "ann", "No. 1")
+    cora.send(Server.people.withdraw(id_of(cora, "ann")))
+    expect household_named(cora, "No. 1")?.residents.size == 0
+  })
+}
+
+test "of two moves of the same person at once, only one is made" {
+  play(() => {
+    (cora, _) = (signed_in("cora"), joined("ann"))
+    ann_id = id_of(cora, "ann")
+    ids = [cora.send(Server.households.add("No. 1")), cora.send(Server.households.add("No. 2"))]
+    replies = tasks.map_index(
+      2,
+      i => cora.post_call(Server.households.assign(ann_id, Edit.of(none, some(ids[i])))),
+    )
+    expect replies.count(reply => reply.status() == 200) == 1
   })
 }

@@ -22,10 +22,19 @@ pub HouseholdIndexes is store.Indexes<Text, Household> {
   }
 }
 
+pub data HomeIndexes { household: store.Index<Text> }
+
+pub HomeIndexes is store.Indexes<Text, Text> {
+  fn add_keys(edit self, _user_id: Text, household_id: Text) { @household.add(household_id) }
+}
+
 pub type State {
   // By user id. Show these to others, and not email addresses.
   pub names: store.Table<Text, UserName> = store.Table(),
   pub households: store.Table<Text, Household, store.InMemory, HouseholdIndexes> = store.Table(),
+
+  // The id of the household that each person lives in, by user id.
+  pub homes: store.Table<Text, Text, store.InMemory, HomeIndexes> = store.Table(),
 }
 
 pub State is store.Tables
@@ -50,17 +59,39 @@ pub State is saved_state.Stored {
   // This runs after every change, whichever mutation, job or sign-up made it. If a rule is broken,
   // nothing is saved. Each `proved require` shows that no mutation can break its rule.
   fn rules(before: State, after: State, edit tx: saved_state.Tx) {
-    State { names, households } = after
+    State { names, households, homes } = after
     is_coordinator = roles.is_coordinator(tx.role)
 
     only_own_name = names.all_changes(before.names, (id, _, _) => id == tx.user_id)
     tx.guard_rule("only a coordinator can set someone else's name", only_own_name or is_coordinator)
 
     is_street_unchanged = households.all_changes(before.households, (_, _, _) => false)
+      and homes.all_changes(before.homes, (_, _, _) => false)
     kept_street = tx.keeps_rule(
       "only a coordinator can change the street",
       is_coordinator or is_street_unchanged,
     )
     proved require kept_street
   }
+
+  // These are also tested on all the saved rows when a new release starts.
+  fn invariants(before: State, after: State, edit checks: saved_state.Checks) {
+    State { households, homes, .. } = after
+
+    homes_exist = homes.all_new_values(before.homes, id => id, id => households.has(id))
+    kept_homes_exist = checks.keeps_rule("people live in households that exist", homes_exist)
+    proved require kept_homes_exist
+
+    only_unused_go = households.all_changes(before.households, (id, _, _) => {
+      households.has(id) or not after.has_residents(id)
+    })
+
+    kept_only_unused_go =
+      checks.keeps_rule("a household that's in use isn't removed", only_unused_go)
+    proved require kept_only_unused_go
+  }
+}
+
+pub fn State.has_residents(self, household_id: Str) -> Bool {
+  @homes.count_by(it => it.household, household_id) > 0
 }

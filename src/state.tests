@@ -1,9 +1,12 @@
 // These tests break each rule on purpose. The mutations never do, so nothing else would notice if a
 // rule were weakened or removed.
 
+// Ann and Al live at No. one, and Bo at No. two.
 fn sample_state() -> State {
   var sample = State {}
   for id in ["one", "two"] { sample.households.insert(id, Household { name: "No. {id}" }) }
+  for id in ["ann", "al"] { sample.homes.insert(id, "one") }
+  sample.homes.insert("bo", "two")
   sample
 }
 
@@ -26,4 +29,15 @@ test "only a coordinator can change the households" {
   (user, id) = (each("ann", "cora"), each("one", "three"))
   expect is_allowed(user, db => db.households.put(id, Household { name: "The Lodge" }))
     == (user == "cora")
+}
+
+test "only a coordinator can move someone, and only into a household that exists" {
+  expect is_allowed("cora", db => db.homes.put("ann", "two"))
+  expect not is_allowed("ann", db => db.homes.put("ann", "two"))
+  expect not is_allowed("ann", db => db.homes.remove("al"))
+  expect not is_allowed("cora", db => db.homes.put("ann", "nowhere"))
+}
+
+test "a household that has people isn't removed" {
+  expect not is_allowed("cora", db => db.households.remove("two"))
 }
