@@ -1,4 +1,5 @@
 import tasks
+import test_tabs { css }
 import server/scenarios { TestClient }
 import ./account { joined, signed_in }
 import ./main { play }
@@ -90,5 +91,35 @@ test "of two moves of the same person at once, only one is made" {
       i => cora.post_call(Server.households.assign(ann_id, Edit.of(none, some(ids[i])))),
     )
     expect replies.count(reply => reply.status() == 200) == 1
+  })
+}
+
+// ## Through the page
+
+test "a coordinator adds households, moves someone in and out, and tidies up" with test_tabs {
+  play(() => {
+    (_, tab) = (joined("ann"), signed_in("cora").open_tab("/people"))
+    for name in ["No. 1", "No. 2"] {
+      tab.type("New household", name)
+      tab.click("Add household")
+    }
+
+    expect tab.is_visible("Waiting")
+    tab.click("Move ann@example.com")
+    tab.type("Lives at", "No. 2")
+    tab.click("Save")
+    expect tab.texts(css(".households small")) == ["Nobody", "ann"]
+    expect not tab.is_visible("Waiting") and not tab.is_visible("Remove No. 2")
+
+    tab.click("Remove No. 1")
+    tab.click("Rename No. 2")
+    tab.type("New name", "The Lodge")
+    tab.click("Save")
+    expect tab.texts(css(".households strong")) == ["The Lodge"]
+
+    tab.click("Move ann@example.com")
+    tab.type("Lives at", "No household")
+    tab.click("Save")
+    expect tab.is_visible("Waiting")
   })
 }

@@ -27,17 +27,22 @@ test "a coordinator invites someone, promotes them, demotes them, and disables t
     with test_tabs {
   play(() => {
     (tab, since) = (signed_in("cora").open_tab("/people"), checkpoint())
+    tab.click("Invite someone")
     tab.type("Their name", "ann")
     tab.type("Their email", "ann@example.com")
     tab.click("Invite")
     anonymous().send(Server.reset.set_password(mailed_code("ann", since), "a-password"))
 
     ann = signed_in("ann")
-    tab.click("Make ann@example.com coordinator")
+    tab.click("Manage ann@example.com")
+    tab.click("Make coordinator")
+    tab.click("Promote")
     expect ann.send(Server.people.list()).size == 2
-    tab.click("Make ann@example.com neighbor")
+    tab.click("Manage ann@example.com")
+    tab.click("Make neighbor")
     expect ann.send(Server.people.list()) fails e and e.kind is :forbidden
-    tab.click("Disable ann@example.com")
+    tab.click("Manage ann@example.com")
+    tab.click("Disable account")
     expect ann.send(Server.people.list()) fails e and e.kind is :signed_out
   })
 }

@@ -1,63 +1,55 @@
-// The coordinator's list of accounts.
-import ../../src/people { Person }
-import ../../src/roles { Role }
+// Where a coordinator keeps the households, and says who lives in each.
+import icons { Icon }
+import widgets/dialog
+import widgets/toasts
+import ../../src/households
+import ../../src/people
+import ./household_list { HouseholdList }
 import ./layout { Field, Shell }
+import ./people_table { PeopleTable }
 
 view PeopleScreen() at "/people" in Shell {
   live everyone = await Server.people.list()
+  live homes = await Server.households.list()
+  var is_inviting = false
 
-  <title>"People"</title>
-  <h1>"People"</h1>
-  <ul class="list">
-    for person in @everyone { <PersonRow person={person}/> }
-  </ul>
-  <h2>"Invite someone"</h2>
-  <form
-    class="card"
-    on.submit={
-      await Server.people.invite(form)
-      form.reset()
-    }
-  >
-    <Field label="Their name" name="name" required autocomplete="off"/>
-    <Field label="Their email" name="email" type="email" required autocomplete="off"/>
-    <button class="primary">"Invite"</button>
-  </form>
+  <title>"People and households"</title>
+  <header>
+    <hgroup>
+      <h1>"People and households"</h1>
+      <p>
+        "Putting someone in a household shows them the street's nights and that household's notes."
+      </p>
+    </hgroup>
+    <button on.click={@is_inviting = true}><Icon name={icons.mail}/>"Invite someone"</button>
+  </header>
+  <section>
+    <h2>"People"</h2>
+    <PeopleTable everyone={@everyone} homes={@homes}/>
+  </section>
+  <section>
+    <h2>"Households"</h2>
+    <HouseholdList homes={@homes}/>
+  </section>
+  if @is_inviting { <InviteDialog on.close={@is_inviting = false}/> }
 }
 
-view PersonRow(person: Person) {
-  <li tabindex="-1">
-    <div>
-      "{person.name} ({person.email})"
-      <small>
-        {person.role.name}
-        if person.is_invited { ", invited" }
-      </small>
-    </div>
-    if person.may_change {
-      for role in Role.all.filter(it => it != person.role) key role {
-        <button
-          aria-label="Make {person.email} {role.name}"
-          on.click={await Server.people.set_role(person.id, role)}
-        >
-          "Make {role.name}"
-        </button>
+view InviteDialog(on.close) {
+  <dialog.Dialog aria-label="Invite a neighbor" on.close={on.close()}>
+    <form
+      on.submit={
+        await Server.people.invite(form)
+        toasts.show("The invitation is on its way.", kind: :success)
+        on.close()
       }
-      verb = if person.is_disabled { "Enable" } else { "Disable" }
-      <button
-        aria-label="{verb} {person.email}"
-        on.click={await Server.people.set_disabled(person.id, not person.is_disabled)}
-      >
-        {verb}
-      </button>
-      if person.is_invited {
-        <button
-          aria-label="Delete {person.email}"
-          on.click={await Server.people.withdraw(person.id)}
-        >
-          "Delete"
-        </button>
-      }
-    }
-  </li>
+    >
+      <h2>"Invite a neighbor"</h2>
+      <Field label="Their name" name="name" required autocomplete="off"/>
+      <Field label="Their email" name="email" type="email" required autocomplete="off"/>
+      <footer>
+        <button type="button" on.click={on.close()}>"Cancel"</button>
+        <button class="primary">"Invite"</button>
+      </footer>
+    </form>
+  </dialog.Dialog>
 }
