@@ -2,16 +2,19 @@ import server/access_test { Customer }
 import server/scenarios { anonymous }
 import server/two_worlds
 import ./account { joined, signed_in }
+import ./households { resident }
 import ./main { play }
 import ./people { id_of, invited }
+import ./street { coordinator, setting_up }
 
 // This fails if a user can see or change what's another's, or use what's only for coordinators. It
 // finds each export by itself.
 test "each route keeps users apart" with scenarios {
   set_time_limit(5m)
-  access_test.run(play, set_up_users, [
+  access_test.run(play_on_street, set_up_users, [
     :shared("/_calls/account/join"),
     :shared("/_calls/reset/*"),
+    :shared("/_calls/street/details"),
   ])
 }
 
@@ -27,12 +30,22 @@ test "only a coordinator can tell what a neighbor's email address is" with scena
       () => cora.post_call(Server.people.invite("Ann", "ann@example.com")),
       () => cora.post_call(Server.people.invite("Ann", "amy@example.com")),
     )
+
+    _ = bo.post_call(Server.street.save(setting_up("UTC")))
+  })
+}
+
+fn play_on_street(scene: fn()) {
+  play(() => {
+    _ = coordinator()
+    scene()
   })
 }
 
 // This is called for each of two users, on one server.
 fn set_up_users(name: Str) -> Customer {
-  (user, signed_out, cora) = (joined(name), joined("old-{name}"), signed_in("cora"))
+  cora = signed_in("cora")
+  (user, signed_out) = (resident(cora, name, "{name} house"), joined("old-{name}"))
   expect signed_out.post("/_calls/sign_out", "").status() == 204
   (leaver, leaver_id) = invited("left-{name}", :coordinator)
   cora.send(Server.people.set_disabled(leaver_id, true))
@@ -41,7 +54,9 @@ fn set_up_users(name: Str) -> Customer {
   Customer {
     people: [user],
     staff: [copy cora],
-    staff_only: ["/_calls/people/*", "/_calls/households/*"],
+    staff_only: [
+      "/_calls/people/*", "/_calls/households/*", "/_calls/street/save", "/_calls/street/zones",
+    ],
     refused: [
       (signed_out, "/_calls/account/me"),
       (leaver, "/_calls/people/* /_calls/households/*"),

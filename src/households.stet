@@ -5,8 +5,8 @@ import server/backend { Staff, Tx }
 import ./account
 import ./state { State }
 
-pub type HouseholdName = state.HouseholdName
-pub data Household { key id: Text, name: HouseholdName, residents: List<Text> }
+pub type PlaceName = state.PlaceName
+pub data Household { key id: Text, name: PlaceName, residents: List<Text> }
 
 fn find(db: State, id: Str) -> Household {
   saved = db.households.get(id) else fail calls.not_found("That household has been removed.")
@@ -18,19 +18,14 @@ export query list(_: Staff, db: State) -> List<Household> {
   db.households.all().keys().map(id => find(db, id))
 }
 
-export mutation add(_: Staff, edit db: State, edit tx: Tx, name: HouseholdName) -> Text {
+export mutation add(_: Staff, edit db: State, edit tx: Tx, name: PlaceName) -> Text {
   id = tx.new_id()
   check_name_is_free(db, id, name)
   db.households.insert(id, state.Household { name })
   id
 }
 
-export mutation rename(
-  _: Staff,
-  edit db: State,
-  id: Text,
-  name: Edit<HouseholdName>,
-) -> HouseholdName {
+export mutation rename(_: Staff, edit db: State, id: Text, name: Edit<PlaceName>) -> PlaceName {
   new_name = name.over(find(db, id).name)
   check_name_is_free(db, id, new_name)
   db.households.put(id, state.Household { name: new_name })

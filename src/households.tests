@@ -12,7 +12,7 @@ pub fn household_named(cora: TestClient, name: Str) -> Household? {
 }
 
 // Moves someone to the household that has this name, and adds that if it's new.
-pub fn move(cora: TestClient, name: Str, household: HouseholdName) {
+pub fn move(cora: TestClient, name: Str, household: PlaceName) {
   id = household_named(cora, household)?.id else cora.send(Server.households.add(household))
   set_home(cora, name, id)
 }
@@ -24,7 +24,7 @@ pub fn set_home(cora: TestClient, name: Str, household_id: Text?) {
 }
 
 // Has someone join, and puts them in a household.
-pub fn resident(cora: TestClient, name: Str, household: HouseholdName) -> TestClient {
+pub fn resident(cora: TestClient, name: Str, household: PlaceName) -> TestClient {
   person = joined(name)
   move(cora, name, household)
   person

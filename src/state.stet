@@ -10,10 +10,13 @@ import ./roles { Role }
 pub type UserName = Text
   where not it.is_blank() and it.char_count() <= 100, "Enter a name of up to 100 characters."
 
-pub type HouseholdName = Text
+pub type PlaceName = Text
   where not it.is_blank() and it.char_count() <= 60, "Enter a name of up to 60 characters."
 
-pub data Household { name: HouseholdName }
+// `zone` is the name of a time zone, such as Europe/London.
+pub data Street { name: PlaceName, venue: PlaceName, zone: Text }
+
+pub data Household { name: PlaceName }
 pub data HouseholdIndexes { name: store.Index<Text> }
 
 pub HouseholdIndexes is store.Indexes<Text, Household> {
@@ -29,6 +32,8 @@ pub HomeIndexes is store.Indexes<Text, Text> {
 }
 
 pub type State {
+  pub street: Street? = none,
+
   // By user id. Show these to others, and not email addresses.
   pub names: store.Table<Text, UserName> = store.Table(),
   pub households: store.Table<Text, Household, store.InMemory, HouseholdIndexes> = store.Table(),
@@ -59,13 +64,14 @@ pub State is saved_state.Stored {
   // This runs after every change, whichever mutation, job or sign-up made it. If a rule is broken,
   // nothing is saved. Each `proved require` shows that no mutation can break its rule.
   fn rules(before: State, after: State, edit tx: saved_state.Tx) {
-    State { names, households, homes } = after
+    State { street, names, households, homes } = after
     is_coordinator = roles.is_coordinator(tx.role)
 
     only_own_name = names.all_changes(before.names, (id, _, _) => id == tx.user_id)
     tx.guard_rule("only a coordinator can set someone else's name", only_own_name or is_coordinator)
 
-    is_street_unchanged = households.all_changes(before.households, (_, _, _) => false)
+    is_street_unchanged = street == before.street
+      and households.all_changes(before.households, (_, _, _) => false)
       and homes.all_changes(before.homes, (_, _, _) => false)
     kept_street = tx.keeps_rule(
       "only a coordinator can change the street",

@@ -41,3 +41,8 @@ test "only a coordinator can move someone, and only into a household that exists
 test "a household that has people isn't removed" {
   expect not is_allowed("cora", db => db.households.remove("two"))
 }
+
+test "only a coordinator can change the street's details" {
+  (user, street) = (each("ann", "cora"), Street { name: "Alder Row", venue: "Club", zone: "UTC" })
+  expect is_allowed(user, db => { db.street = street }) == (user == "cora")
+}
