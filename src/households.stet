@@ -46,6 +46,12 @@ export mutation remove(_: Staff, edit db: State, seen: Seen<Household>) {
     fail calls.invalid("People still live there. Move them out first.")
   }
 
+  if db.has_entries(id) {
+    fail calls.invalid(
+      "That household has diary entries, which still count, so it can't be removed."
+    )
+  }
+
   db.households.remove(id)
 }
 

@@ -1,13 +1,20 @@
 // These tests break each rule on purpose. The mutations never do, so nothing else would notice if a
 // rule were weakened or removed.
 
-// Ann and Al live at No. one, and Bo at No. two.
+// Ann and Al live at No. one, and Bo at No. two. No. one has an entry by Ann, and one by Di, who
+// has moved in with Bo.
 fn sample_state() -> State {
   var sample = State {}
   for id in ["one", "two"] { sample.households.insert(id, Household { name: "No. {id}" }) }
   for id in ["ann", "al"] { sample.homes.insert(id, "one") }
-  sample.homes.insert("bo", "two")
+  for id in ["bo", "di"] { sample.homes.insert(id, "two") }
+  for id in ["ann", "di"] { sample.entries.insert("{id}'s", entry_by(id, "one")) }
   sample
+}
+
+fn entry_by(author_id: Str, household_id: Str, severity: Severity = :disruptive) -> Entry {
+  saturday = Date { year: 2027, month: 2, day: 27 }
+  Entry { household_id, author_id, night: saturday, span: Span { start: 660, end: 780 }, severity }
 }
 
 // Returns whether the rules let someone make this edit to the sample. Cora is the coordinator.
@@ -45,4 +52,38 @@ test "a household that has people isn't removed" {
 test "only a coordinator can change the street's details" {
   (user, street) = (each("ann", "cora"), Street { name: "Alder Row", venue: "Club", zone: "UTC" })
   expect is_allowed(user, db => { db.street = street }) == (user == "cora")
+}
+
+test "a household that has entries isn't removed" {
+  expect not is_allowed("cora", db => {
+    for id in ["ann", "al"] { db.homes.remove(id) }
+    db.households.remove("one")
+  })
+}
+
+test "people log only in their own name, and for their own household" {
+  expect is_allowed("bo", db => db.entries.put("new", entry_by("bo", "two")))
+  expect not is_allowed("bo", db => db.entries.put("new", entry_by("bo", "one")))
+  expect not is_allowed(each("al", "cora"), db => db.entries.put("new", entry_by("ann", "one")))
+}
+
+test "only its author can change an entry, and only while they live there" {
+  user = each("ann", "al", "bo", "cora")
+  expect is_allowed(user, db => db.entries.put("ann's", entry_by("ann", "one", :unbearable)))
+    == (user == "ann")
+  expect not is_allowed("al", db => db.entries.put("ann's", entry_by("al", "one")))
+  expect not is_allowed(
+    "di",
+    db => db.entries.put("di's", entry_by("di", each("one", "two"), :unbearable)),
+  )
+}
+
+test "only its author can delete an entry, until they move out" {
+  user = each("ann", "al", "bo", "di", "cora")
+  expect is_allowed(user, db => db.entries.remove("ann's")) == (user == "ann")
+  expect is_allowed(user, db => db.entries.remove("di's")) == (user != "bo" and user != "di")
+}
+
+test "nobody logs for two households in one night" {
+  expect not is_allowed("di", db => db.entries.put("new", entry_by("di", "two")))
 }

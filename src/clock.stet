@@ -1,0 +1,23 @@
+// The street's clock. Entries are saved as that clock showed them, so the time zone only matters
+// here.
+import time { Date }
+import tzdata
+import zone { LocalTime, Zone }
+import ../share/night { Minute }
+import ./state { State }
+
+pub fn zone_of(db: State) -> Zone { tzdata.load(db.street?.zone else "UTC") else Zone.new_utc() }
+
+// When the clocks go back, a time has passed once they've shown it for the first time.
+pub fn has_passed(street_zone: Zone, date: Date, minute: Minute, now: Moment) -> Bool {
+  match street_zone.to_moment(local_time(date, minute)) {
+    :unique(moment) | :ambiguous(moment, _) | :skipped(_, moment) => moment <= now
+  }
+}
+
+fn local_time(date: Date, minute: Minute) -> LocalTime {
+  LocalTime {
+    date: if minute < night.midnight { date } else { night.shift(date, 1) },
+    time: night.clock_at(minute),
+  }
+}
