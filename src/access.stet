@@ -3,7 +3,7 @@
 import calls
 import server/backend { User }
 import ./roles
-import ./state { State }
+import ./state { Entry, State }
 
 // Someone who may see the street. Only this module can make one, so a query can't skip the check or
 // ask as someone else. A coordinator needn't have a household.
@@ -27,4 +27,53 @@ pub fn viewer(db: State, user: User) -> Viewer {
   }
 
   Viewer { id: user.id, household_id, is_coordinator }
+}
+
+// Returns the household that the viewer logs for.
+pub fn home(db: State, viewer: Viewer) -> Text {
+  if viewer.household_id is some(id) and db.households.has(id) { return id }
+  fail calls.forbidden("Put yourself in a household before you log anything.")
+}
+
+// Whether the viewer may see a household's entries. Anyone else only sees them counted in a band.
+pub fn Viewer.may_read(self, household_id: Str) -> Bool {
+  @is_coordinator or @household_id == household_id
+}
+
+pub type Action = change | delete
+
+// Who wrote an entry, as the viewer sees it.
+type Author = the_viewer | someone_else | moved_out
+
+// The first row that matches wins.
+table entry_rules(action: Action, author: Author) -> Str? {
+  _       | :the_viewer => none
+  :delete | :moved_out  => none
+  :delete | _           => "Only the person who logged this can delete it."
+  :change | :moved_out  => "This was logged before a move, so it can no longer be changed."
+  :change | _           => "Only the person who logged this can change it."
+}
+
+// Returns why the viewer may not do this to an entry that they can read, or none if they may. The
+// diary asks too, so the page offers only what the server would allow.
+pub fn refusal(db: State, viewer: Viewer, saved: Entry, action: Action) -> Str? {
+  author: Author = if db.is_left_behind(saved) {
+    :moved_out
+  } else if saved.author_id == viewer.id {
+    :the_viewer
+  } else {
+    :someone_else
+  }
+
+  entry_rules(action, author)
+}
+
+// Another household's entry gets the same answer as one that doesn't exist.
+pub fn entry(db: State, viewer: Viewer, id: Str, action: Action) -> Entry {
+  if db.entries.get(id) is some(saved) and viewer.may_read(saved.household_id) {
+    if refusal(db, viewer, saved, action) is some(reason) { fail calls.forbidden(reason) }
+    return saved
+  }
+
+  fail calls.not_found("That entry isn't in your diary. It may have been deleted.")
 }

@@ -2,7 +2,8 @@ import server/access_test { Customer }
 import server/scenarios { anonymous }
 import server/two_worlds
 import ./account { joined, signed_in }
-import ./households { resident }
+import ./diary { heard, log, saturday }
+import ./households { move, resident }
 import ./main { play }
 import ./people { id_of, invited }
 import ./street { coordinator, setting_up }
@@ -42,13 +43,18 @@ fn play_on_street(scene: fn()) {
   })
 }
 
+const all_but_accounts =
+  "/* except /_calls/account/* /_calls/reset/* /_calls/session /_calls/sign_out"
+
 // This is called for each of two users, on one server.
 fn set_up_users(name: Str) -> Customer {
   cora = signed_in("cora")
   (user, signed_out) = (resident(cora, name, "{name} house"), joined("old-{name}"))
   expect signed_out.post("/_calls/sign_out", "").status() == 204
+  waiting = joined("waiting-{name}")
   (leaver, leaver_id) = invited("left-{name}", :coordinator)
   cora.send(Server.people.set_disabled(leaver_id, true))
+  log(user, heard(saturday, "23:00", "01:00"))
   cora.send(Server.people.invite("new-{name}", "new-{name}@example.com"))
   cora.send(Server.people.withdraw(id_of(cora, "new-{name}")))
   Customer {
@@ -59,7 +65,8 @@ fn set_up_users(name: Str) -> Customer {
     ],
     refused: [
       (signed_out, "/_calls/account/me"),
-      (leaver, "/_calls/people/* /_calls/households/*"),
+      (waiting, all_but_accounts),
+      (leaver, all_but_accounts),
     ],
   }
 }

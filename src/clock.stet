@@ -1,5 +1,6 @@
 // The street's clock. Entries are saved as that clock showed them, so the time zone only matters
 // here.
+import calls
 import time { Date }
 import tzdata
 import zone { LocalTime, Zone }
@@ -19,5 +20,12 @@ fn local_time(date: Date, minute: Minute) -> LocalTime {
   LocalTime {
     date: if minute < night.midnight { date } else { night.shift(date, 1) },
     time: night.clock_at(minute),
+  }
+}
+
+// Catches a year that was typed as 27, which a date field takes literally.
+pub fn check_year(date: Date, field: Str) {
+  if date.year < 2000 {
+    fail calls.invalid("Check the year. That's too long ago.", field: field)
   }
 }

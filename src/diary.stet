@@ -1,0 +1,117 @@
+// Logging disturbances, and reading a household's diary.
+import calls { Edit, Seen }
+import time { Date, TimeOfDay }
+import server/backend { Now, Tx, User }
+import ../share/night { Span }
+import ../share/severity { Severity }
+import ./access { Viewer }
+import ./account
+import ./clock
+import ./state { State }
+
+// What a person fills in.
+pub data Details { night: Date, began: TimeOfDay, ended: TimeOfDay, severity: Severity }
+
+pub data Entry {
+  key id: Text,
+  details: Details,
+  span: Span,
+  author: Text,
+  household: Text,
+  may_edit: Bool,
+  may_delete: Bool,
+}
+
+// `next` is what to pass as `before` for the following page, if there is one.
+pub data DiaryPage { entries: List<Entry>, next: Text? }
+
+const page_size = 30
+
+pub fn shown(db: State, viewer: Viewer, id: Str, saved: state.Entry) -> Entry {
+  Entry {
+    id,
+    details: Details {
+      night: saved.night,
+      began: night.clock_at(saved.span.start),
+      ended: night.clock_at(saved.span.end),
+      severity: saved.severity,
+    },
+    span: saved.span,
+    author: account.name_of(db, saved.author_id),
+    household: db.households.get(saved.household_id)?.name else "",
+    may_edit: access.refusal(db, viewer, saved, :change) is none,
+    may_delete: access.refusal(db, viewer, saved, :delete) is none,
+  }
+}
+
+// Gives the entries that the user may read, latest night first.
+export query list(user: User, db: State, before: Text?) -> DiaryPage {
+  viewer = access.viewer(db, user)
+  latest_first = db.entries.all_by(it => it.night).reversed()
+  page = latest_first.page(before else "", page_size, (id, saved) => {
+    if viewer.may_read(saved.household_id) { some(shown(db, viewer, id, saved)) } else { none }
+  })
+
+  DiaryPage { entries: page.items, next: page.next }
+}
+
+export query to_edit(user: User, db: State, id: Text) -> Entry {
+  viewer = access.viewer(db, user)
+  shown(db, viewer, id, access.entry(db, viewer, id, :change))
+}
+
+export mutation add(user: User, now: Now, edit db: State, edit tx: Tx, details: Details) -> Text {
+  id = tx.new_id()
+  db.entries.insert(id, checked_entry(db, access.viewer(db, user), details, now))
+  id
+}
+
+export mutation change(
+  user: User,
+  now: Now,
+  edit db: State,
+  id: Text,
+  details: Edit<Details>,
+) -> Details {
+  viewer = access.viewer(db, user)
+  as_saved = shown(db, viewer, id, access.entry(db, viewer, id, :change)).details
+  db.entries.put(id, checked_entry(db, viewer, details.over(as_saved), now))
+  shown(db, viewer, id, access.entry(db, viewer, id, :change)).details
+}
+
+export mutation delete(user: User, edit db: State, seen: Seen<Entry>) {
+  (viewer, id) = (access.viewer(db, user), seen.value.id)
+  seen.check_unchanged(shown(db, viewer, id, access.entry(db, viewer, id, :delete)))
+  db.entries.remove(id)
+}
+
+fn checked_entry(db: State, author: Viewer, details: Details, now: Moment) -> state.Entry {
+  state.Entry {
+    household_id: access.home(db, author),
+    author_id: author.id,
+    night: details.night,
+    span: checked_span(db, details, now),
+    severity: details.severity,
+  }
+}
+
+fn checked_span(db: State, details: Details, now: Moment) -> Span {
+  if db.street is none {
+    fail calls.invalid("The coordinator hasn't set the street's time zone yet.")
+  }
+
+  clock.check_year(details.night, "night")
+  span = night.span_between(details.began, details.ended) else fail calls.invalid(
+    "It has to end after it began. If it ran past noon, log the rest as the next night.",
+    field: "ended",
+  )
+
+  if not clock.has_passed(clock.zone_of(db), details.night, span.end, now) {
+    fail calls.invalid(
+      "That hasn't happened yet. The hours after midnight belong to the evening before.",
+      field: "ended",
+    )
+  }
+
+  span
+}

@@ -1,0 +1,137 @@
+import server/scenarios { TestClient, kill, start }
+import ./account { joined, signed_in }
+import ./households { household_named, move, resident }
+import ./main { play }
+import ./street { coordinator }
+
+with scenarios
+
+// A scene starts on Monday 2027-03-01, just after 09:00 UTC.
+pub const saturday = "2027-02-27"
+
+pub fn heard(date: Str, began: Str, ended: Str, severity: Severity = :disruptive) -> Details {
+  Details {
+    night: night.date(date),
+    began: night.clock(began),
+    ended: night.clock(ended),
+    severity,
+  }
+}
+
+pub fn log(person: TestClient, details: Details) -> ignorable Entry {
+  person.send(Server.diary.to_edit(person.send(Server.diary.add(details))))
+}
+
+pub fn diary_of(person: TestClient) -> List<Entry> {
+  copy person.send(Server.diary.list(none)).entries
+}
+
+test "a disturbance that crosses midnight is one entry, in the night that it began" {
+  play(() => {
+    ann = resident(coordinator(), "ann", "No. 1")
+    log(ann, heard(saturday, "23:30", "01:15"))
+    expect diary_of(ann).map(it => ("{it.details.night}", it.span.length())) == [(saturday, 105)]
+  })
+}
+
+test "times that are backward, still to come or mistyped are refused, with the reason" {
+  play(() => {
+    // It's 04:00 in New York.
+    ann = resident(coordinator("America/New_York"), "ann", "No. 1")
+    saved = log(ann, heard("2027-02-28", "23:00", "04:00"))
+    for (details, reason) in [
+      (heard(saturday, "23:00", "22:00"), "It has to end after it began."),
+      (heard(saturday, "23:00", "23:00"), "It has to end after it began."),
+      (heard("2027-02-28", "23:00", "04:05"), "That hasn't happened yet."),
+      (heard("2027-03-01", "01:00", "02:00"), "That hasn't happened yet."),
+      (heard("9999-12-31", "23:00", "02:00"), "That hasn't happened yet."),
+      (heard("0027-02-27", "23:00", "02:00"), "Check the year."),
+    ] {
+      expect log(ann, details) fails e and e.message.starts_with(reason)
+      expect ann.send(Server.diary.change(saved.id, Edit.of(saved.details, details))) fails e
+        and e.message.starts_with(reason)
+    }
+  })
+}
+
+test "logging takes a household, and a street that has been set up" {
+  play(() => {
+    (cora, details) = (signed_in("cora"), heard(saturday, "23:00", "23:30"))
+    expect log(joined("mal"), details) fails e
+      and e.message.contains("hasn't put you in a household")
+    expect log(cora, details) fails e and e.message.starts_with("Put yourself in a household")
+    expect log(resident(cora, "ann", "No. 1"), details) fails e and e.message.contains("time zone")
+  })
+}
+
+test "housemates and the coordinator read an entry, but only its author changes or deletes it" {
+  play(() => {
+    cora = coordinator()
+    (ann, al, bo) =
+      (resident(cora, "ann", "No. 1"), resident(cora, "al", "No. 1"), resident(cora, "bo", "No. 2"))
+    saved = log(ann, heard(saturday, "23:00", "23:30"))
+    lengthen =
+      Server.diary.change(saved.id, Edit.of(saved.details, heard(saturday, "23:00", "02:00")))
+    for reader in [al, cora] {
+      seen = copy diary_of(reader)[0]
+      expect seen.author == "ann" and not seen.may_edit and not seen.may_delete
+      expect reader.send(lengthen) fails e and e.kind is :forbidden
+      expect reader.send(Server.diary.delete(Seen.of(seen))) fails e and e.kind is :forbidden
+    }
+
+    expect diary_of(bo).is_empty()
+    expect bo.send(lengthen) fails e and e.kind is :not_found
+    expect bo.send(Server.diary.delete(Seen.of(saved))) fails e and e.kind is :not_found
+
+    _ = ann.send(lengthen)
+    expect ann.send(Server.diary.delete(Seen.of(saved))) fails e and e.code == "changed_elsewhere"
+    ann.send(Server.diary.delete(Seen.of(diary_of(ann)[0])))
+    expect diary_of(ann).is_empty()
+  })
+}
+
+test "someone who moves leaves their entries behind, and can't confirm them from their new home" {
+  play(() => {
+    cora = coordinator()
+    ann = resident(cora, "ann", "No. 1")
+    saved = log(ann, heard(saturday, "23:00", "23:30"))
+    move(cora, "ann", "No. 2")
+    expect diary_of(ann).is_empty() and diary_of(cora)[0].household == "No. 1"
+    expect log(ann, saved.details) fails e
+      and e.message == "You've already logged that night for another household."
+    expect cora.send(
+      Server.households.remove(Seen.of(household_named(cora, "No. 1") else never))
+    ) fails e and e.message.starts_with("That household has diary entries")
+
+    cora.send(Server.diary.delete(Seen.of(diary_of(cora)[0])))
+    expect log(ann, saved.details).household == "No. 2"
+  })
+}
+
+test "an entry is saved once, even if it's sent again after a restart" {
+  play(() => {
+    ann = resident(coordinator(), "ann", "No. 1")
+    (same_call, adding) = (
+      ann.with_header("idempotency-key", "k1"),
+      Server.diary.add(heard(saturday, "23:00", "23:30")),
+    )
+    id = same_call.send(adding)
+    kill()
+    start([])
+    expect same_call.send(adding) == id and diary_of(ann).size == 1
+  })
+}
+
+test "the diary's second page starts where the first one ends" {
+  play(() => {
+    ann = resident(coordinator(), "ann", "No. 1")
+    for day in reverse 1..=31 {
+      log(ann, heard("2027-01-{day.zero_pad(2)}", "23:00", "23:30"))
+    }
+
+    first = ann.send(Server.diary.list(none))
+    expect first.entries.size == 30 and first.entries[0].details.night.day == 31
+    expect ann.send(Server.diary.list(first.next)).entries.map(it => Int(it.details.night.day))
+      == [1]
+  })
+}
