@@ -2,8 +2,9 @@
 // test the caller themselves.
 import calls
 import server/backend { User }
+import server/private_rows
 import ./roles
-import ./state { Entry, State }
+import ./state { Entry, NoteText, State }
 
 // Someone who may see the street. Only this module can make one, so a query can't skip the check or
 // ask as someone else. A coordinator needn't have a household.
@@ -76,4 +77,16 @@ pub fn entry(db: State, viewer: Viewer, id: Str, action: Action) -> Entry {
   }
 
   fail calls.not_found("That entry isn't in your diary. It may have been deleted.")
+}
+
+// This is the only way to a note's text (see main.stet). It's none if there's no note, or if the
+// viewer may not read it.
+pub fn note(db: State, viewer: Viewer, entry_id: Str) -> NoteText? {
+  claim (result is not none)
+    == (db.notes.row(entry_id) is some(row)
+      and (viewer.is_coordinator or viewer.household_id == row.owner))
+
+  stored = try db.notes.get(entry_id)
+  if not viewer.may_read(stored.owner) { return none }
+  stored.read(private_rows.read_as(stored.owner))?.text
 }

@@ -1,12 +1,14 @@
 import server/access_test { Customer }
-import server/scenarios { anonymous }
+import server/scenarios { TestClient, anonymous }
 import server/two_worlds
+import ../share/night
 import ./account { joined, signed_in }
-import ./diary { heard, log, saturday }
+import ./diary { diary_of, heard, log, saturday }
 import ./households { move, resident }
 import ./main { play }
 import ./people { id_of, invited }
 import ./street { coordinator, setting_up }
+import ./reset
 
 // This fails if a user can see or change what's another's, or use what's only for coordinators. It
 // finds each export by itself.
@@ -19,21 +21,59 @@ test "each route keeps users apart" with scenarios {
   ])
 }
 
-// This plays a scene twice, changing only a secret, and fails if any route then sends an outsider
+// These play a scene twice, changing only a secret, and fail if any route then sends an outsider
 // something different.
+test "nobody outside its household can tell what a note says, or that there is one" with scenarios {
+  set_time_limit(5m)
+  two_worlds.run(play_on_street, worlds => {
+    cora = signed_in("cora")
+    (ann, bo, mal) = (resident(cora, "ann", "No. 1"), resident(cora, "bo", "No. 2"), joined("mal"))
+    _ = worlds.secretly_either(
+      owner: ann,
+      outsiders: [copy bo, copy mal, anonymous()],
+      () => ann.post_call(Server.diary.add(heard(saturday, "23:00", "01:00", note: "I cried."))),
+      () => ann.post_call(Server.diary.add(heard(saturday, "23:00", "01:00"))),
+    )
+
+    for outsider in [bo, mal, anonymous()] { try_writes(outsider, diary_of(ann)[0].id) }
+  })
+}
+
 test "only a coordinator can tell what a neighbor's email address is" with scenarios {
   set_time_limit(5m)
-  two_worlds.run(play, worlds => {
-    (cora, (bo, _)) = (signed_in("cora"), invited("bo"))
+  two_worlds.run(play_on_street, worlds => {
+    cora = signed_in("cora")
+    bo = resident(cora, "bo", "No. 2")
     _ = worlds.secretly_either(
       owner: cora,
-      outsiders: [bo, anonymous()],
+      outsiders: [copy bo, anonymous()],
       () => cora.post_call(Server.people.invite("Ann", "ann@example.com")),
       () => cora.post_call(Server.people.invite("Ann", "amy@example.com")),
     )
 
-    _ = bo.post_call(Server.street.save(setting_up("UTC")))
+    try_writes(bo, "unknown")
   })
+}
+
+// Sends the writes that two_worlds can't make up. They guess that the entry has no note, so a
+// refusal that compared the guess with the saved entry would give that away.
+fn try_writes(outsider: TestClient, entry_id: Str) {
+  guess = heard(saturday, "23:00", "01:00")
+  seen = diary.Entry {
+    id: entry_id,
+    details: guess,
+    span: night.span("23:00", "01:00"),
+    author: "ann",
+    household: "No. 1",
+    may_edit: false,
+    may_delete: false,
+  }
+
+  _ = outsider.post_call(Server.diary.add(guess))
+  _ = outsider.post_call(Server.diary.change(entry_id, calls.Edit.of(guess, guess)))
+  _ = outsider.post_call(Server.diary.delete(calls.Seen.of(seen)))
+  _ = outsider.post_call(Server.reset.set_password("a-guess", "a-password"))
+  _ = outsider.post_call(Server.street.save(setting_up("UTC")))
 }
 
 fn play_on_street(scene: fn()) {
@@ -57,6 +97,7 @@ fn set_up_users(name: Str) -> Customer {
   log(user, heard(saturday, "23:00", "01:00"))
   cora.send(Server.people.invite("new-{name}", "new-{name}@example.com"))
   cora.send(Server.people.withdraw(id_of(cora, "new-{name}")))
+  move(cora, "old-{name}", "{name} house")
   Customer {
     people: [user],
     staff: [copy cora],

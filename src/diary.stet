@@ -2,6 +2,7 @@
 import calls { Edit, Seen }
 import time { Date, TimeOfDay }
 import server/backend { Now, Tx, User }
+import server/private_rows { Private }
 import ../share/night { Span }
 import ../share/severity { Severity }
 import ./access { Viewer }
@@ -9,8 +10,16 @@ import ./account
 import ./clock
 import ./state { State }
 
+pub type NoteText = state.NoteText
+
 // What a person fills in.
-pub data Details { night: Date, began: TimeOfDay, ended: TimeOfDay, severity: Severity }
+pub data Details {
+  night: Date,
+  began: TimeOfDay,
+  ended: TimeOfDay,
+  severity: Severity,
+  note: NoteText = "",
+}
 
 pub data Entry {
   key id: Text,
@@ -35,6 +44,7 @@ pub fn shown(db: State, viewer: Viewer, id: Str, saved: state.Entry) -> Entry {
       began: night.clock_at(saved.span.start),
       ended: night.clock_at(saved.span.end),
       severity: saved.severity,
+      note: access.note(db, viewer, id) else "",
     },
     span: saved.span,
     author: account.name_of(db, saved.author_id),
@@ -61,8 +71,9 @@ export query to_edit(user: User, db: State, id: Text) -> Entry {
 }
 
 export mutation add(user: User, now: Now, edit db: State, edit tx: Tx, details: Details) -> Text {
-  id = tx.new_id()
-  db.entries.insert(id, checked_entry(db, access.viewer(db, user), details, now))
+  (id, entry) = (tx.new_id(), checked_entry(db, access.viewer(db, user), details, now))
+  save_note(edit db, id, entry.household_id, details.note)
+  db.entries.insert(id, entry)
   id
 }
 
@@ -75,7 +86,10 @@ export mutation change(
 ) -> Details {
   viewer = access.viewer(db, user)
   as_saved = shown(db, viewer, id, access.entry(db, viewer, id, :change)).details
-  db.entries.put(id, checked_entry(db, viewer, details.over(as_saved), now))
+  edited = details.over(as_saved)
+  entry = checked_entry(db, viewer, edited, now)
+  save_note(edit db, id, entry.household_id, edited.note)
+  db.entries.put(id, entry)
   shown(db, viewer, id, access.entry(db, viewer, id, :change)).details
 }
 
@@ -83,6 +97,15 @@ export mutation delete(user: User, edit db: State, seen: Seen<Entry>) {
   (viewer, id) = (access.viewer(db, user), seen.value.id)
   seen.check_unchanged(shown(db, viewer, id, access.entry(db, viewer, id, :delete)))
   db.entries.remove(id)
+  db.notes.remove(id)
+}
+
+fn save_note(edit db: State, entry_id: Str, household_id: Str, text: NoteText) {
+  if text.is_blank() {
+    db.notes.remove(entry_id)
+  } else {
+    db.notes.put(entry_id, Private(household_id, state.Note { text }))
+  }
 }
 
 fn checked_entry(db: State, author: Viewer, details: Details, now: Moment) -> state.Entry {

@@ -9,12 +9,19 @@ with scenarios
 // A scene starts on Monday 2027-03-01, just after 09:00 UTC.
 pub const saturday = "2027-02-27"
 
-pub fn heard(date: Str, began: Str, ended: Str, severity: Severity = :disruptive) -> Details {
+pub fn heard(
+  date: Str,
+  began: Str,
+  ended: Str,
+  severity: Severity = :disruptive,
+  note: NoteText = "",
+) -> Details {
   Details {
     night: night.date(date),
     began: night.clock(began),
     ended: night.clock(ended),
     severity,
+    note,
   }
 }
 
@@ -133,5 +140,19 @@ test "the diary's second page starts where the first one ends" {
     expect first.entries.size == 30 and first.entries[0].details.night.day == 31
     expect ann.send(Server.diary.list(first.next)).entries.map(it => Int(it.details.night.day))
       == [1]
+  })
+}
+
+test "a note is read by its household and the coordinator, until its author clears it" {
+  play(() => {
+    cora = coordinator()
+    (ann, al) = (resident(cora, "ann", "No. 1"), resident(cora, "al", "No. 1"))
+    saved = log(ann, heard(saturday, "23:00", "23:30", note: "The baby woke."))
+    for reader in [copy al, cora] { expect diary_of(reader)[0].details.note == "The baby woke." }
+
+    _ = ann.send(
+      Server.diary.change(saved.id, Edit.of(saved.details, heard(saturday, "23:00", "23:30")))
+    )
+    expect diary_of(al)[0].details.note == ""
   })
 }

@@ -3,6 +3,7 @@
 import time { Date }
 import unicode
 import server/members
+import server/private_rows { Private }
 import server/saved_state
 import server/store
 import ../share/night { Span }
@@ -15,6 +16,8 @@ pub type UserName = Text
 
 pub type PlaceName = Text
   where not it.is_blank() and it.char_count() <= 60, "Enter a name of up to 60 characters."
+
+pub type NoteText = Text where it.char_count() <= 2_000, "Keep the note to 2,000 characters."
 
 // `zone` is the name of a time zone, such as Europe/London.
 pub data Street { name: PlaceName, venue: PlaceName, zone: Text }
@@ -47,6 +50,8 @@ pub EntryIndexes is store.Indexes<Text, Entry> {
   }
 }
 
+pub data Note { text: NoteText }
+
 pub type State {
   pub street: Street? = none,
 
@@ -57,6 +62,9 @@ pub type State {
   // The id of the household that each person lives in, by user id.
   pub homes: store.Table<Text, Text, store.InMemory, HomeIndexes> = store.Table(),
   pub entries: store.Table<Text, Entry, store.InMemory, EntryIndexes> = store.Table(),
+
+  // By entry id. A note's owner is its household, and only access.note can look inside.
+  pub notes: store.Table<Text, Private<Note>> = store.Table(),
 }
 
 pub State is store.Tables
@@ -81,7 +89,7 @@ pub State is saved_state.Stored {
   // This runs after every change, whichever mutation, job or sign-up made it. If a rule is broken,
   // nothing is saved. Each `proved require` shows that no mutation can break its rule.
   fn rules(before: State, after: State, edit tx: saved_state.Tx) {
-    State { street, names, households, homes, entries } = after
+    State { street, names, households, homes, entries, notes } = after
     is_coordinator = roles.is_coordinator(tx.role)
 
     only_own_name = names.all_changes(before.names, (id, _, _) => id == tx.user_id)
@@ -119,6 +127,15 @@ pub State is saved_state.Stored {
       tx.keeps_rule("only its author deletes an entry, until they move out", deleted_fairly)
     proved require kept_deleted_fairly
 
+    notes_by_authors = notes.all_changes(before.notes, (id, _, _) => {
+      entry = entries.get(id) else return true
+      before.is_kept_by(entry, tx.user_id)
+    })
+
+    kept_notes_by_authors =
+      tx.keeps_rule("only an entry's author changes its note", notes_by_authors)
+    proved require kept_notes_by_authors
+
     tx.guard_rule(
       "nobody logs for two households in one night",
       entries.all_changes(before.entries, (_, _, new_entry) => {
@@ -131,7 +148,7 @@ pub State is saved_state.Stored {
 
   // These are also tested on all the saved rows when a new release starts.
   fn invariants(before: State, after: State, edit checks: saved_state.Checks) {
-    State { households, homes, entries, .. } = after
+    State { households, homes, entries, notes, .. } = after
 
     homes_exist = homes.all_new_values(before.homes, id => id, id => households.has(id))
       and entries.all_new_values(
@@ -150,6 +167,12 @@ pub State is saved_state.Stored {
     kept_only_unused_go =
       checks.keeps_rule("a household that's in use isn't removed", only_unused_go)
     proved require kept_only_unused_go
+
+    notes_in_place = notes.all_changes(before.notes, (id, _, _) => after.is_note_in_place(id))
+      and entries.all_changes(before.entries, (id, _, _) => after.is_note_in_place(id))
+    kept_notes_in_place =
+      checks.keeps_rule("a note belongs to its entry's household, and goes with it", notes_in_place)
+    proved require kept_notes_in_place
   }
 }
 
@@ -183,4 +206,9 @@ fn State.is_for_second_household(self, entry: Entry) -> Bool {
   same_night.any(
     other => other.author_id == entry.author_id and other.household_id != entry.household_id
   )
+}
+
+fn State.is_note_in_place(self, entry_id: Str) -> Bool {
+  note = @notes.get(entry_id) else return true
+  @entries.get(entry_id) is some(entry) and entry.household_id == note.owner
 }

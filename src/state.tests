@@ -9,7 +9,17 @@ fn sample_state() -> State {
   for id in ["ann", "al"] { sample.homes.insert(id, "one") }
   for id in ["bo", "di"] { sample.homes.insert(id, "two") }
   for id in ["ann", "di"] { sample.entries.insert("{id}'s", entry_by(id, "one")) }
+  sample.notes.insert("ann's", note_of("one"))
   sample
+}
+
+fn note_of(household_id: Str, text: NoteText = "Bass") -> Private<Note> {
+  Private(household_id, Note { text })
+}
+
+fn delete(edit db: State, entry_id: Str) {
+  db.entries.remove(entry_id)
+  db.notes.remove(entry_id)
 }
 
 fn entry_by(author_id: Str, household_id: Str, severity: Severity = :disruptive) -> Entry {
@@ -80,10 +90,21 @@ test "only its author can change an entry, and only while they live there" {
 
 test "only its author can delete an entry, until they move out" {
   user = each("ann", "al", "bo", "di", "cora")
-  expect is_allowed(user, db => db.entries.remove("ann's")) == (user == "ann")
-  expect is_allowed(user, db => db.entries.remove("di's")) == (user != "bo" and user != "di")
+  expect is_allowed(user, db => delete(edit db, "ann's")) == (user == "ann")
+  expect is_allowed(user, db => delete(edit db, "di's")) == (user != "bo" and user != "di")
 }
 
 test "nobody logs for two households in one night" {
   expect not is_allowed("di", db => db.entries.put("new", entry_by("di", "two")))
+}
+
+test "only an entry's author can change or clear its note" {
+  user = each("ann", "al", "bo", "cora")
+  expect is_allowed(user, db => db.notes.put("ann's", note_of("one", "Drums"))) == (user == "ann")
+  expect is_allowed(user, db => db.notes.remove("ann's")) == (user == "ann")
+}
+
+test "a note can't be given to another household, or outlive its entry" {
+  expect not is_allowed("ann", db => db.notes.put("ann's", note_of("two")))
+  expect not is_allowed("ann", db => db.entries.remove("ann's"))
 }
