@@ -53,6 +53,11 @@ pub fn night_at(date: Date, clock: TimeOfDay) -> Date {
   if clock.hour < 12 { shift(date, -1) } else { date }
 }
 
+// Returns the calendar's date at a minute of the night that began on `evening`.
+pub fn date_at(evening: Date, minute: Minute) -> Date {
+  if minute < midnight { evening } else { shift(evening, 1) }
+}
+
 // Returns the date that's `days` later, stopping at either end of the calendar.
 pub fn shift(date: Date, days: i32) -> Date {
   Date.from_day_number((date.day_number() + days).clamp(-719_528, 2_932_896))

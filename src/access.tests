@@ -8,7 +8,6 @@ import ./households { move, resident }
 import ./main { play }
 import ./people { id_of, invited }
 import ./street { coordinator, setting_up }
-import ./reset
 
 // This fails if a user can see or change what's another's, or use what's only for coordinators. It
 // finds each export by itself.
@@ -27,7 +26,8 @@ test "nobody outside its household can tell what a note says, or that there is o
   set_time_limit(5m)
   two_worlds.run(play_on_street, worlds => {
     cora = signed_in("cora")
-    (ann, bo, mal) = (resident(cora, "ann", "No. 1"), resident(cora, "bo", "No. 2"), joined("mal"))
+    (ann, bo, mal) =
+      (resident(cora, "ann", "No. 1"), resident(cora, "bo", "No. 2"), invited("mal").0)
     _ = worlds.secretly_either(
       owner: ann,
       outsiders: [copy bo, copy mal, anonymous()],
@@ -43,7 +43,8 @@ test "only a coordinator can tell what a neighbor's email address is" with scena
   set_time_limit(5m)
   two_worlds.run(play_on_street, worlds => {
     cora = signed_in("cora")
-    bo = resident(cora, "bo", "No. 2")
+    (bo, _) = invited("bo")
+    move(cora, "bo", "No. 2")
     _ = worlds.secretly_either(
       owner: cora,
       outsiders: [copy bo, anonymous()],
@@ -72,7 +73,6 @@ fn try_writes(outsider: TestClient, entry_id: Str) {
   _ = outsider.post_call(Server.diary.add(guess))
   _ = outsider.post_call(Server.diary.change(entry_id, calls.Edit.of(guess, guess)))
   _ = outsider.post_call(Server.diary.delete(calls.Seen.of(seen)))
-  _ = outsider.post_call(Server.reset.set_password("a-guess", "a-password"))
   _ = outsider.post_call(Server.street.save(setting_up("UTC")))
 }
 
@@ -89,15 +89,16 @@ const all_but_accounts =
 // This is called for each of two users, on one server.
 fn set_up_users(name: Str) -> Customer {
   cora = signed_in("cora")
-  (user, signed_out) = (resident(cora, name, "{name} house"), joined("old-{name}"))
+  (signed_out, waiting) = (joined("old-{name}"), joined("waiting-{name}"))
   expect signed_out.post("/_calls/sign_out", "").status() == 204
-  waiting = joined("waiting-{name}")
   (leaver, leaver_id) = invited("left-{name}", :coordinator)
   cora.send(Server.people.set_disabled(leaver_id, true))
-  log(user, heard(saturday, "23:00", "01:00"))
+
+  user = resident(cora, name, "{name} house")
+  log(user, heard(saturday, "23:00", "01:00", note: "{name} woke up."))
+
   cora.send(Server.people.invite("new-{name}", "new-{name}@example.com"))
   cora.send(Server.people.withdraw(id_of(cora, "new-{name}")))
-  move(cora, "old-{name}", "{name} house")
   Customer {
     people: [user],
     staff: [copy cora],

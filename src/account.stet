@@ -10,10 +10,15 @@ pub type UserName = state.UserName
 
 pub fn name_of(db: State, user_id: Str) -> Text { db.names.get(user_id) else "" }
 
-pub data Me { name: Text, is_coordinator: Bool }
+pub data Me { name: Text, household: Text?, is_coordinator: Bool }
 
 export query me(user: User, db: State) -> Me {
-  Me { name: name_of(db, user.id), is_coordinator: roles.is_coordinator(user.role) }
+  household = if db.homes.get(user.id) is some(id) { db.households.get(id) } else { none }
+  Me {
+    name: name_of(db, user.id),
+    household: household?.name,
+    is_coordinator: roles.is_coordinator(user.role),
+  }
 }
 
 // The page calls this twice: the first call mails a code, and the second brings it. Without that, a

@@ -9,6 +9,11 @@ import ./state { State }
 
 pub fn zone_of(db: State) -> Zone { tzdata.load(db.street?.zone else "UTC") else Zone.new_utc() }
 
+pub fn night_at(street_zone: Zone, moment: Moment) -> Date {
+  local = street_zone.to_local(moment)
+  night.night_at(local.date, local.time)
+}
+
 // When the clocks go back, a time has passed once they've shown it for the first time.
 pub fn has_passed(street_zone: Zone, date: Date, minute: Minute, now: Moment) -> Bool {
   match street_zone.to_moment(local_time(date, minute)) {
@@ -17,10 +22,7 @@ pub fn has_passed(street_zone: Zone, date: Date, minute: Minute, now: Moment) ->
 }
 
 fn local_time(date: Date, minute: Minute) -> LocalTime {
-  LocalTime {
-    date: if minute < night.midnight { date } else { night.shift(date, 1) },
-    time: night.clock_at(minute),
-  }
+  LocalTime { date: night.date_at(date, minute), time: night.clock_at(minute) }
 }
 
 // Catches a year that was typed as 27, which a date field takes literally.

@@ -70,6 +70,12 @@ export query to_edit(user: User, db: State, id: Text) -> Entry {
   shown(db, viewer, id, access.entry(db, viewer, id, :change))
 }
 
+// The night that a new entry is probably about. Until 6 PM, that's last night.
+export query likely_night(user: User, now: Now, db: State) -> Date {
+  _ = access.home(db, access.viewer(db, user))
+  clock.night_at(clock.zone_of(db), now - 6h)
+}
+
 export mutation add(user: User, now: Now, edit db: State, edit tx: Tx, details: Details) -> Text {
   (id, entry) = (tx.new_id(), checked_entry(db, access.viewer(db, user), details, now))
   save_note(edit db, id, entry.household_id, details.note)

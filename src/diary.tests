@@ -1,4 +1,5 @@
-import server/scenarios { TestClient, kill, start }
+import test_tabs { BrowserTab, css }
+import server/scenarios { TestClient, kill, start, wait }
 import ./account { joined, signed_in }
 import ./households { household_named, move, resident }
 import ./main { play }
@@ -154,5 +155,83 @@ test "a note is read by its household and the coordinator, until its author clea
       Server.diary.change(saved.id, Edit.of(saved.details, heard(saturday, "23:00", "23:30")))
     )
     expect diary_of(al)[0].details.note == ""
+  })
+}
+
+// ## Through the page
+
+// A time has a narrow space before its AM or PM, which is easier to compare as a plain one.
+pub fn texts(tab: BrowserTab, selector: Literal) -> List<Text> {
+  tab.texts(css(selector)).map(text => text.replace("\u{202f}", " "))
+}
+
+fn fill_in(tab: BrowserTab, began: Str, ended: Str) {
+  tab.type("Began", began)
+  tab.type("Ended", ended)
+  tab.click("Unbearable")
+}
+
+test "a neighbor logs last night, corrects it, and deletes it" with test_tabs {
+  play(() => {
+    tab = resident(coordinator(), "ann", "No. 1").open_tab("/diary")
+    tab.click("Log a disturbance")
+    fill_in(tab, "23:30", "01:15")
+    expect texts(tab, "output") == ["Sunday 11:30 PM to Monday 1:15 AM · 1 h 45 min"]
+    tab.type("Note", "The windows rattled.")
+    tab.click("Save entry")
+    expect texts(tab, "main h2") == ["Sunday night, Feb 28, 2027"]
+    expect texts(tab, ".entries :is(strong, .badge, small, blockquote)")
+      == ["11:30 PM – 1:15 AM", "Unbearable", "1 h 45 min · ann, No. 1", "The windows rattled."]
+
+    tab.click(css(".edit"))
+    tab.type("Ended", "00:10")
+    tab.click("Save entry")
+    expect texts(tab, ".entries small") == ["40 min · ann, No. 1"]
+      and tab.is_visible("The windows rattled.")
+
+    tab.click(css(".delete"))
+    tab.click("Delete entry")
+    expect tab.is_visible("Nothing has been logged yet.")
+  })
+}
+
+test "the form offers last night until the evening, and explains a time that's still to come"
+    with test_tabs {
+  play(() => {
+    // It's 17:00 in Singapore.
+    tab = resident(coordinator("Asia/Singapore"), "ann", "No. 1").open_tab("/log")
+    expect tab.value("Evening of") == "2027-02-28"
+    wait(1h)
+    tab.reload()
+    expect tab.value("Evening of") == "2027-03-01"
+    fill_in(tab, "01:00", "02:00")
+    tab.click("Save entry")
+    expect tab.has_text(css("form"), "That hasn't happened yet.") and tab.value("Began") == "01:00"
+  })
+}
+
+test "an entry is logged once, whatever the network does" with test_tabs {
+  play(() => {
+    ann = resident(coordinator(), "ann", "No. 1")
+    tab = ann.open_tab("/log")
+    fill_in(tab, "23:30", "01:15")
+    tab.set_network(each(:lost_request(1), :lost_reply(1), :repeat(5s)))
+    tab.click("Save entry")
+    wait(45s)
+    expect diary_of(ann).size == 1 and tab.address() == "/diary"
+  })
+}
+
+test "a correction doesn't undo one that was made on another device" with test_tabs {
+  play(() => {
+    ann = resident(coordinator(), "ann", "No. 1")
+    editor = "/diary/{log(ann, heard(saturday, "23:00", "23:30")).id}"
+    (laptop, phone) = (ann.open_tab(editor), ann.open_tab(editor, browser: "phone"))
+    laptop.type("Note", "Drums")
+    phone.type("Note", "Shouting")
+    laptop.click("Save entry")
+    phone.click("Save entry")
+    expect phone.has_text(css("form"), "This changed to “Drums” while you were editing")
+    expect diary_of(ann)[0].details.note == "Drums"
   })
 }

@@ -4,6 +4,8 @@ import calls { CallError }
 import site
 import ./layout { Narrow, Shell }
 import ./account_screen
+import ./diary_screen
+import ./entry_screens
 import ./people_screen
 import ./reset_screens
 import ./sign_in { SignInForm }

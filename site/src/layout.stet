@@ -35,6 +35,10 @@ pub view Shell(children: view()) in Layout {
     <header>
       <a class="brand" href="/"><Icon name={icons.moon_star}/>"Noise Diary"</a>
       <nav>
+        if @me.is_coordinator or @me.household is not none {
+          <NavLink section="diary"><Icon name={icons.notebook_pen}/>"Diary"</NavLink>
+          <NavLink section="street"><Icon name={icons.volume_off}/>"Quiet hours"</NavLink>
+        }
         if @me.is_coordinator {
           <NavLink section="people"><Icon name={icons.users}/>"People"</NavLink>
         }

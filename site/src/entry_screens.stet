@@ -1,0 +1,99 @@
+// The screens that log a disturbance and correct one.
+import editing { Draft }
+import router
+import time { Date }
+import widgets/toasts
+import ../../share/night
+import ../../share/severity { Severity }
+import ../../src/diary { Details }
+import ./layout { Field, Shell }
+import ./words
+
+view LogScreen(date: Date? = none) at "/log" in Shell {
+  live likely_night = await Server.diary.likely_night()
+  var draft = Draft<Details>.blank().preset((edit new) => new.night.set(date else @likely_night))
+
+  <title>"Log a disturbance"</title>
+  <form
+    class="card entry-form"
+    edits={edit @draft}
+    key={1}
+    on.submit={
+      _ = await Server.diary.add(form)
+      form.reset()
+      toasts.show("It's in your diary.", kind: :success)
+      router.push("/diary")
+    }
+  >
+    <h1>"Log a disturbance"</h1>
+    <EntryFields entry={edit @draft}/>
+  </form>
+}
+
+view EditScreen(id: Text) at "/diary/{id}" in Shell {
+  live entry = await Server.diary.to_edit(id)
+  var draft = Draft.of(@entry.details)
+
+  <title>"Correct an entry"</title>
+  <form
+    class="card entry-form"
+    edits={edit @draft}
+    key={id}
+    on.submit={
+      await Server.diary.change(id, form)
+      router.push("/diary")
+    }
+  >
+    <h1>"Correct an entry"</h1>
+    <EntryFields entry={edit @draft}/>
+  </form>
+}
+
+view EntryFields(edit entry: Draft<Details>) {
+  <div class="fields">
+    <Field label="Evening of" type="date" value={edit @entry.night} required/>
+    <Field label="Began" type="time" value={edit @entry.began} required/>
+    <Field label="Ended" type="time" value={edit @entry.ended} required/>
+  </div>
+
+  // Spelling the days out shows someone who typed today's date for 1 AM what that means.
+  <output>
+    if (@entry.night.value(), @entry.began.value(), @entry.ended.value())
+          is (some(date), some(began), some(ended))
+        and night.span_between(began, ended) is some(span) {
+      "{words.day_and_clock(date, span.start)} to {words.day_and_clock(date, span.end)} · {words.length(span.length())}"
+    } else {
+      "The hours after midnight belong to the evening before."
+    }
+  </output>
+  <fieldset class="severities">
+    <legend>"How bad was it?"</legend>
+    for level in Severity.all {
+      <label>
+        <input
+          type="radio"
+          aria-label={level.label}
+          value={level.name}
+          checked={edit @entry.severity}
+        />
+        <span><strong>{level.label}</strong><small>{level.hint}</small></span>
+      </label>
+    }
+  </fieldset>
+  <div>
+    <label>
+      "Note, if you like"
+      <textarea
+        aria-label="Note"
+        rows="3"
+        placeholder="What did you hear, and what did it stop you doing?"
+        value={edit @entry.note}
+      ></textarea>
+      <small>"Only your household and the coordinator can read this."</small>
+    </label>
+  </div>
+  <footer>
+    <button type="button" on.click={router.push("/diary")}>"Cancel"</button>
+    <button class="primary">"Save entry"</button>
+  </footer>
+}
