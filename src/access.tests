@@ -7,6 +7,7 @@ import ./diary { diary_of, heard, log, saturday }
 import ./households { move, resident }
 import ./main { play }
 import ./people { id_of, invited }
+import ./quiet_hours { usual_hours }
 import ./street { coordinator, setting_up }
 
 // This fails if a user can see or change what's another's, or use what's only for coordinators. It
@@ -16,6 +17,7 @@ test "each route keeps users apart" with scenarios {
   access_test.run(play_on_street, set_up_users, [
     :shared("/_calls/account/join"),
     :shared("/_calls/reset/*"),
+    :shared("/_calls/quiet_hours/list"),
     :shared("/_calls/street/details"),
   ])
 }
@@ -74,11 +76,16 @@ fn try_writes(outsider: TestClient, entry_id: Str) {
   _ = outsider.post_call(Server.diary.change(entry_id, calls.Edit.of(guess, guess)))
   _ = outsider.post_call(Server.diary.delete(calls.Seen.of(seen)))
   _ = outsider.post_call(Server.street.save(setting_up("UTC")))
+
+  hours = usual_hours()
+  _ = outsider.post_call(Server.quiet_hours.add(hours))
+  _ = outsider.post_call(Server.quiet_hours.change(hours.first_night, calls.Edit.of(hours, hours)))
+  _ = outsider.post_call(Server.quiet_hours.remove(calls.Seen.of(hours)))
 }
 
 fn play_on_street(scene: fn()) {
   play(() => {
-    _ = coordinator()
+    coordinator().send(Server.quiet_hours.add(usual_hours()))
     scene()
   })
 }
@@ -103,7 +110,9 @@ fn set_up_users(name: Str) -> Customer {
     people: [user],
     staff: [copy cora],
     staff_only: [
-      "/_calls/people/*", "/_calls/households/*", "/_calls/street/save", "/_calls/street/zones",
+      "/_calls/people/*", "/_calls/households/*", "/_calls/quiet_hours/add",
+      "/_calls/quiet_hours/change", "/_calls/quiet_hours/remove", "/_calls/street/save",
+      "/_calls/street/zones",
     ],
     refused: [
       (signed_out, "/_calls/account/me"),

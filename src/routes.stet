@@ -6,6 +6,7 @@ import ./account_mail
 import ./diary
 import ./households
 import ./people
+import ./quiet_hours
 import ./reset
 import ./state { database }
 import ./street
@@ -23,6 +24,7 @@ pub fn add(edit router: backend.Router) {
   diary.add_routes(edit router)
   households.add_routes(edit router)
   people.add_routes(edit router)
+  quiet_hours.add_routes(edit router)
   reset.add_routes(edit router)
   street.add_routes(edit router)
   backend.add_sign_out(edit router, database)

@@ -22,6 +22,9 @@ pub type NoteText = Text where it.char_count() <= 2_000, "Keep the note to 2,000
 // `zone` is the name of a time zone, such as Europe/London.
 pub data Street { name: PlaceName, venue: PlaceName, zone: Text }
 
+// Each night's quiet hours, starting with Monday's.
+pub data QuietWeek { nights: List<Span?> } where nights.size == 7
+
 pub data Household { name: PlaceName }
 pub data HouseholdIndexes { name: store.Index<Text> }
 
@@ -54,6 +57,7 @@ pub data Note { text: NoteText }
 
 pub type State {
   pub street: Street? = none,
+  pub quiet_hours: store.Table<Date, QuietWeek> = store.Table(),  // by their first night
 
   // By user id. Show these to others, and not email addresses.
   pub names: store.Table<Text, UserName> = store.Table(),
@@ -89,13 +93,14 @@ pub State is saved_state.Stored {
   // This runs after every change, whichever mutation, job or sign-up made it. If a rule is broken,
   // nothing is saved. Each `proved require` shows that no mutation can break its rule.
   fn rules(before: State, after: State, edit tx: saved_state.Tx) {
-    State { street, names, households, homes, entries, notes } = after
+    State { street, quiet_hours, names, households, homes, entries, notes } = after
     is_coordinator = roles.is_coordinator(tx.role)
 
     only_own_name = names.all_changes(before.names, (id, _, _) => id == tx.user_id)
     tx.guard_rule("only a coordinator can set someone else's name", only_own_name or is_coordinator)
 
     is_street_unchanged = street == before.street
+      and quiet_hours.all_changes(before.quiet_hours, (_, _, _) => false)
       and households.all_changes(before.households, (_, _, _) => false)
       and homes.all_changes(before.homes, (_, _, _) => false)
     kept_street = tx.keeps_rule(

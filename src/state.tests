@@ -108,3 +108,9 @@ test "a note can't be given to another household, or outlive its entry" {
   expect not is_allowed("ann", db => db.notes.put("ann's", note_of("two")))
   expect not is_allowed("ann", db => db.entries.remove("ann's"))
 }
+
+test "only a coordinator can change the quiet hours" {
+  (user, week) = (each("ann", "cora"), QuietWeek { nights: List.filled(7, none) })
+  first_night = Date { year: 2027, month: 1, day: 1 }
+  expect is_allowed(user, db => db.quiet_hours.put(first_night, week)) == (user == "cora")
+}

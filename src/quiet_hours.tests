@@ -1,0 +1,77 @@
+import test_tabs { css }
+import server/scenarios
+import ../share/night { date, span }
+import ./diary { texts }
+import ./households { resident }
+import ./main { play }
+import ./street { coordinator }
+
+with scenarios
+
+// It's quiet from 23:00 to 07:00, but on Friday and Saturday nights from 00:30 to 08:00.
+pub fn usual_hours(first_night: Str = "2027-01-01") -> Agreement {
+  (early, late) = (some(hours_of(span("23:00", "07:00"))), some(hours_of(span("00:30", "08:00"))))
+  Agreement {
+    first_night: date(first_night),
+    nights: [early, early, early, early, late, late, early],
+  }
+}
+
+test "a night has its weekday's hours, from the agreement that was in force" {
+  var db = State {}, stricter = usual_hours("2027-02-20")
+  stricter.nights[5] = hours_of(span("22:00", "09:00"))
+  stricter.nights[6] = none
+  insert(edit db, stricter)
+  insert(edit db, usual_hours("2027-02-01"))
+
+  expect on_night(db, date("2027-01-31")) is none
+  expect on_night(db, date("2027-02-01")) == span("23:00", "07:00")
+  expect on_night(db, date("2027-02-13")) == span("00:30", "08:00")
+  expect on_night(db, date("2027-02-14")) == span("23:00", "07:00")
+  expect on_night(db, date("2027-02-20")) == span("22:00", "09:00")
+  expect on_night(db, date("2027-02-21")) is none
+}
+
+test "a neighbor can read the quiet hours, but not change them" with test_tabs {
+  play(() => {
+    (cora, hours) = (coordinator(), usual_hours())
+    cora.send(Server.quiet_hours.add(hours))
+    expect cora.send(Server.quiet_hours.add(hours)) fails e
+      and e.message.starts_with("Other quiet hours start")
+
+    (ann, later) = (resident(cora, "ann", "No. 1"), usual_hours("2027-02-01"))
+    tab = ann.open_tab("/street")
+    expect texts(tab, ".week dd")[4] == "12:30 AM – 8:00 AM" and tab.count(css("main button")) == 0
+    expect ann.send(Server.quiet_hours.add(later)) fails e and e.kind is :forbidden
+    expect ann.send(Server.quiet_hours.change(hours.first_night, Edit.of(hours, later))) fails e
+      and e.kind is :forbidden
+    expect ann.send(Server.quiet_hours.remove(Seen.of(hours))) fails e and e.kind is :forbidden
+  })
+}
+
+test "a coordinator sets quiet hours, corrects them and removes them" with test_tabs {
+  play(() => {
+    tab = coordinator().open_tab("/street")
+    tab.click("Add quiet hours")
+    tab.type("Monday from", "22:00")
+    tab.click("Use Monday's hours every night")
+    tab.type("Friday until", "21:00")
+    tab.click("Saturday night")
+    tab.click("Save quiet hours")
+    expect tab.is_visible("Quiet hours have to end after they start, and by noon.")
+
+    tab.type("Friday until", "09:00")
+    tab.click("Save quiet hours")
+    expect texts(tab, ".week dt")[3..6] == ["Thursday", "Friday", "Saturday"]
+    expect texts(tab, ".week dd")[3..6] == ["10:00 PM – 7:00 AM", "10:00 PM – 9:00 AM", "None"]
+
+    tab.click("Edit the hours from Mar 1, 2027")
+    tab.type("First night", "2027-01-15")
+    tab.click("Save quiet hours")
+    expect texts(tab, "main h2") == ["From Jan 15, 2027"]
+
+    tab.click("Remove the hours from Jan 15, 2027")
+    tab.click("Remove them")
+    expect tab.count(css(".week")) == 0
+  })
+}
