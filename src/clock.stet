@@ -4,7 +4,7 @@ import calls
 import time { Date }
 import tzdata
 import zone { LocalTime, Zone }
-import ../share/night { Minute }
+import ../share/night { Minute, Span }
 import ./state { State }
 
 pub fn zone_of(db: State) -> Zone { tzdata.load(db.street?.zone else "UTC") else Zone.new_utc() }
@@ -16,13 +16,23 @@ pub fn night_at(street_zone: Zone, moment: Moment) -> Date {
 
 // When the clocks go back, a time has passed once they've shown it for the first time.
 pub fn has_passed(street_zone: Zone, date: Date, minute: Minute, now: Moment) -> Bool {
-  match street_zone.to_moment(local_time(date, minute)) {
-    :unique(moment) | :ambiguous(moment, _) | :skipped(_, moment) => moment <= now
-  }
+  moment_at(street_zone, date, minute) <= now
 }
 
-fn local_time(date: Date, minute: Minute) -> LocalTime {
-  LocalTime { date: night.date_at(date, minute), time: night.clock_at(minute) }
+// Returns the minutes that the clocks jumped over in a night, if they went forward.
+pub fn skipped_in(street_zone: Zone, date: Date) -> Span? {
+  change = try street_zone.next_change(moment_at(street_zone, date, 0))
+  if night_at(street_zone, change) != date { return none }
+
+  jumped_from = street_zone.to_local(change - 1m).time.plus(1m)
+  night.span_between(jumped_from, street_zone.to_local(change).time)
+}
+
+fn moment_at(street_zone: Zone, date: Date, minute: Minute) -> Moment {
+  shown = LocalTime { date: night.date_at(date, minute), time: night.clock_at(minute) }
+  match street_zone.to_moment(shown) {
+    :unique(moment) | :ambiguous(moment, _) | :skipped(_, moment) => moment
+  }
 }
 
 // Catches a year that was typed as 27, which a date field takes literally.

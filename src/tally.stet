@@ -76,3 +76,39 @@ pub fn Evidence.total(self) -> Size {
 
   total
 }
+
+// A run of minutes that the same number of households reported, all in quiet hours or all outside.
+pub data Stretch { span: Span, households: Size, is_quiet: Bool }
+
+pub fn Stretch.counts(self) -> Bool { @is_quiet and @households >= 2 }
+
+// Returns the stretches in which anyone was disturbed, in order.
+pub fn Evidence.band(self) -> List<Stretch> {
+  claim every stretch in result { @agrees_with(stretch) }
+
+  var band = List<Stretch>()
+  for minute in 0..minutes_in_night {
+    (households, is_quiet) = (@households_at(minute).size, is_within(@quiet, minute))
+    if households == 0 { continue }
+
+    var start = minute
+    if band.last() is some(last)
+        and last.span.end == minute
+        and last.households == households
+        and last.is_quiet == is_quiet {
+      start = last.span.start
+      _ = band.pop()
+    }
+
+    band.push(Stretch { span: Span { start, end: minute + 1 }, households, is_quiet })
+  }
+
+  band
+}
+
+spec fn Evidence.agrees_with(self, stretch: Stretch) -> Bool {
+  every minute in stretch.span.start..stretch.span.end {
+    stretch.households == @households_at(minute).size
+      and stretch.is_quiet == is_within(@quiet, minute)
+  }
+}

@@ -40,3 +40,39 @@ test "the hour that the clocks skipped doesn't count" {
   heard = night_of([("1", "01:30", "03:30"), ("2", "01:30", "03:30")])
   expect Evidence { ..heard, skipped: span("02:00", "03:00") }.total() == 60
 }
+
+test "a band breaks where the number of households changes, and where quiet hours begin" {
+  heard = night_of([
+    ("2", "22:30", "00:30"), ("1", "22:00", "00:10"), ("1", "00:10", "00:20"),
+    ("1", "02:00", "02:05"),
+  ])
+  expect heard.band().map(it => (it.span, Int(it.households), it.is_quiet)) == [
+    (span("22:00", "22:30"), 1, false),
+    (span("22:30", "23:00"), 2, false),
+    (span("23:00", "00:20"), 2, true),
+    (span("00:20", "00:30"), 1, true),
+    (span("02:00", "02:05"), 1, true),
+  ]
+}
+
+type House = Int where 0 <= it < 4
+
+test "a band matches a sheet on which each household ticks its minutes" (
+  reports: List<(House, Span)>,
+  quiet: Span?,
+) {
+  var sheet = List.filled(1440, [false; 4])
+  for (house, heard) in reports {
+    for minute in heard.start..heard.end { sheet[minute][house] = true }
+  }
+
+  evidence = Evidence { entries: reports.map(((house, heard)) => entry("{house}", heard)), quiet }
+  band = evidence.band()
+  var drawn = List.filled(1440, 0)
+  for stretch in band {
+    for minute in stretch.span.start..stretch.span.end { drawn[minute] += stretch.households }
+  }
+
+  expect drawn == sheet.map(ticks => ticks.count(tick => tick))
+  expect band.filter(it => it.counts()).sum(it => it.span.length()) == evidence.total()
+}
