@@ -1,6 +1,7 @@
 // Who may see and do what. Queries and mutations get their rows from these functions, and don't
 // test the caller themselves.
 import calls
+import time
 import server/backend { User }
 import server/private_rows
 import ./roles
@@ -89,4 +90,9 @@ pub fn note(db: State, viewer: Viewer, entry_id: Str) -> NoteText? {
   stored = try db.notes.get(entry_id)
   if not viewer.may_read(stored.owner) { return none }
   stored.read(private_rows.read_as(stored.owner))?.text
+}
+
+// Every viewer may have these counted, but only `may_read` says whose they may be shown.
+pub fn entries_to_tally(db: State, _viewer: Viewer, date: time.Date) -> List<Entry> {
+  db.entries.all_with_key(it => it.night, date).values()
 }

@@ -5,6 +5,7 @@ import ./account
 import ./account_mail
 import ./diary
 import ./households
+import ./nights
 import ./people
 import ./quiet_hours
 import ./reset
@@ -23,6 +24,7 @@ pub fn add(edit router: backend.Router) {
   account.add_routes(edit router)
   diary.add_routes(edit router)
   households.add_routes(edit router)
+  nights.add_routes(edit router)
   people.add_routes(edit router)
   quiet_hours.add_routes(edit router)
   reset.add_routes(edit router)

@@ -2,10 +2,11 @@
 // import that file here.
 import calls { CallError }
 import site
-import ./layout { Narrow, Shell }
+import ./layout { Narrow }
 import ./account_screen
 import ./diary_screen
 import ./entry_screens
+import ./nights_screen
 import ./people_screen
 import ./reset_screens
 import ./sign_in { SignInForm }
@@ -13,8 +14,6 @@ import ./street_screen
 
 // The page's settings, which an ordinary app leaves as they are.
 const config = site.Config {}
-
-view Home() at "/" in Shell { <h1>"The street's noise diary"</h1> }
 
 // This takes a screen's place if there's no such address, or if a query that the screen awaits is
 // refused.

@@ -5,6 +5,7 @@ import router
 import widgets/dialog
 import widgets/menus
 import widgets/toasts
+import widgets/tooltips
 import ../../src/account
 import ./sign_in { SignInAgain }
 
@@ -17,6 +18,7 @@ pub view Layout(children: view()) {
   <div class.signed-out={Server.session_ended}>children()</div>
   <dialog.ConfirmDialog/>
   <toasts.ToastList/>
+  <tooltips.Tooltips/>
 
   // The last title wins, and the screen's may be private.
   if Server.session_ended { <title>"Sign in again"</title> }
@@ -36,6 +38,7 @@ pub view Shell(children: view()) in Layout {
       <a class="brand" href="/"><Icon name={icons.moon_star}/>"Noise Diary"</a>
       <nav>
         if @me.is_coordinator or @me.household is not none {
+          <NavLink section=""><Icon name={icons.chart_no_axes_gantt}/>"Nights"</NavLink>
           <NavLink section="diary"><Icon name={icons.notebook_pen}/>"Diary"</NavLink>
           <NavLink section="street"><Icon name={icons.volume_off}/>"Quiet hours"</NavLink>
         }

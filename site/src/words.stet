@@ -9,8 +9,17 @@ pub fn short_night(date: Date) -> Text {
 
 pub fn long_night(date: Date) -> Text { "{locale.date(date, :weekday)} night, {locale.date(date)}" }
 
+pub fn period(first: Date, last: Date) -> Text { "{locale.date(first)} to {locale.date(last)}" }
+pub fn households(count: Int) -> Text { count.with_noun("household", "households") }
+
 pub fn clock(minute: Minute) -> Text { locale.time(night.clock_at(minute)) }
 pub fn times(span: Span) -> Text { "{clock(span.start)} – {clock(span.end)}" }
+
+// Shortens "10:00 PM" to "10 PM", and leaves "22:00" as it is.
+pub fn hour(minute: Minute) -> Text {
+  full = clock(minute)
+  if full.ends_with(":00") { full } else { full.replace(":00", "") }
+}
 
 // Names the day that a minute of a night falls on, as in "Sunday 1:15 AM".
 pub fn day_and_clock(date: Date, minute: Minute) -> Text {

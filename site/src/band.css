@@ -1,0 +1,23 @@
+/* A band stays light in dark mode, so that darker always means more households. */
+.band {
+  position: relative;
+  height: var(--band-height, 1.625rem);
+  overflow: hidden;
+  border-radius: 4px;
+  background-color: #f5f4f9;
+  background-image: linear-gradient(to right, #0000000f 1px, transparent 1px);
+}
+@media screen and (prefers-color-scheme: dark) { .band { background-color: #b4b2c2 } }
+.band, .swatch { print-color-adjust: exact }
+.quiet { background: #5548c826 }
+.band .quiet { position: absolute; inset-block: 0; border-inline: 2px solid #6a60c4 }
+.stretch { position: absolute; inset-block: 14%; min-width: 1px }
+
+.axis { position: relative; height: 1.25rem; color: var(--muted-foreground); font-size: .75rem }
+.axis span { position: absolute; padding-inline-start: .25rem; border-inline-start: 1px solid var(--input); white-space: nowrap }
+@media screen and (width < 52rem) { .axis span:nth-child(even) { display: none } }
+
+.legend, .legend span { display: flex; align-items: center; gap: .3rem }
+.legend { flex-wrap: wrap; gap: .25rem 1.25rem; font-size: .8125rem }
+.legend .scale { flex-wrap: wrap; gap: .25rem .6rem }
+.swatch { width: .875rem; height: .875rem; border-radius: 3px }

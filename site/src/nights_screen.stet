@@ -1,0 +1,43 @@
+// The first screen, which has four weeks of nights.
+import icons { Icon }
+import time { Date }
+import ../../src/account
+import ../../src/nights
+import ../../src/street
+import ./layout { Shell }
+import ./night_chart { NightChart }
+import ./words
+
+view NightsScreen(last: Date? = none) at "/" in Shell {
+  live me = await Server.account.me()
+  live details = await Server.street.details()
+  live page = await Server.nights.page(last)
+
+  <title>"Nights"</title>
+  <header>
+    <hgroup>
+      <h1>"Nights on {@details?.name else "the street"}"</h1>
+      if (@page.nights.last(), @page.nights.first()) is (some(earliest), some(latest)) {
+        <p>
+          "{words.period(earliest.date, latest.date)}: "
+          <strong>{words.length(@page.nights.sum(one => one.total))}</strong>
+          " of noise in quiet hours, confirmed by two or more households."
+        </p>
+      }
+    </hgroup>
+    if @me.household is not none {
+      <a class="button primary" href="/log"><Icon name={icons.plus}/>"Log a disturbance"</a>
+    }
+  </header>
+  <NightChart shown={@page.nights}/>
+  <nav class="row" aria-label="Pages">
+    <a class="button" href="/?last={@page.earlier}">
+      <Icon name={icons.chevron_left}/>"Earlier nights"
+    </a>
+    if @page.later is some(later) {
+      <a class="button end" href="/?last={later}">
+        "Later nights"<Icon name={icons.chevron_right}/>
+      </a>
+    }
+  </nav>
+}

@@ -1,0 +1,112 @@
+import tasks
+import test_tabs { BrowserTab, css }
+import server/scenarios { TestClient, becomes_true, kill, start }
+import ./diary { heard, log, saturday, texts }
+import ./households { resident }
+import ./main { play }
+import ./quiet_hours { usual_hours }
+import ./street { coordinator }
+
+with scenarios
+
+pub data Street { cora: TestClient, ann: TestClient, bo: TestClient }
+
+// Ann and Al live at No. 1, Bo at No. 2 and Cy at No. 3. These are the totals, worked out by hand:
+// - Saturday the 27th is quiet from 00:30, and has 00:30 to 01:45 and 03:00 to 03:10, or 85
+//   minutes.
+// - Friday the 26th has none, since only No. 1 reported.
+// - Thursday the 25th is quiet from 23:00, and has 23:00 to 23:40, or 40 minutes.
+// - Thursday the 18th has 23:50 to 00:20, or 30 minutes.
+pub fn noisy_street() -> Street {
+  cora = coordinator()
+  cora.send(Server.quiet_hours.add(usual_hours()))
+  (ann, al) = (resident(cora, "ann", "No. 1"), resident(cora, "al", "No. 1"))
+  (bo, cy) = (resident(cora, "bo", "No. 2"), resident(cora, "cy", "No. 3"))
+
+  log(ann, heard(saturday, "23:00", "01:00", :noticeable, note: "The baby woke."))
+  log(al, heard(saturday, "23:30", "02:00", :noticeable))
+  log(bo, heard(saturday, "00:00", "01:45", :disruptive, note: "I slept in the bath."))
+  log(cy, heard(saturday, "01:00", "01:15", :unbearable))
+  for person in [copy bo, cy] { log(person, heard(saturday, "03:00", "03:10")) }
+  for person in [copy ann, al] { log(person, heard("2027-02-26", "00:00", "02:00")) }
+  for person in [copy ann, copy bo] {
+    log(person, heard("2027-02-25", "22:00", "23:40"))
+    log(person, heard("2027-02-18", "23:50", "00:20", :noticeable))
+  }
+
+  Street { cora, ann, bo }
+}
+
+fn saturday_band(tab: BrowserTab) -> Text {
+  (tab.attribute(css(`[href="/nights/2027-02-27"] .band`), "aria-label") else "").replace(
+    "\u{202f}",
+    " ",
+  )
+}
+
+test "each night has its band and its total, even after a restart" with test_tabs {
+  play(() => {
+    ann = noisy_street().ann
+    kill()
+    start([])
+    tab = ann.open_tab("/")
+    expect texts(tab, ".night .date")[..4]
+      == ["Sun Feb 28", "Sat Feb 27", "Fri Feb 26", "Thu Feb 25"]
+    expect texts(tab, ".night .total")[..4] == ["–", "1 h 25 min", "–", "40 min"]
+    expect tab.count(css(".night")) == 28 and texts(tab, "hgroup strong") == ["2 h 35 min"]
+    expect saturday_band(tab).split_text(". ").list() == [
+      "11:00 PM – 12:00 AM: 1 household",
+      "12:00 AM – 12:30 AM: 2 households",
+      "12:30 AM – 1:00 AM: 2 households",
+      "1:00 AM – 1:15 AM: 3 households",
+      "1:15 AM – 1:45 AM: 2 households",
+      "1:45 AM – 2:00 AM: 1 household",
+      "3:00 AM – 3:10 AM: 2 households",
+    ]
+  })
+}
+
+fn style_of(tab: BrowserTab, selector: Literal) -> Text {
+  tab.attribute(css(selector), "style") else ""
+}
+
+// Adds up the parts of the rgb(…) in a style.
+fn brightness(style: Str) -> Int {
+  parts = (style.cut('(').1 else panic("no color")).cut(')').0
+  parts.split(',').list().sum(part => part.trim().to_int() else panic("not a number"))
+}
+
+test "a stretch is drawn at its time, and darker for each household" with test_tabs {
+  play(() => {
+    tab = noisy_street().ann.open_tab("/")
+    expect texts(tab, ".axis span") == ["8 PM", "10 PM", "12 AM", "2 AM", "4 AM", "6 AM"]
+    quiet = style_of(tab, `[href$="27"] .quiet`)
+    one = style_of(tab, `[href$="27"] [data-tip^="11:00"]`)
+    two = style_of(tab, `[href$="27"] [data-tip^="12:30"]`)
+    three = style_of(tab, `[href$="27"] [data-tip^="1:00"]`)
+    expect quiet.contains("left: 37.5%; width: 62.5%") and one.contains("left: 25%; width: 8.33%")
+    expect two.contains("left: 37.5%; width: 4.17%")
+      and three.contains("left: 41.67%; width: 2.08%")
+    expect brightness(one) > brightness(two) > brightness(three)
+  })
+}
+
+test "an open screen follows households that log at the same moment" with test_tabs {
+  play(() => {
+    Street { cora, ann, bo } = noisy_street()
+    (tab, people) = (cora.open_tab("/"), [copy ann, bo, ann])
+    _ = tasks.map_index(3, i => log(people[i], heard("2027-02-28", "23:45", "00:05")))
+    expect becomes_true(15s, () => texts(tab, ".night .total")[0] == "20 min")
+  })
+}
+
+test "the pages of nights meet, and stop at tonight" with test_tabs {
+  play(() => {
+    tab = coordinator().open_tab("/?last=9999-12-31")
+    expect texts(tab, ".night .date")[27] == "Mon Feb 1" and not tab.is_visible("Later nights")
+    tab.click("Earlier nights")
+    expect texts(tab, ".night .date")[0] == "Sun Jan 31"
+    tab.click("Later nights")
+    expect texts(tab, ".night .date")[0] == "Sun Feb 28"
+  })
+}
