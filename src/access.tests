@@ -17,7 +17,7 @@ test "each route keeps users apart" with scenarios {
   access_test.run(play_on_street, set_up_users, [
     :shared("/_calls/account/join"),
     :shared("/_calls/reset/*"),
-    :shared_reply("/_calls/nights/page"),
+    :shared_reply("/_calls/nights/*"),
     :shared("/_calls/quiet_hours/list"),
     :shared("/_calls/street/details"),
   ])

@@ -36,7 +36,7 @@ pub data DiaryPage { entries: List<Entry>, next: Text? }
 
 const page_size = 30
 
-pub fn shown(db: State, viewer: Viewer, id: Str, saved: state.Entry) -> Entry {
+fn shown(db: State, viewer: Viewer, id: Str, saved: state.Entry) -> Entry {
   Entry {
     id,
     details: Details {
@@ -54,15 +54,25 @@ pub fn shown(db: State, viewer: Viewer, id: Str, saved: state.Entry) -> Entry {
   }
 }
 
+fn if_readable(db: State, viewer: Viewer, id: Str, saved: state.Entry) -> Entry? {
+  if viewer.may_read(saved.household_id) { shown(db, viewer, id, saved) } else { none }
+}
+
 // Gives the entries that the user may read, latest night first.
 export query list(user: User, db: State, before: Text?) -> DiaryPage {
   viewer = access.viewer(db, user)
   latest_first = db.entries.all_by(it => it.night).reversed()
-  page = latest_first.page(before else "", page_size, (id, saved) => {
-    if viewer.may_read(saved.household_id) { some(shown(db, viewer, id, saved)) } else { none }
-  })
-
+  page =
+    latest_first.page(before else "", page_size, (id, saved) => if_readable(db, viewer, id, saved))
   DiaryPage { entries: page.items, next: page.next }
+}
+
+// Returns a night's entries that the viewer may read, in the order that they began.
+pub fn of_night(db: State, viewer: Viewer, date: Date) -> List<Entry> {
+  rows = db.entries.all_with_key(it => it.night, date).to_list()
+  rows
+    .filter_map(((id, saved)) => if_readable(db, viewer, id, saved))
+    .sorted_by(entry => entry.span.start)
 }
 
 export query to_edit(user: User, db: State, id: Text) -> Entry {

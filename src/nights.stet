@@ -1,9 +1,11 @@
-// Every night's band. These say how many households reported each minute, and never which.
+// Every night's band. A band says how many households reported each minute, and never which.
 import time { Date }
 import server/backend { Now, User }
 import ../share/night { Span }
+import ../share/severity { Severity }
 import ./access { Viewer }
 import ./clock
+import ./diary
 import ./quiet_hours
 import ./state { State }
 import ./tally { Evidence }
@@ -40,5 +42,32 @@ export query page(user: User, now: Now, db: State, last: Date?) -> NightsPage {
     nights: dates.map(date => Night(date, evidence(db, viewer, date))),
     earlier: night.shift(end, -nights_in_page),
     later: if end < tonight { night.shift(end, nights_in_page) } else { none },
+  }
+}
+
+pub data RatedStretch { stretch: Stretch, worst: Severity? }
+
+// `entries` has only those that the user may read, and `next` is none for tonight.
+pub data NightDetail {
+  night: Night,
+  stretches: List<RatedStretch>,
+  households: Size,
+  entries: List<diary.Entry>,
+  next: Date?,
+}
+
+export query one(user: User, now: Now, db: State, date: Date) -> NightDetail {
+  viewer = access.viewer(db, user)
+  heard = evidence(db, viewer, date)
+  drawn = Night(date, heard)
+  NightDetail {
+    stretches: drawn.band.map(stretch => RatedStretch {
+      stretch,
+      worst: heard.worst_during(stretch.span),
+    }),
+    night: drawn,
+    households: Set.of(heard.entries.map(entry => entry.household_id)).size,
+    entries: diary.of_night(db, viewer, date),
+    next: if date < clock.night_at(clock.zone_of(db), now) { night.shift(date, 1) } else { none },
   }
 }

@@ -110,3 +110,42 @@ test "the pages of nights meet, and stop at tonight" with test_tabs {
     expect texts(tab, ".night .date")[0] == "Sun Feb 28"
   })
 }
+
+test "a night's screen accounts for its total, stretch by stretch" with test_tabs {
+  play(() => {
+    tab = noisy_street().ann.open_tab("/")
+    tab.click(css(`[href="/nights/2027-02-27"]`))
+    expect texts(tab, ".stats dd") == ["1 h 25 min", "3", "3 h 10 min"]
+    expect texts(tab, "hgroup p") == ["Quiet hours: 12:30 AM – 8:00 AM"]
+    expect texts(tab, "tbody td").chunks(5).map(cells => cells.join(" | ")) == [
+      "11:00 PM – 12:00 AM | 1 h | 1 | Noticeable | No, outside quiet hours",
+      "12:00 AM – 12:30 AM | 30 min | 2 | Disruptive | No, outside quiet hours",
+      "12:30 AM – 1:00 AM | 30 min | 2 | Disruptive | Yes",
+      "1:00 AM – 1:15 AM | 15 min | 3 | Unbearable | Yes",
+      "1:15 AM – 1:45 AM | 30 min | 2 | Disruptive | Yes",
+      "1:45 AM – 2:00 AM | 15 min | 1 | Noticeable | No, only one household",
+      "3:00 AM – 3:10 AM | 10 min | 2 | Disruptive | Yes",
+    ]
+
+    tab.click("Next night")
+    expect tab.is_visible("Nobody has reported anything for this night.")
+      and not tab.is_visible("Next night")
+    tab.visit("/nights/2027-02-26")
+    expect texts(tab, ".stats dd") == ["0 min", "1", "2 h"]
+    tab.click("Log this night")
+    expect tab.value("Evening of") == "2027-02-26"
+  })
+}
+
+test "a night's screen has only a neighbor's own household and notes, but a coordinator's has all"
+    with test_tabs {
+  play(() => {
+    Street { cora, ann, .. } = noisy_street()
+    (anns, coras) = (ann.open_tab("/nights/2027-02-27"), cora.open_tab("/nights/2027-02-27"))
+    expect texts(anns, ".lanes > span") == ["The street", "No. 1"]
+    expect texts(anns, "blockquote") == ["The baby woke."]
+    expect texts(coras, ".lanes > span") == ["The street", "No. 1", "No. 2", "No. 3"]
+    expect texts(coras, "blockquote") == ["The baby woke.", "I slept in the bath."]
+    expect anns.count(css(".edit")) == 1 and coras.count(css(".edit, .delete")) == 0
+  })
+}

@@ -1,5 +1,6 @@
 // Turns one night's entries into its band and its total.
 import ../share/night { minutes_in_night, Span }
+import ../share/severity { Severity }
 import ./state { Entry }
 
 // All that's known of one night. `skipped` is the hour that the clocks jumped over, if they did.
@@ -111,4 +112,12 @@ spec fn Evidence.agrees_with(self, stretch: Stretch) -> Bool {
     stretch.households == @households_at(minute).size
       and stretch.is_quiet == is_within(@quiet, minute)
   }
+}
+
+pub fn Evidence.entries_during(self, span: Span) -> List<Entry> {
+  @entries.filter(entry => entry.span.start < span.end and span.start < entry.span.end)
+}
+
+pub fn Evidence.worst_during(self, span: Span) -> Severity? {
+  @entries_during(span).max_by(entry => Int(entry.severity))?.severity
 }

@@ -6,6 +6,7 @@ import ./layout { Narrow }
 import ./account_screen
 import ./diary_screen
 import ./entry_screens
+import ./night_screen
 import ./nights_screen
 import ./people_screen
 import ./reset_screens

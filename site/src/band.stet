@@ -50,7 +50,7 @@ pub view Band(band: List<Stretch>, quiet: Span?, frame: Span) {
         style.width="{percent(span.length(), frame)}%"
       ></span>
     }
-    for stretch in band key stretch.span.start {
+    for i, stretch in band key i {
       <Shade
         households={stretch.households}
         class="stretch"

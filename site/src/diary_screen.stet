@@ -29,7 +29,7 @@ view DiaryScreen(before: Text? = none) at "/diary" in Shell {
   if @dates.is_empty() { <p class="empty">"Nothing has been logged yet."</p> }
   for date in @dates key date {
     <section>
-      <h2>{words.long_night(date)}</h2>
+      <h2><a href="/nights/{date}">{words.long_night(date)}</a></h2>
       <EntryList entries={@page.entries.filter(entry => entry.details.night == date)}/>
     </section>
   }
