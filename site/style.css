@@ -2,6 +2,9 @@
 
 @palette { color: #4a3fa6 }
 
+/* The text is a little larger than usual, since it's often read half asleep. */
+:root { --font-size: .9375rem; --font-heading: Charter, Georgia, "Liberation Serif", serif }
+
 .sign-in { width: 100%; max-width: 24rem; margin-inline: auto }
 .signed-out { visibility: hidden }
 .sign-in-again { width: 26rem; border: 0; background: none; box-shadow: none }

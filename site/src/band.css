@@ -11,7 +11,9 @@
 .band, .swatch { print-color-adjust: exact }
 .quiet { background: #5548c826 }
 .band .quiet { position: absolute; inset-block: 0; border-inline: 2px solid #6a60c4 }
-.stretch { position: absolute; inset-block: 14%; min-width: 1px }
+
+/* The padding closes the hairline that rounding can leave between two stretches. */
+.stretch { position: absolute; inset-block: 14%; box-sizing: content-box; padding-right: 1px }
 
 .axis { position: relative; height: 1.25rem; color: var(--muted-foreground); font-size: .75rem }
 .axis span { position: absolute; padding-inline-start: .25rem; border-inline-start: 1px solid var(--input); white-space: nowrap }

@@ -6,3 +6,8 @@ textarea { min-height: 5.5rem }
 .severities label { padding: .75rem; border: 1px solid var(--border); border-radius: var(--radius); cursor: pointer }
 .severities label:has(:checked) { border-color: var(--primary); background: var(--accent) }
 .severities span { display: grid }
+
+@media (width < 40rem) {
+  .fields { grid-template-columns: 1fr 1fr }
+  .fields > :global(:first-child) { grid-column: 1 / -1 }
+}

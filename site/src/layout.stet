@@ -53,7 +53,8 @@ pub view Shell(children: view()) in Layout {
 }
 
 view NavLink(section: Str, children: view()) {
-  live is_current = (router.segments().first() else "") == section
+  live shown = Text(router.segments().first() else "")
+  live is_current = @shown == section or (@shown == "nights" and section == "")
 
   <a href="/{section}" aria-current={if @is_current { "page" }}>
     children()

@@ -5,29 +5,29 @@ import ../../src/nights { RatedStretch, Stretch }
 import ./entry_list { SeverityBadge }
 import ./words
 
-data Row { start: Int, minutes: Int, households: Int, rated: RatedStretch }
+data Row { times: Text, minutes: Int, households: Int, rated: RatedStretch }
 
 Row is fields.Fields
 
 pub view StretchTable(stretches: List<RatedStretch>) {
   live rows = stretches.map(rated => {
     Stretch { span, households, .. } = rated.stretch
-    Row { start: span.start, minutes: span.length(), households, rated }
+    Row { times: words.times(span), minutes: span.length(), households, rated }
   })
 
   live columns = [
-    data_table.column("start", "When"),
+    data_table.column("times", "When", sortable: false),
     data_table.column("minutes", "Length", numeric: true),
     data_table.column("households", "Households", numeric: true),
     data_table.column("worst", "At its worst", sortable: false, has_data: false),
     data_table.column("counts", "In the total?", sortable: false, has_data: false),
   ]
-  live table = data_table.table(@rows, row => "{row.start}", @columns, is_paged: false)
+  live table = data_table.table(@rows, row => row.times, @columns, is_paged: false)
 
   <data_table.Table table={@table} label="Stretches of noise">
     view cell(row, field) {
       match field {
-        "start" => "{words.times(row.rated.stretch.span)}"
+        "times" => "{row.times}"
         "minutes" => "{words.length(row.minutes)}"
         "households" => "{row.households}"
         "worst" => if row.rated.worst is some(level) { <SeverityBadge level={level}/> }
