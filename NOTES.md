@@ -33,3 +33,4 @@ What's counted:
 - An entry can't end in the future, by the street's clock. So nothing can be logged until a coordinator has set the street's time zone.
 - Nights before the year 2000 are refused, since such a date is a slip of the keyboard.
 - No two households have the same name, ignoring case.
+- A summary covers at most 366 nights, and none after tonight. Its "households confirming" are those that reported a minute of its total.

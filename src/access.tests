@@ -18,6 +18,7 @@ test "each route keeps users apart" with scenarios {
     :shared("/_calls/account/join"),
     :shared("/_calls/reset/*"),
     :shared_reply("/_calls/nights/*"),
+    :shared_reply("/_calls/summary/between"),
     :shared("/_calls/quiet_hours/list"),
     :shared("/_calls/street/details"),
   ])

@@ -40,6 +40,7 @@ pub view Shell(children: view()) in Layout {
         if @me.is_coordinator or @me.household is not none {
           <NavLink section=""><Icon name={icons.chart_no_axes_gantt}/>"Nights"</NavLink>
           <NavLink section="diary"><Icon name={icons.notebook_pen}/>"Diary"</NavLink>
+          <NavLink section="summary"><Icon name={icons.file_text}/>"Summary"</NavLink>
           <NavLink section="street"><Icon name={icons.volume_off}/>"Quiet hours"</NavLink>
         }
         if @me.is_coordinator {

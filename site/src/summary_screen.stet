@@ -1,0 +1,95 @@
+// The summary for a meeting, which is laid out to be printed.
+import icons { Icon }
+import router
+import time { Date }
+import ../../src/street
+import ../../src/summary { Summary }
+import ./breakdown { Breakdowns }
+import ./layout { Field, Shell }
+import ./night_chart { NightChart }
+import ./words
+
+view SummaryScreen(first: Date? = none, last: Date? = none) at "/summary" in Shell {
+  live details = await Server.street.details()
+  live report = await Server.summary.between(first, last)
+
+  <title>"Summary"</title>
+  <header>
+    <hgroup>
+      <h1>"Noise from {@details?.venue else "the venue"}"</h1>
+      <p>
+        "As logged on {@details?.name else "the street"}, {words.period(@report.first, @report.last)}"
+      </p>
+    </hgroup>
+    <button class="primary screen-only" on.click={Window.print()}>
+      <Icon name={icons.printer}/>"Print"
+    </button>
+  </header>
+  <PeriodForm report={@report}/>
+  if first is some(asked) and asked != @report.first {
+    <p class="alert warning screen-only">
+      "A summary covers from one night to a year, so its first night has been moved."
+    </p>
+  }
+  <Figures report={@report}/>
+  if @report.nights.is_empty() {
+    <p class="empty">"No quiet-hour minutes were confirmed on these nights."</p>
+  } else {
+    <Breakdowns report={@report}/>
+    <section>
+      <h2>"The nights in question"</h2>
+      <NightChart shown={@report.nights}/>
+    </section>
+  }
+  <section>
+    <h2>"How this was counted"</h2>
+    <p class="muted">
+      "Each household keeps its own diary. A minute is counted only if it fell in the agreed quiet hours, and at least two different households reported it. A household counts once, however many of its members reported. A night runs from noon to noon, and is named for its evening."
+    </p>
+  </section>
+}
+
+view PeriodForm(report: Summary) {
+  fn show(first: Date, last: Date) {
+    router.push("/summary?first={min(first, last)}&last={max(first, last)}")
+  }
+
+  <form
+    class="row period screen-only"
+    on.submit={
+      show(form)
+      form.reset()
+    }
+  >
+    <Field label="First night" name="first" type="date" value={report.first} required/>
+    <Field label="Last night" name="last" type="date" value={report.last} required/>
+    <button>"Show"</button>
+  </form>
+}
+
+view Figures(report: Summary) {
+  <p class="headline">
+    <strong>{words.length(report.total)}</strong>
+    <span>
+      "of noise in the agreed quiet hours, confirmed minute by minute by at least two households"
+    </span>
+  </p>
+  <dl class="stats">
+    <div>
+      <dt>"Nights disturbed"</dt>
+      <dd>"{report.nights.size}"</dd>
+      <dd>"of {report.nights_with_quiet_hours} with quiet hours"</dd>
+    </div>
+    <div>
+      <dt>"Households confirming"</dt>
+      <dd>"{report.households}"</dd>
+    </div>
+    if report.longest is some(run) {
+      <div>
+        <dt>"Longest without a break"</dt>
+        <dd>{words.length(run.span.length())}</dd>
+        <dd>"{words.short_night(run.date)}, {words.times(run.span)}"</dd>
+      </div>
+    }
+  </dl>
+}
