@@ -34,3 +34,4 @@ What's counted:
 - Nights before the year 2000 are refused, since such a date is a slip of the keyboard.
 - No two households have the same name, ignoring case.
 - A summary covers at most 366 nights, and none after tonight. Its "households confirming" are those that reported a minute of its total.
+- Each person has one timer, which only they can see or touch. What it times counts only once they finish the entry.

@@ -9,6 +9,7 @@ import ./main { play }
 import ./people { id_of, invited }
 import ./quiet_hours { usual_hours }
 import ./street { coordinator, setting_up }
+import ./timer
 
 // This fails if a user can see or change what's another's, or use what's only for coordinators. It
 // finds each export by itself.
@@ -77,6 +78,8 @@ fn try_writes(outsider: TestClient, entry_id: Str) {
   _ = outsider.post_call(Server.diary.add(guess))
   _ = outsider.post_call(Server.diary.change(entry_id, calls.Edit.of(guess, guess)))
   _ = outsider.post_call(Server.diary.delete(calls.Seen.of(seen)))
+  _ = outsider.post_call(Server.timer.finish(guess))
+  _ = outsider.post_call(Server.timer.start())
   _ = outsider.post_call(Server.street.save(setting_up("UTC")))
 
   hours = usual_hours()
@@ -105,6 +108,9 @@ fn set_up_users(name: Str) -> Customer {
 
   user = resident(cora, name, "{name} house")
   log(user, heard(saturday, "23:00", "01:00", note: "{name} woke up."))
+  user.send(Server.timer.start())
+  user.send(Server.timer.finish(heard(saturday, "02:00", "03:00")))
+  user.send(Server.timer.start())
 
   cora.send(Server.people.invite("new-{name}", "new-{name}@example.com"))
   cora.send(Server.people.withdraw(id_of(cora, "new-{name}")))

@@ -14,6 +14,11 @@ pub fn night_at(street_zone: Zone, moment: Moment) -> Date {
   night.night_at(local.date, local.time)
 }
 
+// Returns the time that the street's clock showed, without its seconds.
+pub fn time_at(street_zone: Zone, moment: Moment) -> time.TimeOfDay {
+  time.TimeOfDay { ..street_zone.to_local(moment).time, second: 0, ms: 0 }
+}
+
 // When the clocks go back, a time has passed once they've shown it for the first time.
 pub fn has_passed(street_zone: Zone, date: Date, minute: Minute, now: Moment) -> Bool {
   moment_at(street_zone, date, minute) <= now

@@ -87,10 +87,15 @@ export query likely_night(user: User, now: Now, db: State) -> Date {
 }
 
 export mutation add(user: User, now: Now, edit db: State, edit tx: Tx, details: Details) -> Text {
-  (id, entry) = (tx.new_id(), checked_entry(db, access.viewer(db, user), details, now))
+  id = tx.new_id()
+  insert(edit db, access.viewer(db, user), id, details, now)
+  id
+}
+
+pub fn insert(edit db: State, author: Viewer, id: Str, details: Details, now: Moment) {
+  entry = checked_entry(db, author, details, now)
   save_note(edit db, id, entry.household_id, details.note)
   db.entries.insert(id, entry)
-  id
 }
 
 export mutation change(

@@ -12,6 +12,7 @@ import ./reset
 import ./state { database }
 import ./street
 import ./summary
+import ./timer
 
 // To keep one user from filling the server, add `calls_per_tenant` (`stet doc OVERLOAD`).
 pub fn config() -> http.Config {
@@ -31,6 +32,7 @@ pub fn add(edit router: backend.Router) {
   reset.add_routes(edit router)
   street.add_routes(edit router)
   summary.add_routes(edit router)
+  timer.add_routes(edit router)
   backend.add_sign_out(edit router, database)
   router.background(() => account_mail.send_codes(database))
   router.background(() => account_mail.send_links(database))

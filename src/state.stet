@@ -55,6 +55,9 @@ pub EntryIndexes is store.Indexes<Text, Entry> {
 
 pub data Note { text: NoteText }
 
+// A disturbance that someone is timing, or has timed and not yet logged.
+pub data Timer { started: Moment, stopped: Moment? = none }
+
 pub type State {
   pub street: Street? = none,
   pub quiet_hours: store.Table<Date, QuietWeek> = store.Table(),  // by their first night
@@ -69,6 +72,7 @@ pub type State {
 
   // By entry id. A note's owner is its household, and only access.note can look inside.
   pub notes: store.Table<Text, Private<Note>> = store.Table(),
+  pub timers: store.Table<Text, Timer> = store.Table(),  // by user id
 }
 
 pub State is store.Tables
@@ -93,7 +97,7 @@ pub State is saved_state.Stored {
   // This runs after every change, whichever mutation, job or sign-up made it. If a rule is broken,
   // nothing is saved. Each `proved require` shows that no mutation can break its rule.
   fn rules(before: State, after: State, edit tx: saved_state.Tx) {
-    State { street, quiet_hours, names, households, homes, entries, notes } = after
+    State { street, quiet_hours, names, households, homes, entries, notes, timers } = after
     is_coordinator = roles.is_coordinator(tx.role)
 
     only_own_name = names.all_changes(before.names, (id, _, _) => id == tx.user_id)
@@ -140,6 +144,10 @@ pub State is saved_state.Stored {
     kept_notes_by_authors =
       tx.keeps_rule("only an entry's author changes its note", notes_by_authors)
     proved require kept_notes_by_authors
+
+    only_own_timer = timers.all_changes(before.timers, (id, _, _) => id == tx.user_id)
+    kept_only_own_timer = tx.keeps_rule("nobody touches someone else's timer", only_own_timer)
+    proved require kept_only_own_timer
 
     tx.guard_rule(
       "nobody logs for two households in one night",

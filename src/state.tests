@@ -114,3 +114,9 @@ test "only a coordinator can change the quiet hours" {
   first_night = Date { year: 2027, month: 1, day: 1 }
   expect is_allowed(user, db => db.quiet_hours.put(first_night, week)) == (user == "cora")
 }
+
+test "nobody touches someone else's timer" {
+  user = each("ann", "al", "cora")
+  expect is_allowed(user, db => db.timers.put("ann", Timer { started: Moment.epoch() }))
+    == (user == "ann")
+}

@@ -6,6 +6,7 @@ import widgets/toasts
 import ../../share/night
 import ../../share/severity { Severity }
 import ../../src/diary { Details }
+import ../../src/timer { Timing }
 import ./layout { Field, Shell }
 import ./words
 
@@ -21,13 +22,44 @@ view LogScreen(date: Date? = none) at "/log" in Shell {
     on.submit={
       _ = await Server.diary.add(form)
       form.reset()
-      toasts.show("It's in your diary.", kind: :success)
-      router.push("/diary")
+      show_saved()
     }
   >
     <h1>"Log a disturbance"</h1>
     <EntryFields entry={edit @draft}/>
   </form>
+}
+
+view TimedScreen() at "/log/timed" in Shell {
+  live timing = await Server.timer.current()
+  var draft = Draft<Details>.blank()
+    .preset((edit new) => if @timing is some(timed) { fill_in(edit new, timed) })
+
+  <title>"Finish the entry"</title>
+  <form
+    class="card entry-form"
+    edits={edit @draft}
+    key={1}
+    on.submit={
+      await Server.timer.finish(form)
+      form.reset()
+      show_saved()
+    }
+  >
+    <h1>"Finish the entry"</h1>
+    <EntryFields entry={edit @draft}/>
+  </form>
+}
+
+fn fill_in(edit entry: Draft<Details>, timing: Timing) {
+  entry.night.set(timing.night)
+  entry.began.set(timing.began)
+  if timing.ended is some(ended) { entry.ended.set(ended) }
+}
+
+fn show_saved() {
+  toasts.show("It's in your diary.", kind: :success)
+  router.push("/diary")
 }
 
 view EditScreen(id: Text) at "/diary/{id}" in Shell {

@@ -4,14 +4,17 @@ import time { Date }
 import ../../src/account
 import ../../src/nights
 import ../../src/street
+import ../../src/timer
 import ./layout { Shell }
 import ./night_chart { NightChart }
+import ./timer_bar { StartButton, TimerBar }
 import ./words
 
 view NightsScreen(last: Date? = none) at "/" in Shell {
   live me = await Server.account.me()
   live details = await Server.street.details()
   live page = await Server.nights.page(last)
+  live timing = await Server.timer.current()
 
   <title>"Nights"</title>
   <header>
@@ -26,9 +29,13 @@ view NightsScreen(last: Date? = none) at "/" in Shell {
       }
     </hgroup>
     if @me.household is not none {
-      <a class="button primary" href="/log"><Icon name={icons.plus}/>"Log a disturbance"</a>
+      if @timing is none { <StartButton/> }
+      <a class="button" class.primary={@timing is none} href="/log">
+        <Icon name={icons.plus}/>"Log a disturbance"
+      </a>
     }
   </header>
+  if @timing is some(timing) { <TimerBar timing={timing}/> }
   <NightChart shown={@page.nights}/>
   <nav class="row" aria-label="Pages">
     <a class="button" href="/?last={@page.earlier}">

@@ -1,0 +1,65 @@
+// Timing a disturbance while it happens. It takes one press at each end, and the rest of the entry
+// can wait until morning. Nothing is counted until then.
+import calls { Seen }
+import time { Date, TimeOfDay }
+import server/backend { Now, Tx, User }
+import ./access
+import ./clock
+import ./diary
+import ./state { State, Timer }
+
+// `ended` is none if the timer was left running past noon, since that's unlikely to be the real
+// end.
+pub data Timing { night: Date, began: TimeOfDay, ended: TimeOfDay?, is_running: Bool }
+
+export query current(user: User, db: State) -> Timing? {
+  db.timers.get(access.viewer(db, user).id).map(timer => shown(db, timer))
+}
+
+fn shown(db: State, timer: Timer) -> Timing {
+  zone = clock.zone_of(db)
+  var timing = Timing {
+    night: clock.night_at(zone, timer.started),
+    began: clock.time_at(zone, timer.started),
+    ended: none,
+    is_running: timer.stopped is none,
+  }
+
+  if timer.stopped is some(stopped) and clock.night_at(zone, stopped) == timing.night {
+    timing.ended = clock.time_at(zone, stopped)
+  }
+
+  timing
+}
+
+// A second start, as from a screen that's out of date, doesn't lose the first.
+export mutation start(user: User, now: Now, edit db: State) {
+  _ = access.home(db, access.viewer(db, user))
+  if db.timers.has(user.id) {
+    fail calls.invalid("You've already started timing a disturbance.")
+  }
+
+  db.timers.insert(user.id, Timer { started: now })
+}
+
+export mutation stop(user: User, now: Now, edit db: State) {
+  timer = own_timer(db, user)
+  db.timers.put(user.id, Timer { ..timer, stopped: timer.stopped else now })
+}
+
+export mutation discard(user: User, edit db: State, seen: Seen<Timing>) {
+  seen.check_unchanged(shown(db, own_timer(db, user)))
+  db.timers.remove(user.id)
+}
+
+// Logs the entry and clears the timer together, so two devices can't both log it.
+export mutation finish(user: User, now: Now, edit db: State, edit tx: Tx, details: diary.Details) {
+  _ = own_timer(db, user)
+  diary.insert(edit db, access.viewer(db, user), tx.new_id(), details, now)
+  db.timers.remove(user.id)
+}
+
+fn own_timer(db: State, user: User) -> Timer {
+  db.timers.get(access.viewer(db, user).id)
+    else fail calls.not_found("That disturbance has already been logged or discarded.")
+}

@@ -1,0 +1,72 @@
+import test_tabs
+import server/scenarios { kill, wait }
+import ./diary { diary_of, heard, saturday, texts }
+import ./households { resident }
+import ./main { play }
+import ./street { coordinator }
+
+with scenarios
+
+// A scene starts at 23:00 on Sunday there.
+const honolulu = "Pacific/Honolulu"
+
+test "a neighbor times some noise across midnight and a restart, and finishes the entry later"
+    with test_tabs {
+  play(() => {
+    ann = resident(coordinator(honolulu), "ann", "No. 1")
+    tab = ann.open_tab("/")
+    tab.click("It's loud now")
+    expect texts(tab, ".timer p")
+      == ["Timing the noise since 11:00 PM on Sunday night, Feb 28, 2027."]
+    kill()
+    scenarios.start([])
+    wait(70m)
+    tab.click("It's stopped")
+    expect diary_of(ann).is_empty()
+
+    wait(1h)
+    tab.click("Finish the entry")
+    tab.click("Disruptive")
+    tab.click("Save entry")
+    expect diary_of(ann).map(entry => entry.details) == [heard("2027-02-28", "23:00", "00:10")]
+    expect ann.send(Server.timer.current()) is none
+  })
+}
+
+test "a second device can't restart a timer, move its end or log it again" {
+  play(() => {
+    ann = resident(coordinator(honolulu), "ann", "No. 1")
+    ann.send(Server.timer.start())
+    running = ann.send(Server.timer.current()) else never
+    wait(10m)
+    expect ann.send(Server.timer.start()) fails e
+      and e.message.starts_with("You've already started")
+    ann.send(Server.timer.stop())
+    wait(10m)
+    ann.send(Server.timer.stop())
+    expect ann.send(Server.timer.current())?.ended?.minute == 10
+    expect ann.send(Server.timer.discard(Seen.of(running))) fails e
+      and e.code == "changed_elsewhere"
+
+    finishing = Server.timer.finish(heard(saturday, "23:00", "23:10"))
+    ann.send(finishing)
+    expect ann.send(finishing) fails e and e.message.contains("already been logged")
+    expect diary_of(ann).size == 1
+  })
+}
+
+test "a timer that was forgotten past noon suggests no end, and can be discarded" with test_tabs {
+  play(() => {
+    ann = resident(coordinator(honolulu), "ann", "No. 1")
+    ann.send(Server.timer.start())
+    wait(25h)
+    ann.send(Server.timer.stop())
+    tab = ann.open_tab("/log/timed")
+    expect tab.value("Evening of") == "2027-02-28" and tab.value("Ended") == ""
+
+    tab.visit("/")
+    tab.click("Discard")
+    tab.click("Discard them")
+    expect tab.is_visible("It's loud now") and diary_of(ann).is_empty()
+  })
+}
