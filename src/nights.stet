@@ -3,14 +3,13 @@ import time { Date }
 import server/backend { Now, User }
 import ../share/night { Span }
 import ../share/severity { Severity }
+import ../share/stretch { Stretch }
 import ./access { Viewer }
 import ./clock
 import ./diary
 import ./quiet_hours
 import ./state { State }
 import ./tally { Evidence }
-
-pub type Stretch = tally.Stretch
 
 // `total` is how many quiet-hour minutes were confirmed.
 pub data Night { key date: Date, quiet: Span?, band: List<Stretch>, total: Size }

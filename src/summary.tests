@@ -96,3 +96,19 @@ test "two hours on the clock count as one on the night that it goes forward" {
     expect cora.send(Server.summary.between(date("2026-03-01"), none)).total == 60
   })
 }
+
+test "the spreadsheet has just the stretches that make up the total" with test_tabs {
+  play(() => {
+    tab = noisy_street().ann.open_tab("/summary")
+    tab.click("Spreadsheet")
+    expect tab.downloads()[0].text().lines() == [
+      "Evening of,From,Until,Minutes,Households",
+      "2027-02-18,23:50,00:20,30,2",
+      "2027-02-25,23:00,23:40,40,2",
+      "2027-02-27,00:30,01:00,30,2",
+      "2027-02-27,01:00,01:15,15,3",
+      "2027-02-27,01:15,01:45,30,2",
+      "2027-02-27,03:00,03:10,10,2",
+    ]
+  })
+}

@@ -1,6 +1,7 @@
 // Turns one night's entries into its band and its total.
 import ../share/night { minutes_in_night, Span }
 import ../share/severity { Severity }
+import ../share/stretch { Stretch }
 import ./state { Entry }
 
 // All that's known of one night. `skipped` is the hour that the clocks jumped over, if they did.
@@ -77,11 +78,6 @@ pub fn Evidence.total(self) -> Size {
 
   total
 }
-
-// A run of minutes that the same number of households reported, all in quiet hours or all outside.
-pub data Stretch { span: Span, households: Size, is_quiet: Bool }
-
-pub fn Stretch.counts(self) -> Bool { @is_quiet and @households >= 2 }
 
 // Returns the stretches in which anyone was disturbed, in order.
 pub fn Evidence.band(self) -> List<Stretch> {

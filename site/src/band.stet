@@ -1,6 +1,7 @@
 // Draws a night as a band that darkens as more households report the same minutes.
 import ../../share/night { midnight, minutes_in_night, Span }
-import ../../src/nights { Night, Stretch }
+import ../../share/stretch { Stretch }
+import ../../src/nights { Night }
 import ./words
 
 const tick_minutes = 120

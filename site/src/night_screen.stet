@@ -2,8 +2,9 @@
 import icons { Icon }
 import time { Date }
 import ../../share/night
+import ../../share/stretch { Stretch }
 import ../../src/account
-import ../../src/nights { NightDetail, Stretch }
+import ../../src/nights { NightDetail }
 import ./band { Axis, Band, Legend }
 import ./entry_list { EntryList }
 import ./layout { Shell }

@@ -1,7 +1,8 @@
 // A night's band as a table, which says why each stretch does or doesn't count.
 import fields
 import extra/data_table
-import ../../src/nights { RatedStretch, Stretch }
+import ../../share/stretch { Stretch }
+import ../../src/nights { RatedStretch }
 import ./entry_list { SeverityBadge }
 import ./words
 
@@ -38,11 +39,11 @@ pub view StretchTable(stretches: List<RatedStretch>) {
 }
 
 view Verdict(stretch: Stretch) {
-  if not stretch.is_quiet {
-    <span class="muted">"No, outside quiet hours"</span>
-  } else if stretch.households == 1 {
+  if stretch.counts() {
+    <strong>"Yes"</strong>
+  } else if stretch.is_quiet {
     <span class="muted">"No, only one household"</span>
   } else {
-    <strong>"Yes"</strong>
+    <span class="muted">"No, outside quiet hours"</span>
   }
 }

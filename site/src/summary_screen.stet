@@ -7,6 +7,7 @@ import ../../src/summary { Summary }
 import ./breakdown { Breakdowns }
 import ./layout { Field, Shell }
 import ./night_chart { NightChart }
+import ./spreadsheet
 import ./words
 
 view SummaryScreen(first: Date? = none, last: Date? = none) at "/summary" in Shell {
@@ -21,6 +22,9 @@ view SummaryScreen(first: Date? = none, last: Date? = none) at "/summary" in She
         "As logged on {@details?.name else "the street"}, {words.period(@report.first, @report.last)}"
       </p>
     </hgroup>
+    <button class="screen-only" on.click={spreadsheet.download(@report)}>
+      <Icon name={icons.download}/>"Spreadsheet"
+    </button>
     <button class="primary screen-only" on.click={Window.print()}>
       <Icon name={icons.printer}/>"Print"
     </button>

@@ -1,0 +1,8 @@
+// A piece of a band.
+import ./night { Span }
+
+// A run of minutes that the same number of households reported, all in quiet hours or all outside.
+pub data Stretch { span: Span, households: Size, is_quiet: Bool }
+
+// Whether its minutes are in the total.
+pub fn Stretch.counts(self) -> Bool { @is_quiet and @households >= 2 }

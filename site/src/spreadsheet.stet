@@ -1,0 +1,30 @@
+// The minutes behind a summary, for anyone who wants to check its sums.
+import browser
+import csv
+import ../../share/night { Minute }
+import ../../src/summary { Summary }
+
+pub fn download(report: Summary) {
+  var sheet = csv.Writer.for_people(',')
+  sheet.write_row(["Evening of", "From", "Until", "Minutes", "Households"])
+  for one in report.nights {
+    for stretch in one.band.filter(it => it.counts()) {
+      span = stretch.span
+      sheet.write_row([
+        "{one.date}",
+        clock(span.start),
+        clock(span.end),
+        "{span.length()}",
+        "{stretch.households}",
+      ])
+    }
+  }
+
+  Files.download(File([sheet.take_text()], "noise-{report.first}-to-{report.last}.csv"))
+}
+
+// Every spreadsheet reads a 24-hour time, whatever its language.
+fn clock(minute: Minute) -> Text {
+  shown = night.clock_at(minute)
+  "{shown.hour.zero_pad(2)}:{shown.minute.zero_pad(2)}"
+}
