@@ -1,9 +1,10 @@
 import tasks
-import test_tabs { css }
-import server/scenarios { TestClient }
-import ./account { joined, signed_in }
+import test_tabs { css, open_tab }
+import server/scenarios { TestClient, becomes_true }
+import ./account { join_by_form, joined, signed_in }
 import ./main { play }
 import ./people { id_of }
+import ./timer
 
 with scenarios
 
@@ -121,5 +122,27 @@ test "a coordinator adds households, moves someone in and out, and tidies up" wi
     tab.type("Lives at", "No household")
     tab.click("Save")
     expect tab.is_visible("Waiting")
+  })
+}
+
+test "a newcomer waits, and the diary opens once the coordinator gives them a household"
+    with test_tabs {
+  play(() => {
+    newcomer = open_tab("/")
+    join_by_form(newcomer, "ann")
+    expect newcomer.is_visible("You're nearly in, ann")
+    expect signed_in("ann").send(Server.timer.start()) fails e and e.kind is :forbidden
+
+    cora = signed_in("cora")
+    expect cora.open_tab("/").texts(css(".to-do a")) == [
+      "Name the street and the venue, and set the time zone",
+      "Set the quiet hours that the venue agreed to",
+      "Put people in at least two households",
+      "Choose a household for 1 person who is waiting",
+    ]
+
+    move(cora, "ann", "No. 1")
+    expect becomes_true(15s, () => newcomer.is_visible("Log a disturbance"))
+    expect not newcomer.is_visible("People") and not newcomer.is_visible("For you to do")
   })
 }

@@ -29,21 +29,27 @@ pub data Person {
   email: Text,
   role: Role,
   household_id: Text?,
+  is_waiting: Bool,
   is_invited: Bool,
   is_disabled: Bool,
   may_change: Bool,
 }
 
 export query list(staff: Staff) -> List<Person> {
-  database.members().list().items.map(member => Person {
-    id: member.id,
-    name: account.name_of(database.state(), member.id),
-    email: member.name,
-    role: if roles.is_coordinator(member.role) { :coordinator } else { :neighbor },
-    household_id: database.state().homes.get(member.id),
-    is_invited: member.invited,
-    is_disabled: member.disabled,
-    may_change: member.id != staff.id,
+  database.members().list().items.map(member => {
+    household_id = database.state().homes.get(member.id)
+    role: Role = if roles.is_coordinator(member.role) { :coordinator } else { :neighbor }
+    Person {
+      id: member.id,
+      name: account.name_of(database.state(), member.id),
+      email: member.name,
+      role,
+      is_waiting: household_id is none and role is :neighbor and not member.disabled,
+      household_id,
+      is_invited: member.invited,
+      is_disabled: member.disabled,
+      may_change: member.id != staff.id,
+    }
   })
 }
 

@@ -2,7 +2,8 @@
 // import that file here.
 import calls { CallError }
 import site
-import ./layout { Narrow }
+import ../../src/account
+import ./layout { Layout }
 import ./account_screen
 import ./diary_screen
 import ./entry_screens
@@ -10,21 +11,41 @@ import ./night_screen
 import ./nights_screen
 import ./people_screen
 import ./reset_screens
-import ./sign_in { SignInForm }
 import ./street_screen
 import ./summary_screen
+import ./welcome { Waiting, Welcome }
 
 // The page's settings, which an ordinary app leaves as they are.
 const config = site.Config {}
 
 // This takes a screen's place if there's no such address, or if a query that the screen awaits is
 // refused.
-view ErrorPage(error: CallError) at else in Narrow {
+view ErrorPage(error: CallError) at else in Layout {
   // If a session has just ended, the layout is already offering a sign-in.
   if error.kind is :signed_out and not Server.session_ended {
-    <SignInForm/>
+    <Welcome/>
+  } else if error.kind is :forbidden {
+    <Forbidden message={error.message}/>
   } else {
-    <h1>{error.message}</h1>
-    <a href="/">"Go to the first page"</a>
+    <Problem message={error.message}/>
   }
+}
+
+view Forbidden(message: Str) {
+  live me = Server.account.me()
+
+  if @me is some(me) {
+    if me.household is none and not me.is_coordinator {
+      <Waiting name={me.name}/>
+    } else {
+      <Problem message={message}/>
+    }
+  }
+}
+
+view Problem(message: Str) {
+  <main class="flow narrow">
+    <h1>{message}</h1>
+    <a href="/">"Go to the street's nights"</a>
+  </main>
 }

@@ -8,6 +8,7 @@ import ../../src/timer
 import ./layout { Shell }
 import ./night_chart { NightChart }
 import ./timer_bar { StartButton, TimerBar }
+import ./to_do { CoordinatorToDo }
 import ./words
 
 view NightsScreen(last: Date? = none) at "/" in Shell {
@@ -36,6 +37,7 @@ view NightsScreen(last: Date? = none) at "/" in Shell {
     }
   </header>
   if @timing is some(timing) { <TimerBar timing={timing}/> }
+  if @me.is_coordinator { <CoordinatorToDo has_street={@details is not none}/> }
   <NightChart shown={@page.nights}/>
   <nav class="row" aria-label="Pages">
     <a class="button" href="/?last={@page.earlier}">

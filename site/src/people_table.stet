@@ -61,7 +61,7 @@ view NameAndRole(person: Person) {
       <span class="badge">"Disabled"</span>
     } else if person.is_invited {
       <span class="badge">"Invited"</span>
-    } else if person.household_id is none and person.role is :neighbor {
+    } else if person.is_waiting {
       <span class="badge warning">"Waiting"</span>
     }
   </span>
