@@ -21,6 +21,12 @@ export query me(user: User, db: State) -> Me {
   }
 }
 
+export mutation rename(user: User, edit db: State, name: calls.Edit<UserName>) -> UserName {
+  new_name = name.over(db.names.get(user.id) else fail calls.not_found())
+  db.names.put(user.id, new_name)
+  new_name
+}
+
 // The page calls this twice: the first call mails a code, and the second brings it. Without that, a
 // stranger could take someone's address, and be put in their household by a coordinator. The
 // function that's passed last runs in the transaction that adds the user. It can refuse them or

@@ -80,3 +80,13 @@ test "nobody joins without the code that was mailed to their address" with scena
     expect anonymous().send(Server.account.sign_in("bo@example.com", "a-password")) fails _
   })
 }
+
+test "the first coordinator gives herself a name" with scenarios, test_tabs {
+  play(() => {
+    cora = signed_in("cora")
+    tab = cora.open_tab("/account")
+    tab.type("Your name", "Cora")
+    tab.click("Change name")
+    expect cora.send(Server.account.me()).name == "Cora"
+  })
+}
