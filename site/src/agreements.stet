@@ -88,7 +88,7 @@ fn suggestion() -> Agreement {
 
 pub view NewAgreementForm(on.close) {
   var suggested = suggestion()
-  var draft = Draft.of(@suggested)
+  var draft = Draft<Agreement>.blank().preset((edit new) => new.set(@suggested))
 
   <form
     class="card"

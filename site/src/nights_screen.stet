@@ -21,9 +21,9 @@ view NightsScreen(last: Date? = none) at "/" in Shell {
   <header>
     <hgroup>
       <h1>"Nights on {@details?.name else "the street"}"</h1>
-      if (@page.nights.last(), @page.nights.first()) is (some(earliest), some(latest)) {
+      if (@page.nights.last()?.date, @page.nights.first()?.date) is (some(earliest), some(latest)) {
         <p>
-          "{words.period(earliest.date, latest.date)}: "
+          "{words.period(earliest, latest)}: "
           <strong>{words.length(@page.nights.sum(one => one.total))}</strong>
           " of noise in quiet hours, confirmed by two or more households."
         </p>
