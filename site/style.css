@@ -14,3 +14,5 @@
 fieldset[name=code] { display: contents }
 
 .fields { display: grid; gap: 1rem; grid-template-columns: repeat(auto-fit, minmax(9rem, 1fr)) }
+
+@media print { .shell > header { display: none } }

@@ -20,8 +20,13 @@ test "the summary's figures match those worked out by hand, and name nobody" wit
 
     tab = cora.open_tab("/summary")
     expect texts(tab, ".headline strong") == ["2 h 35 min"]
-    expect texts(tab, ".stats dd")
-      == ["3", "of 28 with quiet hours", "3", "1 h 15 min", "Sat, Feb 27, 12:30 AM – 1:45 AM"]
+    expect texts(tab, ".stats dd") == [
+      "3",
+      "of 28 with quiet hours",
+      "3",
+      "1 h 15 min",
+      "Night of Sat, Feb 27, 12:30 AM – 1:45 AM",
+    ]
     expect texts(tab, ".night :is(.date, .total)")
       == ["Thu Feb 18", "30 min", "Thu Feb 25", "40 min", "Sat Feb 27", "1 h 25 min"]
 

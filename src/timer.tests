@@ -16,8 +16,7 @@ test "a neighbor times some noise across midnight and a restart, and finishes th
     ann = resident(coordinator(honolulu), "ann", "No. 1")
     tab = ann.open_tab("/")
     tab.click("It's loud now")
-    expect texts(tab, ".timer p")
-      == ["Timing the noise since 11:00 PM on Sunday night, Feb 28, 2027."]
+    expect texts(tab, ".timer p") == ["Timing the noise since Sunday 11:00 PM."]
     kill()
     scenarios.start([])
     wait(70m)

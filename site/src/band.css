@@ -4,12 +4,14 @@
   height: var(--band-height, 1.625rem);
   overflow: hidden;
   border-radius: 4px;
-  background-color: #f5f4f9;
   background-image: linear-gradient(to right, #0000000f 1px, transparent 1px);
 }
-@media screen and (prefers-color-scheme: dark) { .band { background-color: #b4b2c2 } }
-.band, .swatch { print-color-adjust: exact }
-.quiet { background: #5548c826 }
+.band, .swatch { background-color: #f5f4f9; print-color-adjust: exact }
+.quiet { background-color: #dddaf2 }
+@media screen and (prefers-color-scheme: dark) {
+  .band { background-color: #b4b2c2 }
+  .quiet { background-color: #9c96c8 }
+}
 .band .quiet { position: absolute; inset-block: 0; border-inline: 2px solid #6a60c4 }
 
 /* The padding closes the hairline that rounding can leave between two stretches. */

@@ -19,13 +19,16 @@ view DiaryScreen(before: Text? = none) at "/diary" in Shell {
         <p>"You can read these because you're a coordinator. Each household sees only its own."</p>
       } else {
         <h1>"The diary of {@me.household else "your household"}"</h1>
-        <p>"Only your household and the coordinator can read this."</p>
+        <p>"Only your household and the coordinator can read this. Neighbors see its times and ratings in the bands, with no names."</p>
       }
     </hgroup>
     if @me.household is not none {
       <a class="button primary" href="/log"><Icon name={icons.plus}/>"Log a disturbance"</a>
     }
   </header>
+  if @me.household is none {
+    <p>"To log noise yourself, "<a href="/people">"put yourself in a household"</a>"."</p>
+  }
   if @dates.is_empty() { <p class="empty">"Nothing has been logged yet."</p> }
   for date in @dates key date {
     <section>

@@ -21,14 +21,16 @@ view NightScreen(date: Date) at "/nights/{date}" in Shell {
       <h1>{words.long_night(date)}</h1>
       <p>"Quiet hours: {@detail.night.quiet.map(words.times) else "none"}"</p>
     </hgroup>
-    <a class="button icon" href="/nights/{night.shift(date, -1)}" aria-label="Previous night">
-      <Icon name={icons.chevron_left}/>
-    </a>
-    if @detail.next is some(next) {
-      <a class="button icon" href="/nights/{next}" aria-label="Next night">
-        <Icon name={icons.chevron_right}/>
+    <div class="row">
+      <a class="button icon" href="/nights/{night.shift(date, -1)}" aria-label="Previous night">
+        <Icon name={icons.chevron_left}/>
       </a>
-    }
+      if @detail.next is some(next) {
+        <a class="button icon" href="/nights/{next}" aria-label="Next night">
+          <Icon name={icons.chevron_right}/>
+        </a>
+      }
+    </div>
     if @me.household is not none {
       <a class="button primary" href="/log?date={date}">
         <Icon name={icons.plus}/>"Log this night"

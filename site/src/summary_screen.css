@@ -1,4 +1,5 @@
-.period { width: fit-content; align-items: end }
+.period { width: fit-content }
+.period button { align-self: end }
 .headline {
   display: flex;
   flex-wrap: wrap;

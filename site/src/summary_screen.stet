@@ -92,7 +92,7 @@ view Figures(report: Summary) {
       <div>
         <dt>"Longest without a break"</dt>
         <dd>{words.length(run.span.length())}</dd>
-        <dd>"{words.short_night(run.date)}, {words.times(run.span)}"</dd>
+        <dd>"Night of {words.short_night(run.date)}, {words.times(run.span)}"</dd>
       </div>
     }
   </dl>

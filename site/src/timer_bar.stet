@@ -1,8 +1,8 @@
 // The buttons that time a disturbance while it happens.
 import calls
 import icons { Icon }
-import locale
 import widgets/dialog
+import ../../share/night
 import ../../src/timer { Timing }
 import ./words
 
@@ -12,7 +12,7 @@ pub view StartButton() {
 
 pub view TimerBar(timing: Timing) {
   live decision = calls.deciding_on(timing)
-  live began = "{locale.time(timing.began)} on {words.long_night(timing.night)}"
+  live began = words.day_and_clock(timing.night, night.minute_at(timing.began))
 
   <div class="card row timer">
     <Icon name={icons.timer}/>
