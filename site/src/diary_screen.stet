@@ -19,7 +19,9 @@ view DiaryScreen(before: Text? = none) at "/diary" in Shell {
         <p>"You can read these because you're a coordinator. Each household sees only its own."</p>
       } else {
         <h1>"The diary of {@me.household else "your household"}"</h1>
-        <p>"Only your household and the coordinator can read this. Neighbors see its times and ratings in the bands, with no names."</p>
+        <p>
+          "Only your household and the coordinator can read this. Neighbors see its times and ratings in the bands, with no names."
+        </p>
       }
     </hgroup>
     if @me.household is not none {

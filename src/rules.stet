@@ -1,0 +1,126 @@
+// The rules that every change to the saved data has to follow.
+part of state
+
+pub State is saved_state.Stored {
+  keeps_members = true
+  keeps_jobs = true
+  staff_role = Role.coordinator.rank()  // The lowest rank for an export that takes `Staff`.
+
+  // This runs after every change, whichever mutation, job or sign-up made it. If a rule is broken,
+  // nothing is saved. Each `proved require` shows that no mutation can break its rule.
+  fn rules(before: State, after: State, edit tx: saved_state.Tx) {
+    State { street, quiet_hours, names, households, homes, entries, notes, timers } = after
+    is_coordinator = roles.is_coordinator(tx.role)
+
+    only_own_name = names.all_changes(before.names, (id, _, _) => id == tx.user_id)
+    tx.guard_rule("only a coordinator can set someone else's name", only_own_name or is_coordinator)
+
+    is_street_unchanged = street == before.street
+      and quiet_hours.all_changes(before.quiet_hours, (_, _, _) => false)
+      and households.all_changes(before.households, (_, _, _) => false)
+      and homes.all_changes(before.homes, (_, _, _) => false)
+    kept_street = tx.keeps_rule(
+      "only a coordinator can change the street",
+      is_coordinator or is_street_unchanged,
+    )
+    proved require kept_street
+
+    by_authors = entries.all_changes(
+      before.entries,
+      (_, was, now) => before.allows_write(tx.user_id, was, now),
+    )
+    kept_by_authors =
+      tx.keeps_rule("people write only their own entries, for their own household", by_authors)
+    proved require kept_by_authors
+
+    deleted_fairly = entries.all_changes(before.entries, (_, old_entry, new_entry) => {
+      (some(deleted), none) = (old_entry, new_entry) else return true
+      before.allows_deleting(tx.user_id, is_coordinator, deleted)
+    })
+
+    kept_deleted_fairly =
+      tx.keeps_rule("only its author deletes an entry, until they move out", deleted_fairly)
+    proved require kept_deleted_fairly
+
+    notes_by_authors = notes.all_changes(before.notes, (id, _, _) => {
+      entry = entries.get(id) else return true
+      before.is_kept_by(entry, tx.user_id)
+    })
+
+    kept_notes_by_authors =
+      tx.keeps_rule("only an entry's author changes its note", notes_by_authors)
+    proved require kept_notes_by_authors
+
+    only_own_timer = timers.all_changes(before.timers, (id, _, _) => id == tx.user_id)
+    kept_only_own_timer = tx.keeps_rule("nobody touches someone else's timer", only_own_timer)
+    proved require kept_only_own_timer
+
+    tx.guard_rule(
+      "nobody logs for two households in one night",
+      entries.all_changes(before.entries, (_, _, new_entry) => {
+        entry = new_entry else return true
+        not after.is_for_second_household(entry)
+      }),
+      message: "You've already logged that night for another household.",
+    )
+  }
+
+  // These are also tested on all the saved rows when a new release starts.
+  fn invariants(before: State, after: State, edit checks: saved_state.Checks) {
+    State { households, homes, entries, notes, .. } = after
+
+    homes_exist = homes.all_new_values(before.homes, id => id, id => households.has(id))
+      and entries.all_new_values(
+        before.entries,
+        entry => entry.household_id,
+        id => households.has(id),
+      )
+    kept_homes_exist =
+      checks.keeps_rule("people and entries are in households that exist", homes_exist)
+    proved require kept_homes_exist
+
+    only_unused_go = households.all_changes(before.households, (id, _, _) => {
+      households.has(id) or not (after.has_residents(id) or after.has_entries(id))
+    })
+
+    kept_only_unused_go =
+      checks.keeps_rule("a household that's in use isn't removed", only_unused_go)
+    proved require kept_only_unused_go
+
+    notes_in_place = notes.all_changes(before.notes, (id, _, _) => after.is_note_in_place(id))
+      and entries.all_changes(before.entries, (id, _, _) => after.is_note_in_place(id))
+    kept_notes_in_place =
+      checks.keeps_rule("a note belongs to its entry's household, and goes with it", notes_in_place)
+    proved require kept_notes_in_place
+  }
+}
+
+fn State.is_kept_by(self, entry: Entry, user_id: Str) -> Bool {
+  entry.author_id == user_id and @lives_in(user_id, entry.household_id)
+}
+
+// Someone who has moved could otherwise confirm their own report.
+fn State.is_for_second_household(self, entry: Entry) -> Bool {
+  same_night = @entries.all_with_key(it => it.night, entry.night).values()
+  same_night.any(
+    other => other.author_id == entry.author_id and other.household_id != entry.household_id
+  )
+}
+
+fn State.is_note_in_place(self, entry_id: Str) -> Bool {
+  note = @notes.get(entry_id) else return true
+  @entries.get(entry_id) is some(entry) and entry.household_id == note.owner
+}
+
+fn State.allows_write(self, user_id: Str, old_entry: Entry?, new_entry: Entry?) -> Bool {
+  match (old_entry, new_entry) {
+    (_, none) => true
+    (none, some(added)) => @is_kept_by(added, user_id)
+    (some(was), some(edited)) => @is_kept_by(was, user_id) and @is_kept_by(edited, user_id)
+  }
+}
+
+fn State.allows_deleting(self, user_id: Str, is_coordinator: Bool, entry: Entry) -> Bool {
+  may_read = is_coordinator or @lives_in(user_id, entry.household_id)
+  @is_kept_by(entry, user_id) or (may_read and not @lives_in(entry.author_id, entry.household_id))
+}
