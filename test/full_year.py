@@ -1,0 +1,108 @@
+#!/usr/bin/env python3
+"""Has a street log every night for a year on the built server, and asks for the longest summary.
+
+The total is compared with one that's worked out here.
+"""
+import concurrent.futures, datetime, json, os, random, re, subprocess, time, urllib.request
+
+PEOPLE, HOUSEHOLDS, NIGHTS = 12, 8, 366
+PASSWORD = "a-long-password"
+QUIET = range(660, 1140)  # 23:00 to 07:00, in minutes from noon
+
+last = datetime.date.today() - datetime.timedelta(days=3)
+dates = [str(last - datetime.timedelta(days=n)) for n in reversed(range(NIGHTS))]
+
+
+def new_client():
+    opener = urllib.request.build_opener(
+        urllib.request.ProxyHandler({}), urllib.request.HTTPCookieProcessor())
+
+    def call(route, **arguments):
+        request = urllib.request.Request(
+            f"{os.environ['URL']}/_calls/{route}", json.dumps(arguments).encode(),
+            {"content-type": "application/json"})
+        with opener.open(request, timeout=30) as reply:
+            return json.load(reply)
+
+    return call
+
+
+def wait_for_log(pattern, count=1):
+    for _ in range(600):
+        with open("server.log") as log:
+            found = re.findall(pattern, log.read())
+        if len(found) >= count:
+            return found[-1]
+        time.sleep(0.05)
+    raise TimeoutError(f"the server never logged {pattern}")
+
+
+def set_up_street():
+    """Returns a client for each person. Person n lives in household n % HOUSEHOLDS."""
+    cora = new_client()
+    cora("account/sign_in", email="cora@example.com", password=PASSWORD)
+    street = {"name": "Alder Row", "venue": "The Foundry", "zone": "UTC"}
+    cora("street/save", change={"was": None, "now": street})
+    week = [{"from": "23:00", "until": "07:00"}] * 7
+    cora("quiet_hours/add", agreement={"first_night": dates[0], "nights": week})
+    homes = [cora("households/add", name=f"No. {n}") for n in range(HOUSEHOLDS)]
+
+    people = [new_client() for _ in range(PEOPLE)]
+    for n, person in enumerate(people):
+        email = f"person{n}@example.com"
+        cora("people/invite", name=f"Person {n}", email=email)
+        person("reset/set_password", code=wait_for_log(r"/reset#([\w-]+)", n + 1), password=PASSWORD)
+        person("account/sign_in", email=email, password=PASSWORD)
+        listed = next(it for it in cora("people/list") if it["email"] == email)
+        move = {"was": None, "now": homes[n % HOUSEHOLDS]}
+        cora("households/assign", person_id=listed["id"], household_id=move)
+    return people
+
+
+def clock(minute):
+    return f"{(minute // 60 + 12) % 24:02}:{minute % 60:02}"
+
+
+def log_year(seed, person):
+    """Returns the minutes that were logged for each night."""
+    rng, logged = random.Random(seed), []
+    for date in dates:
+        start = rng.randrange(540, 840)
+        end = start + rng.randrange(1, 360)
+        person("diary/add", details={
+            "night": date, "began": clock(start), "ended": clock(end),
+            "severity": "disruptive", "note": "x" * 2000})
+        logged.append(range(start, end))
+    return logged
+
+
+def confirmed_minutes(spans):
+    return sum(
+        len({n % HOUSEHOLDS for n, span in enumerate(spans) if minute in span}) >= 2
+        for minute in QUIET)
+
+
+def check_summary():
+    people = set_up_street()
+    with concurrent.futures.ThreadPoolExecutor(4) as pool:
+        diaries = list(pool.map(log_year, range(PEOPLE), people))
+
+    began = time.monotonic()
+    summary = people[0]("summary/between", first=dates[0], last=dates[-1])
+    print(f"The summary of {PEOPLE * NIGHTS} entries took {time.monotonic() - began:.2f} s.")
+    expected = sum(confirmed_minutes(night) for night in zip(*diaries))
+    assert summary["total"] == expected, (summary["total"], expected)
+    for breakdown in ["by_weekday", "by_hour", "by_worst_rating"]:
+        assert sum(summary[breakdown]) == expected, breakdown
+
+
+settings = {"ADMIN_EMAIL": "cora@example.com", "ADMIN_PASSWORD": PASSWORD, "SMTP": "log"}
+with open("server.log", "w") as output:
+    server = subprocess.Popen(
+        [os.environ["PROGRAM"]], env=os.environ | settings, stdout=output, stderr=output)
+try:
+    wait_for_log(r"ready \d+")
+    check_summary()
+finally:
+    server.terminate()
+    server.wait()
