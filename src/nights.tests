@@ -149,3 +149,12 @@ test "a night's screen has only a neighbor's own household and notes, but a coor
     expect anns.count(css(".edit")) == 1 and coras.count(css(".edit, .delete")) == 0
   })
 }
+
+test "the ends of the calendar are just empty nights" with test_tabs {
+  play(() => {
+    (cora, date) = (coordinator("Pacific/Auckland"), each("0000-01-01", "9999-12-31"))
+    expect cora.open_tab("/nights/{date}")
+      .is_visible("Nobody has reported anything for this night.")
+    expect cora.send(Server.nights.page(night.date(date))).nights.all(one => one.total == 0)
+  })
+}
