@@ -3,10 +3,10 @@
 ## Open questions
 The brief is silent on these. Each has the answer that the app goes by today.
 - **Where does one night end and the next begin?** At noon. A night is named for the day of its evening, so 1 AM on Sunday is part of Saturday night. A disturbance that runs through noon is logged as two entries.
-- **Do neighbors see which other households reported?** No. They see how many did, and the worst rating. On a small street they may still guess.
+- **Do neighbors see which other households reported?** No. They see how many did, and the worst rating for each stretch. On a small street they may still guess.
 - **Whose are a person's entries once they move?** The old household's. They still count for it, and their author can no longer read them.
 - **Do new quiet hours change old totals?** Only from the first night that the coordinator gives them.
-- **What about the two nights a year when the clocks change?** Times are as the clock showed them. The hour that's skipped never counts, and the hour that's repeated counts once, so a total can fall short but can't overstate.
+- **What about the two nights a year when the clocks change?** Times are as the clock showed them. The hour that's skipped never counts, and the hour that's repeated counts once, since an entry can't say which of the two it means.
 
 ## Rules that must always hold
 Who may see and do what:

@@ -1,5 +1,5 @@
-// Who may see and do what. Queries and mutations get their rows from these functions, and don't
-// test the caller themselves.
+// Who may see and do what. Queries and mutations ask these functions, and don't test the caller
+// themselves.
 import calls
 import time
 import server/backend { User }
