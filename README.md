@@ -15,7 +15,7 @@ Coordinators read every note, decide who counts as a household, and can demote o
 ## What's proved and what's tested
 
 Proved of one night's entries, in src/tally.stet and share/night.stet:
-- A household counts once in a minute if any of its entries covers it, and otherwise not at all.
+- A household counts once in a minute if any of its entries covers it and the clocks didn't skip it. Otherwise it doesn't count.
 - The total is exactly the quiet-hour minutes that two different households reported, leaving out any that the clocks skipped. So one household alone always totals 0, and no total is longer than the quiet hours.
 - Each stretch of a band has the right number of households for all of its minutes. That no reported minute is missing from the band is only tested.
 - Times on either side of midnight make one span, with all the minutes between them.

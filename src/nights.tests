@@ -66,7 +66,7 @@ test "each night has its band and its total, even after a restart" with test_tab
   })
 }
 
-fn style_of(tab: BrowserTab, selector: Literal) -> Text {
+pub fn style_of(tab: BrowserTab, selector: Literal) -> Text {
   tab.attribute(css(selector), "style") else ""
 }
 
@@ -146,6 +146,8 @@ test "a night's screen has only a neighbor's own household and notes, but a coor
     expect texts(anns, "blockquote") == ["The baby woke."]
     expect texts(coras, ".lanes > span") == ["The street", "No. 1", "No. 2", "No. 3"]
     expect texts(coras, "blockquote") == ["The baby woke.", "I slept in the bath."]
+    expect style_of(coras, ".lanes > .band:last-child .quiet + .stretch")
+      .contains("left: 41.67%; width: 2.08%")
     expect anns.count(css(".edit")) == 1 and coras.count(css(".edit, .delete")) == 0
   })
 }

@@ -75,3 +75,15 @@ test "a coordinator sets quiet hours, corrects them and removes them" with test_
     expect tab.count(css(".week")) == 0
   })
 }
+
+test "an agreement is shown as ending the night before the next one starts" with test_tabs {
+  play(() => {
+    cora = coordinator()
+    for start in ["2027-02-01", "2027-01-01"] {
+      cora.send(Server.quiet_hours.add(usual_hours(start)))
+    }
+
+    expect texts(cora.open_tab("/street"), "main h2")
+      == ["From Feb 1, 2027", "Jan 1, 2027 to Jan 31, 2027"]
+  })
+}

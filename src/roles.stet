@@ -9,3 +9,6 @@ pub table Role.rank(self) -> Int {
 }
 
 pub fn is_coordinator(rank: Int) -> Bool { rank >= Role.coordinator.rank() }
+
+// The rules and access.stet both call that, so only this claim would notice a mistake in it.
+claim every role: Role { is_coordinator(role.rank()) == (role is :coordinator) }

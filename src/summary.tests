@@ -5,7 +5,7 @@ import ../share/night { date }
 import ./diary { heard, log, texts }
 import ./households { move, resident }
 import ./main { play }
-import ./nights { noisy_street, Street }
+import ./nights { noisy_street, style_of, Street }
 import ./quiet_hours { usual_hours }
 import ./street { coordinator }
 
@@ -35,6 +35,8 @@ test "the summary's figures match those worked out by hand, and name nobody" wit
       == ["Wednesday –", "Thursday 1 h 10 min", "Friday –", "Saturday 1 h 25 min", "Sunday –"]
     expect bars[7..12] == ["11 PM 50 min", "12 AM 50 min", "1 AM 45 min", "2 AM –", "3 AM 10 min"]
     expect bars[12..] == ["Noticeable 30 min", "Disruptive 1 h 50 min", "Unbearable 15 min"]
+    noticeable_bar = style_of(tab, ".columns > :last-child .track:first-of-type span")
+    expect noticeable_bar.contains("width: 27%")
     for secret in ["No. 1", "baby"] { expect not tab.screen().contains(secret) }
   })
 }
