@@ -44,8 +44,8 @@ view Forbidden(message: Str) {
 }
 
 view Problem(message: Str) {
-  <main class="flow narrow">
+  <div class="card stack lone-card">
     <h1>{message}</h1>
     <a href="/">"Go to the street's nights"</a>
-  </main>
+  </div>
 }

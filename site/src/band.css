@@ -4,7 +4,14 @@
   height: var(--band-height, 1.625rem);
   overflow: hidden;
   border-radius: 4px;
+}
+.band::after {
+  content: "";
+  position: absolute;
+  inset: 0;
   background-image: linear-gradient(to right, #0000000f 1px, transparent 1px);
+  background-size: inherit;
+  pointer-events: none;
 }
 .band, .swatch { background-color: #f5f4f9; print-color-adjust: exact }
 .quiet { background-color: #dddaf2 }

@@ -36,17 +36,17 @@ pub view Shell(children: view()) in Layout {
   <div class="shell">
     <header>
       <a class="brand" href="/"><Icon name={icons.moon_star}/>"Noise Diary"</a>
-      <nav>
-        if @me.is_coordinator or @me.household is not none {
+      if @me.is_coordinator or @me.household is not none {
+        <nav>
           <NavLink section=""><Icon name={icons.chart_no_axes_gantt}/>"Nights"</NavLink>
           <NavLink section="diary"><Icon name={icons.notebook_pen}/>"Diary"</NavLink>
           <NavLink section="summary"><Icon name={icons.file_text}/>"Summary"</NavLink>
           <NavLink section="street"><Icon name={icons.volume_off}/>"Quiet hours"</NavLink>
-        }
-        if @me.is_coordinator {
-          <NavLink section="people"><Icon name={icons.users}/>"People"</NavLink>
-        }
-      </nav>
+          if @me.is_coordinator {
+            <NavLink section="people"><Icon name={icons.users}/>"People"</NavLink>
+          }
+        </nav>
+      }
       <div class="row"><AccountMenu name={@me.name}/></div>
     </header>
     <main class="flow">children()</main>

@@ -38,21 +38,13 @@ view ExampleNight() {
   </figure>
 }
 
+// This is drawn inside the Shell, which follows changes, so it goes once they have a household.
 pub view Waiting(name: Str) {
-  // This lets the screen that was refused appear as soon as they have a household.
-  task live { await Server.follow_changes() }
-
-  <main class="flow narrow">
-    <div class="card stack">
-      <Icon name={icons.house}/>
-      <h1>"You're nearly in, {name}"</h1>
-      <p>
-        "Tell the coordinator which household you live in. Once they've put you in it, the diary will open here."
-      </p>
-      <div class="row">
-        <a class="button" href="/account">"Your account"</a>
-        <button on.click={Server.sign_out("/")}>"Sign out"</button>
-      </div>
-    </div>
-  </main>
+  <div class="card stack lone-card">
+    <Icon name={icons.house}/>
+    <h1>"You're nearly in, {name}"</h1>
+    <p>
+      "Tell the coordinator which household you live in. Once they've put you in it, the diary will open here."
+    </p>
+  </div>
 }
