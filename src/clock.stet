@@ -9,7 +9,22 @@ import ./state { State }
 
 pub fn zone_of(db: State) -> Zone { tzdata.load(db.street?.zone else "UTC") else Zone.new_utc() }
 
+// The minute that the street's clock showed, as `night.calendar_minute` counts it.
+pub spec fn minute_shown(street_zone: Zone, moment: Moment) -> Int {
+  night.calendar_minute(street_zone.to_local(moment).date, street_zone.to_local(moment).time)
+}
+
+// Claims leave out the year 0, whose first morning is in no night.
+pub spec fn is_in_calendar(street_zone: Zone, moment: Moment) -> Bool {
+  street_zone.to_local(moment).date.year > 0
+}
+
 pub fn night_at(street_zone: Zone, moment: Moment) -> Date {
+  claim if is_in_calendar(street_zone, moment) {
+    night.noon_of(result) + night.minute_at(time_at(street_zone, moment))
+      == minute_shown(street_zone, moment)
+  }
+
   local = street_zone.to_local(moment)
   night.night_at(local.date, local.time)
 }

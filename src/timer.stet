@@ -3,6 +3,7 @@
 import calls { Seen }
 import time { Date, TimeOfDay }
 import server/backend { Now, Tx, User }
+import ../share/night { minute_at, noon_of }
 import ./access
 import ./clock
 import ./diary
@@ -17,6 +18,23 @@ export query current(user: User, db: State) -> Timing? {
 }
 
 fn shown(db: State, timer: Timer) -> Timing {
+  // The night and the times that it suggests are the very minutes when the buttons were pressed,
+  // on whichever side of midnight those were.
+  spec street_zone = clock.zone_of(db)
+  claim if clock.is_in_calendar(street_zone, timer.started) {
+    noon_of(result.night) + minute_at(result.began)
+      == clock.minute_shown(street_zone, timer.started)
+  }
+
+  claim if timer.stopped is some(stopped) and clock.is_in_calendar(street_zone, stopped) {
+    since_noon = clock.minute_shown(street_zone, stopped) - noon_of(result.night)
+    if result.ended is some(ended) {
+      minute_at(ended) == since_noon
+    } else {
+      not (0 <= since_noon < 24 * 60)
+    }
+  }
+
   zone = clock.zone_of(db)
   var timing = Timing {
     night: clock.night_at(zone, timer.started),

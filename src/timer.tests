@@ -32,6 +32,22 @@ test "a neighbor times some noise across midnight and a restart, and finishes th
   })
 }
 
+test "a timer that's started after midnight belongs to the evening before" {
+  play(() => {
+    ann = resident(coordinator(honolulu), "ann", "No. 1")
+    wait(90m)
+    ann.send(Server.timer.start())
+    wait(20m)
+    ann.send(Server.timer.stop())
+    expect ann.send(Server.timer.current()) == Timing {
+      night: night.date("2027-02-28"),
+      began: night.clock("00:30"),
+      ended: night.clock("00:50"),
+      is_running: false,
+    }
+  })
+}
+
 test "a second device can't restart a timer, move its end or log it again" {
   play(() => {
     ann = resident(coordinator(honolulu), "ann", "No. 1")
