@@ -41,11 +41,17 @@ pub fn has_passed(street_zone: Zone, date: Date, minute: Minute, now: Moment) ->
 
 // Returns the minutes that the clocks jumped over in a night, if they went forward.
 pub fn skipped_in(street_zone: Zone, date: Date) -> Span? {
-  change = try street_zone.next_change(moment_at(street_zone, date, 0))
-  if night_at(street_zone, change) != date { return none }
+  // A jump may start in the night before, and run past noon.
+  change = try street_zone.next_change(moment_at(street_zone, night.shift(date, -1), 0))
+  start = max(minutes_into(date, street_zone.to_local(change - 1m)) + 1, 0)
+  end = min(minutes_into(date, street_zone.to_local(change)), night.minutes_in_night)
+  if start < end { Span { start, end } } else { none }
+}
 
-  jumped_from = street_zone.to_local(change - 1m).time.plus(1m)
-  night.span_between(jumped_from, street_zone.to_local(change).time)
+// Returns how far the clock's hands are past a night's first noon, which may be outside that night.
+fn minutes_into(date: Date, shown: LocalTime) -> Int {
+  nights_later = night.night_at(shown.date, shown.time).day_number() - date.day_number()
+  nights_later * night.minutes_in_night + night.minute_at(shown.time)
 }
 
 fn moment_at(street_zone: Zone, date: Date, minute: Minute) -> Moment {
