@@ -23,6 +23,8 @@ pub fn Span.has(self, minute: Int) -> Bool {
   @start <= minute < @end
 }
 
+pub spec fn Span.minutes(self) -> [Int] { range_list(@start, @end) }
+
 pub fn minute_at(clock: TimeOfDay) -> Minute {
   claim result
     == (if clock.hour >= 12 { clock.hour - 12 } else { clock.hour + 12 }) * 60 + clock.minute

@@ -6,3 +6,7 @@ pub data Stretch { span: Span, households: Size, is_quiet: Bool }
 
 // Whether its minutes are in the total.
 pub fn Stretch.counts(self) -> Bool { @is_quiet and @households >= 2 }
+
+pub spec fn counted_minutes(band: [Stretch]) -> [Int] {
+  band.filter(stretch => stretch.counts()).flat_map(stretch => stretch.span.minutes())
+}

@@ -1,7 +1,7 @@
 // Turns one night's entries into its band and its total.
 import ../share/night { minutes_in_night, Span }
 import ../share/severity { Severity }
-import ../share/stretch { Stretch }
+import ../share/stretch { counted_minutes, Stretch }
 import ./state { Entry }
 
 // All that's known of one night. `skipped` is the hour that the clocks jumped over, if they did.
@@ -20,10 +20,16 @@ pub fn Evidence.households_at(self, minute: Int) -> Set<Text> {
       == (any entry in @entries { entry.household_id == id and @reports(entry, minute) })
   }
 
+  claim (result.size >= 2) == @two_households_report(minute)
+
   var found = Set<Text>()
   if is_within(@skipped, minute) { return found }
   for entry in @entries {
     if entry.span.has(minute) { found.add(entry.household_id) }
+  }
+
+  prove every entry in @entries {
+    if @reports(entry, minute) { found.has(entry.household_id) }
   }
 
   found
@@ -31,6 +37,10 @@ pub fn Evidence.households_at(self, minute: Int) -> Set<Text> {
 
 spec fn Evidence.reports(self, entry: Entry, minute: Int) -> Bool {
   entry.span.start <= minute < entry.span.end and not is_within(@skipped, minute)
+}
+
+spec fn Evidence.is_reported(self, minute: Int) -> Bool {
+  any entry in @entries { @reports(entry, minute) }
 }
 
 spec fn Evidence.two_households_report(self, minute: Int) -> Bool {
@@ -41,22 +51,25 @@ spec fn Evidence.two_households_report(self, minute: Int) -> Bool {
   }
 }
 
+// The rule for the total. Every claim about a figure comes back to this.
+pub spec fn Evidence.should_count(self, minute: Int) -> Bool {
+  is_within(@quiet, minute) and @two_households_report(minute)
+}
+
+pub spec fn Evidence.minutes_to_count(self) -> [Int] {
+  range_list(0, minutes_in_night).filter(minute => @should_count(minute))
+}
+
 // Whether a minute goes into the total.
 fn Evidence.counts(self, minute: Int) -> Bool {
-  claim result == (is_within(@quiet, minute) and @two_households_report(minute))
+  claim result == @should_count(minute)
 
-  households = @households_at(minute)
-  prove every entry in @entries {
-    if @reports(entry, minute) { households.has(entry.household_id) }
-  }
-
-  is_within(@quiet, minute) and households.size >= 2
+  is_within(@quiet, minute) and @households_at(minute).size >= 2
 }
 
 // Returns how many quiet-hour minutes were confirmed.
 pub fn Evidence.total(self) -> Size {
-  claim result == range_list(0, minutes_in_night)
-    .count(minute => is_within(@quiet, minute) and @two_households_report(minute))
+  claim result == @minutes_to_count().size
 
   // One household can't make a case against the venue alone, however much it logs.
   claim if every a in @entries {
@@ -81,26 +94,68 @@ pub fn Evidence.total(self) -> Size {
 
 // Returns the stretches in which anyone was disturbed, in order.
 pub fn Evidence.band(self) -> List<Stretch> {
-  claim every stretch in result { @agrees_with(stretch) }
+  claim every stretch in result { @agrees_with(stretch) and stretch.households > 0 }
+
+  // They don't overlap, and two only touch where something changes.
+  claim every j in 0..result.size {
+    every i in 0..j { result[i].span.end <= result[j].span.start }
+  }
+
+  claim every i in 1..result.size { not could_be_joined(result[i - 1], result[i]) }
+
+  // Nobody's report is left out of the picture.
+  claim every minute in 0..minutes_in_night {
+    if @is_reported(minute) { covers(result, minute) }
+  }
+
+  // The page and the summary ask a stretch whether it counts, and get just the total's minutes.
+  claim counted_minutes(result) == @minutes_to_count()
 
   var band = List<Stretch>()
   for minute in 0..minutes_in_night {
-    (households, is_quiet) = (@households_at(minute).size, is_within(@quiet, minute))
-    if households == 0 { continue }
-
-    var start = minute
-    if band.last() is some(last)
-        and last.span.end == minute
-        and last.households == households
-        and last.is_quiet == is_quiet {
-      start = last.span.start
-      _ = band.pop()
+    invariant every done in 0..minute {
+      if @is_reported(done) { covers(band, done) }
     }
 
-    band.push(Stretch { span: Span { start, end: minute + 1 }, households, is_quiet })
+    invariant counted_minutes(band) == range_list(0, minute).filter(it => @should_count(it))
+
+    (households, is_quiet) = (@households_at(minute).size, is_within(@quiet, minute))
+    if households == 0 { continue }
+    extend(edit band, Stretch {
+      span: Span { start: minute, end: minute + 1 },
+      households,
+      is_quiet,
+    })
   }
 
   band
+}
+
+// Adds a stretch to the end of a band, as part of the last one if nothing changes between them.
+fn extend(edit band: List<Stretch>, take next: Stretch) {
+  claim counted_minutes(band) == counted_minutes(old band) + counted_minutes([old next])
+  claim every minute in 0..minutes_in_night {
+    if covers(old band, minute) or (old next).span.has(minute) { covers(band, minute) }
+  }
+
+  if band.last() is some(last)
+      and last.span.end == next.span.start
+      and last.households == next.households
+      and last.is_quiet == next.is_quiet {
+    proof range_list_join(last.span.start, next.span.start, next.span.end)
+    next.span = Span { start: last.span.start, end: next.span.end }
+    _ = band.pop()
+  }
+
+  band.push(next)
+}
+
+spec fn covers(band: [Stretch], minute: Int) -> Bool {
+  any stretch in band { stretch.span.start <= minute < stretch.span.end }
+}
+
+spec fn could_be_joined(a: Stretch, b: Stretch) -> Bool {
+  a.span.end == b.span.start and a.households == b.households and a.is_quiet == b.is_quiet
 }
 
 spec fn Evidence.agrees_with(self, stretch: Stretch) -> Bool {

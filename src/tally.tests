@@ -60,13 +60,19 @@ type House = Int where 0 <= it < 4
 test "a band matches a sheet on which each household ticks its minutes" (
   reports: List<(House, Span)>,
   quiet: Span?,
+  skipped: Span?,
 ) {
   var sheet = List.filled(1440, [false; 4])
   for (house, heard) in reports {
-    for minute in heard.start..heard.end { sheet[minute][house] = true }
+    for minute in heard.start..heard.end { sheet[minute][house] = skipped?.has(minute) != true }
   }
 
-  evidence = Evidence { entries: reports.map(((house, heard)) => entry("{house}", heard)), quiet }
+  evidence = Evidence {
+    entries: reports.map(((house, heard)) => entry("{house}", heard)),
+    quiet,
+    skipped,
+  }
+
   band = evidence.band()
   var drawn = List.filled(1440, 0)
   for stretch in band {
