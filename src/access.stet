@@ -94,5 +94,7 @@ pub fn note(db: State, viewer: Viewer, entry_id: Str) -> NoteText? {
 
 // Every viewer may have these counted, but only `may_read` says whose they may be shown.
 pub fn entries_to_tally(db: State, _viewer: Viewer, date: time.Date) -> List<Entry> {
+  claim db.has_on_night(date, result)
+
   db.entries.all_with_key(it => it.night, date).values()
 }

@@ -19,26 +19,45 @@ pub data NightsPage { nights: List<Night>, earlier: Date, later: Date? }
 
 pub const nights_in_page = 28
 
+// Whether this is what's saved about its night, which doesn't depend on who asks.
+pub spec fn is_as_saved(db: State, heard: Evidence) -> Bool {
+  db.has_on_night(heard.date, heard.entries) and quiet_hours.are_agreed(db, heard.date, heard.quiet)
+}
+
 pub fn evidence(db: State, viewer: Viewer, date: Date) -> Evidence {
+  claim result.date == date and is_as_saved(db, result)
+  claim result.skipped == clock.skipped_in(clock.zone_of(db), date)
+
   Evidence {
+    date,
     entries: access.entries_to_tally(db, viewer, date),
     quiet: quiet_hours.on_night(db, date),
     skipped: clock.skipped_in(clock.zone_of(db), date),
   }
 }
 
-pub fn Night.new(date: Date, heard: Evidence) -> Night {
-  Night { date, quiet: heard.quiet, band: heard.band(), total: heard.total() }
+pub fn Night.new(heard: Evidence) -> Night {
+  claim result.date == heard.date and result.quiet == heard.quiet and result.band == heard.band()
+  claim result.total == heard.minutes_to_count().size
+
+  Night { date: heard.date, quiet: heard.quiet, band: heard.band(), total: heard.total() }
 }
 
 // Gives four weeks of nights, up to `last` or else to tonight.
 export query page(user: User, now: Now, db: State, last: Date?) -> NightsPage {
+  claim if succeeds {
+    every i, drawn in result.nights {
+      time.epoch_day(drawn.date) == time.epoch_day(result.nights[0].date) - i
+        and drawn == Night(evidence(db, access.viewer(db, user), drawn.date))
+    }
+  }
+
   viewer = access.viewer(db, user)
   tonight = clock.night_at(clock.zone_of(db), now)
   end = min(last else tonight, tonight)
   dates = night.shift(end, 1 - nights_in_page).through(end).reversed()
   NightsPage {
-    nights: dates.map(date => Night(date, evidence(db, viewer, date))),
+    nights: dates.map(date => Night(evidence(db, viewer, date))),
     earlier: night.shift(end, -nights_in_page),
     later: if end < tonight { night.shift(end, nights_in_page) } else { none },
   }
@@ -56,9 +75,13 @@ pub data NightDetail {
 }
 
 export query one(user: User, now: Now, db: State, date: Date) -> NightDetail {
+  claim if succeeds {
+    result.night == Night(evidence(db, access.viewer(db, user), date))
+  }
+
   viewer = access.viewer(db, user)
   heard = evidence(db, viewer, date)
-  drawn = Night(date, heard)
+  drawn = Night(heard)
   NightDetail {
     stretches: drawn.band.map(stretch => RatedStretch {
       stretch,

@@ -13,9 +13,37 @@ pub data Hours { from: TimeOfDay, until: TimeOfDay }
 // `nights` starts with Monday's, and has none for a night that has no quiet hours.
 pub data Agreement { first_night: Date, nights: List<Hours?> } where nights.size == 7
 
+// Whether the agreement that starts on `first_night` is the latest to have started by `date`.
+spec fn is_in_force(db: State, first_night: Date, date: Date) -> Bool {
+  first_night <= date and every other: Date {
+    if first_night < other <= date { db.quiet_hours.row(other) is none }
+  }
+}
+
+// A night has the hours for its evening's weekday, from the agreement that's in force. Before the
+// first agreement, it has none.
+pub spec fn are_agreed(db: State, date: Date, hours: Span?) -> Bool {
+  // January 1, 1970 was a Thursday.
+  since_monday = (time.epoch_day(date) + 3).floor_mod(7)
+  is_too_early = every first_night: Date {
+    first_night > date or db.quiet_hours.row(first_night) is none
+  }
+
+  (is_too_early and hours is none) or any first_night: Date {
+    db.quiet_hours.row(first_night) is some(week)
+      and is_in_force(db, first_night, date)
+      and hours == week.nights[since_monday]
+  }
+}
+
 pub fn on_night(db: State, date: Date) -> Span? {
-  latest = db.quiet_hours.all().through(date).reversed().limit(1).values()
-  week = try latest.first()
+  claim are_agreed(db, date, result)
+
+  // A street has few agreements, and a proof can't follow a walk that's narrowed by a date.
+  first_night = try db.quiet_hours.all().keys().last_where(start => start <= date)
+  week = try db.quiet_hours.get(first_night)
+  prove is_in_force(db, first_night, date)
+  prove date.weekday() - 1 == (time.epoch_day(date) + 3).floor_mod(7)
   week.nights[date.weekday() - 1]
 }
 

@@ -110,3 +110,14 @@ pub fn State.lives_in(self, user_id: Str, household_id: Str) -> Bool {
 pub fn State.is_left_behind(self, entry: Entry) -> Bool {
   not @lives_in(entry.author_id, entry.household_id)
 }
+
+// Whether these are all of a night's saved entries, and no others.
+pub spec fn State.has_on_night(self, date: Date, found: [Entry]) -> Bool {
+  none_missing = every id: Text {
+    if @entries.row(id) is some(saved) and saved.night == date { found.has(saved) }
+  }
+
+  none_missing and every entry in found {
+    entry.night == date and any id: Text { @entries.row(id) == entry }
+  }
+}

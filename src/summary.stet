@@ -41,7 +41,7 @@ export query between(user: User, now: Now, db: State, first: Date?, last: Date?)
   var summary = Summary { first: start, last: end }, households = Set<Text>()
   for date in start.through(end) {
     heard = nights.evidence(db, viewer, date)
-    drawn = Night(date, heard)
+    drawn = Night(heard)
     for span in counted_runs(drawn) {
       summary.add_run(Run { date, span }, heard)
       for entry in heard.entries_during(span) { households.add(entry.household_id) }

@@ -1,11 +1,12 @@
 // Turns one night's entries into its band and its total.
+import time { Date }
 import ../share/night { minutes_in_night, Span }
 import ../share/severity { Severity }
 import ../share/stretch { counted_minutes, Stretch }
 import ./state { Entry }
 
 // All that's known of one night. `skipped` is the hour that the clocks jumped over, if they did.
-pub data Evidence { entries: List<Entry>, quiet: Span?, skipped: Span? = none }
+pub data Evidence { date: Date, entries: List<Entry>, quiet: Span?, skipped: Span? = none }
 
 fn is_within(span: Span?, minute: Int) -> Bool {
   claim result == (span is some(it) and it.start <= minute < it.end)

@@ -12,6 +12,7 @@ fn entry(household_id: Str, heard: Span) -> Entry {
 
 fn night_of(reports: [(Str, Str, Str)]) -> Evidence {
   Evidence {
+    date: date("2027-02-27"),
     entries: reports.map(((household, from, until)) => entry(household, span(from, until))),
     quiet: span("23:00", "07:00"),
   }
@@ -68,6 +69,7 @@ test "a band matches a sheet on which each household ticks its minutes" (
   }
 
   evidence = Evidence {
+    date: date("2027-02-27"),
     entries: reports.map(((house, heard)) => entry("{house}", heard)),
     quiet,
     skipped,
