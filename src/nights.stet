@@ -3,7 +3,7 @@ import time { Date }
 import server/backend { Now, User }
 import ../share/night { Span }
 import ../share/severity { Severity }
-import ../share/stretch { Stretch }
+import ../share/stretch { counted_minutes, Stretch }
 import ./access { Viewer }
 import ./clock
 import ./diary
@@ -39,6 +39,7 @@ pub fn evidence(db: State, viewer: Viewer, date: Date) -> Evidence {
 pub fn Night.new(heard: Evidence) -> Night {
   claim result.date == heard.date and result.quiet == heard.quiet and result.band == heard.band()
   claim result.total == heard.minutes_to_count().size
+  claim counted_minutes(result.band) == heard.minutes_to_count()
 
   Night { date: heard.date, quiet: heard.quiet, band: heard.band(), total: heard.total() }
 }
