@@ -3,7 +3,7 @@ import time { Date, epoch_day }
 import server/backend { Now, User }
 import ../share/night { Span }
 import ../share/severity { Severity }
-import ../share/stretch { counted_minutes }
+import ../share/stretch { counted_minutes, Stretch }
 import ./access { Viewer }
 import ./clock
 import ./nights { Night }
@@ -34,7 +34,8 @@ const max_nights = 366
 // can.
 export query between(user: User, now: Now, db: State, first: Date?, last: Date?) -> Summary {
   claim if succeeds {
-    result.adds_up(evidence_between(db, access.viewer(db, user), result.first, result.last))
+    period = evidence_between(db, access.viewer(db, user), result.first, result.last)
+    result.adds_up(period) and result.divides_up(period)
   }
 
   // The dates are as asked, unless they're after tonight, backward or over a year apart.
@@ -72,14 +73,29 @@ fn evidence_between(db: State, viewer: Viewer, first: Date, last: Date) -> List<
 
 fn summarize(first: Date, last: Date, period: [Evidence]) -> Summary {
   claim result.first == first and result.last == last and result.adds_up(period)
+  claim result.divides_up(period)
+
+  // No chart shows more or fewer minutes than the headline.
+  claim result.by_weekday.sum() == result.total
+    and result.by_hour.sum() == result.total
+    and result.by_worst_rating.sum() == result.total
 
   var summary = Summary { first, last }, households = Set<Text>()
   for done, heard in period {
     invariant summary.first == first and summary.last == last and summary.adds_up(period[..done])
+    invariant summary.divides_up(period[..done])
+    invariant summary.by_weekday.sum() == summary.total
+      and summary.by_hour.sum() == summary.total
+      and summary.by_worst_rating.sum() == summary.total
 
     drawn = Night(heard)
-    for span in counted_runs(drawn) {
-      summary.add_run(Run { date: heard.date, span }, heard)
+    runs = counted_runs(drawn.band)
+    summary.add_to_charts(heard, runs)
+    for span in runs {
+      if span.length() > (summary.longest?.span.length() else 0) {
+        summary.longest = Run { date: heard.date, span }
+      }
+
       for entry in heard.entries_during(span) { households.add(entry.household_id) }
     }
 
@@ -99,12 +115,48 @@ spec fn Summary.adds_up(self, period: [Evidence]) -> Bool {
     and @nights.sum(drawn => counted_minutes(drawn.band).size) == @total
 }
 
+// Each minute of the total is in the bar for its weekday, its hour and its worst rating.
+spec fn Summary.divides_up(self, period: [Evidence]) -> Bool {
+  @by_weekday.size == 7
+    and @by_hour.size == 24
+    and @by_worst_rating.size == Severity.all.size
+    and (every day, bar in @by_weekday {
+      bar == period.sum(heard => on_weekday(heard, heard.minutes_to_count(), day))
+    })
+    and (every hour, bar in @by_hour {
+      bar == period.sum(heard => in_hour(heard.minutes_to_count(), hour))
+    })
+    and (every rating, bar in @by_worst_rating {
+      bar == period.sum(heard => with_rating(heard, heard.minutes_to_count(), rating))
+    })
+}
+
+spec fn on_weekday(heard: Evidence, minutes: [Int], since_monday: Int) -> Int {
+  if heard.date.weekday() == since_monday + 1 { minutes.size } else { 0 }
+}
+
+spec fn in_hour(minutes: [Int], since_noon: Int) -> Int {
+  minutes.count(minute => since_noon * 60 <= minute < since_noon * 60 + 60)
+}
+
+spec fn with_rating(heard: Evidence, minutes: [Int], rating: Int) -> Int {
+  minutes.count(minute => heard.is_worst_between(minute, minute + 1, rating))
+}
+
+spec fn minutes_in(spans: [Span]) -> [Int] { spans.flat_map(span => span.minutes()) }
+
 // Joins the stretches that count wherever they touch.
-fn counted_runs(drawn: Night) -> List<Span> {
+fn counted_runs(band: [Stretch]) -> List<Span> {
+  claim minutes_in(result) == counted_minutes(band)
+
   var runs = List<Span>()
-  for stretch in drawn.band.filter(it => it.counts()) {
+  for done, stretch in band {
+    invariant minutes_in(runs) == counted_minutes(band[..done])
+
+    if not stretch.counts() { continue }
     var start = stretch.span.start
     if runs.last() is some(last) and last.end == start {
+      proof range_list_join(last.start, start, stretch.span.end)
       start = last.start
       _ = runs.pop()
     }
@@ -121,14 +173,56 @@ fn Summary.add_night(edit self, take drawn: Night) {
   if drawn.total > 0 { @nights.push(drawn) }
 }
 
-fn Summary.add_run(edit self, run: Run, heard: Evidence) {
-  if run.span.length() > (@longest?.span.length() else 0) { @longest = run }
+fn Summary.add_to_charts(edit self, heard: Evidence, runs: [Span]) {
+  claim @has_charted(old self, heard, minutes_in(runs))
 
-  @by_weekday[run.date.weekday() - 1] += run.span.length()
-  for minute in run.span.start..run.span.end {
+  for done, run in runs {
+    invariant @has_charted(old self, heard, minutes_in(runs[..done]))
+
+    @add_run(heard, run)
+  }
+}
+
+fn Summary.add_run(edit self, heard: Evidence, run: Span) {
+  claim @has_charted(old self, heard, run.minutes())
+
+  day = heard.date.weekday() - 1
+  for minute in run.start..run.end {
+    invariant @has_charted(old self, heard, range_list(run.start, minute))
+
     worst = heard.worst_during(Span { start: minute, end: minute + 1 })
       else panic("a minute that counts was reported")
+    @by_weekday[day] += 1
     @by_worst_rating[Int(worst)] += 1
     @by_hour[minute / 60] += 1
   }
+}
+
+// Whether all that's changed since `before` is that these minutes were added to each chart.
+spec fn Summary.has_charted(self, before: Summary, heard: Evidence, minutes: [Int]) -> Bool {
+  identical(self, Summary {
+    ..before,
+    by_weekday: @by_weekday,
+    by_hour: @by_hour,
+    by_worst_rating: @by_worst_rating,
+  })
+    and has_grown(
+      @by_weekday,
+      before.by_weekday,
+      minutes.size,
+      day => on_weekday(heard, minutes, day),
+    )
+    and has_grown(@by_hour, before.by_hour, minutes.size, hour => in_hour(minutes, hour))
+    and has_grown(
+      @by_worst_rating,
+      before.by_worst_rating,
+      minutes.size,
+      rating => with_rating(heard, minutes, rating),
+    )
+}
+
+spec fn has_grown(bars: [Int], before: [Int], in_all: Int, added_to: fn(Int) -> Int) -> Bool {
+  bars.size == before.size
+    and bars.sum() == before.sum() + in_all
+    and every i, bar in bars { bar == before[i] + added_to(i) }
 }

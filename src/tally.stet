@@ -171,5 +171,22 @@ pub fn Evidence.entries_during(self, span: Span) -> List<Entry> {
 }
 
 pub fn Evidence.worst_during(self, span: Span) -> Severity? {
+  claim (result is none) == every entry in @entries { not overlaps(entry, span.start, span.end) }
+  claim if result is some(worst) { @is_worst_between(span.start, span.end, Int(worst)) }
+
   @entries_during(span).max_by(entry => Int(entry.severity))?.severity
+}
+
+// Whether someone gave this rating to one of those minutes, and nobody gave a worse one.
+pub spec fn Evidence.is_worst_between(self, start: Int, end: Int, rating: Int) -> Bool {
+  (any entry in @entries {
+    overlaps(entry, start, end) and Int(entry.severity) == rating
+  })
+    and every entry in @entries {
+      if overlaps(entry, start, end) { Int(entry.severity) <= rating }
+    }
+}
+
+spec fn overlaps(entry: Entry, start: Int, end: Int) -> Bool {
+  max(entry.span.start, start) < min(entry.span.end, end)
 }
