@@ -33,5 +33,5 @@ What's counted:
 - An entry can't end in the future, by the street's clock. So nothing can be logged until a coordinator has set the street's time zone.
 - Nights before the year 2000 are refused, since such a date is a slip of the keyboard.
 - No two households have the same name, ignoring case.
-- A summary covers at most 366 nights, and none after tonight. Its "households confirming" are those that reported a minute of its total.
+- A summary covers at most 366 nights, and none after tonight. Its "households confirming" are those that reported a minute of its total. Its "longest without a break" is within one night, and is the earliest if several are as long.
 - Each person has one timer, which only they can see or touch. What it times counts only once they finish the entry.

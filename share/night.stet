@@ -23,6 +23,8 @@ pub fn Span.has(self, minute: Int) -> Bool {
   @start <= minute < @end
 }
 
+pub fn Span.overlaps(self, other: Span) -> Bool { @start < other.end and other.start < @end }
+
 pub spec fn Span.minutes(self) -> [Int] { range_list(@start, @end) }
 
 pub fn minute_at(clock: TimeOfDay) -> Minute {

@@ -10,3 +10,9 @@ pub fn Stretch.counts(self) -> Bool { @is_quiet and @households >= 2 }
 pub spec fn counted_minutes(band: [Stretch]) -> [Int] {
   band.filter(stretch => stretch.counts()).flat_map(stretch => stretch.span.minutes())
 }
+
+pub spec fn is_in_order(band: [Stretch]) -> Bool {
+  every j in 0..band.size {
+    every i in 0..j { band[i].span.end <= band[j].span.start }
+  }
+}

@@ -1,9 +1,11 @@
 // What the street brings to a meeting. It names no household or person, and quotes no note.
+part proofs/summary
+
 import time { Date, epoch_day }
 import server/backend { Now, User }
 import ../share/night { Span }
 import ../share/severity { Severity }
-import ../share/stretch { counted_minutes, Stretch }
+import ../share/stretch { counted_minutes, is_in_order, Stretch }
 import ./access { Viewer }
 import ./clock
 import ./nights { Night }
@@ -35,7 +37,10 @@ const max_nights = 366
 export query between(user: User, now: Now, db: State, first: Date?, last: Date?) -> Summary {
   claim if succeeds {
     period = evidence_between(db, access.viewer(db, user), result.first, result.last)
-    result.adds_up(period) and result.divides_up(period)
+    result.adds_up(period)
+      and result.divides_up(period)
+      and is_longest(result.longest, period)
+      and result.counts_households(period)
   }
 
   // The dates are as asked, unless they're after tonight, backward or over a year apart.
@@ -74,6 +79,8 @@ fn evidence_between(db: State, viewer: Viewer, first: Date, last: Date) -> List<
 fn summarize(first: Date, last: Date, period: [Evidence]) -> Summary {
   claim result.first == first and result.last == last and result.adds_up(period)
   claim result.divides_up(period)
+  claim is_longest(result.longest, period)
+  claim result.counts_households(period)
 
   // No chart shows more or fewer minutes than the headline.
   claim result.by_weekday.sum() == result.total
@@ -84,6 +91,8 @@ fn summarize(first: Date, last: Date, period: [Evidence]) -> Summary {
   for done, heard in period {
     invariant summary.first == first and summary.last == last and summary.adds_up(period[..done])
     invariant summary.divides_up(period[..done])
+    invariant is_longest(summary.longest, period[..done])
+    invariant are_confirming(households, period[..done])
     invariant summary.by_weekday.sum() == summary.total
       and summary.by_hour.sum() == summary.total
       and summary.by_worst_rating.sum() == summary.total
@@ -91,14 +100,9 @@ fn summarize(first: Date, last: Date, period: [Evidence]) -> Summary {
     drawn = Night(heard)
     runs = counted_runs(drawn.band)
     summary.add_to_charts(heard, runs)
-    for span in runs {
-      if span.length() > (summary.longest?.span.length() else 0) {
-        summary.longest = Run { date: heard.date, span }
-      }
-
-      for entry in heard.entries_during(span) { households.add(entry.household_id) }
-    }
-
+    proof runs_are_whole(heard, runs)
+    keep_longest(edit summary.longest, heard, runs)
+    add_households(edit households, heard, runs)
     summary.add_night(drawn)
   }
 
@@ -143,15 +147,81 @@ spec fn with_rating(heard: Evidence, minutes: [Int], rating: Int) -> Int {
   minutes.count(minute => heard.is_worst_between(minute, minute + 1, rating))
 }
 
+// All of its minutes count, and no night has more in a row that do.
+spec fn is_longest(longest: Run?, period: [Evidence]) -> Bool {
+  (if longest is some(run) {
+    any heard in period { is_unbroken(run, heard) }
+  }) and every heard in period { has_none_longer(heard, length_of(longest)) }
+}
+
+spec fn length_of(run: Run?) -> Int {
+  if run is some(it) { it.span.end - it.span.start } else { 0 }
+}
+
+spec fn is_unbroken(run: Run, heard: Evidence) -> Bool {
+  run.date == heard.date and all_count(heard, run.span)
+}
+
+spec fn has_none_longer(heard: Evidence, length: Int) -> Bool {
+  every span: Span {
+    if all_count(heard, span) { span.end - span.start <= length }
+  }
+}
+
+spec fn all_count(heard: Evidence, span: Span) -> Bool {
+  every minute in span.start..span.end { heard.should_count(minute) }
+}
+
+// A household is counted once if it reported any minute of the total, and otherwise not at all.
+spec fn Summary.counts_households(self, period: [Evidence]) -> Bool {
+  any ids: Set<Text> { ids.size == @households and are_confirming(ids, period) }
+}
+
+spec fn are_confirming(ids: Set<Text>, period: [Evidence]) -> Bool {
+  every id: Text {
+    ids.has(id) == any heard in period { confirms(id, heard) }
+  }
+}
+
+spec fn confirms(household_id: Str, heard: Evidence) -> Bool {
+  any entry in heard.entries {
+    entry.household_id == household_id and any_counts(heard, entry.span)
+  }
+}
+
+spec fn any_counts(heard: Evidence, span: Span) -> Bool {
+  any minute in span.start..span.end { heard.should_count(minute) }
+}
+
+// They have just the minutes that count, and each goes on for as long as those do.
+spec fn are_runs_of(runs: [Span], heard: Evidence) -> Bool {
+  (every run in runs { all_count(heard, run) and not heard.should_count(run.end) })
+    and every minute in 0..night.minutes_in_night {
+      if heard.should_count(minute) {
+        any run in runs { run.has(minute) }
+      }
+    }
+}
+
+spec fn are_apart(runs: [Span]) -> Bool {
+  every j in 0..runs.size {
+    every i in 0..j { runs[i].end < runs[j].start }
+  }
+}
+
 spec fn minutes_in(spans: [Span]) -> [Int] { spans.flat_map(span => span.minutes()) }
 
 // Joins the stretches that count wherever they touch.
 fn counted_runs(band: [Stretch]) -> List<Span> {
   claim minutes_in(result) == counted_minutes(band)
+  claim if is_in_order(band) { are_apart(result) }
 
   var runs = List<Span>()
   for done, stretch in band {
     invariant minutes_in(runs) == counted_minutes(band[..done])
+    invariant if is_in_order(band) {
+      are_apart(runs) and every run in runs { done > 0 and run.end <= band[done - 1].span.end }
+    }
 
     if not stretch.counts() { continue }
     var start = stretch.span.start
@@ -171,6 +241,33 @@ fn Summary.add_night(edit self, take drawn: Night) {
   @total += drawn.total
   if drawn.quiet is not none { @nights_with_quiet_hours += 1 }
   if drawn.total > 0 { @nights.push(drawn) }
+}
+
+fn keep_longest(edit longest: Run?, heard: Evidence, runs: [Span]) {
+  proved require are_runs_of(runs, heard)
+  claim longest == old longest or (longest is some(run) and is_unbroken(run, heard))
+  claim length_of(longest) >= length_of(old longest) and has_none_longer(heard, length_of(longest))
+
+  for span in runs {
+    if span.length() > (longest?.span.length() else 0) { longest = Run { date: heard.date, span } }
+  }
+
+  prove every run in runs { run.end - run.start <= length_of(longest) }
+  prove every span: Span {
+    if all_count(heard, span) { span.end - span.start <= length_of(longest) }
+  } by {
+    prove heard.should_count(span.start)
+  }
+}
+
+fn add_households(edit ids: Set<Text>, heard: Evidence, runs: [Span]) {
+  proved require are_runs_of(runs, heard)
+  claim every id: Text { ids.has(id) == ((old ids).has(id) or confirms(id, heard)) }
+
+  for entry in heard.entries {
+    proof overlap_counts(heard, runs, entry.span)
+    if runs.any(run => run.overlaps(entry.span)) { ids.add(entry.household_id) }
+  }
 }
 
 fn Summary.add_to_charts(edit self, heard: Evidence, runs: [Span]) {

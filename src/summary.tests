@@ -104,6 +104,27 @@ test "two hours on the clock count as one on the night that it goes forward" {
   })
 }
 
+test "of two runs that are as long, the earlier is the longest, and noon ends a run" {
+  (first, last) = (date("2027-02-26"), date("2027-02-27"))
+  (until_noon, from_noon) = (night.span("11:00", "12:00"), night.span("12:00", "13:00"))
+  period = [(first, until_noon), (last, from_noon)].map(((evening, span)) => Evidence {
+    date: evening,
+    entries: ["1", "2"].map(id => state.Entry {
+      household_id: id,
+      author_id: id,
+      night: evening,
+      span,
+      severity: :noticeable,
+    }),
+    quiet: span,
+  })
+
+  summary = summarize(first, last, period)
+  expect summary.total == 120 and summary.households == 2
+  expect summary.longest == Run { date: first, span: until_noon }
+  expect summary.by_hour[0] == 60 and summary.by_hour[23] == 60
+}
+
 test "the spreadsheet has just the stretches that make up the total" with test_tabs {
   play(() => {
     tab = noisy_street().ann.open_tab("/summary")

@@ -2,7 +2,7 @@
 import time { Date }
 import ../share/night { minutes_in_night, Span }
 import ../share/severity { Severity }
-import ../share/stretch { counted_minutes, Stretch }
+import ../share/stretch { counted_minutes, is_in_order, Stretch }
 import ./state { Entry }
 
 // All that's known of one night. `skipped` is the hour that the clocks jumped over, if they did.
@@ -98,10 +98,7 @@ pub fn Evidence.band(self) -> List<Stretch> {
   claim every stretch in result { @agrees_with(stretch) and stretch.households > 0 }
 
   // They don't overlap, and two only touch where something changes.
-  claim every j in 0..result.size {
-    every i in 0..j { result[i].span.end <= result[j].span.start }
-  }
-
+  claim is_in_order(result)
   claim every i in 1..result.size { not could_be_joined(result[i - 1], result[i]) }
 
   // Nobody's report is left out of the picture.
@@ -166,8 +163,8 @@ spec fn Evidence.agrees_with(self, stretch: Stretch) -> Bool {
   }
 }
 
-pub fn Evidence.entries_during(self, span: Span) -> List<Entry> {
-  @entries.filter(entry => entry.span.start < span.end and span.start < entry.span.end)
+fn Evidence.entries_during(self, span: Span) -> List<Entry> {
+  @entries.filter(entry => entry.span.overlaps(span))
 }
 
 pub fn Evidence.worst_during(self, span: Span) -> Severity? {
