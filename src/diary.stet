@@ -93,9 +93,38 @@ export mutation add(user: User, now: Now, edit db: State, edit tx: Tx, details: 
 }
 
 pub fn insert(edit db: State, author: Viewer, id: Str, details: Details, now: Moment) {
+  // A server that refused everything would keep all of the rules.
+  claim if is_acceptable(old db, author, details, now) { succeeds }
+  claim if succeeds { is_logged(db, id, author, details) }
+
   entry = checked_entry(db, author, details, now)
   save_note(edit db, id, entry.household_id, details.note)
   db.entries.insert(id, entry)
+}
+
+spec fn is_acceptable(db: State, author: Viewer, details: Details, now: Moment) -> Bool {
+  author.household_id is some(home)
+    and db.households.row(home) is not none
+    and db.street is not none
+    and details.night.year >= 2000
+    and night.span_between(details.began, details.ended) is some(span)
+    and clock.has_passed(clock.zone_of(db), details.night, span.end, now)
+    and every id: Text {
+      if db.entries.row(id) is some(earlier)
+          and earlier.author_id == author.id
+          and earlier.night == details.night {
+        earlier.household_id == home
+      }
+    }
+}
+
+// Whether the entry is saved whole, in the night and at the times that were given.
+spec fn is_logged(db: State, id: Str, author: Viewer, details: Details) -> Bool {
+  db.entries.row(id) is some(saved)
+    and saved.household_id == author.household_id
+    and saved.night == details.night
+    and saved.span == night.span_between(details.began, details.ended)
+    and saved.severity == details.severity
 }
 
 export mutation change(
@@ -130,13 +159,19 @@ fn save_note(edit db: State, entry_id: Str, household_id: Str, text: NoteText) {
 }
 
 fn checked_entry(db: State, author: Viewer, details: Details, now: Moment) -> state.Entry {
-  state.Entry {
+  entry = state.Entry {
     household_id: access.home(db, author),
     author_id: author.id,
     night: details.night,
     span: checked_span(db, details, now),
     severity: details.severity,
   }
+
+  if db.is_for_second_household(entry) {
+    fail calls.invalid("You've already logged that night for another household.")
+  }
+
+  entry
 }
 
 fn checked_span(db: State, details: Details, now: Moment) -> Span {

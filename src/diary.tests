@@ -4,6 +4,7 @@ import ./account { joined, signed_in }
 import ./households { household_named, move, resident }
 import ./main { play }
 import ./street { coordinator }
+import ./timer
 
 with scenarios
 
@@ -113,6 +114,23 @@ test "someone who moves leaves their entries behind, and can't confirm them from
 
     cora.send(Server.diary.delete(Seen.of(diary_of(cora)[0])))
     expect log(ann, saved.details).household == "No. 2"
+  })
+}
+
+test "someone who has moved can't get into a night that they logged by a correction or a timer" {
+  play(() => {
+    cora = coordinator()
+    ann = resident(cora, "ann", "No. 1")
+    before_moving = log(ann, heard(saturday, "23:00", "23:30")).details
+    move(cora, "ann", "No. 2")
+    saved = log(ann, heard("2027-02-28", "23:00", "23:30"))
+    ann.send(Server.timer.start())
+
+    refusal = "You've already logged that night for another household."
+    expect ann.send(Server.diary.change(saved.id, Edit.of(saved.details, before_moving))) fails e
+      and e.message == refusal
+    expect ann.send(Server.timer.finish(before_moving)) fails e and e.message == refusal
+    expect ann.send(Server.timer.current()) is not none
   })
 }
 

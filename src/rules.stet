@@ -13,7 +13,11 @@ pub State is saved_state.Stored {
     is_coordinator = roles.is_coordinator(tx.role)
 
     only_own_name = names.all_changes(before.names, (id, _, _) => id == tx.user_id)
-    tx.guard_rule("only a coordinator can set someone else's name", only_own_name or is_coordinator)
+    kept_only_own_name = tx.keeps_rule(
+      "only a coordinator can set someone else's name",
+      only_own_name or is_coordinator,
+    )
+    proved require kept_only_own_name
 
     is_street_unchanged = street == before.street
       and quiet_hours.all_changes(before.quiet_hours, (_, _, _) => false)
@@ -55,14 +59,10 @@ pub State is saved_state.Stored {
     kept_only_own_timer = tx.keeps_rule("nobody touches someone else's timer", only_own_timer)
     proved require kept_only_own_timer
 
-    tx.guard_rule(
-      "nobody logs for two households in one night",
-      entries.all_changes(before.entries, (_, _, new_entry) => {
-        entry = new_entry else return true
-        not after.is_for_second_household(entry)
-      }),
-      message: "You've already logged that night for another household.",
-    )
+    // The last invariant shares its test with the mutations, so this says what it's for without it.
+    if not tx.skips_proof {
+      proved require if before.nobody_confirms_themselves() { after.nobody_confirms_themselves() }
+    }
   }
 
   // These are also tested on all the saved rows when a new release starts.
@@ -92,15 +92,48 @@ pub State is saved_state.Stored {
     kept_notes_in_place =
       checks.keeps_rule("a note belongs to its entry's household, and goes with it", notes_in_place)
     proved require kept_notes_in_place
+
+    one_household_a_night = entries.all_new_values(
+      before.entries,
+      entry => entry,
+      entry => not after.is_for_second_household(entry),
+    )
+
+    kept_one_household_a_night =
+      checks.keeps_rule("nobody logs for two households in one night", one_household_a_night)
+    proved require kept_one_household_a_night
   }
 }
+
+// Any two households that report on a night do so through different people.
+spec fn State.nobody_confirms_themselves(self) -> Bool {
+  every id: Text {
+    every other_id: Text {
+      if @entries.row(id) is some(a)
+          and @entries.row(other_id) is some(b)
+          and a.night == b.night
+          and a.household_id != b.household_id {
+        a.author_id != b.author_id
+      }
+    }
+  }
+}
+
+pub proof fn nobody_confirms_themselves_at_first() { claim State {}.nobody_confirms_themselves() }
 
 fn State.is_kept_by(self, entry: Entry, user_id: Str) -> Bool {
   entry.author_id == user_id and @lives_in(user_id, entry.household_id)
 }
 
 // Someone who has moved could otherwise confirm their own report.
-fn State.is_for_second_household(self, entry: Entry) -> Bool {
+pub fn State.is_for_second_household(self, entry: Entry) -> Bool {
+  claim result == any id: Text {
+    @entries.row(id) is some(other)
+      and other.night == entry.night
+      and other.author_id == entry.author_id
+      and other.household_id != entry.household_id
+  }
+
   same_night = @entries.all_with_key(it => it.night, entry.night).values()
   same_night.any(
     other => other.author_id == entry.author_id and other.household_id != entry.household_id
