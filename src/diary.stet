@@ -54,25 +54,29 @@ fn shown(db: State, viewer: Viewer, id: Str, saved: state.Entry) -> Entry {
   }
 }
 
-fn if_readable(db: State, viewer: Viewer, id: Str, saved: state.Entry) -> Entry? {
-  if viewer.may_read(saved.household_id) { shown(db, viewer, id, saved) } else { none }
+// Lists pick their rows with this, and only then fetch the notes, which privacy.stet relies on.
+fn if_readable(viewer: Viewer, id: Text, saved: state.Entry) -> (Text, state.Entry)? {
+  if viewer.may_read(saved.household_id) { (id, saved) } else { none }
 }
 
 // Gives the entries that the user may read, latest night first.
 export query list(user: User, db: State, before: Text?) -> DiaryPage {
   viewer = access.viewer(db, user)
   latest_first = db.entries.all_by(it => it.night).reversed()
-  page =
-    latest_first.page(before else "", page_size, (id, saved) => if_readable(db, viewer, id, saved))
-  DiaryPage { entries: page.items, next: page.next }
+  page = latest_first.page(before else "", page_size, (id, saved) => if_readable(viewer, id, saved))
+  DiaryPage {
+    entries: page.items.map(((id, saved)) => shown(db, viewer, id, saved)),
+    next: page.next,
+  }
 }
 
 // Returns a night's entries that the viewer may read, in the order that they began.
 pub fn of_night(db: State, viewer: Viewer, date: Date) -> List<Entry> {
   rows = db.entries.all_with_key(it => it.night, date).to_list()
   rows
-    .filter_map(((id, saved)) => if_readable(db, viewer, id, saved))
-    .sorted_by(entry => entry.span.start)
+    .filter_map(((id, saved)) => if_readable(viewer, id, saved))
+    .sorted_by(((_, saved)) => saved.span.start)
+    .map(((id, saved)) => shown(db, viewer, id, saved))
 }
 
 export query to_edit(user: User, db: State, id: Text) -> Entry {
