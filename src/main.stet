@@ -13,6 +13,8 @@ import server/http
 import server/private_rows
 import server/saved_state
 import ./access
+import ./diary
+import ./nights
 import ./people
 import ./privacy  // so that a release proves it
 import ./routes
@@ -20,6 +22,15 @@ import ./state { database }
 
 // Nothing but access.note can look inside a saved note.
 claim never uses private_rows.read_as except [access.note]
+
+// Only these exports read a note. Before you add one, give it a proof in privacy.stet.
+claim never uses access.note except [
+  diary.list,
+  diary.to_edit,
+  diary.change,
+  diary.delete,
+  nights.one,
+]
 
 fn main() {
   system.private_file_modes()  // so that this machine's other users can't read what it saves

@@ -1,14 +1,16 @@
 // Proves that no reply gives away a note to anyone outside its household. Nothing calls this code.
 // Each proof makes a call, changes the note, and makes the call again.
+import calls { Edit, Seen }
 import time { Date }
-import server/backend { Now, User }
+import server/backend { Now, Tx, User }
 import server/private_rows { Private }
+import server/store
 import ./account
 import ./diary
 import ./nights
 import ./quiet_hours
 import ./roles { Role }
-import ./state { Note, State }
+import ./state { Note, NoteText, State }
 import ./street
 import ./summary
 import ./timer
@@ -47,6 +49,8 @@ fn cannot_tell<T: Owned, E: Owned>(
   after = outcome(() => ask(db))
   proof_only(identical(before, after))
 }
+
+// ## Every query that a neighbor can call
 
 pub fn account_me(user: User, edit db: State, change: NoteChange) -> ProofOnly<Bool> {
   claim result
@@ -135,4 +139,134 @@ pub fn timer_current(user: User, edit db: State, change: NoteChange) -> ProofOnl
   claim result
 
   cannot_tell(user, edit db, change, it => timer.current(user, it))
+}
+
+// ## The mutations that save or delete a note
+
+// Runs a mutation on a copy of the data, and returns its reply and every table but the notes. The
+// rules say that any note which it writes belongs to the caller's household.
+fn effects<T: Owned, E>(db: State, mutate: fn(edit State) -> T fails E) -> (T, State) fails E {
+  var changed = copy db
+  reply = mutate(edit changed)
+  changed.notes = store.Table()
+  (reply, changed)
+}
+
+pub fn diary_add(
+  user: User,
+  edit db: State,
+  change: NoteChange,
+  now: Now,
+  tx: Tx,
+  details: diary.Details,
+) -> ProofOnly<Bool> {
+  claim result
+
+  cannot_tell(user, edit db, change, it => add(user, now, it, tx, details))
+}
+
+pub fn diary_change(
+  user: User,
+  edit db: State,
+  change: NoteChange,
+  now: Now,
+  id: Text,
+  details: Edit<diary.Details>,
+) -> ProofOnly<Bool> {
+  claim result
+
+  cannot_tell(
+    user,
+    edit db,
+    change,
+    it => effects(it, copied => diary.change(user, now, edit copied, id, details)),
+  )
+}
+
+pub fn diary_delete(
+  user: User,
+  edit db: State,
+  change: NoteChange,
+  seen: Seen<diary.Entry>,
+) -> ProofOnly<Bool> {
+  claim result
+
+  cannot_tell(
+    user,
+    edit db,
+    change,
+    it => effects(it, copied => diary.delete(user, edit copied, seen)),
+  )
+}
+
+pub fn timer_finish(
+  user: User,
+  edit db: State,
+  change: NoteChange,
+  now: Now,
+  tx: Tx,
+  details: diary.Details,
+) -> ProofOnly<Bool> {
+  claim result
+
+  cannot_tell(user, edit db, change, it => finish(user, now, it, tx, details))
+}
+
+fn add(user: User, now: Now, db: State, tx: Tx, details: diary.Details) -> (Text, State) {
+  var own_tx = copy tx
+
+  // allow(lost-edit): this is a dry run.
+  effects(db, copied => diary.add(user, now, edit copied, edit own_tx, details))
+}
+
+fn finish(user: User, now: Now, db: State, tx: Tx, details: diary.Details) -> State {
+  var own_tx = copy tx
+
+  // allow(lost-edit): this is a dry run.
+  effects(db, copied => timer.finish(user, now, edit copied, edit own_tx, details)).1
+}
+
+// ## What someone writes in a note isn't copied to any other table
+
+pub fn new_note_stays_in_notes(
+  user: User,
+  now: Now,
+  db: State,
+  tx: Tx,
+  details: diary.Details,
+  note: NoteText,
+) -> ProofOnly<Bool> fails nothing {
+  claim result
+
+  other = diary.Details { ..details, note }
+  added =
+    (outcome(() => add(user, now, db, tx, details)), outcome(() => add(user, now, db, tx, other)))
+  timed = (
+    outcome(() => finish(user, now, db, tx, details)),
+    outcome(() => finish(user, now, db, tx, other)),
+  )
+  proof_only(identical(added.0, added.1) and identical(timed.0, timed.1))
+}
+
+pub fn changed_note_stays_in_notes(
+  user: User,
+  now: Now,
+  db: State,
+  id: Text,
+  was: diary.Details,
+  details: diary.Details,
+  note: NoteText,
+) -> ProofOnly<Bool> fails nothing {
+  claim result
+
+  (one, other) = (Edit.of(was, details), Edit.of(was, diary.Details { ..details, note }))
+  (_, first) = effects(db, copied => diary.change(user, now, edit copied, id, one)) catch _ {
+    return proof_only(true)
+  }
+
+  (_, second) = effects(db, copied => diary.change(user, now, edit copied, id, other)) catch _ {
+    return proof_only(true)
+  }
+
+  proof_only(identical(first, second))
 }
