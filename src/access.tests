@@ -1,22 +1,23 @@
 import server/access_test { Customer }
 import server/request_search
-import server/scenarios { TestClient, anonymous }
+import server/scenarios { TestClient, anonymous, checkpoint }
 import server/two_worlds
 import ../share/night
-import ./account { joined, signed_in }
+import ./account { joined, mailed_code, signed_in }
 import ./diary { diary_of, heard, log, saturday }
-import ./households { move, resident }
+import ./households { household_named, move, resident }
 import ./main { play }
-import ./people { id_of, invited }
+import ./people { invited }
 import ./quiet_hours { usual_hours }
 import ./street { coordinator, setting_up }
 import ./timer
+import ./reset
 
 // This fails if a user can see or change what's another's, or use what's only for coordinators. It
 // finds each export by itself.
 test "each route keeps users apart" with scenarios {
   set_time_limit(5m)
-  access_test.run(play_on_street, set_up_users, [
+  access_test.run(play_with_residents, set_up_users, [
     :shared("/_calls/account/join"),
     :shared("/_calls/reset/*"),
     :shared_reply("/_calls/nights/*"),
@@ -28,7 +29,7 @@ test "each route keeps users apart" with scenarios {
 
 test "no request breaks a rule or gets a 500" (seed: request_search.Seed) with scenarios {
   set_time_limit(10m)
-  request_search.run(play_on_street, seed, set_up_users)
+  request_search.run(play_with_residents, seed, set_up_users)
 }
 
 // These play a scene twice, changing only a secret, and fail if any route then sends an outsider
@@ -101,6 +102,15 @@ fn play_on_street(scene: fn()) {
   })
 }
 
+// The two users move in before the set-up, so that its own first move can wait for everyone.
+fn play_with_residents(scene: fn()) {
+  play_on_street(() => {
+    cora = signed_in("cora")
+    for name in access_test.names { _ = resident(cora, name, "{name} house") }
+    scene()
+  })
+}
+
 const all_but_accounts =
   "/* except /_calls/account/* /_calls/reset/* /_calls/session /_calls/sign_out"
 
@@ -112,14 +122,15 @@ fn set_up_users(name: Str) -> Customer {
   (leaver, leaver_id) = invited("left-{name}", :coordinator)
   cora.send(Server.people.set_disabled(leaver_id, true))
 
-  user = resident(cora, name, "{name} house")
-  log(user, heard(saturday, "23:00", "01:00", note: "{name} woke up."))
-  user.send(Server.timer.start())
-  user.send(Server.timer.finish(heard(saturday, "02:00", "03:00")))
-  user.send(Server.timer.start())
+  // A request that only works once is tried by those who exist by then, so everyone comes first.
+  user = signed_in(name)
+  newcomer_id = invite_three(cora, user, name)
+  home = household_named(cora, "{name} house")?.id
 
-  cora.send(Server.people.invite("new-{name}", "new-{name}@example.com"))
-  cora.send(Server.people.withdraw(id_of(cora, "new-{name}")))
+  keep_a_diary(user, name)
+  change_the_street_and_back(cora, name)
+  _ = cora.send(Server.households.assign(newcomer_id, calls.Edit.of(none, home)))
+  cora.send(Server.people.withdraw(newcomer_id))
   Customer {
     people: [user],
     staff: [copy cora],
@@ -134,4 +145,43 @@ fn set_up_users(name: Str) -> Customer {
       (leaver, all_but_accounts),
     ],
   }
+}
+
+// One accepts. One picks too short a password, which gives the search a code that's still unused.
+// This returns the id of the third, who does nothing.
+fn invite_three(cora: TestClient, sender: TestClient, name: Str) -> Text {
+  since = checkpoint()
+  for who in ["keen", "slow"] {
+    _ = cora.send(Server.people.invite("{who}-{name}", "{who}-{name}@example.com"))
+  }
+
+  sender.send(Server.reset.set_password(mailed_code("keen-{name}", since), "a-password"))
+  expect sender.send(Server.reset.set_password(mailed_code("slow-{name}", since), "short")) fails e
+    and e.kind is :invalid
+  cora.send(Server.people.invite("new-{name}", "new-{name}@example.com"))
+}
+
+fn keep_a_diary(user: TestClient, name: Str) {
+  log(user, heard(saturday, "23:00", "01:00", note: "{name} woke up."))
+  user.send(Server.diary.delete(calls.Seen.of(log(user, heard(saturday, "21:00", "22:00")))))
+  user.send(Server.timer.start())
+  user.send(Server.timer.finish(heard(saturday, "02:00", "03:00")))
+  user.send(Server.timer.start())
+}
+
+// Gives the search an example of each of these, and leaves things so that it can replay them.
+fn change_the_street_and_back(cora: TestClient, name: Str) {
+  details = cora.send(Server.street.details())
+  renamed = details.map(it => street.Details { ..it, venue: "The Forge" })
+  _ = cora.send(Server.street.save(calls.Edit.of(details, renamed)))
+  _ = cora.send(Server.street.save(calls.Edit.of(renamed, details)))
+
+  (hours, postponed) = (usual_hours("2027-02-01"), usual_hours("2027-02-08"))
+  cora.send(Server.quiet_hours.add(hours))
+  _ = cora.send(Server.quiet_hours.change(hours.first_night, calls.Edit.of(hours, postponed)))
+  cora.send(Server.quiet_hours.remove(calls.Seen.of(postponed)))
+
+  _ = cora.send(Server.households.add("{name} annex"))
+  annex = household_named(cora, "{name} annex") else never
+  cora.send(Server.households.remove(calls.Seen.of(annex)))
 }

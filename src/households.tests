@@ -75,9 +75,9 @@ test "a household can be removed once it's empty, and nobody can then move in" {
 test "withdrawing an invitation takes that person out of their household" {
   play(() => {
     cora = signed_in("cora")
-    cora.send(Server.people.invite("ann", "ann@example.com"))
+    id = cora.send(Server.people.invite("ann", "ann@example.com"))
     move(cora, "ann", "No. 1")
-    cora.send(Server.people.withdraw(id_of(cora, "ann")))
+    cora.send(Server.people.withdraw(id))
     expect household_named(cora, "No. 1")?.residents.size == 0
   })
 }

@@ -55,8 +55,8 @@ export query list(staff: Staff) -> List<Person> {
 
 // Adds a member, and mails them a link. Until they've used it, inviting them again sends a new one.
 // Checking the mail settings needs a port, which a transaction can't use. So this returns `After`,
-// and Invitation's `save` is the transaction.
-export mutation invite(_: Staff, name: UserName, email: Text) -> After<Invitation, ()> {
+// and Invitation's `save` is the transaction. The reply is the member's id.
+export mutation invite(_: Staff, name: UserName, email: Text) -> After<Invitation, Text> {
   account_mail.check_can_send()
   After(Invitation { name, email })
 }
@@ -64,9 +64,10 @@ export mutation invite(_: Staff, name: UserName, email: Text) -> After<Invitatio
 data Invitation { name: UserName, email: Text }
 
 Invitation is backend.Change {
-  fn save(self, staff: Staff, edit db: State, edit tx: Tx) {
+  fn save(self, staff: Staff, edit db: State, edit tx: Tx) -> Text {
     member = password_reset.invite(edit tx, @email, members.as_staff(staff), database)
     db.names.put(member.id, @name)
+    member.id
   }
 }
 

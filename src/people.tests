@@ -11,9 +11,8 @@ with scenarios
 // Returns someone whom the coordinator has invited, and their account's id.
 pub fn invited(name: Str, role: Role = :neighbor) -> (TestClient, Text) {
   (cora, since) = (signed_in("cora"), checkpoint())
-  cora.send(Server.people.invite(name, "{name}@example.com"))
+  id = cora.send(Server.people.invite(name, "{name}@example.com"))
   anonymous().send(Server.reset.set_password(mailed_code(name, since), "a-password"))
-  id = id_of(cora, name)
   if role is :coordinator { cora.send(Server.people.set_role(id, role)) }
   (signed_in(name), id)
 }

@@ -38,7 +38,7 @@ view InviteDialog(on.close) {
   <dialog.Dialog aria-label="Invite a neighbor" on.close={on.close()}>
     <form
       on.submit={
-        await Server.people.invite(form)
+        _ = await Server.people.invite(form)
         toasts.show("The invitation is on its way.", kind: :success)
         on.close()
       }
