@@ -59,8 +59,18 @@ fn if_readable(viewer: Viewer, id: Text, saved: state.Entry) -> (Text, state.Ent
   if viewer.may_read(saved.household_id) { (id, saved) } else { none }
 }
 
+// A neighbor is only ever shown their own household's entries.
+spec fn are_readable(db: State, viewer: Viewer, entries: [Entry]) -> Bool {
+  every entry in entries {
+    db.entries.row(entry.id) is some(saved)
+      and (viewer.is_coordinator or viewer.household_id == saved.household_id)
+  }
+}
+
 // Gives the entries that the user may read, latest night first.
 export query list(user: User, db: State, before: Text?) -> DiaryPage {
+  claim if succeeds { are_readable(db, access.viewer(db, user), result.entries) }
+
   viewer = access.viewer(db, user)
   latest_first = db.entries.all_by(it => it.night).reversed()
   page = latest_first.page(before else "", page_size, (id, saved) => if_readable(viewer, id, saved))
@@ -72,6 +82,8 @@ export query list(user: User, db: State, before: Text?) -> DiaryPage {
 
 // Returns a night's entries that the viewer may read, in the order that they began.
 pub fn of_night(db: State, viewer: Viewer, date: Date) -> List<Entry> {
+  claim are_readable(db, viewer, result)
+
   rows = db.entries.all_with_key(it => it.night, date).to_list()
   rows
     .filter_map(((id, saved)) => if_readable(viewer, id, saved))
@@ -80,6 +92,8 @@ pub fn of_night(db: State, viewer: Viewer, date: Date) -> List<Entry> {
 }
 
 export query to_edit(user: User, db: State, id: Text) -> Entry {
+  claim if succeeds { are_readable(db, access.viewer(db, user), [result]) }
+
   viewer = access.viewer(db, user)
   shown(db, viewer, id, access.entry(db, viewer, id, :change))
 }
@@ -129,6 +143,12 @@ spec fn is_logged(db: State, id: Str, author: Viewer, details: Details) -> Bool 
     and saved.night == details.night
     and saved.span == night.span_between(details.began, details.ended)
     and saved.severity == details.severity
+    and db.notes.row(id)
+      == (if details.note.is_blank() {
+        none
+      } else {
+        some(Private(saved.household_id, state.Note { text: details.note }))
+      })
 }
 
 export mutation change(
@@ -138,6 +158,12 @@ export mutation change(
   id: Text,
   details: Edit<Details>,
 ) -> Details {
+  claim if succeeds {
+    author = access.viewer(old db, user)
+    was = to_edit(user, old db, id).details
+    is_logged(db, id, author, details.over(was))
+  }
+
   viewer = access.viewer(db, user)
   as_saved = shown(db, viewer, id, access.entry(db, viewer, id, :change)).details
   edited = details.over(as_saved)

@@ -1,5 +1,5 @@
-// Proves that no reply gives away a note to anyone outside its household. Nothing calls this code.
-// Each proof makes a call, changes the note, and makes the call again.
+// Proves that replies keep a note from anyone outside its household, and the street from newcomers.
+// Nothing calls this code. Most proofs make a call, change the note, and make the call again.
 import calls { Edit, Seen }
 import time { Date }
 import server/backend { Now, Tx, User }
@@ -269,4 +269,30 @@ pub fn changed_note_stays_in_notes(
   }
 
   proof_only(identical(first, second))
+}
+
+// ## Someone who has joined, and has no household yet
+
+pub fn newcomer_sees_nothing(
+  user: User,
+  now: Now,
+  db: State,
+  id: Text,
+  cursor: Text?,
+  date: Date,
+  first: Date?,
+  last: Date?,
+) -> Bool fails nothing {
+  claim result
+
+  if user.role >= Role.coordinator.rank() or db.homes.has(user.id) { return true }
+  outcome(() => diary.list(user, db, cursor)) is :refused(_)
+    and outcome(() => diary.to_edit(user, db, id)) is :refused(_)
+    and outcome(() => diary.likely_night(user, now, db)) is :refused(_)
+    and outcome(() => nights.page(user, now, db, last)) is :refused(_)
+    and outcome(() => nights.one(user, now, db, date)) is :refused(_)
+    and outcome(() => quiet_hours.list(user, db)) is :refused(_)
+    and outcome(() => street.details(user, db)) is :refused(_)
+    and outcome(() => summary.between(user, now, db, first, last)) is :refused(_)
+    and outcome(() => timer.current(user, db)) is :refused(_)
 }
