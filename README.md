@@ -14,26 +14,47 @@ Coordinators read every note, decide who counts as a household, and can demote o
 
 ## What's proved and what's tested
 
-Proved of one night's entries, in src/tally.stet and share/night.stet:
+The proofs are about the server, and about calls that return. They take Stet's store, and its word on who is calling, on trust.
+
+**Times** (share/night.stet, src/timer.stet and src/diary.stet). It's proved that:
+- A time falls in the night that began at the latest noon. Times on either side of midnight make one span, which starts and ends at just those times.
+- A timer suggests the night and the minutes that the street's clock showed when its buttons were pressed. If it's stopped in another night, it suggests no end.
+- The function that logs entries accepts every valid one. It saves the night, times, rating and note that it was given, and so does a correction. Deciding whether an end has passed yet is only tested.
+
+**A night** (src/tally.stet, src/nights.stet and src/quiet_hours.stet). It's proved that:
+- It's worked out from all the entries that are saved for it, and no others. Its quiet hours are its weekday's, in the latest agreement that has started by then.
 - A household counts once in a minute if any of its entries covers it and the clocks didn't skip it. Otherwise it doesn't count.
 - The total is exactly the quiet-hour minutes that two different households reported, leaving out any that the clocks skipped. So one household alone always totals 0, and no total is longer than the quiet hours.
-- Each stretch of a band has the right number of households for all of its minutes. That no reported minute is missing from the band is only tested.
-- Times on either side of midnight make one span, with all the minutes between them.
+- The band has each reported minute once, in order, with the right number of households, and has no others. The stretches that it says count are exactly the total's minutes.
 
-Finding a night's entries, its quiet hours and its skipped hour is only tested. So is adding nights up into the summary.
+Finding the skipped hour is only tested, against every time zone's changes from 2000 to 2030. So are the number of households and the ratings on a night's own screen, and which four weeks a page of nights has.
 
-Proved of every mutation, in src/rules.stet:
-- Only a coordinator changes the households, who lives in them, the quiet hours or the street's details.
-- People write only their own entries and notes, for the household that they live in.
+**The summary** (src/summary.stet). It's proved that:
+- It has the dates that were asked for, unless they're after tonight, backward or over a year apart. Its total adds each night between its dates once.
+- Each minute of the total is in the right bar for its weekday, its hour and its worst rating. So each chart adds up to the total, as do the nights that are listed.
+- Every minute of its longest run counts, and no night has a longer one.
+- Its households confirming are exactly those that reported a minute of the total.
+
+**Every mutation** (src/rules.stet). These are proved, and checked again on every change:
+- Only a coordinator changes the households, who lives in them, the quiet hours, the street's details or someone else's name.
+- People write only their own entries and notes, for the household that they live in, and touch only their own timer.
 - Only its author deletes an entry, until they move out. After that, only its household or a coordinator does.
 - A household that has people or entries isn't removed.
 - A note belongs to its entry's household, and is deleted with it.
+- Nobody has entries for two households in one night.
 
-Only one function can open a note, and it's proved to do so just for the note's household and for coordinators. That no reply then gives a note away is tested, by playing a scene with one and without, and comparing all that outsiders are sent.
+Those proofs don't cover rows that another release saved, so the last three rules are checked on all the rows when a new release starts.
 
-That nobody logs for two households in one night is checked on every change, and isn't proved.
+**Privacy** (src/privacy.stet, src/access.stet and src/diary.stet). It's proved that:
+- Only one function can open a note, and it does so just for the note's household and for coordinators.
+- What a note says, and whether there is one, makes no difference to anyone else's reply or refusal. That covers every query that a neighbor can call, and the four mutations that save or delete a note.
+- Saving a note puts nothing of it in any other table.
+- The diary shows a neighbor only their own household's entries.
+- A neighbor who has no household is refused each of those queries, apart from the one for their own account.
 
-Everything else is only tested, including all of the page. Its figures, and where it draws a band, are compared with answers worked out by hand. test/full_year.py runs a year of entries through the built server.
+These proofs name the routes one by one, and say nothing of how long a reply takes. The other routes, and any that's added, are only tested, by playing a scene with a note and without, and comparing all that outsiders are sent. A new route that opens a note won't compile until it's listed in src/main.stet.
+
+**Everything else is only tested,** including accounts, who sees an email address or a timer, and all of the page. Its figures, and where it draws a band, are compared with answers worked out by hand. src/access.tests tries each route as each kind of user, and searches for requests that break a rule. test/full_year.py runs a year of entries through the built server.
 
 ## The code
 Start at src/state.stet for the data, src/rules.stet for how it may change, and src/access.stet for who may see it. The page starts in site/src/app.stet, and share/ has what both sides use.
