@@ -14,7 +14,7 @@ Coordinators read every note, decide who counts as a household, and can demote o
 
 ## What's proved and what's tested
 
-The proofs are about the server, and about calls that return. They take Stet's store, and its word on who is calling, on trust.
+The proofs are about the server, and about calls that return. They take Stet's store, and its word on who is calling, on trust. Those about times leave out the calendar's two ends, in the years 0 and 9999.
 
 **Times** (share/night.stet, src/timer.stet and src/diary.stet). It's proved that:
 - A time falls in the night that began at the latest noon. Times on either side of midnight make one span, which starts and ends at just those times.
@@ -48,7 +48,7 @@ Those proofs don't cover rows that another release saved, so the last three rule
 **Privacy** (src/privacy.stet, src/access.stet and src/diary.stet). It's proved that:
 - Only one function can open a note, and it does so just for the note's household and for coordinators.
 - What a note says, and whether there is one, makes no difference to anyone else's reply or refusal. That covers every query that a neighbor can call, and the four mutations that save or delete a note.
-- Saving a note puts nothing of it in any other table.
+- Saving a note puts nothing of it in the app's other tables.
 - The diary shows a neighbor only their own household's entries.
 - A neighbor who has no household is refused each of those queries, apart from the one for their own account.
 
