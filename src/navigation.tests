@@ -1,8 +1,11 @@
 // Getting from one screen to another.
-import test_tabs
+import test_tabs { BrowserTab, css }
 import server/scenarios
+import ./diary { heard, log }
 import ./main { play }
+import ./nights { noisy_street, Street }
 import ./street { coordinator }
+import ./timer
 
 with scenarios
 
@@ -12,4 +15,39 @@ test "Nights leads back to the first screen" with test_tabs {
     tab.click("Nights")
     expect tab.address() == "/" and tab.is_visible("Nights on Alder Row")
   })
+}
+
+test "every link has an address, and pressing it opens a screen" with test_tabs {
+  set_time_limit(5m)
+  play(() => {
+    Street { cora, ann, .. } = noisy_street()
+
+    // These bring out the links to older entries, and to a timed one.
+    for day in 1..=30 {
+      log(ann, heard("2027-01-{day.zero_pad(2)}", "23:00", "23:30"))
+    }
+
+    tab = ann.open_tab("/")
+    tab.click("It's loud now")
+    tab.click("It's stopped")
+
+    follow_links(cora.open_tab("/account"), ".shell > header a:not([role=menuitem])")
+    for screen in ["/", "/?last=2027-01-31", "/nights/2027-02-25", "/diary", "/nowhere"] {
+      tab.visit(screen)
+      follow_links(tab, ":is(main, .lone-card) a:not(.night ~ .night, section ~ section a)")
+    }
+  })
+}
+
+// An arrow has no text to press it by, so it only has to have an address.
+fn follow_links(tab: BrowserTab, selector: Str) {
+  (screen, labels) = (tab.address(), tab.texts(css(selector)))
+  expect not labels.is_empty() and (screen, tab.texts(css("a:not([href])"))) == (screen, [])
+  for label in labels.filter(it => not it.is_empty()) {
+    link = css(selector, text: label)
+    address = tab.attribute(link, "href")
+    tab.click(link)
+    expect tab.address() == address and (address, tab.count(css(".lone-card"))) == (address, 0)
+    tab.visit(screen)
+  }
 }
