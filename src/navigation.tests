@@ -9,11 +9,15 @@ import ./timer
 
 with scenarios
 
-test "Nights leads back to the first screen" with test_tabs {
+test "Nights leads back to the first screen, and the menu marks where you are" with test_tabs {
   play(() => {
     tab = coordinator().open_tab("/diary")
+    expect tab.texts(css("[aria-current]")) == ["Diary"]
     tab.click("Nights")
     expect tab.address() == "/" and tab.is_visible("Nights on Alder Row")
+    expect tab.texts(css("[aria-current]")) == ["Nights"]
+    tab.visit("/nights/2027-02-27")
+    expect tab.texts(css("[aria-current]")) == ["Nights"]
   })
 }
 

@@ -38,12 +38,12 @@ pub view Shell(children: view()) in Layout {
       <a class="brand" href="/"><Icon name={icons.moon_star}/>"Noise Diary"</a>
       if @me.is_coordinator or @me.household is not none {
         <nav>
-          <NavLink section=""><Icon name={icons.chart_no_axes_gantt}/>"Nights"</NavLink>
-          <NavLink section="diary"><Icon name={icons.notebook_pen}/>"Diary"</NavLink>
-          <NavLink section="summary"><Icon name={icons.file_text}/>"Summary"</NavLink>
-          <NavLink section="street"><Icon name={icons.volume_off}/>"Quiet hours"</NavLink>
+          <NavLink to="/"><Icon name={icons.chart_no_axes_gantt}/>"Nights"</NavLink>
+          <NavLink to="/diary"><Icon name={icons.notebook_pen}/>"Diary"</NavLink>
+          <NavLink to="/summary"><Icon name={icons.file_text}/>"Summary"</NavLink>
+          <NavLink to="/street"><Icon name={icons.volume_off}/>"Quiet hours"</NavLink>
           if @me.is_coordinator {
-            <NavLink section="people"><Icon name={icons.users}/>"People"</NavLink>
+            <NavLink to="/people"><Icon name={icons.users}/>"People"</NavLink>
           }
         </nav>
       }
@@ -53,11 +53,11 @@ pub view Shell(children: view()) in Layout {
   </div>
 }
 
-view NavLink(section: Str, children: view()) {
-  live shown = Text(router.segments().first() else "")
-  live is_current = @shown == section or (@shown == "nights" and section == "")
+view NavLink(to: Href, children: view()) {
+  live section = Text("/{router.segments().first() else ""}")
+  live is_current = @section == "{to}" or (@section == "/nights" and "{to}" == "/")
 
-  <a href="/{section}" aria-current={if @is_current { "page" }}>
+  <a href={to} aria-current={if @is_current { "page" }}>
     children()
   </a>
 }
