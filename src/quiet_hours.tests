@@ -87,3 +87,17 @@ test "an agreement is shown as ending the night before the next one starts" with
       == ["From Feb 1, 2027", "Jan 1, 2027 to Jan 31, 2027"]
   })
 }
+
+const promise = "This can be in the past. Totals for the nights before it won't change."
+
+test "giving saved hours a later first night doesn't promise to keep earlier totals"
+    with test_tabs {
+  play(() => {
+    cora = coordinator()
+    cora.send(Server.quiet_hours.add(usual_hours()))
+    tab = cora.open_tab("/street")
+    tab.click("Edit the hours from Jan 1, 2027")
+    tab.type("First night", "2027-03-01")
+    expect not tab.is_visible(promise)
+  })
+}
