@@ -1,9 +1,10 @@
 import test_tabs { css }
-import server/scenarios
+import server/scenarios { TestClient }
 import ../share/night { date, span }
 import ./diary { texts }
 import ./households { resident }
 import ./main { play }
+import ./nights
 import ./street { coordinator }
 
 with scenarios
@@ -99,5 +100,28 @@ test "giving saved hours a later first night doesn't promise to keep earlier tot
     tab.click("Edit the hours from Jan 1, 2027")
     tab.type("First night", "2027-03-01")
     expect not tab.is_visible(promise)
+  })
+}
+
+fn hours_in_february(cora: TestClient) -> List<(Date, Span?)> {
+  cora.send(Server.nights.page(none)).nights.map(it => (it.date, it.quiet))
+}
+
+test "the form warns of earlier nights just when saving it changes some" with test_tabs {
+  play(() => {
+    cora = coordinator()
+    cora.send(Server.quiet_hours.add(usual_hours("2027-02-10")))
+    tab = cora.open_tab("/street")
+    tab.click(each("Add quiet hours", "Edit the hours from Feb 10, 2027"))
+    first_night = date(each("2027-02-09", "2027-02-10", "2027-02-11", "2027-02-20"))
+    tab.type("First night", "{first_night}")
+    tab.type("Monday from", "21:00")
+    tab.click("Use Monday's hours every night")
+
+    (is_promised, is_warned) = (tab.is_visible(promise), tab.count(css("form .alert")) == 1)
+    before = hours_in_february(cora).filter(it => it.0 < first_night)
+    tab.click("Save quiet hours")
+    are_kept = hours_in_february(cora).filter(it => it.0 < first_night) == before
+    expect (is_promised, is_warned) == (are_kept, not are_kept)
   })
 }
