@@ -91,8 +91,7 @@ test "an agreement is shown as ending the night before the next one starts" with
 
 const promise = "This can be in the past. Totals for the nights before it won't change."
 
-test "giving saved hours a later first night doesn't promise to keep earlier totals"
-    with test_tabs {
+test "giving saved hours a later first night says which nights will lose them" with test_tabs {
   play(() => {
     cora = coordinator()
     cora.send(Server.quiet_hours.add(usual_hours()))
@@ -100,6 +99,7 @@ test "giving saved hours a later first night doesn't promise to keep earlier tot
     tab.click("Edit the hours from Jan 1, 2027")
     tab.type("First night", "2027-03-01")
     expect not tab.is_visible(promise)
+    expect tab.has_text(css("form"), "The nights from Jan 1, 2027 to Feb 28, 2027 will lose")
   })
 }
 

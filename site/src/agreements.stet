@@ -7,6 +7,7 @@ import widgets/dialog
 import ../../share/night
 import ../../src/quiet_hours { Agreement, Hours }
 import ./layout { Field }
+import ./words
 
 pub view AgreementCard(agreement: Agreement, last_night: time.Date?, may_change: Bool) {
   live decision = calls.deciding_on(agreement)
@@ -115,11 +116,11 @@ view AgreementEditor(agreement: Agreement, on.close) {
       on.close()
     }
   >
-    <AgreementFields agreement={edit @draft} on.cancel={on.close()}/>
+    <AgreementFields agreement={edit @draft} saved_start={agreement.first_night} on.cancel={on.close()}/>
   </form>
 }
 
-view AgreementFields(edit agreement: Draft<Agreement>, on.cancel) {
+view AgreementFields(edit agreement: Draft<Agreement>, saved_start: time.Date? = none, on.cancel) {
   fn copy_monday() {
     monday = @agreement.nights.first()?.value() else return
     for edit hours in @agreement.nights { hours.set(monday) }
@@ -128,7 +129,13 @@ view AgreementFields(edit agreement: Draft<Agreement>, on.cancel) {
   <div class="row">
     <Field label="First night" type="date" value={edit @agreement.first_night} required/>
   </div>
-  <p class="muted">"This can be in the past. Totals for the nights before it won't change."</p>
+  if (saved_start, @agreement.first_night.value()) is (some(saved), some(typed)) and saved < typed {
+    <p class="alert warning" role="status">
+      "The nights from {words.period(saved, night.shift(typed, -1))} will lose these hours, which can change their totals. If the venue has agreed to new hours, cancel this and add them instead."
+    </p>
+  } else {
+    <p class="muted">"This can be in the past. Totals for the nights before it won't change."</p>
+  }
   for i, hours in @agreement.nights key i {
     day = weekday_name(i)
     <div class="hours-row">
