@@ -1,4 +1,4 @@
-import test_tabs
+import test_tabs { css }
 import server/scenarios { kill, wait }
 import ./diary { diary_of, heard, saturday, texts }
 import ./households { resident }
@@ -83,5 +83,31 @@ test "a timer that was forgotten past noon suggests no end, and can be discarded
     tab.click("Discard")
     tab.click("Discard them")
     expect tab.is_visible("It's loud now") and diary_of(ann).is_empty()
+  })
+}
+
+test "a form that was left open doesn't log its entry twice, or clear the next timer"
+    with test_tabs {
+  play(() => {
+    ann = resident(coordinator(honolulu), "ann", "No. 1")
+    phone = ann.open_tab("/", browser: "phone")
+    phone.click("It's loud now")
+    wait(10m)
+    phone.click("It's stopped")
+    laptop = ann.open_tab("/log/timed")
+    laptop.click("Disruptive")
+    laptop.type("Note", "Drums")
+
+    for step in ["Finish the entry", "Disruptive", "Save entry", "Nights", "It's loud now"] {
+      phone.click(step)
+    }
+
+    wait(20m)
+    for _press in 1..=2 {
+      laptop.click("Save entry")
+      expect diary_of(ann).size == 1 and ann.send(Server.timer.current())?.is_running == true
+    }
+
+    expect laptop.has_text(css("form"), "already been logged") and laptop.value("Note") == "Drums"
   })
 }
