@@ -111,3 +111,31 @@ test "a form that was left open doesn't log its entry twice, or clear the next t
     expect laptop.has_text(css("form"), "already been logged") and laptop.value("Note") == "Drums"
   })
 }
+
+test "no press that was meant for one timer touches the next" with test_tabs {
+  play(() => {
+    ann = resident(coordinator(honolulu), "ann", "No. 1")
+    phone = ann.open_tab("/", browser: "phone")
+    phone.click("It's loud now")
+    wait(each(0m, 10m))
+
+    (screen, steps) = each(
+      ("/", "It's stopped"),
+      ("/", "Discard, Discard them"),
+      ("/log/timed", "Disruptive, Save entry"),
+    )
+    laptop = ann.open_tab(screen)
+    if screen == "/log/timed" {
+      laptop.type("Began", "22:00")
+      laptop.type("Ended", "22:30")
+    }
+
+    laptop.set_network(:late_request(8s))
+    for step in steps.split_text(", ") { laptop.click(step) }
+    for step in ["Discard", "Discard them", "It's loud now"] { phone.click(step) }
+    next = ann.send(Server.timer.current())
+    wait(20s)
+    expect next?.is_running == true and ann.send(Server.timer.current()) == next
+    expect diary_of(ann).is_empty() and laptop.screen().contains("already been logged or discarded")
+  })
+}
