@@ -10,7 +10,7 @@ import ./main { play }
 import ./people { invited }
 import ./quiet_hours { usual_hours }
 import ./street { coordinator, setting_up }
-import ./timer
+import ./timer { start_timer }
 import ./reset
 
 // This fails if a user can see or change what's another's, or use what's only for coordinators. It
@@ -85,8 +85,9 @@ fn try_writes(outsider: TestClient, entry_id: Str) {
   _ = outsider.post_call(Server.diary.add(guess))
   _ = outsider.post_call(Server.diary.change(entry_id, calls.Edit.of(guess, guess)))
   _ = outsider.post_call(Server.diary.delete(calls.Seen.of(seen)))
-  _ = outsider.post_call(Server.timer.finish(guess))
+  _ = outsider.post_call(Server.timer.finish(Moment.epoch(), guess))
   _ = outsider.post_call(Server.timer.start())
+  _ = outsider.post_call(Server.timer.stop(Moment.epoch()))
   _ = outsider.post_call(Server.street.save(setting_up("UTC")))
 
   hours = usual_hours()
@@ -164,9 +165,8 @@ fn invite_three(cora: TestClient, sender: TestClient, name: Str) -> Text {
 fn keep_a_diary(user: TestClient, name: Str) {
   log(user, heard(saturday, "23:00", "01:00", note: "{name} woke up."))
   user.send(Server.diary.delete(calls.Seen.of(log(user, heard(saturday, "21:00", "22:00")))))
-  user.send(Server.timer.start())
-  user.send(Server.timer.finish(heard(saturday, "02:00", "03:00")))
-  user.send(Server.timer.start())
+  user.send(Server.timer.finish(start_timer(user), heard(saturday, "02:00", "03:00")))
+  user.send(Server.timer.stop(start_timer(user)))
 }
 
 // Gives the search an example of each of these, and leaves things so that it can replay them.

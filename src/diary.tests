@@ -4,7 +4,7 @@ import ./account { joined, signed_in }
 import ./households { household_named, move, resident }
 import ./main { play }
 import ./street { coordinator }
-import ./timer
+import ./timer { start_timer }
 
 with scenarios
 
@@ -124,12 +124,12 @@ test "someone who has moved can't get into a night that they logged by a correct
     before_moving = log(ann, heard(saturday, "23:00", "23:30")).details
     move(cora, "ann", "No. 2")
     saved = log(ann, heard("2027-02-28", "23:00", "23:30"))
-    ann.send(Server.timer.start())
+    started = start_timer(ann)
 
     refusal = "You've already logged that night for another household."
     expect ann.send(Server.diary.change(saved.id, Edit.of(saved.details, before_moving))) fails e
       and e.message == refusal
-    expect ann.send(Server.timer.finish(before_moving)) fails e and e.message == refusal
+    expect ann.send(Server.timer.finish(started, before_moving)) fails e and e.message == refusal
     expect ann.send(Server.timer.current()) is not none
   })
 }

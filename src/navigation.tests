@@ -5,7 +5,6 @@ import ./diary { heard, log }
 import ./main { play }
 import ./nights { noisy_street, Street }
 import ./street { coordinator }
-import ./timer
 
 with scenarios
 

@@ -205,11 +205,12 @@ pub fn timer_finish(
   change: NoteChange,
   now: Now,
   tx: Tx,
+  started: Moment,
   details: diary.Details,
 ) -> ProofOnly<Bool> {
   claim result
 
-  cannot_tell(user, edit db, change, it => finish(user, now, it, tx, details))
+  cannot_tell(user, edit db, change, it => finish(user, now, it, tx, started, details))
 }
 
 fn add(user: User, now: Now, db: State, tx: Tx, details: diary.Details) -> (Text, State) {
@@ -219,11 +220,18 @@ fn add(user: User, now: Now, db: State, tx: Tx, details: diary.Details) -> (Text
   effects(db, copied => diary.add(user, now, edit copied, edit own_tx, details))
 }
 
-fn finish(user: User, now: Now, db: State, tx: Tx, details: diary.Details) -> State {
+fn finish(
+  user: User,
+  now: Now,
+  db: State,
+  tx: Tx,
+  started: Moment,
+  details: diary.Details,
+) -> State {
   var own_tx = copy tx
 
   // allow(lost-edit): this is a dry run.
-  effects(db, copied => timer.finish(user, now, edit copied, edit own_tx, details)).1
+  effects(db, copied => timer.finish(user, now, edit copied, edit own_tx, started, details)).1
 }
 
 // ## What someone writes in a note isn't copied to any other table
@@ -233,6 +241,7 @@ pub fn new_note_stays_in_notes(
   now: Now,
   db: State,
   tx: Tx,
+  started: Moment,
   details: diary.Details,
   note: NoteText,
 ) -> ProofOnly<Bool> fails nothing {
@@ -242,8 +251,8 @@ pub fn new_note_stays_in_notes(
   added =
     (outcome(() => add(user, now, db, tx, details)), outcome(() => add(user, now, db, tx, other)))
   timed = (
-    outcome(() => finish(user, now, db, tx, details)),
-    outcome(() => finish(user, now, db, tx, other)),
+    outcome(() => finish(user, now, db, tx, started, details)),
+    outcome(() => finish(user, now, db, tx, started, other)),
   )
   proof_only(identical(added.0, added.1) and identical(timed.0, timed.1))
 }

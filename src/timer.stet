@@ -9,9 +9,15 @@ import ./clock
 import ./diary
 import ./state { State, Timer }
 
-// `ended` is none if the timer was left running past noon, since that's unlikely to be the real
-// end.
-pub data Timing { night: Date, began: TimeOfDay, ended: TimeOfDay?, is_running: Bool }
+// `started` tells this timer from the same person's next. `ended` is none if it was left running
+// past noon, since that's unlikely to be the real end.
+pub data Timing {
+  started: Moment,
+  night: Date,
+  began: TimeOfDay,
+  ended: TimeOfDay?,
+  is_running: Bool,
+}
 
 export query current(user: User, db: State) -> Timing? {
   db.timers.get(access.viewer(db, user).id).map(timer => shown(db, timer))
@@ -37,6 +43,7 @@ fn shown(db: State, timer: Timer) -> Timing {
 
   zone = clock.zone_of(db)
   var timing = Timing {
+    started: timer.started,
     night: clock.night_at(zone, timer.started),
     began: clock.time_at(zone, timer.started),
     ended: none,
@@ -60,24 +67,35 @@ export mutation start(user: User, now: Now, edit db: State) {
   db.timers.insert(user.id, Timer { started: now })
 }
 
-export mutation stop(user: User, now: Now, edit db: State) {
-  timer = own_timer(db, user)
+export mutation stop(user: User, now: Now, edit db: State, started: Moment) {
+  timer = own_timer(db, user, started)
   db.timers.put(user.id, Timer { ..timer, stopped: timer.stopped else now })
 }
 
 export mutation discard(user: User, edit db: State, seen: Seen<Timing>) {
-  seen.check_unchanged(shown(db, own_timer(db, user)))
+  seen.check_unchanged(shown(db, own_timer(db, user, seen.value.started)))
   db.timers.remove(user.id)
 }
 
 // Logs the entry and clears the timer together, so two devices can't both log it.
-export mutation finish(user: User, now: Now, edit db: State, edit tx: Tx, details: diary.Details) {
-  _ = own_timer(db, user)
+export mutation finish(
+  user: User,
+  now: Now,
+  edit db: State,
+  edit tx: Tx,
+  started: Moment,
+  details: diary.Details,
+) {
+  _ = own_timer(db, user, started)
   diary.insert(edit db, access.viewer(db, user), tx.new_id(), details, now)
   db.timers.remove(user.id)
 }
 
-fn own_timer(db: State, user: User) -> Timer {
-  db.timers.get(access.viewer(db, user).id)
-    else fail calls.not_found("That disturbance has already been logged or discarded.")
+// A call has to say which timer it means, since another device may have started a new one.
+fn own_timer(db: State, user: User, started: Moment) -> Timer {
+  if db.timers.get(access.viewer(db, user).id) is some(timer) and timer.started == started {
+    return timer
+  }
+
+  fail calls.not_found("That disturbance has already been logged or discarded.")
 }

@@ -1,5 +1,5 @@
 import test_tabs { css }
-import server/scenarios { kill, wait }
+import server/scenarios { TestClient, kill, wait }
 import ./diary { diary_of, heard, saturday, texts }
 import ./households { resident }
 import ./main { play }
@@ -9,6 +9,12 @@ with scenarios
 
 // A scene starts at 23:00 on Sunday there.
 const honolulu = "Pacific/Honolulu"
+
+// Returns what later calls know the timer by.
+pub fn start_timer(person: TestClient) -> Moment {
+  person.send(Server.timer.start())
+  person.send(Server.timer.current())?.started else panic("it was just started")
+}
 
 test "a neighbor times some noise across midnight and a restart, and finishes the entry later"
     with test_tabs {
@@ -29,6 +35,8 @@ test "a neighbor times some noise across midnight and a restart, and finishes th
     tab.click("Save entry")
     expect diary_of(ann).map(entry => entry.details) == [heard("2027-02-28", "23:00", "00:10")]
     expect ann.send(Server.timer.current()) is none
+    tab.back()
+    expect tab.is_visible("That disturbance has already been logged or discarded.")
   })
 }
 
@@ -36,10 +44,11 @@ test "a timer that's started after midnight belongs to the evening before" {
   play(() => {
     ann = resident(coordinator(honolulu), "ann", "No. 1")
     wait(90m)
-    ann.send(Server.timer.start())
+    started = start_timer(ann)
     wait(20m)
-    ann.send(Server.timer.stop())
+    ann.send(Server.timer.stop(started))
     expect ann.send(Server.timer.current()) == Timing {
+      started,
       night: night.date("2027-02-28"),
       began: night.clock("00:30"),
       ended: night.clock("00:50"),
@@ -51,19 +60,19 @@ test "a timer that's started after midnight belongs to the evening before" {
 test "a second device can't restart a timer, move its end or log it again" {
   play(() => {
     ann = resident(coordinator(honolulu), "ann", "No. 1")
-    ann.send(Server.timer.start())
+    started = start_timer(ann)
     running = ann.send(Server.timer.current()) else never
     wait(10m)
     expect ann.send(Server.timer.start()) fails e
       and e.message.starts_with("You've already started")
-    ann.send(Server.timer.stop())
+    ann.send(Server.timer.stop(started))
     wait(10m)
-    ann.send(Server.timer.stop())
+    ann.send(Server.timer.stop(started))
     expect ann.send(Server.timer.current())?.ended?.minute == 10
     expect ann.send(Server.timer.discard(Seen.of(running))) fails e
       and e.code == "changed_elsewhere"
 
-    finishing = Server.timer.finish(heard(saturday, "23:00", "23:10"))
+    finishing = Server.timer.finish(started, heard(saturday, "23:00", "23:10"))
     ann.send(finishing)
     expect ann.send(finishing) fails e and e.message.contains("already been logged")
     expect diary_of(ann).size == 1
@@ -73,9 +82,9 @@ test "a second device can't restart a timer, move its end or log it again" {
 test "a timer that was forgotten past noon suggests no end, and can be discarded" with test_tabs {
   play(() => {
     ann = resident(coordinator(honolulu), "ann", "No. 1")
-    ann.send(Server.timer.start())
+    started = start_timer(ann)
     wait(25h)
-    ann.send(Server.timer.stop())
+    ann.send(Server.timer.stop(started))
     tab = ann.open_tab("/log/timed")
     expect tab.value("Evening of") == "2027-02-28" and tab.value("Ended") == ""
 

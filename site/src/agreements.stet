@@ -116,7 +116,11 @@ view AgreementEditor(agreement: Agreement, on.close) {
       on.close()
     }
   >
-    <AgreementFields agreement={edit @draft} saved_start={agreement.first_night} on.cancel={on.close()}/>
+    <AgreementFields
+      agreement={edit @draft}
+      saved_start={agreement.first_night}
+      on.cancel={on.close()}
+    />
   </form>
 }
 

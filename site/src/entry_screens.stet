@@ -31,17 +31,27 @@ view LogScreen(date: Date? = none) at "/log" in Shell {
 }
 
 view TimedScreen() at "/log/timed" in Shell {
-  live timing = await Server.timer.current()
-  var draft = Draft<Details>.blank()
-    .preset((edit new) => if @timing is some(timed) { fill_in(edit new, timed) })
+  live current = await Server.timer.current()
+
+  // The form stays with the timer that it was opened for, whatever another device does.
+  var opened = @current
 
   <title>"Finish the entry"</title>
+  match @opened {
+    some(timing) => <TimedForm timing={timing}/>
+    none => <p class="empty">"That disturbance has already been logged or discarded."</p>
+  }
+}
+
+view TimedForm(timing: Timing) {
+  var draft = Draft<Details>.blank().preset((edit new) => fill_in(edit new, timing))
+
   <form
     class="card entry-form"
     edits={edit @draft}
-    key={1}
+    key={timing.started.ms()}
     on.submit={
-      await Server.timer.finish(form)
+      await Server.timer.finish(timing.started, form)
       form.reset()
       show_saved()
     }

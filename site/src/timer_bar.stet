@@ -38,7 +38,9 @@ pub view TimerBar(timing: Timing) {
       "Discard"
     </button>
     if timing.is_running {
-      <button class="primary" on.click={await Server.timer.stop()}>"It's stopped"</button>
+      <button class="primary" on.click={await Server.timer.stop(timing.started)}>
+        "It's stopped"
+      </button>
     } else {
       <a class="button primary" href="/log/timed">"Finish the entry"</a>
     }
