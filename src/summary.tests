@@ -104,6 +104,21 @@ test "two hours on the clock count as one on the night that it goes forward" {
   })
 }
 
+test "noise that goes on while the clocks go forward has no break" with test_tabs {
+  play(() => {
+    cora = coordinator("Europe/London")
+    cora.send(Server.quiet_hours.add(usual_hours("2026-01-01")))
+    for name in ["ann", "bo"] {
+      person = resident(cora, name, "{name}'s")
+      log(person, heard("2026-03-27", "00:30", "01:45"))
+      log(person, heard("2026-03-28", "00:30", "03:00"))
+    }
+
+    expect texts(cora.open_tab("/summary?first=2026-03-01"), ".stats dd")[3..]
+      == ["1 h 30 min", "Night of Sat, Mar 28, 12:30 AM – 3:00 AM"]
+  })
+}
+
 test "of two runs that are as long, the earlier is the longest, and noon ends a run" {
   (first, last) = (date("2027-02-26"), date("2027-02-27"))
   (until_noon, from_noon) = (night.span("11:00", "12:00"), night.span("12:00", "13:00"))
