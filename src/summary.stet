@@ -151,7 +151,7 @@ spec fn with_rating(heard: Evidence, minutes: [Int], rating: Int) -> Int {
 spec fn is_longest(longest: Run?, period: [Evidence]) -> Bool {
   (if longest is some(run) {
     any heard in period { is_unbroken(run, heard) }
-  }) and every heard in period { has_none_longer(heard, length_of(longest)) }
+  }) and every heard in period { heard.has_none_longer(length_of(longest)) }
 }
 
 spec fn length_of(run: Run?) -> Int {
@@ -160,12 +160,6 @@ spec fn length_of(run: Run?) -> Int {
 
 spec fn is_unbroken(run: Run, heard: Evidence) -> Bool {
   run.date == heard.date and all_count(heard, run.span)
-}
-
-spec fn has_none_longer(heard: Evidence, length: Int) -> Bool {
-  every span: Span {
-    if all_count(heard, span) { span.end - span.start <= length }
-  }
 }
 
 spec fn all_count(heard: Evidence, span: Span) -> Bool {
@@ -246,7 +240,7 @@ fn Summary.add_night(edit self, take drawn: Night) {
 fn keep_longest(edit longest: Run?, heard: Evidence, runs: [Span]) {
   proved require are_runs_of(runs, heard)
   claim longest == old longest or (longest is some(run) and is_unbroken(run, heard))
-  claim length_of(longest) >= length_of(old longest) and has_none_longer(heard, length_of(longest))
+  claim length_of(longest) >= length_of(old longest) and heard.has_none_longer(length_of(longest))
 
   for span in runs {
     if span.length() > (longest?.span.length() else 0) { longest = Run { date: heard.date, span } }

@@ -93,6 +93,23 @@ pub fn Evidence.total(self) -> Size {
   total
 }
 
+// How long it really was from `start` to `end`, which is less if the clocks went forward.
+pub spec fn Evidence.elapsed(self, start: Int, end: Int) -> Int {
+  jumped = if @skipped is some(gap) { max(0, min(end, gap.end) - max(start, gap.start)) } else { 0 }
+  end - start - jumped
+}
+
+// Whether every minute that really passed from `start` to `end` counts.
+pub spec fn Evidence.has_no_break(self, start: Int, end: Int) -> Bool {
+  every minute in start..end { @should_count(minute) or is_within(@skipped, minute) }
+}
+
+pub spec fn Evidence.has_none_longer(self, minutes: Int) -> Bool {
+  every span: Span {
+    if @has_no_break(span.start, span.end) { @elapsed(span.start, span.end) <= minutes }
+  }
+}
+
 // Returns the stretches in which anyone was disturbed, in order.
 pub fn Evidence.band(self) -> List<Stretch> {
   claim every stretch in result { @agrees_with(stretch) and stretch.households > 0 }
