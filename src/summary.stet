@@ -10,10 +10,7 @@ import ./access { Viewer }
 import ./clock
 import ./nights { Night }
 import ./state { State }
-import ./tally { Evidence }
-
-// Minutes that count toward the total, with no break between them.
-pub data Run { date: Date, span: Span }
+import ./tally { Evidence, Run }
 
 // Each of the `by_` lists divides up the total.
 pub data Summary {
@@ -101,7 +98,7 @@ fn summarize(first: Date, last: Date, period: [Evidence]) -> Summary {
     runs = counted_runs(drawn.band)
     summary.add_to_charts(heard, runs)
     proof runs_are_whole(heard, runs)
-    keep_longest(edit summary.longest, heard, runs)
+    keep_longest(edit summary.longest, heard)
     add_households(edit households, heard, runs)
     summary.add_night(drawn)
   }
@@ -147,19 +144,11 @@ spec fn with_rating(heard: Evidence, minutes: [Int], rating: Int) -> Int {
   minutes.count(minute => heard.is_worst_between(minute, minute + 1, rating))
 }
 
-// All of its minutes count, and no night has more in a row that do.
+// It's a run in one of the nights, and none of them has a longer one.
 spec fn is_longest(longest: Run?, period: [Evidence]) -> Bool {
   (if longest is some(run) {
-    any heard in period { is_unbroken(run, heard) }
-  }) and every heard in period { heard.has_none_longer(length_of(longest)) }
-}
-
-spec fn length_of(run: Run?) -> Int {
-  if run is some(it) { it.span.end - it.span.start } else { 0 }
-}
-
-spec fn is_unbroken(run: Run, heard: Evidence) -> Bool {
-  run.date == heard.date and all_count(heard, run.span)
+    any heard in period { heard.has_run(run) }
+  }) and every heard in period { heard.has_none_longer(longest?.minutes else 0) }
 }
 
 spec fn all_count(heard: Evidence, span: Span) -> Bool {
@@ -237,21 +226,13 @@ fn Summary.add_night(edit self, take drawn: Night) {
   if drawn.total > 0 { @nights.push(drawn) }
 }
 
-fn keep_longest(edit longest: Run?, heard: Evidence, runs: [Span]) {
-  proved require are_runs_of(runs, heard)
-  claim longest == old longest or (longest is some(run) and is_unbroken(run, heard))
-  claim length_of(longest) >= length_of(old longest) and heard.has_none_longer(length_of(longest))
+fn keep_longest(edit longest: Run?, heard: Evidence) {
+  claim longest == old longest or (longest is some(run) and heard.has_run(run))
+  claim (longest?.minutes else 0) >= ((old longest)?.minutes else 0)
+  claim heard.has_none_longer(longest?.minutes else 0)
 
-  for span in runs {
-    if span.length() > (longest?.span.length() else 0) { longest = Run { date: heard.date, span } }
-  }
-
-  prove every run in runs { run.end - run.start <= length_of(longest) }
-  prove every span: Span {
-    if all_count(heard, span) { span.end - span.start <= length_of(longest) }
-  } by {
-    prove heard.should_count(span.start)
-  }
+  found = heard.longest_run()
+  if (found?.minutes else 0) > (longest?.minutes else 0) { longest = found }
 }
 
 fn add_households(edit ids: Set<Text>, heard: Evidence, runs: [Span]) {

@@ -136,7 +136,7 @@ test "of two runs that are as long, the earlier is the longest, and noon ends a 
 
   summary = summarize(first, last, period)
   expect summary.total == 120 and summary.households == 2
-  expect summary.longest == Run { date: first, span: until_noon }
+  expect summary.longest == Run { date: first, span: until_noon, minutes: 60 }
   expect summary.by_hour[0] == 60 and summary.by_hour[23] == 60
 }
 

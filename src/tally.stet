@@ -93,21 +93,71 @@ pub fn Evidence.total(self) -> Size {
   total
 }
 
-// How long it really was from `start` to `end`, which is less if the clocks went forward.
-pub spec fn Evidence.elapsed(self, start: Int, end: Int) -> Int {
-  jumped = if @skipped is some(gap) { max(0, min(end, gap.end) - max(start, gap.start)) } else { 0 }
-  end - start - jumped
+// Minutes that count toward the total, with no break between them. The clocks going forward isn't a
+// break, so `minutes` can be less than the span's length.
+pub data Run { date: Date, span: Span, minutes: Size }
+
+// Returns the earliest, if several are as long.
+pub fn Evidence.longest_run(self) -> Run? {
+  claim if result is some(run) { @has_run(run) }
+  claim @has_none_longer(result?.minutes else 0)
+
+  var longest: Run? = none, start = 0, minutes = 0
+  for minute in 0..minutes_in_night {
+    invariant if longest is some(run) { @has_run(run) }
+    invariant 0 <= minutes <= (longest?.minutes else 0)
+    invariant if minutes > 0 {
+      0 <= start < minute and @should_count(start) and @has_no_break(start, minute) and minutes == @elapsed(start, minute)
+    }
+
+    invariant every from in 0..=minute {
+      if @has_no_break(from, minute) { @elapsed(from, minute) <= minutes }
+    }
+
+    invariant every span: Span {
+      if span.end <= minute and @has_no_break(span.start, span.end) {
+        @elapsed(span.start, span.end) <= (longest?.minutes else 0)
+      }
+    }
+
+    if @counts(minute) {
+      if minutes == 0 { start = minute }
+      minutes += 1
+      if minutes > (longest?.minutes else 0) {
+        longest = Run { date: @date, span: Span { start, end: minute + 1 }, minutes }
+      }
+    } else if not is_within(@skipped, minute) {
+      minutes = 0
+    }
+  }
+
+  longest
 }
 
-// Whether every minute that really passed from `start` to `end` counts.
-pub spec fn Evidence.has_no_break(self, start: Int, end: Int) -> Bool {
-  every minute in start..end { @should_count(minute) or is_within(@skipped, minute) }
+pub spec fn Evidence.has_run(self, run: Run) -> Bool {
+  Span { start, end } = run.span
+  run.date == @date
+    and @should_count(start)
+    and @should_count(end - 1)
+    and @has_no_break(start, end)
+    and run.minutes == @elapsed(start, end)
 }
 
 pub spec fn Evidence.has_none_longer(self, minutes: Int) -> Bool {
   every span: Span {
     if @has_no_break(span.start, span.end) { @elapsed(span.start, span.end) <= minutes }
   }
+}
+
+// Whether every minute that really passed from `start` to `end` counts.
+spec fn Evidence.has_no_break(self, start: Int, end: Int) -> Bool {
+  every minute in start..end { @should_count(minute) or is_within(@skipped, minute) }
+}
+
+// How long it really was from `start` to `end`, which is less if the clocks went forward.
+spec fn Evidence.elapsed(self, start: Int, end: Int) -> Int {
+  jumped = if @skipped is some(gap) { max(0, min(end, gap.end) - max(start, gap.start)) } else { 0 }
+  end - start - jumped
 }
 
 // Returns the stretches in which anyone was disturbed, in order.

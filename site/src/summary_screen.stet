@@ -91,7 +91,7 @@ view Figures(report: Summary) {
     if report.longest is some(run) {
       <div>
         <dt>"Longest without a break"</dt>
-        <dd>{words.length(run.span.length())}</dd>
+        <dd>{words.length(run.minutes)}</dd>
         <dd>"Night of {words.short_night(run.date)}, {words.times(run.span)}"</dd>
       </div>
     }
