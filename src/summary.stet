@@ -5,7 +5,7 @@ import time { Date, epoch_day }
 import server/backend { Now, User }
 import ../share/night { Span }
 import ../share/severity { Severity }
-import ../share/stretch { counted_minutes, is_in_order, Stretch }
+import ../share/stretch { counted_minutes, Stretch }
 import ./access { Viewer }
 import ./clock
 import ./nights { Night }
@@ -95,11 +95,11 @@ fn summarize(first: Date, last: Date, period: [Evidence]) -> Summary {
       and summary.by_worst_rating.sum() == summary.total
 
     drawn = Night(heard)
-    runs = counted_runs(drawn.band)
-    summary.add_to_charts(heard, runs)
-    proof runs_are_whole(heard, runs)
+    spans = counted_spans(drawn.band)
+    summary.add_to_charts(heard, spans)
+    proof spans_are_counted(heard, spans)
     keep_longest(edit summary.longest, heard)
-    add_households(edit households, heard, runs)
+    add_households(edit households, heard, spans)
     summary.add_night(drawn)
   }
 
@@ -176,48 +176,21 @@ spec fn any_counts(heard: Evidence, span: Span) -> Bool {
   any minute in span.start..span.end { heard.should_count(minute) }
 }
 
-// They have just the minutes that count, and each goes on for as long as those do.
-spec fn are_runs_of(runs: [Span], heard: Evidence) -> Bool {
-  (every run in runs { all_count(heard, run) and not heard.should_count(run.end) })
-    and every minute in 0..night.minutes_in_night {
-      if heard.should_count(minute) {
-        any run in runs { run.has(minute) }
-      }
+// They have just the minutes that count.
+spec fn are_counted_spans(spans: [Span], heard: Evidence) -> Bool {
+  (every span in spans { all_count(heard, span) }) and every minute in 0..night.minutes_in_night {
+    if heard.should_count(minute) {
+      any span in spans { span.has(minute) }
     }
-}
-
-spec fn are_apart(runs: [Span]) -> Bool {
-  every j in 0..runs.size {
-    every i in 0..j { runs[i].end < runs[j].start }
   }
 }
 
 spec fn minutes_in(spans: [Span]) -> [Int] { spans.flat_map(span => span.minutes()) }
 
-// Joins the stretches that count wherever they touch.
-fn counted_runs(band: [Stretch]) -> List<Span> {
+fn counted_spans(band: [Stretch]) -> List<Span> {
   claim minutes_in(result) == counted_minutes(band)
-  claim if is_in_order(band) { are_apart(result) }
 
-  var runs = List<Span>()
-  for done, stretch in band {
-    invariant minutes_in(runs) == counted_minutes(band[..done])
-    invariant if is_in_order(band) {
-      are_apart(runs) and every run in runs { done > 0 and run.end <= band[done - 1].span.end }
-    }
-
-    if not stretch.counts() { continue }
-    var start = stretch.span.start
-    if runs.last() is some(last) and last.end == start {
-      proof range_list_join(last.start, start, stretch.span.end)
-      start = last.start
-      _ = runs.pop()
-    }
-
-    runs.push(Span { start, end: stretch.span.end })
-  }
-
-  runs
+  band.filter(stretch => stretch.counts()).map(stretch => stretch.span)
 }
 
 fn Summary.add_night(edit self, take drawn: Night) {
@@ -235,32 +208,32 @@ fn keep_longest(edit longest: Run?, heard: Evidence) {
   if (found?.minutes else 0) > (longest?.minutes else 0) { longest = found }
 }
 
-fn add_households(edit ids: Set<Text>, heard: Evidence, runs: [Span]) {
-  proved require are_runs_of(runs, heard)
+fn add_households(edit ids: Set<Text>, heard: Evidence, spans: [Span]) {
+  proved require are_counted_spans(spans, heard)
   claim every id: Text { ids.has(id) == ((old ids).has(id) or confirms(id, heard)) }
 
   for entry in heard.entries {
-    proof overlap_counts(heard, runs, entry.span)
-    if runs.any(run => run.overlaps(entry.span)) { ids.add(entry.household_id) }
+    proof overlap_counts(heard, spans, entry.span)
+    if spans.any(span => span.overlaps(entry.span)) { ids.add(entry.household_id) }
   }
 }
 
-fn Summary.add_to_charts(edit self, heard: Evidence, runs: [Span]) {
-  claim @has_charted(old self, heard, minutes_in(runs))
+fn Summary.add_to_charts(edit self, heard: Evidence, spans: [Span]) {
+  claim @has_charted(old self, heard, minutes_in(spans))
 
-  for done, run in runs {
-    invariant @has_charted(old self, heard, minutes_in(runs[..done]))
+  for done, span in spans {
+    invariant @has_charted(old self, heard, minutes_in(spans[..done]))
 
-    @add_run(heard, run)
+    @add_span(heard, span)
   }
 }
 
-fn Summary.add_run(edit self, heard: Evidence, run: Span) {
-  claim @has_charted(old self, heard, run.minutes())
+fn Summary.add_span(edit self, heard: Evidence, span: Span) {
+  claim @has_charted(old self, heard, span.minutes())
 
   day = heard.date.weekday() - 1
-  for minute in run.start..run.end {
-    invariant @has_charted(old self, heard, range_list(run.start, minute))
+  for minute in span.start..span.end {
+    invariant @has_charted(old self, heard, range_list(span.start, minute))
 
     worst = heard.worst_during(Span { start: minute, end: minute + 1 })
       else panic("a minute that counts was reported")

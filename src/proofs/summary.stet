@@ -1,31 +1,32 @@
-// Lemmas that tie a night's runs to the minutes that count.
+// Lemmas that tie a night's spans to the minutes that count.
 part of summary
 
-proof fn runs_are_whole(heard: Evidence, runs: [Span]) {
-  require minutes_in(runs) == heard.minutes_to_count(), are_apart(runs)
-  claim are_runs_of(runs, heard)
+proof fn spans_are_counted(heard: Evidence, spans: [Span]) {
+  require minutes_in(spans) == heard.minutes_to_count()
+  claim are_counted_spans(spans, heard)
 
   prove every minute in 0..=night.minutes_in_night {
-    heard.should_count(minute) == any run in runs { run.has(minute) }
+    heard.should_count(minute) == any counted in spans { counted.has(minute) }
   } by {
-    minutes_in_has(runs, minute)
+    minutes_in_has(spans, minute)
     prove heard.minutes_to_count().has(minute) == heard.should_count(minute)
   }
 }
 
-proof fn minutes_in_has(runs: [Span], minute: Int) {
-  claim minutes_in(runs).has(minute) == any run in runs { run.start <= minute < run.end }
+proof fn minutes_in_has(spans: [Span], minute: Int) {
+  claim minutes_in(spans).has(minute)
+    == any counted in spans { counted.start <= minute < counted.end }
 
-  last = runs.last() else return
-  minutes_in_has(runs[..runs.size - 1], minute)
+  last = spans.last() else return
+  minutes_in_has(spans[..spans.size - 1], minute)
   prove if last.has(minute) { last.minutes()[minute - last.start] == minute }
 }
 
-proof fn overlap_counts(heard: Evidence, runs: [Span], span: Span) {
-  require are_runs_of(runs, heard)
-  claim any_counts(heard, span) == any run in runs { run.overlaps(span) }
+proof fn overlap_counts(heard: Evidence, spans: [Span], span: Span) {
+  require are_counted_spans(spans, heard)
+  claim any_counts(heard, span) == any counted in spans { counted.overlaps(span) }
 
-  prove every run in runs {
-    if run.overlaps(span) { heard.should_count(max(run.start, span.start)) }
+  prove every counted in spans {
+    if counted.overlaps(span) { heard.should_count(max(counted.start, span.start)) }
   }
 }
