@@ -132,3 +132,24 @@ test "the rules get through 40,000 entries in one night" {
     }
   })
 }
+
+test "the rules get through 40,000 rows in any table, however they're grouped" {
+  set_time_limit(1m)
+  (rows, groups) = (40_000, each(1, 2, 200, 40_000))
+  expect is_allowed("ann", db => {
+    for i in 0..rows {
+      night = Date.from_day_number(i % groups)
+      db.entries.insert("{i}", Entry { ..entry_by("ann", "one"), night, span: nth_span(i) })
+      db.notes.insert("{i}", note_of("one"))
+    }
+  })
+
+  expect is_allowed("cora", db => {
+    for i in 0..groups { db.households.insert("{i}", Household { name: "No. {i}" }) }
+    for i in 0..rows {
+      db.names.insert("{i}", "Someone")
+      db.homes.insert("{i}", "{i % groups}")
+      db.quiet_hours.insert(Date.from_day_number(i), QuietWeek { nights: List.filled(7, none) })
+    }
+  })
+}
