@@ -134,10 +134,30 @@ pub fn State.is_for_second_household(self, entry: Entry) -> Bool {
       and other.household_id != entry.household_id
   }
 
-  same_night = @entries.all_with_key(it => it.night, entry.night).values()
-  same_night.any(
-    other => other.author_id == entry.author_id and other.household_id != entry.household_id
-  )
+  // This counts and doesn't read the rows, since a new release asks it of every entry.
+  Entry { author_id, night, household_id, .. } = entry
+  for_any = @entries.count_by(it => it.author_night, (author_id, night))
+  for_this = @entries.count_by(it => it.author_night_household, (author_id, night, household_id))
+  if for_any >= 1 << 50 { panic("there are few enough entries to count exactly") }
+
+  spec all = @entries.rows_with(it => it.author_night, (author_id, night)).keys()
+  spec own =
+    @entries.rows_with(it => it.author_night_household, (author_id, night, household_id)).keys()
+  prove every id: Text {
+    all.has(id)
+      == (@entries.row(id) is some(other) and other.night == night and other.author_id == author_id)
+  }
+
+  prove every id: Text {
+    own.has(id) == (all.has(id) and @entries.row(id)?.household_id == household_id)
+  }
+
+  proof pigeonhole(own, id => id, all)
+  prove if every id in all { own.has(id) } { all.size <= own.size } by {
+    pigeonhole(all, id => id, own)
+  }
+
+  for_any > for_this
 }
 
 fn State.is_note_in_place(self, entry_id: Str) -> Bool {

@@ -46,12 +46,19 @@ pub HomeIndexes is store.Indexes<Text, Text> {
 // be split between two.
 pub data Entry { household_id: Text, author_id: Text, night: Date, span: Span, severity: Severity }
 
-pub data EntryIndexes { night: store.Index<Date>, household: store.Index<Text> }
+pub data EntryIndexes {
+  night: store.Index<Date>,
+  household: store.Index<Text>,
+  author_night: store.Index<(Text, Date)>,
+  author_night_household: store.Index<(Text, Date, Text)>,
+}
 
 pub EntryIndexes is store.Indexes<Text, Entry> {
   fn add_keys(edit self, _id: Text, entry: Entry) {
     @night.add(entry.night)
     @household.add(entry.household_id)
+    @author_night.add((entry.author_id, entry.night))
+    @author_night_household.add((entry.author_id, entry.night, entry.household_id))
   }
 }
 

@@ -124,15 +124,6 @@ test "nobody touches someone else's timer" {
 // No two are the same, since the store doesn't test a value again.
 fn nth_span(n: Int) -> Span { Span { start: n % 700, end: 701 + n / 700 } }
 
-test "the rules get through 40,000 entries in one night" {
-  set_time_limit(30s)
-  expect is_allowed("ann", db => {
-    for i in 0..40_000 {
-      db.entries.insert("{i}", Entry { ..entry_by("ann", "one"), span: nth_span(i) })
-    }
-  })
-}
-
 test "the rules get through 40,000 rows in any table, however they're grouped" {
   set_time_limit(1m)
   (rows, groups) = (40_000, each(1, 2, 200, 40_000))
