@@ -105,6 +105,11 @@ export query likely_night(user: User, now: Now, db: State) -> Date {
 }
 
 export mutation add(user: User, now: Now, edit db: State, edit tx: Tx, details: Details) -> Text {
+  claim if succeeds {
+    is_logged(db, result, access.viewer(old db, user), details)
+      and leaves_others(db, old db, result)
+  }
+
   id = tx.new_id()
   insert(edit db, access.viewer(db, user), id, details, now)
   id
@@ -113,7 +118,9 @@ export mutation add(user: User, now: Now, edit db: State, edit tx: Tx, details: 
 pub fn insert(edit db: State, author: Viewer, id: Str, details: Details, now: Moment) {
   // A server that refused everything would keep all of the rules.
   claim if is_acceptable(old db, author, details, now) { succeeds }
-  claim if succeeds { is_logged(db, id, author, details) }
+  claim if succeeds {
+    is_logged(db, id, author, details) and leaves_others(db, old db, id)
+  }
 
   entry = checked_entry(db, author, details, now)
   save_note(edit db, id, entry.household_id, details.note)
@@ -137,7 +144,7 @@ spec fn is_acceptable(db: State, author: Viewer, details: Details, now: Moment) 
 }
 
 // Whether the entry is saved whole, in the night and at the times that were given.
-spec fn is_logged(db: State, id: Str, author: Viewer, details: Details) -> Bool {
+pub spec fn is_logged(db: State, id: Str, author: Viewer, details: Details) -> Bool {
   db.entries.row(id) is some(saved)
     and saved.household_id == author.household_id
     and saved.night == details.night
@@ -151,6 +158,11 @@ spec fn is_logged(db: State, id: Str, author: Viewer, details: Details) -> Bool 
       })
 }
 
+// The rules would let a slip change or delete the caller's other entries.
+pub spec fn leaves_others(db: State, before: State, id: Str) -> Bool {
+  db.entries.differs_only_at(before.entries, id) and db.notes.differs_only_at(before.notes, id)
+}
+
 export mutation change(
   user: User,
   now: Now,
@@ -161,7 +173,7 @@ export mutation change(
   claim if succeeds {
     author = access.viewer(old db, user)
     was = to_edit(user, old db, id).details
-    is_logged(db, id, author, details.over(was))
+    is_logged(db, id, author, details.over(was)) and leaves_others(db, old db, id)
   }
 
   viewer = access.viewer(db, user)
@@ -174,6 +186,10 @@ export mutation change(
 }
 
 export mutation delete(user: User, edit db: State, seen: Seen<Entry>) {
+  claim if succeeds {
+    db.entries.row(seen.value.id) is none and leaves_others(db, old db, seen.value.id)
+  }
+
   (viewer, id) = (access.viewer(db, user), seen.value.id)
   seen.check_unchanged(shown(db, viewer, id, access.entry(db, viewer, id, :delete)))
   db.entries.remove(id)

@@ -83,6 +83,20 @@ export mutation remove(_: Staff, edit db: State, seen: Seen<Agreement>) {
 }
 
 fn insert(edit db: State, agreement: Agreement) {
+  // Every total rests on each weekday's hours being saved as given, and on earlier ones staying.
+  claim if succeeds {
+    db.quiet_hours.row(agreement.first_night) is some(week) and every i, hours in agreement.nights {
+      week.nights[i]
+        == (if hours is some(it) { night.span_between(it.from, it.until) } else { none })
+    }
+  }
+
+  claim every date: Date {
+    if (old db).quiet_hours.row(date) is some(week) { db.quiet_hours.row(date) == week }
+  }
+
+  claim db.quiet_hours.differs_only_at((old db).quiet_hours, agreement.first_night)
+
   clock.check_year(agreement.first_night, "first_night")
   if db.quiet_hours.has(agreement.first_night) {
     fail calls.invalid(

@@ -107,7 +107,10 @@ pub fn Evidence.longest_run(self) -> Run? {
     invariant if longest is some(run) { @has_run(run) }
     invariant 0 <= minutes <= (longest?.minutes else 0)
     invariant if minutes > 0 {
-      0 <= start < minute and @should_count(start) and @has_no_break(start, minute) and minutes == @elapsed(start, minute)
+      0 <= start < minute
+        and @should_count(start)
+        and @has_no_break(start, minute)
+        and minutes == @elapsed(start, minute)
     }
 
     invariant every from in 0..=minute {

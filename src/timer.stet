@@ -86,6 +86,13 @@ export mutation finish(
   started: Moment,
   details: diary.Details,
 ) {
+  claim if succeeds {
+    any id: Text {
+      diary.is_logged(db, id, access.viewer(old db, user), details)
+        and diary.leaves_others(db, old db, id)
+    }
+  }
+
   _ = own_timer(db, user, started)
   diary.insert(edit db, access.viewer(db, user), tx.new_id(), details, now)
   db.timers.remove(user.id)
