@@ -15,8 +15,12 @@ pub check Viewer {
   pub readonly is_coordinator: Bool,
 }
 
+pub spec fn may_see_street(db: State, user: User) -> Bool {
+  db.homes.row(user.id) is not none or roles.is_coordinator(user.role)
+}
+
 pub fn viewer(db: State, user: User) -> Viewer {
-  claim succeeds == (db.homes.row(user.id) is not none or roles.is_coordinator(user.role))
+  claim succeeds == may_see_street(db, user)
   claim if succeeds {
     result.id == user.id
       and result.household_id == db.homes.row(user.id)

@@ -46,11 +46,19 @@ pub fn Night.new(heard: Evidence) -> Night {
 
 // Gives four weeks of nights, up to `last` or else to tonight.
 export query page(user: User, now: Now, db: State, last: Date?) -> NightsPage {
+  claim succeeds == access.may_see_street(db, user)
   claim if succeeds {
     every i, drawn in result.nights {
       time.epoch_day(drawn.date) == time.epoch_day(result.nights[0].date) - i
         and drawn == Night(evidence(db, access.viewer(db, user), drawn.date))
     }
+  }
+
+  // A page is short only at the start of the calendar, long before 1970.
+  spec latest = clock.night_at(clock.zone_of(db), now)
+  spec wanted = if last is some(asked) and asked < latest { asked } else { latest }
+  claim if succeeds and time.epoch_day(wanted) >= 0 {
+    result.nights.size == 28 and result.nights[0].date == wanted
   }
 
   viewer = access.viewer(db, user)
@@ -76,8 +84,15 @@ pub data NightDetail {
 }
 
 export query one(user: User, now: Now, db: State, date: Date) -> NightDetail {
+  claim succeeds == access.may_see_street(db, user)
   claim if succeeds {
-    result.night == Night(evidence(db, access.viewer(db, user), date))
+    saved = evidence(db, access.viewer(db, user), date)
+    result.night == Night(saved)
+      and result.stretches.size == result.night.band.size
+      and every i, rated in result.stretches {
+        rated.stretch == result.night.band[i]
+          and rated.worst == saved.worst_during(rated.stretch.span)
+      }
   }
 
   viewer = access.viewer(db, user)

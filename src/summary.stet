@@ -32,9 +32,11 @@ const max_nights = 366
 // Covers the last four weeks by default. Dates that can't be used are moved to the nearest that
 // can.
 export query between(user: User, now: Now, db: State, first: Date?, last: Date?) -> Summary {
+  claim succeeds == access.may_see_street(db, user)
   claim if succeeds {
     period = evidence_between(db, access.viewer(db, user), result.first, result.last)
     result.adds_up(period)
+      and are_drawn_from(result.nights, period)
       and result.divides_up(period)
       and is_longest(result.longest, period)
       and result.counts_households(period)
@@ -75,6 +77,7 @@ fn evidence_between(db: State, viewer: Viewer, first: Date, last: Date) -> List<
 
 fn summarize(first: Date, last: Date, period: [Evidence]) -> Summary {
   claim result.first == first and result.last == last and result.adds_up(period)
+  claim are_drawn_from(result.nights, period)
   claim result.divides_up(period)
   claim is_longest(result.longest, period)
   claim result.counts_households(period)
@@ -87,6 +90,7 @@ fn summarize(first: Date, last: Date, period: [Evidence]) -> Summary {
   var summary = Summary { first, last }, households = Set<Text>()
   for done, heard in period {
     invariant summary.first == first and summary.last == last and summary.adds_up(period[..done])
+    invariant are_drawn_from(summary.nights, period)
     invariant summary.divides_up(period[..done])
     invariant is_longest(summary.longest, period[..done])
     invariant are_confirming(households, period[..done])
@@ -114,6 +118,13 @@ spec fn Summary.adds_up(self, period: [Evidence]) -> Bool {
       == period.filter(heard => heard.minutes_to_count().size > 0).map(heard => heard.date)
     and @nights.sum(drawn => drawn.total) == @total
     and @nights.sum(drawn => counted_minutes(drawn.band).size) == @total
+}
+
+// Each has its own night's band and total, and not another's.
+spec fn are_drawn_from(listed: [Night], period: [Evidence]) -> Bool {
+  every drawn in listed {
+    any heard in period { drawn == Night(heard) }
+  }
 }
 
 // Each minute of the total is in the bar for its weekday, its hour and its worst rating.
