@@ -66,7 +66,7 @@ test "each night has its band and its total, even after a restart" with test_tab
   })
 }
 
-pub fn style_of(tab: BrowserTab, selector: Literal) -> Text {
+pub fn style_of(tab: BrowserTab, selector: Str) -> Text {
   tab.attribute(css(selector), "style") else ""
 }
 
@@ -88,6 +88,20 @@ test "a stretch is drawn at its time, and darker for each household" with test_t
     expect two.contains("left: 37.5%; width: 4.17%")
       and three.contains("left: 41.67%; width: 2.08%")
     expect brightness(one) > brightness(two) > brightness(three)
+  })
+}
+
+test "on a street of thirty households, each one that reports darkens the band" with test_tabs {
+  set_time_limit(2m)
+  play(() => {
+    cora = coordinator()
+    for n in 0..30 {
+      log(resident(cora, "person{n}", "No. {n}"), heard(saturday, "23:{n.zero_pad(2)}", "00:00"))
+    }
+
+    tab = cora.open_tab("/")
+    shades = List.filled_by(30, n => brightness(style_of(tab, ".stretch:nth-child({n + 1})")))
+    expect shades == Set.of(shades).keys().sorted().reversed()
   })
 }
 
