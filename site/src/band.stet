@@ -25,14 +25,14 @@ fn percent(minutes: Int, frame: Span) -> F64 {
   (F64(minutes) * 10_000.0 / F64(frame.length())).round() / 100.0
 }
 
-// This is 1 for one household. Each further one takes off a quarter, so no two shades are the same.
-fn paleness(households: Size) -> F64 { (0.75).pow(F64(households - 1)) }
+// This is 1 for one household. It falls slowly enough to leave darker shades for a large street.
+fn paleness(households: Size) -> F64 { 3.0 / (F64(households) + 2.0) }
 
 view Shade(households: Size, ...span) {
   live pale = paleness(households)
 
   <span
-    style.background-color="hsl({(@pale * 76.0 - 36.0).round()} 82% {(@pale * 72.0 + 4.0).round()}%)"
+    style.background-color="hsl({@pale * 76.0 - 36.0} 82% {@pale * 76.0}%)"
     ...
   ></span>
 }
