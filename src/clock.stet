@@ -7,7 +7,9 @@ import zone { LocalTime, Zone }
 import ../share/night { Minute, Span }
 import ./state { State }
 
-pub fn zone_of(db: State) -> Zone { tzdata.load(db.street?.zone else "UTC") else Zone.new_utc() }
+pub fn zone_of(db: State) -> Zone {
+  tzdata.load(db.street?.zone else "UTC") else panic("street.save only takes a zone that exists")
+}
 
 // The minute that the street's clock showed, as `night.calendar_minute` counts it.
 pub spec fn minute_shown(street_zone: Zone, moment: Moment) -> Int {

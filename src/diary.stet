@@ -48,7 +48,8 @@ fn shown(db: State, viewer: Viewer, id: Str, saved: state.Entry) -> Entry {
     },
     span: saved.span,
     author: account.name_of(db, saved.author_id),
-    household: db.households.get(saved.household_id)?.name else "",
+    household: db.households.get(saved.household_id)?.name
+      else panic("a household that has entries isn't removed"),
     may_edit: access.refusal(db, viewer, saved, :change) is none,
     may_delete: access.refusal(db, viewer, saved, :delete) is none,
   }

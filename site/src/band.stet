@@ -31,10 +31,7 @@ fn paleness(households: Size) -> F64 { 3.0 / (F64(households) + 2.0) }
 view Shade(households: Size, ...span) {
   live pale = paleness(households)
 
-  <span
-    style.background-color="hsl({@pale * 76.0 - 36.0} 82% {@pale * 76.0}%)"
-    ...
-  ></span>
+  <span style.background-color="hsl({@pale * 76.0 - 36.0} 82% {@pale * 76.0}%)" ...></span>
 }
 
 pub view Band(band: List<Stretch>, quiet: Span?, frame: Span) {
