@@ -7,7 +7,6 @@ import server/private_rows { Private }
 import server/store
 import ./access
 import ./account
-import ./clock
 import ./diary
 import ./nights
 import ./quiet_hours
@@ -109,22 +108,19 @@ pub fn nights_one(
 ) -> ProofOnly<Bool> {
   claim result
 
-  // This is cannot_tell, with a step for each part of the reply.
+  // This is cannot_tell, with steps for the entries in the reply.
   if not change.is_hidden_from(user, db) { return proof_only(true) }
 
   original = copy db
   change.apply(edit db)
   if outcome(() => access.viewer(db, user)) is :replied(viewer) {
-    prove identical(access.viewer(original, user), viewer)
-    prove identical(clock.zone_of(original), clock.zone_of(db))
-    prove identical(nights.evidence(original, viewer, date), nights.evidence(db, viewer, date))
+    // Every note reads the same to the viewer, so each entry that they're shown does.
     prove every id: Text {
       identical(access.note(original, viewer, id), access.note(db, viewer, id))
     }
 
     (were, are) = (diary.of_night(original, viewer, date), diary.of_night(db, viewer, date))
     prove were.size == are.size
-    prove every i in 0..were.size { identical(were[i], are[i]) }
     prove identical(were, are)
   }
 

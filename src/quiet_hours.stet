@@ -43,7 +43,6 @@ pub fn on_night(db: State, date: Date) -> Span? {
   first_night = try db.quiet_hours.all().keys().last_where(start => start <= date)
   week = try db.quiet_hours.get(first_night)
   prove is_in_force(db, first_night, date)
-  prove date.weekday() - 1 == (time.epoch_day(date) + 3).floor_mod(7)
   week.nights[date.weekday() - 1]
 }
 

@@ -140,6 +140,7 @@ pub fn State.is_for_second_household(self, entry: Entry) -> Bool {
   for_this = @entries.count_by(it => it.author_night_household, (author_id, night, household_id))
   if for_any >= 1 << 50 { panic("there are few enough entries to count exactly") }
 
+  // One set of ids is within the other, so their sizes differ just if some id is outside it.
   spec all = @entries.rows_with(it => it.author_night, (author_id, night)).keys()
   spec own =
     @entries.rows_with(it => it.author_night_household, (author_id, night, household_id)).keys()
@@ -153,9 +154,7 @@ pub fn State.is_for_second_household(self, entry: Entry) -> Bool {
   }
 
   proof pigeonhole(own, id => id, all)
-  prove if every id in all { own.has(id) } { all.size <= own.size } by {
-    pigeonhole(all, id => id, own)
-  }
+  prove if every id in all { own.has(id) } { all.size <= own.size }
 
   for_any > for_this
 }

@@ -224,7 +224,6 @@ fn add_households(edit ids: Set<Text>, heard: Evidence, spans: [Span]) {
   claim every id: Text { ids.has(id) == ((old ids).has(id) or confirms(id, heard)) }
 
   for entry in heard.entries {
-    proof overlap_counts(heard, spans, entry.span)
     if spans.any(span => span.overlaps(entry.span)) { ids.add(entry.household_id) }
   }
 }

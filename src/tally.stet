@@ -104,7 +104,6 @@ pub fn Evidence.longest_run(self) -> Run? {
 
   var longest: Run? = none, start = 0, minutes = 0
   for minute in 0..minutes_in_night {
-    invariant if longest is some(run) { @has_run(run) }
     invariant 0 <= minutes <= (longest?.minutes else 0)
     invariant if minutes > 0 {
       0 <= start < minute
