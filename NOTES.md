@@ -2,11 +2,16 @@
 
 ## Open questions
 The brief is silent on these. Each has the answer that the app goes by today.
-- **Where does one night end and the next begin?** At noon. A night is named for the day of its evening, so 1 AM on Sunday is part of Saturday night. A disturbance that runs through noon is logged as two entries.
+- **From when does a move count?** From when it's saved, for any night that's logged afterward. So someone who moves can log an earlier night for their new household, and confirm a report by whoever they lived with then. The alternative is for the coordinator to give each move a date.
+- **Whose are a person's entries once they move?** The old household's, even if the move only corrects the coordinator's slip. They still count for it, so they can confirm a real housemate's, and it can still read their notes, while their author can't. The only remedy is to delete them. The alternative is a correction that takes them along.
+- **Is a household a home or its people?** A home. New tenants who are put in it can read and delete what the last ones wrote. A coordinator can avoid that by adding a new household. The alternative is to show people only what was written since they moved in.
+- **What about the two nights a year when the clocks change?** Times are as the clock showed them. The alternative is to save moments, and ask which 1:30 is meant.
+  - The hour that's skipped never counts. An entry's own length and lane still include it, and an entry that's wholly within it is accepted, and is one of the night's "households reporting".
+  - The hour that's repeated counts once, and reports of its two passes confirm each other. Noise from 1:50 until the second 1:10 can't be logged as one entry.
+- **Where does one night end and the next begin?** At noon. A night is named for the day of its evening, so 1 AM on Sunday is part of Saturday night. A disturbance that runs through noon is logged as two entries. A night has one stretch of quiet hours, so a quiet afternoon as well can't be recorded.
 - **Do neighbors see which other households reported?** No. They see how many did, and the worst rating for each stretch. On a small street they may still guess.
-- **Whose are a person's entries once they move?** The old household's. They still count for it, and their author can no longer read them.
-- **Do new quiet hours change old totals?** Only from the first night that the coordinator gives them.
-- **What about the two nights a year when the clocks change?** Times are as the clock showed them. The hour that's skipped never counts, and the hour that's repeated counts once, since an entry can't say which of the two it means.
+- **Do new quiet hours change old totals?** Added ones only do from their first night. Editing or removing saved ones changes all the nights that they covered, and no record is kept of what they were.
+- **Is there a limit on what one person can log?** No. A neighbor with a script could slow everyone's screens, and their entries could only be deleted one at a time, after moving them out.
 
 ## Rules that must always hold
 Who may see and do what:
@@ -16,9 +21,9 @@ Who may see and do what:
 - A coordinator also sees every household's diary, and everyone's email address.
 - Only a coordinator can change the households, who lives in them, the quiet hours or the street's details.
 - A written note is seen only by its household and by coordinators.
-- People log only in their own name, and for the household that they live in.
+- People log only in their own name, and for the household that they live in now.
 - Nobody but its author can change an entry or its note, not even a coordinator.
-- Nobody else can delete an entry while its author lives in that household. Once they've left, the household or a coordinator can.
+- Nobody else can delete an entry while its author lives in that household. Once they've been moved out, the household or a coordinator can.
 
 What's counted:
 - A household counts once in any minute, however many of its members report.
@@ -33,5 +38,6 @@ What's counted:
 - An entry can't end in the future, by the street's clock. So nothing can be logged until a coordinator has set the street's time zone.
 - Nights before the year 2000 are refused, since such a date is a slip of the keyboard.
 - No two households have the same name, ignoring case.
-- A summary covers at most 366 nights, and none after tonight. Its "households confirming" are those that reported a minute of its total. Its "longest without a break" is within one night, and is the earliest if several are as long.
-- Each person has one timer, which only they can see or touch. What it times counts only once they finish the entry.
+- A summary covers at most 366 nights, and none after tonight. Its "households confirming" are those that reported a minute of its total. Its "longest without a break" is within one night, and is the earliest if several are as long. The clocks going forward isn't a break.
+- Each person has one timer, which only they can see or touch. What it times counts only once they finish the entry. A press or a form that was meant for an earlier timer is refused.
+- Disabling an account leaves that person in their household, and their entries still count.

@@ -19,20 +19,25 @@ The proofs are about the server, and about calls that return. They take Stet's s
 **Times** (share/night.stet, src/timer.stet and src/diary.stet). It's proved that:
 - A time falls in the night that began at the latest noon. Times on either side of midnight make one span, which starts and ends at just those times.
 - A timer suggests the night and the minutes that the street's clock showed when its buttons were pressed. If it's stopped in another night, it suggests no end.
-- The function that logs entries accepts every valid one. It saves the night, times, rating and note that it was given, and so does a correction. Deciding whether an end has passed yet is only tested.
+- The function that logs entries accepts every valid one. Logging, finishing a timer and correcting each save the night, times, rating and note that were given. Neither they nor deleting touch any other entry or note. Deciding whether an end has passed yet is only tested.
 
 **A night** (src/tally.stet, src/nights.stet and src/quiet_hours.stet). It's proved that:
 - It's worked out from all the entries that are saved for it, and no others. Its quiet hours are its weekday's, in the latest agreement that has started by then.
+- The function that saves an agreement keeps each weekday's hours as given, and changes no other agreement.
 - A household counts once in a minute if any of its entries covers it and the clocks didn't skip it. Otherwise it doesn't count.
 - The total is exactly the quiet-hour minutes that two different households reported, leaving out any that the clocks skipped. So one household alone always totals 0, and no total is longer than the quiet hours.
-- The band has each reported minute once, in order, with the right number of households, and has no others. The stretches that it says count are exactly the total's minutes.
+- The band has each reported minute once, in order, with the right number of households, and has no others. The stretches that it says count are exactly the total's minutes. Each has the worst rating of the entries that overlap it.
+- A page has the 28 nights up to the one that was asked for, or up to tonight, for any date since 1970.
+- Nobody who has a household or is a coordinator is refused a night, a page or a summary.
 
-Finding the skipped hour is only tested, against every time zone's changes from 2000 to 2030. So are the number of households and the ratings on a night's own screen, and which four weeks a page of nights has.
+Finding the skipped hour is only tested, against every time zone's changes from 2000 to 2030. So is the number of households on a night's own screen.
+
+In these proofs, an entry's household is the one that its author was in when they logged it. Nothing shows that they lived there on the night itself (see NOTES.md).
 
 **The summary** (src/summary.stet). It's proved that:
 - It has the dates that were asked for, unless they're after tonight, backward or over a year apart. Its total adds each night between its dates once.
-- Each minute of the total is in the right bar for its weekday, its hour and its worst rating. So each chart adds up to the total, as do the nights that are listed.
-- Every minute of its longest run counts, and no night has a longer one.
+- Each minute of the total is in the right bar for its weekday, its hour and its worst rating. So each chart adds up to the total, as do the nights that are listed, each of which has its own band and total.
+- Every minute of its longest run counts, apart from any that the clocks skipped. Its length leaves those out, and no night has a longer one.
 - Its households confirming are exactly those that reported a minute of the total.
 
 **Every mutation** (src/rules.stet). These are proved, and checked again on every change:
@@ -54,7 +59,7 @@ Those proofs don't cover rows that another release saved, so the last three rule
 
 These proofs name the routes one by one, and say nothing of how long a reply takes. The other routes, and any that's added, are only tested, by playing a scene with a note and without, and comparing all that outsiders are sent. A new route that opens a note won't compile until it's listed in src/main.stet.
 
-**Everything else is only tested,** including accounts, who sees an email address or a timer, and all of the page. Its figures, and where it draws a band, are compared with answers worked out by hand. src/access.tests tries each route as each kind of user, and searches for requests that break a rule. test/full_year.py runs a year of entries through the built server.
+**Everything else is only tested,** including accounts, that the diary leaves out none of a household's entries, who sees an email address or a timer, and all of the page. Its figures, and where it draws a band, are compared with answers worked out by hand. src/access.tests tries each route as each kind of user, and searches for requests that break a rule. test/full_year.py runs a year of entries through the built server.
 
 ## The code
 Start at src/state.stet for the data, src/rules.stet for how it may change, and src/access.stet for who may see it. The page starts in site/src/app.stet, and share/ has what both sides use.
@@ -70,5 +75,5 @@ For a hosting service, run `stet release --verify --target x86_64-linux-gnu` and
 - HOST=0.0.0.0 serves other machines, and PORT is 8080 by default. HOSTS lists the names that people call it by, separated by commas, such as notes.example.com or a router's nas.lan or nas.fritz.box. The server refuses any other, apart from an address or a local name such as localhost.
 - STET_BEHIND_PROXY=https says that a proxy in front of it handles TLS. With no proxy, as on a local network, set it to `none`. Passwords and cookies then travel unencrypted.
 - DATA is the folder that it saves in, which has to be on a disk that lasts. After the first start, set DATA_THERE=1, so that it won't start empty if that disk is missing. Back it up with `out/backup --from FOLDER --to NEW_FOLDER`, and never with cp.
-- ADMIN_EMAIL and ADMIN_PASSWORD add a coordinator. Use an address that's yours, since its mail can reset the password. If no coordinator can sign in, a new address adds another.
+- ADMIN_EMAIL and ADMIN_PASSWORD add a coordinator. Use an address that's yours, since its mail can reset the password. Starting with a new address adds another, as when no coordinator can sign in.
 - SMTP is the mail relay's HOST:PORT, and SMTP_LOGIN is user:password@HOST if it needs a login. MAIL_FROM is the sender's address, and SITE_URL is where a mail's links lead. Without mail nobody can join, so to try a built server on your own machine, set SMTP=log.
