@@ -3,44 +3,19 @@
 
 The total is compared with one that's worked out here.
 """
-import concurrent.futures, datetime, json, os, random, re, subprocess, time, urllib.request
+import concurrent.futures, datetime, random, time
+from built_server import PASSWORD, new_client, running_server, signed_in, wait_for_log
 
 PEOPLE, HOUSEHOLDS, NIGHTS = 12, 8, 366
-PASSWORD = "a-long-password"
 QUIET = range(660, 1140)  # 23:00 to 07:00, in minutes from noon
 
 last = datetime.date.today() - datetime.timedelta(days=3)
 dates = [str(last - datetime.timedelta(days=n)) for n in reversed(range(NIGHTS))]
 
 
-def new_client():
-    opener = urllib.request.build_opener(
-        urllib.request.ProxyHandler({}), urllib.request.HTTPCookieProcessor())
-
-    def call(route, **arguments):
-        request = urllib.request.Request(
-            f"{os.environ['URL']}/_calls/{route}", json.dumps(arguments).encode(),
-            {"content-type": "application/json"})
-        with opener.open(request, timeout=30) as reply:
-            return json.load(reply)
-
-    return call
-
-
-def wait_for_log(pattern, count=1):
-    for _ in range(600):
-        with open("server.log") as log:
-            found = re.findall(pattern, log.read())
-        if len(found) >= count:
-            return found[-1]
-        time.sleep(0.05)
-    raise TimeoutError(f"the server never logged {pattern}")
-
-
 def set_up_street():
     """Returns a client for each person. Person n lives in household n % HOUSEHOLDS."""
-    cora = new_client()
-    cora("account/sign_in", email="cora@example.com", password=PASSWORD)
+    cora = signed_in("cora")
     street = {"name": "Alder Row", "venue": "The Foundry", "zone": "UTC"}
     cora("street/save", change={"was": None, "now": street})
     week = [{"from": "23:00", "until": "07:00"}] * 7
@@ -96,13 +71,5 @@ def check_summary():
         assert sum(summary[breakdown]) == expected, breakdown
 
 
-settings = {"ADMIN_EMAIL": "cora@example.com", "ADMIN_PASSWORD": PASSWORD, "SMTP": "log"}
-with open("server.log", "w") as output:
-    server = subprocess.Popen(
-        [os.environ["PROGRAM"]], env=os.environ | settings, stdout=output, stderr=output)
-try:
-    wait_for_log(r"ready \d+")
+with running_server():
     check_summary()
-finally:
-    server.terminate()
-    server.wait()
