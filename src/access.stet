@@ -5,13 +5,13 @@ import time
 import server/backend { User }
 import server/private_rows
 import ./roles
-import ./state { Entry, NoteText, State }
+import ./state { Entry, Home, NoteText, State }
 
 // Someone who may see the street. Only this module can make one, so a query can't skip the check or
 // ask as someone else. A coordinator needn't have a household.
 pub check Viewer {
   pub readonly id: Text,
-  pub readonly household_id: Text?,
+  pub readonly home: Home?,
   pub readonly is_coordinator: Bool,
 }
 
@@ -23,27 +23,27 @@ pub fn viewer(db: State, user: User) -> Viewer {
   claim succeeds == may_see_street(db, user)
   claim if succeeds {
     result.id == user.id
-      and result.household_id == db.homes.row(user.id)
+      and result.home == db.homes.row(user.id)
       and result.is_coordinator == roles.is_coordinator(user.role)
   }
 
-  (household_id, is_coordinator) = (db.homes.get(user.id), roles.is_coordinator(user.role))
-  if household_id is none and not is_coordinator {
+  (saved_home, is_coordinator) = (db.homes.get(user.id), roles.is_coordinator(user.role))
+  if saved_home is none and not is_coordinator {
     fail calls.forbidden("The coordinator hasn't put you in a household yet.")
   }
 
-  Viewer { id: user.id, household_id, is_coordinator }
+  Viewer { id: user.id, home: saved_home, is_coordinator }
 }
 
-// Returns the household that the viewer logs for.
-pub fn home(db: State, viewer: Viewer) -> Text {
-  if viewer.household_id is some(id) and db.households.has(id) { return id }
+// Returns the home that the viewer logs for.
+pub fn home(db: State, viewer: Viewer) -> Home {
+  if viewer.home is some(own) and db.households.has(own.household_id) { return own }
   fail calls.forbidden("Put yourself in a household before you log anything.")
 }
 
 // Whether the viewer may see a household's entries. Anyone else only sees them counted in a band.
 pub fn Viewer.may_read(self, household_id: Str) -> Bool {
-  @is_coordinator or @household_id == household_id
+  @is_coordinator or @home?.household_id == household_id
 }
 
 pub type Action = change | delete
@@ -89,7 +89,7 @@ pub fn entry(db: State, viewer: Viewer, id: Str, action: Action) -> Entry {
 pub fn note(db: State, viewer: Viewer, entry_id: Str) -> NoteText? {
   claim (result is not none)
     == (db.notes.row(entry_id) is some(row)
-      and (viewer.is_coordinator or viewer.household_id == row.owner))
+      and (viewer.is_coordinator or viewer.home?.household_id == row.owner))
 
   stored = try db.notes.get(entry_id)
   if not viewer.may_read(stored.owner) { return none }

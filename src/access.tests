@@ -5,7 +5,7 @@ import server/two_worlds
 import ../share/night
 import ./account { joined, mailed_code, signed_in }
 import ./diary { diary_of, heard, log, saturday }
-import ./households { household_named, move, resident }
+import ./households { home_at, household_named, move, resident }
 import ./main { play }
 import ./people { invited }
 import ./quiet_hours { usual_hours }
@@ -126,7 +126,7 @@ fn set_up_users(name: Str) -> Customer {
   // A request that only works once is tried by those who exist by then, so everyone comes first.
   user = signed_in(name)
   newcomer_id = invite_three(cora, user, name)
-  home = household_named(cora, "{name} house")?.id
+  home = home_at(household_named(cora, "{name} house")?.id else never, from: saturday)
 
   keep_a_diary(user, name)
   change_the_street_and_back(cora, name)

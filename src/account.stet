@@ -13,7 +13,12 @@ pub fn name_of(db: State, user_id: Str) -> Text { db.names.get(user_id) else "" 
 pub data Me { name: Text, household: Text?, is_coordinator: Bool }
 
 export query me(user: User, db: State) -> Me {
-  household = if db.homes.get(user.id) is some(id) { db.households.get(id) } else { none }
+  household = if db.homes.get(user.id) is some(home) {
+    db.households.get(home.household_id)
+  } else {
+    none
+  }
+
   Me {
     name: name_of(db, user.id),
     household: household?.name,

@@ -64,7 +64,7 @@ fn if_readable(viewer: Viewer, id: Text, saved: state.Entry) -> (Text, state.Ent
 spec fn are_readable(db: State, viewer: Viewer, entries: [Entry]) -> Bool {
   every entry in entries {
     db.entries.row(entry.id) is some(saved)
-      and (viewer.is_coordinator or viewer.household_id == saved.household_id)
+      and (viewer.is_coordinator or viewer.home?.household_id == saved.household_id)
   }
 }
 
@@ -129,8 +129,8 @@ pub fn insert(edit db: State, author: Viewer, id: Str, details: Details, now: Mo
 }
 
 spec fn is_acceptable(db: State, author: Viewer, details: Details, now: Moment) -> Bool {
-  author.household_id is some(home)
-    and db.households.row(home) is not none
+  author.home is some(home)
+    and db.households.row(home.household_id) is not none
     and db.street is not none
     and details.night.year >= 2000
     and night.span_between(details.began, details.ended) is some(span)
@@ -139,7 +139,7 @@ spec fn is_acceptable(db: State, author: Viewer, details: Details, now: Moment) 
       if db.entries.row(id) is some(earlier)
           and earlier.author_id == author.id
           and earlier.night == details.night {
-        earlier.household_id == home
+        earlier.household_id == home.household_id
       }
     }
 }
@@ -147,7 +147,7 @@ spec fn is_acceptable(db: State, author: Viewer, details: Details, now: Moment) 
 // Whether the entry is saved whole, in the night and at the times that were given.
 pub spec fn is_logged(db: State, id: Str, author: Viewer, details: Details) -> Bool {
   db.entries.row(id) is some(saved)
-    and saved.household_id == author.household_id
+    and saved.household_id == author.home?.household_id
     and saved.night == details.night
     and saved.span == night.span_between(details.began, details.ended)
     and saved.severity == details.severity
@@ -207,7 +207,7 @@ fn save_note(edit db: State, entry_id: Str, household_id: Str, text: NoteText) {
 
 fn checked_entry(db: State, author: Viewer, details: Details, now: Moment) -> state.Entry {
   entry = state.Entry {
-    household_id: access.home(db, author),
+    household_id: access.home(db, author).household_id,
     author_id: author.id,
     night: details.night,
     span: checked_span(db, details, now),

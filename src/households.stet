@@ -1,12 +1,15 @@
 // The street's households and who lives in them, which a coordinator keeps.
 import calls { Edit, Seen }
 import unicode
-import server/backend { Staff, Tx }
+import server/backend { Now, Staff, Tx }
+import ../share/first_night { FirstNight }
 import ./account
+import ./clock
 import ./state { State }
 
 pub type PlaceName = state.PlaceName
 pub data Household { key id: Text, name: PlaceName, residents: List<Text> }
+pub data Home { household_id: Text, first_night: FirstNight }
 
 fn find(db: State, id: Str) -> Household {
   saved = db.households.get(id) else fail calls.not_found("That household has been removed.")
@@ -55,20 +58,41 @@ export mutation remove(_: Staff, edit db: State, seen: Seen<Household>) {
   db.households.remove(id)
 }
 
-// Moves a person into a household, or with none, out of the one that they're in.
+pub fn home_of(db: State, person_id: Str) -> Home? {
+  saved = try db.homes.get(person_id)
+  Home { household_id: saved.household_id, first_night: saved.first_night }
+}
+
+// Moves a person into a household, or with none, out of the one that they're in. Changing their
+// first night is a move to the same household.
 export mutation assign(
   _: Staff,
+  now: Now,
   edit db: State,
   person_id: Text,
-  household_id: Edit<Text?>,
-) -> Text? {
+  home: Edit<Home?>,
+) -> Home? {
   if not db.names.has(person_id) { fail calls.not_found("That person has been removed.") }
 
-  new_home = household_id.over(db.homes.get(person_id))
+  new_home = home.over(home_of(db, person_id))
   match new_home {
-    some(id) => db.homes.put(person_id, find(db, id).id)
+    some(chosen) => db.homes.put(person_id, checked_home(db, chosen, now))
     none => db.homes.remove(person_id)
   }
 
   new_home
+}
+
+fn checked_home(db: State, home: Home, now: Moment) -> state.Home {
+  if home.first_night is :dated(date) {
+    clock.check_year(date, "first_night.dated")
+    if date > clock.night_at(clock.zone_of(db), now) {
+      fail calls.invalid(
+        "Their first night can't be after tonight. Until noon, that's the night that began yesterday.",
+        field: "first_night.dated",
+      )
+    }
+  }
+
+  state.Home { household_id: find(db, home.household_id).id, first_night: home.first_night }
 }

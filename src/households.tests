@@ -1,6 +1,7 @@
 import tasks
 import test_tabs { css, open_tab }
 import server/scenarios { TestClient, becomes_true }
+import ../share/night
 import ./account { join_by_form, joined, signed_in }
 import ./main { play }
 import ./people { id_of }
@@ -13,15 +14,28 @@ pub fn household_named(cora: TestClient, name: Str) -> Household? {
 }
 
 // Moves someone to the household that has this name, and adds that if it's new.
-pub fn move(cora: TestClient, name: Str, household: PlaceName) {
+pub fn move(cora: TestClient, name: Str, household: PlaceName, from: Str? = none) {
   id = household_named(cora, household)?.id else cora.send(Server.households.add(household))
-  set_home(cora, name, id)
+  set_home(cora, name, home_at(id, from: from))
 }
 
-pub fn set_home(cora: TestClient, name: Str, household_id: Text?) {
-  id = id_of(cora, name)
-  old_home = copy cora.send(Server.people.list()).first_where(it => it.id == id)?.household_id
-  _ = cora.send(Server.households.assign(id, Edit.of(old_home, household_id)))
+// With no date, it's from the start.
+pub fn home_at(household_id: Str, from: Str? = none) -> Home? {
+  first_night: FirstNight = if from is some(text) {
+    :dated(night.date(text))
+  } else {
+    :from_the_start
+  }
+
+  Home { household_id, first_night }
+}
+
+pub fn saved_home(cora: TestClient, name: Str) -> Home? {
+  copy cora.send(Server.people.list()).first_where(it => it.email == "{name}@example.com")?.home
+}
+
+pub fn set_home(cora: TestClient, name: Str, home: Home?) {
+  _ = cora.send(Server.households.assign(id_of(cora, name), Edit.of(saved_home(cora, name), home)))
 }
 
 // Has someone join, and puts them in a household.
@@ -48,7 +62,7 @@ test "a neighbor can't change the households, or move into another" {
     cora = signed_in("cora")
     (ann, id) = (joined("ann"), cora.send(Server.households.add("No. 2")))
     seen = Seen.of(household_named(cora, "No. 2") else never)
-    moving_in = Server.households.assign(id_of(cora, "ann"), Edit.of(none, some(id)))
+    moving_in = Server.households.assign(id_of(cora, "ann"), Edit.of(none, home_at(id)))
     expect ann.send(moving_in) fails e and e.kind is :forbidden
     expect ann.send(Server.households.add("No. 3")) fails e and e.kind is :forbidden
     expect ann.send(Server.households.rename(id, Edit.of("No. 2", "Mine"))) fails e
@@ -67,7 +81,7 @@ test "a household can be removed once it's empty, and nobody can then move in" {
 
     move(cora, "ann", "No. 2")
     cora.send(Server.households.remove(Seen.of(household_named(cora, "No. 1") else never)))
-    expect set_home(cora, "ann", occupied.id) fails e
+    expect set_home(cora, "ann", home_at(occupied.id)) fails e
       and e.message == "That household has been removed."
   })
 }
@@ -89,7 +103,7 @@ test "of two moves of the same person at once, only one is made" {
     ids = [cora.send(Server.households.add("No. 1")), cora.send(Server.households.add("No. 2"))]
     replies = tasks.map_index(
       2,
-      i => cora.post_call(Server.households.assign(ann_id, Edit.of(none, some(ids[i])))),
+      i => cora.post_call(Server.households.assign(ann_id, Edit.of(none, home_at(ids[i])))),
     )
     expect replies.count(reply => reply.status() == 200) == 1
   })

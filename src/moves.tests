@@ -1,11 +1,13 @@
 // What a move does to a person's entries, and to what they may log and read.
-import test_tabs
+import calls { Edit }
+import test_tabs { css }
 import server/scenarios { TestClient }
 import ../share/night { clock, date }
-import ./diary { heard, log }
-import ./households { resident }
+import ./diary { diary_of, heard, log }
+import ./households { home_at, move, resident, saved_home }
 import ./main { play }
 import ./nights
+import ./people { id_of }
 import ./quiet_hours { Agreement, Hours }
 import ./street { coordinator }
 
@@ -28,6 +30,60 @@ fn two_hours(day: Int, note: diary.NoteText = "") -> diary.Details {
 
 fn night_of(person: TestClient, day: Int) -> nights.NightDetail {
   person.send(Server.nights.one(date(june(day))))
+}
+
+test "a first night is from the year 2000 up to tonight, and only a coordinator gives one" {
+  play(() => {
+    // It's the morning of March 1, so tonight is still February 28.
+    cora = london()
+    ben = resident(cora, "ben", "No. 1")
+    log(ben, two_hours(5))
+    (home, entries) = (saved_home(cora, "ben"), diary_of(cora))
+    for (first_night, reason) in [
+      ("2027-03-01", "Their first night can't be after tonight."),
+      ("9999-12-31", "Their first night can't be after tonight."),
+      ("1999-12-31", "Check the year."),
+    ] {
+      expect move(cora, "ben", "No. 2", from: first_night) fails e and e.message.starts_with(reason)
+    }
+
+    later = Edit.of(home, home_at(home?.household_id else never, from: june(10)))
+    expect ben.send(Server.households.assign(id_of(cora, "ben"), later)) fails e
+      and e.kind is :forbidden
+    expect saved_home(cora, "ben") == home and diary_of(cora) == entries
+
+    for first_night in ["2027-02-28", "2000-01-01"] {
+      move(cora, "ben", "No. 2", from: first_night)
+      expect saved_home(cora, "ben")?.first_night == :dated(date(first_night))
+    }
+  })
+}
+
+// ## Through the page
+
+test "a coordinator sees someone's first night beside them, and changes it" with test_tabs {
+  play(() => {
+    cora = london()
+    _ = resident(cora, "ben", "No. 1")
+    tab = cora.open_tab("/people")
+    expect tab.texts(css("td small")) == ["from the start"]
+
+    tab.click("Move ben@example.com")
+    tab.click("From a night")
+    tab.type("First night", "2027-03-01")
+    tab.click("Save")
+    expect tab.has_text(css("dialog .field-error"), "Their first night can't be after tonight.")
+    tab.type("First night", june(10))
+    tab.click("Save")
+    expect tab.texts(css("td small")) == ["from Jun 10, 2026"]
+
+    tab.click("Move ben@example.com")
+    expect tab.value("First night") == june(10)
+    tab.type("Lives at", "No household")
+    expect not tab.is_visible("From a night")
+    tab.click("Save")
+    expect tab.texts(css("td small")).is_empty()
+  })
 }
 
 test "someone who moves can't confirm a night that they spent with their old housemate"

@@ -8,6 +8,7 @@ import server/members
 import server/password_reset
 import ./account { UserName }
 import ./account_mail
+import ./households { Home }
 import ./roles { Role }
 import ./state { database, State }
 
@@ -28,7 +29,7 @@ pub data Person {
   name: Text,
   email: Text,
   role: Role,
-  household_id: Text?,
+  home: Home?,
   is_waiting: Bool,
   is_invited: Bool,
   is_disabled: Bool,
@@ -37,15 +38,15 @@ pub data Person {
 
 export query list(staff: Staff) -> List<Person> {
   database.members().list().items.map(member => {
-    household_id = database.state().homes.get(member.id)
+    home = households.home_of(database.state(), member.id)
     role: Role = if roles.is_coordinator(member.role) { :coordinator } else { :neighbor }
     Person {
       id: member.id,
       name: account.name_of(database.state(), member.id),
       email: member.name,
       role,
-      is_waiting: household_id is none and role is :neighbor and not member.disabled,
-      household_id,
+      is_waiting: home is none and role is :neighbor and not member.disabled,
+      home,
       is_invited: member.invited,
       is_disabled: member.disabled,
       may_change: member.id != staff.id,

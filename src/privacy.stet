@@ -22,7 +22,7 @@ pub data NoteChange { entry_id: Text, note: Private<Note>? }
 // This doesn't ask access.stet, or a mistake there would change the rule along with the code.
 fn NoteChange.is_hidden_from(self, user: User, db: State) -> Bool {
   if user.role >= Role.coordinator.rank() { return false }
-  home = db.homes.get(user.id) else return true
+  home = db.homes.get(user.id)?.household_id else return true
   db.notes.get(@entry_id)?.owner != home and @note?.owner != home
 }
 

@@ -69,7 +69,11 @@ pub State is saved_state.Stored {
   fn invariants(before: State, after: State, edit checks: saved_state.Checks) {
     State { households, homes, entries, notes, .. } = after
 
-    homes_exist = homes.all_new_values(before.homes, id => id, id => households.has(id))
+    homes_exist = homes.all_new_values(
+      before.homes,
+      home => home.household_id,
+      id => households.has(id),
+    )
       and entries.all_new_values(
         before.entries,
         entry => entry.household_id,

@@ -8,6 +8,7 @@ import server/members
 import server/private_rows { Private }
 import server/saved_state
 import server/store
+import ../share/first_night { FirstNight }
 import ../share/night { Span }
 import ../share/severity { Severity }
 import ./roles { Role }
@@ -36,10 +37,21 @@ pub HouseholdIndexes is store.Indexes<Text, Household> {
   }
 }
 
+// Where someone lives, and since when.
+pub data Home { household_id: Text, first_night: FirstNight }
+
+pub Home is store.Row {
+  version = 2
+
+  fn upgrade(take household_id: Text) -> Home {
+    Home { household_id, first_night: :from_the_start }
+  }
+}
+
 pub data HomeIndexes { household: store.Index<Text> }
 
-pub HomeIndexes is store.Indexes<Text, Text> {
-  fn add_keys(edit self, _user_id: Text, household_id: Text) { @household.add(household_id) }
+pub HomeIndexes is store.Indexes<Text, Home> {
+  fn add_keys(edit self, _user_id: Text, home: Home) { @household.add(home.household_id) }
 }
 
 // One person's record of one disturbance. It has a single night and a span within that, so it can't
@@ -75,8 +87,7 @@ pub type State {
   pub names: store.Table<Text, UserName> = store.Table(),
   pub households: store.Table<Text, Household, store.InMemory, HouseholdIndexes> = store.Table(),
 
-  // The id of the household that each person lives in, by user id.
-  pub homes: store.Table<Text, Text, store.InMemory, HomeIndexes> = store.Table(),
+  pub homes: store.Table<Text, Home, store.InMemory, HomeIndexes> = store.Table(),  // by user id
   pub entries: store.Table<Text, Entry, store.InMemory, EntryIndexes> = store.Table(),
 
   // By entry id. A note's owner is its household, and only access.note can look inside.
@@ -108,9 +119,9 @@ pub fn State.has_entries(self, household_id: Str) -> Bool {
 
 pub fn State.lives_in(self, user_id: Str, household_id: Str) -> Bool {
   // The rules and the mutations both call this, so only this claim would notice a mistake in it.
-  claim result == (@homes.row(user_id) is some(home) and home == household_id)
+  claim result == (@homes.row(user_id) is some(home) and home.household_id == household_id)
 
-  @homes.get(user_id) == household_id
+  @homes.get(user_id)?.household_id == household_id
 }
 
 // Whether its author has moved out of the household that an entry was logged for.

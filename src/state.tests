@@ -6,12 +6,14 @@
 fn sample_state() -> State {
   var sample = State {}
   for id in ["one", "two"] { sample.households.insert(id, Household { name: "No. {id}" }) }
-  for id in ["ann", "al"] { sample.homes.insert(id, "one") }
-  for id in ["bo", "di"] { sample.homes.insert(id, "two") }
+  for id in ["ann", "al"] { sample.homes.insert(id, home_at("one")) }
+  for id in ["bo", "di"] { sample.homes.insert(id, home_at("two")) }
   for id in ["ann", "di"] { sample.entries.insert("{id}'s", entry_by(id, "one")) }
   sample.notes.insert("ann's", note_of("one"))
   sample
 }
+
+fn home_at(household_id: Str) -> Home { Home { household_id, first_night: :from_the_start } }
 
 fn note_of(household_id: Str, text: NoteText = "Bass") -> Private<Note> {
   Private(household_id, Note { text })
@@ -49,10 +51,10 @@ test "only a coordinator can change the households" {
 }
 
 test "only a coordinator can move someone, and only into a household that exists" {
-  expect is_allowed("cora", db => db.homes.put("ann", "two"))
-  expect not is_allowed("ann", db => db.homes.put("ann", "two"))
+  expect is_allowed("cora", db => db.homes.put("ann", home_at("two")))
+  expect not is_allowed("ann", db => db.homes.put("ann", home_at("two")))
   expect not is_allowed("ann", db => db.homes.remove("al"))
-  expect not is_allowed("cora", db => db.homes.put("ann", "nowhere"))
+  expect not is_allowed("cora", db => db.homes.put("ann", home_at("nowhere")))
 }
 
 test "a household that has people isn't removed" {
@@ -139,7 +141,7 @@ test "the rules get through 40,000 rows in any table, however they're grouped" {
     for i in 0..groups { db.households.insert("{i}", Household { name: "No. {i}" }) }
     for i in 0..rows {
       db.names.insert("{i}", "Someone")
-      db.homes.insert("{i}", "{i % groups}")
+      db.homes.insert("{i}", home_at("{i % groups}"))
       db.quiet_hours.insert(Date.from_day_number(i), QuietWeek { nights: List.filled(7, none) })
     }
   })

@@ -29,8 +29,8 @@ def set_up_street():
         person("reset/set_password", code=wait_for_log(r"/reset#([\w-]+)", n + 1), password=PASSWORD)
         person("account/sign_in", email=email, password=PASSWORD)
         listed = next(it for it in cora("people/list") if it["email"] == email)
-        move = {"was": None, "now": homes[n % HOUSEHOLDS]}
-        cora("households/assign", person_id=listed["id"], household_id=move)
+        home = {"household_id": homes[n % HOUSEHOLDS], "first_night": "from_the_start"}
+        cora("households/assign", person_id=listed["id"], home={"was": None, "now": home})
     return people
 
 

@@ -33,6 +33,18 @@ def check_totals_and_readers():
     assert notes(signed_in("dev")) == {"dev woke": "No. 3", "fay woke": "No. 3"}
 
 
+def check_everyone_is_home_from_the_start():
+    cora = signed_in("cora")
+    names = {household["id"]: household["name"] for household in cora("households/list")}
+    homes = {
+        person["name"]: (names[home["household_id"]], home["first_night"])
+        for person in cora("people/list") if (home := person.get("home"))}
+    assert homes == {
+        "ann": ("No. 1", "from_the_start"),
+        "ben": ("No. 2", "from_the_start"),
+        "dev": ("No. 3", "from_the_start")}, homes
+
+
 def check_ben_is_refused_a_second_household():
     """He tries the form, a correction and a timer."""
     ben = signed_in("ben")
@@ -53,4 +65,5 @@ with tarfile.open(pathlib.Path(__file__).with_name("before_first_nights.tar.gz")
     saved.extractall()
 with running_server():
     check_totals_and_readers()
+    check_everyone_is_home_from_the_start()
     check_ben_is_refused_a_second_household()

@@ -1,12 +1,13 @@
 // Everyone who has an account, with what a coordinator can do to each.
-import editing { Draft }
 import fields
 import icons { Icon }
+import locale
 import extra/data_table
 import widgets/dialog
 import widgets/menus
 import ../../src/households { Household }
 import ../../src/people { Person }
+import ./move_dialog { MoveDialog }
 
 data Row { name: Text, email: Text, household: Text?, person: Person }
 
@@ -15,11 +16,11 @@ Row is fields.Fields
 pub view PeopleTable(everyone: List<Person>, homes: List<Household>) {
   // Those who are waiting for a household come first.
   live rows = everyone
-    .sorted_by(person => (person.is_disabled, person.household_id else ""))
+    .sorted_by(person => (person.is_disabled, person.home?.household_id else ""))
     .map(person => Row {
       name: person.name,
       email: person.email,
-      household: homes.first_where(home => person.household_id == home.id)?.name,
+      household: homes.first_where(home => person.home?.household_id == home.id)?.name,
       person,
     })
 
@@ -36,13 +37,19 @@ pub view PeopleTable(everyone: List<Person>, homes: List<Household>) {
     view cell(row, field) {
       match field {
         "name" => <NameAndRole person={row.person}/>
-        "household" => <button
-          class="small"
-          aria-label="Move {row.email}"
-          on.click={@moving_id = row.person.id}
-        >
-          <Icon name={icons.house}/>{row.household else "Choose…"}
-        </button>
+        "household" => <span class="row">
+          <button class="small" aria-label="Move {row.email}" on.click={@moving_id = row.person.id}>
+            <Icon name={icons.house}/>{row.household else "Choose…"}
+          </button>
+          if row.person.home is some(home) {
+            <small class="muted">
+              match home.first_night {
+                :from_the_start => "from the start"
+                :dated(date) => "from {locale.date(date)}"
+              }
+            </small>
+          }
+        </span>
         "actions" => if row.person.may_change { <AccountActions person={row.person}/> }
         else => "{row.email}"
       }
@@ -99,39 +106,4 @@ view AccountActions(person: Person) {
       </menus.MenuItem>
     }
   </menus.Menu>
-}
-
-view MoveDialog(person: Person, homes: List<Household>, on.close) {
-  var draft = Draft.of(person.household_id)
-
-  <dialog.Dialog aria-label="Choose a household" on.close={on.close()}>
-    <form
-      edits={edit @draft}
-      key={person.id}
-      on.submit={
-        await Server.households.assign(person.id, form)
-        on.close()
-      }
-    >
-      <h2>"Where does {person.name} live?"</h2>
-      <label>
-        "Lives at"
-        <select value={edit @draft}>
-          <option value="">"No household"</option>
-          for home in homes { <option value={home.id}>{home.name}</option> }
-        </select>
-      </label>
-      <p class="muted">
-        if homes.is_empty() {
-          "There are no households yet. Add one below the list of people."
-        } else {
-          "{person.email} will be able to read all of that household's notes. Anything they've logged for another household stays with it."
-        }
-      </p>
-      <footer>
-        <button type="button" on.click={on.close()}>"Cancel"</button>
-        <button class="primary">"Save"</button>
-      </footer>
-    </form>
-  </dialog.Dialog>
 }
