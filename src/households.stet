@@ -63,6 +63,39 @@ pub fn home_of(db: State, person_id: Str) -> Home? {
   Home { household_id: saved.household_id, first_night: saved.first_night }
 }
 
+// A household that someone could be put in, with the first night that the form starts with.
+pub data Offer { name: PlaceName, home: Home }
+
+export query offers(_: Staff, now: Now, db: State, person_id: Text) -> List<Offer> {
+  (present, is_new) = (db.homes.get(person_id), not has_had_household(db, person_id))
+  tonight = clock.night_at(clock.zone_of(db), now)
+  db.households.all().to_list().map(((id, household)) => {
+    first_night: FirstNight = if present is some(home) and home.household_id == id {
+      home.first_night
+    } else if is_new and not has_entries_left_behind(db, id) {
+      :from_the_start
+    } else {
+      :dated(tonight)
+    }
+
+    Offer { name: household.name, home: Home { household_id: id, first_night } }
+  })
+}
+
+// For someone who left before `moved_out` was kept, their entries are the only sign.
+fn has_had_household(db: State, person_id: Str) -> Bool {
+  db.homes.has(person_id)
+    or db.moved_out.has(person_id)
+    or db.entries.all_by(it => it.author_night).under(person_id).count() > 0
+}
+
+fn has_entries_left_behind(db: State, household_id: Str) -> Bool {
+  db.entries
+    .all_with_key(it => it.household, household_id)
+    .values()
+    .any(it => db.is_left_behind(it))
+}
+
 // Moves a person into a household, or with none, out of the one that they're in. Changing their
 // first night is a move to the same household.
 export mutation assign(
@@ -76,8 +109,14 @@ export mutation assign(
 
   new_home = home.over(home_of(db, person_id))
   match new_home {
-    some(chosen) => db.homes.put(person_id, checked_home(db, chosen, now))
-    none => db.homes.remove(person_id)
+    some(chosen) => {
+      db.homes.put(person_id, checked_home(db, chosen, now))
+      db.moved_out.remove(person_id)
+    }
+    none => if db.homes.has(person_id) {
+      db.homes.remove(person_id)
+      db.moved_out.put(person_id, ())
+    }
   }
 
   new_home

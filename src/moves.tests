@@ -1,10 +1,11 @@
 // What a move does to a person's entries, and to what they may log and read.
 import calls { Edit }
-import test_tabs { css }
+import test_tabs { BrowserTab, css }
 import server/scenarios { TestClient }
 import ../share/night { clock, date }
+import ./account { joined }
 import ./diary { diary_of, heard, log }
-import ./households { home_at, move, resident, saved_home }
+import ./households { home_at, move, resident, saved_home, set_home }
 import ./main { play }
 import ./nights
 import ./people { id_of }
@@ -83,6 +84,35 @@ test "a coordinator sees someone's first night beside them, and changes it" with
     expect not tab.is_visible("From a night")
     tab.click("Save")
     expect tab.texts(css("td small")).is_empty()
+  })
+}
+
+fn offered(tab: BrowserTab, name: Str, household: Str) -> Text {
+  tab.click("Move {name}@example.com")
+  tab.type("Lives at", household)
+  shown = if tab.is_checked("From the start") { "the start" } else { tab.value("First night") }
+  tab.click("Cancel")
+  shown
+}
+
+test "the form offers tonight, or the start for a first household that has nothing left behind"
+    with test_tabs {
+  play(() => {
+    (cora, tonight) = (london(), "2027-02-28")
+    log(resident(cora, "ann", "No. 1"), two_hours(5))
+    log(resident(cora, "dev", "No. 3"), two_hours(5))
+    _ = (resident(cora, "ben", "No. 1"), joined("eve"))
+    for name in ["ann", "ben", "eve"] { set_home(cora, name, none) }
+
+    // Eve has never had a household, and Ben has, though he logged nothing.
+    tab = cora.open_tab("/people")
+    expect offered(tab, "eve", "No. 3") == "the start" and offered(tab, "eve", "No. 1") == tonight
+    expect offered(tab, "ben", "No. 3") == tonight and offered(tab, "dev", "No. 1") == tonight
+
+    // Looking at another household doesn't lose the first night that's saved.
+    tab.click("Move dev@example.com")
+    for household in ["No. 1", "No. 3"] { tab.type("Lives at", household) }
+    expect tab.is_checked("From the start")
   })
 }
 

@@ -9,7 +9,8 @@ pub State is saved_state.Stored {
   // This runs after every change, whichever mutation, job or sign-up made it. If a rule is broken,
   // nothing is saved. Each `proved require` shows that no mutation can break its rule.
   fn rules(before: State, after: State, edit tx: saved_state.Tx) {
-    State { street, quiet_hours, names, households, homes, entries, notes, timers } = after
+    State { street, quiet_hours, names, households, homes, moved_out, entries, notes, timers } =
+      after
     is_coordinator = roles.is_coordinator(tx.role)
 
     only_own_name = names.all_changes(before.names, (id, _, _) => id == tx.user_id)
@@ -23,6 +24,7 @@ pub State is saved_state.Stored {
       and quiet_hours.all_changes(before.quiet_hours, (_, _, _) => false)
       and households.all_changes(before.households, (_, _, _) => false)
       and homes.all_changes(before.homes, (_, _, _) => false)
+      and moved_out.all_changes(before.moved_out, (_, _, _) => false)
     kept_street = tx.keeps_rule(
       "only a coordinator can change the street",
       is_coordinator or is_street_unchanged,

@@ -88,6 +88,9 @@ pub type State {
   pub households: store.Table<Text, Household, store.InMemory, HouseholdIndexes> = store.Table(),
 
   pub homes: store.Table<Text, Home, store.InMemory, HomeIndexes> = store.Table(),  // by user id
+
+  // The ids of those who have had a household, and have none now.
+  pub moved_out: store.Table<Text, ()> = store.Table(),
   pub entries: store.Table<Text, Entry, store.InMemory, EntryIndexes> = store.Table(),
 
   // By entry id. A note's owner is its household, and only access.note can look inside.

@@ -54,6 +54,7 @@ test "only a coordinator can move someone, and only into a household that exists
   expect is_allowed("cora", db => db.homes.put("ann", home_at("two")))
   expect not is_allowed("ann", db => db.homes.put("ann", home_at("two")))
   expect not is_allowed("ann", db => db.homes.remove("al"))
+  expect not is_allowed("ann", db => db.moved_out.put("al", ()))
   expect not is_allowed("cora", db => db.homes.put("ann", home_at("nowhere")))
 }
 

@@ -44,6 +44,11 @@ def check_everyone_is_home_from_the_start():
         "ben": ("No. 2", "from_the_start"),
         "dev": ("No. 3", "from_the_start")}, homes
 
+    # Fay has had a household, so the form doesn't offer her one from the start.
+    fay = next(person for person in cora("people/list") if person["name"] == "fay")
+    offers = cora("households/offers", person_id=fay["id"])
+    assert [offer["home"]["first_night"] != "from_the_start" for offer in offers] == [True] * 3
+
 
 def check_ben_is_refused_a_second_household():
     """He tries the form, a correction and a timer."""

@@ -2,50 +2,58 @@
 import editing { Draft }
 import widgets/dialog
 import ../../share/first_night { FirstNight }
-import ../../src/households { Home, Household }
+import ../../src/households { Offer }
 import ../../src/people { Person }
 import ./layout { Field }
 
-pub view MoveDialog(person: Person, homes: List<Household>, on.close) {
+pub view MoveDialog(person: Person, on.close) {
+  live offers = Server.households.offers(person.id)
+
+  if @offers is some(offers) {
+    <dialog.Dialog aria-label="Choose a household" on.close={on.close()}>
+      <MoveForm person={person} offers={offers} on.close={on.close()}/>
+    </dialog.Dialog>
+  }
+}
+
+view MoveForm(person: Person, offers: List<Offer>, on.close) {
   var draft = Draft.of(person.home)
 
   fn choose(household_id: Str) {
-    if household_id.is_empty() { return @draft.set(none) }
-    first_night = person.home?.first_night else FirstNight.from_the_start
-    @draft.set(Home { household_id, first_night })
+    @draft.set(offers.first_where(offer => offer.home.household_id == household_id)?.home)
   }
 
-  <dialog.Dialog aria-label="Choose a household" on.close={on.close()}>
-    <form
-      edits={edit @draft}
-      key={person.id}
-      on.submit={
-        await Server.households.assign(person.id, form)
-        on.close()
-      }
-    >
-      <h2>"Where does {person.name} live?"</h2>
-      <label>
-        "Lives at"
-        <select value={edit @draft.household_id} on.change={choose(value)}>
-          <option value="">"No household"</option>
-          for home in homes { <option value={home.id}>{home.name}</option> }
-        </select>
-      </label>
-      if @draft.is_on() { <FirstNightFields first_night={edit @draft.first_night}/> }
-      <p class="muted">
-        if homes.is_empty() {
-          "There are no households yet. Add one below the list of people."
-        } else {
-          "{person.email} will be able to read all of that household's notes. Anything they've logged for another household stays with it."
+  <form
+    edits={edit @draft}
+    key={person.id}
+    on.submit={
+      await Server.households.assign(person.id, form)
+      on.close()
+    }
+  >
+    <h2>"Where does {person.name} live?"</h2>
+    <label>
+      "Lives at"
+      <select value={edit @draft.household_id} on.change={choose(value)}>
+        <option value="">"No household"</option>
+        for offer in offers key offer.home.household_id {
+          <option value={offer.home.household_id}>{offer.name}</option>
         }
-      </p>
-      <footer>
-        <button type="button" on.click={on.close()}>"Cancel"</button>
-        <button class="primary">"Save"</button>
-      </footer>
-    </form>
-  </dialog.Dialog>
+      </select>
+    </label>
+    if @draft.is_on() { <FirstNightFields first_night={edit @draft.first_night}/> }
+    <p class="muted">
+      if offers.is_empty() {
+        "There are no households yet. Add one below the list of people."
+      } else {
+        "{person.email} will be able to read all of that household's notes. Anything they've logged for another household stays with it."
+      }
+    </p>
+    <footer>
+      <button type="button" on.click={on.close()}>"Cancel"</button>
+      <button class="primary">"Save"</button>
+    </footer>
+  </form>
 }
 
 view FirstNightFields(edit first_night: Draft<FirstNight>) {

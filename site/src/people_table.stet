@@ -56,7 +56,7 @@ pub view PeopleTable(everyone: List<Person>, homes: List<Household>) {
     }
   </data_table.Table>
   if everyone.first_where(person => @moving_id == person.id) is some(person) {
-    <MoveDialog person={person} homes={homes} on.close={@moving_id = none}/>
+    <MoveDialog person={person} on.close={@moving_id = none}/>
   }
 }
 
