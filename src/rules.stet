@@ -35,8 +35,10 @@ pub State is saved_state.Stored {
       before.entries,
       (_, was, now) => before.allows_write(tx.user_id, was, now),
     )
-    kept_by_authors =
-      tx.keeps_rule("people write only their own entries, for their own household", by_authors)
+    kept_by_authors = tx.keeps_rule(
+      "people write only their own entries, for their home since moving in",
+      by_authors,
+    )
     proved require kept_by_authors
 
     deleted_fairly = entries.all_changes(before.entries, (_, old_entry, new_entry) => {
@@ -128,7 +130,12 @@ spec fn State.nobody_confirms_themselves(self) -> Bool {
 pub proof fn nobody_confirms_themselves_at_first() { claim State {}.nobody_confirms_themselves() }
 
 fn State.is_kept_by(self, entry: Entry, user_id: Str) -> Bool {
-  entry.author_id == user_id and @lives_in(user_id, entry.household_id)
+  entry.author_id == user_id and @is_home_to(user_id, entry)
+}
+
+// Whether someone lives in an entry's household, and had moved in by its night.
+fn State.is_home_to(self, user_id: Str, entry: Entry) -> Bool {
+  @homes.get(user_id) is some(home) and home.covers(entry.household_id, entry.night)
 }
 
 // Someone who has moved could otherwise confirm their own report.
@@ -180,5 +187,5 @@ fn State.allows_write(self, user_id: Str, old_entry: Entry?, new_entry: Entry?) 
 
 fn State.allows_deleting(self, user_id: Str, is_coordinator: Bool, entry: Entry) -> Bool {
   may_read = is_coordinator or @lives_in(user_id, entry.household_id)
-  @is_kept_by(entry, user_id) or (may_read and not @lives_in(entry.author_id, entry.household_id))
+  @is_kept_by(entry, user_id) or (may_read and not @is_home_to(entry.author_id, entry))
 }

@@ -48,6 +48,18 @@ pub Home is store.Row {
   }
 }
 
+// Whether a household's night is one of this resident's own.
+pub fn Home.covers(self, household_id: Str, night: Date) -> Bool {
+  // The rules and the mutations both call this, so only this claim would notice a mistake in it.
+  claim result
+    == (household_id == @household_id and not (@first_night is :dated(first) and night < first))
+
+  @household_id == household_id and match @first_night {
+    :from_the_start => true
+    :dated(first) => first <= night
+  }
+}
+
 pub data HomeIndexes { household: store.Index<Text> }
 
 pub HomeIndexes is store.Indexes<Text, Home> {

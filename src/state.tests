@@ -1,14 +1,19 @@
 // These tests break each rule on purpose. The mutations never do, so nothing else would notice if a
 // rule were weakened or removed.
 
+const saturday = Date { year: 2027, month: 2, day: 27 }
+const sunday = Date { year: 2027, month: 2, day: 28 }
+
 // Ann and Al live at No. one, and Bo at No. two. No. one has an entry by Ann, and one by Di, who
-// has moved in with Bo.
+// has moved in with Bo. Those are for Saturday. So is Ed's, who has since come back to No. one on
+// Sunday.
 fn sample_state() -> State {
   var sample = State {}
   for id in ["one", "two"] { sample.households.insert(id, Household { name: "No. {id}" }) }
   for id in ["ann", "al"] { sample.homes.insert(id, home_at("one")) }
   for id in ["bo", "di"] { sample.homes.insert(id, home_at("two")) }
-  for id in ["ann", "di"] { sample.entries.insert("{id}'s", entry_by(id, "one")) }
+  sample.homes.insert("ed", Home { household_id: "one", first_night: :dated(sunday) })
+  for id in ["ann", "di", "ed"] { sample.entries.insert("{id}'s", entry_by(id, "one")) }
   sample.notes.insert("ann's", note_of("one"))
   sample
 }
@@ -25,7 +30,6 @@ fn delete(edit db: State, entry_id: Str) {
 }
 
 fn entry_by(author_id: Str, household_id: Str, severity: Severity = :disruptive) -> Entry {
-  saturday = Date { year: 2027, month: 2, day: 27 }
   Entry { household_id, author_id, night: saturday, span: Span { start: 660, end: 780 }, severity }
 }
 
@@ -69,7 +73,7 @@ test "only a coordinator can change the street's details" {
 
 test "a household that has entries isn't removed" {
   expect not is_allowed("cora", db => {
-    for id in ["ann", "al"] { db.homes.remove(id) }
+    for id in ["ann", "al", "ed"] { db.homes.remove(id) }
     db.households.remove("one")
   })
 }
@@ -78,6 +82,12 @@ test "people log only in their own name, and for their own household" {
   expect is_allowed("bo", db => db.entries.put("new", entry_by("bo", "two")))
   expect not is_allowed("bo", db => db.entries.put("new", entry_by("bo", "one")))
   expect not is_allowed(each("al", "cora"), db => db.entries.put("new", entry_by("ann", "one")))
+}
+
+test "nobody writes an entry for a night before their first, or changes one from then" {
+  (id, night) = (each("new", "ed's"), each(saturday, sunday))
+  entry = Entry { ..entry_by("ed", "one", :unbearable), night }
+  expect is_allowed("ed", db => db.entries.put(id, entry)) == (id == "new" and night == sunday)
 }
 
 test "only its author can change an entry, and only while they live there" {
@@ -95,6 +105,7 @@ test "only its author can delete an entry, until they move out" {
   user = each("ann", "al", "bo", "di", "cora")
   expect is_allowed(user, db => delete(edit db, "ann's")) == (user == "ann")
   expect is_allowed(user, db => delete(edit db, "di's")) == (user != "bo" and user != "di")
+  expect is_allowed(user, db => delete(edit db, "ed's")) == (user != "bo" and user != "di")
 }
 
 test "nobody logs for two households in one night" {
