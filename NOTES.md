@@ -2,7 +2,6 @@
 
 ## Open questions
 The brief is silent on these. Each has the answer that the app goes by today.
-- **From when does a move count?** From when it's saved, for any night that's logged afterward. So someone who moves can log an earlier night for their new household, and confirm a report by whoever they lived with then. The alternative is for the coordinator to give each move a date.
 - **Whose are a person's entries once they move?** The old household's, even if the move only corrects the coordinator's slip. They still count for it, so they can confirm a real housemate's, and it can still read their notes, while their author can't. The only remedy is to delete them. The alternative is a correction that takes them along.
 - **Is a household a home or its people?** A home. New tenants who are put in it can read and delete what the last ones wrote. A coordinator can avoid that by adding a new household. The alternative is to show people only what was written since they moved in.
 - **What about the two nights a year when the clocks change?** Times are as the clock showed them. The alternative is to save moments, and ask which 1:30 is meant.
@@ -19,11 +18,11 @@ Who may see and do what:
 - Someone who has joined sees nothing of the street until a coordinator puts them in a household.
 - A neighbor sees the bands, the quiet hours, the summary and their own household's diary.
 - A coordinator also sees every household's diary, and everyone's email address.
-- Only a coordinator can change the households, who lives in them, the quiet hours or the street's details.
+- Only a coordinator can change the households, who lives in them and since when, the quiet hours or the street's details.
 - A written note is seen only by its household and by coordinators.
-- People log only in their own name, and for the household that they live in now.
+- People log only in their own name, for the household that they live in now, and on a night since they moved in.
 - Nobody but its author can change an entry or its note, not even a coordinator.
-- Nobody else can delete an entry while its author lives in that household. Once they've been moved out, the household or a coordinator can.
+- Nobody else can delete an entry until it's *left behind*, which is when its author no longer lives in its household, or it's from before their first night there. It then still counts, nobody can edit it, and anyone who can read it can delete it.
 
 What's counted:
 - A household counts once in any minute, however many of its members report.
@@ -37,6 +36,10 @@ What's counted:
 - An entry includes its first minute and not its last, so 11:00 to 11:30 and 11:30 to 12:00 don't overlap. Quiet hours are the same.
 - An entry can't end in the future, by the street's clock. So nothing can be logged until a coordinator has set the street's time zone.
 - Nights before the year 2000 are refused, since such a date is a slip of the keyboard.
+- A coordinator who puts someone in a household gives their *first night* there: a date from 2000 up to tonight, or "from the start". Until noon, tonight is the night that began the day before. Changing a first night is a move to the same household.
+- The form offers tonight. For someone's first household it offers "from the start", unless that household has entries that were left behind. For the household that they're in, it shows the night that's saved.
+- Someone who tries to log a night before their first is told which that is.
+- In data from before there were first nights, everyone has lived in their present household from the start. Someone who had been moved out by then, and has no entries, is taken never to have had a household.
 - No two households have the same name, ignoring case.
 - A summary covers at most 366 nights, and none after tonight. Its "households confirming" are those that reported a minute of its total. Its "longest without a break" is within one night, and is the earliest if several are as long. The clocks going forward isn't a break.
 - Each person has one timer, which only they can see or touch. What it times counts only once they finish the entry. A press or a form that was meant for an earlier timer is refused.

@@ -48,7 +48,8 @@ pub fn Viewer.may_read(self, household_id: Str) -> Bool {
 
 pub type Action = change | delete
 
-// Who wrote an entry, as the viewer sees it.
+// Who wrote an entry, as the viewer sees it. `moved_out` is for any that was left behind, even if
+// its author has since come back.
 type Author = the_viewer | someone_else | moved_out
 
 // The first row that matches wins.

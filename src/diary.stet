@@ -1,6 +1,7 @@
 // Logging disturbances, and reading a household's diary.
 import calls { Edit, Seen }
 import time { Date, TimeOfDay }
+import zone
 import server/backend { Now, Tx, User }
 import server/private_rows { Private }
 import ../share/night { Span }
@@ -131,6 +132,7 @@ pub fn insert(edit db: State, author: Viewer, id: Str, details: Details, now: Mo
 spec fn is_acceptable(db: State, author: Viewer, details: Details, now: Moment) -> Bool {
   author.home is some(home)
     and db.households.row(home.household_id) is not none
+    and home.covers(home.household_id, details.night)
     and db.street is not none
     and details.night.year >= 2000
     and night.span_between(details.began, details.ended) is some(span)
@@ -206,12 +208,21 @@ fn save_note(edit db: State, entry_id: Str, household_id: Str, text: NoteText) {
 }
 
 fn checked_entry(db: State, author: Viewer, details: Details, now: Moment) -> state.Entry {
+  home = access.home(db, author)
   entry = state.Entry {
-    household_id: access.home(db, author).household_id,
+    household_id: home.household_id,
     author_id: author.id,
     night: details.night,
     span: checked_span(db, details, now),
     severity: details.severity,
+  }
+
+  if home.first_night is :dated(first) and entry.night < first {
+    day = zone.format("%B %-d, %Y", first.start_of_day())
+    fail calls.invalid(
+      "Your first night in this household is {day}, so you can't log an earlier one.",
+      field: "night",
+    )
   }
 
   if db.is_for_second_household(entry) {

@@ -99,20 +99,23 @@ test "housemates and the coordinator read an entry, but only its author changes 
   })
 }
 
+const too_early =
+  "Your first night in this household is February 28, 2027, so you can't log an earlier one."
+
 test "someone who moves leaves their entries behind, and can't confirm them from their new home" {
   play(() => {
     cora = coordinator()
     ann = resident(cora, "ann", "No. 1")
     saved = log(ann, heard(saturday, "23:00", "23:30"))
-    move(cora, "ann", "No. 2")
+    move(cora, "ann", "No. 2", from: "2027-02-28")
     expect diary_of(ann).is_empty() and diary_of(cora)[0].household == "No. 1"
-    expect log(ann, saved.details) fails e
-      and e.message == "You've already logged that night for another household."
+    expect log(ann, saved.details) fails e and e.message == too_early
     expect cora.send(
       Server.households.remove(Seen.of(household_named(cora, "No. 1") else never))
     ) fails e and e.message.starts_with("That household has diary entries")
 
     cora.send(Server.diary.delete(Seen.of(diary_of(cora)[0])))
+    move(cora, "ann", "No. 2", from: saturday)
     expect log(ann, saved.details).household == "No. 2"
   })
 }
@@ -122,14 +125,13 @@ test "someone who has moved can't get into a night that they logged by a correct
     cora = coordinator()
     ann = resident(cora, "ann", "No. 1")
     before_moving = log(ann, heard(saturday, "23:00", "23:30")).details
-    move(cora, "ann", "No. 2")
+    move(cora, "ann", "No. 2", from: "2027-02-28")
     saved = log(ann, heard("2027-02-28", "23:00", "23:30"))
     started = start_timer(ann)
 
-    refusal = "You've already logged that night for another household."
     expect ann.send(Server.diary.change(saved.id, Edit.of(saved.details, before_moving))) fails e
-      and e.message == refusal
-    expect ann.send(Server.timer.finish(started, before_moving)) fails e and e.message == refusal
+      and e.message == too_early
+    expect ann.send(Server.timer.finish(started, before_moving)) fails e and e.message == too_early
     expect ann.send(Server.timer.current()) is not none
   })
 }

@@ -60,6 +60,29 @@ test "a first night is from the year 2000 up to tonight, and only a coordinator 
   })
 }
 
+test "someone who has moved logs only from their first night on" {
+  play(() => {
+    cora = london()
+    (ann, ben) = (resident(cora, "ann", "No. 1"), resident(cora, "ben", "No. 1"))
+    log(ann, two_hours(5))
+    move(cora, "ben", "No. 2", from: june(10))
+
+    too_early =
+      "Your first night in this household is June 10, 2026, so you can't log an earlier one."
+    for day in [5, 9] {
+      expect log(ben, two_hours(day)) fails e and e.message == too_early
+    }
+
+    expect night_of(ann, 5).night.total == 0
+
+    saved = log(ben, two_hours(10))
+    expect ben.send(Server.diary.change(saved.id, Edit.of(saved.details, two_hours(9)))) fails e
+      and e.message == too_early
+    log(ann, two_hours(10))
+    expect night_of(ann, 10).night.total == 120
+  })
+}
+
 // ## Through the page
 
 test "a coordinator sees someone's first night beside them, and changes it" with test_tabs {

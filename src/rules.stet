@@ -133,11 +133,6 @@ fn State.is_kept_by(self, entry: Entry, user_id: Str) -> Bool {
   entry.author_id == user_id and @is_home_to(user_id, entry)
 }
 
-// Whether someone lives in an entry's household, and had moved in by its night.
-fn State.is_home_to(self, user_id: Str, entry: Entry) -> Bool {
-  @homes.get(user_id) is some(home) and home.covers(entry.household_id, entry.night)
-}
-
 // Someone who has moved could otherwise confirm their own report.
 pub fn State.is_for_second_household(self, entry: Entry) -> Bool {
   claim result == any id: Text {

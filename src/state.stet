@@ -139,10 +139,17 @@ pub fn State.lives_in(self, user_id: Str, household_id: Str) -> Bool {
   @homes.get(user_id)?.household_id == household_id
 }
 
-// Whether its author has moved out of the household that an entry was logged for.
-pub fn State.is_left_behind(self, entry: Entry) -> Bool {
-  not @lives_in(entry.author_id, entry.household_id)
+// Whether someone lives in an entry's household, and had moved in by its night.
+fn State.is_home_to(self, user_id: Str, entry: Entry) -> Bool {
+  // The rules and the mutations both call this, so only this claim would notice a mistake in it.
+  claim result
+    == (@homes.row(user_id) is some(home) and home.covers(entry.household_id, entry.night))
+
+  @homes.get(user_id)?.covers(entry.household_id, entry.night) == true
 }
+
+// Whether its author has moved out of an entry's household, or their first night there is later.
+pub fn State.is_left_behind(self, entry: Entry) -> Bool { not @is_home_to(entry.author_id, entry) }
 
 // Whether these are all of a night's saved entries, and no others.
 pub spec fn State.has_on_night(self, date: Date, found: [Entry]) -> Bool {
