@@ -1,5 +1,5 @@
 // What a move does to a person's entries, and to what they may log and read.
-import calls { Edit }
+import calls { Edit, Seen }
 import test_tabs { BrowserTab, css }
 import server/scenarios { TestClient }
 import ../share/night { clock, date }
@@ -11,6 +11,7 @@ import ./nights
 import ./people { id_of }
 import ./quiet_hours { Agreement, Hours }
 import ./street { coordinator }
+import ./summary
 
 with scenarios
 
@@ -32,6 +33,8 @@ fn two_hours(day: Int, note: diary.NoteText = "") -> diary.Details {
 fn night_of(person: TestClient, day: Int) -> nights.NightDetail {
   person.send(Server.nights.one(date(june(day))))
 }
+
+fn notes_of(person: TestClient) -> List<Text> { diary_of(person).map(it => Text(it.details.note)) }
 
 test "a first night is from the year 2000 up to tonight, and only a coordinator gives one" {
   play(() => {
@@ -80,6 +83,55 @@ test "someone who has moved logs only from their first night on" {
       and e.message == too_early
     log(ann, two_hours(10))
     expect night_of(ann, 10).night.total == 120
+  })
+}
+
+test "putting a slip right takes the entry and its note to the real household" {
+  play(() => {
+    cora = london()
+    (ann, cat, dev) = (
+      resident(cora, "ann", "No. 1"),
+      resident(cora, "cat", "No. 3"),
+      resident(cora, "dev", "No. 3"),
+    )
+    log(ann, two_hours(12))
+    saved = log(cat, two_hours(12, note: "baby woke"))
+    expect night_of(ann, 12).night.total == 120
+
+    move(cora, "cat", "No. 1")
+    expect night_of(ann, 12).night.total == 0 and night_of(ann, 12).households == 1
+    for reader in [copy ann, copy cat] { expect notes_of(reader).sorted() == ["", "baby woke"] }
+    expect diary_of(dev).is_empty() and night_of(dev, 12).entries.is_empty()
+    expect cat.send(Server.diary.to_edit(saved.id)) == diary.Entry { ..saved, household: "No. 1" }
+
+    seen = copy diary_of(ann).first_where(it => it.id == saved.id) else never
+    expect ann.send(Server.diary.delete(Seen.of(seen))) fails e and e.kind is :forbidden
+    _ = cat.send(
+      Server.diary.change(saved.id, Edit.of(saved.details, two_hours(12, note: "twice")))
+    )
+    expect notes_of(ann).has("twice")
+  })
+}
+
+test "entries from the first night on go with their author, and earlier ones stay" {
+  play(() => {
+    cora = london()
+    (ann, ben) = (resident(cora, "ann", "No. 1"), resident(cora, "ben", "No. 1"))
+    for day in 9..=11 {
+      for person in [copy ann, copy ben] { log(person, two_hours(day)) }
+    }
+
+    summing = Server.summary.between(date(june(9)), date(june(11)))
+    expect ann.send(summing).total == 0
+    move(cora, "ben", "No. 2", from: june(10))
+    expect ann.send(summing).total == 240 and ann.send(summing).households == 2
+    expect diary_of(ben).map(it => "{it.details.night} {it.household}")
+      == ["2026-06-11 No. 2", "2026-06-10 No. 2"]
+
+    bens = diary_of(ann).filter(it => it.author == "ben")
+    expect bens.map(it => "{it.details.night} {it.household}") == ["2026-06-09 No. 1"]
+    ann.send(Server.diary.delete(Seen.of(bens[0])))
+    expect diary_of(cora).size == 5
   })
 }
 
