@@ -2,3 +2,14 @@
 import time { Date }
 
 pub type FirstNight = from_the_start | dated(Date)
+
+// Whether they had moved in by this night.
+pub fn FirstNight.has_come_by(self, night: Date) -> Bool {
+  // The rules and the mutations both call this, so only this claim would notice a mistake in it.
+  claim result == not (self is :dated(first) and night < first)
+
+  match self {
+    :from_the_start => true
+    :dated(first) => first <= night
+  }
+}

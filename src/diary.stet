@@ -132,7 +132,7 @@ pub fn insert(edit db: State, author: Viewer, id: Str, details: Details, now: Mo
 spec fn is_acceptable(db: State, author: Viewer, details: Details, now: Moment) -> Bool {
   author.home is some(home)
     and db.households.row(home.household_id) is not none
-    and home.covers(home.household_id, details.night)
+    and home.first_night.has_come_by(details.night)
     and db.street is not none
     and details.night.year >= 2000
     and night.span_between(details.began, details.ended) is some(span)

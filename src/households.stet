@@ -3,6 +3,7 @@ import calls { Edit, Seen }
 import unicode
 import server/backend { Now, Staff, Tx }
 import ../share/first_night { FirstNight }
+import ./access { Viewer }
 import ./account
 import ./clock
 import ./state { State }
@@ -105,6 +106,33 @@ export mutation assign(
   person_id: Text,
   home: Edit<Home?>,
 ) -> Home? {
+  claim if succeeds {
+    result == home.over(home_of(old db, person_id))
+      and home_of(db, person_id) == result
+      and db.homes.differs_only_at((old db).homes, person_id)
+  }
+
+  claim if succeeds { has_moved_entries(db, old db, person_id, result) }
+
+  // No note is lost or reworded, and the other tables are left alone.
+  claim if succeeds {
+    every reader: Viewer {
+      every id: Text {
+        if reader.is_coordinator {
+          access.note(db, reader, id) == access.note(old db, reader, id)
+        }
+      }
+    }
+  }
+
+  claim identical(db, State {
+    ..old db,
+    homes: db.homes,
+    moved_out: db.moved_out,
+    entries: db.entries,
+    notes: db.notes,
+  })
+
   if not db.names.has(person_id) { fail calls.not_found("That person has been removed.") }
 
   new_home = home.over(home_of(db, person_id))
@@ -120,6 +148,21 @@ export mutation assign(
   }
 
   new_home
+}
+
+// Whether that person's entries from their first night on are now in their new household, and
+// nothing else about any entry has changed.
+spec fn has_moved_entries(db: State, before: State, person_id: Str, new_home: Home?) -> Bool {
+  every id: Text {
+    if before.entries.row(id) is some(was)
+        and was.author_id == person_id
+        and new_home is some(home)
+        and home.first_night.has_come_by(was.night) {
+      db.entries.row(id) == state.Entry { ..was, household_id: home.household_id }
+    } else {
+      db.entries.row(id) == before.entries.row(id)
+    }
+  }
 }
 
 fn checked_home(db: State, home: Home, now: Moment) -> state.Home {

@@ -20,8 +20,9 @@ import ./privacy  // so that a release proves it
 import ./routes
 import ./state { database }
 
-// Nothing but access.note can look inside a saved note.
-claim never uses private_rows.read_as except [access.note]
+// Nothing but access.note can look inside a saved note, apart from the rule that a move leaves its
+// words alone.
+claim never uses private_rows.read_as except [access.note, state.State.rules]
 
 // Only these exports read a note. Before you add one, give it a proof in privacy.stet.
 claim never uses access.note except [

@@ -31,15 +31,27 @@ pub State is saved_state.Stored {
     )
     proved require kept_street
 
-    by_authors = entries.all_changes(
-      before.entries,
-      (_, was, now) => before.allows_write(tx.user_id, was, now),
-    )
+    by_authors = entries.all_changes(before.entries, (_, was, now) => {
+      before.allows_write(tx.user_id, was, now)
+        or (is_coordinator and after.is_taken_along(was, now))
+    })
+
     kept_by_authors = tx.keeps_rule(
       "people write only their own entries, for their home since moving in",
       by_authors,
     )
     proved require kept_by_authors
+
+    all_taken_along = homes.all_changes(before.homes, (id, _, new_home) => {
+      home = new_home else return true
+      after.entries_to_move(id, home).is_empty()
+    })
+
+    kept_all_taken_along = tx.keeps_rule(
+      "a move takes along its person's entries from their first night on",
+      all_taken_along,
+    )
+    proved require kept_all_taken_along
 
     deleted_fairly = entries.all_changes(before.entries, (_, old_entry, new_entry) => {
       (some(deleted), none) = (old_entry, new_entry) else return true
@@ -50,9 +62,9 @@ pub State is saved_state.Stored {
       tx.keeps_rule("only its author deletes an entry, until they move out", deleted_fairly)
     proved require kept_deleted_fairly
 
-    notes_by_authors = notes.all_changes(before.notes, (id, _, _) => {
+    notes_by_authors = notes.all_changes(before.notes, (id, was, now) => {
       entry = entries.get(id) else return true
-      before.is_kept_by(entry, tx.user_id)
+      before.is_kept_by(entry, tx.user_id) or have_same_words(was, now)
     })
 
     kept_notes_by_authors =
@@ -178,6 +190,18 @@ fn State.allows_write(self, user_id: Str, old_entry: Entry?, new_entry: Entry?) 
     (none, some(added)) => @is_kept_by(added, user_id)
     (some(was), some(edited)) => @is_kept_by(was, user_id) and @is_kept_by(edited, user_id)
   }
+}
+
+// Whether an entry has gone to its author's home, and is otherwise as it was.
+fn State.is_taken_along(self, old_entry: Entry?, new_entry: Entry?) -> Bool {
+  (some(was), some(moved)) = (old_entry, new_entry) else return false
+  moved == Entry { ..was, household_id: moved.household_id } and @is_home_to(was.author_id, moved)
+}
+
+// A note that goes with its entry gets a new owner, so the rule has to look inside.
+fn have_same_words(old_note: Private<Note>?, new_note: Private<Note>?) -> Bool {
+  (some(was), some(now)) = (old_note, new_note) else return false
+  was.read(private_rows.read_as(was.owner))?.text == now.read(private_rows.read_as(now.owner))?.text
 }
 
 fn State.allows_deleting(self, user_id: Str, is_coordinator: Bool, entry: Entry) -> Bool {

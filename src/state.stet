@@ -48,18 +48,6 @@ pub Home is store.Row {
   }
 }
 
-// Whether a household's night is one of this resident's own.
-pub fn Home.covers(self, household_id: Str, night: Date) -> Bool {
-  // The rules and the mutations both call this, so only this claim would notice a mistake in it.
-  claim result
-    == (household_id == @household_id and not (@first_night is :dated(first) and night < first))
-
-  @household_id == household_id and match @first_night {
-    :from_the_start => true
-    :dated(first) => first <= night
-  }
-}
-
 pub data HomeIndexes { household: store.Index<Text> }
 
 pub HomeIndexes is store.Indexes<Text, Home> {
@@ -69,6 +57,14 @@ pub HomeIndexes is store.Indexes<Text, Home> {
 // One person's record of one disturbance. It has a single night and a span within that, so it can't
 // be split between two.
 pub data Entry { household_id: Text, author_id: Text, night: Date, span: Span, severity: Severity }
+
+// Whether an entry is for this household, on a night since the resident moved in.
+pub fn Home.covers(self, entry: Entry) -> Bool {
+  // The rules and the mutations both call this, so only this claim would notice a mistake in it.
+  claim result == (entry.household_id == @household_id and @first_night.has_come_by(entry.night))
+
+  @household_id == entry.household_id and @first_night.has_come_by(entry.night)
+}
 
 pub data EntryIndexes {
   night: store.Index<Date>,
@@ -142,14 +138,30 @@ pub fn State.lives_in(self, user_id: Str, household_id: Str) -> Bool {
 // Whether someone lives in an entry's household, and had moved in by its night.
 fn State.is_home_to(self, user_id: Str, entry: Entry) -> Bool {
   // The rules and the mutations both call this, so only this claim would notice a mistake in it.
-  claim result
-    == (@homes.row(user_id) is some(home) and home.covers(entry.household_id, entry.night))
+  claim result == (@homes.row(user_id) is some(home) and home.covers(entry))
 
-  @homes.get(user_id)?.covers(entry.household_id, entry.night) == true
+  @homes.get(user_id)?.covers(entry) == true
 }
 
 // Whether its author has moved out of an entry's household, or their first night there is later.
 pub fn State.is_left_behind(self, entry: Entry) -> Bool { not @is_home_to(entry.author_id, entry) }
+
+// Returns the ids of someone's entries that would change household if this were their home.
+pub fn State.entries_to_move(self, user_id: Str, home: Home) -> List<Text> {
+  claim every id: Text {
+    result.has(id)
+      == (@entries.row(id) is some(entry)
+        and entry.author_id == user_id
+        and entry.household_id != home.household_id
+        and home.first_night.has_come_by(entry.night))
+  }
+
+  @entries.all_by(it => it.author_night).under(user_id).keys().filter(id => {
+    @entries.get(id) is some(entry)
+      and entry.household_id != home.household_id
+      and home.first_night.has_come_by(entry.night)
+  })
+}
 
 // Whether these are all of a night's saved entries, and no others.
 pub spec fn State.has_on_night(self, date: Date, found: [Entry]) -> Bool {

@@ -55,11 +55,46 @@ test "only a coordinator can change the households" {
 }
 
 test "only a coordinator can move someone, and only into a household that exists" {
-  expect is_allowed("cora", db => db.homes.put("ann", home_at("two")))
-  expect not is_allowed("ann", db => db.homes.put("ann", home_at("two")))
+  expect is_allowed("cora", db => db.homes.put("al", home_at("two")))
+  expect not is_allowed("al", db => db.homes.put("al", home_at("two")))
   expect not is_allowed("ann", db => db.homes.remove("al"))
   expect not is_allowed("ann", db => db.moved_out.put("al", ()))
-  expect not is_allowed("cora", db => db.homes.put("ann", home_at("nowhere")))
+  expect not is_allowed("cora", db => db.homes.put("al", home_at("nowhere")))
+}
+
+// Moves Ann to No. two, with her entry and its note.
+fn move_ann(edit db: State, first_night: Date = saturday) {
+  db.homes.put("ann", Home { household_id: "two", first_night: :dated(first_night) })
+  db.entries.put("ann's", entry_by("ann", "two"))
+  db.notes.put("ann's", note_of("two"))
+}
+
+test "a move takes the entries from its first night on, and no earlier ones" {
+  first_night = each(saturday, sunday)
+  home = Home { household_id: "two", first_night: :dated(first_night) }
+  expect is_allowed("cora", db => move_ann(edit db, first_night: first_night))
+    == (first_night == saturday)
+  expect is_allowed("cora", db => db.homes.put("ann", home)) == (first_night == sunday)
+}
+
+test "a move changes nothing of an entry or its note but the household" {
+  slip = each("rating", "author", "words", "no note", "no entry", "another's entry")
+  expect not is_allowed("cora", db => {
+    move_ann(edit db)
+    match slip {
+      "rating" => db.entries.put("ann's", entry_by("ann", "two", :unbearable))
+      "author" => db.entries.put("ann's", entry_by("bo", "two"))
+      "words" => db.notes.put("ann's", note_of("two", "Drums"))
+      "no note" => db.notes.remove("ann's")
+      "no entry" => delete(edit db, "ann's")
+      else => db.entries.put("ed's", entry_by("ed", "two"))
+    }
+  })
+}
+
+test "only a coordinator can take an entry to its author's new household" {
+  user = each("di", "bo", "cora")
+  expect is_allowed(user, db => db.entries.put("di's", entry_by("di", "two"))) == (user == "cora")
 }
 
 test "a household that has people isn't removed" {
