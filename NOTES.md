@@ -2,7 +2,6 @@
 
 ## Open questions
 The brief is silent on these. Each has the answer that the app goes by today.
-- **Whose are a person's entries once they move?** The old household's, even if the move only corrects the coordinator's slip. They still count for it, so they can confirm a real housemate's, and it can still read their notes, while their author can't. The only remedy is to delete them. The alternative is a correction that takes them along.
 - **Is a household a home or its people?** A home. New tenants who are put in it can read and delete what the last ones wrote. A coordinator can avoid that by adding a new household. The alternative is to show people only what was written since they moved in.
 - **What about the two nights a year when the clocks change?** Times are as the clock showed them. The alternative is to save moments, and ask which 1:30 is meant.
   - The hour that's skipped never counts. An entry's own length and lane still include it, and an entry that's wholly within it is accepted, and is one of the night's "households reporting".
@@ -21,14 +20,15 @@ Who may see and do what:
 - Only a coordinator can change the households, who lives in them and since when, the quiet hours or the street's details.
 - A written note is seen only by its household and by coordinators.
 - People log only in their own name, for the household that they live in now, and on a night since they moved in.
-- Nobody but its author can change an entry or its note, not even a coordinator.
+- Nobody but its author can change an entry or its note, not even a coordinator, except that a move changes their household.
+- A move loses no entry or note, and changes nothing but the household of that person's entries from that first night on.
 - Nobody else can delete an entry until it's *left behind*, which is when its author no longer lives in its household, or it's from before their first night there. It then still counts, nobody can edit it, and anyone who can read it can delete it.
 
 What's counted:
 - A household counts once in any minute, however many of its members report.
 - A minute is confirmed only if at least two different households reported it.
 - The total is exactly the confirmed minutes that fall in that night's quiet hours.
-- Nobody logs for two households in one night, so moving doesn't let anyone confirm their own report.
+- Nobody ever has entries for two households in one night, so moving doesn't let anyone confirm their own report.
 - A disturbance that crosses midnight stays in one night.
 - A household isn't removed while it has people or entries.
 
@@ -38,6 +38,8 @@ What's counted:
 - Nights before the year 2000 are refused, since such a date is a slip of the keyboard.
 - A coordinator who puts someone in a household gives their *first night* there: a date from 2000 up to tonight, or "from the start". Until noon, tonight is the night that began the day before. Changing a first night is a move to the same household.
 - The form offers tonight. For someone's first household it offers "from the start", unless that household has entries that were left behind. For the household that they're in, it shows the night that's saved.
+- That person's entries for their first night and later go with them, with their notes, wherever they were logged. Bands and totals follow. Earlier entries stay where they are.
+- Moving someone out to no household takes no date, and moves no entries.
 - Someone who tries to log a night before their first is told which that is.
 - In data from before there were first nights, everyone has lived in their present household from the start. Someone who had been moved out by then, and has no entries, is taken never to have had a household.
 - No two households have the same name, ignoring case.

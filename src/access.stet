@@ -2,7 +2,7 @@
 // themselves.
 import calls
 import time
-import server/backend { User }
+import server/backend { Staff, User }
 import server/private_rows
 import ./roles
 import ./state { Entry, Home, NoteText, State }
@@ -33,6 +33,11 @@ pub fn viewer(db: State, user: User) -> Viewer {
   }
 
   Viewer { id: user.id, home: saved_home, is_coordinator }
+}
+
+// Only a coordinator can be `Staff`.
+pub fn staff_viewer(db: State, staff: Staff) -> Viewer {
+  Viewer { id: staff.id, home: db.homes.get(staff.id), is_coordinator: true }
 }
 
 // Returns the home that the viewer logs for.

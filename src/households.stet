@@ -2,6 +2,7 @@
 import calls { Edit, Seen }
 import unicode
 import server/backend { Now, Staff, Tx }
+import server/private_rows { Private }
 import ../share/first_night { FirstNight }
 import ./access { Viewer }
 import ./account
@@ -100,7 +101,7 @@ fn has_entries_left_behind(db: State, household_id: Str) -> Bool {
 // Moves a person into a household, or with none, out of the one that they're in. Changing their
 // first night is a move to the same household.
 export mutation assign(
-  _: Staff,
+  staff: Staff,
   now: Now,
   edit db: State,
   person_id: Text,
@@ -138,7 +139,9 @@ export mutation assign(
   new_home = home.over(home_of(db, person_id))
   match new_home {
     some(chosen) => {
-      db.homes.put(person_id, checked_home(db, chosen, now))
+      checked = checked_home(db, chosen, now)
+      take_entries(edit db, staff, person_id, checked)
+      db.homes.put(person_id, checked)
       db.moved_out.remove(person_id)
     }
     none => if db.homes.has(person_id) {
@@ -161,6 +164,16 @@ spec fn has_moved_entries(db: State, before: State, person_id: Str, new_home: Ho
       db.entries.row(id) == state.Entry { ..was, household_id: home.household_id }
     } else {
       db.entries.row(id) == before.entries.row(id)
+    }
+  }
+}
+
+fn take_entries(edit db: State, staff: Staff, person_id: Str, home: state.Home) {
+  coordinator = access.staff_viewer(db, staff)
+  for id in db.entries_to_move(person_id, home) {
+    _ = db.entries.update(id, entry => { entry.household_id = home.household_id })
+    if access.note(db, coordinator, id) is some(text) {
+      db.notes.put(id, Private(home.household_id, state.Note { text }))
     }
   }
 }

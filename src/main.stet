@@ -14,6 +14,7 @@ import server/private_rows
 import server/saved_state
 import ./access
 import ./diary
+import ./households
 import ./nights
 import ./people
 import ./privacy  // so that a release proves it
@@ -30,6 +31,7 @@ claim never uses access.note except [
   diary.to_edit,
   diary.change,
   diary.delete,
+  households.assign,
   nights.one,
 ]
 

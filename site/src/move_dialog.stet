@@ -46,7 +46,7 @@ view MoveForm(person: Person, offers: List<Offer>, on.close) {
       if offers.is_empty() {
         "There are no households yet. Add one below the list of people."
       } else {
-        "{person.email} will be able to read all of that household's notes. Anything they've logged for another household stays with it."
+        "{person.email} will be able to read all of that household's notes. What they logged for an earlier night stays where it is."
       }
     </p>
     <footer>
