@@ -39,6 +39,7 @@ What's counted:
 - A coordinator who puts someone in a household gives their *first night* there: a date from 2000 up to tonight, or "from the start". Until noon, tonight is the night that began the day before. Changing a first night is a move to the same household.
 - The form offers tonight. For someone's first household it offers "from the start", unless that household has entries that were left behind. For the household that they're in, it shows the night that's saved.
 - That person's entries for their first night and later go with them, with their notes, wherever they were logged. Bands and totals follow. Earlier entries stay where they are.
+- If any entries would change household, the form first says how many, and that totals and who reads the notes may change. The move is refused if that isn't the number that it would take.
 - Moving someone out to no household takes no date, and moves no entries.
 - Someone who tries to log a night before their first is told which that is.
 - In data from before there were first nights, everyone has lived in their present household from the start. Someone who had been moved out by then, and has no entries, is taken never to have had a household.

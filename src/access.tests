@@ -130,7 +130,7 @@ fn set_up_users(name: Str) -> Customer {
 
   keep_a_diary(user, name)
   change_the_street_and_back(cora, name)
-  _ = cora.send(Server.households.assign(newcomer_id, calls.Edit.of(none, home)))
+  _ = cora.send(Server.households.assign(newcomer_id, calls.Seen.of(0), calls.Edit.of(none, home)))
   cora.send(Server.people.withdraw(newcomer_id))
   Customer {
     people: [user],

@@ -98,13 +98,20 @@ fn has_entries_left_behind(db: State, household_id: Str) -> Bool {
     .any(it => db.is_left_behind(it))
 }
 
+// How many of their entries would change household, if they were moved to this home.
+export query entries_to_move(_: Staff, db: State, person_id: Text, home: Home?) -> Size {
+  Home { household_id, first_night } = home else return 0
+  db.entries_to_move(person_id, state.Home { household_id, first_night }).size
+}
+
 // Moves a person into a household, or with none, out of the one that they're in. Changing their
-// first night is a move to the same household.
+// first night is a move to the same household. `told` is what the form said of `entries_to_move`.
 export mutation assign(
   staff: Staff,
   now: Now,
   edit db: State,
   person_id: Text,
+  told: Seen<Size>,
   home: Edit<Home?>,
 ) -> Home? {
   claim if succeeds {
@@ -140,6 +147,10 @@ export mutation assign(
   match new_home {
     some(chosen) => {
       checked = checked_home(db, chosen, now)
+      told.check_unchanged(
+        entries_to_move(staff, db, person_id, new_home),
+        message: "Nothing was saved. Check how many entries will go with them, and save again.",
+      )
       take_entries(edit db, staff, person_id, checked)
       db.homes.put(person_id, checked)
       db.moved_out.remove(person_id)

@@ -13,8 +13,14 @@ pub fn household_named(cora: TestClient, name: Str) -> Household? {
   copy cora.send(Server.households.list()).first_where(it => it.name == name)
 }
 
-// Moves someone to the household that has this name, and adds that if it's new.
-pub fn move(cora: TestClient, name: Str, household: PlaceName, from: Str? = none) {
+// Moves someone to the household that has this name, and adds that if it's new. It returns how many
+// entries the coordinator was told would go with them.
+pub fn move(
+  cora: TestClient,
+  name: Str,
+  household: PlaceName,
+  from: Str? = none,
+) -> ignorable Size {
   id = household_named(cora, household)?.id else cora.send(Server.households.add(household))
   set_home(cora, name, home_at(id, from: from))
 }
@@ -34,8 +40,11 @@ pub fn saved_home(cora: TestClient, name: Str) -> Home? {
   copy cora.send(Server.people.list()).first_where(it => it.email == "{name}@example.com")?.home
 }
 
-pub fn set_home(cora: TestClient, name: Str, home: Home?) {
-  _ = cora.send(Server.households.assign(id_of(cora, name), Edit.of(saved_home(cora, name), home)))
+pub fn set_home(cora: TestClient, name: Str, home: Home?) -> ignorable Size {
+  id = id_of(cora, name)
+  told = cora.send(Server.households.entries_to_move(id, home))
+  _ = cora.send(Server.households.assign(id, Seen.of(told), Edit.of(saved_home(cora, name), home)))
+  told
 }
 
 // Has someone join, and puts them in a household.
@@ -62,7 +71,7 @@ test "a neighbor can't change the households, or move into another" {
     cora = signed_in("cora")
     (ann, id) = (joined("ann"), cora.send(Server.households.add("No. 2")))
     seen = Seen.of(household_named(cora, "No. 2") else never)
-    moving_in = Server.households.assign(id_of(cora, "ann"), Edit.of(none, home_at(id)))
+    moving_in = Server.households.assign(id_of(cora, "ann"), Seen.of(0), Edit.of(none, home_at(id)))
     expect ann.send(moving_in) fails e and e.kind is :forbidden
     expect ann.send(Server.households.add("No. 3")) fails e and e.kind is :forbidden
     expect ann.send(Server.households.rename(id, Edit.of("No. 2", "Mine"))) fails e
@@ -103,7 +112,9 @@ test "of two moves of the same person at once, only one is made" {
     ids = [cora.send(Server.households.add("No. 1")), cora.send(Server.households.add("No. 2"))]
     replies = tasks.map_index(
       2,
-      i => cora.post_call(Server.households.assign(ann_id, Edit.of(none, home_at(ids[i])))),
+      i => cora.post_call(
+        Server.households.assign(ann_id, Seen.of(0), Edit.of(none, home_at(ids[i])))
+      ),
     )
     expect replies.count(reply => reply.status() == 200) == 1
   })

@@ -1,7 +1,8 @@
 // What a move does to a person's entries, and to what they may log and read.
 import calls { Edit, Seen }
+import tasks
 import test_tabs { BrowserTab, css }
-import server/scenarios { TestClient }
+import server/scenarios { TestClient, wait }
 import ../share/night { clock, date }
 import ./account { joined }
 import ./diary { diary_of, heard, log }
@@ -52,7 +53,7 @@ test "a first night is from the year 2000 up to tonight, and only a coordinator 
     }
 
     later = Edit.of(home, home_at(home?.household_id else never, from: june(10)))
-    expect ben.send(Server.households.assign(id_of(cora, "ben"), later)) fails e
+    expect ben.send(Server.households.assign(id_of(cora, "ben"), Seen.of(0), later)) fails e
       and e.kind is :forbidden
     expect saved_home(cora, "ben") == home and diary_of(cora) == entries
 
@@ -98,7 +99,7 @@ test "putting a slip right takes the entry and its note to the real household" {
     saved = log(cat, two_hours(12, note: "baby woke"))
     expect night_of(ann, 12).night.total == 120
 
-    move(cora, "cat", "No. 1")
+    expect move(cora, "cat", "No. 1") == 1
     expect night_of(ann, 12).night.total == 0 and night_of(ann, 12).households == 1
     for reader in [copy ann, copy cat] { expect notes_of(reader).sorted() == ["", "baby woke"] }
     expect diary_of(dev).is_empty() and night_of(dev, 12).entries.is_empty()
@@ -123,7 +124,7 @@ test "entries from the first night on go with their author, and earlier ones sta
 
     summing = Server.summary.between(date(june(9)), date(june(11)))
     expect ann.send(summing).total == 0
-    move(cora, "ben", "No. 2", from: june(10))
+    expect move(cora, "ben", "No. 2", from: june(10)) == 2
     expect ann.send(summing).total == 240 and ann.send(summing).households == 2
     expect diary_of(ben).map(it => "{it.details.night} {it.household}")
       == ["2026-06-11 No. 2", "2026-06-10 No. 2"]
@@ -132,6 +133,32 @@ test "entries from the first night on go with their author, and earlier ones sta
     expect bens.map(it => "{it.details.night} {it.household}") == ["2026-06-09 No. 1"]
     ann.send(Server.diary.delete(Seen.of(bens[0])))
     expect diary_of(cora).size == 5
+  })
+}
+
+test "an entry that's logged during a move is never taken along without warning, or left out" {
+  play(() => {
+    cora = london()
+    ben = resident(cora, "ben", "No. 1")
+    new_home = home_at(cora.send(Server.households.add("No. 2")))
+    moving = Server.households.assign(
+      id_of(cora, "ben"),
+      Seen.of(0),
+      Edit.of(saved_home(cora, "ben"), new_home),
+    )
+    mover = each(0, 1)
+    replies = tasks.map_index(2, i => {
+      if i == mover {
+        cora.post_call(moving)
+      } else {
+        ben.post_call(Server.diary.add(two_hours(5)))
+      }
+    })
+
+    was_moved = replies[mover].status() == 200
+    expect was_moved or replies[mover].contains("Check how many entries will go with them")
+    expect diary_of(ben).map(it => Text(it.household))
+      == [if was_moved { "No. 2" } else { "No. 1" }]
   })
 }
 
@@ -206,5 +233,44 @@ test "someone who moves can't confirm a night that they spent with their old hou
     reply = ben.post_call(Server.diary.add(two_hours(5)))
     expect night_of(ann, 5).night.total == 0
     expect reply.contains("Your first night")
+  })
+}
+
+test "the form says how many entries will go, and saves nothing until it has" with test_tabs {
+  play(() => {
+    cora = london()
+    ben = resident(cora, "ben", "No. 1")
+    _ = cora.send(Server.households.add("No. 2"))
+    for day in 9..=11 { log(ben, two_hours(day)) }
+
+    tab = cora.open_tab("/people")
+    tab.click("Move ben@example.com")
+    tab.type("Lives at", "No. 2")
+    expect tab.count(css("dialog .alert")) == 0
+    tab.type("First night", june(11))
+    expect tab.texts(css("dialog .alert")) == [
+      "1 entry will go with ben to this household. Totals may change, and so may who reads the notes.",
+    ]
+
+    // Save is pressed while the count is still on its way.
+    tab.set_network(:late_request(5s), only: "entries_to_move")
+    tab.click("From the start")
+    tab.click("Save")
+    wait(20s)
+    expect tab.has_text(css("dialog .alert"), "3 entries will go with ben")
+    expect diary_of(ben).all(it => it.household == "No. 1")
+
+    // Ben logs another while the move is on its way.
+    tab.set_network(:late_request(5s))
+    tab.click("Save")
+    log(ben, two_hours(12))
+    wait(20s)
+    expect tab.has_text(css("dialog"), "Nothing was saved.")
+    expect tab.has_text(css("dialog .alert"), "4 entries will go with ben")
+    expect diary_of(ben).all(it => it.household == "No. 1")
+
+    tab.click("Save")
+    wait(20s)
+    expect diary_of(ben).count(it => it.household == "No. 2") == 4
   })
 }

@@ -30,7 +30,7 @@ def set_up_street():
         person("account/sign_in", email=email, password=PASSWORD)
         listed = next(it for it in cora("people/list") if it["email"] == email)
         home = {"household_id": homes[n % HOUSEHOLDS], "first_night": "from_the_start"}
-        cora("households/assign", person_id=listed["id"], home={"was": None, "now": home})
+        cora("households/assign", person_id=listed["id"], told=0, home={"was": None, "now": home})
     return people
 
 

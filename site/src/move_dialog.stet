@@ -1,4 +1,5 @@
 // The form that says where someone lives, and since when.
+import calls { Seen }
 import editing { Draft }
 import widgets/dialog
 import ../../share/first_night { FirstNight }
@@ -18,6 +19,8 @@ pub view MoveDialog(person: Person, on.close) {
 
 view MoveForm(person: Person, offers: List<Offer>, on.close) {
   var draft = Draft.of(person.home)
+  live counted = Server.households.entries_to_move(person.id, @draft.value())
+  live moving = @counted else 0
 
   fn choose(household_id: Str) {
     @draft.set(offers.first_where(offer => offer.home.household_id == household_id)?.home)
@@ -27,7 +30,7 @@ view MoveForm(person: Person, offers: List<Offer>, on.close) {
     edits={edit @draft}
     key={person.id}
     on.submit={
-      await Server.households.assign(person.id, form)
+      await Server.households.assign(person.id, Seen.of(@moving), form)
       on.close()
     }
   >
@@ -49,6 +52,11 @@ view MoveForm(person: Person, offers: List<Offer>, on.close) {
         "{person.email} will be able to read all of that household's notes. What they logged for an earlier night stays where it is."
       }
     </p>
+    if @moving > 0 {
+      <p class="alert warning" role="status">
+        "{@moving.with_noun("entry", "entries")} will go with {person.name} to this household. Totals may change, and so may who reads the notes."
+      </p>
+    }
     <footer>
       <button type="button" on.click={on.close()}>"Cancel"</button>
       <button class="primary">"Save"</button>
