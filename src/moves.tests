@@ -136,6 +136,47 @@ test "entries from the first night on go with their author, and earlier ones sta
   })
 }
 
+test "a new tenant sees the band of an earlier night, but not the last tenant's entry" {
+  play(() => {
+    cora = london()
+    anns = log(resident(cora, "ann", "No. 1"), two_hours(5, note: "I cried."))
+    log(resident(cora, "dev", "No. 3"), two_hours(5, note: "Drums"))
+    set_home(cora, "ann", none)
+    eve = joined("eve")
+    move(cora, "eve", "No. 1", from: june(6))
+
+    fifth = night_of(eve, 5)
+    expect diary_of(eve).is_empty() and fifth.entries.is_empty()
+    expect fifth.night.total == 120 and fifth.night == night_of(cora, 5).night
+    for id in [copy anns.id, "unknown"] {
+      expect eve.send(Server.diary.delete(Seen.of(diary.Entry { ..anns, id }))) fails e
+        and e.kind is :not_found
+        and e.message == "That entry isn't in your diary. It may have been deleted."
+    }
+
+    expect notes_of(cora).sorted() == ["Drums", "I cried."]
+    move(cora, "eve", "No. 1", from: june(5))
+    expect notes_of(eve) == ["I cried."]
+  })
+}
+
+test "someone who comes back doesn't see what they left behind, which still counts" {
+  play(() => {
+    cora = london()
+    (ann, ben) = (resident(cora, "ann", "No. 1"), resident(cora, "ben", "No. 1"))
+    log(ben, two_hours(5, note: "I cried."))
+    log(resident(cora, "dev", "No. 3"), two_hours(5))
+    expect set_home(cora, "ben", none) == 0
+    expect move(cora, "ben", "No. 1", from: "2026-07-01") == 0
+
+    expect night_of(ben, 5).night.total == 120 and diary_of(ben).is_empty()
+    left = copy diary_of(ann)[0]
+    expect left.household == "No. 1" and left.details.note == "I cried." and not left.may_edit
+    ann.send(Server.diary.delete(Seen.of(left)))
+    expect night_of(ben, 5).night.total == 0
+  })
+}
+
 test "an entry that's logged during a move is never taken along without warning, or left out" {
   play(() => {
     cora = london()
