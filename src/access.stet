@@ -95,7 +95,11 @@ pub fn entry(db: State, viewer: Viewer, id: Str, action: Action) -> Entry {
 pub fn note(db: State, viewer: Viewer, entry_id: Str) -> NoteText? {
   claim (result is not none)
     == (db.notes.row(entry_id) is some(row)
-      and (viewer.is_coordinator or viewer.home?.household_id == row.owner))
+      and db.entries.row(entry_id) is some(saved)
+      and (viewer.is_coordinator
+        or (viewer.home is some(own)
+          and own.household_id == row.owner
+          and own.first_night.has_come_by(saved.night))))
 
   stored = try db.notes.get(entry_id)
   if not viewer.may_read(stored.owner) { return none }

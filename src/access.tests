@@ -34,20 +34,22 @@ test "no request breaks a rule or gets a 500" (seed: request_search.Seed) with s
 
 // These play a scene twice, changing only a secret, and fail if any route then sends an outsider
 // something different.
-test "nobody outside its household can tell what a note says, or that there is one" with scenarios {
+test "no outsider or later tenant can tell what a note says, or that there is one" with scenarios {
   set_time_limit(5m)
   two_worlds.run(play_on_street, worlds => {
     cora = signed_in("cora")
     (ann, bo, mal) =
       (resident(cora, "ann", "No. 1"), resident(cora, "bo", "No. 2"), invited("mal").0)
+    eve = invited("eve").0
+    move(cora, "eve", "No. 1", from: "2027-02-28")
     _ = worlds.secretly_either(
       owner: ann,
-      outsiders: [copy bo, copy mal, anonymous()],
+      outsiders: [copy bo, copy eve, copy mal, anonymous()],
       () => ann.post_call(Server.diary.add(heard(saturday, "23:00", "01:00", note: "I cried."))),
       () => ann.post_call(Server.diary.add(heard(saturday, "23:00", "01:00"))),
     )
 
-    for outsider in [bo, mal, anonymous()] { try_writes(outsider, diary_of(ann)[0].id) }
+    for outsider in [bo, eve, mal, anonymous()] { try_writes(outsider, diary_of(ann)[0].id) }
   })
 }
 

@@ -61,11 +61,11 @@ fn if_readable(viewer: Viewer, id: Text, saved: state.Entry) -> (Text, state.Ent
   if viewer.may_read(saved.household_id) { (id, saved) } else { none }
 }
 
-// A neighbor is only ever shown their own household's entries.
+// A neighbor is only ever shown their own household's entries, from their own first night on.
 spec fn are_readable(db: State, viewer: Viewer, entries: [Entry]) -> Bool {
   every entry in entries {
     db.entries.row(entry.id) is some(saved)
-      and (viewer.is_coordinator or viewer.home?.household_id == saved.household_id)
+      and (viewer.is_coordinator or viewer.home?.covers(saved) == true)
   }
 }
 

@@ -1,5 +1,6 @@
-// Proves that replies keep a note from anyone outside its household, and the street from newcomers.
-// Nothing calls this code. Most proofs make a call, change the note, and make the call again.
+// Proves that replies keep a note from anyone outside its household or who moved in after its
+// night, and the street from newcomers. Nothing calls this code. Most proofs make a call, change
+// the note, and make the call again.
 import calls { Edit, Seen }
 import time { Date }
 import server/backend { Now, Tx, User }
@@ -11,7 +12,7 @@ import ./diary
 import ./nights
 import ./quiet_hours
 import ./roles { Role }
-import ./state { Note, NoteText, State }
+import ./state { Home, Note, NoteText, State }
 import ./street
 import ./summary
 import ./timer
@@ -22,8 +23,12 @@ pub data NoteChange { entry_id: Text, note: Private<Note>? }
 // This doesn't ask access.stet, or a mistake there would change the rule along with the code.
 fn NoteChange.is_hidden_from(self, user: User, db: State) -> Bool {
   if user.role >= Role.coordinator.rank() { return false }
-  home = db.homes.get(user.id)?.household_id else return true
-  db.notes.get(@entry_id)?.owner != home and @note?.owner != home
+  Home { household_id, first_night } = db.homes.get(user.id) else return true
+  if first_night is :dated(first) and db.entries.get(@entry_id) is some(entry) and entry.night < first {
+    return true
+  }
+
+  db.notes.get(@entry_id)?.owner != household_id and @note?.owner != household_id
 }
 
 fn NoteChange.apply(self, edit db: State) {

@@ -205,6 +205,6 @@ fn have_same_words(old_note: Private<Note>?, new_note: Private<Note>?) -> Bool {
 }
 
 fn State.allows_deleting(self, user_id: Str, is_coordinator: Bool, entry: Entry) -> Bool {
-  may_read = is_coordinator or @lives_in(user_id, entry.household_id)
+  may_read = is_coordinator or @is_home_to(user_id, entry)
   @is_kept_by(entry, user_id) or (may_read and not @is_home_to(entry.author_id, entry))
 }

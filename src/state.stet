@@ -128,13 +128,6 @@ pub fn State.has_entries(self, household_id: Str) -> Bool {
   @entries.count_by(it => it.household, household_id) > 0
 }
 
-pub fn State.lives_in(self, user_id: Str, household_id: Str) -> Bool {
-  // The rules and the mutations both call this, so only this claim would notice a mistake in it.
-  claim result == (@homes.row(user_id) is some(home) and home.household_id == household_id)
-
-  @homes.get(user_id)?.household_id == household_id
-}
-
 // Whether someone lives in an entry's household, and had moved in by its night.
 fn State.is_home_to(self, user_id: Str, entry: Entry) -> Bool {
   // The rules and the mutations both call this, so only this claim would notice a mistake in it.

@@ -137,10 +137,10 @@ test "only its author can change an entry, and only while they live there" {
 }
 
 test "only its author can delete an entry, until they move out" {
-  user = each("ann", "al", "bo", "di", "cora")
+  user = each("ann", "al", "bo", "di", "ed", "cora")
   expect is_allowed(user, db => delete(edit db, "ann's")) == (user == "ann")
-  expect is_allowed(user, db => delete(edit db, "di's")) == (user != "bo" and user != "di")
-  expect is_allowed(user, db => delete(edit db, "ed's")) == (user != "bo" and user != "di")
+  left_behind = each("di's", "ed's")
+  expect is_allowed(user, db => delete(edit db, left_behind)) == (user is "ann" | "al" | "cora")
 }
 
 test "nobody logs for two households in one night" {
