@@ -2,7 +2,6 @@
 
 ## Open questions
 The brief is silent on these. Each has the answer that the app goes by today.
-- **Is a household a home or its people?** A home. New tenants who are put in it can read and delete what the last ones wrote. A coordinator can avoid that by adding a new household. The alternative is to show people only what was written since they moved in.
 - **What about the two nights a year when the clocks change?** Times are as the clock showed them. The alternative is to save moments, and ask which 1:30 is meant.
   - The hour that's skipped never counts. An entry's own length and lane still include it, and an entry that's wholly within it is accepted, and is one of the night's "households reporting".
   - The hour that's repeated counts once, and reports of its two passes confirm each other. Noise from 1:50 until the second 1:10 can't be logged as one entry.
@@ -15,10 +14,10 @@ The brief is silent on these. Each has the answer that the app goes by today.
 Who may see and do what:
 - A visitor can only join or sign in.
 - Someone who has joined sees nothing of the street until a coordinator puts them in a household.
-- A neighbor sees the bands, the quiet hours, the summary and their own household's diary.
+- A neighbor sees the bands, the quiet hours and the summary for every night. They see their own household's diary from their own first night on, and to them an earlier entry is like another household's.
 - A coordinator also sees every household's diary, and everyone's email address.
 - Only a coordinator can change the households, who lives in them and since when, the quiet hours or the street's details.
-- A written note is seen only by its household and by coordinators.
+- A written note is seen only by coordinators, and by those in its household whose first night is no later than its night.
 - People log only in their own name, for the household that they live in now, and on a night since they moved in.
 - Nobody but its author can change an entry or its note, not even a coordinator, except that a move changes their household.
 - A move loses no entry or note, and changes nothing but the household of that person's entries from that first night on.

@@ -46,9 +46,9 @@ pub fn home(db: State, viewer: Viewer) -> Home {
   fail calls.forbidden("Put yourself in a household before you log anything.")
 }
 
-// Whether the viewer may see a household's entries. Anyone else only sees them counted in a band.
-pub fn Viewer.may_read(self, household_id: Str) -> Bool {
-  @is_coordinator or @home?.household_id == household_id
+// Whether the viewer may see an entry. Anyone else only sees it counted in a band.
+pub fn Viewer.may_read(self, saved: Entry) -> Bool {
+  @is_coordinator or @home?.covers(saved) == true
 }
 
 pub type Action = change | delete
@@ -80,9 +80,9 @@ pub fn refusal(db: State, viewer: Viewer, saved: Entry, action: Action) -> Str? 
   entry_rules(action, author)
 }
 
-// Another household's entry gets the same answer as one that doesn't exist.
+// An entry that the viewer can't read gets the same answer as one that doesn't exist.
 pub fn entry(db: State, viewer: Viewer, id: Str, action: Action) -> Entry {
-  if db.entries.get(id) is some(saved) and viewer.may_read(saved.household_id) {
+  if db.entries.get(id) is some(saved) and viewer.may_read(saved) {
     if refusal(db, viewer, saved, action) is some(reason) { fail calls.forbidden(reason) }
     return saved
   }
@@ -97,13 +97,12 @@ pub fn note(db: State, viewer: Viewer, entry_id: Str) -> NoteText? {
     == (db.notes.row(entry_id) is some(row)
       and db.entries.row(entry_id) is some(saved)
       and (viewer.is_coordinator
-        or (viewer.home is some(own)
-          and own.household_id == row.owner
-          and own.first_night.has_come_by(saved.night))))
+        or (viewer.home is some(own) and own.household_id == row.owner and own.covers(saved))))
 
-  stored = try db.notes.get(entry_id)
-  if not viewer.may_read(stored.owner) { return none }
-  stored.read(private_rows.read_as(stored.owner))?.text
+  (saved, stored) = (try db.entries.get(entry_id), try db.notes.get(entry_id))
+  if not viewer.may_read(saved) { return none }
+  owner = if viewer.is_coordinator { stored.owner } else { saved.household_id }
+  stored.read(private_rows.read_as(owner))?.text
 }
 
 // Every viewer may have these counted, but only `may_read` says whose they may be shown.

@@ -49,7 +49,7 @@ test "no outsider or later tenant can tell what a note says, or that there is on
       () => ann.post_call(Server.diary.add(heard(saturday, "23:00", "01:00"))),
     )
 
-    for outsider in [bo, eve, mal, anonymous()] { try_writes(outsider, diary_of(ann)[0].id) }
+    for outsider in [bo, eve, mal, anonymous()] { try_calls(outsider, diary_of(ann)[0].id) }
   })
 }
 
@@ -66,13 +66,13 @@ test "only a coordinator can tell what a neighbor's email address is" with scena
       () => cora.post_call(Server.people.invite("Ann", "amy@example.com")),
     )
 
-    try_writes(bo, "unknown")
+    for outsider in [bo, anonymous()] { try_calls(outsider, "unknown") }
   })
 }
 
-// Sends the writes that two_worlds can't make up. They guess that the entry has no note, so a
+// Sends the calls that two_worlds can't make up. They guess that the entry has no note, so a
 // refusal that compared the guess with the saved entry would give that away.
-fn try_writes(outsider: TestClient, entry_id: Str) {
+fn try_calls(outsider: TestClient, entry_id: Str) {
   guess = heard(saturday, "23:00", "01:00")
   seen = diary.Entry {
     id: entry_id,
@@ -91,6 +91,7 @@ fn try_writes(outsider: TestClient, entry_id: Str) {
   _ = outsider.post_call(Server.timer.start())
   _ = outsider.post_call(Server.timer.stop(Moment.epoch()))
   _ = outsider.post_call(Server.street.save(setting_up("UTC")))
+  _ = outsider.post_call(Server.households.entries_to_move("unknown", home_at("unknown")))
 
   hours = usual_hours()
   _ = outsider.post_call(Server.quiet_hours.add(hours))

@@ -58,7 +58,7 @@ fn shown(db: State, viewer: Viewer, id: Str, saved: state.Entry) -> Entry {
 
 // Lists pick their rows with this, and only then fetch the notes, which privacy.stet relies on.
 fn if_readable(viewer: Viewer, id: Text, saved: state.Entry) -> (Text, state.Entry)? {
-  if viewer.may_read(saved.household_id) { (id, saved) } else { none }
+  if viewer.may_read(saved) { (id, saved) } else { none }
 }
 
 // A neighbor is only ever shown their own household's entries, from their own first night on.

@@ -48,8 +48,12 @@ view MoveForm(person: Person, offers: List<Offer>, on.close) {
     <p class="muted">
       if offers.is_empty() {
         "There are no households yet. Add one below the list of people."
+      } else if not @draft.is_on() {
+        "Anything that {person.email} has logged stays where it is, and still counts."
+      } else if @draft.first_night.dated.is_on() {
+        "{person.email} will be able to log and to read that household's notes from that night on. What they logged for an earlier night stays where it is."
       } else {
-        "{person.email} will be able to read all of that household's notes. What they logged for an earlier night stays where it is."
+        "{person.email} will be able to log any night, and to read all of that household's notes."
       }
     </p>
     if @moving > 0 {

@@ -18,7 +18,7 @@ view PeopleScreen() at "/people" in Shell {
     <hgroup>
       <h1>"People and households"</h1>
       <p>
-        "Putting someone in a household shows them the street's nights and that household's notes."
+        "Putting someone in a household shows them the street's nights, and that household's notes from their first night on."
       </p>
     </hgroup>
     <button on.click={@is_inviting = true}><Icon name={icons.mail}/>"Invite someone"</button>
