@@ -3,6 +3,8 @@ import server/scenarios { TestClient, kill, start, wait }
 import ./account { joined, signed_in }
 import ./households { household_named, move, resident }
 import ./main { play }
+import ./moves { london }
+import ./nights
 import ./street { coordinator }
 import ./timer { start_timer }
 
@@ -60,6 +62,29 @@ test "times that are backward, still to come or mistyped are refused, with the r
       expect ann.send(Server.diary.change(saved.id, Edit.of(saved.details, details))) fails e
         and e.message.starts_with(reason)
     }
+  })
+}
+
+test "a time that the clocks skipped is refused, but one that's partly real is counted" {
+  play(() => {
+    (cora, forward) = (london(), "2026-03-28")
+    (ann, bo) = (resident(cora, "ann", "No. 1"), resident(cora, "bo", "No. 2"))
+    saved = log(ann, heard(forward, "00:30", "01:30"))
+    log(bo, saved.details)
+    expect ann.send(Server.nights.one(night.date(forward))).night.total == 30
+
+    never_was =
+      "The clocks went forward from 01:00 to 02:00 that night, so that time never happened."
+    started = start_timer(ann)
+    for details in [heard(forward, "01:10", "01:40"), heard(forward, "01:00", "02:00")] {
+      expect log(ann, details) fails e and e.message == never_was
+      expect ann.send(Server.timer.finish(started, details)) fails e and e.message == never_was
+      expect ann.send(Server.diary.change(saved.id, Edit.of(saved.details, details))) fails e
+        and e.message == never_was
+    }
+
+    log(ann, heard(forward, "00:59", "02:00"))
+    log(ann, heard(forward, "01:00", "02:01"))
   })
 }
 
