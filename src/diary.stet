@@ -136,6 +136,7 @@ spec fn is_acceptable(db: State, author: Viewer, details: Details, now: Moment) 
     and db.street is not none
     and details.night.year >= 2000
     and night.span_between(details.began, details.ended) is some(span)
+    and clock.was_partly_shown(clock.zone_of(db), details.night, span)
     and clock.has_passed(clock.zone_of(db), details.night, span.end, now)
     and every id: Text {
       if db.entries.row(id) is some(earlier)
@@ -146,12 +147,14 @@ spec fn is_acceptable(db: State, author: Viewer, details: Details, now: Moment) 
     }
 }
 
-// Whether the entry is saved whole, in the night and at the times that were given.
+// Whether the entry is saved whole, in the night and at the times that were given, and some of
+// that time really happened.
 pub spec fn is_logged(db: State, id: Str, author: Viewer, details: Details) -> Bool {
   db.entries.row(id) is some(saved)
     and saved.household_id == author.home?.household_id
     and saved.night == details.night
     and saved.span == night.span_between(details.began, details.ended)
+    and clock.was_partly_shown(clock.zone_of(db), saved.night, saved.span)
     and saved.severity == details.severity
     and db.notes.row(id)
       == (if details.note.is_blank() {

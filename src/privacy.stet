@@ -24,7 +24,9 @@ pub data NoteChange { entry_id: Text, note: Private<Note>? }
 fn NoteChange.is_hidden_from(self, user: User, db: State) -> Bool {
   if user.role >= Role.coordinator.rank() { return false }
   Home { household_id, first_night } = db.homes.get(user.id) else return true
-  if first_night is :dated(first) and db.entries.get(@entry_id) is some(entry) and entry.night < first {
+  if first_night is :dated(first)
+      and db.entries.get(@entry_id) is some(entry)
+      and entry.night < first {
     return true
   }
 
