@@ -1,14 +1,7 @@
 # Notes
 
 ## Open questions
-The brief is silent on these. Each has the answer that the app goes by today.
-- **What about the two nights a year when the clocks change?** Times are as the clock showed them. The alternative is to save moments, and ask which 1:30 is meant.
-  - The hour that's skipped never counts. An entry's own length and lane still include it, and an entry that's wholly within it is accepted, and is one of the night's "households reporting".
-  - The hour that's repeated counts once, and reports of its two passes confirm each other. Noise from 1:50 until the second 1:10 can't be logged as one entry.
-- **Where does one night end and the next begin?** At noon. A night is named for the day of its evening, so 1 AM on Sunday is part of Saturday night. A disturbance that runs through noon is logged as two entries. A night has one stretch of quiet hours, so a quiet afternoon as well can't be recorded.
-- **Do neighbors see which other households reported?** No. They see how many did, and the worst rating for each stretch. On a small street they may still guess.
-- **Do new quiet hours change old totals?** Added ones only do from their first night. Editing or removing saved ones changes all the nights that they covered, and no record is kept of what they were.
-- **Is there a limit on what one person can log?** No. A neighbor with a script could slow everyone's screens, and their entries could only be deleted one at a time, after moving them out.
+There are none.
 
 ## Rules that must always hold
 Who may see and do what:
@@ -32,6 +25,10 @@ What's counted:
 - A household isn't removed while it has people or entries.
 
 ## Other rules
+- A night runs from noon to noon, and is named for the day of its evening, so 1 AM on Sunday is part of Saturday night. A disturbance that runs through noon is logged as two entries.
+- Times are as the street's clock showed them. The hour that's skipped when it goes forward never counts, though an entry's own length and lane include it. An entry that's wholly within it is refused, with the reason. One that's already saved stays, and is among the night's "households reporting".
+- Neighbors see how many households reported, and the worst rating for each stretch, but not which households. On a small street they may still guess.
+- Quiet hours that are added change totals only from their first night. Editing or removing saved ones changes all the nights that they covered, and no record is kept of what they were.
 - An entry includes its first minute and not its last, so 11:00 to 11:30 and 11:30 to 12:00 don't overlap. Quiet hours are the same.
 - An entry can't end in the future, by the street's clock. So nothing can be logged until a coordinator has set the street's time zone.
 - Nights before the year 2000 are refused, since such a date is a slip of the keyboard.

@@ -12,6 +12,11 @@ Coordinators read every note, decide who counts as a household, and can demote o
 
 `stet run --watch` and `stet test` need Node 22.15 or later, and some tests need Chromium.
 
+## Limits
+- When the clocks go back, the repeated hour counts once, and reports of its two passes confirm each other. Noise from 1:50 until the second 1:10 can't be logged as one entry.
+- A night has one stretch of quiet hours, which can't cross noon. So a quiet afternoon as well can't be recorded.
+- There's no cap on entries. A neighbor with a script could slow everyone's screens, and their entries could only be deleted one at a time, after moving them out.
+
 ## What's proved and what's tested
 
 The proofs are about the server, and about calls that return. They take Stet's store, and its word on who is calling, on trust. Those about times leave out the calendar's two ends, in the years 0 and 9999.

@@ -4,7 +4,7 @@ import time { Date, TimeOfDay }
 import zone
 import server/backend { Now, Tx, User }
 import server/private_rows { Private }
-import ../share/night { Span }
+import ../share/night { Minute, Span }
 import ../share/severity { Severity }
 import ./access { Viewer }
 import ./account
@@ -246,7 +246,17 @@ fn checked_span(db: State, details: Details, now: Moment) -> Span {
     field: "ended",
   )
 
-  if not clock.has_passed(clock.zone_of(db), details.night, span.end, now) {
+  street_zone = clock.zone_of(db)
+  if clock.skipped_in(street_zone, details.night) is some(gap)
+      and gap.start <= span.start
+      and span.end <= gap.end {
+    fail calls.invalid(
+      "The clocks went forward from {on_the_clock(gap.start)} to {on_the_clock(gap.end)} that night, so that time never happened.",
+      field: "began",
+    )
+  }
+
+  if not clock.has_passed(street_zone, details.night, span.end, now) {
     fail calls.invalid(
       "That hasn't happened yet. The hours after midnight belong to the evening before.",
       field: "ended",
@@ -254,4 +264,9 @@ fn checked_span(db: State, details: Details, now: Moment) -> Span {
   }
 
   span
+}
+
+fn on_the_clock(minute: Minute) -> Text {
+  time_shown = night.clock_at(minute)
+  "{time_shown.hour.zero_pad(2)}:{time_shown.minute.zero_pad(2)}"
 }
