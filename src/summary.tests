@@ -67,7 +67,7 @@ test "a period stops at tonight and goes back at most a year, and the screen say
   })
 }
 
-test "the total follows a correction, a deletion and new quiet hours, but not a move" {
+test "the total follows a correction, a deletion and new quiet hours, but not a move from tonight" {
   play(() => {
     Street { cora, ann, bo } = noisy_street()
     asking = Server.summary.between(none, none)
@@ -78,7 +78,7 @@ test "the total follows a correction, a deletion and new quiet hours, but not a 
     )
     expect ann.send(asking).total == 165
     bo.send(Server.diary.delete(Seen.of(bo.send(Server.diary.to_edit(saved.id)))))
-    move(cora, "bo", "No. 1")
+    move(cora, "bo", "No. 1", from: "2027-02-28")
     expect ann.send(asking).total == 155
 
     var stricter = usual_hours("2027-02-20")
