@@ -315,3 +315,26 @@ test "the form says how many entries will go, and saves nothing until it has" wi
     expect diary_of(ben).count(it => it.household == "No. 2") == 4
   })
 }
+
+test "one press saves a move, unless someone else has changed the count meanwhile" with test_tabs {
+  play(() => {
+    cora = london()
+    ben = resident(cora, "ben", "No. 1")
+    _ = cora.send(Server.households.add("No. 2"))
+    log(ben, two_hours(9))
+
+    tab = cora.open_tab("/people")
+    tab.click("Move ben@example.com")
+    tab.type("Lives at", "No. 2")
+    tab.click("From the start")
+    if each(false, true) {
+      log(ben, two_hours(10))
+      wait(20s)
+      tab.click("Save")
+      expect diary_of(ben).all(it => it.household == "No. 1")
+    }
+
+    tab.click("Save")
+    expect diary_of(ben).all(it => it.household == "No. 2") and tab.count(css("dialog")) == 0
+  })
+}

@@ -1,5 +1,5 @@
 // The form that says where someone lives, and since when.
-import calls { Seen }
+import calls
 import editing { Draft }
 import widgets/dialog
 import ../../share/first_night { FirstNight }
@@ -21,6 +21,7 @@ view MoveForm(person: Person, offers: List<Offer>, on.close) {
   var draft = Draft.of(person.home)
   live counted = Server.households.entries_to_move(person.id, @draft.value())
   live moving = @counted else 0
+  live decision = calls.deciding_on(@moving)
 
   fn choose(household_id: Str) {
     @draft.set(offers.first_where(offer => offer.home.household_id == household_id)?.home)
@@ -30,7 +31,7 @@ view MoveForm(person: Person, offers: List<Offer>, on.close) {
     edits={edit @draft}
     key={person.id}
     on.submit={
-      await Server.households.assign(person.id, Seen.of(@moving), form)
+      await Server.households.assign(person.id, @decision.seen, form)
       on.close()
     }
   >
