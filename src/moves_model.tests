@@ -1,0 +1,147 @@
+// Plays random moves and entries on the server, and on a plain model of the rules in NOTES.md.
+import calls { Edit, Seen }
+import server/scenarios { TestClient }
+import ../share/night { date }
+import ./diary { diary_of, heard }
+import ./households { move, resident, set_home }
+import ./main { play }
+import ./moves { london }
+import ./nights
+
+type Who = ann | ben | cat
+type House = one | two
+
+// A night in June 2026. As a first night, none is from the start.
+type Day = Int where 1 <= it <= 3
+
+type Step =
+  | move_in(Who, House, Day?)
+  | move_out(Who)
+  | log(Who, Day)
+  | redate(Who, u8, Day)
+  | delete(Who, u8)
+
+type Steps = List<Step> where it.size <= 12
+
+// No two entries have the same note.
+data Logged { note: Text, author: Who, house: House, day: Day }
+data Model { homes: Map<Who, (House, Day?)> = Map(), entries: List<Logged> = [] }
+
+fn Model.is_home(self, who: Who, house: House, day: Day) -> Bool {
+  @homes.get(who) is some((own, first)) and own == house and day >= (first else 0)
+}
+
+fn Model.is_left_behind(self, entry: Logged) -> Bool {
+  not @is_home(entry.author, entry.house, entry.day)
+}
+
+fn june(day: Day) -> Text { "2026-06-0{day}" }
+
+fn details(day: Day, note: Str) -> diary.Details {
+  heard(june(day), "23:00", "01:00", note: diary.NoteText.of(note) else never)
+}
+
+// Cora is the coordinator, and `people` is in the order of Who.
+data Street { cora: TestClient, people: List<TestClient> }
+
+fn Street.as_saved(self, entry: Logged) -> diary.Entry {
+  copy diary_of(@cora).first_where(it => it.details.note == entry.note) else panic("it was lost")
+}
+
+fn Street.take_step(self, edit model: Model, step: Step, note: Str) {
+  match step {
+    :move_in(who, house, first) => {
+      var moved = 0
+      for edit entry in model.entries {
+        if entry.author == who and entry.day >= (first else 0) and entry.house != house {
+          entry.house = house
+          moved += 1
+        }
+      }
+
+      model.homes[who] = (house, first)
+      name = households.PlaceName.of(house.name) else never
+      from = first.map(june)
+      expect move(@cora, who.name, name, from: from) == moved
+    }
+    :move_out(who) => {
+      _ = model.homes.swap_remove(who)
+      expect set_home(@cora, who.name, none) == 0
+    }
+    :log(who, day) => {
+      house = House.all.first_where(it => model.is_home(who, it, day))
+      reply = @people[Int(who)].post_call(Server.diary.add(details(day, note)))
+      expect reply.status() < 500 and (reply.status() == 200) == (house is not none)
+      if house is some(own) {
+        model.entries.push(Logged { note, author: who, house: own, day })
+      }
+    }
+    :redate(who, pick, day) => {
+      if model.entries.is_empty() { return }
+      at = Int(pick) % model.entries.size
+      entry = copy model.entries[at]
+      saved = @as_saved(entry)
+      change = Server.diary.change(saved.id, Edit.of(saved.details, details(day, entry.note)))
+      is_allowed = entry.author == who
+        and not model.is_left_behind(entry)
+        and model.is_home(who, entry.house, day)
+      reply = @people[Int(who)].post_call(change)
+      expect reply.status() < 500 and (reply.status() == 200) == is_allowed
+      if is_allowed { model.entries[at].day = day }
+    }
+    :delete(who, pick) => {
+      if model.entries.is_empty() { return }
+      at = Int(pick) % model.entries.size
+      entry = copy model.entries[at]
+      is_kept = not model.is_left_behind(entry)
+      may_edit = is_kept and entry.author == who
+      is_allowed = model.is_home(who, entry.house, entry.day) and (may_edit or not is_kept)
+      seen = Seen.of(diary.Entry { ..@as_saved(entry), may_edit, may_delete: is_allowed })
+      reply = @people[Int(who)].post_call(Server.diary.delete(seen))
+      expect reply.status() < 500 and (reply.status() == 200) == is_allowed
+      if is_allowed { model.entries.remove(at) }
+    }
+  }
+}
+
+fn expect_diary(reader: TestClient, entries: [Logged]) {
+  expect diary_of(reader)
+      .map(it => "{it.details.note} {it.author} {it.household} {it.details.night}")
+      .sorted()
+    == entries.map(it => "{it.note} {it.author.name} {it.house.name} {june(it.day)}").sorted()
+}
+
+fn Street.expect_agrees(self, model: Model) {
+  expect_diary(@cora, model.entries)
+  for who, _ in model.homes {
+    expect_diary(
+      @people[Int(who)],
+      model.entries.filter(it => model.is_home(who, it.house, it.day)),
+    )
+  }
+
+  for day in 1..=3 {
+    houses = Set.of(model.entries.filter(it => it.day == day).map(it => it.house))
+    detail = @cora.send(Server.nights.one(date(june(day))))
+    expect detail.households == houses.size
+    expect detail.night.total == if houses.size == 2 { 120 } else { 0 }
+  }
+}
+
+test "moves, entries and who reads them agree with the model" (steps: Steps) with scenarios {
+  set_time_limit(5m)
+  play(() => {
+    cora = london()
+    street = Street { people: Who.all.map(who => resident(cora, who.name, "one")), cora }
+    var model = Model { homes: Map.of(Who.all, who => (who, (House.one, none))) }
+
+    // These give the random steps some entries to work on.
+    opening: List<Step> = [
+      :log(:ann, 1), :log(:ben, 1), :log(:ben, 2), :log(:cat, 2), :log(:ann, 3),
+    ]
+    for i, step in opening + steps {
+      street.take_step(edit model, step, "note {i}")
+      street.expect_agrees(model)
+    }
+  })
+}
