@@ -50,11 +50,6 @@ pub fn skipped_in(street_zone: Zone, date: Date) -> Span? {
   if start < end { Span { start, end } } else { none }
 }
 
-// Whether the street's clock showed at least one minute of a span.
-pub spec fn was_partly_shown(street_zone: Zone, date: Date, span: Span) -> Bool {
-  any minute in span.start..span.end { skipped_in(street_zone, date)?.has(minute) != true }
-}
-
 // Returns how far the clock's hands are past a night's first noon, which may be outside that night.
 fn minutes_into(date: Date, shown: LocalTime) -> Int {
   nights_later = night.night_at(shown.date, shown.time).day_number() - date.day_number()

@@ -1,9 +1,10 @@
 // Logging disturbances, and reading a household's diary.
 import calls { Edit, Seen }
 import time { Date, TimeOfDay }
-import zone
+import zone { Zone }
 import server/backend { Now, Tx, User }
 import server/private_rows { Private }
+import ../share/first_night { FirstNight }
 import ../share/night { Minute, Span }
 import ../share/severity { Severity }
 import ./access { Viewer }
@@ -124,6 +125,8 @@ pub fn insert(edit db: State, author: Viewer, id: Str, details: Details, now: Mo
     is_logged(db, id, author, details) and leaves_others(db, old db, id)
   }
 
+  claim if succeeds { has_real_time(old db, details) }
+
   entry = checked_entry(db, author, details, now)
   save_note(edit db, id, entry.household_id, details.note)
   db.entries.insert(id, entry)
@@ -136,7 +139,7 @@ spec fn is_acceptable(db: State, author: Viewer, details: Details, now: Moment) 
     and db.street is not none
     and details.night.year >= 2000
     and night.span_between(details.began, details.ended) is some(span)
-    and clock.was_partly_shown(clock.zone_of(db), details.night, span)
+    and has_real_time(db, details)
     and clock.has_passed(clock.zone_of(db), details.night, span.end, now)
     and every id: Text {
       if db.entries.row(id) is some(earlier)
@@ -147,14 +150,19 @@ spec fn is_acceptable(db: State, author: Viewer, details: Details, now: Moment) 
     }
 }
 
-// Whether the entry is saved whole, in the night and at the times that were given, and some of
-// that time really happened.
+// Whether the street's clock showed at least one of these minutes.
+spec fn has_real_time(db: State, details: Details) -> Bool {
+  span = night.span_between(details.began, details.ended) else return false
+  gap = clock.skipped_in(clock.zone_of(db), details.night) else return true
+  any minute in span.start..span.end { not gap.has(minute) }
+}
+
+// Whether the entry is saved whole, in the night and at the times that were given.
 pub spec fn is_logged(db: State, id: Str, author: Viewer, details: Details) -> Bool {
   db.entries.row(id) is some(saved)
     and saved.household_id == author.home?.household_id
     and saved.night == details.night
     and saved.span == night.span_between(details.began, details.ended)
-    and clock.was_partly_shown(clock.zone_of(db), saved.night, saved.span)
     and saved.severity == details.severity
     and db.notes.row(id)
       == (if details.note.is_blank() {
@@ -180,6 +188,10 @@ export mutation change(
     author = access.viewer(old db, user)
     was = to_edit(user, old db, id).details
     is_logged(db, id, author, details.over(was)) and leaves_others(db, old db, id)
+  }
+
+  claim if succeeds {
+    has_real_time(old db, details.over(to_edit(user, old db, id).details))
   }
 
   viewer = access.viewer(db, user)
@@ -212,22 +224,19 @@ fn save_note(edit db: State, entry_id: Str, household_id: Str, text: NoteText) {
 
 fn checked_entry(db: State, author: Viewer, details: Details, now: Moment) -> state.Entry {
   home = access.home(db, author)
+  if db.street is none {
+    fail calls.invalid("The coordinator hasn't set the street's time zone yet.")
+  }
+
   entry = state.Entry {
     household_id: home.household_id,
     author_id: author.id,
     night: details.night,
-    span: checked_span(db, details, now),
+    span: checked_span(clock.zone_of(db), details, now),
     severity: details.severity,
   }
 
-  if home.first_night is :dated(first) and entry.night < first {
-    day = zone.format("%B %-d, %Y", first.start_of_day())
-    fail calls.invalid(
-      "Your first night in this household is {day}, so you can't log an earlier one.",
-      field: "night",
-    )
-  }
-
+  check_moved_in(home.first_night, entry.night)
   if db.is_for_second_household(entry) {
     fail calls.invalid("You've already logged that night for another household.")
   }
@@ -235,18 +244,25 @@ fn checked_entry(db: State, author: Viewer, details: Details, now: Moment) -> st
   entry
 }
 
-fn checked_span(db: State, details: Details, now: Moment) -> Span {
-  if db.street is none {
-    fail calls.invalid("The coordinator hasn't set the street's time zone yet.")
-  }
+fn check_moved_in(first_night: FirstNight, date: Date) {
+  claim succeeds == first_night.has_come_by(date)
 
+  if first_night is :dated(first) and date < first {
+    day = zone.format("%B %-d, %Y", first.start_of_day())
+    fail calls.invalid(
+      "Your first night in this household is {day}, so you can't log an earlier one.",
+      field: "night",
+    )
+  }
+}
+
+fn checked_span(street_zone: Zone, details: Details, now: Moment) -> Span {
   clock.check_year(details.night, "night")
   span = night.span_between(details.began, details.ended) else fail calls.invalid(
     "It has to end after it began. If it ran past noon, log the rest as the next night.",
     field: "ended",
   )
 
-  street_zone = clock.zone_of(db)
   if clock.skipped_in(street_zone, details.night) is some(gap)
       and gap.start <= span.start
       and span.end <= gap.end {

@@ -120,6 +120,10 @@ export mutation assign(
       and db.homes.differs_only_at((old db).homes, person_id)
   }
 
+  // A server that refused every move would keep all of the rules.
+  claim succeeds
+    == (home.over(home_of(old db, person_id)) succeeds
+      and is_acceptable(old db, person_id, home.over(home_of(old db, person_id)), told.value, now))
   claim if succeeds { has_moved_entries(db, old db, person_id, result) }
 
   // No note is lost or reworded, and the other tables are left alone.
@@ -147,11 +151,12 @@ export mutation assign(
   match new_home {
     some(chosen) => {
       checked = checked_home(db, chosen, now)
+      ids = db.entries_to_move(person_id, checked)
       told.check_unchanged(
-        entries_to_move(staff, db, person_id, new_home),
+        ids.size,
         message: "Nothing was saved. Check how many entries will go with them, and save again.",
       )
-      take_entries(edit db, staff, person_id, checked)
+      hand_over(edit db, access.staff_viewer(db, staff), ids, checked.household_id)
       db.homes.put(person_id, checked)
       db.moved_out.remove(person_id)
     }
@@ -162,6 +167,17 @@ export mutation assign(
   }
 
   new_home
+}
+
+spec fn is_acceptable(db: State, person_id: Str, new_home: Home?, told: Size, now: Moment) -> Bool {
+  db.names.row(person_id) is not none
+    and if new_home is some(Home { household_id, first_night }) {
+      db.households.row(household_id) is not none
+        and told == db.entries_to_move(person_id, state.Home { household_id, first_night }).size
+        and if first_night is :dated(date) {
+          date.year >= 2000 and date <= clock.night_at(clock.zone_of(db), now)
+        }
+    }
 }
 
 // Whether that person's entries from their first night on are now in their new household, and
@@ -179,12 +195,37 @@ spec fn has_moved_entries(db: State, before: State, person_id: Str, new_home: Ho
   }
 }
 
-fn take_entries(edit db: State, staff: Staff, person_id: Str, home: state.Home) {
-  coordinator = access.staff_viewer(db, staff)
-  for id in db.entries_to_move(person_id, home) {
-    _ = db.entries.update(id, entry => { entry.household_id = home.household_id })
+// Gives these entries to a household, with their notes.
+fn hand_over(edit db: State, coordinator: Viewer, ids: [Text], household_id: Str) {
+  proved require coordinator.is_coordinator
+  claim has_handed_over(db, old db, coordinator, ids, household_id)
+
+  for done, id in ids {
+    invariant has_handed_over(db, old db, coordinator, ids[..done], household_id)
+
+    _ = db.entries.update(id, entry => { entry.household_id = household_id })
     if access.note(db, coordinator, id) is some(text) {
-      db.notes.put(id, Private(home.household_id, state.Note { text }))
+      db.notes.put(id, Private(household_id, state.Note { text }))
+    }
+  }
+}
+
+spec fn has_handed_over(
+  db: State,
+  before: State,
+  coordinator: Viewer,
+  ids: [Text],
+  household_id: Str,
+) -> Bool {
+  every id: Text {
+    if ids.has(id) and before.entries.row(id) is some(was) {
+      db.entries.row(id) == state.Entry { ..was, household_id }
+        and db.notes.row(id)
+          == access.note(before, coordinator, id)
+            .map(text => Private(household_id, state.Note { text }))
+    } else {
+      db.entries.row(id) == before.entries.row(id)
+        and identical(db.notes.row(id), before.notes.row(id))
     }
   }
 }

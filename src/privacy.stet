@@ -3,16 +3,17 @@
 // the note, and make the call again.
 import calls { Edit, Seen }
 import time { Date }
-import server/backend { Now, Tx, User }
+import server/backend { Now, Staff, Tx, User }
 import server/private_rows { Private }
 import server/store
 import ./access
 import ./account
 import ./diary
+import ./households { Home }
 import ./nights
 import ./quiet_hours
 import ./roles { Role }
-import ./state { Home, Note, NoteText, State }
+import ./state { Note, NoteText, State }
 import ./street
 import ./summary
 import ./timer
@@ -23,7 +24,7 @@ pub data NoteChange { entry_id: Text, note: Private<Note>? }
 // This doesn't ask access.stet, or a mistake there would change the rule along with the code.
 fn NoteChange.is_hidden_from(self, user: User, db: State) -> Bool {
   if user.role >= Role.coordinator.rank() { return false }
-  Home { household_id, first_night } = db.homes.get(user.id) else return true
+  state.Home { household_id, first_night } = db.homes.get(user.id) else return true
   if first_night is :dated(first)
       and db.entries.get(@entry_id) is some(entry)
       and entry.night < first {
@@ -236,7 +237,18 @@ pub fn timer_finish(
 ) -> ProofOnly<Bool> {
   claim result
 
-  cannot_tell(user, edit db, change, it => finish(user, now, it, tx, started, details))
+  // This is cannot_tell, with steps for the tables that it changes.
+  if not change.is_hidden_from(user, db) { return proof_only(true) }
+
+  before = outcome(() => finish(user, now, db, tx, started, details))
+  change.apply(edit db)
+  after = outcome(() => finish(user, now, db, tx, started, details))
+  if (before, after) is (:replied(one), :replied(other)) {
+    prove identical(one.timers, other.timers)
+    prove identical(one.entries, other.entries)
+  }
+
+  proof_only(identical(before, after))
 }
 
 fn add(user: User, now: Now, db: State, tx: Tx, details: diary.Details) -> (Text, State) {
@@ -258,6 +270,37 @@ fn finish(
 
   // allow(lost-edit): this is a dry run.
   effects(db, copied => timer.finish(user, now, edit copied, edit own_tx, started, details)).1
+}
+
+// ## A move opens notes, and no note makes a difference to its reply
+
+// Its own claims say what it saves.
+pub fn households_assign(
+  staff: Staff,
+  now: Now,
+  edit db: State,
+  change: NoteChange,
+  person_id: Text,
+  told: Seen<Size>,
+  home: Edit<Home?>,
+) -> ProofOnly<Bool> fails nothing {
+  claim result
+
+  before = outcome(() => assign(staff, now, db, person_id, told, home))
+  change.apply(edit db)
+  after = outcome(() => assign(staff, now, db, person_id, told, home))
+  proof_only(identical(before, after))
+}
+
+fn assign(
+  staff: Staff,
+  now: Now,
+  db: State,
+  id: Text,
+  told: Seen<Size>,
+  home: Edit<Home?>,
+) -> Home? {
+  effects(db, copied => households.assign(staff, now, edit copied, id, told, home)).0
 }
 
 // ## What someone writes in a note isn't copied to any other table
