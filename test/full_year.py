@@ -1,7 +1,8 @@
 #!/usr/bin/env python3
 """Has a street log every night for a year on the built server, and asks for the longest summary.
 
-The total is compared with one that's worked out here.
+The total is compared with one that's worked out here, before and after a move takes the whole of
+one person's year to another household.
 """
 import concurrent.futures, datetime, random, time
 from built_server import PASSWORD, new_client, running_server, signed_in, wait_for_log
@@ -51,25 +52,36 @@ def log_year(seed, person):
     return logged
 
 
-def confirmed_minutes(spans):
+def confirmed_minutes(spans, households):
     return sum(
-        len({n % HOUSEHOLDS for n, span in enumerate(spans) if minute in span}) >= 2
+        len({households[n] for n, span in enumerate(spans) if minute in span}) >= 2
         for minute in QUIET)
 
 
-def check_summary():
-    people = set_up_street()
-    with concurrent.futures.ThreadPoolExecutor(4) as pool:
-        diaries = list(pool.map(log_year, range(PEOPLE), people))
+def move_in_with(name, housemate):
+    cora = signed_in("cora")
+    listed = {person["name"]: person for person in cora("people/list")}
+    move = {"was": listed[name]["home"], "now": listed[housemate]["home"]}
+    cora("households/assign", person_id=listed[name]["id"], told=NIGHTS, home=move)
 
+
+def check_summary(reader, diaries, households):
     began = time.monotonic()
-    summary = people[0]("summary/between", first=dates[0], last=dates[-1])
+    summary = reader("summary/between", first=dates[0], last=dates[-1])
     print(f"The summary of {PEOPLE * NIGHTS} entries took {time.monotonic() - began:.2f} s.")
-    expected = sum(confirmed_minutes(night) for night in zip(*diaries))
+    expected = sum(confirmed_minutes(night, households) for night in zip(*diaries))
     assert summary["total"] == expected, (summary["total"], expected)
     for breakdown in ["by_weekday", "by_hour", "by_worst_rating"]:
         assert sum(summary[breakdown]) == expected, breakdown
 
 
 with running_server():
-    check_summary()
+    people = set_up_street()
+    with concurrent.futures.ThreadPoolExecutor(4) as pool:
+        diaries = list(pool.map(log_year, range(PEOPLE), people))
+
+    households = [n % HOUSEHOLDS for n in range(PEOPLE)]
+    check_summary(people[0], diaries, households)
+    move_in_with("Person 7", "Person 6")
+    households[7] = households[6]
+    check_summary(people[0], diaries, households)
