@@ -53,31 +53,30 @@ pub fn Viewer.may_read(self, saved: Entry) -> Bool {
 
 pub type Action = change | delete
 
-// Who wrote an entry, as the viewer sees it. `moved_out` is for any that was left behind, even if
-// its author has since come back.
-type Author = the_viewer | someone_else | moved_out
+// Who keeps an entry, as the viewer sees it. That's its author, until it's left behind.
+type Keeper = the_viewer | someone_else | nobody
 
 // The first row that matches wins.
-table entry_rules(action: Action, author: Author) -> Str? {
+table entry_rules(action: Action, keeper: Keeper) -> Str? {
   _       | :the_viewer => none
-  :delete | :moved_out  => none
+  :delete | :nobody  => none
   :delete | _           => "Only the person who logged this can delete it."
-  :change | :moved_out  => "This was logged before a move, so it can no longer be changed."
+  :change | :nobody  => "This was logged before a move, so it can no longer be changed."
   :change | _           => "Only the person who logged this can change it."
 }
 
 // Returns why the viewer may not do this to an entry that they can read, or none if they may. The
 // diary asks too, so the page offers only what the server would allow.
 pub fn refusal(db: State, viewer: Viewer, saved: Entry, action: Action) -> Str? {
-  author: Author = if db.is_left_behind(saved) {
-    :moved_out
+  keeper: Keeper = if db.is_left_behind(saved) {
+    :nobody
   } else if saved.author_id == viewer.id {
     :the_viewer
   } else {
     :someone_else
   }
 
-  entry_rules(action, author)
+  entry_rules(action, keeper)
 }
 
 // An entry that the viewer can't read gets the same answer as one that doesn't exist.

@@ -214,6 +214,10 @@ test "a coordinator sees someone's first night beside them, and changes it" with
 
     tab.click("Move ben@example.com")
     tab.click("From a night")
+    tab.click("Save")
+    expect tab.count(css("dialog .field-error")) == 1
+    expect saved_home(cora, "ben")?.first_night == :from_the_start
+
     tab.type("First night", "2027-03-01")
     tab.click("Save")
     expect tab.has_text(css("dialog .field-error"), "Their first night can't be after tonight.")

@@ -59,7 +59,7 @@ pub State is saved_state.Stored {
     })
 
     kept_deleted_fairly =
-      tx.keeps_rule("only its author deletes an entry, until they move out", deleted_fairly)
+      tx.keeps_rule("only its author deletes an entry, until it's left behind", deleted_fairly)
     proved require kept_deleted_fairly
 
     notes_by_authors = notes.all_changes(before.notes, (id, was, now) => {
@@ -145,7 +145,8 @@ fn State.is_kept_by(self, entry: Entry, user_id: Str) -> Bool {
   entry.author_id == user_id and @is_home_to(user_id, entry)
 }
 
-// Someone who has moved could otherwise confirm their own report.
+// Someone who has moved could otherwise confirm their own report. A first night rules that out,
+// except where the move was made before there were first nights.
 pub fn State.is_for_second_household(self, entry: Entry) -> Bool {
   claim result == any id: Text {
     @entries.row(id) is some(other)

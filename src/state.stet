@@ -99,9 +99,10 @@ pub type State {
 
   // The ids of those who have had a household, and have none now.
   pub moved_out: store.Table<Text, ()> = store.Table(),
+
   pub entries: store.Table<Text, Entry, store.InMemory, EntryIndexes> = store.Table(),
 
-  // By entry id. A note's owner is its household, and only access.note can look inside.
+  // By entry id. A note's owner is its household, and only access.note can give its text.
   pub notes: store.Table<Text, Private<Note>> = store.Table(),
   pub timers: store.Table<Text, Timer> = store.Table(),  // by user id
 }

@@ -136,7 +136,7 @@ test "only its author can change an entry, and only while they live there" {
   )
 }
 
-test "only its author can delete an entry, until they move out" {
+test "only its author can delete an entry, until it's left behind" {
   user = each("ann", "al", "bo", "di", "ed", "cora")
   expect is_allowed(user, db => delete(edit db, "ann's")) == (user == "ann")
   left_behind = each("di's", "ed's")
