@@ -1,7 +1,7 @@
 # Notes
 
 ## Open questions
-There are none.
+- **Should the form offer "from the start" while the last tenants are still listed?** It does, since their entries aren't left behind until they've been moved out. So a coordinator who adds a new tenant first, and accepts what's offered, lets them read the last tenants' notes until the first night is changed. The form says that they'll read all the notes. The alternative is to offer tonight for any household that has entries.
 
 ## Rules that must always hold
 Who may see and do what:
@@ -34,11 +34,11 @@ What's counted:
 - Nights before the year 2000 are refused, since such a date is a slip of the keyboard.
 - A coordinator who puts someone in a household gives their *first night* there: a date from 2000 up to tonight, or "from the start". Until noon, tonight is the night that began the day before. Changing a first night is a move to the same household.
 - The form offers tonight. For someone's first household it offers "from the start", unless that household has entries that were left behind. For the household that they're in, it shows the night that's saved.
-- That person's entries for their first night and later go with them, with their notes, wherever they were logged. Bands and totals follow. Earlier entries stay where they are.
+- In a move, the person's entries for their first night and later go with them, with their notes, wherever they were logged. Bands and totals follow. Earlier entries stay where they are.
 - If any entries would change household, the form first says how many, and that totals and who reads the notes may change. The move is refused if that isn't the number that it would take.
 - Moving someone out to no household takes no date, and moves no entries.
 - Someone who tries to log a night before their first is told which that is.
-- In data from before there were first nights, everyone has lived in their present household from the start. Someone who had been moved out by then, and has no entries, is taken never to have had a household.
+- In data from before there were first nights, everyone has lived in their present household from the start. An entry that a move had left behind stays until its author is next moved, and they can't log its night for another household. Someone who had been moved out by then, and has no entries, is taken never to have had a household.
 - No two households have the same name, ignoring case.
 - A summary covers at most 366 nights, and none after tonight. Its "households confirming" are those that reported a minute of its total. Its "longest without a break" is within one night, and is the earliest if several are as long. The clocks going forward isn't a break.
 - Each person has one timer, which only they can see or touch. What it times counts only once they finish the entry. A press or a form that was meant for an earlier timer is refused.

@@ -8,7 +8,7 @@ Neighbors of a loud venue each log when a disturbance began and ended, and how b
 
 Open http://127.0.0.1:8081 and sign in with those. You're the coordinator, and the first screen lists what to set up. Neighbors join or are invited by email, which `stet run` prints, and then wait for you to put them in a household. The server also starts with no settings, but then has no coordinator.
 
-Coordinators read every note, decide who counts as a household, and can demote or disable each other.
+Coordinators read every note, decide who lives in each household and from which night, and can demote or disable each other.
 
 `stet run --watch` and `stet test` need Node 22.15 or later, and some tests need Chromium.
 
@@ -16,6 +16,7 @@ Coordinators read every note, decide who counts as a household, and can demote o
 - When the clocks go back, the repeated hour counts once, and reports of its two passes confirm each other. Noise from 1:50 until the second 1:10 can't be logged as one entry.
 - A night has one stretch of quiet hours, which can't cross noon. So a quiet afternoon as well can't be recorded.
 - There's no cap on entries. A neighbor with a script could slow everyone's screens, and their entries could only be deleted one at a time, after moving them out.
+- One move can take about 64 MiB of entries and notes, which is some 30,000 entries with 2,000 letters in each note. A larger one is refused whole, and can be made in stages, each with an earlier first night.
 
 ## What's proved and what's tested
 
@@ -24,7 +25,7 @@ The proofs are about the server, and about calls that return. They take Stet's s
 **Times** (share/night.stet, src/timer.stet and src/diary.stet). It's proved that:
 - A time falls in the night that began at the latest noon. Times on either side of midnight make one span, which starts and ends at just those times.
 - A timer suggests the night and the minutes that the street's clock showed when its buttons were pressed. If it's stopped in another night, it suggests no end.
-- The function that logs entries accepts every valid one. Logging, finishing a timer and correcting each save the night, times, rating and note that were given. Neither they nor deleting touch any other entry or note. Deciding whether an end has passed yet is only tested.
+- The function that logs entries accepts every valid one. Logging, finishing a timer and correcting each save the night, times, rating and note that were given. Neither they nor deleting touch any other entry or note. Logging and correcting refuse an entry that has no minute outside the skipped hour. Deciding whether an end has passed yet is only tested.
 
 **A night** (src/tally.stet, src/nights.stet and src/quiet_hours.stet). It's proved that:
 - It's worked out from all the entries that are saved for it, and no others. Its quiet hours are its weekday's, in the latest agreement that has started by then.
@@ -37,7 +38,13 @@ The proofs are about the server, and about calls that return. They take Stet's s
 
 Finding the skipped hour is only tested, against every time zone's changes from 2000 to 2030. So is the number of households on a night's own screen.
 
-In these proofs, an entry's household is the one that its author was in when they logged it. Nothing shows that they lived there on the night itself (see NOTES.md).
+**A move** (src/households.stet). It's proved that:
+- It's accepted just if the person and the household exist, the first night is from the start or from 2000 up to tonight, nobody else has changed their home meanwhile, and the form sent the number of entries that the server finds to take.
+- It saves the household and the first night that were given, and changes nobody else's.
+- That person's entries from that night on are then in that household, and nothing else about any entry has changed. Moving out changes no entry.
+- Every entry's note reads the same to a coordinator afterward.
+
+The first night that the form offers, the number that it shows, and opening data from before there were first nights are only tested. The proofs take a first night on the coordinator's word. An entry from before there were any may be for a household that its author didn't live in on the night.
 
 **The summary** (src/summary.stet). It's proved that:
 - It has the dates that were asked for, unless they're after tonight, backward or over a year apart. Its total adds each night between its dates once.
@@ -46,9 +53,10 @@ In these proofs, an entry's household is the one that its author was in when the
 - Its households confirming are exactly those that reported a minute of the total.
 
 **Every mutation** (src/rules.stet). These are proved, and checked again on every change:
-- Only a coordinator changes the households, who lives in them, the quiet hours, the street's details or someone else's name.
-- People write only their own entries and notes, for the household that they live in, and touch only their own timer.
-- Only its author deletes an entry, until they move out. After that, only its household or a coordinator does.
+- Only a coordinator changes the households, who lives in them and since when, the quiet hours, the street's details or someone else's name.
+- People write only their own entries and notes, for the household that they live in and a night since they moved in, and touch only their own timer. The one exception is that a coordinator can take an entry and its note, otherwise unchanged, to the household that its author lives in, if they had moved in by its night.
+- Whenever someone's household or first night changes, none of their entries from that night on is left with another household.
+- Only its author deletes an entry, until it's left behind. After that, nobody edits it, and only a coordinator or someone in its household who had moved in by its night deletes it.
 - A household that has people or entries isn't removed.
 - A note belongs to its entry's household, and is deleted with it.
 - Nobody has entries for two households in one night.
@@ -56,15 +64,15 @@ In these proofs, an entry's household is the one that its author was in when the
 Those proofs don't cover rows that another release saved, so the last three rules are checked on all the rows when a new release starts.
 
 **Privacy** (src/privacy.stet, src/access.stet and src/diary.stet). It's proved that:
-- Only one function can open a note, and it does so just for the note's household and for coordinators.
-- What a note says, and whether there is one, makes no difference to anyone else's reply or refusal. That covers every query that a neighbor can call, and the four mutations that save or delete a note.
-- Saving a note puts nothing of it in the app's other tables.
-- The diary shows a neighbor only their own household's entries.
+- Only one function can give a note's text, and it does so just for coordinators, and for those in its household who had moved in by its night. The rules also open notes, to see that a move hasn't reworded one.
+- What a note says, and whether there is one, makes no difference to anyone else's reply or refusal. That covers every query that a neighbor can call, and the four mutations that write or delete a note. No note makes a difference to a move's reply.
+- Writing a note puts nothing of it in the app's other tables.
+- The diary shows a neighbor only their own household's entries, from their own first night on.
 - A neighbor who has no household is refused each of those queries, apart from the one for their own account.
 
 These proofs name the routes one by one, and say nothing of how long a reply takes. The other routes, and any that's added, are only tested, by playing a scene with a note and without, and comparing all that outsiders are sent. A new route that opens a note won't compile until it's listed in src/main.stet.
 
-**Everything else is only tested,** including accounts, that the diary leaves out none of a household's entries, who sees an email address or a timer, and all of the page. Its figures, and where it draws a band, are compared with answers worked out by hand. src/access.tests tries each route as each kind of user, and searches for requests that break a rule. test/full_year.py runs a year of entries through the built server.
+**Everything else is only tested,** including accounts, that the diary leaves out none of a household's entries, who sees an email address or a timer, and all of the page. Its figures, and where it draws a band, are compared with answers worked out by hand. src/access.tests tries each route as each kind of user, and searches for requests that break a rule. src/moves_model.tests compares random moves and entries with a plain model. On the built server, test/full_year.py runs a year of entries and a move, and test/old_data.py opens data that an earlier release saved.
 
 ## The code
 Start at src/state.stet for the data, src/rules.stet for how it may change, and src/access.stet for who may see it. The page starts in site/src/app.stet, and share/ has what both sides use.
@@ -76,7 +84,7 @@ The page uses Stet's look, data tables, dialogs, menus, toasts, tooltips, combob
 ## Putting it online
 Stet's pages are experimental, and `stet doc KNOWN.pages` lists their known bugs.
 
-For a hosting service, run `stet release --verify --target x86_64-linux-gnu` and then `stet deploy docker`, which adds a Dockerfile and out/backup. Ship everything in out/, and give it these settings. `stet doc DEPLOY BACKUPS` has the rest.
+For a hosting service, run `stet release --verify --target x86_64-linux-gnu` and then `stet deploy docker`, which adds a Dockerfile and out/backup. Ship everything in out/, and give it these settings. `stet doc DEPLOY BACKUPS` has the rest. A release from before there were first nights won't open this one's data, so going back to it takes a backup.
 - HOST=0.0.0.0 serves other machines, and PORT is 8080 by default. HOSTS lists the names that people call it by, separated by commas, such as notes.example.com or a router's nas.lan or nas.fritz.box. The server refuses any other, apart from an address or a local name such as localhost.
 - STET_BEHIND_PROXY=https says that a proxy in front of it handles TLS. With no proxy, as on a local network, set it to `none`. Passwords and cookies then travel unencrypted.
 - DATA is the folder that it saves in, which has to be on a disk that lasts. After the first start, set DATA_THERE=1, so that it won't start empty if that disk is missing. Back it up with `out/backup --from FOLDER --to NEW_FOLDER`, and never with cp.
