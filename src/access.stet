@@ -59,9 +59,9 @@ type Keeper = the_viewer | someone_else | nobody
 // The first row that matches wins.
 table entry_rules(action: Action, keeper: Keeper) -> Str? {
   _       | :the_viewer => none
-  :delete | :nobody  => none
+  :delete | :nobody     => none
   :delete | _           => "Only the person who logged this can delete it."
-  :change | :nobody  => "This was logged before a move, so it can no longer be changed."
+  :change | :nobody     => "This was logged before a move, so it can no longer be changed."
   :change | _           => "Only the person who logged this can change it."
 }
 
