@@ -1,16 +1,17 @@
 # Notes
 
 ## Open questions
-- **Should the form offer "from the start" while the last tenants are still listed?** It does, since their entries aren't left behind until they've been moved out. So a coordinator who adds a new tenant first, and accepts what's offered, lets them read the last tenants' notes until the first night is changed. The form says that they'll read all the notes. The alternative is to offer tonight for any household that has entries.
+- **Should a withdrawn report's spreadsheet say so?** It doesn't, since the ticket has it marked only in the list, on screen and on paper. So a copy that's downloaded afterward looks like any other.
 
 ## Rules that must always hold
 Who may see and do what:
 - A visitor can only join or sign in.
 - Someone who has joined sees nothing of the street until a coordinator puts them in a household.
-- A neighbor sees the bands, the quiet hours and the summary for every night. They see their own household's diary from their own first night on, and to them an earlier entry is like another household's.
+- A neighbor sees the bands, the quiet hours and the summary for every night, and every report. They see their own household's diary from their own first night on, and to them an earlier entry is like another household's.
 - A coordinator also sees every household's diary, and everyone's email address.
 - Only a coordinator can change the households, who lives in them and since when, the quiet hours or the street's details.
 - A written note is seen only by coordinators, and by those in its household whose first night is no later than its night.
+- Only those who can read an entry see when it was first saved, and whether it's late.
 - People log only in their own name, for the household that they live in now, and on a night since they moved in.
 - Nobody but its author can change an entry or its note, not even a coordinator, except that a move changes their household.
 - A move loses no entry or note, and changes nothing but the household of that person's entries from that first night on.
@@ -23,6 +24,13 @@ What's counted:
 - Nobody ever has entries for two households in one night, so moving doesn't let anyone confirm their own report.
 - A disturbance that crosses midnight stays in one night.
 - A household isn't removed while it has people or entries.
+- A minute is prompt only if it's in the total, and two different households each have an entry for which that very minute was logged or timed before the next night ended.
+- Moves and a change of time zone change no entry's mark, and nothing changes when it was first saved.
+
+Reports:
+- Only a coordinator keeps or withdraws one. They're numbered from 1, with no gaps.
+- Once kept, a report never changes, except to be marked withdrawn, which is for good. It's never deleted.
+- Apart from the title that a coordinator types, a report shows no person, household or note.
 
 ## Other rules
 - A night runs from noon to noon, and is named for the day of its evening, so 1 AM on Sunday is part of Saturday night. A disturbance that runs through noon is logged as two entries.
@@ -33,13 +41,22 @@ What's counted:
 - An entry can't end in the future, by the street's clock. So nothing can be logged until a coordinator has set the street's time zone.
 - Nights before the year 2000 are refused, since such a date is a slip of the keyboard.
 - A coordinator who puts someone in a household gives their *first night* there: a date from 2000 up to tonight, or "from the start". Until noon, tonight is the night that began the day before. Changing a first night is a move to the same household.
-- The form offers tonight. For someone's first household it offers "from the start", unless that household has entries that were left behind. For the household that they're in, it shows the night that's saved.
+- The form offers tonight. For someone's first household it offers "from the start", if that household has no entries at all. For the household that they're in, it shows the night that's saved.
 - In a move, the person's entries for their first night and later go with them, with their notes, wherever they were logged. Bands and totals follow. Earlier entries stay where they are.
 - If any entries would change household, the form first says how many, and that totals and who reads the notes may change. The move is refused if that isn't the number that it would take.
 - Moving someone out to no household takes no date, and moves no entries.
-- Someone who tries to log a night before their first is told which that is.
+- Someone who tries to log a night before their first is told which that is. The log form never suggests one. If it's opened from such a night's screen, it starts at their first night, and says so.
 - In data from before there were first nights, everyone has lived in their present household from the start. An entry that a move had left behind stays until its author is next moved, and they can't log its night for another household. Someone who had been moved out by then, and has no entries, is taken never to have had a household.
 - No two households have the same name, ignoring case.
 - A summary covers at most 366 nights, and none after tonight. Its "households confirming" are those that reported a minute of its total. Its "longest without a break" is within one night, and is the earliest if several are as long. The clocks going forward isn't a break.
+- An entry is marked *prompt* if it's saved before the next night ends, by the street's clock, and otherwise *late*. For Friday night that's before noon on Sunday. Late entries count in bands and totals like any others.
+- An entry that's finished from a timer is also prompt if the timer was stopped in the night that it started, and the entry is for that night and within the minutes timed. Those run from the minute that the street's clock showed at the start to the one that it showed at the stop.
+- A correction that keeps the night and adds no minute keeps the entry's mark. Any other is judged afresh by when it's saved, even if the entry was timed. One that would make a prompt entry late is refused unless the form has warned of that.
+- When an entry was first saved is kept as the street's clock showed it then.
+- Entries from before there were marks have no mark or time, and are neither prompt nor late. A summary says so if any of its nights has one, whether or not it's in the total. A correction that's judged afresh gives such an entry a mark, but no time.
+- *Prompt minutes* are those that would be totalled if only prompt entries existed. They're beside the total on the summary, for each of its nights and on a night's own screen, and are the spreadsheet's last column.
+- A summary states the quiet hours of its own nights in words, with dates if they changed along the way.
+- A report has a title of up to 80 characters that isn't blank, all that the summary showed, and the date on the street's calendar when it was kept. It's refused if its last night hasn't ended, or if anything in the summary has changed since it was shown, including a name or the quiet hours.
+- Under a report, on screen only, is each night between its dates whose total or prompt minutes differ today. Its nights stay open to logging and correcting.
 - Each person has one timer, which only they can see or touch. What it times counts only once they finish the entry. A press or a form that was meant for an earlier timer is refused.
 - Disabling an account leaves that person in their household, and their entries still count.
