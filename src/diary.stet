@@ -101,10 +101,14 @@ export query to_edit(user: User, db: State, id: Text) -> Entry {
   shown(db, viewer, id, access.entry(db, viewer, id, :change))
 }
 
-// The night that a new entry is probably about. Until 6 PM, that's last night.
-export query likely_night(user: User, now: Now, db: State) -> Date {
-  _ = access.home(db, access.viewer(db, user))
-  clock.night_at(clock.zone_of(db), now - 6h)
+// The night that a new entry is probably about. That's the one whose screen they `came_from`, or else
+// last night until 6 PM.
+export query likely_night(user: User, now: Now, db: State, came_from: Date?) -> Date {
+  claim if succeeds { db.homes.row(user.id)?.first_night.has_come_by(result) == true }
+
+  home = access.home(db, access.viewer(db, user))
+  likely = came_from else clock.night_at(clock.zone_of(db), now - 6h)
+  if home.first_night is :dated(first) { max(first, likely) } else { likely }
 }
 
 export mutation add(user: User, now: Now, edit db: State, edit tx: Tx, details: Details) -> Text {

@@ -74,7 +74,7 @@ export query offers(_: Staff, now: Now, db: State, person_id: Text) -> List<Offe
   db.households.all().to_list().map(((id, household)) => {
     first_night: FirstNight = if present is some(home) and home.household_id == id {
       home.first_night
-    } else if is_new and not has_entries_left_behind(db, id) {
+    } else if is_new and not db.has_entries(id) {
       :from_the_start
     } else {
       :dated(tonight)
@@ -89,13 +89,6 @@ fn has_had_household(db: State, person_id: Str) -> Bool {
   db.homes.has(person_id)
     or db.moved_out.has(person_id)
     or db.entries.all_by(it => it.author_night).under(person_id).count() > 0
-}
-
-fn has_entries_left_behind(db: State, household_id: Str) -> Bool {
-  db.entries
-    .all_with_key(it => it.household, household_id)
-    .values()
-    .any(it => db.is_left_behind(it))
 }
 
 // How many of their entries would change household, if they were moved to this home.

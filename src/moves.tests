@@ -7,7 +7,7 @@ import ../share/night { clock, date }
 import ./account { joined }
 import ./diary { diary_of, heard, log }
 import ./households { home_at, move, resident, saved_home, set_home }
-import ./main { play }
+import ./main { play, set_clock }
 import ./nights
 import ./people { id_of }
 import ./quiet_hours { Agreement, Hours }
@@ -242,24 +242,51 @@ fn offered(tab: BrowserTab, name: Str, household: Str) -> Text {
   shown
 }
 
-test "the form offers tonight, or the start for a first household that has nothing left behind"
+test "the form offers tonight, or the start for a first household that has no entries"
     with test_tabs {
   play(() => {
     (cora, tonight) = (london(), "2027-02-28")
     log(resident(cora, "ann", "No. 1"), two_hours(5))
     log(resident(cora, "dev", "No. 3"), two_hours(5))
-    _ = (resident(cora, "ben", "No. 1"), joined("eve"))
+    _ = (resident(cora, "ben", "No. 1"), joined("eve"), cora.send(Server.households.add("No. 2")))
     for name in ["ann", "ben", "eve"] { set_home(cora, name, none) }
 
     // Eve has never had a household, and Ben has, though he logged nothing.
     tab = cora.open_tab("/people")
-    expect offered(tab, "eve", "No. 3") == "the start" and offered(tab, "eve", "No. 1") == tonight
-    expect offered(tab, "ben", "No. 3") == tonight and offered(tab, "dev", "No. 1") == tonight
+    expect offered(tab, "eve", "No. 2") == "the start" and offered(tab, "eve", "No. 1") == tonight
+    expect offered(tab, "eve", "No. 3") == tonight
+    expect offered(tab, "ben", "No. 2") == tonight and offered(tab, "dev", "No. 1") == tonight
 
     // Looking at another household doesn't lose the first night that's saved.
     tab.click("Move dev@example.com")
     for household in ["No. 1", "No. 3"] { tab.type("Lives at", household) }
     expect tab.is_checked("From the start")
+  })
+}
+
+test "a newcomer to a household that has entries starts tonight, and so does their log form"
+    with test_tabs {
+  play(() => {
+    set_clock("06-06 09:00")
+    cora = london()
+    (ann, eve) = (resident(cora, "ann", "No. 1"), joined("eve"))
+    _ = cora.send(Server.households.add("No. 2"))
+    log(ann, two_hours(5))
+
+    set_clock("06-10 15:00")
+    tab = cora.open_tab("/people")
+    expect offered(tab, "eve", "No. 1") == june(10) and offered(tab, "eve", "No. 2") == "the start"
+    move(cora, "eve", "No. 1", from: june(10))
+    (eves, anns) = (eve.open_tab("/log"), ann.open_tab("/log"))
+    expect eves.value("Evening of") == june(10) and anns.value("Evening of") == june(9)
+    expect eves.count(css(".alert")) == 0
+
+    eves.visit("/nights/{june(5)}")
+    eves.click("Log this night")
+    expect eves.value("Evening of") == june(10)
+    expect eves.texts(css(".alert")) == [
+      "Your first night in this household is Jun 10, 2026, so the form starts there, and not at Jun 5, 2026.",
+    ]
   })
 }
 

@@ -89,10 +89,11 @@ pub fn diary_likely_night(
   edit db: State,
   change: NoteChange,
   now: Now,
+  came_from: Date?,
 ) -> ProofOnly<Bool> {
   claim result
 
-  cannot_tell(user, edit db, change, it => diary.likely_night(user, now, it))
+  cannot_tell(user, edit db, change, it => diary.likely_night(user, now, it, came_from))
 }
 
 pub fn nights_page(
@@ -366,7 +367,7 @@ pub fn newcomer_sees_nothing(
   if user.role >= Role.coordinator.rank() or db.homes.has(user.id) { return true }
   outcome(() => diary.list(user, db, cursor)) is :refused(_)
     and outcome(() => diary.to_edit(user, db, id)) is :refused(_)
-    and outcome(() => diary.likely_night(user, now, db)) is :refused(_)
+    and outcome(() => diary.likely_night(user, now, db, first)) is :refused(_)
     and outcome(() => nights.page(user, now, db, last)) is :refused(_)
     and outcome(() => nights.one(user, now, db, date)) is :refused(_)
     and outcome(() => quiet_hours.list(user, db)) is :refused(_)

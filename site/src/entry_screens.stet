@@ -1,5 +1,6 @@
 // The screens that log a disturbance and correct one.
 import editing { Draft }
+import locale
 import router
 import time { Date }
 import widgets/toasts
@@ -11,8 +12,8 @@ import ./layout { Field, Shell }
 import ./words
 
 view LogScreen(date: Date? = none) at "/log" in Shell {
-  live likely_night = await Server.diary.likely_night()
-  var draft = Draft<Details>.blank().preset((edit new) => new.night.set(date else @likely_night))
+  live likely_night = await Server.diary.likely_night(date)
+  var draft = Draft<Details>.blank().preset((edit new) => new.night.set(@likely_night))
 
   <title>"Log a disturbance"</title>
   <form
@@ -26,6 +27,11 @@ view LogScreen(date: Date? = none) at "/log" in Shell {
     }
   >
     <h1>"Log a disturbance"</h1>
+    if date is some(asked) and asked != @likely_night {
+      <p class="alert warning">
+        "Your first night in this household is {locale.date(@likely_night)}, so the form starts there, and not at {locale.date(asked)}."
+      </p>
+    }
     <EntryFields entry={edit @draft}/>
   </form>
 }
