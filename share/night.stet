@@ -25,6 +25,12 @@ pub fn Span.has(self, minute: Int) -> Bool {
 
 pub fn Span.overlaps(self, other: Span) -> Bool { @start < other.end and other.start < @end }
 
+pub fn Span.contains(self, other: Span) -> Bool {
+  claim result == (@has(other.start) and @has(other.end - 1))
+
+  @start <= other.start and other.end <= @end
+}
+
 pub spec fn Span.minutes(self) -> [Int] { range_list(@start, @end) }
 
 pub fn minute_at(clock: TimeOfDay) -> Minute {

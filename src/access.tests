@@ -80,6 +80,8 @@ fn try_calls(outsider: TestClient, entry_id: Str) {
     span: night.span("23:00", "01:00"),
     author: "ann",
     household: "No. 1",
+    first_saved: none,
+    is_late: false,
     may_edit: false,
     may_delete: false,
   }

@@ -1,7 +1,7 @@
 // Logging disturbances, and reading a household's diary.
 import calls { Edit, Seen }
 import time { Date, TimeOfDay }
-import zone { Zone }
+import zone { LocalTime, Zone }
 import server/backend { Now, Tx, User }
 import server/private_rows { Private }
 import ../share/first_night { FirstNight }
@@ -10,7 +10,8 @@ import ../share/severity { Severity }
 import ./access { Viewer }
 import ./account
 import ./clock
-import ./state { State }
+import ./marks
+import ./state { State, Timer }
 
 pub type NoteText = state.NoteText
 
@@ -29,6 +30,8 @@ pub data Entry {
   span: Span,
   author: Text,
   household: Text,
+  first_saved: LocalTime?,
+  is_late: Bool,
   may_edit: Bool,
   may_delete: Bool,
 }
@@ -52,6 +55,8 @@ fn shown(db: State, viewer: Viewer, id: Str, saved: state.Entry) -> Entry {
     author: account.name_of(db, saved.author_id),
     household: db.households.get(saved.household_id)?.name
       else panic("a household that has entries isn't removed"),
+    first_saved: saved.first_saved,
+    is_late: saved.mark is :late,
     may_edit: access.refusal(db, viewer, saved, :change) is none,
     may_delete: access.refusal(db, viewer, saved, :delete) is none,
   }
@@ -101,10 +106,12 @@ export query to_edit(user: User, db: State, id: Text) -> Entry {
   shown(db, viewer, id, access.entry(db, viewer, id, :change))
 }
 
-// The night that a new entry is probably about. That's the one whose screen they `came_from`, or else
-// last night until 6 PM.
+// The night that a new entry is probably about. That's the one whose screen they `came_from`, or
+// else last night until 6 PM.
 export query likely_night(user: User, now: Now, db: State, came_from: Date?) -> Date {
-  claim if succeeds { db.homes.row(user.id)?.first_night.has_come_by(result) == true }
+  claim if succeeds {
+    db.homes.row(user.id)?.first_night.has_come_by(result) == true
+  }
 
   home = access.home(db, access.viewer(db, user))
   likely = came_from else clock.night_at(clock.zone_of(db), now - 6h)
@@ -114,24 +121,37 @@ export query likely_night(user: User, now: Now, db: State, came_from: Date?) -> 
 export mutation add(user: User, now: Now, edit db: State, edit tx: Tx, details: Details) -> Text {
   claim if succeeds {
     is_logged(db, result, access.viewer(old db, user), details)
+      and is_marked(db, result, now, none)
       and leaves_others(db, old db, result)
   }
 
   id = tx.new_id()
-  insert(edit db, access.viewer(db, user), id, details, now)
+  insert(edit db, access.viewer(db, user), id, details, now, none)
   id
 }
 
-pub fn insert(edit db: State, author: Viewer, id: Str, details: Details, now: Moment) {
+// `timer` is the one that the entry was finished from, if any.
+pub fn insert(
+  edit db: State,
+  author: Viewer,
+  id: Str,
+  details: Details,
+  now: Moment,
+  timer: Timer?,
+) {
   // A server that refused everything would keep all of the rules.
   claim if is_acceptable(old db, author, details, now) { succeeds }
   claim if succeeds {
-    is_logged(db, id, author, details) and leaves_others(db, old db, id)
+    is_logged(db, id, author, details)
+      and is_marked(db, id, now, timer)
+      and leaves_others(db, old db, id)
   }
 
   claim if succeeds { has_real_time(old db, details) }
 
-  entry = checked_entry(db, author, details, now)
+  var entry = checked_entry(db, author, details, now)
+  entry.mark = marks.of_new(clock.zone_of(db), entry, now, timer)
+  entry.first_saved = clock.zone_of(db).to_local(now)
   save_note(edit db, id, entry.household_id, details.note)
   db.entries.insert(id, entry)
 }
@@ -176,6 +196,13 @@ pub spec fn is_logged(db: State, id: Str, author: Viewer, details: Details) -> B
       })
 }
 
+// Whether a new entry has the time that it was saved, and the mark that it earned.
+pub spec fn is_marked(db: State, id: Str, now: Moment, timer: Timer?) -> Bool {
+  db.entries.row(id) is some(saved)
+    and saved.first_saved == clock.zone_of(db).to_local(now)
+    and saved.mark == marks.of_new(clock.zone_of(db), saved, now, timer)
+}
+
 // The rules would let a slip change or delete the caller's other entries.
 pub spec fn leaves_others(db: State, before: State, id: Str) -> Bool {
   db.entries.differs_only_at(before.entries, id) and db.notes.differs_only_at(before.notes, id)
@@ -195,13 +222,22 @@ export mutation change(
   }
 
   claim if succeeds {
+    ((old db).entries.row(id), db.entries.row(id)) is (some(was), some(corrected))
+      and corrected.first_saved == was.first_saved
+      and corrected.mark
+        == marks.after_correction(clock.zone_of(db), was, corrected.night, corrected.span, now)
+  }
+
+  claim if succeeds {
     has_real_time(old db, details.over(to_edit(user, old db, id).details))
   }
 
   viewer = access.viewer(db, user)
-  as_saved = shown(db, viewer, id, access.entry(db, viewer, id, :change)).details
-  edited = details.over(as_saved)
-  entry = checked_entry(db, viewer, edited, now)
+  saved = access.entry(db, viewer, id, :change)
+  edited = details.over(shown(db, viewer, id, saved).details)
+  var entry = checked_entry(db, viewer, edited, now)
+  entry.mark = marks.after_correction(clock.zone_of(db), saved, entry.night, entry.span, now)
+  entry.first_saved = saved.first_saved
   save_note(edit db, id, entry.household_id, edited.note)
   db.entries.put(id, entry)
   shown(db, viewer, id, access.entry(db, viewer, id, :change)).details

@@ -225,13 +225,19 @@ test "a neighbor logs last night, corrects it, and deletes it" with test_tabs {
     tab.type("Note", "The windows rattled.")
     tab.click("Save entry")
     expect texts(tab, "main h2") == ["Sunday night, Feb 28, 2027"]
-    expect texts(tab, ".entries :is(strong, .badge, small, blockquote)")
-      == ["11:30 PM – 1:15 AM", "Unbearable", "1 h 45 min · ann, No. 1", "The windows rattled."]
+    expect texts(tab, ".entries :is(strong, .badge, small, blockquote)") == [
+      "11:30 PM – 1:15 AM",
+      "Unbearable",
+      "1 h 45 min · ann, No. 1",
+      "First saved Mar 1, 2027, 9:00 AM",
+      "The windows rattled.",
+    ]
 
     tab.click(css(".edit"))
     tab.type("Ended", "00:10")
     tab.click("Save entry")
-    expect texts(tab, ".entries small") == ["40 min · ann, No. 1"]
+    expect texts(tab, ".entries small")
+        == ["40 min · ann, No. 1", "First saved Mar 1, 2027, 9:00 AM"]
       and tab.is_visible("The windows rattled.")
 
     tab.click(css(".delete"))

@@ -25,13 +25,13 @@ pub fn london() -> TestClient {
   cora
 }
 
-fn june(day: Int) -> Text { "2026-06-{day.zero_pad(2)}" }
+pub fn june(day: Int) -> Text { "2026-06-{day.zero_pad(2)}" }
 
-fn two_hours(day: Int, note: diary.NoteText = "") -> diary.Details {
+pub fn two_hours(day: Int, note: diary.NoteText = "") -> diary.Details {
   heard(june(day), "23:00", "01:00", note: note)
 }
 
-fn night_of(person: TestClient, day: Int) -> nights.NightDetail {
+pub fn night_of(person: TestClient, day: Int) -> nights.NightDetail {
   person.send(Server.nights.one(date(june(day))))
 }
 

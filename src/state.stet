@@ -4,6 +4,7 @@ part rules
 
 import time { Date }
 import unicode
+import zone { LocalTime }
 import server/members
 import server/private_rows { Private }
 import server/saved_state
@@ -54,9 +55,20 @@ pub HomeIndexes is store.Indexes<Text, Home> {
   fn add_keys(edit self, _user_id: Text, home: Home) { @household.add(home.household_id) }
 }
 
+// Whether an entry was logged at the time. Those from before that was recorded are `unmarked`.
+pub type Mark = unmarked | prompt | late
+
 // One person's record of one disturbance. It has a single night and a span within that, so it can't
 // be split between two.
-pub data Entry { household_id: Text, author_id: Text, night: Date, span: Span, severity: Severity }
+pub data Entry {
+  household_id: Text,
+  author_id: Text,
+  night: Date,
+  span: Span,
+  severity: Severity,
+  mark: Mark = :unmarked,
+  first_saved: LocalTime? = none,  // as the street's clock showed it
+}
 
 // Whether an entry is for this household, on a night since the resident moved in.
 pub fn Home.covers(self, entry: Entry) -> Bool {

@@ -89,12 +89,13 @@ export mutation finish(
   claim if succeeds {
     any id: Text {
       diary.is_logged(db, id, access.viewer(old db, user), details)
+        and diary.is_marked(db, id, now, (old db).timers.row(user.id))
         and diary.leaves_others(db, old db, id)
     }
   }
 
-  _ = own_timer(db, user, started)
-  diary.insert(edit db, access.viewer(db, user), tx.new_id(), details, now)
+  timer = own_timer(db, user, started)
+  diary.insert(edit db, access.viewer(db, user), tx.new_id(), details, now, timer)
   db.timers.remove(user.id)
 }
 

@@ -1,5 +1,6 @@
 // Diary entries, with their notes.
 import calls
+import locale
 import widgets/dialog
 import ../../share/severity { Severity }
 import ../../src/diary { Entry }
@@ -20,8 +21,14 @@ view EntryRow(entry: Entry) {
       <p class="row">
         <strong>{words.times(entry.span)}</strong>
         <SeverityBadge level={entry.details.severity}/>
+        if entry.is_late { <span class="badge late">"Late"</span> }
       </p>
       <small>"{words.length(entry.span.length())} · {entry.author}, {entry.household}"</small>
+      if entry.first_saved is some(saved) {
+        <small class="first-saved">
+          "First saved {locale.date(saved.date)}, {locale.time(saved.time)}"
+        </small>
+      }
       if not entry.details.note.is_empty() { <blockquote>{entry.details.note}</blockquote> }
     </div>
     if entry.may_edit {

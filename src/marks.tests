@@ -1,0 +1,149 @@
+import calls { Edit }
+import test_tabs { css }
+import tzdata
+import server/scenarios { TestClient }
+import ../share/night { date, span }
+import ./diary { diary_of, heard, log, texts }
+import ./households { move, resident }
+import ./main { play, set_clock }
+import ./moves { june, london, two_hours }
+import ./street
+import ./timer { start_timer }
+
+with scenarios
+
+fn london_zone() -> Zone { tzdata.load("Europe/London") else never }
+fn moment(text: Str) -> Moment { time.parse(text) else panic("not a moment") }
+
+test "the next night ends at noon on the street's clock, even if the clocks change before then" {
+  (evening, noon) = each(
+    ("2026-06-05", "2026-06-07T11:00:00Z"),
+    ("2026-03-27", "2026-03-29T11:00:00Z"),
+    ("2026-10-23", "2026-10-25T12:00:00Z"),
+  )
+  expect is_in_time(london_zone(), date(evening), moment(noon) - 1ms)
+  expect not is_in_time(london_zone(), date(evening), moment(noon))
+}
+
+fn entry_for(evening: Str, began: Str, ended: Str, mark: Mark = :unmarked) -> Entry {
+  Entry {
+    household_id: "",
+    author_id: "",
+    night: date(evening),
+    span: span(began, ended),
+    severity: :disruptive,
+    mark,
+  }
+}
+
+test "a timer vouches for just the minutes that it suggests, in its own night" {
+  started = moment("2026-06-05T23:00:40+01:00")
+  timer = Timer { started, stopped: moment("2026-06-06T01:00:20+01:00") }
+  expect was_timed(london_zone(), timer, entry_for(june(5), "23:00", "01:00"))
+  for entry in [
+    entry_for(june(5), "22:59", "01:00"),
+    entry_for(june(5), "23:00", "01:01"),
+    entry_for(june(4), "23:00", "01:00"),
+    entry_for(june(6), "23:00", "01:00"),
+  ] {
+    expect not was_timed(london_zone(), timer, entry)
+  }
+
+  for stopped in [none, some(moment("2026-06-06T12:00:00+01:00")), some(started + 27h)] {
+    expect not was_timed(
+      london_zone(),
+      Timer { started, stopped },
+      entry_for(june(5), "23:00", "01:00"),
+    )
+  }
+}
+
+test "a correction keeps any mark unless it changes the night or adds a minute" {
+  (mark, now) = (each(Mark.all), moment("2026-06-20T15:00:00Z"))
+  was = entry_for(june(5), "23:00", "01:00", mark: mark)
+  for (day, began, ended, expected) in [
+    (5, "23:00", "01:00", mark),
+    (5, "23:01", "00:59", mark),
+    (5, "22:59", "23:30", Mark.late),
+    (5, "00:30", "01:01", Mark.late),
+    (4, "23:00", "01:00", Mark.late),
+    (19, "23:00", "01:00", Mark.prompt),
+  ] {
+    expect after_correction(london_zone(), was, date(june(day)), span(began, ended), now)
+      == expected
+  }
+}
+
+// ## On the server
+
+// Ann and Ben live at No. 1 and Dev at No. 3, and No. 2 is empty.
+pub data Neighbors { cora: TestClient, ann: TestClient, ben: TestClient, dev: TestClient }
+
+// Sets the street up, by default on the morning after Friday, June 5.
+pub fn neighbors(at: Str = "06-06 09:00") -> Neighbors {
+  set_clock(at)
+  cora = london()
+  _ = cora.send(Server.households.add("No. 2"))
+  Neighbors {
+    ann: resident(cora, "ann", "No. 1"),
+    ben: resident(cora, "ben", "No. 1"),
+    dev: resident(cora, "dev", "No. 3"),
+    cora,
+  }
+}
+
+test "an entry is late from noon on Sunday, and only its readers see that, or when it was saved"
+    with test_tabs {
+  play(() => {
+    Neighbors { cora, ann, dev, .. } = neighbors()
+    log(ann, two_hours(5))
+    set_clock("06-07 11:59")
+    log(dev, heard(june(5), "23:00", "00:00"))
+    set_clock("06-07 12:00")
+    log(dev, heard(june(5), "00:00", "01:00"))
+
+    anns: List<Text> = ["First saved Jun 6, 2026, 9:00 AM"]
+    devs: List<Text> = [
+      "First saved Jun 7, 2026, 11:59 AM",
+      "Late",
+      "First saved Jun 7, 2026, 12:00 PM",
+    ]
+    for (reader, shown) in [(cora, anns + devs), (ann, anns), (dev, devs)] {
+      expect texts(reader.open_tab("/nights/{june(5)}"), ".late, .first-saved") == shown
+    }
+  })
+}
+
+test "neither a move nor a new time zone changes a mark, or when an entry was first saved" {
+  play(() => {
+    Neighbors { cora, ben, .. } = neighbors()
+    for day in [5, 3] { log(ben, two_hours(day)) }
+    before = diary_of(ben).map(it => (it.is_late, it.first_saved))
+    expect before.map(it => it.0) == [false, true]
+
+    set_clock("07-01 15:00")
+    move(cora, "ben", "No. 2")
+    details = cora.send(Server.street.details())
+    abroad = details.map(it => street.Details { ..it, zone: "Pacific/Honolulu" })
+    _ = cora.send(Server.street.save(Edit.of(details, abroad)))
+    expect diary_of(ben).map(it => (it.is_late, it.first_saved)) == before
+  })
+}
+
+test "a timed entry is prompt however long after, if it's within a timer that was stopped that night" {
+  play(() => {
+    dev = neighbors(at: "06-05 22:00").dev
+    (stopped, began, is_late) = each(
+      ("06-06 01:00", "23:10", false),
+      ("06-06 01:00", "22:50", true),
+      ("06-20 15:00", "23:00", true),
+    )
+    set_clock("06-05 23:00")
+    started = start_timer(dev)
+    set_clock(stopped)
+    dev.send(Server.timer.stop(started))
+    set_clock("06-20 15:00")
+    dev.send(Server.timer.finish(started, heard(june(5), began, "01:00")))
+    expect diary_of(dev).map(it => it.is_late) == [is_late]
+  })
+}
