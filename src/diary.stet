@@ -208,12 +208,22 @@ pub spec fn leaves_others(db: State, before: State, id: Str) -> Bool {
   db.entries.differs_only_at(before.entries, id) and db.notes.differs_only_at(before.notes, id)
 }
 
+// Whether correcting a prompt entry to this night and these times would make it late.
+export query would_become_late(user: User, now: Now, db: State, id: Text, date: Date?, span: Span?) -> Bool {
+  saved = access.entry(db, access.viewer(db, user), id, :change)
+  (some(new_night), some(new_span)) = (date, span) else return false
+  saved.mark is :prompt
+    and marks.after_correction(clock.zone_of(db), saved, new_night, new_span, now) is :late
+}
+
+// `was_warned` is what the form said of `would_become_late`.
 export mutation change(
   user: User,
   now: Now,
   edit db: State,
   id: Text,
   details: Edit<Details>,
+  was_warned: Bool = false,
 ) -> Details {
   claim if succeeds {
     author = access.viewer(old db, user)
@@ -226,6 +236,7 @@ export mutation change(
       and corrected.first_saved == was.first_saved
       and corrected.mark
         == marks.after_correction(clock.zone_of(db), was, corrected.night, corrected.span, now)
+      and (if was.mark is :prompt and not was_warned { corrected.mark is :prompt })
   }
 
   claim if succeeds {
@@ -238,6 +249,10 @@ export mutation change(
   var entry = checked_entry(db, viewer, edited, now)
   entry.mark = marks.after_correction(clock.zone_of(db), saved, entry.night, entry.span, now)
   entry.first_saved = saved.first_saved
+  if saved.mark is :prompt and entry.mark is :late and not was_warned {
+    fail calls.invalid("Nothing was saved, since this would make the entry late. Save again to go ahead.")
+  }
+
   save_note(edit db, id, entry.household_id, edited.note)
   db.entries.put(id, entry)
   shown(db, viewer, id, access.entry(db, viewer, id, :change)).details

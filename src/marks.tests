@@ -1,7 +1,7 @@
 import calls { Edit }
 import test_tabs { css }
 import tzdata
-import server/scenarios { TestClient }
+import server/scenarios { TestClient, wait }
 import ../share/night { date, span }
 import ./diary { diary_of, heard, log, texts }
 import ./households { move, resident }
@@ -145,5 +145,47 @@ test "a timed entry is prompt however long after, if it's within a timer that wa
     set_clock("06-20 15:00")
     dev.send(Server.timer.finish(started, heard(june(5), began, "01:00")))
     expect diary_of(dev).map(it => it.is_late) == [is_late]
+  })
+}
+
+test "the form warns before a correction makes a prompt entry late, and only then" with test_tabs {
+  play(() => {
+    ann = neighbors().ann
+    editor = "/diary/{log(ann, two_hours(5)).id}"
+    set_clock("06-20 15:00")
+    tab = ann.open_tab(editor)
+    tab.type("Note", "Drums")
+    tab.click("Unbearable")
+    for (ended, is_warned, is_late) in [
+      ("00:30", false, false), ("01:00", true, true), ("00:30", false, true),
+      ("02:00", false, true),
+    ] {
+      tab.type("Ended", ended)
+      expect (tab.count(css(".alert")) == 1) == is_warned
+      tab.click("Save entry")
+      expect tab.is_visible("Late") == is_late
+        and diary_of(ann)[0].details.ended == night.clock(ended)
+      expect texts(tab, ".first-saved") == ["First saved Jun 6, 2026, 9:00 AM"]
+      tab.click(css(".edit"))
+    }
+  })
+}
+
+test "a correction that's typed before noon and saved after it still gets its warning first"
+    with test_tabs {
+  play(() => {
+    ann = neighbors().ann
+    saved = log(ann, two_hours(5))
+    set_clock("06-07 11:59")
+    tab = ann.open_tab("/diary/{saved.id}")
+    tab.type("Ended", "02:00")
+    expect tab.count(css(".alert")) == 0
+
+    wait(1m)
+    tab.click("Save entry")
+    expect diary_of(ann) == [saved] and tab.has_text(css("form"), "Nothing was saved")
+    expect tab.has_text(css(".alert"), "will mark all of it late")
+    tab.click("Save entry")
+    expect diary_of(ann)[0].is_late
   })
 }

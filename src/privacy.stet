@@ -6,6 +6,7 @@ import time { Date }
 import server/backend { Now, Staff, Tx, User }
 import server/private_rows { Private }
 import server/store
+import ../share/night { Span }
 import ./access
 import ./account
 import ./diary
@@ -94,6 +95,20 @@ pub fn diary_likely_night(
   claim result
 
   cannot_tell(user, edit db, change, it => diary.likely_night(user, now, it, came_from))
+}
+
+pub fn diary_would_become_late(
+  user: User,
+  edit db: State,
+  change: NoteChange,
+  now: Now,
+  id: Text,
+  date: Date?,
+  span: Span?,
+) -> ProofOnly<Bool> {
+  claim result
+
+  cannot_tell(user, edit db, change, it => diary.would_become_late(user, now, it, id, date, span))
 }
 
 pub fn nights_page(
@@ -200,6 +215,7 @@ pub fn diary_change(
   now: Now,
   id: Text,
   details: Edit<diary.Details>,
+  was_warned: Bool,
 ) -> ProofOnly<Bool> {
   claim result
 
@@ -207,7 +223,7 @@ pub fn diary_change(
     user,
     edit db,
     change,
-    it => effects(it, copied => diary.change(user, now, edit copied, id, details)),
+    it => effects(it, copied => diary.change(user, now, edit copied, id, details, was_warned: was_warned)),
   )
 }
 
@@ -335,15 +351,16 @@ pub fn changed_note_stays_in_notes(
   was: diary.Details,
   details: diary.Details,
   note: NoteText,
+  was_warned: Bool,
 ) -> ProofOnly<Bool> fails nothing {
   claim result
 
   (one, other) = (Edit.of(was, details), Edit.of(was, diary.Details { ..details, note }))
-  (_, first) = effects(db, copied => diary.change(user, now, edit copied, id, one)) catch _ {
+  (_, first) = effects(db, copied => diary.change(user, now, edit copied, id, one, was_warned: was_warned)) catch _ {
     return proof_only(true)
   }
 
-  (_, second) = effects(db, copied => diary.change(user, now, edit copied, id, other)) catch _ {
+  (_, second) = effects(db, copied => diary.change(user, now, edit copied, id, other, was_warned: was_warned)) catch _ {
     return proof_only(true)
   }
 
@@ -361,6 +378,7 @@ pub fn newcomer_sees_nothing(
   date: Date,
   first: Date?,
   last: Date?,
+  span: Span?,
 ) -> Bool fails nothing {
   claim result
 
@@ -368,6 +386,7 @@ pub fn newcomer_sees_nothing(
   outcome(() => diary.list(user, db, cursor)) is :refused(_)
     and outcome(() => diary.to_edit(user, db, id)) is :refused(_)
     and outcome(() => diary.likely_night(user, now, db, first)) is :refused(_)
+    and outcome(() => diary.would_become_late(user, now, db, id, first, span)) is :refused(_)
     and outcome(() => nights.page(user, now, db, last)) is :refused(_)
     and outcome(() => nights.one(user, now, db, date)) is :refused(_)
     and outcome(() => quiet_hours.list(user, db)) is :refused(_)

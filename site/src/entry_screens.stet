@@ -4,7 +4,7 @@ import locale
 import router
 import time { Date }
 import widgets/toasts
-import ../../share/night
+import ../../share/night { Span }
 import ../../share/severity { Severity }
 import ../../src/diary { Details }
 import ../../src/timer { Timing }
@@ -81,6 +81,8 @@ fn show_saved() {
 view EditScreen(id: Text) at "/diary/{id}" in Shell {
   live entry = await Server.diary.to_edit(id)
   var draft = Draft.of(@entry.details)
+  live would_be_late = Server.diary.would_become_late(id, @draft.night.value(), span_of(@draft))
+  live is_warned = @would_be_late == true
 
   <title>"Correct an entry"</title>
   <form
@@ -88,16 +90,20 @@ view EditScreen(id: Text) at "/diary/{id}" in Shell {
     edits={edit @draft}
     key={id}
     on.submit={
-      await Server.diary.change(id, form)
+      await Server.diary.change(id, form, was_warned: @is_warned)
       router.push("/diary")
     }
   >
     <h1>"Correct an entry"</h1>
-    <EntryFields entry={edit @draft}/>
+    <EntryFields entry={edit @draft} warns_of_lateness={@is_warned}/>
   </form>
 }
 
-view EntryFields(edit entry: Draft<Details>) {
+fn span_of(entry: Draft<Details>) -> Span? {
+  night.span_between(try entry.began.value(), try entry.ended.value())
+}
+
+view EntryFields(edit entry: Draft<Details>, warns_of_lateness: Bool = false) {
   <div class="fields">
     <Field label="Evening of" type="date" value={edit @entry.night} required/>
     <Field label="Began" type="time" value={edit @entry.began} required/>
@@ -106,9 +112,7 @@ view EntryFields(edit entry: Draft<Details>) {
 
   // Spelling the days out shows someone who typed today's date for 1 AM what that means.
   <output>
-    if (@entry.night.value(), @entry.began.value(), @entry.ended.value())
-          is (some(date), some(began), some(ended))
-        and night.span_between(began, ended) is some(span) {
+    if (@entry.night.value(), span_of(@entry)) is (some(date), some(span)) {
       "{words.day_and_clock(date, span.start)} to {words.day_and_clock(date, span.end)} · {words.length(span.length())}"
     } else {
       "The hours after midnight belong to the evening before."
@@ -140,6 +144,11 @@ view EntryFields(edit entry: Draft<Details>) {
       <small>"Only your household and the coordinator can read this."</small>
     </label>
   </div>
+  if warns_of_lateness {
+    <p class="alert warning" role="status">
+      "This entry was logged at the time. Saving it with another night or more minutes will mark all of it late. It will still count in the total, but not toward the prompt minutes."
+    </p>
+  }
   <footer>
     <button type="button" on.click={router.push("/diary")}>"Cancel"</button>
     <button class="primary">"Save entry"</button>
