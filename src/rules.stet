@@ -42,6 +42,26 @@ pub State is saved_state.Stored {
     )
     proved require kept_by_authors
 
+    marks_are_earned = entries.all_changes(before.entries, (_, was, now) => {
+      entry = now else return true
+      entry.mark is not :prompt or before.vouches_for(entry, was, tx.now)
+    })
+
+    kept_marks_are_earned = tx.keeps_rule(
+      "every minute of a prompt entry was logged or timed at the time",
+      marks_are_earned,
+    )
+    proved require kept_marks_are_earned
+
+    first_saved_stays = entries.all_changes(before.entries, (_, old_entry, new_entry) => {
+      (some(was), some(now)) = (old_entry, new_entry) else return true
+      now.first_saved == was.first_saved
+    })
+
+    kept_first_saved_stays =
+      tx.keeps_rule("when an entry was first saved never changes", first_saved_stays)
+    proved require kept_first_saved_stays
+
     all_taken_along = homes.all_changes(before.homes, (id, _, new_home) => {
       home = new_home else return true
       after.entries_to_move(id, home).is_empty()
@@ -191,6 +211,21 @@ fn State.allows_write(self, user_id: Str, old_entry: Entry?, new_entry: Entry?) 
     (none, some(added)) => @is_kept_by(added, user_id)
     (some(was), some(edited)) => @is_kept_by(was, user_id) and @is_kept_by(edited, user_id)
   }
+}
+
+// Whether an entry's minutes were prompt already, are being saved in time, or were timed by its
+// author.
+fn State.vouches_for(self, entry: Entry, old_entry: Entry?, now: Moment) -> Bool {
+  if old_entry is some(was)
+      and was.mark is :prompt
+      and was.night == entry.night
+      and was.span.contains(entry.span) {
+    return true
+  }
+
+  street_zone = clock.zone_of(self)
+  marks.is_in_time(street_zone, entry.night, now)
+    or (@timers.get(entry.author_id) is some(timer) and marks.was_timed(street_zone, timer, entry))
 }
 
 // Whether an entry has gone to its author's home, and is otherwise as it was.

@@ -12,6 +12,8 @@ import server/store
 import ../share/first_night { FirstNight }
 import ../share/night { Span }
 import ../share/severity { Severity }
+import ./clock
+import ./marks
 import ./roles { Role }
 
 // A form shows the message that follows each `where`.

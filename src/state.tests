@@ -1,20 +1,24 @@
 // These tests break each rule on purpose. The mutations never do, so nothing else would notice if a
 // rule were weakened or removed.
+import server/change_time
 
 const saturday = Date { year: 2027, month: 2, day: 27 }
 const sunday = Date { year: 2027, month: 2, day: 28 }
+const saturday_noon = saturday.start_of_day() + 12h
 
 // Ann and Al live at No. one, and Bo at No. two. No. one has an entry by Ann, and one by Di, who
 // has moved in with Bo. Those are for Saturday. So is Ed's, who has since come back to No. one on
-// Sunday.
+// Sunday. Al timed Saturday's noise, and Flo, who also lives at No. one, logged it promptly.
 fn sample_state() -> State {
   var sample = State {}
   for id in ["one", "two"] { sample.households.insert(id, Household { name: "No. {id}" }) }
-  for id in ["ann", "al"] { sample.homes.insert(id, home_at("one")) }
+  for id in ["ann", "al", "flo"] { sample.homes.insert(id, home_at("one")) }
   for id in ["bo", "di"] { sample.homes.insert(id, home_at("two")) }
   sample.homes.insert("ed", Home { household_id: "one", first_night: :dated(sunday) })
   for id in ["ann", "di", "ed"] { sample.entries.insert("{id}'s", entry_by(id, "one")) }
   sample.notes.insert("ann's", note_of("one"))
+  sample.entries.insert("flo's", Entry { ..entry_by("flo", "one"), mark: :prompt })
+  sample.timers.insert("al", Timer { started: saturday_noon + 11h, stopped: saturday_noon + 13h })
   sample
 }
 
@@ -34,10 +38,11 @@ fn entry_by(author_id: Str, household_id: Str, severity: Severity = :disruptive)
 }
 
 // Returns whether the rules let someone make this edit to the sample. Cora is the coordinator.
-fn is_allowed(user_id: Str, make_edit: fn(edit State)) -> Bool {
+fn is_allowed(user_id: Str, now: Moment = saturday_noon + 48h, make_edit: fn(edit State)) -> Bool {
   before = sample_state()
   role = if user_id == "cora" { Role.coordinator } else { Role.neighbor }
-  var after = copy before, tx = saved_state.fake_tx(user_id, Moment.epoch(), role.rank())
+  var after = copy before
+  var tx = saved_state.fake_tx(user_id, change_time.ChangeTime.of(now) else never, role.rank())
   make_edit(edit after)
   saved_state.run_rules(before, after, edit tx)
   tx.broken_rule is none
@@ -78,11 +83,12 @@ test "a move takes the entries from its first night on, and no earlier ones" {
 }
 
 test "a move changes nothing of an entry or its note but the household" {
-  slip = each("rating", "author", "words", "no note", "no entry", "another's entry")
+  slip = each("rating", "mark", "author", "words", "no note", "no entry", "another's entry")
   expect not is_allowed("cora", db => {
     move_ann(edit db)
     match slip {
       "rating" => db.entries.put("ann's", entry_by("ann", "two", :unbearable))
+      "mark" => db.entries.put("ann's", Entry { ..entry_by("ann", "two"), mark: :late })
       "author" => db.entries.put("ann's", entry_by("bo", "two"))
       "words" => db.notes.put("ann's", note_of("two", "Drums"))
       "no note" => db.notes.remove("ann's")
@@ -108,7 +114,7 @@ test "only a coordinator can change the street's details" {
 
 test "a household that has entries isn't removed" {
   expect not is_allowed("cora", db => {
-    for id in ["ann", "al", "ed"] { db.homes.remove(id) }
+    for id in ["ann", "al", "ed", "flo"] { db.homes.remove(id) }
     db.households.remove("one")
   })
 }
@@ -145,6 +151,42 @@ test "only its author can delete an entry, until it's left behind" {
 
 test "nobody logs for two households in one night" {
   expect not is_allowed("di", db => db.entries.put("new", entry_by("di", "two")))
+}
+
+test "an entry is only made prompt before the next night ends, or by its author's timer" {
+  (user, now) = (each("ann", "al"), saturday_noon + each(48h - 1ms, 48h))
+  entry = Entry { ..entry_by(user, "one"), mark: :prompt }
+  expect is_allowed(user, now: now, db => db.entries.put("new", entry))
+    == (user == "al" or now < saturday_noon + 48h)
+  expect not is_allowed("al", db => db.entries.put("new", Entry {
+    ..entry_by("al", "one"),
+    mark: :prompt,
+    span: Span { start: 659, end: 780 },
+  }))
+
+  expect not is_allowed("ann", db => db.entries.put("ann's", Entry {
+    ..entry_by("ann", "one"),
+    mark: :prompt,
+  }))
+}
+
+test "long after, a prompt entry can lose minutes, but can't gain one or change its night" {
+  (end, night) = (each(779, 781), each(saturday, Date { ..saturday, day: 26 }))
+  entry = Entry { ..entry_by("flo", "one"), mark: :prompt, night, span: Span { start: 660, end } }
+  expect is_allowed("flo", db => db.entries.put("flo's", entry))
+    == (end == 779 and night == saturday)
+}
+
+test "nobody changes when an entry was first saved" {
+  first_saved = LocalTime {
+    date: sunday,
+    time: time.TimeOfDay { hour: 9, minute: 0, second: 0, ms: 0 },
+  }
+
+  expect not is_allowed("ann", db => db.entries.put("ann's", Entry {
+    ..entry_by("ann", "one"),
+    first_saved,
+  }))
 }
 
 test "only an entry's author can change or clear its note" {
