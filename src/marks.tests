@@ -6,7 +6,8 @@ import ../share/night { date, span }
 import ./diary { diary_of, heard, log, texts }
 import ./households { move, resident }
 import ./main { play, set_clock }
-import ./moves { june, london, two_hours }
+import ./moves { june, london, night_of, two_hours }
+import ./nights
 import ./street
 import ./timer { start_timer }
 
@@ -92,6 +93,12 @@ pub fn neighbors(at: Str = "06-06 09:00") -> Neighbors {
   }
 }
 
+// A night's total, and its prompt minutes.
+fn minutes_of(person: TestClient, day: Int) -> (Int, Int) {
+  drawn = night_of(person, day).night
+  (drawn.total, drawn.prompt)
+}
+
 test "an entry is late from noon on Sunday, and only its readers see that, or when it was saved"
     with test_tabs {
   play(() => {
@@ -108,9 +115,28 @@ test "an entry is late from noon on Sunday, and only its readers see that, or wh
       "Late",
       "First saved Jun 7, 2026, 12:00 PM",
     ]
-    for (reader, shown) in [(cora, anns + devs), (ann, anns), (dev, devs)] {
-      expect texts(reader.open_tab("/nights/{june(5)}"), ".late, .first-saved") == shown
+    for (reader, shown) in [(cora, anns + devs), (copy ann, anns), (dev, devs)] {
+      night_tab = reader.open_tab("/nights/{june(5)}")
+      expect texts(night_tab, ".late, .first-saved") == shown
+      expect texts(night_tab, ".stats dd")[..2] == ["2 h", "1 h"]
     }
+
+    tab = ann.open_tab("/summary")
+    tab.click("Spreadsheet")
+    expect tab.downloads()[0].text().lines()[1..] == ["2026-06-05,23:00,01:00,120,2,60"]
+  })
+}
+
+test "two housemates' prompt entries make no minute prompt, until one of them is moved" {
+  play(() => {
+    Neighbors { cora, ann, ben, dev } = neighbors()
+    for person in [copy ann, ben] { log(person, two_hours(5)) }
+    set_clock("06-20 15:00")
+    log(dev, two_hours(5))
+    expect minutes_of(ann, 5) == (120, 0)
+    set_clock("07-01 15:00")
+    move(cora, "ben", "No. 2")
+    expect minutes_of(ann, 5) == (120, 120)
   })
 }
 
@@ -132,33 +158,37 @@ test "neither a move nor a new time zone changes a mark, or when an entry was fi
 
 test "a timed entry is prompt however long after, if it's within a timer that was stopped that night" {
   play(() => {
-    dev = neighbors(at: "06-05 22:00").dev
-    (stopped, began, is_late) = each(
-      ("06-06 01:00", "23:10", false),
-      ("06-06 01:00", "22:50", true),
-      ("06-20 15:00", "23:00", true),
+    Neighbors { ann, dev, .. } = neighbors(at: "06-05 22:00")
+    (is_stopped_that_night, began, is_late, minutes) = each(
+      (true, "23:10", false, (110, 110)),
+      (true, "22:50", true, (120, 0)),
+      (false, "23:00", true, (120, 0)),
     )
     set_clock("06-05 23:00")
     started = start_timer(dev)
-    set_clock(stopped)
-    dev.send(Server.timer.stop(started))
+    set_clock("06-06 01:00")
+    if is_stopped_that_night { dev.send(Server.timer.stop(started)) }
+    set_clock("06-06 09:00")
+    log(ann, two_hours(5))
     set_clock("06-20 15:00")
+    if not is_stopped_that_night { dev.send(Server.timer.stop(started)) }
     dev.send(Server.timer.finish(started, heard(june(5), began, "01:00")))
-    expect diary_of(dev).map(it => it.is_late) == [is_late]
+    expect diary_of(dev).map(it => it.is_late) == [is_late] and minutes_of(ann, 5) == minutes
   })
 }
 
 test "the form warns before a correction makes a prompt entry late, and only then" with test_tabs {
   play(() => {
-    ann = neighbors().ann
+    Neighbors { ann, dev, .. } = neighbors()
+    log(dev, two_hours(5))
     editor = "/diary/{log(ann, two_hours(5)).id}"
     set_clock("06-20 15:00")
     tab = ann.open_tab(editor)
     tab.type("Note", "Drums")
     tab.click("Unbearable")
-    for (ended, is_warned, is_late) in [
-      ("00:30", false, false), ("01:00", true, true), ("00:30", false, true),
-      ("02:00", false, true),
+    for (ended, is_warned, is_late, minutes) in [
+      ("00:30", false, false, (90, 90)), ("01:00", true, true, (120, 0)),
+      ("00:30", false, true, (90, 0)), ("02:00", false, true, (120, 0)),
     ] {
       tab.type("Ended", ended)
       expect (tab.count(css(".alert")) == 1) == is_warned
@@ -166,6 +196,7 @@ test "the form warns before a correction makes a prompt entry late, and only the
       expect tab.is_visible("Late") == is_late
         and diary_of(ann)[0].details.ended == night.clock(ended)
       expect texts(tab, ".first-saved") == ["First saved Jun 6, 2026, 9:00 AM"]
+      expect minutes_of(ann, 5) == minutes
       tab.click(css(".edit"))
     }
   })

@@ -11,8 +11,16 @@ import ./quiet_hours
 import ./state { State }
 import ./tally { Evidence }
 
-// `total` is how many quiet-hour minutes were confirmed.
-pub data Night { key date: Date, quiet: Span?, band: List<Stretch>, total: Size }
+// `total` is how many quiet-hour minutes were confirmed, and `prompt` is how many of those were
+// logged at the time.
+pub data Night {
+  key date: Date,
+  quiet: Span?,
+  band: List<Stretch>,
+  total: Size,
+  prompt: Size,
+  prompt_by_stretch: List<Size>,
+}
 
 // The latest night is first. `earlier` and `later` are what to pass as `last` to turn the page.
 pub data NightsPage { nights: List<Night>, earlier: Date, later: Date? }
@@ -40,8 +48,18 @@ pub fn Night.new(heard: Evidence) -> Night {
   claim result.date == heard.date and result.quiet == heard.quiet and result.band == heard.band()
   claim result.total == heard.minutes_to_count().size
   claim counted_minutes(result.band) == heard.minutes_to_count()
+  claim result.prompt == heard.prompt_minutes().size and result.prompt <= result.total
+  claim result.prompt_by_stretch == result.band.map(stretch => heard.prompt_during(stretch.span))
 
-  Night { date: heard.date, quiet: heard.quiet, band: heard.band(), total: heard.total() }
+  band = heard.band()
+  Night {
+    date: heard.date,
+    quiet: heard.quiet,
+    total: heard.total(),
+    prompt: heard.prompt_during(Span { start: 0, end: night.minutes_in_night }),
+    prompt_by_stretch: band.map(stretch => heard.prompt_during(stretch.span)),
+    band,
+  }
 }
 
 // Gives four weeks of nights, up to `last` or else to tonight.

@@ -17,6 +17,7 @@ pub data Street { cora: TestClient, ann: TestClient, bo: TestClient }
 // - Friday the 26th has none, since only No. 1 reported.
 // - Thursday the 25th is quiet from 23:00, and has 23:00 to 23:40, or 40 minutes.
 // - Thursday the 18th has 23:50 to 00:20, or 30 minutes.
+// They're all logged on Monday morning, so only Saturday's are prompt.
 pub fn noisy_street() -> Street {
   cora = coordinator()
   cora.send(Server.quiet_hours.add(usual_hours()))
@@ -129,7 +130,7 @@ test "a night's screen accounts for its total, stretch by stretch" with test_tab
   play(() => {
     tab = noisy_street().ann.open_tab("/")
     tab.click(css(`[href="/nights/2027-02-27"]`))
-    expect texts(tab, ".stats dd") == ["1 h 25 min", "3", "3 h 10 min"]
+    expect texts(tab, ".stats dd") == ["1 h 25 min", "1 h 25 min", "3", "3 h 10 min"]
     expect texts(tab, "hgroup p") == ["Quiet hours: 12:30 AM – 8:00 AM"]
     expect texts(tab, "tbody td").chunks(5).map(cells => cells.join(" | ")) == [
       "11:00 PM – 12:00 AM | 1 h | 1 | Noticeable | No, outside quiet hours",
@@ -145,7 +146,7 @@ test "a night's screen accounts for its total, stretch by stretch" with test_tab
     expect tab.is_visible("Nobody has reported anything for this night.")
       and not tab.is_visible("Next night")
     tab.visit("/nights/2027-02-26")
-    expect texts(tab, ".stats dd") == ["0 min", "1", "2 h"]
+    expect texts(tab, ".stats dd") == ["0 min", "0 min", "1", "2 h"]
     tab.click("Log this night")
     expect tab.value("Evening of") == "2027-02-26"
   })

@@ -17,6 +17,8 @@ pub data Summary {
   first: Date,
   last: Date,
   total: Int = 0,
+  prompt: Int = 0,  // those of the total that were logged at the time
+  has_unmarked_entries: Bool = false,
   nights: List<Night> = [],  // those that have a total, earliest first
   nights_with_quiet_hours: Int = 0,
   households: Int = 0,  // those that reported a minute of the total
@@ -40,6 +42,7 @@ export query between(user: User, now: Now, db: State, first: Date?, last: Date?)
       and result.divides_up(period)
       and is_longest(result.longest, period)
       and result.counts_households(period)
+      and result.owns_up(period)
   }
 
   // The dates are as asked, unless they're after tonight, backward or over a year apart.
@@ -81,6 +84,7 @@ fn summarize(first: Date, last: Date, period: [Evidence]) -> Summary {
   claim result.divides_up(period)
   claim is_longest(result.longest, period)
   claim result.counts_households(period)
+  claim result.owns_up(period)
 
   // No chart shows more or fewer minutes than the headline.
   claim result.by_weekday.sum() == result.total
@@ -107,17 +111,28 @@ fn summarize(first: Date, last: Date, period: [Evidence]) -> Summary {
     summary.add_night(drawn)
   }
 
-  Summary { ..summary, households: households.size }
+  has_unmarked_entries = period.any(heard => heard.entries.any(entry => entry.mark is :unmarked))
+  Summary { ..summary, households: households.size, has_unmarked_entries }
 }
 
 // The headline, and the nights that are listed under it.
 spec fn Summary.adds_up(self, period: [Evidence]) -> Bool {
   @total == period.sum(heard => heard.minutes_to_count().size)
+    and @prompt == period.sum(heard => heard.prompt_minutes().size)
+    and @prompt <= @total
     and @nights_with_quiet_hours == period.count(heard => heard.quiet is not none)
     and @nights.map(drawn => drawn.date)
       == period.filter(heard => heard.minutes_to_count().size > 0).map(heard => heard.date)
     and @nights.sum(drawn => drawn.total) == @total
+    and @nights.sum(drawn => drawn.prompt) == @prompt
     and @nights.sum(drawn => counted_minutes(drawn.band).size) == @total
+}
+
+// It says so if any entry is from before there were marks, and not otherwise.
+spec fn Summary.owns_up(self, period: [Evidence]) -> Bool {
+  @has_unmarked_entries == any heard in period {
+    any entry in heard.entries { entry.mark is :unmarked }
+  }
 }
 
 // Each has its own night's band and total, and not another's.
@@ -206,6 +221,7 @@ fn counted_spans(band: [Stretch]) -> List<Span> {
 
 fn Summary.add_night(edit self, take drawn: Night) {
   @total += drawn.total
+  @prompt += drawn.prompt
   if drawn.quiet is not none { @nights_with_quiet_hours += 1 }
   if drawn.total > 0 { @nights.push(drawn) }
 }

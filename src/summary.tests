@@ -29,6 +29,8 @@ test "the summary's figures match those worked out by hand, and name nobody" wit
     ]
     expect texts(tab, ".night :is(.date, .total)")
       == ["Thu Feb 18", "30 min", "Thu Feb 25", "40 min", "Sat Feb 27", "1 h 25 min"]
+    expect texts(tab, ".headline b") == ["1 h 25 min"] and tab.count(css(".unmarked")) == 0
+    expect texts(tab, ".night .prompt") == ["0 min", "0 min", "1 h 25 min"]
 
     bars = texts(tab, ".bars :is(dt, .length)").chunks(2).map(pair => pair.join(" "))
     expect bars[2..7]
@@ -145,13 +147,13 @@ test "the spreadsheet has just the stretches that make up the total" with test_t
     tab = noisy_street().ann.open_tab("/summary")
     tab.click("Spreadsheet")
     expect tab.downloads()[0].text().lines() == [
-      "Evening of,From,Until,Minutes,Households",
-      "2027-02-18,23:50,00:20,30,2",
-      "2027-02-25,23:00,23:40,40,2",
-      "2027-02-27,00:30,01:00,30,2",
-      "2027-02-27,01:00,01:15,15,3",
-      "2027-02-27,01:15,01:45,30,2",
-      "2027-02-27,03:00,03:10,10,2",
+      "Evening of,From,Until,Minutes,Households,Prompt minutes",
+      "2027-02-18,23:50,00:20,30,2,0",
+      "2027-02-25,23:00,23:40,40,2,0",
+      "2027-02-27,00:30,01:00,30,2,30",
+      "2027-02-27,01:00,01:15,15,3,15",
+      "2027-02-27,01:15,01:45,30,2,30",
+      "2027-02-27,03:00,03:10,10,2,10",
     ]
   })
 }

@@ -93,6 +93,55 @@ pub fn Evidence.total(self) -> Size {
   total
 }
 
+// The rule for prompt minutes. They're in the total, and two households reported them at the time.
+pub spec fn Evidence.should_be_prompt(self, minute: Int) -> Bool {
+  @should_count(minute) and any a in @entries {
+    any b in @entries {
+      a.household_id != b.household_id
+        and a.mark is :prompt
+        and b.mark is :prompt
+        and @reports(a, minute)
+        and @reports(b, minute)
+    }
+  }
+}
+
+pub spec fn Evidence.prompt_minutes(self) -> [Int] {
+  range_list(0, minutes_in_night).filter(minute => @should_be_prompt(minute))
+}
+
+// They're just the minutes that would be totalled if only the prompt entries existed.
+pub proof fn prompt_minutes_are_a_total(heard: Evidence, fewer: Evidence, minute: Int) {
+  require fewer.quiet == heard.quiet and fewer.skipped == heard.skipped
+  require fewer.entries == heard.entries.filter(entry => entry.mark is :prompt)
+  claim heard.should_be_prompt(minute) == fewer.should_count(minute)
+}
+
+fn Evidence.is_prompt(self, minute: Int) -> Bool {
+  claim result == @should_be_prompt(minute)
+
+  if not is_within(@quiet, minute) or is_within(@skipped, minute) { return false }
+  first = @entries.first_where(entry => vouches_for(entry, minute)) else return false
+  @entries.any(entry => vouches_for(entry, minute) and entry.household_id != first.household_id)
+}
+
+fn vouches_for(entry: Entry, minute: Int) -> Bool {
+  entry.mark is :prompt and entry.span.has(minute)
+}
+
+// Returns how many of these minutes are prompt.
+pub fn Evidence.prompt_during(self, span: Span) -> Size {
+  claim result == span.minutes().filter(minute => @should_be_prompt(minute)).size
+  claim result <= span.minutes().filter(minute => @should_count(minute)).size
+
+  var prompt: Size = 0
+  for minute in span.start..span.end {
+    if @is_prompt(minute) { prompt += 1 }
+  }
+
+  prompt
+}
+
 // Minutes that count toward the total, with no break between them. The clocks going forward isn't a
 // break, so `minutes` can be less than the span's length.
 pub data Run { date: Date, span: Span, minutes: Size }

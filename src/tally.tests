@@ -1,4 +1,6 @@
 import ../share/night { date, span }
+import ./nights { Night }
+import ./state { Mark }
 
 fn entry(household_id: Str, heard: Span) -> Entry {
   Entry {
@@ -83,4 +85,19 @@ test "a band matches a sheet on which each household ticks its minutes" (
 
   expect drawn == sheet.map(ticks => ticks.count(tick => tick))
   expect band.filter(it => it.counts()).sum(it => it.span.length()) == evidence.total()
+}
+
+test "prompt minutes are the total of the prompt entries alone, and the stretches share them out" (
+  reports: List<(House, Span, Mark)>,
+  quiet: Span?,
+  skipped: Span?,
+) {
+  entries = reports.map(((house, heard, mark)) => Entry { ..entry("{house}", heard), mark })
+  evidence = Evidence { date: date("2027-02-27"), entries, quiet, skipped }
+  drawn = Night(evidence)
+  prompt_only = Evidence { ..evidence, entries: entries.filter(it => it.mark is :prompt) }
+  expect drawn.prompt == prompt_only.total() and drawn.prompt_by_stretch.sum() == drawn.prompt
+  for i, stretch in drawn.band {
+    expect drawn.prompt_by_stretch[i] <= if stretch.counts() { stretch.span.length() } else { 0 }
+  }
 }

@@ -4,13 +4,14 @@ import ../../src/nights { Night }
 import ./band { Axis, Band, Legend }
 import ./words
 
-pub view NightChart(shown: List<Night>) {
+pub view NightChart(shown: List<Night>, shows_prompt: Bool = false) {
   live frame = band.frame_for(shown)
 
   <Legend shown={shown}/>
-  <div class="chart">
+  <div class="chart" class.with-prompt={shows_prompt}>
     <div class="heading">
       <span></span><Axis frame={@frame}/><small class="muted">"Confirmed"</small>
+      if shows_prompt { <small class="muted">"Prompt"</small> }
     </div>
     for one in shown {
       <a class="night" href="/nights/{one.date}">
@@ -22,6 +23,7 @@ pub view NightChart(shown: List<Night>) {
         <span class="total" class.muted={one.total == 0}>
           if one.total == 0 { "–" } else { {words.length(one.total)} }
         </span>
+        if shows_prompt { <span class="prompt">{words.length(one.prompt)}</span> }
       </a>
     }
   </div>

@@ -6,9 +6,10 @@ import ../../src/summary { Summary }
 
 pub fn download(report: Summary) {
   var sheet = csv.Writer.for_people(',')
-  sheet.write_row(["Evening of", "From", "Until", "Minutes", "Households"])
+  sheet.write_row(["Evening of", "From", "Until", "Minutes", "Households", "Prompt minutes"])
   for one in report.nights {
-    for stretch in one.band.filter(it => it.counts()) {
+    for i, stretch in one.band {
+      if not stretch.counts() { continue }
       span = stretch.span
       sheet.write_row([
         "{one.date}",
@@ -16,6 +17,7 @@ pub fn download(report: Summary) {
         clock(span.end),
         "{span.length()}",
         "{stretch.households}",
+        "{one.prompt_by_stretch[i]}",
       ])
     }
   }

@@ -13,6 +13,8 @@
 }
 .headline strong { color: #f4d390; font: 700 2.75rem/1.1 var(--font-heading) }
 .headline span { flex: 1 1 16rem; font-size: 1.125rem }
+.headline .prompt { flex: 0 1 auto; font-size: 1rem }
+.headline b { display: block; font: 700 1.75rem/1.2 var(--font-heading) }
 
 @media print {
   .screen-only { display: none }

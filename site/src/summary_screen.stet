@@ -42,13 +42,16 @@ view SummaryScreen(first: Date? = none, last: Date? = none) at "/summary" in She
     <Breakdowns report={@report}/>
     <section>
       <h2>"The nights in question"</h2>
-      <NightChart shown={@report.nights}/>
+      <NightChart shown={@report.nights} shows_prompt/>
     </section>
   }
   <section>
     <h2>"How this was counted"</h2>
     <p class="muted">
       "Each household keeps its own diary. A minute is counted only if it fell in the agreed quiet hours, and at least two different households reported it. A household counts once, however many of its members reported. A night runs from noon to noon, and is named for its evening."
+    </p>
+    <p class="muted">
+      "An entry is prompt if it was saved before the next night ended: for Friday night, before noon on Sunday. So is one that was timed as it happened. If minutes are added to it after that, or it's moved to an older night, it's late. Late entries count in the total. Prompt minutes are those that would be counted if only prompt entries existed."
     </p>
   </section>
 }
@@ -77,7 +80,15 @@ view Figures(report: Summary) {
     <span>
       "of noise in the agreed quiet hours, confirmed minute by minute by at least two households"
     </span>
+    <span class="prompt">
+      <b>{words.length(report.prompt)}</b>" prompt, that is, logged at the time"
+    </span>
   </p>
+  if report.has_unmarked_entries {
+    <p class="alert unmarked">
+      "Some entries for these nights are from before the time of saving was recorded. They count in the total, but not toward the prompt minutes."
+    </p>
+  }
   <dl class="stats">
     <div>
       <dt>"Nights disturbed"</dt>
