@@ -7,7 +7,6 @@ import ./diary { diary_of, heard, log, texts }
 import ./households { move, resident }
 import ./main { play, set_clock }
 import ./moves { june, london, night_of, two_hours }
-import ./nights
 import ./street
 import ./timer { start_timer }
 

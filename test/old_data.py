@@ -66,9 +66,21 @@ def check_ben_is_refused_a_second_household():
         assert "You've already logged that night for another household." in reply, reply
 
 
+def check_only_added_minutes_give_an_old_entry_a_mark():
+    dev = signed_in("dev")
+    entry = next(it for it in dev("diary/list", before=None)["entries"] if it["may_edit"])
+    for ended, is_late in [("00:30", False), ("01:00", True)]:
+        corrected = entry["details"] | {"ended": ended}
+        dev("diary/change", id=entry["id"], details={"was": entry["details"], "now": corrected})
+        entry = dev("diary/to_edit", id=entry["id"])
+        assert (entry["is_late"], entry.get("first_saved")) == (is_late, None), entry
+        assert dev("nights/one", date="2026-06-05")["night"]["prompt"] == 0
+
+
 with tarfile.open(pathlib.Path(__file__).with_name("before_first_nights.tar.gz")) as saved:
     saved.extractall()
 with running_server():
     check_totals_and_readers()
     check_everyone_is_home_from_the_start()
     check_ben_is_refused_a_second_household()
+    check_only_added_minutes_give_an_old_entry_a_mark()
