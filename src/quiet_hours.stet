@@ -46,6 +46,21 @@ pub fn on_night(db: State, date: Date) -> Span? {
   week.nights[date.weekday() - 1]
 }
 
+// Nights in a row that are under the same agreement, or before any. `hours` has those of its first
+// seven nights, or of all if there are fewer, and they repeat each week.
+pub data Term { key first: Date, last: Date, hours: List<Span?> }
+
+// Divides up the nights from `first` to `last`, earliest first.
+pub fn terms_between(db: State, first: Date, last: Date) -> List<Term> {
+  var starts = db.quiet_hours.all().keys().filter(start => first < start <= last)
+  starts.insert(0, first)
+  List.filled_by(starts.size, i => {
+    end = starts.get(i + 1).map(next => night.shift(next, -1)) else last
+    first_week = starts[i].through(min(end, night.shift(starts[i], 6)))
+    Term { first: starts[i], last: end, hours: first_week.map(date => on_night(db, date)) }
+  })
+}
+
 fn find(db: State, first_night: Date) -> Agreement {
   week = db.quiet_hours.get(first_night)
     else fail calls.not_found("Those quiet hours have been removed, or given another date.")

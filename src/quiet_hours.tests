@@ -125,3 +125,26 @@ test "the form warns of earlier nights just when saving it changes some" with te
     expect (is_promised, is_warned) == (are_kept, not are_kept)
   })
 }
+
+type Day = Int where 0 <= it < 40
+
+test "a period's terms have each of its nights once, with the hours that it's counted by" (
+  agreed: List<(Day, [Span?; 7])>,
+  ends: (Day, Day),
+) {
+  var db = State {}
+  for (day, week) in agreed {
+    db.quiet_hours.put(Date.from_day_number(day), state.QuietWeek { nights: week[..] })
+  }
+
+  (first, last) =
+    (Date.from_day_number(min(ends.0, ends.1)), Date.from_day_number(max(ends.0, ends.1)))
+  var stated = List<(Date, Span?)>()
+  for term in terms_between(db, first, last) {
+    evenings = term.first.through(term.last)
+    expect term.hours.size == min(evenings.size, 7)
+    for i, evening in evenings { stated.push((evening, term.hours[i % 7])) }
+  }
+
+  expect stated == first.through(last).map(evening => (evening, on_night(db, evening)))
+}

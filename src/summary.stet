@@ -9,6 +9,7 @@ import ../share/stretch { counted_minutes, Stretch }
 import ./access { Viewer }
 import ./clock
 import ./nights { Night }
+import ./quiet_hours { Term }
 import ./state { State }
 import ./tally { Evidence, Run }
 
@@ -16,6 +17,9 @@ import ./tally { Evidence, Run }
 pub data Summary {
   first: Date,
   last: Date,
+  street: Text? = none,
+  venue: Text? = none,
+  quiet_hours: List<Term> = [],
   total: Int = 0,
   prompt: Int = 0,  // those of the total that were logged at the time
   has_unmarked_entries: Bool = false,
@@ -64,7 +68,12 @@ export query between(user: User, now: Now, db: State, first: Date?, last: Date?)
   asked_start = first else night.shift(end, 1 - nights.nights_in_page)
   start = max(min(asked_start, end), night.shift(end, 1 - max_nights))
 
-  summarize(start, end, evidence_between(db, viewer, start, end))
+  Summary {
+    ..summarize(start, end, evidence_between(db, viewer, start, end)),
+    street: db.street?.name,
+    venue: db.street?.venue,
+    quiet_hours: quiet_hours.terms_between(db, start, end),
+  }
 }
 
 fn evidence_between(db: State, viewer: Viewer, first: Date, last: Date) -> List<Evidence> {

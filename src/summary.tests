@@ -157,3 +157,24 @@ test "the spreadsheet has just the stretches that make up the total" with test_t
     ]
   })
 }
+
+test "the summary states the quiet hours of its own nights, and of no others" with test_tabs {
+  play(() => {
+    cora = coordinator()
+    cora.send(Server.quiet_hours.add(usual_hours("2027-02-01")))
+    var relaxed = usual_hours("2027-02-24")
+    relaxed.nights[5] = none
+    cora.send(Server.quiet_hours.add(relaxed))
+
+    tab = cora.open_tab("/summary?first=2027-01-30")
+    expect texts(tab, ".terms p") == [
+      "Jan 30, 2027 to Jan 31, 2027: No quiet hours.",
+      "Feb 1, 2027 to Feb 23, 2027: 11:00 PM to 7:00 AM on Monday, Tuesday, Wednesday, Thursday, and Sunday nights. 12:30 AM to 8:00 AM on Friday and Saturday nights.",
+      "Feb 24, 2027 to Feb 28, 2027: 11:00 PM to 7:00 AM on Wednesday, Thursday, and Sunday nights. 12:30 AM to 8:00 AM on Friday nights. No quiet hours on Saturday nights.",
+    ]
+
+    tab.visit("/summary?first=2027-02-14&last=2027-02-18")
+    expect texts(tab, ".terms p")
+      == ["Feb 14, 2027 to Feb 18, 2027: 11:00 PM to 7:00 AM every night."]
+  })
+}

@@ -2,24 +2,23 @@
 import icons { Icon }
 import router
 import time { Date }
-import ../../src/street
 import ../../src/summary { Summary }
 import ./breakdown { Breakdowns }
 import ./layout { Field, Shell }
 import ./night_chart { NightChart }
+import ./quiet_terms { QuietTerms }
 import ./spreadsheet
 import ./words
 
 view SummaryScreen(first: Date? = none, last: Date? = none) at "/summary" in Shell {
-  live details = await Server.street.details()
   live report = await Server.summary.between(first, last)
 
   <title>"Summary"</title>
   <header>
     <hgroup>
-      <h1>"Noise from {@details?.venue else "the venue"}"</h1>
+      <h1>"Noise from {@report.venue else "the venue"}"</h1>
       <p>
-        "As logged on {@details?.name else "the street"}, {words.period(@report.first, @report.last)}"
+        "As logged on {@report.street else "the street"}, {words.period(@report.first, @report.last)}"
       </p>
     </hgroup>
     <button class="screen-only" on.click={spreadsheet.download(@report)}>
@@ -45,6 +44,7 @@ view SummaryScreen(first: Date? = none, last: Date? = none) at "/summary" in She
       <NightChart shown={@report.nights} shows_prompt/>
     </section>
   }
+  <QuietTerms terms={@report.quiet_hours}/>
   <section>
     <h2>"How this was counted"</h2>
     <p class="muted">
