@@ -9,9 +9,11 @@ import ./households { home_at, household_named, move, resident }
 import ./main { play }
 import ./people { invited }
 import ./quiet_hours { usual_hours }
+import ./reports { keep_report }
 import ./street { coordinator, setting_up }
 import ./timer { start_timer }
 import ./reset
+import ./summary
 
 // This fails if a user can see or change what's another's, or use what's only for coordinators. It
 // finds each export by itself.
@@ -22,6 +24,8 @@ test "each route keeps users apart" with scenarios {
     :shared("/_calls/reset/*"),
     :shared_reply("/_calls/nights/*"),
     :shared_reply("/_calls/summary/between"),
+    :shared("/_calls/reports/list"),
+    :shared("/_calls/reports/one"),
     :shared("/_calls/quiet_hours/list"),
     :shared("/_calls/street/details"),
   ])
@@ -49,6 +53,7 @@ test "no outsider or later tenant can tell what a note says, or that there is on
       () => ann.post_call(Server.diary.add(heard(saturday, "23:00", "01:00"))),
     )
 
+    keep_report(cora, cora.send(Server.summary.between(none, night.date(saturday))))
     for outsider in [bo, eve, mal, anonymous()] { try_calls(outsider, diary_of(ann)[0].id) }
   })
 }
@@ -94,11 +99,16 @@ fn try_calls(outsider: TestClient, entry_id: Str) {
   _ = outsider.post_call(Server.timer.stop(Moment.epoch()))
   _ = outsider.post_call(Server.street.save(setting_up("UTC")))
   _ = outsider.post_call(Server.households.entries_to_move("unknown", home_at("unknown")))
+  _ = outsider.post_call(Server.reports.keep(guess.night, guess.night, calls.Seen.of(""), "Mine"))
 
   hours = usual_hours()
   _ = outsider.post_call(Server.quiet_hours.add(hours))
   _ = outsider.post_call(Server.quiet_hours.change(hours.first_night, calls.Edit.of(hours, hours)))
   _ = outsider.post_call(Server.quiet_hours.remove(calls.Seen.of(hours)))
+}
+
+fn january_summary(person: TestClient) -> summary.Summary {
+  person.send(Server.summary.between(night.date("2027-01-30"), night.date("2027-01-31")))
 }
 
 fn play_on_street(scene: fn()) {
@@ -135,6 +145,7 @@ fn set_up_users(name: Str) -> Customer {
 
   keep_a_diary(user, name)
   change_the_street_and_back(cora, name)
+  cora.send(Server.reports.withdraw(keep_report(cora, january_summary(cora))))
   _ = cora.send(Server.households.assign(newcomer_id, calls.Seen.of(0), calls.Edit.of(none, home)))
   cora.send(Server.people.withdraw(newcomer_id))
   Customer {
@@ -143,7 +154,7 @@ fn set_up_users(name: Str) -> Customer {
     staff_only: [
       "/_calls/people/*", "/_calls/households/*", "/_calls/quiet_hours/add",
       "/_calls/quiet_hours/change", "/_calls/quiet_hours/remove", "/_calls/street/save",
-      "/_calls/street/zones",
+      "/_calls/street/zones", "/_calls/reports/keep", "/_calls/reports/withdraw",
     ],
     refused: [
       (signed_out, "/_calls/account/me"),

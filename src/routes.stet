@@ -8,6 +8,7 @@ import ./households
 import ./nights
 import ./people
 import ./quiet_hours
+import ./reports
 import ./reset
 import ./state { database }
 import ./street
@@ -29,6 +30,7 @@ pub fn add(edit router: backend.Router) {
   nights.add_routes(edit router)
   people.add_routes(edit router)
   quiet_hours.add_routes(edit router)
+  reports.add_routes(edit router)
   reset.add_routes(edit router)
   street.add_routes(edit router)
   summary.add_routes(edit router)

@@ -9,8 +9,20 @@ pub State is saved_state.Stored {
   // This runs after every change, whichever mutation, job or sign-up made it. If a rule is broken,
   // nothing is saved. Each `proved require` shows that no mutation can break its rule.
   fn rules(before: State, after: State, edit tx: saved_state.Tx) {
-    State { street, quiet_hours, names, households, homes, moved_out, entries, notes, timers } =
-      after
+    State {
+      street,
+      quiet_hours,
+      names,
+      households,
+      homes,
+      moved_out,
+      entries,
+      notes,
+      timers,
+      reports,
+      withdrawn_reports,
+    } = after
+
     is_coordinator = roles.is_coordinator(tx.role)
 
     only_own_name = names.all_changes(before.names, (id, _, _) => id == tx.user_id)
@@ -94,6 +106,32 @@ pub State is saved_state.Stored {
     only_own_timer = timers.all_changes(before.timers, (id, _, _) => id == tx.user_id)
     kept_only_own_timer = tx.keeps_rule("nobody touches someone else's timer", only_own_timer)
     proved require kept_only_own_timer
+
+    are_reports_unchanged = reports.all_changes(before.reports, (_, _, _) => false)
+      and withdrawn_reports.all_changes(before.withdrawn_reports, (_, _, _) => false)
+    kept_reports_by_coordinators = tx.keeps_rule(
+      "only a coordinator keeps or withdraws a report",
+      is_coordinator or are_reports_unchanged,
+    )
+    proved require kept_reports_by_coordinators
+
+    reports_last = reports.all_old_rows(before.reports, _ => false)
+      and withdrawn_reports.all_old_rows(before.withdrawn_reports, _ => false)
+    kept_reports_last = tx.keeps_rule("no report or withdrawal is changed or removed", reports_last)
+    proved require kept_reports_last
+
+    numbered_in_turn = reports.all_changes(before.reports, (number, _, _) => {
+      number == 1 or (number > 1 and reports.has(number - 1))
+    })
+      and withdrawn_reports.all_changes(
+        before.withdrawn_reports,
+        (number, _, _) => reports.has(number),
+      )
+    kept_numbered_in_turn = tx.keeps_rule(
+      "reports are numbered from 1 with no gaps, and only those are withdrawn",
+      numbered_in_turn,
+    )
+    proved require kept_numbered_in_turn
 
     // The last invariant shares its test with the mutations, so this says what it's for without it.
     if not tx.skips_proof {

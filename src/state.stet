@@ -15,6 +15,7 @@ import ../share/severity { Severity }
 import ./clock
 import ./marks
 import ./roles { Role }
+import ./summary { Summary }
 
 // A form shows the message that follows each `where`.
 pub type UserName = Text
@@ -24,6 +25,9 @@ pub type PlaceName = Text
   where not it.is_blank() and it.char_count() <= 60, "Enter a name of up to 60 characters."
 
 pub type NoteText = Text where it.char_count() <= 2_000, "Keep the note to 2,000 characters."
+
+pub type ReportTitle = Text
+  where not it.is_blank() and it.char_count() <= 80, "Enter a title of up to 80 characters."
 
 // `zone` is the name of a time zone, such as Europe/London.
 pub data Street { name: PlaceName, venue: PlaceName, zone: Text }
@@ -101,6 +105,9 @@ pub data Note { text: NoteText }
 // A disturbance that someone is timing, or has timed and not yet logged.
 pub data Timer { started: Moment, stopped: Moment? = none }
 
+// A summary, whole, as it was shown on the day that it was kept.
+pub data Report { title: ReportTitle, kept_on: Date, summary: Summary }
+
 pub type State {
   pub street: Street? = none,
   pub quiet_hours: store.Table<Date, QuietWeek> = store.Table(),  // by their first night
@@ -119,6 +126,10 @@ pub type State {
   // By entry id. A note's owner is its household, and only access.note can give its text.
   pub notes: store.Table<Text, Private<Note>> = store.Table(),
   pub timers: store.Table<Text, Timer> = store.Table(),  // by user id
+
+  // By number. Withdrawals are apart, so that no change ever has to write to a report.
+  pub reports: store.Table<Int, Report> = store.Table(),
+  pub withdrawn_reports: store.Table<Int, ()> = store.Table(),
 }
 
 pub State is store.Tables

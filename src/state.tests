@@ -18,8 +18,14 @@ fn sample_state() -> State {
   for id in ["ann", "di", "ed"] { sample.entries.insert("{id}'s", entry_by(id, "one")) }
   sample.notes.insert("ann's", note_of("one"))
   sample.entries.insert("flo's", Entry { ..entry_by("flo", "one"), mark: :prompt })
+  for number in [1, 2] { sample.reports.insert(number, report("Meeting")) }
+  sample.withdrawn_reports.insert(1, ())
   sample.timers.insert("al", Timer { started: saturday_noon + 11h, stopped: saturday_noon + 13h })
   sample
+}
+
+fn report(title: ReportTitle) -> Report {
+  Report { title, kept_on: sunday, summary: Summary { first: saturday, last: saturday } }
 }
 
 fn home_at(household_id: Str) -> Home { Home { household_id, first_night: :from_the_start } }
@@ -212,6 +218,24 @@ test "nobody touches someone else's timer" {
     == (user == "ann")
 }
 
+test "only a coordinator keeps a report, and only with the next number" {
+  (user, number) = (each("ann", "cora"), each(-1, 0, 3, 4))
+  expect is_allowed(user, db => db.reports.put(number, report("Next")))
+    == (user == "cora" and number == 3)
+}
+
+test "only a coordinator withdraws a report, and only one that has been kept" {
+  (user, number) = (each("ann", "cora"), each(2, 3))
+  expect is_allowed(user, db => db.withdrawn_reports.put(number, ()))
+    == (user == "cora" and number == 2)
+}
+
+test "nobody edits or deletes a report, or takes back a withdrawal" {
+  expect not is_allowed("cora", db => db.reports.put(2, report("Renamed")))
+  expect not is_allowed("cora", db => db.reports.remove(2))
+  expect not is_allowed("cora", db => db.withdrawn_reports.remove(1))
+}
+
 // No two are the same, since the store doesn't test a value again.
 fn nth_span(n: Int) -> Span { Span { start: n % 700, end: 701 + n / 700 } }
 
@@ -230,6 +254,7 @@ test "the rules get through 40,000 rows in any table, however they're grouped" {
     for i in 0..groups { db.households.insert("{i}", Household { name: "No. {i}" }) }
     for i in 0..rows {
       db.names.insert("{i}", "Someone")
+      db.reports.insert(i + 3, report("Meeting"))
       db.homes.insert("{i}", home_at("{i % groups}"))
       db.quiet_hours.insert(Date.from_day_number(i), QuietWeek { nights: List.filled(7, none) })
     }

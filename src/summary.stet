@@ -1,6 +1,9 @@
 // What the street brings to a meeting. It names no household or person, and quotes no note.
 part proofs/summary
 
+import codec
+import json { Json }
+import sha256
 import time { Date, epoch_day }
 import server/backend { Now, User }
 import ../share/night { Span }
@@ -13,7 +16,7 @@ import ./quiet_hours { Term }
 import ./state { State }
 import ./tally { Evidence, Run }
 
-// Each of the `by_` lists divides up the total.
+// Each of the `by_` lists divides up the total. A report saves this, with all that's in it.
 pub data Summary {
   first: Date,
   last: Date,
@@ -30,7 +33,13 @@ pub data Summary {
   by_weekday: List<Int> = List.filled(7, 0),  // from Monday
   by_hour: List<Int> = List.filled(24, 0),    // from noon
   by_worst_rating: List<Int> = List.filled(Severity.all.size, 0),
+
+  // A hash of all the rest. A page says which summary it showed by this, since a year's can be too
+  // large to send back.
+  revision: Text = "",
 }
+
+Summary is Json
 
 // This keeps one request from tallying centuries.
 const max_nights = 366
@@ -62,18 +71,24 @@ export query between(user: User, now: Now, db: State, first: Date?, last: Date?)
     result.first == asked
   }
 
-  viewer = access.viewer(db, user)
+  for_dates(db, access.viewer(db, user), now, first, last)
+}
+
+pub fn for_dates(db: State, viewer: Viewer, now: Moment, first: Date?, last: Date?) -> Summary {
   tonight = clock.night_at(clock.zone_of(db), now)
   end = min(last else tonight, tonight)
   asked_start = first else night.shift(end, 1 - nights.nights_in_page)
   start = max(min(asked_start, end), night.shift(end, 1 - max_nights))
 
-  Summary {
+  var summary = Summary {
     ..summarize(start, end, evidence_between(db, viewer, start, end)),
     street: db.street?.name,
     venue: db.street?.venue,
     quiet_hours: quiet_hours.terms_between(db, start, end),
   }
+
+  summary.revision = codec.hex(sha256.sha256(json.encode(summary)))
+  summary
 }
 
 fn evidence_between(db: State, viewer: Viewer, first: Date, last: Date) -> List<Evidence> {
