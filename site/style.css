@@ -16,4 +16,4 @@ fieldset[name=code] { display: contents }
 .lone-card { max-width: 34rem; margin: 2rem auto }
 .fields { display: grid; gap: 1rem; grid-template-columns: repeat(auto-fit, minmax(9rem, 1fr)) }
 
-@media print { .shell > header { display: none } }
+@media print { .shell > header, .screen-only { display: none } }

@@ -209,7 +209,14 @@ pub spec fn leaves_others(db: State, before: State, id: Str) -> Bool {
 }
 
 // Whether correcting a prompt entry to this night and these times would make it late.
-export query would_become_late(user: User, now: Now, db: State, id: Text, date: Date?, span: Span?) -> Bool {
+export query would_become_late(
+  user: User,
+  now: Now,
+  db: State,
+  id: Text,
+  date: Date?,
+  span: Span?,
+) -> Bool {
   saved = access.entry(db, access.viewer(db, user), id, :change)
   (some(new_night), some(new_span)) = (date, span) else return false
   saved.mark is :prompt
@@ -250,7 +257,9 @@ export mutation change(
   entry.mark = marks.after_correction(clock.zone_of(db), saved, entry.night, entry.span, now)
   entry.first_saved = saved.first_saved
   if saved.mark is :prompt and entry.mark is :late and not was_warned {
-    fail calls.invalid("Nothing was saved, since this would make the entry late. Save again to go ahead.")
+    fail calls.invalid(
+      "Nothing was saved, since this would make the entry late. Save again to go ahead."
+    )
   }
 
   save_note(edit db, id, entry.household_id, edited.note)

@@ -4,7 +4,10 @@ import server/scenarios
 import ./diary { heard, log }
 import ./main { play }
 import ./nights { noisy_street, Street }
+import ./reports { keep_report }
 import ./street { coordinator }
+import ./summary
+import ../share/night
 
 with scenarios
 
@@ -30,12 +33,15 @@ test "every link has an address, and pressing it opens a screen" with test_tabs 
       log(ann, heard("2027-01-{day.zero_pad(2)}", "23:00", "23:30"))
     }
 
+    keep_report(cora, cora.send(Server.summary.between(none, night.date("2027-02-27"))))
     tab = ann.open_tab("/")
     tab.click("It's loud now")
     tab.click("It's stopped")
 
     follow_links(cora.open_tab("/account"), ".shell > header a:not([role=menuitem])")
-    for screen in ["/", "/?last=2027-01-31", "/nights/2027-02-25", "/diary", "/nowhere"] {
+    for screen in [
+      "/", "/?last=2027-01-31", "/nights/2027-02-25", "/diary", "/reports", "/nowhere",
+    ] {
       tab.visit(screen)
       follow_links(tab, ":is(main, .lone-card) a:not(.night ~ .night, section ~ section a)")
     }

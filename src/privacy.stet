@@ -223,7 +223,10 @@ pub fn diary_change(
     user,
     edit db,
     change,
-    it => effects(it, copied => diary.change(user, now, edit copied, id, details, was_warned: was_warned)),
+    it => effects(
+      it,
+      copied => diary.change(user, now, edit copied, id, details, was_warned: was_warned),
+    ),
   )
 }
 
@@ -356,11 +359,17 @@ pub fn changed_note_stays_in_notes(
   claim result
 
   (one, other) = (Edit.of(was, details), Edit.of(was, diary.Details { ..details, note }))
-  (_, first) = effects(db, copied => diary.change(user, now, edit copied, id, one, was_warned: was_warned)) catch _ {
+  (_, first) = effects(
+    db,
+    copied => diary.change(user, now, edit copied, id, one, was_warned: was_warned),
+  ) catch _ {
     return proof_only(true)
   }
 
-  (_, second) = effects(db, copied => diary.change(user, now, edit copied, id, other, was_warned: was_warned)) catch _ {
+  (_, second) = effects(
+    db,
+    copied => diary.change(user, now, edit copied, id, other, was_warned: was_warned),
+  ) catch _ {
     return proof_only(true)
   }
 

@@ -1,10 +1,11 @@
 import calls { Edit, Seen }
 import json
 import tasks
-import server/scenarios { TestClient }
+import test_tabs { css }
+import server/scenarios { TestClient, becomes_true, kill, start, wait }
 import ../share/night { date }
 import ./account { joined }
-import ./diary { heard, log }
+import ./diary { heard, log, texts }
 import ./households { move }
 import ./main { play, set_clock }
 import ./marks { neighbors, Neighbors }
@@ -142,5 +143,107 @@ test "reports that are kept while someone logs are numbered with no gaps, and ar
     kept = replies.count(it => it.status() == 200) - 1
     expect cora.send(Server.reports.list()).map(it => (it.number, it.total))
       == List.filled_by(kept, i => (kept - i, 0))
+  })
+}
+
+// ## Through the page
+
+const june_screen = "/summary?first=2026-06-01&last=2026-06-30"
+
+test "a coordinator keeps the summary on their screen, and a neighbor lists and reads it"
+    with test_tabs {
+  play(() => {
+    Neighbors { cora, ann, dev, .. } = neighbors()
+    for person in [copy ann, dev] {
+      for day in [3, 5] { log(person, two_hours(day)) }
+    }
+
+    set_clock("07-02 15:00")
+    anns = ann.open_tab("/reports")
+    expect anns.is_visible("No reports have been kept yet.")
+    anns.visit(june_screen)
+    expect not anns.is_visible("Keep as a report")
+    as_shown = texts(anns, "main > :not(.screen-only)")
+
+    tab = cora.open_tab("/summary")
+    tab.type("Report title", "July meeting")
+    tab.click("Keep as a report")
+    expect tab.screen().contains("Its last night doesn't end until noon.")
+    tab.type("First night", june(1))
+    tab.type("Last night", june(30))
+    tab.click("Show")
+    tab.type("Report title", " ")
+    tab.click("Keep as a report")
+    expect tab.is_visible("Enter a title of up to 80 characters.")
+    tab.type("Report title", "July meeting")
+    tab.click("Keep as a report")
+    expect tab.address() == "/reports/1"
+
+    keep_report(
+      cora,
+      cora.send(Server.summary.between(date(june(3)), date(june(3)))),
+      title: "One night",
+    )
+    anns.click("Reports")
+    expect texts(anns, "tbody td").chunks(6).map(cells => cells.join(" | ")) == [
+      "2 | One night | Jun 3, 2026 to Jun 3, 2026 | Jul 2, 2026 | 2 h | 0 min",
+      "1 | July meeting | Jun 1, 2026 to Jun 30, 2026 | Jul 2, 2026 | 4 h | 2 h",
+    ]
+
+    anns.click("July meeting")
+    expect texts(anns, ".label :is(h2, p)") == ["Report 1: July meeting", "Kept on Jul 2, 2026"]
+    expect texts(anns, "main > :not(.screen-only, .label)") == as_shown
+    expect not anns.is_visible("Withdraw")
+    for secret in ["No. 1", "No. 3", "dev"] { expect not anns.screen().contains(secret) }
+  })
+}
+
+test "a press on Keep is stopped by a change that the screen doesn't show yet, or has just shown"
+    with test_tabs {
+  play(() => {
+    Neighbors { cora, ann, dev, .. } = neighbors()
+    log(ann, two_hours(5))
+    devs = log(dev, two_hours(5))
+    set_clock("07-02 15:00")
+    tab = cora.open_tab(june_screen)
+    tab.type("Report title", "July meeting")
+
+    is_pressed_first = each(true, false)
+    if is_pressed_first {
+      tab.set_network(:late_request(5s))
+      tab.click("Keep as a report")
+    }
+
+    _ = dev.send(
+      Server.diary.change(devs.id, Edit.of(devs.details, heard(june(5), "23:00", "00:30")))
+    )
+    wait(20s)
+    if not is_pressed_first { tab.click("Keep as a report") }
+    expect cora.send(Server.reports.list()).is_empty()
+    expect texts(tab, ".headline strong") == ["1 h 30 min"]
+
+    tab.set_network(each(:ok, :lost_reply(1)))
+    tab.click("Keep as a report")
+    expect becomes_true(45s, () => tab.address() == "/reports/1")
+    expect cora.send(Server.reports.list()).map(it => it.total) == [90]
+  })
+}
+
+test "a withdrawn report stays readable, and is marked in the list and on its sheet"
+    with test_tabs {
+  play(() => {
+    Neighbors { cora, ann, dev, .. } = neighbors(at: "07-02 15:00")
+    for person in [ann, dev] { log(person, two_hours(5)) }
+    keep_report(cora, june_summary(cora))
+    tab = cora.open_tab("/reports/1")
+    expect tab.count(css(".withdrawn")) == 0
+    tab.click("Withdraw")
+    tab.click("Withdraw report")
+    expect texts(tab, ".withdrawn:not(.screen-only, .screen-only *) strong") == ["Withdrawn."]
+    expect texts(tab, ".headline strong") == ["2 h"] and not tab.is_visible("Withdraw")
+    tab.click("Reports")
+    expect texts(tab, "tbody .badge") == ["Withdrawn"]
+    tab.visit("/reports/2")
+    expect tab.is_visible("There's no report with that number.")
   })
 }

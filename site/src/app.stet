@@ -10,6 +10,8 @@ import ./entry_screens
 import ./night_screen
 import ./nights_screen
 import ./people_screen
+import ./report_screen
+import ./reports_screen
 import ./reset_screens
 import ./street_screen
 import ./summary_screen

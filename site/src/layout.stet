@@ -41,6 +41,7 @@ pub view Shell(children: view()) in Layout {
           <NavLink to="/"><Icon name={icons.chart_no_axes_gantt}/>"Nights"</NavLink>
           <NavLink to="/diary"><Icon name={icons.notebook_pen}/>"Diary"</NavLink>
           <NavLink to="/summary"><Icon name={icons.file_text}/>"Summary"</NavLink>
+          <NavLink to="/reports"><Icon name={icons.archive}/>"Reports"</NavLink>
           <NavLink to="/street"><Icon name={icons.volume_off}/>"Quiet hours"</NavLink>
           if @me.is_coordinator {
             <NavLink to="/people"><Icon name={icons.users}/>"People"</NavLink>

@@ -39,7 +39,9 @@ view NightScreen(date: Date) at "/nights/{date}" in Shell {
   </header>
   <dl class="stats">
     <div><dt>"Confirmed in quiet hours"</dt><dd>{words.length(@detail.night.total)}</dd></div>
-    <div><dt>"Of which prompt"</dt><dd class="prompt">{words.length(@detail.night.prompt)}</dd></div>
+    <div>
+      <dt>"Of which prompt"</dt><dd class="prompt">{words.length(@detail.night.prompt)}</dd>
+    </div>
     <div><dt>"Households reporting"</dt><dd>"{@detail.households}"</dd></div>
     <div>
       <dt>"Reported by anyone"</dt>

@@ -1,59 +1,31 @@
-// The summary for a meeting, which is laid out to be printed.
-import icons { Icon }
+// The summary for a meeting, as the diaries stand today.
+import calls
 import router
 import time { Date }
+import ../../src/account
+import ../../src/reports
 import ../../src/summary { Summary }
-import ./breakdown { Breakdowns }
 import ./layout { Field, Shell }
-import ./night_chart { NightChart }
-import ./quiet_terms { QuietTerms }
-import ./spreadsheet
-import ./words
+import ./summary_sheet { SummarySheet }
 
 view SummaryScreen(first: Date? = none, last: Date? = none) at "/summary" in Shell {
+  live me = await Server.account.me()
   live report = await Server.summary.between(first, last)
 
   <title>"Summary"</title>
-  <header>
-    <hgroup>
-      <h1>"Noise from {@report.venue else "the venue"}"</h1>
-      <p>
-        "As logged on {@report.street else "the street"}, {words.period(@report.first, @report.last)}"
+  <SummarySheet report={@report}>
+    <div class="row controls screen-only">
+      <PeriodForm report={@report}/>
+      if @me.is_coordinator {
+        <KeepForm report={@report} key="{@report.first} {@report.last}"/>
+      }
+    </div>
+    if first is some(asked) and asked != @report.first {
+      <p class="alert warning screen-only">
+        "A summary covers from one night to a year, so its first night has been moved."
       </p>
-    </hgroup>
-    <button class="screen-only" on.click={spreadsheet.download(@report)}>
-      <Icon name={icons.download}/>"Spreadsheet"
-    </button>
-    <button class="primary screen-only" on.click={Window.print()}>
-      <Icon name={icons.printer}/>"Print"
-    </button>
-  </header>
-  <PeriodForm report={@report}/>
-  if first is some(asked) and asked != @report.first {
-    <p class="alert warning screen-only">
-      "A summary covers from one night to a year, so its first night has been moved."
-    </p>
-  }
-  <Figures report={@report}/>
-  if @report.nights.is_empty() {
-    <p class="empty">"No quiet-hour minutes were confirmed on these nights."</p>
-  } else {
-    <Breakdowns report={@report}/>
-    <section>
-      <h2>"The nights in question"</h2>
-      <NightChart shown={@report.nights} shows_prompt/>
-    </section>
-  }
-  <QuietTerms terms={@report.quiet_hours}/>
-  <section>
-    <h2>"How this was counted"</h2>
-    <p class="muted">
-      "Each household keeps its own diary. A minute is counted only if it fell in the agreed quiet hours, and at least two different households reported it. A household counts once, however many of its members reported. A night runs from noon to noon, and is named for its evening."
-    </p>
-    <p class="muted">
-      "An entry is prompt if it was saved before the next night ended: for Friday night, before noon on Sunday. So is one that was timed as it happened. If minutes are added to it after that, or it's moved to an older night, it's late. Late entries count in the total. Prompt minutes are those that would be counted if only prompt entries existed."
-    </p>
-  </section>
+    }
+  </SummarySheet>
 }
 
 view PeriodForm(report: Summary) {
@@ -62,7 +34,7 @@ view PeriodForm(report: Summary) {
   }
 
   <form
-    class="row period screen-only"
+    class="row"
     on.submit={
       show(form)
       form.reset()
@@ -74,37 +46,18 @@ view PeriodForm(report: Summary) {
   </form>
 }
 
-view Figures(report: Summary) {
-  <p class="headline">
-    <strong>{words.length(report.total)}</strong>
-    <span>
-      "of noise in the agreed quiet hours, confirmed minute by minute by at least two households"
-    </span>
-    <span class="prompt">
-      <b>{words.length(report.prompt)}</b>" prompt, that is, logged at the time"
-    </span>
-  </p>
-  if report.has_unmarked_entries {
-    <p class="alert unmarked">
-      "Some entries for these nights are from before the time of saving was recorded. They count in the total, but not toward the prompt minutes."
-    </p>
-  }
-  <dl class="stats">
-    <div>
-      <dt>"Nights disturbed"</dt>
-      <dd>"{report.nights.size}"</dd>
-      <dd>"of {report.nights_with_quiet_hours} with quiet hours"</dd>
-    </div>
-    <div>
-      <dt>"Households confirming"</dt>
-      <dd>"{report.households}"</dd>
-    </div>
-    if report.longest is some(run) {
-      <div>
-        <dt>"Longest without a break"</dt>
-        <dd>{words.length(run.minutes)}</dd>
-        <dd>"Night of {words.short_night(run.date)}, {words.times(run.span)}"</dd>
-      </div>
+view KeepForm(report: Summary) {
+  live decision = calls.deciding_on(report.revision)
+
+  <form
+    class="row"
+    on.submit={
+      number = await Server.reports.keep(report.first, report.last, @decision.seen, form)
+      form.reset()
+      router.push("/reports/{number}")
     }
-  </dl>
+  >
+    <Field label="Report title" name="title" placeholder="July meeting" required/>
+    <button>"Keep as a report"</button>
+  </form>
 }
