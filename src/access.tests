@@ -26,6 +26,7 @@ test "each route keeps users apart" with scenarios {
     :shared_reply("/_calls/summary/between"),
     :shared("/_calls/reports/list"),
     :shared("/_calls/reports/one"),
+    :shared("/_calls/reports/differences"),
     :shared("/_calls/quiet_hours/list"),
     :shared("/_calls/street/details"),
   ])

@@ -56,7 +56,7 @@ pub fn Night.new(heard: Evidence) -> Night {
     date: heard.date,
     quiet: heard.quiet,
     total: heard.total(),
-    prompt: heard.prompt_during(Span { start: 0, end: night.minutes_in_night }),
+    prompt: heard.prompt_total(),
     prompt_by_stretch: band.map(stretch => heard.prompt_during(stretch.span)),
     band,
   }

@@ -13,6 +13,7 @@ import ./diary
 import ./households { Home }
 import ./nights
 import ./quiet_hours
+import ./reports
 import ./roles { Role }
 import ./state { Note, NoteText, State }
 import ./street
@@ -157,6 +158,29 @@ pub fn quiet_hours_list(user: User, edit db: State, change: NoteChange) -> Proof
   claim result
 
   cannot_tell(user, edit db, change, it => quiet_hours.list(user, it))
+}
+
+pub fn reports_list(user: User, edit db: State, change: NoteChange) -> ProofOnly<Bool> {
+  claim result
+
+  cannot_tell(user, edit db, change, it => reports.list(user, it))
+}
+
+pub fn reports_one(user: User, edit db: State, change: NoteChange, number: Int) -> ProofOnly<Bool> {
+  claim result
+
+  cannot_tell(user, edit db, change, it => reports.one(user, it, number))
+}
+
+pub fn reports_differences(
+  user: User,
+  edit db: State,
+  change: NoteChange,
+  number: Int,
+) -> ProofOnly<Bool> {
+  claim result
+
+  cannot_tell(user, edit db, change, it => reports.differences(user, it, number))
 }
 
 pub fn street_details(user: User, edit db: State, change: NoteChange) -> ProofOnly<Bool> {
@@ -323,6 +347,30 @@ fn assign(
   effects(db, copied => households.assign(staff, now, edit copied, id, told, home)).0
 }
 
+// ## Everyone can read a report, so no note makes a difference to what a coordinator keeps
+
+pub fn reports_keep(
+  staff: Staff,
+  now: Now,
+  edit db: State,
+  change: NoteChange,
+  first: Date,
+  last: Date,
+  revision: Seen<Text>,
+  title: reports.Title,
+) -> ProofOnly<Bool> fails nothing {
+  claim result
+
+  before = outcome(
+    () => effects(db, copied => reports.keep(staff, now, edit copied, first, last, revision, title))
+  )
+  change.apply(edit db)
+  after = outcome(
+    () => effects(db, copied => reports.keep(staff, now, edit copied, first, last, revision, title))
+  )
+  proof_only(identical(before, after))
+}
+
 // ## What someone writes in a note isn't copied to any other table
 
 pub fn new_note_stays_in_notes(
@@ -388,6 +436,7 @@ pub fn newcomer_sees_nothing(
   first: Date?,
   last: Date?,
   span: Span?,
+  number: Int,
 ) -> Bool fails nothing {
   claim result
 
@@ -399,6 +448,9 @@ pub fn newcomer_sees_nothing(
     and outcome(() => nights.page(user, now, db, last)) is :refused(_)
     and outcome(() => nights.one(user, now, db, date)) is :refused(_)
     and outcome(() => quiet_hours.list(user, db)) is :refused(_)
+    and outcome(() => reports.list(user, db)) is :refused(_)
+    and outcome(() => reports.one(user, db, number)) is :refused(_)
+    and outcome(() => reports.differences(user, db, number)) is :refused(_)
     and outcome(() => street.details(user, db)) is :refused(_)
     and outcome(() => summary.between(user, now, db, first, last)) is :refused(_)
     and outcome(() => timer.current(user, db)) is :refused(_)

@@ -3,8 +3,9 @@
 import calls { Seen }
 import time { Date }
 import server/backend { Now, Staff, User }
-import ./access
+import ./access { Viewer }
 import ./clock
+import ./nights
 import ./state { State }
 import ./summary { Summary }
 
@@ -67,6 +68,50 @@ fn find(db: State, number: Int) -> Report {
     kept_on: saved.kept_on,
     is_withdrawn: db.withdrawn_reports.has(number),
     summary: saved.summary,
+  }
+}
+
+pub data Minutes { total: Size, prompt: Size }
+
+// One of a report's nights, as it was kept and as it stands today.
+pub data Comparison { date: Date, kept: Minutes, today: Minutes }
+
+// Gives the nights between a report's dates whose figures differ today, earliest first.
+export query differences(user: User, db: State, number: Int) -> List<Comparison> {
+  claim succeeds == (access.may_see_street(db, user) and db.reports.row(number) is not none)
+  claim if succeeds and db.reports.row(number) is some(saved) {
+    reader = access.viewer(db, user)
+    (every listed in result {
+      saved.summary.first <= listed.date <= saved.summary.last
+        and listed == compare(db, reader, saved.summary, listed.date)
+        and listed.kept != listed.today
+    })
+      and every date in saved.summary.first.through(saved.summary.last) {
+        compared = compare(db, reader, saved.summary, date)
+        compared.kept == compared.today or result.has(compared)
+      }
+  }
+
+  viewer = access.viewer(db, user)
+  kept = find(db, number).summary
+  kept.first.through(kept.last)
+    .map(date => compare(db, viewer, kept, date))
+    .filter(it => it.kept != it.today)
+}
+
+fn compare(db: State, viewer: Viewer, kept: Summary, date: Date) -> Comparison {
+  spec as_saved = nights.evidence(db, viewer, date)
+  claim result.date == date
+    and result.today.total == as_saved.minutes_to_count().size
+    and result.today.prompt == as_saved.prompt_minutes().size
+
+  // A summary lists only the nights that have a total.
+  listed = kept.nights.first_where(drawn => drawn.date == date)
+  heard = nights.evidence(db, viewer, date)
+  Comparison {
+    date,
+    kept: Minutes { total: listed?.total else 0, prompt: listed?.prompt else 0 },
+    today: Minutes { total: heard.total(), prompt: heard.prompt_total() },
   }
 }
 

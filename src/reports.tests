@@ -9,7 +9,7 @@ import ./diary { heard, log, texts }
 import ./households { move }
 import ./main { play, set_clock }
 import ./marks { neighbors, Neighbors }
-import ./moves { june, two_hours }
+import ./moves { june, night_of, two_hours }
 import ./quiet_hours
 import ./street
 
@@ -245,5 +245,75 @@ test "a withdrawn report stays readable, and is marked in the list and on its sh
     expect texts(tab, "tbody .badge") == ["Withdrawn"]
     tab.visit("/reports/2")
     expect tab.is_visible("There's no report with that number.")
+  })
+}
+
+test "a report and its spreadsheet outlast every change, and the nights that differ are under it"
+    with test_tabs {
+  play(() => {
+    Neighbors { cora, ann, dev, .. } = neighbors()
+    for day in [5, 12] {
+      set_clock("06-{(day + 1).zero_pad(2)} 09:00")
+      for person in [copy ann, copy dev] { log(person, two_hours(day)) }
+    }
+
+    set_clock("07-02 15:00")
+    expect keep_report(cora, june_summary(cora)) == 1
+    tab = ann.open_tab("/reports/1")
+    expect texts(tab, ".headline :is(strong, b)") == ["4 h", "4 h"]
+    expect tab.is_visible("None of its nights has a different total or prompt minutes today.")
+    printed = texts(tab, "main > :not(.screen-only)")
+    tab.click("Spreadsheet")
+
+    set_clock("07-03 15:00")
+    dev.send(Server.diary.delete(Seen.of(night_of(dev, 5).entries[0])))
+    for person in [copy ann, dev] { log(person, two_hours(19)) }
+    begin_quiet_hours_at(cora, "00:00")
+    rename_venue(cora)
+    kill()
+    start([])
+
+    later = ann.open_tab("/reports/1", browser: "phone")
+    expect texts(later, "main > :not(.screen-only)") == printed
+      and later.is_visible("Noise from The Foundry")
+    expect texts(later, ".terms p")
+      == ["Jun 1, 2026 to Jun 30, 2026: 11:00 PM to 7:00 AM every night."]
+    later.click("Spreadsheet")
+    for sheet in [tab.downloads()[0].text(), later.downloads()[0].text()] {
+      expect sheet.lines()[1..]
+        == ["2026-06-05,23:00,01:00,120,2,120", "2026-06-12,23:00,01:00,120,2,120"]
+    }
+
+    expect texts(later, ".screen-only tbody td").chunks(5).map(cells => cells.join(" | ")) == [
+      "Fri, Jun 5 | 2 h | 0 min | 2 h | 0 min",
+      "Fri, Jun 12 | 2 h | 1 h | 2 h | 1 h",
+      "Fri, Jun 19 | 0 min | 1 h | 0 min | 0 min",
+    ]
+    expect (june_summary(ann).total, june_summary(ann).prompt) == (120, 60)
+  })
+}
+
+test "a night differs if only its prompt minutes do, and one outside the report never does" {
+  play(() => {
+    Neighbors { cora, ann, ben, dev } = neighbors()
+    for person in [copy ann, ben] { log(person, two_hours(5)) }
+    set_clock("07-02 15:00")
+    log(dev, two_hours(5))
+    keep_report(cora, cora.send(Server.summary.between(date(june(5)), date(june(5)))))
+    kept = ann.send(Server.reports.one(1))
+
+    move(cora, "ben", "No. 2")
+    for person in [copy ann, dev] {
+      for day in [4, 6] { log(person, two_hours(day)) }
+    }
+
+    expect ann.send(Server.reports.one(1)) == kept
+    expect ann.send(Server.reports.differences(1)) == [
+      Comparison {
+        date: date(june(5)),
+        kept: Minutes { total: 120, prompt: 0 },
+        today: Minutes { total: 120, prompt: 120 },
+      },
+    ]
   })
 }

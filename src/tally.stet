@@ -129,6 +129,12 @@ fn vouches_for(entry: Entry, minute: Int) -> Bool {
   entry.mark is :prompt and entry.span.has(minute)
 }
 
+pub fn Evidence.prompt_total(self) -> Size {
+  claim result == @prompt_minutes().size and result <= @minutes_to_count().size
+
+  @prompt_during(Span { start: 0, end: minutes_in_night })
+}
+
 // Returns how many of these minutes are prompt.
 pub fn Evidence.prompt_during(self, span: Span) -> Size {
   claim result == span.minutes().filter(minute => @should_be_prompt(minute)).size

@@ -3,12 +3,14 @@ import locale
 import widgets/dialog
 import ../../src/account
 import ../../src/reports
+import ./differences { Differences }
 import ./layout { Shell }
 import ./summary_sheet { SummarySheet }
 
 view ReportScreen(number: Int) at "/reports/{number}" in Shell {
   live me = await Server.account.me()
   live report = await Server.reports.one(number)
+  live changed = await Server.reports.differences(number)
 
   action withdraw() {
     skip if running
@@ -41,4 +43,5 @@ view ReportScreen(number: Int) at "/reports/{number}" in Shell {
       </p>
     }
   </SummarySheet>
+  <Differences changed={@changed}/>
 }
