@@ -229,7 +229,7 @@ test "a press on Keep is stopped by a change that the screen doesn't show yet, o
   })
 }
 
-test "a withdrawn report stays readable, and is marked in the list and on its sheet"
+test "a withdrawn report stays readable, and is marked in the list, on screen and on paper"
     with test_tabs {
   play(() => {
     Neighbors { cora, ann, dev, .. } = neighbors(at: "07-02 15:00")
@@ -239,8 +239,17 @@ test "a withdrawn report stays readable, and is marked in the list and on its sh
     expect tab.count(css(".withdrawn")) == 0
     tab.click("Withdraw")
     tab.click("Withdraw report")
-    expect texts(tab, ".withdrawn:not(.screen-only, .screen-only *) strong") == ["Withdrawn."]
+    expect tab.is_visible("Withdrawn.") and tab.is_visible("Since it was kept")
     expect texts(tab, ".headline strong") == ["2 h"] and not tab.is_visible("Withdraw")
+
+    tab.set_printing(true)
+    for printed in ["Report 1: July meeting", "Kept on Jul 2, 2026", "Withdrawn."] {
+      expect tab.is_visible(printed)
+    }
+
+    expect not tab.is_visible("Since it was kept") and not tab.is_visible("Spreadsheet")
+    tab.set_printing(false)
+
     tab.click("Reports")
     expect texts(tab, "tbody .badge") == ["Withdrawn"]
     tab.visit("/reports/2")

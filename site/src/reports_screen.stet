@@ -30,12 +30,26 @@ view ReportsScreen() at "/reports" in Shell {
 view ReportTable(kept: List<Listed>) {
   live rows = kept.map(report => Row { number: report.number, title: report.title, report })
   live columns = [
-    data_table.column("number", "Number", sortable: false),
+    data_table.column("number", "No.", sortable: false, width: 56),
     data_table.column("title", "Title", sortable: false),
-    data_table.column("nights", "Nights", sortable: false, has_data: false),
-    data_table.column("kept_on", "Kept on", sortable: false, has_data: false),
-    data_table.column("total", "Total", sortable: false, numeric: true, has_data: false),
-    data_table.column("prompt", "Prompt", sortable: false, numeric: true, has_data: false),
+    data_table.column("nights", "Nights", sortable: false, width: 250, has_data: false),
+    data_table.column("kept_on", "Kept on", sortable: false, width: 130, has_data: false),
+    data_table.column(
+      "total",
+      "Total",
+      sortable: false,
+      width: 130,
+      numeric: true,
+      has_data: false,
+    ),
+    data_table.column(
+      "prompt",
+      "Prompt",
+      sortable: false,
+      width: 130,
+      numeric: true,
+      has_data: false,
+    ),
   ]
   live table = data_table.table(@rows, row => "{row.number}", @columns, is_paged: false)
 
@@ -44,8 +58,8 @@ view ReportTable(kept: List<Listed>) {
       match field {
         "number" => "{row.number}"
         "title" => <span class="row">
-          <a class="row-link" href="/reports/{row.number}">{row.title}</a>
           if row.report.is_withdrawn { <span class="badge danger">"Withdrawn"</span> }
+          <a class="row-link" href="/reports/{row.number}">{row.title}</a>
         </span>
         "nights" => "{words.period(row.report.first, row.report.last)}"
         "kept_on" => "{locale.date(row.report.kept_on)}"

@@ -41,7 +41,7 @@ pub view SummarySheet(report: Summary, children: view()) {
       "Each household keeps its own diary. A minute is counted only if it fell in the agreed quiet hours, and at least two different households reported it. A household counts once, however many of its members reported. A night runs from noon to noon, and is named for its evening."
     </p>
     <p class="muted">
-      "An entry is prompt if it was saved before the next night ended: for Friday night, before noon on Sunday. So is one that was timed as it happened. If minutes are added to it after that, or it's moved to an older night, it's late. Late entries count in the total. Prompt minutes are those that would be counted if only prompt entries existed."
+      "An entry is prompt if it was saved before the next night ended: for Friday night, before noon on Sunday. So is one that was timed as it happened. A correction that changes its night or adds minutes is judged by when that was saved. Other entries are late, and still count in the total. Prompt minutes are those that would be counted if only prompt entries existed."
     </p>
   </section>
 }

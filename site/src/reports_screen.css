@@ -1,0 +1,1 @@
+.row-link { white-space: normal; overflow-wrap: anywhere }
