@@ -2,7 +2,7 @@
 """Has a street log every night for a year on the built server, and asks for the longest summary.
 
 The total is compared with one that's worked out here, before and after a move takes the whole of
-one person's year to another household.
+one person's year to another household. A report that's kept before the move has to stay as it was.
 """
 import concurrent.futures, datetime, random, time
 from built_server import PASSWORD, new_client, running_server, signed_in, wait_for_log
@@ -65,14 +65,28 @@ def move_in_with(name, housemate):
     cora("households/assign", person_id=listed[name]["id"], told=NIGHTS, home=move)
 
 
-def check_summary(reader, diaries, households):
+def timed(person, route, **arguments):
     began = time.monotonic()
-    summary = reader("summary/between", first=dates[0], last=dates[-1])
-    print(f"The summary of {PEOPLE * NIGHTS} entries took {time.monotonic() - began:.2f} s.")
+    reply = person(route, **arguments)
+    print(f"With {PEOPLE * NIGHTS} entries, {route} took {time.monotonic() - began:.2f} s.")
+    return reply
+
+
+def check_summary(reader, diaries, households):
+    summary = timed(reader, "summary/between", first=dates[0], last=dates[-1])
     expected = sum(confirmed_minutes(night, households) for night in zip(*diaries))
     assert summary["total"] == expected, (summary["total"], expected)
     for breakdown in ["by_weekday", "by_hour", "by_worst_rating"]:
         assert sum(summary[breakdown]) == expected, breakdown
+    return summary
+
+
+def check_report(reader, kept, today):
+    assert timed(reader, "reports/one", number=1)["summary"] == kept
+    then, now = ({night["date"]: night["total"] for night in it["nights"]} for it in [kept, today])
+    differing = [date for date in dates if then.get(date) != now.get(date)]
+    listed = timed(reader, "reports/differences", number=1)
+    assert differing and [night["date"] for night in listed] == differing
 
 
 with running_server():
@@ -81,7 +95,9 @@ with running_server():
         diaries = list(pool.map(log_year, range(PEOPLE), people))
 
     households = [n % HOUSEHOLDS for n in range(PEOPLE)]
-    check_summary(people[0], diaries, households)
+    kept = check_summary(people[0], diaries, households)
+    timed(signed_in("cora"), "reports/keep",
+          first=dates[0], last=dates[-1], revision=kept["revision"], title="The year")
     move_in_with("Person 7", "Person 6")
     households[7] = households[6]
-    check_summary(people[0], diaries, households)
+    check_report(people[0], kept, check_summary(people[0], diaries, households))
