@@ -119,6 +119,11 @@ export mutation assign(
       and is_acceptable(old db, person_id, home.over(home_of(old db, person_id)), told.value, now))
   claim if succeeds { has_moved_entries(db, old db, person_id, result) }
 
+  // The rules ask for this.
+  claim if succeeds and db.homes.row(person_id) is some(saved) {
+    db.entries_to_move(person_id, saved).is_empty()
+  }
+
   // No note is lost or reworded, and the other tables are left alone.
   claim if succeeds {
     every reader: Viewer {

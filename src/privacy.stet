@@ -243,15 +243,18 @@ pub fn diary_change(
 ) -> ProofOnly<Bool> {
   claim result
 
-  cannot_tell(
-    user,
-    edit db,
-    change,
-    it => effects(
-      it,
-      copied => diary.change(user, now, edit copied, id, details, was_warned: was_warned),
-    ),
-  )
+  // This is cannot_tell, with steps for its reply and the table that it changes.
+  if not change.is_hidden_from(user, db) { return proof_only(true) }
+
+  before = outcome(() => correct(user, now, db, id, details, was_warned))
+  change.apply(edit db)
+  after = outcome(() => correct(user, now, db, id, details, was_warned))
+  if (before, after) is (:replied(one), :replied(other)) {
+    prove identical(one.1.entries, other.1.entries)
+    prove identical(one.0, other.0)
+  }
+
+  proof_only(identical(before, after))
 }
 
 pub fn diary_delete(
@@ -300,6 +303,17 @@ fn add(user: User, now: Now, db: State, tx: Tx, details: diary.Details) -> (Text
 
   // allow(lost-edit): this is a dry run.
   effects(db, copied => diary.add(user, now, edit copied, edit own_tx, details))
+}
+
+fn correct(
+  user: User,
+  now: Now,
+  db: State,
+  id: Text,
+  details: Edit<diary.Details>,
+  was_warned: Bool,
+) -> (diary.Details, State) {
+  effects(db, copied => diary.change(user, now, edit copied, id, details, was_warned: was_warned))
 }
 
 fn finish(

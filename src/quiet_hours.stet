@@ -50,15 +50,20 @@ pub fn on_night(db: State, date: Date) -> Span? {
 // seven nights, or of all if there are fewer, and they repeat each week.
 pub data Term { key first: Date, last: Date, hours: List<Span?> }
 
-// Divides up the nights from `first` to `last`, earliest first.
-pub fn terms_between(db: State, first: Date, last: Date) -> List<Term> {
-  var starts = db.quiet_hours.all().keys().filter(start => first < start <= last)
-  starts.insert(0, first)
-  List.filled_by(starts.size, i => {
-    end = starts.get(i + 1).map(next => night.shift(next, -1)) else last
-    first_week = starts[i].through(min(end, night.shift(starts[i], 6)))
-    Term { first: starts[i], last: end, hours: first_week.map(date => on_night(db, date)) }
-  })
+// Divides up a run of nights, each with its hours, at the agreements' first nights.
+pub fn in_terms(nightly: [(Date, Span?)], first_nights: [Date]) -> List<Term> {
+  var terms = List<Term>()
+  for (date, hours) in nightly {
+    if terms.is_empty() or first_nights.has(date) {
+      terms.push(Term { first: date, last: date, hours: [] })
+    }
+
+    edit term = terms[terms.size - 1]
+    term.last = date
+    if term.hours.size < 7 { term.hours.push(hours) }
+  }
+
+  terms
 }
 
 fn find(db: State, first_night: Date) -> Agreement {

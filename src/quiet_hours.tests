@@ -139,12 +139,13 @@ test "a period's terms have each of its nights once, with the hours that it's co
 
   (first, last) =
     (Date.from_day_number(min(ends.0, ends.1)), Date.from_day_number(max(ends.0, ends.1)))
+  nightly = first.through(last).map(evening => (evening, on_night(db, evening)))
   var stated = List<(Date, Span?)>()
-  for term in terms_between(db, first, last) {
+  for term in in_terms(nightly, db.quiet_hours.all().keys()) {
     evenings = term.first.through(term.last)
     expect term.hours.size == min(evenings.size, 7)
     for i, evening in evenings { stated.push((evening, term.hours[i % 7])) }
   }
 
-  expect stated == first.through(last).map(evening => (evening, on_night(db, evening)))
+  expect stated == nightly
 }

@@ -121,7 +121,7 @@ pub State is saved_state.Stored {
     proved require kept_reports_last
 
     numbered_in_turn = reports.all_changes(before.reports, (number, _, _) => {
-      number == 1 or (number > 1 and reports.has(number - 1))
+      number == 1 or reports.has(number - 1)
     })
       and withdrawn_reports.all_changes(
         before.withdrawn_reports,

@@ -80,13 +80,28 @@ pub fn for_dates(db: State, viewer: Viewer, now: Moment, first: Date?, last: Dat
   asked_start = first else night.shift(end, 1 - nights.nights_in_page)
   start = max(min(asked_start, end), night.shift(end, 1 - max_nights))
 
-  var summary = Summary {
-    ..summarize(start, end, evidence_between(db, viewer, start, end)),
-    street: db.street?.name,
-    venue: db.street?.venue,
-    quiet_hours: quiet_hours.terms_between(db, start, end),
-  }
+  period = evidence_between(db, viewer, start, end)
+  complete(summarize(start, end, period), db.street, period, db.quiet_hours.all().keys())
+}
 
+// Adds all that a summary shows besides its figures, and then its revision.
+fn complete(
+  take summary: Summary,
+  street: state.Street?,
+  period: [Evidence],
+  first_nights: [Date],
+) -> Summary {
+  claim identical(result, Summary {
+    ..old summary,
+    street: street?.name,
+    venue: street?.venue,
+    quiet_hours: result.quiet_hours,
+    revision: result.revision,
+  })
+
+  summary.street = street?.name
+  summary.venue = street?.venue
+  summary.quiet_hours = quiet_hours.in_terms(period.map(it => (it.date, it.quiet)), first_nights)
   summary.revision = codec.hex(sha256.sha256(json.encode(summary)))
   summary
 }
