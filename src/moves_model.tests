@@ -1,12 +1,15 @@
-// Plays random moves and entries on the server, and on a plain model of the rules in NOTES.md.
+// Plays random moves, entries and reports on the server, and on a plain model of the rules in
+// NOTES.md.
 import calls { Edit, Seen }
 import server/scenarios { TestClient }
 import ../share/night { date }
 import ./diary { diary_of, heard }
 import ./households { move, resident, set_home }
-import ./main { play }
+import ./main { play, set_clock }
 import ./moves { london }
 import ./nights
+import ./reports { keep_report }
+import ./summary { Summary }
 
 type Who = ann | ben | cat
 type House = one | two
@@ -20,12 +23,37 @@ type Step =
   | log(Who, Day)
   | redate(Who, u8, Day)
   | delete(Who, u8)
+  | next_morning
+  | keep
 
 type Steps = List<Step> where it.size <= 12
 
 // No two entries have the same note.
-data Logged { note: Text, author: Who, house: House, day: Day }
-data Model { homes: Map<Who, (House, Day?)> = Map(), entries: List<Logged> = [] }
+data Logged { note: Text, author: Who, house: House, day: Day, saved_on: Int, is_late: Bool }
+
+// It's 9 AM on the day of June that's `today`. `reports` has each night's minutes, as they were
+// kept.
+data Model {
+  homes: Map<Who, (House, Day?)> = Map(),
+  entries: List<Logged> = [],
+  today: Int = 4,
+  reports: List<List<(Int, Int)>> = [],
+}
+
+// Friday night can still be logged on Sunday morning.
+fn Model.is_too_late_for(self, day: Day) -> Bool { @today > day + 2 }
+
+// A night's total, and its prompt minutes.
+fn Model.minutes(self, day: Day) -> (Int, Int) {
+  logged = @entries.filter(it => it.day == day)
+  (confirmed(logged), confirmed(logged.filter(it => not it.is_late)))
+}
+
+fn confirmed(entries: [Logged]) -> Int {
+  if Set.of(entries.map(it => it.house)).size == 2 { 120 } else { 0 }
+}
+
+const days: List<Day> = [1, 2, 3]
 
 fn Model.is_home(self, who: Who, house: House, day: Day) -> Bool {
   @homes.get(who) is some((own, first)) and own == house and day >= (first else 0)
@@ -73,7 +101,14 @@ fn Street.take_step(self, edit model: Model, step: Step, note: Str) {
       reply = @people[Int(who)].post_call(Server.diary.add(details(day, note)))
       expect reply.status() < 500 and (reply.status() == 200) == (house is not none)
       if house is some(own) {
-        model.entries.push(Logged { note, author: who, house: own, day })
+        model.entries.push(Logged {
+          note,
+          author: who,
+          house: own,
+          day,
+          saved_on: model.today,
+          is_late: model.is_too_late_for(day),
+        })
       }
     }
     :redate(who, pick, day) => {
@@ -81,13 +116,19 @@ fn Street.take_step(self, edit model: Model, step: Step, note: Str) {
       at = Int(pick) % model.entries.size
       entry = copy model.entries[at]
       saved = @as_saved(entry)
-      change = Server.diary.change(saved.id, Edit.of(saved.details, details(day, entry.note)))
+      change = Server.diary.change(
+        saved.id,
+        Edit.of(saved.details, details(day, entry.note)),
+        was_warned: true,
+      )
       is_allowed = entry.author == who
         and not model.is_left_behind(entry)
         and model.is_home(who, entry.house, day)
       reply = @people[Int(who)].post_call(change)
       expect reply.status() < 500 and (reply.status() == 200) == is_allowed
-      if is_allowed { model.entries[at].day = day }
+      if is_allowed and day != entry.day {
+        model.entries[at] = Logged { ..entry, day, is_late: model.is_too_late_for(day) }
+      }
     }
     :delete(who, pick) => {
       if model.entries.is_empty() { return }
@@ -101,14 +142,33 @@ fn Street.take_step(self, edit model: Model, step: Step, note: Str) {
       expect reply.status() < 500 and (reply.status() == 200) == is_allowed
       if is_allowed { model.entries.remove(at) }
     }
+    :next_morning => {
+      model.today += 1
+      set_clock("06-{model.today.zero_pad(2)} 09:00")
+    }
+    :keep => {
+      shown = @cora.send(Server.summary.between(date(june(1)), date(june(3))))
+      if model.today == 4 {
+        expect keep_report(@cora, shown) fails e and e.kind is :invalid
+      } else {
+        model.reports.push(days.map(day => model.minutes(day)))
+        expect keep_report(@cora, shown) == model.reports.size
+      }
+    }
   }
 }
 
 fn expect_diary(reader: TestClient, entries: [Logged]) {
   expect diary_of(reader)
-      .map(it => "{it.details.note} {it.author} {it.household} {it.details.night}")
+      .map(
+        it => "{it.details.note} {it.author} {it.household} {it.details.night} {it.first_saved?.date.day else 0} {it.is_late}"
+      )
       .sorted()
-    == entries.map(it => "{it.note} {it.author.name} {it.house.name} {june(it.day)}").sorted()
+    == entries
+      .map(
+        it => "{it.note} {it.author.name} {it.house.name} {june(it.day)} {it.saved_on} {it.is_late}"
+      )
+      .sorted()
 }
 
 fn Street.expect_agrees(self, model: Model) {
@@ -124,13 +184,22 @@ fn Street.expect_agrees(self, model: Model) {
     houses = Set.of(model.entries.filter(it => it.day == day).map(it => it.house))
     detail = @cora.send(Server.nights.one(date(june(day))))
     expect detail.households == houses.size
-    expect detail.night.total == if houses.size == 2 { 120 } else { 0 }
+    expect (Int(detail.night.total), Int(detail.night.prompt)) == model.minutes(day)
+  }
+
+  for i, kept in model.reports {
+    report = @cora.send(Server.reports.one(i + 1)).summary
+    expect (report.total, report.prompt) == (kept.sum(it => it.0), kept.sum(it => it.1))
+    expect @cora.send(Server.reports.differences(i + 1)).map(it => "{it.date}")
+      == days.filter(day => kept[day - 1] != model.minutes(day)).map(june)
   }
 }
 
-test "moves, entries and who reads them agree with the model" (steps: Steps) with scenarios {
+test "moves, entries, their marks, who reads them and reports agree with the model" (steps: Steps)
+    with scenarios {
   set_time_limit(5m)
   play(() => {
+    set_clock("06-04 09:00")
     cora = london()
     street = Street { people: Who.all.map(who => resident(cora, who.name, "one")), cora }
     var model = Model { homes: Map.of(Who.all, who => (who, (House.one, none))) }
