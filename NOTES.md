@@ -35,7 +35,7 @@ Reports:
 ## Other rules
 - A night runs from noon to noon, and is named for the day of its evening, so 1 AM on Sunday is part of Saturday night. A disturbance that runs through noon is logged as two entries.
 - Times are as the street's clock showed them. The hour that's skipped when it goes forward never counts, though an entry's own length and lane include it. An entry that's wholly within it is refused, with the reason. One that's already saved stays, and is among the night's "households reporting".
-- Neighbors see how many households reported, and the worst rating for each stretch, but not which households. On a small street they may still guess.
+- Neighbors see how many households reported, and the worst rating for each stretch, but not which households. On a small street they may still guess, and the prompt minutes may let them guess that someone's entry is late.
 - Quiet hours that are added change totals only from their first night. Editing or removing saved ones changes all the nights that they covered, and no record is kept of what they were.
 - An entry includes its first minute and not its last, so 11:00 to 11:30 and 11:30 to 12:00 don't overlap. Quiet hours are the same.
 - An entry can't end in the future, by the street's clock. So nothing can be logged until a coordinator has set the street's time zone.

@@ -1,6 +1,6 @@
 # The Street's Noise Diary
 
-Neighbors of a loud venue each log when a disturbance began and ended, and how bad it was, or time it as it happens. Every night is drawn as a band that darkens as more households report the same minutes. A summary, to print or download, totals the quiet-hour minutes that at least two households confirm. [NOTES.md](NOTES.md) has the rules.
+Neighbors of a loud venue each log when a disturbance began and ended, and how bad it was, or time it as it happens. Every night is drawn as a band that darkens as more households report the same minutes. A summary, to print or download, totals the quiet-hour minutes that at least two households confirm, and says how many of those were logged at the time. A coordinator can keep one as a numbered report, which never changes. [NOTES.md](NOTES.md) has the rules.
 
 ## Starting it
 
@@ -13,9 +13,11 @@ Coordinators read every note, decide who lives in each household and from which 
 `stet run --watch` and `stet test` need Node 22.15 or later, and some tests need Chromium.
 
 ## Limits
-- When the clocks go back, the repeated hour counts once, and reports of its two passes confirm each other. Noise from 1:50 until the second 1:10 can't be logged as one entry.
+- When the clocks go back, the repeated hour counts once, and reports of its two passes confirm each other. Noise from 1:50 until the second 1:10 can't be logged as one entry. A timer that's started or stopped in that hour vouches only for the minutes between the two times that the clock showed.
 - A night has one stretch of quiet hours, which can't cross noon. So a quiet afternoon as well can't be recorded.
 - There's no cap on entries. A neighbor with a script could slow everyone's screens, and their entries could only be deleted one at a time, after moving them out.
+- Whether an entry is prompt goes by the server's clock, and by the time zone that a coordinator has set.
+- A report keeps its figures, names and hours. The page's fixed words around them, such as "How this was counted", are those of the release that draws it.
 - One move can take about 64 MiB of entries and notes, which is some 30,000 entries with 2,000 letters in each note. A larger one is refused whole, and can be made in stages, each with an earlier first night.
 
 ## What's proved and what's tested
@@ -27,11 +29,19 @@ The proofs are about the server, and about calls that return. They take Stet's s
 - A timer suggests the night and the minutes that the street's clock showed when its buttons were pressed. If it's stopped in another night, it suggests no end.
 - The function that logs entries accepts every valid one. Logging, finishing a timer and correcting each save the night, times, rating and note that were given. Neither they nor deleting touch any other entry or note. Logging and correcting refuse an entry that has no minute outside the skipped hour. Deciding whether an end has passed yet is only tested.
 
+**Marks** (src/marks.stet, src/diary.stet and src/timer.stet). It's proved that:
+- A new entry is prompt just if the street's clock showed a time before the next night's end, or it was finished from a timer that started and stopped in its night and ran for all of its minutes. Otherwise it's late. It's saved with what that clock showed.
+- A correction that keeps the night and adds no minute keeps the mark, and any other is judged by when it's saved. None makes a prompt entry late unless the page says that it gave a warning.
+- The night that the server gives the log form is never before that person's first.
+
+When the form shows its warning is only tested.
+
 **A night** (src/tally.stet, src/nights.stet and src/quiet_hours.stet). It's proved that:
 - It's worked out from all the entries that are saved for it, and no others. Its quiet hours are its weekday's, in the latest agreement that has started by then.
 - The function that saves an agreement keeps each weekday's hours as given, and changes no other agreement.
 - A household counts once in a minute if any of its entries covers it and the clocks didn't skip it. Otherwise it doesn't count.
 - The total is exactly the quiet-hour minutes that two different households reported, leaving out any that the clocks skipped. So one household alone always totals 0, and no total is longer than the quiet hours.
+- The prompt minutes are exactly those of the total that two different households reported in prompt entries, which is what would be totalled if there were no others. Each stretch has the number of those that are in it.
 - The band has each reported minute once, in order, with the right number of households, and has no others. The stretches that it says count are exactly the total's minutes. Each has the worst rating of the entries that overlap it.
 - A page has the 28 nights up to the one that was asked for, or up to tonight, for any date since 1970.
 - Nobody who has a household or is a coordinator is refused a night, a page or a summary.
@@ -47,16 +57,28 @@ Finding the skipped hour is only tested, against every time zone's changes from 
 The first night that the form offers, the number that it shows, and opening data from before there were first nights are only tested. The proofs take a first night on the coordinator's word. An entry from before there were any may be for a household that its author didn't live in on the night.
 
 **The summary** (src/summary.stet). It's proved that:
-- It has the dates that were asked for, unless they're after tonight, backward or over a year apart. Its total adds each night between its dates once.
+- It has the dates that were asked for, unless they're after tonight, backward or over a year apart. Its total and its prompt minutes each add every night between its dates once.
 - Each minute of the total is in the right bar for its weekday, its hour and its worst rating. So each chart adds up to the total, as do the nights that are listed, each of which has its own band and total.
 - Every minute of its longest run counts, apart from any that the clocks skipped. Its length leaves those out, and no night has a longer one.
 - Its households confirming are exactly those that reported a minute of the total.
+- It says that some entries have no mark just if one of its nights has such an entry.
+
+The quiet hours that it states are only tested, against each night's own.
+
+**Reports** (src/reports.stet). It's proved that:
+- A coordinator's request is accepted just if its last night has ended, and it has the revision of the summary that the server finds for those dates. That summary is saved whole under a new number, with the title and the street's date.
+- Anyone who may see the street can open any report, and gets what was saved, and whether it's withdrawn. Withdrawing one marks no other.
+- The nights that are listed as differing are just those between its dates whose figures today aren't the ones that are looked up in it. Today's are the night's true total and prompt minutes.
+
+A revision is a SHA-256 hash of the summary. That it changes whenever the summary does is only tested. So are looking up a night's kept figures, what's in the list, and that a report names no person or household.
 
 **Every mutation** (src/rules.stet). These are proved, and checked again on every change:
 - Only a coordinator changes the households, who lives in them and since when, the quiet hours, the street's details or someone else's name.
 - People write only their own entries and notes, for the household that they live in and a night since they moved in, and touch only their own timer. The one exception is that a coordinator can take an entry and its note, otherwise unchanged, to the household that its author lives in, if they had moved in by its night.
 - Whenever someone's household or first night changes, none of their entries from that night on is left with another household.
 - Only its author deletes an entry, until it's left behind. After that, nobody edits it, and only a coordinator or someone in its household who had moved in by its night deletes it.
+- An entry is only saved as prompt if all its minutes were prompt already, the next night hasn't ended, or its author's timer ran for them. When it was first saved never changes.
+- Only a coordinator keeps or withdraws a report. They're numbered from 1 with no gaps, and no report or withdrawal is ever changed or removed.
 - A household that has people or entries isn't removed.
 - A note belongs to its entry's household, and is deleted with it.
 - Nobody has entries for two households in one night.
@@ -65,14 +87,14 @@ Those proofs don't cover rows that another release saved, so the last three rule
 
 **Privacy** (src/privacy.stet, src/access.stet and src/diary.stet). It's proved that:
 - Only one function can give a note's text, and it does so just for coordinators, and for those in its household who had moved in by its night. The rules also open notes, to see that a move hasn't reworded one.
-- What a note says, and whether there is one, makes no difference to anyone else's reply or refusal. That covers every query that a neighbor can call, and the four mutations that write or delete a note. No note makes a difference to a move's reply.
+- What a note says, and whether there is one, makes no difference to anyone else's reply or refusal. That covers every query that a neighbor can call, and the four mutations that write or delete a note. No note makes a difference to a move's reply, or to what's kept as a report.
 - Writing a note puts nothing of it in the app's other tables.
 - The diary shows a neighbor only their own household's entries, from their own first night on.
 - A neighbor who has no household is refused each of those queries, apart from the one for their own account.
 
 These proofs name the routes one by one, and say nothing of how long a reply takes. The other routes, and any that's added, are only tested, by playing a scene with a note and without, and comparing all that outsiders are sent. A new route that opens a note won't compile until it's listed in src/main.stet.
 
-**Everything else is only tested,** including accounts, that the diary leaves out none of a household's entries, who sees an email address or a timer, and all of the page. Its figures, and where it draws a band, are compared with answers worked out by hand. src/access.tests tries each route as each kind of user, and searches for requests that break a rule. src/moves_model.tests compares random moves and entries with a plain model. On the built server, test/full_year.py runs a year of entries and a move, and test/old_data.py opens data that an earlier release saved.
+**Everything else is only tested,** including accounts, that the diary leaves out none of a household's entries, who sees an email address or a timer, and all of the page. Its figures, and where it draws a band, are compared with answers worked out by hand. src/access.tests tries each route as each kind of user, and searches for requests that break a rule. src/moves_model.tests compares random moves, entries and reports with a plain model. On the built server, test/full_year.py runs a year of entries, a report and a move. test/old_data.py and src/main.tests open data that earlier releases saved.
 
 ## The code
 Start at src/state.stet for the data, src/rules.stet for how it may change, and src/access.stet for who may see it. The page starts in site/src/app.stet, and share/ has what both sides use.
@@ -84,7 +106,7 @@ The page uses Stet's look, data tables, dialogs, menus, toasts, tooltips, combob
 ## Putting it online
 Stet's pages are experimental, and `stet doc KNOWN.pages` lists their known bugs.
 
-For a hosting service, run `stet release --verify --target x86_64-linux-gnu` and then `stet deploy docker`, which adds a Dockerfile and out/backup. Ship everything in out/, and give it these settings. `stet doc DEPLOY BACKUPS` has the rest. A release from before there were first nights won't open this one's data, so going back to it takes a backup.
+For a hosting service, run `stet release --verify --target x86_64-linux-gnu` and then `stet deploy docker`, which adds a Dockerfile and out/backup. Ship everything in out/, and give it these settings. `stet doc DEPLOY BACKUPS` has the rest. A release from before there were reports won't open this one's data, so going back to it takes a backup.
 - HOST=0.0.0.0 serves other machines, and PORT is 8080 by default. HOSTS lists the names that people call it by, separated by commas, such as notes.example.com or a router's nas.lan or nas.fritz.box. The server refuses any other, apart from an address or a local name such as localhost.
 - STET_BEHIND_PROXY=https says that a proxy in front of it handles TLS. With no proxy, as on a local network, set it to `none`. Passwords and cookies then travel unencrypted.
 - DATA is the folder that it saves in, which has to be on a disk that lasts. After the first start, set DATA_THERE=1, so that it won't start empty if that disk is missing. Back it up with `out/backup --from FOLDER --to NEW_FOLDER`, and never with cp.
