@@ -1,7 +1,7 @@
 # Notes
 
 ## Open questions
-- **Should a withdrawn report's spreadsheet say so?** It doesn't, since the ticket has it marked only in the list, on screen and on paper. So a copy that's downloaded afterward looks like any other.
+- **Should a comparison say that the summary's last night isn't over?** It doesn't, since the ticket doesn't ask for that. The summary that opens by default ends tonight, so it sets a night that's still going, or is yet to be logged, against a whole one, and leans toward "less". A report can't include tonight.
 
 ## Rules that must always hold
 Who may see and do what:
@@ -26,6 +26,12 @@ What's counted:
 - A household isn't removed while it has people or entries.
 - A minute is prompt only if it's in the total, and two different households each have an entry for which that very minute was logged or timed before the next night ended.
 - Moves and a change of time zone change no entry's mark, and nothing changes when it was first saved.
+
+The comparison with earlier nights:
+- Everyone who can see a summary sees its comparison.
+- On the summary screen, the earlier total and nights disturbed are exactly those that asking for the earlier dates gives.
+- The two periods have the same number of each weekday, and share no night.
+- The comparison changes none of the summary's own figures.
 
 Reports:
 - Only a coordinator keeps or withdraws one. They're numbered from 1, with no gaps.
@@ -56,7 +62,13 @@ Reports:
 - Entries from before there were marks have no mark or time, and are neither prompt nor late. A summary says so if any of its nights has one, whether or not it's in the total. A correction that's judged afresh gives such an entry a mark, but no time.
 - *Prompt minutes* are those that would be totalled if only prompt entries existed. They're beside the total on the summary, for each of its nights and on a night's own screen, and are the spreadsheet's last column.
 - A summary states the quiet hours of its own nights in words, with dates if they changed along the way.
-- A report has a title of up to 80 characters that isn't blank, all that the summary showed, and the date on the street's calendar when it was kept. It's refused if its last night hasn't ended, or if anything in the summary has changed since it was shown, including a name or the quiet hours.
-- Under a report, on screen only, is each night between its dates whose total or prompt minutes differ today. Its nights stay open to logging and correcting.
+- A summary's *earlier nights* are its own, moved back by the fewest whole weeks that leave no night in both. Under its headline, on screen and on paper, it gives their dates, their total, how many were disturbed, and by how long its own total is more or less, or that it's the same. There's no percentage, prompt minutes aren't compared, and none of this is in the spreadsheet.
+- Each earlier night is counted by its own quiet hours. The comparison says that the quiet hours weren't the same if any night's differ from those of the night that it's paired with, or only one of the two has any. That goes by the times on the clock, so neither a change of the clocks nor a new agreement with the same hours counts.
+- If nobody has an entry for any of the earlier nights, the comparison gives their dates, and says only that nothing was logged. Any entry is enough for a comparison, even one that adds nothing to the total.
+- A summary has no comparison if its earlier nights would begin before the calendar does, in the year 0.
+- A report has a title of up to 80 characters that isn't blank, all that the summary showed, and the date on the street's calendar when it was kept. It's refused if its last night hasn't ended, or if anything in the summary has changed since it was shown, including a name, the quiet hours or the comparison.
+- A report keeps its comparison as it was shown. One that was kept before there were comparisons has none, and no sentence about them in "How this was counted".
+- A withdrawn report's spreadsheet keeps its contents, and its file name ends in "-withdrawn.csv".
+- Under a report, on screen only, is each night between its dates whose total or prompt minutes differ today. Its earlier nights aren't listed. Its nights stay open to logging and correcting.
 - Each person has one timer, which only they can see or touch. What it times counts only once they finish the entry. A press or a form that was meant for an earlier timer is refused.
 - Disabling an account leaves that person in their household, and their entries still count.
