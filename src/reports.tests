@@ -257,6 +257,30 @@ test "a withdrawn report stays readable, and is marked in the list, on screen an
   })
 }
 
+test "a withdrawn report's spreadsheet says so in its name, and keeps its contents" with test_tabs {
+  play(() => {
+    Neighbors { cora, ann, dev, .. } = neighbors(at: "07-02 15:00")
+    for person in [ann, dev] { log(person, two_hours(5)) }
+    keep_report(cora, june_summary(cora))
+    tab = cora.open_tab("/reports/1")
+    tab.click("Spreadsheet")
+    tab.click("Withdraw")
+    tab.click("Withdraw report")
+    tab.click("Spreadsheet")
+    tab.visit(june_screen)
+    tab.click("Spreadsheet")
+
+    sheets = tab.downloads()
+    expect sheets.map(it => it.name) == [
+      "noise-2026-06-01-to-2026-06-30.csv",
+      "noise-2026-06-01-to-2026-06-30-withdrawn.csv",
+      "noise-2026-06-01-to-2026-06-30.csv",
+    ]
+    expect sheets[0].text().lines()[1..] == ["2026-06-05,23:00,01:00,120,2,0"]
+    expect sheets[1].body == sheets[0].body
+  })
+}
+
 test "a report and its spreadsheet outlast every change, and the nights that differ are under it"
     with test_tabs {
   play(() => {

@@ -4,7 +4,7 @@ import csv
 import ../../share/night { Minute }
 import ../../src/summary { Summary }
 
-pub fn download(report: Summary) {
+pub fn download(report: Summary, is_withdrawn: Bool) {
   var sheet = csv.Writer.for_people(',')
   sheet.write_row(["Evening of", "From", "Until", "Minutes", "Households", "Prompt minutes"])
   for one in report.nights {
@@ -22,7 +22,8 @@ pub fn download(report: Summary) {
     }
   }
 
-  Files.download(File([sheet.take_text()], "noise-{report.first}-to-{report.last}.csv"))
+  ending = if is_withdrawn { "-withdrawn.csv" } else { ".csv" }
+  Files.download(File([sheet.take_text()], "noise-{report.first}-to-{report.last}{ending}"))
 }
 
 // Every spreadsheet reads a 24-hour time, whatever its language.

@@ -8,7 +8,7 @@ import ./spreadsheet
 import ./words
 
 // Its children go under the heading.
-pub view SummarySheet(report: Summary, children: view()) {
+pub view SummarySheet(report: Summary, is_withdrawn: Bool = false, children: view()) {
   <header>
     <hgroup>
       <h1>"Noise from {report.venue else "the venue"}"</h1>
@@ -16,7 +16,7 @@ pub view SummarySheet(report: Summary, children: view()) {
         "As logged on {report.street else "the street"}, {words.period(report.first, report.last)}"
       </p>
     </hgroup>
-    <button class="screen-only" on.click={spreadsheet.download(report)}>
+    <button class="screen-only" on.click={spreadsheet.download(report, is_withdrawn)}>
       <Icon name={icons.download}/>"Spreadsheet"
     </button>
     <button class="primary screen-only" on.click={Window.print()}>
