@@ -1,1 +1,1 @@
-.row-link { white-space: normal; overflow-wrap: anywhere }
+.row-link { color: var(--primary-text); text-decoration: underline; white-space: normal; overflow-wrap: anywhere }
