@@ -52,3 +52,28 @@ test "entries from before there were marks are neither prompt nor late, and a su
     expect tab.count(css(".unmarked")) == 0
   })
 }
+
+// The release before there were comparisons wrote test/before_comparisons. Ann and Dev have each
+// logged 23:00 to 01:00 on May 1, May 8 and June 5, 2026, and June has been kept as report 1.
+const reported_first_log: [u8] = embed "../test/before_comparisons/state.0"
+const reported_second_log: [u8] = embed "../test/before_comparisons/state.1"
+const reported_log_end: [u8] = embed "../test/before_comparisons/state.end"
+
+test "a report from before there were comparisons reads as it did" with scenarios, test_tabs {
+  files: [(Str, [u8])] = [
+    ("data/state.0", reported_first_log),
+    ("data/state.1", reported_second_log),
+    ("data/state.end", reported_log_end),
+  ]
+
+  settings: [Str] = ["ADMIN_EMAIL=cleo@example.com", "ADMIN_PASSWORD=a-password"]
+  scenarios.run(main, settings: settings, files: files, () => {
+    tab = signed_in("cleo").open_tab("/reports/1")
+    expect texts(tab, ".label :is(h2, p)") == ["Report 1: July meeting", "Kept on Jan 8, 2027"]
+    expect texts(tab, ".headline :is(strong, b)") == ["2 h", "0 min"]
+    expect texts(tab, ".headline + .stats dd")
+      == ["1", "of 30 with quiet hours", "2", "2 h", "Night of Fri, Jun 5, 11:00 PM – 1:00 AM"]
+    expect tab.count(css(".method p")) == 2 and not tab.screen().contains("arlier")
+    expect tab.is_visible("None of its nights has a different total or prompt minutes today.")
+  })
+}
