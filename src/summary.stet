@@ -11,6 +11,7 @@ import ../share/severity { Severity }
 import ../share/stretch { counted_minutes, Stretch }
 import ./access { Viewer }
 import ./clock
+import ./earlier_nights { EarlierNights }
 import ./nights { Night }
 import ./quiet_hours { Term }
 import ./state { State }
@@ -33,6 +34,9 @@ pub data Summary {
   by_weekday: List<Int> = List.filled(7, 0),  // from Monday
   by_hour: List<Int> = List.filled(24, 0),    // from noon
   by_worst_rating: List<Int> = List.filled(Severity.all.size, 0),
+
+  // This is none in a report from before there were comparisons, and at the calendar's start.
+  earlier: EarlierNights? = none,
 
   // A hash of all the rest. A page says which summary it showed by this, since a year's can be too
   // large to send back.
@@ -58,6 +62,18 @@ export query between(user: User, now: Now, db: State, first: Date?, last: Date?)
       and result.owns_up(period)
   }
 
+  claim if succeeds and result.earlier is some(earlier) {
+    reader = access.viewer(db, user)
+    earlier_nights.are_moved_back(earlier.first, earlier.last, result.first, result.last)
+      and earlier_nights.are_counted(
+        earlier.figures,
+        evidence_between(db, reader, earlier.first, earlier.last),
+        evidence_between(db, reader, result.first, result.last),
+      )
+  }
+
+  claim if succeeds and result.first.year >= 2 { result.earlier is not none }
+
   // The dates are as asked, unless they're after tonight, backward or over a year apart.
   spec latest = clock.night_at(clock.zone_of(db), now)
   claim if succeeds {
@@ -81,24 +97,33 @@ pub fn for_dates(db: State, viewer: Viewer, now: Moment, first: Date?, last: Dat
   start = max(min(asked_start, end), night.shift(end, 1 - max_nights))
 
   period = evidence_between(db, viewer, start, end)
-  complete(summarize(start, end, period), db.street, period, db.quiet_hours.all().keys())
+  earlier = earlier_nights.dates(start, end).map(((from, until)) => EarlierNights {
+    first: from,
+    last: until,
+    figures: earlier_nights.count(evidence_between(db, viewer, from, until), period),
+  })
+
+  complete(summarize(start, end, period), earlier, db.street, period, db.quiet_hours.all().keys())
 }
 
-// Adds all that a summary shows besides its figures, and then its revision.
+// Adds all that a summary shows besides its own figures, and then its revision.
 fn complete(
   take summary: Summary,
+  earlier: EarlierNights?,
   street: state.Street?,
   period: [Evidence],
   first_nights: [Date],
 ) -> Summary {
   claim identical(result, Summary {
     ..old summary,
+    earlier,
     street: street?.name,
     venue: street?.venue,
     quiet_hours: result.quiet_hours,
     revision: result.revision,
   })
 
+  summary.earlier = earlier
   summary.street = street?.name
   summary.venue = street?.venue
   summary.quiet_hours = quiet_hours.in_terms(period.map(it => (it.date, it.quiet)), first_nights)
