@@ -1,6 +1,9 @@
-import server/scenarios { TestClient }
+import test_tabs { BrowserTab, css }
+import server/scenarios { TestClient, becomes_true }
 import ../share/night { clock, date }
-import ./diary { heard, log }
+import ./account { joined }
+import ./diary { heard, log, texts }
+import ./households { move }
 import ./main { play }
 import ./marks { neighbors, Neighbors }
 import ./quiet_hours { Agreement, Hours }
@@ -89,5 +92,134 @@ test "a summary in the calendar's first week has no earlier nights" {
     expect ann.send(asking).earlier is none
     expect ann.send(Server.summary.between(date("0000-01-08"), date("0000-01-08"))).earlier
       == EarlierNights { first: date("0000-01-01"), last: date("0000-01-01"), figures: none }
+  })
+}
+
+// ## Through the page
+
+// Returns the summary's headline total, and then its comparison.
+fn read_summary(tab: BrowserTab, first: Str, last: Str) -> List<Text> {
+  tab.visit("/summary?first=2026-{first}&last=2026-{last}")
+  texts(tab, ".headline strong, .comparison")
+}
+
+// Ann and Dev have each logged two hours on five nights.
+fn noisy_spring() -> Neighbors {
+  street = street_in_july()
+  for person in [copy street.ann, copy street.dev] {
+    log_nights(person, ["04-27", "05-01", "05-08", "05-29", "06-05"])
+  }
+
+  street
+}
+
+test "the comparison is printed, isn't in the spreadsheet, and is the same for a new neighbor"
+    with test_tabs {
+  play(() => {
+    Neighbors { cora, ann, .. } = noisy_spring()
+    expected: List<Text> = [
+      "2 h",
+      "The earlier nights, May 4, 2026 to May 31, 2026, totalled 4 h, with 2 nights disturbed. This summary's total is 2 h less.",
+    ]
+
+    tab = ann.open_tab("/")
+    expect read_summary(tab, "06-01", "06-28") == expected
+    tab.click("Spreadsheet")
+    expect tab.downloads()[0].text().lines() == [
+      "Evening of,From,Until,Minutes,Households,Prompt minutes",
+      "2026-06-05,23:00,01:00,120,2,0",
+    ]
+
+    tab.set_printing(true)
+    expect tab.is_visible(expected[1]) and not tab.is_visible("Spreadsheet")
+    expect tab.has_text(css(".method"), "moved back by the fewest whole weeks")
+
+    eve = joined("eve")
+    move(cora, "eve", "No. 2", from: "2026-07-01")
+    expect read_summary(eve.open_tab("/", browser: "phone"), "06-01", "06-28") == expected
+  })
+}
+
+test "thirty nights go back five weeks, and one night goes back one" with test_tabs {
+  play(() => {
+    tab = noisy_spring().ann.open_tab("/")
+    expect read_summary(tab, "06-01", "06-30") == [
+      "2 h",
+      "The earlier nights, Apr 27, 2026 to May 26, 2026, totalled 6 h, with 3 nights disturbed. This summary's total is 4 h less.",
+    ]
+    expect read_summary(tab, "06-05", "06-05") == [
+      "2 h",
+      "The earlier nights, May 29, 2026 to May 29, 2026, totalled 2 h, with 1 night disturbed. This summary's total is the same.",
+    ]
+  })
+}
+
+test "if the earlier nights have no entries, it says only that, even if the quiet hours differ"
+    with test_tabs {
+  play(() => {
+    Neighbors { cora, ann, .. } = noisy_spring()
+    if each(false, true) { agree(cora, "2026-06-01", "22:00") }
+    tab = ann.open_tab("/")
+    expect read_summary(tab, "06-01", "06-08")
+      == ["2 h", "Nothing was logged for the earlier nights, May 18, 2026 to May 25, 2026."]
+
+    tab.visit("/summary?first=2025-07-01&last=2026-07-01")
+    expect texts(tab, ".comparison")
+      == ["Nothing was logged for the earlier nights, Jun 25, 2024 to Jun 25, 2025."]
+  })
+}
+
+test "one household's entries are enough for a comparison, which follows later ones"
+    with test_tabs {
+  play(() => {
+    Neighbors { ann, ben, dev, .. } = street_in_july()
+    log_nights(ann, ["05-29", "06-05"])
+    log_nights(ben, ["05-29"])
+    log_nights(dev, ["06-05"])
+    tab = ann.open_tab("/")
+    expect read_summary(tab, "06-05", "06-05") == [
+      "2 h",
+      "The earlier nights, May 29, 2026 to May 29, 2026, totalled 0 min, with 0 nights disturbed. This summary's total is 2 h more.",
+    ]
+
+    log_nights(dev, ["05-29"], until: "23:45")
+    expect becomes_true(10s, () => tab.is_visible("1 h 15 min more"))
+    expect texts(tab, ".headline strong, .comparison") == [
+      "2 h",
+      "The earlier nights, May 29, 2026 to May 29, 2026, totalled 45 min, with 1 night disturbed. This summary's total is 1 h 15 min more.",
+    ]
+  })
+}
+
+test "each earlier night is counted by its own quiet hours, and it says if they were different"
+    with test_tabs {
+  play(() => {
+    Neighbors { cora, ann, dev, .. } = street_in_july()
+    agree(cora, "2026-06-01", "00:00")
+    for person in [copy ann, dev] { log_nights(person, ["05-29", "06-05"]) }
+    tab = ann.open_tab("/")
+    expect read_summary(tab, "06-05", "06-05") == [
+      "1 h",
+      "The earlier nights, May 29, 2026 to May 29, 2026, totalled 2 h, with 1 night disturbed. This summary's total is 1 h less. The quiet hours weren't the same.",
+    ]
+    expect read_summary(tab, "06-12", "06-12") == [
+      "0 min",
+      "The earlier nights, Jun 5, 2026 to Jun 5, 2026, totalled 1 h, with 1 night disturbed. This summary's total is 1 h less.",
+    ]
+  })
+}
+
+test "the clocks going forward shortens an earlier night, but doesn't change its quiet hours"
+    with test_tabs {
+  play(() => {
+    Neighbors { ann, dev, .. } = street_in_july()
+    for person in [copy ann, dev] {
+      log_nights(person, ["03-28", "04-04"], from: "00:00", until: "03:00")
+    }
+
+    expect read_summary(ann.open_tab("/"), "04-04", "04-04") == [
+      "3 h",
+      "The earlier nights, Mar 28, 2026 to Mar 28, 2026, totalled 2 h, with 1 night disturbed. This summary's total is 1 h more.",
+    ]
   })
 }

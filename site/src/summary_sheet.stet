@@ -2,6 +2,7 @@
 import icons { Icon }
 import ../../src/summary { Summary }
 import ./breakdown { Breakdowns }
+import ./comparison { Comparison }
 import ./night_chart { NightChart }
 import ./quiet_terms { QuietTerms }
 import ./spreadsheet
@@ -43,6 +44,11 @@ pub view SummarySheet(report: Summary, is_withdrawn: Bool = false, children: vie
     <p class="muted">
       "An entry is prompt if it was saved before the next night ended: for Friday night, before noon on Sunday. So is one that was timed as it happened. A correction that changes its night or adds minutes is judged by when that was saved. Other entries are late, and still count in the total. Prompt minutes are those that would be counted if only prompt entries existed."
     </p>
+    if report.earlier is not none {
+      <p class="muted">
+        "The earlier nights are this summary's own, moved back by the fewest whole weeks that leave no night in both, so there are as many, on the same days of the week."
+      </p>
+    }
   </section>
 }
 
@@ -61,6 +67,7 @@ view Figures(report: Summary) {
       "Some entries for these nights are from before the time of saving was recorded. They count in the total, but not toward the prompt minutes."
     </p>
   }
+  if report.earlier is some(earlier) { <Comparison total={report.total} earlier={earlier}/> }
   <dl class="stats">
     <div>
       <dt>"Nights disturbed"</dt>
