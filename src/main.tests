@@ -75,5 +75,8 @@ test "a report from before there were comparisons reads as it did" with scenario
       == ["1", "of 30 with quiet hours", "2", "2 h", "Night of Fri, Jun 5, 11:00 PM – 1:00 AM"]
     expect tab.count(css(".method p")) == 2 and not tab.screen().contains("arlier")
     expect tab.is_visible("None of its nights has a different total or prompt minutes today.")
+
+    tab.visit("/summary?first=2026-06-01&last=2026-06-30")
+    expect texts(tab, ".comparison strong") == ["2 h less"] and tab.count(css(".method p")) == 3
   })
 }

@@ -4,6 +4,7 @@ import calls { Edit, Seen }
 import server/scenarios { TestClient }
 import ../share/night { date }
 import ./diary { diary_of, heard }
+import ./earlier_nights { EarlierNights, Figures }
 import ./households { move, resident, set_home }
 import ./main { play, set_clock }
 import ./moves { london }
@@ -195,6 +196,24 @@ fn Street.expect_agrees(self, model: Model) {
   }
 }
 
+// A week later, the model's nights are the earlier ones.
+fn Street.expect_comparison(self, model: Model) {
+  set_clock("06-20 09:00")
+  totals = days.map(day => model.minutes(day).0)
+  figures = Figures {
+    total: totals.sum(),
+    nights_disturbed: totals.count(total => total > 0),
+    has_other_quiet_hours: false,
+  }
+
+  expect @cora.send(Server.summary.between(date("2026-06-08"), date("2026-06-10"))).earlier
+    == EarlierNights {
+      first: date(june(1)),
+      last: date(june(3)),
+      figures: if model.entries.is_empty() { none } else { figures },
+    }
+}
+
 test "moves, entries, their marks, who reads them and reports agree with the model" (steps: Steps)
     with scenarios {
   set_time_limit(5m)
@@ -212,5 +231,7 @@ test "moves, entries, their marks, who reads them and reports agree with the mod
       street.take_step(edit model, step, "note {i}")
       street.expect_agrees(model)
     }
+
+    street.expect_comparison(model)
   })
 }

@@ -109,23 +109,25 @@ test "a report is refused if anything that the summary showed has changed, and o
     shown = june_summary(cora)
     correcting =
       Server.diary.change(devs.id, Edit.of(devs.details, heard(june(5), "23:00", "00:30")))
-    change = each("times", "rating", "venue", "hours", "note", "July")
+    change = each("times", "rating", "venue", "hours", "earlier", "note", "between", "July")
     match change {
       "times" => _ = dev.send(correcting)
       "rating" => log(ben, heard(june(5), "23:00", "01:00", :unbearable))
       "venue" => rename_venue(cora)
       "hours" => begin_quiet_hours_at(cora, "22:00")
+      "earlier" => log(dev, heard("2026-05-26", "23:00", "01:00"))
+      "between" => log(dev, heard("2026-05-27", "23:00", "01:00"))  // It's in neither period.
       "note" => _ =
         dev.send(Server.diary.change(devs.id, Edit.of(devs.details, two_hours(5, note: "Drums"))))
       else => log(dev, heard("2026-07-01", "23:00", "01:00"))
     }
 
-    if change is not "note" | "July" {
+    is_unchanged = change is "note" | "between" | "July"
+    if not is_unchanged {
       expect keep_report(cora, shown) fails e and e.code == "changed_elsewhere"
     }
 
-    expect keep_report(cora, if change is "note" | "July" { shown } else { june_summary(cora) })
-      == 1
+    expect keep_report(cora, if is_unchanged { shown } else { june_summary(cora) }) == 1
   })
 }
 
@@ -323,6 +325,29 @@ test "a report and its spreadsheet outlast every change, and the nights that dif
       "Fri, Jun 19 | 0 min | 1 h | 0 min | 0 min",
     ]
     expect (june_summary(ann).total, june_summary(ann).prompt) == (120, 60)
+  })
+}
+
+test "a report keeps its comparison, whatever becomes of the earlier nights" with test_tabs {
+  play(() => {
+    Neighbors { cora, ann, dev, .. } = neighbors(at: "07-02 15:00")
+    for person in [copy ann, copy dev] {
+      log(person, heard("2026-05-01", "23:00", "02:00"))
+      log(person, two_hours(5))
+    }
+
+    keep_report(cora, june_summary(cora))
+    for person in [copy ann, dev] { log(person, heard("2026-05-08", "23:00", "01:00")) }
+    kill()
+    start([])
+
+    tab = ann.open_tab("/reports/1")
+    expect texts(tab, ".comparison") == [
+      "The earlier nights, Apr 27, 2026 to May 26, 2026, totalled 3 h, with 1 night disturbed. This summary's total is 1 h less.",
+    ]
+    expect tab.is_visible("None of its nights has a different total or prompt minutes today.")
+    tab.visit(june_screen)
+    expect texts(tab, ".comparison strong") == ["3 h less"]
   })
 }
 
