@@ -1,8 +1,8 @@
 #!/usr/bin/env python3
-"""Has a street log every night for a year on the built server, and asks for the longest summary.
+"""Has a street log every night of the longest summary, and its earlier nights, on the built server.
 
-The total is compared with one that's worked out here, before and after a move takes the whole of
-one person's year to another household. A report that's kept before the move has to stay as it was.
+Both totals are compared with those worked out here, before and after a move takes all of one
+person's entries to another household. A report that's kept before the move has to stay as it was.
 """
 import concurrent.futures, datetime, random, time
 from built_server import PASSWORD, new_client, running_server, signed_in, wait_for_log
@@ -12,6 +12,8 @@ QUIET = range(660, 1140)  # 23:00 to 07:00, in minutes from noon
 
 last = datetime.date.today() - datetime.timedelta(days=3)
 dates = [str(last - datetime.timedelta(days=n)) for n in reversed(range(NIGHTS))]
+earlier_dates = [str(last - datetime.timedelta(weeks=53, days=n)) for n in reversed(range(NIGHTS))]
+logged_dates = earlier_dates + dates
 
 
 def set_up_street():
@@ -20,7 +22,7 @@ def set_up_street():
     street = {"name": "Alder Row", "venue": "The Foundry", "zone": "UTC"}
     cora("street/save", change={"was": None, "now": street})
     week = [{"from": "23:00", "until": "07:00"}] * 7
-    cora("quiet_hours/add", agreement={"first_night": dates[0], "nights": week})
+    cora("quiet_hours/add", agreement={"first_night": logged_dates[0], "nights": week})
     homes = [cora("households/add", name=f"No. {n}") for n in range(HOUSEHOLDS)]
 
     people = [new_client() for _ in range(PEOPLE)]
@@ -39,10 +41,10 @@ def clock(minute):
     return f"{(minute // 60 + 12) % 24:02}:{minute % 60:02}"
 
 
-def log_year(seed, person):
+def log_nights(seed, person):
     """Returns the minutes that were logged for each night."""
     rng, logged = random.Random(seed), []
-    for date in dates:
+    for date in logged_dates:
         start = rng.randrange(540, 840)
         end = start + rng.randrange(1, 360)
         person("diary/add", details={
@@ -62,22 +64,30 @@ def move_in_with(name, housemate):
     cora = signed_in("cora")
     listed = {person["name"]: person for person in cora("people/list")}
     move = {"was": listed[name]["home"], "now": listed[housemate]["home"]}
-    cora("households/assign", person_id=listed[name]["id"], told=NIGHTS, home=move)
+    cora("households/assign", person_id=listed[name]["id"], told=len(logged_dates), home=move)
 
 
 def timed(person, route, **arguments):
     began = time.monotonic()
     reply = person(route, **arguments)
-    print(f"With {PEOPLE * NIGHTS} entries, {route} took {time.monotonic() - began:.2f} s.")
+    print(f"With {PEOPLE * len(logged_dates)} entries, {route} took {time.monotonic() - began:.2f} s.")
     return reply
 
 
 def check_summary(reader, diaries, households):
     summary = timed(reader, "summary/between", first=dates[0], last=dates[-1])
-    expected = sum(confirmed_minutes(night, households) for night in zip(*diaries))
+    totals = [confirmed_minutes(night, households) for night in zip(*diaries)]
+    earlier, expected = totals[:NIGHTS], sum(totals[NIGHTS:])
     assert summary["total"] == expected, (summary["total"], expected)
     for breakdown in ["by_weekday", "by_hour", "by_worst_rating"]:
         assert sum(summary[breakdown]) == expected, breakdown
+
+    figures = {
+        "total": sum(earlier),
+        "nights_disturbed": sum(total > 0 for total in earlier),
+        "has_other_quiet_hours": False}
+    assert summary["earlier"] == {
+        "first": earlier_dates[0], "last": earlier_dates[-1], "figures": figures}, summary["earlier"]
     return summary
 
 
@@ -92,7 +102,7 @@ def check_report(reader, kept, today):
 with running_server():
     people = set_up_street()
     with concurrent.futures.ThreadPoolExecutor(4) as pool:
-        diaries = list(pool.map(log_year, range(PEOPLE), people))
+        diaries = list(pool.map(log_nights, range(PEOPLE), people))
 
     households = [n % HOUSEHOLDS for n in range(PEOPLE)]
     kept = check_summary(people[0], diaries, households)
