@@ -27,6 +27,15 @@ pub spec fn are_moved_back(start: Date, end: Date, first: Date, last: Date) -> B
     and epoch_day(end) < epoch_day(first) <= epoch_day(end) + 7
 }
 
+// Neither period has more weekends than the other, and no night is on both sides.
+pub proof fn periods_are_alike(start: Date, end: Date, first: Date, last: Date) {
+  require are_moved_back(start, end, first, last)
+
+  spec (earlier, own) = (start.through(end), first.through(last))
+  claim earlier.size == own.size
+  claim every i, date in earlier { date.weekday() == own[i].weekday() and not own.has(date) }
+}
+
 // Each of the `earlier` nights is paired with the one in the same place among the summary's `own`.
 pub fn count(earlier: [Evidence], own: [Evidence]) -> Figures? {
   require earlier.size == own.size
@@ -42,7 +51,8 @@ pub fn count(earlier: [Evidence], own: [Evidence]) -> Figures? {
 }
 
 pub spec fn are_counted(figures: Figures?, earlier: [Evidence], own: [Evidence]) -> Bool {
-  (figures is none) == (every heard in earlier { heard.entries.size == 0 })
+  earlier.size == own.size
+    and (figures is none) == (every heard in earlier { heard.entries.size == 0 })
     and if figures is some(it) {
       it.total == earlier.sum(heard => heard.minutes_to_count().size)
         and it.nights_disturbed == earlier.count(heard => heard.minutes_to_count().size > 0)

@@ -106,6 +106,41 @@ pub fn for_dates(db: State, viewer: Viewer, now: Moment, first: Date?, last: Dat
   complete(summarize(start, end, period), earlier, db.street, period, db.quiet_hours.all().keys())
 }
 
+// Anyone who checks a comparison, by asking for its earlier dates, gets the same figures.
+pub proof fn comparison_can_be_checked(
+  db: State,
+  viewer: Viewer,
+  now: Moment,
+  first: Date?,
+  last: Date?,
+) {
+  claim if for_dates(db, viewer, now, first, last) returns shown
+      and shown.earlier is some(earlier)
+      and for_dates(db, viewer, now, earlier.first, earlier.last) returns asked {
+    asked.first == earlier.first
+      and asked.last == earlier.last
+      and asked.has_figures(earlier.figures)
+  }
+
+  if for_dates(db, viewer, now, first, last) returns summary
+      and summary.earlier is some(compared)
+      and for_dates(db, viewer, now, compared.first, compared.last) returns checked {
+    prove earlier_nights.are_moved_back(compared.first, compared.last, summary.first, summary.last)
+    prove checked.last == compared.last
+    prove checked.first == compared.first
+    proof counts_agree(
+      checked,
+      compared.figures,
+      evidence_between(db, viewer, compared.first, compared.last),
+      evidence_between(db, viewer, summary.first, summary.last),
+    )
+  }
+}
+
+spec fn Summary.has_figures(self, figures: earlier_nights.Figures?) -> Bool {
+  @total == (figures?.total else 0) and @nights.size == (figures?.nights_disturbed else 0)
+}
+
 // Adds all that a summary shows besides its own figures, and then its revision.
 fn complete(
   take summary: Summary,

@@ -4,6 +4,7 @@ import ./words
 
 pub view Comparison(total: Int, earlier: EarlierNights) {
   dates = words.period(earlier.first, earlier.last)
+
   <p class="comparison">
     if earlier.figures is some(figures) {
       disturbed = figures.nights_disturbed.with_noun("night", "nights")
