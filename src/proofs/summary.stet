@@ -32,11 +32,5 @@ proof fn counts_agree(
 
   prove every heard in period {
     if heard.entries.size == 0 { heard.minutes_to_count().size == 0 }
-  } by {
-    nothing_counts(heard)
   }
-}
-
-proof fn nothing_counts(heard: Evidence) {
-  claim if heard.entries.size == 0 { heard.minutes_to_count().size == 0 }
 }
