@@ -1,6 +1,6 @@
 # The Street's Noise Diary
 
-Neighbors of a loud venue each log when a disturbance began and ended, and how bad it was, or time it as it happens. Every night is drawn as a band that darkens as more households report the same minutes. A summary, to print or download, totals the quiet-hour minutes that at least two households confirm, and says how many of those were logged at the time. A coordinator can keep one as a numbered report, which never changes. [NOTES.md](NOTES.md) has the rules.
+Neighbors of a loud venue each log when a disturbance began and ended, and how bad it was, or time it as it happens. Every night is drawn as a band that darkens as more households report the same minutes. A summary, to print or download, totals the quiet-hour minutes that at least two households confirm, and says how many of those were logged at the time. It compares that total with as many earlier nights, on the same days of the week. A coordinator can keep one as a numbered report, which never changes. [NOTES.md](NOTES.md) has the rules.
 
 ## Starting it
 
@@ -65,12 +65,20 @@ The first night that the form offers, the number that it shows, and opening data
 
 The quiet hours that it states are only tested, against each night's own.
 
+**The comparison** (src/earlier_nights.stet and src/summary.stet). It's proved that:
+- Every summary that starts after the year 1 has one, whoever asks. The summary's own figures, as above, come from its own nights alone.
+- The earlier nights are its own, moved back by the fewest whole weeks that leave no night in both. There are as many, each is on the same weekday as the night that it's paired with, and none is in both periods.
+- Their total and nights disturbed count each of them once, by its own quiet hours. They're exactly what asking for the earlier dates gives.
+- It has no figures just if none of the earlier nights has an entry. Otherwise it says that the quiet hours weren't the same just if some pair of nights had different ones.
+
+The page works out how much more or less the total is. That and the wording are only tested.
+
 **Reports** (src/reports.stet). It's proved that:
-- A coordinator's request is accepted just if its last night has ended, and it has the revision of the summary that the server finds for those dates. That summary is saved whole under a new number, with the title and the street's date.
+- A coordinator's request is accepted just if its last night has ended, and it has the revision of the summary that the server finds for those dates. That summary is saved whole, with its comparison, under a new number, with the title and the street's date.
 - Anyone who may see the street can open any report, and gets what was saved, and whether it's withdrawn. Withdrawing one marks no other.
 - The nights that are listed as differing are just those between its dates whose figures today aren't the ones that are looked up in it. Today's are the night's true total and prompt minutes.
 
-A revision is a SHA-256 hash of the summary. That it changes whenever the summary does is only tested. So are looking up a night's kept figures, what's in the list, and that a report names no person or household.
+A revision is a SHA-256 hash of the summary. That it changes whenever the summary does is only tested. So are looking up a night's kept figures, what's in the list, the name of a withdrawn report's spreadsheet, that a report from before there were comparisons reads as it did, and that a report names no person or household.
 
 **Every mutation** (src/rules.stet). These are proved, and checked again on every change:
 - Only a coordinator changes the households, who lives in them and since when, the quiet hours, the street's details or someone else's name.
@@ -94,7 +102,7 @@ Those proofs don't cover rows that another release saved, so the last three rule
 
 These proofs name the routes one by one, and say nothing of how long a reply takes. The other routes, and any that's added, are only tested, by playing a scene with a note and without, and comparing all that outsiders are sent. A new route that opens a note won't compile until it's listed in src/main.stet.
 
-**Everything else is only tested,** including accounts, that the diary leaves out none of a household's entries, who sees an email address or a timer, and all of the page. Its figures, and where it draws a band, are compared with answers worked out by hand. src/access.tests tries each route as each kind of user, and searches for requests that break a rule. src/moves_model.tests compares random moves, entries and reports with a plain model. On the built server, test/full_year.py runs a year of entries, a report and a move. test/old_data.py and src/main.tests open data that earlier releases saved.
+**Everything else is only tested,** including accounts, that the diary leaves out none of a household's entries, who sees an email address or a timer, and all of the page. Its figures, and where it draws a band, are compared with answers worked out by hand. src/access.tests tries each route as each kind of user, and searches for requests that break a rule. src/moves_model.tests compares random moves, entries, reports and comparisons with a plain model. On the built server, test/full_year.py runs two years of entries, a year's summary and comparison, a report and a move. test/old_data.py and src/main.tests open data that earlier releases saved.
 
 ## The code
 Start at src/state.stet for the data, src/rules.stet for how it may change, and src/access.stet for who may see it. The page starts in site/src/app.stet, and share/ has what both sides use.
@@ -106,7 +114,7 @@ The page uses Stet's look, data tables, dialogs, menus, toasts, tooltips, combob
 ## Putting it online
 Stet's pages are experimental, and `stet doc KNOWN.pages` lists their known bugs.
 
-For a hosting service, run `stet release --verify --target x86_64-linux-gnu` and then `stet deploy docker`, which adds a Dockerfile and out/backup. Ship everything in out/, and give it these settings. `stet doc DEPLOY BACKUPS` has the rest. A release from before there were reports won't open this one's data, so going back to it takes a backup.
+For a hosting service, run `stet release --verify --target x86_64-linux-gnu` and then `stet deploy docker`, which adds a Dockerfile and out/backup. Ship everything in out/, and give it these settings. `stet doc DEPLOY BACKUPS` has the rest. A release from before there were comparisons won't open this one's data, so going back to it takes a backup.
 - HOST=0.0.0.0 serves other machines, and PORT is 8080 by default. HOSTS lists the names that people call it by, separated by commas, such as notes.example.com or a router's nas.lan or nas.fritz.box. The server refuses any other, apart from an address or a local name such as localhost.
 - STET_BEHIND_PROXY=https says that a proxy in front of it handles TLS. With no proxy, as on a local network, set it to `none`. Passwords and cookies then travel unencrypted.
 - DATA is the folder that it saves in, which has to be on a disk that lasts. After the first start, set DATA_THERE=1, so that it won't start empty if that disk is missing. Back it up with `out/backup --from FOLDER --to NEW_FOLDER`, and never with cp.
