@@ -22,15 +22,19 @@ Coordinators read every note, decide who lives in each household and from which 
 
 ## What's proved and what's tested
 
-The proofs are about the server, and about calls that return. They take Stet's store, and its word on who is calling, on trust. Those about times leave out the calendar's two ends, in the years 0 and 9999.
+The proofs are about the server, and about calls that return. They take Stet's store, and its word on who is calling, on trust. Those about times leave out the calendar's two ends, in the years 0 and 9999. That "the street's clock" is in the time zone that a coordinator chose is only tested.
 
 **Times** (share/night.stet, src/timer.stet and src/diary.stet). It's proved that:
 - A time falls in the night that began at the latest noon. Times on either side of midnight make one span, which starts and ends at just those times.
-- A timer suggests the night and the minutes that the street's clock showed when its buttons were pressed. If it's stopped in another night, it suggests no end.
-- The function that logs entries accepts every valid one. Logging, finishing a timer and correcting each save the night, times, rating and note that were given. Neither they nor deleting touch any other entry or note. Logging and correcting refuse an entry that has no minute outside the skipped hour. Deciding whether an end has passed yet is only tested.
+- A timer suggests the night and the minutes that the street's clock showed at its saved start and stop. If it's stopped in another night, it suggests no end.
+- Logging, finishing a timer and correcting each save the night, times, rating and note that were given. Neither they nor deleting touch any other entry or note.
+- The step that saves a new entry accepts every valid one.
+- An entry is refused if it's wholly within the hour that's skipped when the clocks go forward.
+
+It's only tested that an end that's still to come is refused, and that a timer saves the moments when its buttons were pressed. A timed entry's mark rests on those moments too.
 
 **Marks** (src/marks.stet, src/diary.stet and src/timer.stet). It's proved that:
-- A new entry is prompt just if the street's clock showed a time before the next night's end, or it was finished from a timer that started and stopped in its night and ran for all of its minutes. Otherwise it's late. It's saved with what that clock showed.
+- A new entry is prompt if it's saved before the next night ends, by the street's clock. It's also prompt if it's finished from a timer that started and stopped in its night, and ran for all of its minutes. Any other is late. Each is saved with the time that the clock showed.
 - A correction that keeps the night and adds no minute keeps the mark, and any other is judged by when it's saved. None makes a prompt entry late unless the page says that it gave a warning.
 - The night that the server gives the log form is never before that person's first.
 
@@ -38,11 +42,11 @@ When the form shows its warning is only tested.
 
 **A night** (src/tally.stet, src/nights.stet and src/quiet_hours.stet). It's proved that:
 - It's worked out from all the entries that are saved for it, and no others. Its quiet hours are its weekday's, in the latest agreement that has started by then.
-- The function that saves an agreement keeps each weekday's hours as given, and changes no other agreement.
+- The step that saves new quiet hours keeps each weekday's as given, and changes no other agreement. The rest of editing or removing an agreement is only tested.
 - A household counts once in a minute if any of its entries covers it and the clocks didn't skip it. Otherwise it doesn't count.
 - The total is exactly the quiet-hour minutes that two different households reported, leaving out any that the clocks skipped. So one household alone always totals 0, and no total is longer than the quiet hours.
-- The prompt minutes are exactly those of the total that two different households reported in prompt entries, which is what would be totalled if there were no others. Each stretch has the number of those that are in it.
-- The band has each reported minute once, in order, with the right number of households, and has no others. The stretches that it says count are exactly the total's minutes. Each has the worst rating of the entries that overlap it.
+- The prompt minutes are exactly those of the total that two different households reported in prompt entries, which is what would be totalled if there were no others. Each stretch of the band has the right number of them.
+- The band has each reported minute once, in order, with the right number of households, and has no other minutes. The stretches that it marks as counting are exactly the total's minutes. Each stretch has the worst rating of the entries that overlap it.
 - A page has the 28 nights up to the one that was asked for, or up to tonight, for any date since 1970.
 - Nobody who has a household or is a coordinator is refused a night, a page or a summary.
 
@@ -69,16 +73,16 @@ The quiet hours that it states are only tested, against each night's own.
 - Every summary that starts after the year 1 has one, whoever asks. The summary's own figures, as above, come from its own nights alone.
 - The earlier nights are its own, moved back by the fewest whole weeks that leave no night in both. There are as many, each is on the same weekday as the night that it's paired with, and none is in both periods.
 - Their total and nights disturbed count each of them once, by its own quiet hours. They're exactly what asking for the earlier dates gives.
-- It has no figures just if none of the earlier nights has an entry. Otherwise it says that the quiet hours weren't the same just if some pair of nights had different ones.
+- It has figures if any earlier night has an entry, and otherwise has none. With figures, it says that the quiet hours weren't the same exactly when some pair of nights had different ones.
 
 The page works out how much more or less the total is. That and the wording are only tested.
 
 **Reports** (src/reports.stet). It's proved that:
-- A coordinator's request is accepted just if its last night has ended, and it has the revision of the summary that the server finds for those dates. That summary is saved whole, with its comparison, under a new number, with the title and the street's date.
+- A coordinator can keep a summary exactly when its last night has ended, and the fingerprint that the page sends matches the summary as it stands. That summary is saved whole, with its comparison, under a new number, with the title and the street's date.
 - Anyone who may see the street can open any report, and gets what was saved, and whether it's withdrawn. Withdrawing one marks no other.
-- The nights that are listed as differing are just those between its dates whose figures today aren't the ones that are looked up in it. Today's are the night's true total and prompt minutes.
+- "Since it was kept" lists exactly those of the report's own nights whose total or prompt minutes differ today, and today's figures are right. Reading a night's old figures out of the report is only tested.
 
-A revision is a SHA-256 hash of the summary. That it changes whenever the summary does is only tested. So are looking up a night's kept figures, what's in the list, the name of a withdrawn report's spreadsheet, that a report from before there were comparisons reads as it did, and that a report names no person or household.
+The fingerprint is a SHA-256 hash. That it changes whenever the summary does, so that what's kept is what was shown, is only tested. So are the list of reports, the name of a withdrawn report's spreadsheet, and that a report from before there were comparisons reads as it did.
 
 **Every mutation** (src/rules.stet). These are proved, and checked again on every change:
 - Only a coordinator changes the households, who lives in them and since when, the quiet hours, the street's details or someone else's name.
@@ -97,12 +101,12 @@ Those proofs don't cover rows that another release saved, so the last three rule
 - Only one function can give a note's text, and it does so just for coordinators, and for those in its household who had moved in by its night. The rules also open notes, to see that a move hasn't reworded one.
 - What a note says, and whether there is one, makes no difference to anyone else's reply or refusal. That covers every query that a neighbor can call, and the four mutations that write or delete a note. No note makes a difference to a move's reply, or to what's kept as a report.
 - Writing a note puts nothing of it in the app's other tables.
-- The diary shows a neighbor only their own household's entries, from their own first night on.
+- The diary lists for a neighbor only their own household's entries, from their own first night on. That a night, a summary or a report gives away no other household's name or people is only tested.
 - A neighbor who has no household is refused each of those queries, apart from the one for their own account.
 
 These proofs name the routes one by one, and say nothing of how long a reply takes. The other routes, and any that's added, are only tested, by playing a scene with a note and without, and comparing all that outsiders are sent. A new route that opens a note won't compile until it's listed in src/main.stet.
 
-**Everything else is only tested,** including accounts, that the diary leaves out none of a household's entries, who sees an email address or a timer, and all of the page. Its figures, and where it draws a band, are compared with answers worked out by hand. src/access.tests tries each route as each kind of user, and searches for requests that break a rule. src/moves_model.tests compares random moves, entries, reports and comparisons with a plain model. On the built server, test/full_year.py runs two years of entries, a year's summary and comparison, a report and a move. test/old_data.py and src/main.tests open data that earlier releases saved.
+**Everything else is only tested,** including accounts and who becomes a coordinator, that the diary leaves out none of a household's entries, who sees an email address or a timer, and all of the page. Its figures, and where it draws a band, are compared with answers worked out by hand. src/access.tests tries each route as each kind of user, and searches for requests that break a rule. src/moves_model.tests compares random moves, entries, reports and comparisons with a plain model. On the built server, test/full_year.py runs two years of entries, a year's summary and comparison, a report and a move. test/old_data.py and src/main.tests open data that earlier releases saved.
 
 ## The code
 Start at src/state.stet for the data, src/rules.stet for how it may change, and src/access.stet for who may see it. The page starts in site/src/app.stet, and share/ has what both sides use.
