@@ -35,3 +35,36 @@ One smaller thing isn't written down anywhere: if Monday has no quiet hours, "Us
 - Invitations that were repeated, expired, disabled or withdrawn. Odd names and titles, the longest note, old names of time zones, and the calendar's ends.
 - With 20,000 entries in one night, the nights, that night and the summary each answered another household within 0.2 s.
 - In Chromium: printing in dark mode, a screen 360 pixels wide, nine locales in several time zones, and bad addresses.
+
+## 8 January 2027, a second review, at d7d71bf
+
+Dates are in Europe/London, with quiet hours from 11 PM to 7 AM.
+
+### The bug above is still there, and doesn't need a reload
+Ann fills in /log and leaves the suggested date, presses Diary, and a day later presses Back. Her note is as she left it, but "Evening of" has gone from 7 to 8 June, with no notice. That was seen in a scene.
+
+### A small bug: a diary with 30 entries says "Nothing has been logged yet."
+1. Ann has 31 entries, one for each night of December.
+2. She opens Diary and presses "Older entries", which shows the oldest alone.
+3. She deletes it.
+
+**The right answer** is her other 30 entries, or words that say there are no older ones.
+
+**What it did:** under "The diary of No. 1" it said "Nothing has been logged yet." Straight after a deletion, that reads as if the whole diary had gone. Nothing is lost, and "Latest entries" shows the 30. That was seen in a scene, and in Chromium on the built server.
+
+### For the owner to decide
+These follow README.md or NOTES.md, but could mislead or hurt someone. Each was tried.
+
+- **Someone who moves in before noon gets the last tenant's last night.** Ann logged 5 June with a note, and was moved out. At 9 AM on 6 June the form offered 5 June as Eve's first night in that household, and refused 6 June. Saved as offered, Eve could read Ann's note, and her diary offered to delete the entry. The only way around it is to wait until noon.
+- **Finishing a timer can make the entry late for good, with no warning.** Ann timed Friday from 11:05 PM to 1 AM. On Monday she finished the entry, and put 11 PM, when the noise really began. It was marked late, so the night had 0 prompt minutes, where the timer's own times would give 115. Correcting it back to 11:05 left it late. The form for a correction warns of this, but the timer's doesn't.
+- **"Keep as a report" ignores dates that are typed beside it until Show is pressed.** With November on the screen, the coordinator typed 1 to 31 December and the title "December", and pressed Enter. Report 1, "December", has November's nights, and can only be withdrawn. From the summary that opens by default, the same steps are refused with "Choose an earlier last night", though the field shows one.
+- **Giving quiet hours a first night before an older agreement's takes away all their own nights.** With one agreement from January 2025 and another from June 2026, the second was edited to start in June 2024. The total for 5 June 2026 went from 1 h to 2 h. The form said only "Totals for the nights before it won't change", though it does warn when a first night is made later.
+- **On paper, only the first page has the time axis, the key and the column headings.** On A4, a report of four weeks had 4 of its 27 bands there, and the rest overleaf with no times. Its number and "Withdrawn" are on the first page alone too.
+
+### What else was tried, with nothing found
+- In Chromium on the built server, with real key presses: dates and times typed while others log, half-cleared fields, a time zone that's typed and not picked, a double click on Remove, eight tabs at once, and typing before the script has loaded.
+- Notes stayed private through Back after signing out, another person signing in over a half-written form, and a demotion or a move under an open diary. Someone with no household was sent nothing while others logged, and repeating another person's request with its key was refused.
+- A reload or Cancel partway through a move, new quiet hours or a correction. Saving offline, and finishing a timer across lost replies and a restart.
+- Notes with control characters, leading line breaks, markup or 2,000 emoji came back unchanged from a correction.
+- With 20 households logging for two years, a year's summary answered in 0.2 s and was drawn in 1.6 s. Its spreadsheet's 9,329 rows added up to the total.
+- A data file that's cut short stops the server, with the reason. A second server on the same folder waits, and a folder that's reached by a link works. Restarting with ADMIN_EMAIL set to a neighbor's, an invited or a disabled address gave nobody the role or their access back.
