@@ -1,17 +1,19 @@
 // What becomes of an entry that's left half written.
+import calls { Edit }
 import test_tabs { BrowserTab, css }
-import server/scenarios { TestClient, wait }
+import server/scenarios { TestClient, move_clock, wait }
 import ./diary { diary_of, log }
 import ./main { play }
 import ./marks { neighbors, Neighbors }
 import ./moves { june, night_of, two_hours }
+import ./street
+import ./timer { start_timer }
 
 with scenarios
 
-// Returns the night, the times and the note.
-fn fields_of(tab: BrowserTab) -> List<Text> {
-  ["Evening of", "Began", "Ended", "Note"].map(label => tab.value(label))
-}
+const labels: List<Text> = ["Evening of", "Began", "Ended", "Note"]
+
+fn fields_of(tab: BrowserTab) -> List<Text> { labels.map(label => tab.value(label)) }
 
 type Absence = reload | diary_and_back | closed_tab
 
@@ -67,5 +69,87 @@ test "a form that wasn't touched suggests a night afresh" with test_tabs {
     expect opened.value("Evening of") == june(5)
     tab = come_back(ann, opened, each(:reload, :diary_and_back, :closed_tab), 23h)
     expect tab.value("Evening of") == june(6)
+  })
+}
+
+// ## Any way of filling it in, and of leaving it
+
+table Part | label: Str   | text: Str {
+  night    | "Evening of" | "2026-06-04"
+  no_night | "Evening of" | ""
+  began    | "Began"      | "23:00"
+  ended    | "Ended"      | "01:00"
+  note     | "Note"       | "Drums"
+}
+
+// A neighbor's entry makes an open page ask the server for its suggestion again.
+type Step = enter(Part) | rate | next_day | neighbor_logs | leave(Absence)
+type Steps = List<Step> where it.size <= 6
+
+test "once it's begun, a form changes only as it's filled in, and is saved for the night it showed" (
+  is_from_a_night: Bool,
+  steps: Steps,
+) with test_tabs {
+  set_time_limit(5m)
+  play(() => {
+    Neighbors { ann, dev, .. } = neighbors()
+    var tab = ann.open_tab(if is_from_a_night { "/log?date={june(3)}" } else { "/log" })
+    var last_night = 5, is_begun = false
+
+    // Every run ends with an absence that's long enough to change the suggestion.
+    ending: List<Step> = [:next_day, :leave(:reload)]
+    for step in steps + ending {
+      var expected = fields_of(tab)
+      match step {
+        :enter(part) => {
+          tab.type(part.label, part.text)
+          expected[labels.find(part.label) else never] = part.text
+        }
+        :rate => tab.click("Unbearable")
+        :next_day => {
+          move_clock(24h)
+          last_night += 1
+        }
+        :neighbor_logs => {
+          log(dev, two_hours(1))
+          wait(5s)
+        }
+        :leave(absence) => tab = come_back(ann, tab, absence, 1s)
+      }
+
+      if step is :enter(_) | :rate { is_begun = true }
+      if is_begun {
+        expect fields_of(tab) == expected
+      } else if step is :leave(_) {
+        expect fields_of(tab) == [june(if is_from_a_night { 3 } else { last_night }), "", "", ""]
+      }
+    }
+
+    shown = tab.value("Evening of")
+    for part in [Part.began, :ended] { tab.type(part.label, part.text) }
+    tab.click("Unbearable")
+    tab.click("Save entry")
+    expect diary_of(ann).map(it => "{it.details.night}").join(" ") == shown
+  })
+}
+
+test "a timed entry that's half written isn't put back under another night" with test_tabs {
+  play(() => {
+    Neighbors { cora, ann, .. } = neighbors()
+    started = start_timer(ann)
+    wait(10m)
+    ann.send(Server.timer.stop(started))
+    tab = ann.open_tab("/log/timed")
+    tab.type("Note", "Drums")
+    tab.reload()
+    expect fields_of(tab) == [june(5), "09:00", "09:10", "Drums"]
+
+    // It was already the afternoon there.
+    details = cora.send(Server.street.details())
+    corrected = details.map(it => street.Details { ..it, zone: "Asia/Singapore" })
+    _ = cora.send(Server.street.save(Edit.of(details, corrected)))
+    tab.reload()
+    expect fields_of(tab) == [june(6), "16:00", "16:10", ""]
+    expect tab.has_text(css("#notices"), "Drums")
   })
 }
