@@ -23,6 +23,7 @@ What's counted:
 - The total is exactly the confirmed minutes that fall in that night's quiet hours.
 - Nobody ever has entries for two households in one night, so moving doesn't let anyone confirm their own report.
 - A disturbance that crosses midnight stays in one night.
+- An entry is saved for the night that its form showed, and that night never changes by itself once someone has begun filling it in.
 - A household isn't removed while it has people or entries.
 - A minute is prompt only if it's in the total, and two different households each have an entry for which that very minute was logged or timed before the next night ended.
 - Moves and a change of time zone change no entry's mark, and nothing changes when it was first saved.
@@ -52,6 +53,8 @@ Reports:
 - If any entries would change household, the form first says how many, and that totals and who reads the notes may change. The move is refused if that isn't the number that it would take.
 - Moving someone out to no household takes no date, and moves no entries.
 - Someone who tries to log a night before their first is told which that is. The log form never suggests one. If it's opened from such a night's screen, it starts at their first night, and says so.
+- The log form suggests last night until 6 PM, and afresh each time until it's touched. From then on it comes back whole on that device, with its night, after a reload, a link or a closed tab. That lasts until it's saved, canceled or discarded, they sign out, or six months pass without its being opened. A form that was opened from a night's screen comes back only from that screen.
+- If a change of time zone gives a timer another night, what was typed to finish it is quoted after a reload, and isn't put back.
 - In data from before there were first nights, everyone has lived in their present household from the start. An entry that a move had left behind stays until its author is next moved, and they can't log its night for another household. Someone who had been moved out by then, and has no entries, is taken never to have had a household.
 - No two households have the same name, ignoring case.
 - A summary covers at most 366 nights, and none after tonight. Its "households confirming" are those that reported a minute of its total. Its "longest without a break" is within one night, and is the earliest if several are as long. The clocks going forward isn't a break.

@@ -1,6 +1,6 @@
 // What becomes of an entry that's left half written.
 import calls { Edit }
-import test_tabs { BrowserTab, css }
+import test_tabs { BrowserTab, css, TabStorageArea }
 import server/scenarios { TestClient, move_clock, wait }
 import ./diary { diary_of, log }
 import ./main { play }
@@ -69,6 +69,53 @@ test "a form that wasn't touched suggests a night afresh" with test_tabs {
     expect opened.value("Evening of") == june(5)
     tab = come_back(ann, opened, each(:reload, :diary_and_back, :closed_tab), 23h)
     expect tab.value("Evening of") == june(6)
+  })
+}
+
+test "Cancel, Discard and signing out each erase a half-written entry, and its night"
+    with test_tabs {
+  play(() => {
+    tab = neighbors().ann.open_tab("/log")
+    tab.type("Note", "Friday drums")
+    move_clock(23h)
+    tab.reload()
+    expect is_stored(tab, "Friday drums")
+
+    steps = each("Cancel", "Discard", "Account, Sign out")
+    for step in steps.split_text(", ") { tab.click(step) }
+    wait(5s)
+    expect not is_stored(tab, "Friday drums")
+    if steps.ends_with("Sign out") { return }
+    tab.visit("/log")
+    expect fields_of(tab) == [june(6), "", "", ""]
+  })
+}
+
+fn is_stored(tab: BrowserTab, text: Str) -> Bool {
+  TabStorageArea.all.any(area => {
+    tab.stored_keys(area).any(key => tab.stored(area, key)?.contains(text) == true)
+  })
+}
+
+test "a half-written entry doesn't take over the form for another night" with test_tabs {
+  play(() => {
+    tab = neighbors().ann.open_tab("/log")
+    tab.type("Note", "Friday drums")
+    tab.visit("/nights/{june(2)}")
+    tab.click("Log this night")
+    expect fields_of(tab) == [june(2), "", "", ""]
+    tab.click("Diary")
+    tab.click("Log a disturbance")
+    expect fields_of(tab) == [june(5), "", "", "Friday drums"]
+  })
+}
+
+test "saving an untouched form asks for the times and the rating, and not the night"
+    with test_tabs {
+  play(() => {
+    tab = neighbors().ann.open_tab("/log")
+    tab.click("Save entry")
+    expect tab.count(css(".field-error")) == 3 and tab.is_focused("Began")
   })
 }
 

@@ -17,8 +17,8 @@ import ./street_screen
 import ./summary_screen
 import ./welcome { Waiting, Welcome }
 
-// The page's settings, which an ordinary app leaves as they are.
-const config = site.Config {}
+// A half-written entry has a private note, which mustn't stay on a device that someone has left.
+const config = site.Config { erase_unsent_at_sign_out: true }
 
 // This takes a screen's place if there's no such address, or if a query that the screen awaits is
 // refused.

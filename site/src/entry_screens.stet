@@ -1,4 +1,5 @@
 // The screens that log a disturbance and correct one.
+import drafts
 import editing { Draft }
 import locale
 import router
@@ -13,14 +14,24 @@ import ./words
 
 view LogScreen(date: Date? = none) at "/log" in Shell {
   live likely_night = await Server.diary.likely_night(date)
-  var draft = Draft<Details>.blank().preset((edit new) => new.night.set(@likely_night))
+  live draft_name = if date is some(asked) { Text("entry for {asked}") } else { "entry" }
+
+  // The suggestion isn't a preset, which would be worked out afresh when a half-written entry came
+  // back. It's only shown until they begin, and is then kept in the draft as their typing is.
+  var draft = Draft<Details>.blank()
+
+  fn settle_night() {
+    if is_untouched(@draft.night) { @draft.night.set(@likely_night) }
+  }
 
   <title>"Log a disturbance"</title>
   <form
     class="card entry-form"
     edits={edit @draft}
-    key={1}
+    key={@draft_name}
+    on.input={settle_night()}
     on.submit={
+      settle_night()
       _ = await Server.diary.add(form)
       form.reset()
       show_saved()
@@ -32,8 +43,32 @@ view LogScreen(date: Date? = none) at "/log" in Shell {
         "Your first night in this household is {locale.date(@likely_night)}, so the form starts there, and not at {locale.date(asked)}."
       </p>
     }
-    <EntryFields entry={edit @draft}/>
+    <drafts.Autosave name={@draft_name}/>
+    <EntryFields entry={edit @draft} suggested_night={@likely_night}/>
   </form>
+}
+
+fn is_untouched(date: Draft<Date>) -> Bool { date == Draft<Date>.blank() }
+
+// Shows the suggestion until the draft has a night of its own.
+view SuggestedNightField(edit date: Draft<Date>, suggested: Date) {
+  fn enter(text: Str) {
+    // A field that's cleared mustn't look untouched, or the suggestion would fill it again.
+    if text.is_empty() {
+      editing.enter_invalid(edit @date, text)
+    } else {
+      editing.enter(edit @date, text)
+    }
+  }
+
+  <Field
+    label="Evening of"
+    type="date"
+    value={if is_untouched(@date) { Text("{suggested}") } else { @date.text() }}
+    on.input={enter(value)}
+    form-part={edit @date}
+    required
+  />
 }
 
 view TimedScreen() at "/log/timed" in Shell {
@@ -52,10 +87,11 @@ view TimedScreen() at "/log/timed" in Shell {
 view TimedForm(timing: Timing) {
   var draft = Draft<Details>.blank().preset((edit new) => fill_in(edit new, timing))
 
+  // A new time zone can change the night, and what was typed then mustn't be put back under it.
   <form
     class="card entry-form"
     edits={edit @draft}
-    key={timing.started.ms()}
+    key="{timing.started.ms()} {timing.night}"
     on.submit={
       await Server.timer.finish(timing.started, form)
       form.reset()
@@ -103,9 +139,17 @@ fn span_of(entry: Draft<Details>) -> Span? {
   night.span_between(try entry.began.value(), try entry.ended.value())
 }
 
-view EntryFields(edit entry: Draft<Details>, warns_of_lateness: Bool = false) {
+view EntryFields(
+  edit entry: Draft<Details>,
+  suggested_night: Date? = none,
+  warns_of_lateness: Bool = false,
+) {
   <div class="fields">
-    <Field label="Evening of" type="date" value={edit @entry.night} required/>
+    if suggested_night is some(suggested) {
+      <SuggestedNightField date={edit @entry.night} suggested={suggested}/>
+    } else {
+      <Field label="Evening of" type="date" value={edit @entry.night} required/>
+    }
     <Field label="Began" type="time" value={edit @entry.began} required/>
     <Field label="Ended" type="time" value={edit @entry.ended} required/>
   </div>
@@ -150,7 +194,15 @@ view EntryFields(edit entry: Draft<Details>, warns_of_lateness: Bool = false) {
     </p>
   }
   <footer>
-    <button type="button" on.click={router.push("/diary")}>"Cancel"</button>
+    <button
+      type="button"
+      on.click={
+        form.reset()
+        router.push("/diary")
+      }
+    >
+      "Cancel"
+    </button>
     <button class="primary">"Save entry"</button>
   </footer>
 }
