@@ -8,11 +8,13 @@ import ./account { joined }
 import ./diary { diary_of, heard, log }
 import ./households { home_at, move, resident, saved_home, set_home }
 import ./main { play, set_clock }
+import ./marks { neighbors, Neighbors }
 import ./nights
 import ./people { id_of }
 import ./quiet_hours { Agreement, Hours }
 import ./street { coordinator }
 import ./summary
+import ./timer { start_timer }
 
 with scenarios
 
@@ -287,6 +289,71 @@ test "a newcomer to a household that has entries starts tonight, and so does the
     expect eves.texts(css(".alert")) == [
       "Your first night in this household is Jun 10, 2026, so the form starts there, and not at Jun 5, 2026.",
     ]
+  })
+}
+
+const wait_for_noon = "Your first night in this household is June 6, 2026. You can log and start a timer from noon that day."
+
+test "a tenant who's moved in before noon gets nothing of last night, and can log from noon"
+    with test_tabs {
+  play(() => {
+    Neighbors { cora, ann, dev, .. } = neighbors()
+    anns = log(ann, two_hours(5, note: "I cried"))
+    log(dev, two_hours(5))
+    for name in ["ann", "ben"] { set_home(cora, name, none) }
+    eve = joined("eve")
+
+    tab = cora.open_tab("/people")
+    tab.click("Move eve@example.com")
+    tab.type("Lives at", "No. 1")
+    expect tab.value("First night") == june(6)
+    tab.type("First night", june(7))
+    tab.click("Save")
+    expect tab.texts(css("dialog .field-error")) == ["Their first night can't be after today."]
+    tab.type("First night", june(6))
+    tab.click("Save")
+
+    expect diary_of(eve).is_empty() and night_of(eve, 5).night.total == 120
+    expect eve.send(Server.diary.delete(Seen.of(anns))) fails e and e.kind is :not_found
+    for details in [two_hours(5), heard(june(6), "12:00", "12:30")] {
+      expect log(eve, details) fails e and e.message == wait_for_noon
+    }
+
+    eves = eve.open_tab("/", browser: "phone")
+    expect eves.texts(css(".alert")) == [
+      "Your first night in this household is Jun 6, 2026. You can log and start a timer from noon that day.",
+    ]
+    set_clock("06-06 11:59")
+    eves.click("It's loud now")
+    expect eves.screen().contains(wait_for_noon) and eve.send(Server.timer.current()) is none
+
+    set_clock(each("06-06 12:00", "06-06 13:00"))
+    eves.reload()
+    expect eves.count(css(".alert")) == 0
+    eves.click("It's loud now")
+    expect eve.send(Server.timer.current())?.night == date(june(6))
+
+    set_clock("06-06 13:00")
+    expect log(eve, heard(june(6), "12:00", "12:30")).household == "No. 1"
+    expect log(eve, two_hours(5)) fails e and e.message.ends_with("can't log an earlier one.")
+  })
+}
+
+test "a move before noon leaves last night's entry behind, unless that night is chosen"
+    with test_tabs {
+  play(() => {
+    Neighbors { cora, ann, ben, .. } = neighbors()
+    for person in [copy ann, copy ben] { log(person, two_hours(5)) }
+
+    tab = cora.open_tab("/people")
+    tab.click("Move ben@example.com")
+    tab.type("Lives at", "No. 3")
+    is_backdated = each(false, true)
+    if is_backdated { tab.type("First night", june(5)) }
+    tab.click("Save")
+    expect tab.count(css("dialog")) == 0
+    expect (diary_of(ben).size, night_of(ann, 5).night.total)
+      == if is_backdated { (1, 120) } else { (0, 0) }
   })
 }
 
