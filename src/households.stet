@@ -1,5 +1,6 @@
 // The street's households and who lives in them, which a coordinator keeps.
 import calls { Edit, Seen }
+import time { Date }
 import unicode
 import server/backend { Now, Staff, Tx }
 import server/private_rows { Private }
@@ -69,6 +70,16 @@ pub fn home_of(db: State, person_id: Str) -> Home? {
 pub data Offer { name: PlaceName, home: Home }
 
 export query offers(_: Staff, now: Now, db: State, person_id: Text) -> List<Offer> {
+  // Saving a move as it's offered never shows someone what their new household logged for a night
+  // before today.
+  spec date_shown = clock.zone_of(db).to_local(now).date
+  claim if succeeds {
+    every offer in result {
+      db.homes.row(person_id)?.household_id == offer.home.household_id
+        or hides_nights_before(db, offer.home, date_shown)
+    }
+  }
+
   (present, is_new) = (db.homes.get(person_id), not has_had_household(db, person_id))
   tonight = clock.night_at(clock.zone_of(db), now)
   db.households.all().to_list().map(((id, household)) => {
@@ -82,6 +93,16 @@ export query offers(_: Staff, now: Now, db: State, person_id: Text) -> List<Offe
 
     Offer { name: household.name, home: Home { household_id: id, first_night } }
   })
+}
+
+spec fn hides_nights_before(db: State, home: Home, date: Date) -> Bool {
+  every id: Text {
+    if db.entries.row(id) is some(entry)
+        and entry.household_id == home.household_id
+        and entry.night < date {
+      not home.first_night.has_come_by(entry.night)
+    }
+  }
 }
 
 // For someone who left before `moved_out` was kept, their entries are the only sign.

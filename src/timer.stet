@@ -59,6 +59,13 @@ fn shown(db: State, timer: Timer) -> Timing {
 
 // A second start, as from a screen that's out of date, doesn't lose the first.
 export mutation start(user: User, now: Now, edit db: State) {
+  // Nobody times a night from before their first, and anyone else who has a home may.
+  claim succeeds
+    == ((old db).homes.row(user.id) is some(home)
+      and (old db).households.row(home.household_id) is not none
+      and home.first_night.has_come_by(clock.night_at(clock.zone_of(old db), now))
+      and (old db).timers.row(user.id) is none)
+
   _ = access.home(db, access.viewer(db, user))
   if db.timers.has(user.id) {
     fail calls.invalid("You've already started timing a disturbance.")
