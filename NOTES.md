@@ -12,7 +12,7 @@ Who may see and do what:
 - Only a coordinator can change the households, who lives in them and since when, the quiet hours or the street's details.
 - A written note is seen only by coordinators, and by those in its household whose first night is no later than its night.
 - Only those who can read an entry see when it was first saved, and whether it's late.
-- People log only in their own name, for the household that they live in now, and on a night since they moved in.
+- People log only in their own name, for the household that they live in now, and on a night since they moved in. Until their first night begins, they can neither log nor start a timer.
 - Nobody but its author can change an entry or its note, not even a coordinator, except that a move changes their household.
 - A move loses no entry or note, and changes nothing but the household of that person's entries from that first night on.
 - Nobody else can delete an entry until it's *left behind*, which is when its author no longer lives in its household, or it's from before their first night there. It then still counts, nobody can edit it, and anyone who can read it can delete it.
@@ -47,8 +47,9 @@ Reports:
 - An entry includes its first minute and not its last, so 11:00 to 11:30 and 11:30 to 12:00 don't overlap. Quiet hours are the same.
 - An entry can't end in the future, by the street's clock. So nothing can be logged until a coordinator has set the street's time zone.
 - Nights before the year 2000 are refused, since such a date is a slip of the keyboard.
-- A coordinator who puts someone in a household gives their *first night* there: a date from 2000 up to tonight, or "from the start". Until noon, tonight is the night that began the day before. Changing a first night is a move to the same household.
-- The form offers tonight. For someone's first household it offers "from the start", if that household has no entries at all. For the household that they're in, it shows the night that's saved.
+- A coordinator who puts someone in a household gives their *first night* there: a date from 2000 up to today's on the street's calendar, or "from the start". Changing a first night is a move to the same household.
+- The form offers today's date. For someone's first household it offers "from the start", if that household has no entries at all. For the household that they're in, it shows the night that's saved.
+- Someone whose first night is today sees the street at once. Until noon, every screen says when they can log and start a timer, as does the refusal if they try. A timer that they had started before the move can still be stopped or discarded.
 - In a move, the person's entries for their first night and later go with them, with their notes, wherever they were logged. Bands and totals follow. Earlier entries stay where they are.
 - If any entries would change household, the form first says how many, and that totals and who reads the notes may change. The move is refused if that isn't the number that it would take.
 - Moving someone out to no household takes no date, and moves no entries.

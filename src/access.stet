@@ -4,6 +4,7 @@ import calls
 import time
 import server/backend { Staff, User }
 import server/private_rows
+import ./clock
 import ./roles
 import ./state { Entry, Home, NoteText, State }
 
@@ -40,10 +41,30 @@ pub fn staff_viewer(db: State, staff: Staff) -> Viewer {
   Viewer { id: staff.id, home: db.homes.get(staff.id), is_coordinator: true }
 }
 
-// Returns the home that the viewer logs for.
+// Refuses a coordinator who has no household.
 pub fn home(db: State, viewer: Viewer) -> Home {
   if viewer.home is some(own) and db.households.has(own.household_id) { return own }
   fail calls.forbidden("Put yourself in a household before you log anything.")
+}
+
+// Returns the first night of someone who has been moved in ahead of it, until it begins at noon.
+pub fn first_night_to_come(db: State, own: Home, now: Moment) -> time.Date? {
+  claim (result is none) == own.first_night.has_come_by(clock.night_at(clock.zone_of(db), now))
+
+  :dated(first) = own.first_night else return none
+  if clock.night_at(clock.zone_of(db), now) < first { first } else { none }
+}
+
+// Returns the viewer's home, if they may log or start a timer yet.
+pub fn home_to_log_for(db: State, viewer: Viewer, now: Moment) -> Home {
+  own = home(db, viewer)
+  if first_night_to_come(db, own, now) is some(first) {
+    fail calls.forbidden(
+      "Your first night in this household is {clock.in_words(first)}. You can log and start a timer from noon that day."
+    )
+  }
+
+  own
 }
 
 // Whether the viewer may see an entry. Anyone else only sees it counted in a band.

@@ -1,7 +1,9 @@
 // Joining, signing in, and a user's own account.
 import calls
-import server/backend { Password, Session, User }
+import time { Date }
+import server/backend { Now, Password, Session, User }
 import ../share/joining { anyone_may_join }
+import ./access
 import ./account_mail
 import ./roles
 import ./state { database, State }
@@ -10,18 +12,19 @@ pub type UserName = state.UserName
 
 pub fn name_of(db: State, user_id: Str) -> Text { db.names.get(user_id) else "" }
 
-pub data Me { name: Text, household: Text?, is_coordinator: Bool }
+pub data Me { name: Text, household: Text?, first_night_to_come: Date?, is_coordinator: Bool }
 
-export query me(user: User, db: State) -> Me {
-  household = if db.homes.get(user.id) is some(home) {
-    db.households.get(home.household_id)
+export query me(user: User, now: Now, db: State) -> Me {
+  (household, first_night_to_come) = if db.homes.get(user.id) is some(home) {
+    (db.households.get(home.household_id), access.first_night_to_come(db, home, now))
   } else {
-    none
+    (none, none)
   }
 
   Me {
     name: name_of(db, user.id),
     household: household?.name,
+    first_night_to_come,
     is_coordinator: roles.is_coordinator(user.role),
   }
 }

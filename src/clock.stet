@@ -63,6 +63,8 @@ fn moment_at(street_zone: Zone, date: Date, minute: Minute) -> Moment {
   }
 }
 
+pub fn in_words(date: Date) -> Text { zone.format("%B %-d, %Y", date.start_of_day()) }
+
 // Catches a year that was typed as 27, which a date field takes literally.
 pub fn check_year(date: Date, field: Str) {
   if date.year < 2000 {

@@ -159,6 +159,7 @@ pub fn insert(
 spec fn is_acceptable(db: State, author: Viewer, details: Details, now: Moment) -> Bool {
   author.home is some(home)
     and db.households.row(home.household_id) is not none
+    and home.first_night.has_come_by(clock.night_at(clock.zone_of(db), now))
     and home.first_night.has_come_by(details.night)
     and db.street is not none
     and details.night.year >= 2000
@@ -287,7 +288,7 @@ fn save_note(edit db: State, entry_id: Str, household_id: Str, text: NoteText) {
 }
 
 fn checked_entry(db: State, author: Viewer, details: Details, now: Moment) -> state.Entry {
-  home = access.home(db, author)
+  home = access.home_to_log_for(db, author, now)
   if db.street is none {
     fail calls.invalid("The coordinator hasn't set the street's time zone yet.")
   }
@@ -312,9 +313,8 @@ fn check_moved_in(first_night: FirstNight, date: Date) {
   claim succeeds == first_night.has_come_by(date)
 
   if first_night is :dated(first) and date < first {
-    day = zone.format("%B %-d, %Y", first.start_of_day())
     fail calls.invalid(
-      "Your first night in this household is {day}, so you can't log an earlier one.",
+      "Your first night in this household is {clock.in_words(first)}, so you can't log an earlier one.",
       field: "night",
     )
   }

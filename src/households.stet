@@ -81,14 +81,14 @@ export query offers(_: Staff, now: Now, db: State, person_id: Text) -> List<Offe
   }
 
   (present, is_new) = (db.homes.get(person_id), not has_had_household(db, person_id))
-  tonight = clock.night_at(clock.zone_of(db), now)
+  today = clock.zone_of(db).to_local(now).date
   db.households.all().to_list().map(((id, household)) => {
     first_night: FirstNight = if present is some(home) and home.household_id == id {
       home.first_night
     } else if is_new and not db.has_entries(id) {
       :from_the_start
     } else {
-      :dated(tonight)
+      :dated(today)
     }
 
     Offer { name: household.name, home: Home { household_id: id, first_night } }
@@ -194,7 +194,7 @@ spec fn is_acceptable(db: State, person_id: Str, new_home: Home?, told: Size, no
       db.households.row(household_id) is not none
         and told == db.entries_to_move(person_id, state.Home { household_id, first_night }).size
         and if first_night is :dated(date) {
-          date.year >= 2000 and date <= clock.night_at(clock.zone_of(db), now)
+          date.year >= 2000 and date <= clock.zone_of(db).to_local(now).date
         }
     }
 }
@@ -252,11 +252,8 @@ spec fn has_handed_over(
 fn checked_home(db: State, home: Home, now: Moment) -> state.Home {
   if home.first_night is :dated(date) {
     clock.check_year(date, "first_night.dated")
-    if date > clock.night_at(clock.zone_of(db), now) {
-      fail calls.invalid(
-        "Their first night can't be after tonight. Until noon, that's the night that began yesterday.",
-        field: "first_night.dated",
-      )
+    if date > clock.zone_of(db).to_local(now).date {
+      fail calls.invalid("Their first night can't be after today.", field: "first_night.dated")
     }
   }
 

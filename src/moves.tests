@@ -39,16 +39,16 @@ pub fn night_of(person: TestClient, day: Int) -> nights.NightDetail {
 
 fn notes_of(person: TestClient) -> List<Text> { diary_of(person).map(it => Text(it.details.note)) }
 
-test "a first night is from the year 2000 up to tonight, and only a coordinator gives one" {
+test "a first night is from the year 2000 up to today, and only a coordinator gives one" {
   play(() => {
-    // It's the morning of March 1, so tonight is still February 28.
+    // It's the morning of March 1, whose night hasn't begun.
     cora = london()
     ben = resident(cora, "ben", "No. 1")
     log(ben, two_hours(5))
     (home, entries) = (saved_home(cora, "ben"), diary_of(cora))
     for (first_night, reason) in [
-      ("2027-03-01", "Their first night can't be after tonight."),
-      ("9999-12-31", "Their first night can't be after tonight."),
+      ("2027-03-02", "Their first night can't be after today."),
+      ("9999-12-31", "Their first night can't be after today."),
       ("1999-12-31", "Check the year."),
     ] {
       expect move(cora, "ben", "No. 2", from: first_night) fails e and e.message.starts_with(reason)
@@ -59,10 +59,26 @@ test "a first night is from the year 2000 up to tonight, and only a coordinator 
       and e.kind is :forbidden
     expect saved_home(cora, "ben") == home and diary_of(cora) == entries
 
-    for first_night in ["2027-02-28", "2000-01-01"] {
+    for first_night in ["2027-03-01", "2027-02-28", "2000-01-01"] {
       move(cora, "ben", "No. 2", from: first_night)
       expect saved_home(cora, "ben")?.first_night == :dated(date(first_night))
     }
+  })
+}
+
+test "today is the street's date, which may not be the server's" {
+  play(() => {
+    // It's 09:00 on March 1 in UTC.
+    (zone, hours, today) =
+      each(("Pacific/Honolulu", 0h, "2027-02-28"), ("Asia/Tokyo", 7h, "2027-03-02"))
+    cora = coordinator(zone)
+    _ = (resident(cora, "ben", "No. 1"), cora.send(Server.households.add("No. 2")))
+    wait(hours)
+    offers = cora.send(Server.households.offers(id_of(cora, "ben")))
+    expect offers.first_where(it => it.name == "No. 2")?.home.first_night == :dated(date(today))
+    expect move(cora, "ben", "No. 2", from: "{night.shift(date(today), 1)}") fails e
+      and e.kind is :invalid
+    move(cora, "ben", "No. 2", from: today)
   })
 }
 
@@ -220,9 +236,9 @@ test "a coordinator sees someone's first night beside them, and changes it" with
     expect tab.count(css("dialog .field-error")) == 1
     expect saved_home(cora, "ben")?.first_night == :from_the_start
 
-    tab.type("First night", "2027-03-01")
+    tab.type("First night", "2027-03-02")
     tab.click("Save")
-    expect tab.has_text(css("dialog .field-error"), "Their first night can't be after tonight.")
+    expect tab.has_text(css("dialog .field-error"), "Their first night can't be after today.")
     tab.type("First night", june(10))
     tab.click("Save")
     expect tab.texts(css("td small")) == ["from Jun 10, 2026"]
@@ -244,10 +260,10 @@ fn offered(tab: BrowserTab, name: Str, household: Str) -> Text {
   shown
 }
 
-test "the form offers tonight, or the start for a first household that has no entries"
+test "the form offers today, or the start for a first household that has no entries"
     with test_tabs {
   play(() => {
-    (cora, tonight) = (london(), "2027-02-28")
+    (cora, today) = (london(), "2027-03-01")
     log(resident(cora, "ann", "No. 1"), two_hours(5))
     log(resident(cora, "dev", "No. 3"), two_hours(5))
     _ = (resident(cora, "ben", "No. 1"), joined("eve"), cora.send(Server.households.add("No. 2")))
@@ -255,9 +271,9 @@ test "the form offers tonight, or the start for a first household that has no en
 
     // Eve has never had a household, and Ben has, though he logged nothing.
     tab = cora.open_tab("/people")
-    expect offered(tab, "eve", "No. 2") == "the start" and offered(tab, "eve", "No. 1") == tonight
-    expect offered(tab, "eve", "No. 3") == tonight
-    expect offered(tab, "ben", "No. 2") == tonight and offered(tab, "dev", "No. 1") == tonight
+    expect offered(tab, "eve", "No. 2") == "the start" and offered(tab, "eve", "No. 1") == today
+    expect offered(tab, "eve", "No. 3") == today
+    expect offered(tab, "ben", "No. 2") == today and offered(tab, "dev", "No. 1") == today
 
     // Looking at another household doesn't lose the first night that's saved.
     tab.click("Move dev@example.com")

@@ -11,6 +11,7 @@ import ./moves { london }
 import ./nights
 import ./reports { keep_report }
 import ./summary { Summary }
+import ./timer
 
 type Who = ann | ben | cat
 type House = one | two
@@ -20,7 +21,9 @@ type Day = Int where 1 <= it <= 3
 
 type Step =
   | move_in(Who, House, Day?)
+  | move_in_today(Who, House)
   | move_out(Who)
+  | start_timer(Who)
   | log(Who, Day)
   | redate(Who, u8, Day)
   | delete(Who, u8)
@@ -35,7 +38,7 @@ data Logged { note: Text, author: Who, house: House, day: Day, saved_on: Int, is
 // It's 9 AM on the day of June that's `today`. `reports` has each night's minutes, as they were
 // kept.
 data Model {
-  homes: Map<Who, (House, Day?)> = Map(),
+  homes: Map<Who, (House, Int?)> = Map(),
   entries: List<Logged> = [],
   today: Int = 4,
   reports: List<List<(Int, Int)>> = [],
@@ -64,7 +67,7 @@ fn Model.is_left_behind(self, entry: Logged) -> Bool {
   not @is_home(entry.author, entry.house, entry.day)
 }
 
-fn june(day: Day) -> Text { "2026-06-0{day}" }
+fn june(day: Int) -> Text { "2026-06-{day.zero_pad(2)}" }
 
 fn details(day: Day, note: Str) -> diary.Details {
   heard(june(day), "23:00", "01:00", note: diary.NoteText.of(note) else never)
@@ -77,21 +80,34 @@ fn Street.as_saved(self, entry: Logged) -> diary.Entry {
   copy diary_of(@cora).first_where(it => it.details.note == entry.note) else panic("it was lost")
 }
 
+fn Street.move_in(self, edit model: Model, who: Who, house: House, first: Int?) {
+  var moved = 0
+  for edit entry in model.entries {
+    if entry.author == who and entry.day >= (first else 0) and entry.house != house {
+      entry.house = house
+      moved += 1
+    }
+  }
+
+  model.homes[who] = (house, first)
+  name = households.PlaceName.of(house.name) else never
+  from = first.map(june)
+  expect move(@cora, who.name, name, from: from) == moved
+}
+
 fn Street.take_step(self, edit model: Model, step: Step, note: Str) {
   match step {
-    :move_in(who, house, first) => {
-      var moved = 0
-      for edit entry in model.entries {
-        if entry.author == who and entry.day >= (first else 0) and entry.house != house {
-          entry.house = house
-          moved += 1
-        }
+    :move_in(who, house, first) => @move_in(edit model, who, house, first.map(day => Int(day)))
+    :move_in_today(who, house) => @move_in(edit model, who, house, copy model.today)
+    :start_timer(who) => {
+      // Today's night doesn't begin until noon.
+      is_allowed = model.homes.get(who) is some((_, first)) and (first else 0) < model.today
+      person = copy @people[Int(who)]
+      reply = person.post_call(Server.timer.start())
+      expect reply.status() < 500 and (reply.status() == 200) == is_allowed
+      if is_allowed {
+        person.send(Server.timer.discard(Seen.of(person.send(Server.timer.current()) else never)))
       }
-
-      model.homes[who] = (house, first)
-      name = households.PlaceName.of(house.name) else never
-      from = first.map(june)
-      expect move(@cora, who.name, name, from: from) == moved
     }
     :move_out(who) => {
       _ = model.homes.swap_remove(who)

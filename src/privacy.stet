@@ -63,10 +63,10 @@ fn cannot_tell<T: Owned, E: Owned>(
 
 // ## Every query that a neighbor can call
 
-pub fn account_me(user: User, edit db: State, change: NoteChange) -> ProofOnly<Bool> {
+pub fn account_me(user: User, edit db: State, change: NoteChange, now: Now) -> ProofOnly<Bool> {
   claim result
 
-  cannot_tell(user, edit db, change, it => account.me(user, it))
+  cannot_tell(user, edit db, change, it => account.me(user, now, it))
 }
 
 pub fn diary_list(

@@ -151,6 +151,8 @@ pub fn State.has_residents(self, household_id: Str) -> Bool {
 }
 
 pub fn State.has_entries(self, household_id: Str) -> Bool {
+  claim result == any id: Text { @entries.row(id)?.household_id == household_id }
+
   @entries.count_by(it => it.household, household_id) > 0
 }
 

@@ -66,7 +66,7 @@ export mutation start(user: User, now: Now, edit db: State) {
       and home.first_night.has_come_by(clock.night_at(clock.zone_of(old db), now))
       and (old db).timers.row(user.id) is none)
 
-  _ = access.home(db, access.viewer(db, user))
+  _ = access.home_to_log_for(db, access.viewer(db, user), now)
   if db.timers.has(user.id) {
     fail calls.invalid("You've already started timing a disturbance.")
   }

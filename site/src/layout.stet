@@ -1,6 +1,7 @@
 // What the screens share.
 import avatar { Avatar }
 import icons { Icon }
+import locale
 import router
 import widgets/dialog
 import widgets/menus
@@ -50,7 +51,14 @@ pub view Shell(children: view()) in Layout {
       }
       <div class="row"><AccountMenu name={@me.name}/></div>
     </header>
-    <main class="flow">children()</main>
+    <main class="flow">
+      if @me.first_night_to_come is some(first) {
+        <p class="alert screen-only">
+          "Your first night in this household is {locale.date(first)}. You can log and start a timer from noon that day."
+        </p>
+      }
+      children()
+    </main>
   </div>
 }
 
