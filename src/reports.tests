@@ -1,7 +1,7 @@
 import calls { Edit, Seen }
 import json
 import tasks
-import test_tabs { css }
+import test_tabs { BrowserTab, css }
 import server/scenarios { TestClient, becomes_true, kill, start, wait }
 import ../share/night { date }
 import ./account { joined }
@@ -197,6 +197,48 @@ test "a coordinator keeps the summary on their screen, and a neighbor lists and 
     expect texts(anns, "main > :not(.screen-only, .label)") == as_shown
     expect not anns.is_visible("Withdraw")
     for secret in ["No. 1", "No. 3", "dev"] { expect not anns.screen().contains(secret) }
+  })
+}
+
+const april_screen = "/summary?first=2026-04-01&last=2026-04-30"
+
+const show_first =
+  "Nothing was kept, since these dates aren't those of the summary that's shown. Press Show first."
+
+fn typed_in(tab: BrowserTab) -> List<Text> {
+  ["First night", "Last night", "Report title"].map(label => tab.value(label))
+}
+
+fn kept_dates(cora: TestClient) -> List<Text> {
+  cora.send(Server.reports.list()).map(it => "{it.first} {it.last}")
+}
+
+test "nothing is kept while a date field differs from the summary that's shown" with test_tabs {
+  set_time_limit(2m)
+  play(() => {
+    cora = neighbors(at: "07-02 15:00").cora
+    tab = cora.open_tab(each(april_screen, "/summary"))
+    (first, last) = each(
+      (Text("2026-05-01"), Text("2026-05-31")),
+      ("2026-04-02", tab.value("Last night")),
+      (tab.value("First night"), "2026-05-31"),
+      ("", tab.value("Last night")),
+      (tab.value("First night"), ""),
+    )
+    if first != tab.value("First night") { tab.type("First night", first) }
+    if last != tab.value("Last night") { tab.type("Last night", last) }
+    tab.type("Report title", "May")
+    tab.click("Keep as a report")
+    expect kept_dates(cora).is_empty() and tab.is_visible(show_first)
+    expect typed_in(tab) == [first, last, "May"]
+
+    tab.type("First night", "2026-05-01")
+    tab.type("Last night", "2026-05-31")
+    tab.click("Show")
+    expect not tab.is_visible(show_first)
+    tab.type("Report title", "May")
+    tab.click("Keep as a report")
+    expect tab.address() == "/reports/1" and kept_dates(cora) == ["2026-05-01 2026-05-31"]
   })
 }
 
