@@ -242,6 +242,60 @@ test "nothing is kept while a date field differs from the summary that's shown" 
   })
 }
 
+table Typed | text: Str {
+  april     | "2026-04-01"
+  april_end | "2026-04-30"
+  may       | "2026-05-01"
+  cleared   | ""
+  future    | "2026-12-01"
+}
+
+type Press = first(Typed) | last(Typed) | show | back | reload
+type Presses = List<Press> where it.size <= 5
+
+test "a report is kept just when the fields have the dates that are shown, and has those dates" (
+  presses: Presses,
+) with test_tabs {
+  set_time_limit(5m)
+  play(() => {
+    cora = neighbors(at: "07-02 15:00").cora
+    tab = cora.open_tab(april_screen)
+    for press in presses {
+      match press {
+        :first(typed) => tab.type("First night", typed.text)
+        :last(typed) => tab.type("Last night", typed.text)
+        :show => tab.click("Show")
+        :back => if tab.address() != april_screen { tab.back() }
+        :reload => tab.reload()
+      }
+    }
+
+    // The spreadsheet is named for the dates of the summary that's shown.
+    tab.click("Spreadsheet")
+    (first, last) = (tab.value("First night"), tab.value("Last night"))
+    is_shown = tab.downloads()[0].name == "noise-{first}-to-{last}.csv"
+    has_ended = last < "2026-07-02"
+    tab.type("Report title", "Meeting")
+    tab.click("Keep as a report")
+    expect kept_dates(cora).join(", ") == if is_shown and has_ended { "{first} {last}" } else { "" }
+    expect tab.is_visible(show_first) == not is_shown
+  })
+}
+
+test "nothing is kept while the summary that Show asked for is on its way" with test_tabs {
+  play(() => {
+    cora = neighbors(at: "07-02 15:00").cora
+    tab = cora.open_tab(april_screen)
+    tab.type("Last night", "2026-05-31")
+    tab.type("Report title", "Spring")
+    tab.set_network(:late_request(5s), only: "between")
+    tab.click("Show")
+    tab.click("Keep as a report")
+    wait(20s)
+    expect kept_dates(cora) == []
+  })
+}
+
 test "a press on Keep is stopped by a change that the screen doesn't show yet, or has just shown"
     with test_tabs {
   play(() => {
