@@ -36,6 +36,7 @@ The comparison with earlier nights:
 
 Reports:
 - Only a coordinator keeps or withdraws one. They're numbered from 1, with no gaps.
+- A report has the dates that were in the fields when it was kept.
 - Once kept, a report never changes, except to be marked withdrawn, which is for good. It's never deleted.
 - Apart from the title that a coordinator types, a report shows no person, household or note.
 
@@ -71,6 +72,7 @@ Reports:
 - If nobody has an entry for any of the earlier nights, the comparison gives their dates, and says only that nothing was logged. Any entry is enough for a comparison, even one that adds nothing to the total.
 - A summary has no comparison if its earlier nights would begin before the calendar does, in the year 0.
 - A report has a title of up to 80 characters that isn't blank, all that the summary showed, and the date on the street's calendar when it was kept. It's refused if its last night hasn't ended, or if anything in the summary has changed since it was shown, including a name, the quiet hours or the comparison.
+- While either date field differs from the summary that's shown, or is blank, "Keep as a report" keeps nothing, and says to press Show first. What was typed stays, and the title also outlasts Show.
 - A report keeps its comparison as it was shown. One that was kept before there were comparisons has none, and no sentence about them in "How this was counted".
 - A withdrawn report's spreadsheet keeps its contents, and its file name ends in "-withdrawn.csv".
 - Under a report, on screen only, is each night between its dates whose total or prompt minutes differ today. Its earlier nights aren't listed. Its nights stay open to logging and correcting.

@@ -174,6 +174,7 @@ test "a coordinator keeps the summary on their screen, and a neighbor lists and 
     tab.type("First night", june(1))
     tab.type("Last night", june(30))
     tab.click("Show")
+    expect not tab.screen().contains("Its last night doesn't end until noon.")
     tab.type("Report title", " ")
     tab.click("Keep as a report")
     expect tab.is_visible("Enter a title of up to 80 characters.")
@@ -224,6 +225,7 @@ test "nothing is kept while a date field differs from the summary that's shown" 
       (tab.value("First night"), "2026-05-31"),
       ("", tab.value("Last night")),
       (tab.value("First night"), ""),
+      (tab.value("First night"), "20260-04-30"),
     )
     if first != tab.value("First night") { tab.type("First night", first) }
     if last != tab.value("Last night") { tab.type("Last night", last) }
@@ -235,8 +237,8 @@ test "nothing is kept while a date field differs from the summary that's shown" 
     tab.type("First night", "2026-05-01")
     tab.type("Last night", "2026-05-31")
     tab.click("Show")
-    expect not tab.is_visible(show_first)
-    tab.type("Report title", "May")
+    expect not tab.is_visible(show_first) and tab.texts(css("#notices > *")) == []
+    expect typed_in(tab) == ["2026-05-01", "2026-05-31", "May"]
     tab.click("Keep as a report")
     expect tab.address() == "/reports/1" and kept_dates(cora) == ["2026-05-01 2026-05-31"]
   })
@@ -319,6 +321,7 @@ test "a press on Keep is stopped by a change that the screen doesn't show yet, o
     if not is_pressed_first { tab.click("Keep as a report") }
     expect cora.send(Server.reports.list()).is_empty()
     expect texts(tab, ".headline strong") == ["1 h 30 min"]
+      and tab.has_text(css(".form-error"), "changed")
 
     tab.set_network(each(:ok, :lost_reply(1)))
     tab.click("Keep as a report")

@@ -11,13 +11,36 @@ import ./summary_sheet { SummarySheet }
 view SummaryScreen(first: Date? = none, last: Date? = none) at "/summary" in Shell {
   live me = await Server.account.me()
   live report = await Server.summary.between(first, last)
+  live shown = Dates { first: @report.first, last: @report.last }
+  var typed = @shown
+  var is_typing = false
+
+  // The dates that Show asked for stay until their summary has come, so that Keep can't take the
+  // old one for it.
+  task fill_in_dates {
+    restart on first, last, @shown
+
+    if not @is_typing { @typed = @shown }
+  }
+
+  fn show(asked: Dates) {
+    Dates { first: some(one), last: some(other) } = asked else return
+    (from, until) = (min(one, other), max(one, other))
+    @is_typing = false
+    if first == from and last == until { @typed = @shown }
+    router.push("/summary?first={from}&last={until}")
+  }
 
   <title>"Summary"</title>
   <SummarySheet report={@report}>
     <div class="row controls screen-only">
-      <PeriodForm report={@report}/>
+      <form class="row" on.input={@is_typing = true} on.submit={show(form)}>
+        <Field label="First night" name="first" type="date" value={edit @typed.first} required/>
+        <Field label="Last night" name="last" type="date" value={edit @typed.last} required/>
+        <button>"Show"</button>
+      </form>
       if @me.is_coordinator {
-        <KeepForm report={@report} key="{@report.first} {@report.last}"/>
+        <KeepForm report={@report} is_as_typed={@typed == @shown}/>
       }
     </div>
     if first is some(asked) and asked != @report.first {
@@ -28,36 +51,41 @@ view SummaryScreen(first: Date? = none, last: Date? = none) at "/summary" in She
   </SummarySheet>
 }
 
-view PeriodForm(report: Summary) {
-  fn show(first: Date, last: Date) {
-    router.push("/summary?first={min(first, last)}&last={max(first, last)}")
+// What the two date fields have.
+data Dates { first: Date?, last: Date? }
+
+// This keeps its title when other dates are shown, but not the reason why the last ones weren't
+// kept.
+view KeepForm(report: Summary, is_as_typed: Bool) {
+  live decision = calls.deciding_on(report.revision)
+  var refusal: Text? = none
+
+  task forget_refusal {
+    restart on report.first, report.last, is_as_typed
+
+    @refusal = none
   }
 
   <form
     class="row"
     on.submit={
-      show(form)
-      form.reset()
-    }
-  >
-    <Field label="First night" name="first" type="date" value={report.first} required/>
-    <Field label="Last night" name="last" type="date" value={report.last} required/>
-    <button>"Show"</button>
-  </form>
-}
+      if not is_as_typed {
+        @refusal = "Nothing was kept, since these dates aren't those of the summary that's shown. Press Show first."
+        return
+      }
 
-view KeepForm(report: Summary) {
-  live decision = calls.deciding_on(report.revision)
+      @refusal = none
+      number = await Server.reports.keep(report.first, report.last, @decision.seen, form) catch e {
+        @refusal = e.message
+        return
+      }
 
-  <form
-    class="row"
-    on.submit={
-      number = await Server.reports.keep(report.first, report.last, @decision.seen, form)
       form.reset()
       router.push("/reports/{number}")
     }
   >
     <Field label="Report title" name="title" placeholder="July meeting" required/>
     <button>"Keep as a report"</button>
+    if @refusal is some(reason) { <p class="form-error" role="alert">{reason}</p> }
   </form>
 }
