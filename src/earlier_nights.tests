@@ -7,6 +7,7 @@ import ./households { move }
 import ./main { play }
 import ./marks { neighbors, Neighbors }
 import ./quiet_hours { Agreement, Hours }
+import ./reports { keep_report }
 import ./summary { Summary }
 
 with scenarios
@@ -221,5 +222,58 @@ test "the clocks going forward shortens an earlier night, but doesn't change its
       "3 h",
       "The earlier nights, Mar 28, 2026 to Mar 28, 2026, totalled 2 h, with 1 night disturbed. This summary's total is 1 h more.",
     ]
+  })
+}
+
+// Ann and Dev have each logged two hours on every night from May 29 to June 28.
+fn new_diary() -> Neighbors {
+  street = street_in_july()
+  for person in [copy street.ann, copy street.dev] {
+    for day in date("2026-05-29").through(date("2026-06-28")) {
+      log(person, heard("{day}", "23:00", "01:00"))
+    }
+  }
+
+  street
+}
+
+const june_rise = "The earlier nights, May 4, 2026 to May 31, 2026, totalled 6 h, with 3 nights disturbed. This summary's total is 50 h more."
+const since_may_29 = "{june_rise} Nothing was logged before May 29, 2026, which leaves 25 of the 28 earlier nights without a record."
+
+test "a comparison says how many of its earlier nights are from before the diary began"
+    with test_tabs {
+  play(() => {
+    tab = new_diary().ann.open_tab("/")
+    expect read_summary(tab, "06-05", "06-05") == [
+      "2 h",
+      "The earlier nights, May 29, 2026 to May 29, 2026, totalled 2 h, with 1 night disturbed. This summary's total is the same.",
+    ]
+    expect read_summary(tab, "06-01", "06-01")
+      == ["2 h", "Nothing was logged for the earlier nights, May 25, 2026 to May 25, 2026."]
+    expect read_summary(tab, "06-01", "06-28") == ["56 h", since_may_29]
+    tab.set_printing(true)
+    expect tab.is_visible(since_may_29)
+  })
+}
+
+test "anybody's entry makes the diary begin earlier, but not in a report that's been kept"
+    with test_tabs {
+  play(() => {
+    Neighbors { cora, ben, dev, .. } = new_diary()
+    shown = summary_of(cora, "06-01", "06-28")
+    keep_report(cora, shown)
+    tab = dev.open_tab("/")
+
+    log_nights(ben, ["05-10"])
+    expect read_summary(tab, "06-01", "06-28") == [
+      "56 h",
+      "{june_rise} Nothing was logged before May 10, 2026, which leaves 6 of the 28 earlier nights without a record.",
+    ]
+    expect keep_report(cora, shown) fails e and e.code == "changed_elsewhere"
+
+    log_nights(ben, ["05-04"])
+    expect read_summary(tab, "06-01", "06-28") == ["56 h", june_rise]
+    tab.visit("/reports/1")
+    expect texts(tab, ".comparison") == [since_may_29]
   })
 }

@@ -80,3 +80,30 @@ test "a report from before there were comparisons reads as it did" with scenario
     expect texts(tab, ".comparison strong") == ["2 h less"] and tab.count(css(".method p")) == 3
   })
 }
+
+// The release before a comparison said when the diary began wrote test/before_unrecorded_nights.
+// Ann and Dev have each logged 23:00 to 01:00 from May 29 to June 28, 2026, and June 1 to 28 has
+// been kept as report 1.
+const compared_first_log: [u8] = embed "../test/before_unrecorded_nights/state.0"
+const compared_second_log: [u8] = embed "../test/before_unrecorded_nights/state.1"
+const compared_log_end: [u8] = embed "../test/before_unrecorded_nights/state.end"
+
+test "a report that didn't say when the diary began still doesn't" with scenarios, test_tabs {
+  files: [(Str, [u8])] = [
+    ("data/state.0", compared_first_log),
+    ("data/state.1", compared_second_log),
+    ("data/state.end", compared_log_end),
+  ]
+
+  settings: [Str] = ["ADMIN_EMAIL=cleo@example.com", "ADMIN_PASSWORD=a-password"]
+  scenarios.run(main, settings: settings, files: files, () => {
+    tab = signed_in("cleo").open_tab("/reports/1")
+    expect texts(tab, ".headline strong, .comparison") == [
+      "56 h",
+      "The earlier nights, May 4, 2026 to May 31, 2026, totalled 6 h, with 3 nights disturbed. This summary's total is 50 h more.",
+    ]
+
+    tab.visit("/summary?first=2026-06-01&last=2026-06-28")
+    expect tab.has_text(css(".comparison"), "Nothing was logged before May 29, 2026")
+  })
+}
