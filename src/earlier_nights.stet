@@ -3,9 +3,18 @@ import time { Date, epoch_day }
 import ./tally { Evidence }
 
 // `figures` is none if nobody has an entry for any of them. A report saves this.
-pub data EarlierNights { first: Date, last: Date, figures: Figures? }
+pub data EarlierNights {
+  first: Date,
+  last: Date,
+  figures: Figures?,
+  unrecorded: Unrecorded? = none,
+}
 
 pub data Figures { total: Int, nights_disturbed: Int, has_other_quiet_hours: Bool }
+
+// How many of the nights behind those figures are from before the diary began. A report that was
+// kept before this was counted has none.
+pub data Unrecorded { diary_began: Date, nights: Int }
 
 // Returns the first and last of a summary's earlier nights, or none if the calendar has no room for
 // them.

@@ -184,6 +184,13 @@ pub fn State.entries_to_move(self, user_id: Str, home: Home) -> List<Text> {
   })
 }
 
+// Whether this is the earliest night for which anybody has an entry.
+pub spec fn State.begins_on(self, date: Date) -> Bool {
+  (any id: Text { @entries.row(id)?.night == date }) and every id: Text {
+    if @entries.row(id) is some(saved) { date <= saved.night }
+  }
+}
+
 // Whether these are all of a night's saved entries, and no others.
 pub spec fn State.has_on_night(self, date: Date, found: [Entry]) -> Bool {
   none_missing = every id: Text {

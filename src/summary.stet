@@ -72,6 +72,7 @@ export query between(user: User, now: Now, db: State, first: Date?, last: Date?)
       )
   }
 
+  claim if succeeds and result.earlier is some(earlier) { owns_up_to_unrecorded(db, earlier) }
   claim if succeeds and result.first.year >= 2 { result.earlier is not none }
 
   // The dates are as asked, unless they're after tonight, backward or over a year apart.
@@ -231,6 +232,20 @@ spec fn Summary.adds_up(self, period: [Evidence]) -> Bool {
 spec fn Summary.owns_up(self, period: [Evidence]) -> Bool {
   @has_unmarked_entries == any heard in period {
     any entry in heard.entries { entry.mark is :unmarked }
+  }
+}
+
+// Figures are given without a caveat only if the diary had begun by the first of their nights.
+spec fn owns_up_to_unrecorded(db: State, earlier: EarlierNights) -> Bool {
+  if earlier.unrecorded is some(gap) {
+    earlier.figures is not none
+      and db.begins_on(gap.diary_began)
+      and earlier.first < gap.diary_began <= earlier.last
+      and gap.nights == epoch_day(gap.diary_began) - epoch_day(earlier.first)
+  } else {
+    earlier.figures is none or any id: Text {
+      db.entries.row(id) is some(saved) and saved.night <= earlier.first
+    }
   }
 }
 
