@@ -69,11 +69,12 @@ Reports:
 - A summary states the quiet hours of its own nights in words, with dates if they changed along the way.
 - A summary's *earlier nights* are its own, moved back by the fewest whole weeks that leave no night in both. Under its headline, on screen and on paper, it gives their dates, their total, how many were disturbed, and by how long its own total is more or less, or that it's the same. There's no percentage, prompt minutes aren't compared, and none of this is in the spreadsheet.
 - Each earlier night is counted by its own quiet hours. The comparison says that the quiet hours weren't the same if any night's differ from those of the night that it's paired with, or only one of the two has any. That goes by the times on the clock, so neither a change of the clocks nor a new agreement with the same hours counts.
+- The diary *begins* on the earliest night for which anybody has an entry. If a comparison has figures, and some of its earlier nights are before that, it adds that nothing was logged before that date, and how many of the earlier nights that leaves without a record. That's on screen and on paper, and changes no figure.
 - If nobody has an entry for any of the earlier nights, the comparison gives their dates, and says only that nothing was logged. Any entry is enough for a comparison, even one that adds nothing to the total.
 - A summary has no comparison if its earlier nights would begin before the calendar does, in the year 0.
 - A report has a title of up to 80 characters that isn't blank, all that the summary showed, and the date on the street's calendar when it was kept. It's refused if its last night hasn't ended, or if anything in the summary has changed since it was shown, including a name, the quiet hours or the comparison.
 - While either date field differs from the summary that's shown, or is blank, "Keep as a report" keeps nothing, and says to press Show first. What was typed stays, and the title also outlasts Show.
-- A report keeps its comparison as it was shown. One that was kept before there were comparisons has none, and no sentence about them in "How this was counted".
+- A report keeps its comparison as it was shown. One that was kept before there were comparisons has none, and no sentence about them in "How this was counted". One that was kept before they said when the diary began doesn't say so.
 - A withdrawn report's spreadsheet keeps its contents, and its file name ends in "-withdrawn.csv".
 - Under a report, on screen only, is each night between its dates whose total or prompt minutes differ today. Its earlier nights aren't listed. Its nights stay open to logging and correcting.
 - Each person has one timer, which only they can see or touch. What it times counts only once they finish the entry. A press or a form that was meant for an earlier timer is refused.

@@ -131,3 +131,14 @@ pub fn entries_to_tally(db: State, _viewer: Viewer, date: time.Date) -> List<Ent
 
   db.entries.all_with_key(it => it.night, date).values()
 }
+
+// The earliest night for which anybody has an entry, which every viewer can find from the bands.
+pub fn first_logged_night(db: State, _viewer: Viewer) -> time.Date? {
+  claim if result is some(date) {
+    db.begins_on(date)
+  } else {
+    every id: Text { db.entries.row(id) is none }
+  }
+
+  db.entries.all_by(it => it.night).limit(1).values().first()?.night
+}

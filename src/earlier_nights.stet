@@ -59,6 +59,12 @@ pub fn count(earlier: [Evidence], own: [Evidence]) -> Figures? {
   }
 }
 
+// Returns none if the diary had begun by the `first` of the earlier nights.
+pub fn unrecorded(first: Date, diary_began: Date) -> Unrecorded? {
+  if diary_began <= first { return none }
+  Unrecorded { diary_began, nights: diary_began.day_number() - first.day_number() }
+}
+
 pub spec fn are_counted(figures: Figures?, earlier: [Evidence], own: [Evidence]) -> Bool {
   earlier.size == own.size
     and (figures is none) == (every heard in earlier { heard.entries.size == 0 })

@@ -4,7 +4,7 @@ import calls { Edit, Seen }
 import server/scenarios { TestClient }
 import ../share/night { date }
 import ./diary { diary_of, heard }
-import ./earlier_nights { EarlierNights, Figures }
+import ./earlier_nights { EarlierNights, Figures, Unrecorded }
 import ./households { move, resident, set_home }
 import ./main { play, set_clock }
 import ./moves { london }
@@ -222,11 +222,23 @@ fn Street.expect_comparison(self, model: Model) {
     has_other_quiet_hours: false,
   }
 
+  began = model.entries.map(it => it.day).min() else 1
+  unrecorded = Unrecorded { diary_began: date(june(began)), nights: days.count(day => day < began) }
   expect @cora.send(Server.summary.between(date("2026-06-08"), date("2026-06-10"))).earlier
     == EarlierNights {
       first: date(june(1)),
       last: date(june(3)),
       figures: if model.entries.is_empty() { none } else { figures },
+      unrecorded: if unrecorded.nights == 0 { none } else { unrecorded },
+    }
+
+  // These earlier nights start two before any that the model can log.
+  wider = @cora.send(Server.summary.between(date("2026-06-06"), date("2026-06-10"))).earlier
+  expect wider?.unrecorded
+    == if model.entries.is_empty() {
+      none
+    } else {
+      Unrecorded { ..unrecorded, nights: unrecorded.nights + 2 }
     }
 }
 

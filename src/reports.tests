@@ -442,7 +442,7 @@ test "a report keeps its comparison, whatever becomes of the earlier nights" wit
 
     tab = ann.open_tab("/reports/1")
     expect texts(tab, ".comparison") == [
-      "The earlier nights, Apr 27, 2026 to May 26, 2026, totalled 3 h, with 1 night disturbed. This summary's total is 1 h less.",
+      "The earlier nights, Apr 27, 2026 to May 26, 2026, totalled 3 h, with 1 night disturbed. This summary's total is 1 h less. Nothing was logged before May 1, 2026, which leaves 4 of the 30 earlier nights without a record.",
     ]
     expect tab.is_visible("None of its nights has a different total or prompt minutes today.")
     tab.visit(june_screen)

@@ -98,13 +98,35 @@ pub fn for_dates(db: State, viewer: Viewer, now: Moment, first: Date?, last: Dat
   start = max(min(asked_start, end), night.shift(end, 1 - max_nights))
 
   period = evidence_between(db, viewer, start, end)
-  earlier = earlier_nights.dates(start, end).map(((from, until)) => EarlierNights {
-    first: from,
-    last: until,
-    figures: earlier_nights.count(evidence_between(db, viewer, from, until), period),
-  })
+  earlier = earlier_nights.dates(start, end)
+    .map(((from, until)) => compare(db, viewer, from, until, period))
 
   complete(summarize(start, end, period), earlier, db.street, period, db.quiet_hours.all().keys())
+}
+
+// Counts the earlier nights from `first` to `last`, which are paired with the summary's `own`.
+fn compare(db: State, viewer: Viewer, first: Date, last: Date, own: [Evidence]) -> EarlierNights {
+  claim result.first == first and result.last == last
+  claim earlier_nights.are_counted(result.figures, evidence_between(db, viewer, first, last), own)
+  claim owns_up_to_unrecorded(db, result)
+
+  period = evidence_between(db, viewer, first, last)
+  figures = earlier_nights.count(period, own)
+
+  // If there are figures, one of these nights has an entry, so the diary had begun by the last.
+  prove every heard in period {
+    if heard.entries.size > 0 {
+      heard.entries[0].night <= last and any id: Text { db.entries.row(id) == heard.entries[0] }
+    }
+  }
+
+  unrecorded = if figures is not none and access.first_logged_night(db, viewer) is some(began) {
+    earlier_nights.unrecorded(first, began)
+  } else {
+    none
+  }
+
+  EarlierNights { first, last, figures, unrecorded }
 }
 
 // Anyone who checks a comparison, by asking for its earlier dates, gets the same figures.

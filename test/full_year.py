@@ -91,6 +91,14 @@ def check_summary(reader, diaries, households):
     return summary
 
 
+def check_unrecorded_nights(reader):
+    """A year that's 100 days earlier is compared with 100 nights from before the diary began."""
+    end = last - datetime.timedelta(days=100)
+    first = end - datetime.timedelta(days=NIGHTS - 1)
+    earlier = timed(reader, "summary/between", first=str(first), last=str(end))["earlier"]
+    assert earlier["unrecorded"] == {"diary_began": logged_dates[0], "nights": 100}, earlier
+
+
 def check_report(reader, kept, today):
     assert timed(reader, "reports/one", number=1)["summary"] == kept
     then, now = ({night["date"]: night["total"] for night in it["nights"]} for it in [kept, today])
@@ -106,6 +114,7 @@ with running_server():
 
     households = [n % HOUSEHOLDS for n in range(PEOPLE)]
     kept = check_summary(people[0], diaries, households)
+    check_unrecorded_nights(people[0])
     timed(signed_in("cora"), "reports/keep",
           first=dates[0], last=dates[-1], revision=kept["revision"], title="The year")
     move_in_with("Person 7", "Person 6")
