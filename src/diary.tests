@@ -246,6 +246,27 @@ test "a neighbor logs last night, corrects it, and deletes it" with test_tabs {
   })
 }
 
+test "deleting the only older entry doesn't say that the diary is empty" with test_tabs {
+  play(() => {
+    cora = london()
+    (ann, dev) = (resident(cora, "ann", "No. 1"), resident(cora, "dev", "No. 3"))
+    for day in 1..=31 {
+      log(ann, heard("2026-05-{day.zero_pad(2)}", "23:00", "01:00"))
+    }
+
+    tab = ann.open_tab("/diary")
+    tab.click("Older entries")
+    expect texts(tab, "main h2") == ["Friday night, May 1, 2026"]
+    tab.click(css(".delete"))
+    tab.click("Delete entry")
+    expect texts(tab, ".empty") == ["There are no older entries."]
+    tab.click("Latest entries")
+    expect tab.count(css(".entries li")) == 30 and tab.count(css(".empty")) == 0
+    expect texts(dev.open_tab("/diary", browser: "phone"), ".empty")
+      == ["Nothing has been logged yet."]
+  })
+}
+
 test "the form offers last night until the evening, and explains a time that's still to come"
     with test_tabs {
   play(() => {
