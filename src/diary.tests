@@ -267,6 +267,31 @@ test "deleting the only older entry doesn't say that the diary is empty" with te
   })
 }
 
+test "on any page, the diary says that nothing has been logged only if that's so" with test_tabs {
+  set_time_limit(2m)
+  play(() => {
+    cora = london()
+    (ann, dev) = (resident(cora, "ann", "No. 1"), resident(cora, "dev", "No. 3"))
+    start = night.date("2026-01-01")
+    log(dev, heard("{start}", "23:00", "01:00"))
+    logged =
+      List.filled_by(61, i => log(ann, heard("{night.shift(start, i32(-i))}", "23:00", "01:00")))
+
+    // Her diary shrinks from its oldest end, under a tab that's on one of its three pages.
+    (tab, page) = (ann.open_tab("/diary"), each(0..3))
+    for _ in 0..page { tab.click("Older entries") }
+    for left in reverse 0..logged.size {
+      ann.send(Server.diary.delete(Seen.of(logged[left])))
+      if left % 30 > 1 { continue }
+      tab.reload()
+      is_page_empty = left <= page * 30
+      expect tab.count(css(".empty")) == if is_page_empty { 1 } else { 0 }
+      expect tab.is_visible("Nothing has been logged yet.") == (left == 0 and page == 0)
+      expect tab.is_visible("Latest entries") == (page > 0)
+    }
+  })
+}
+
 test "the form offers last night until the evening, and explains a time that's still to come"
     with test_tabs {
   play(() => {
