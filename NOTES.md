@@ -63,6 +63,7 @@ Reports:
 - An entry is marked *prompt* if it's saved before the next night ends, by the street's clock, and otherwise *late*. For Friday night that's before noon on Sunday. Late entries count in bands and totals like any others.
 - An entry that's finished from a timer is also prompt if the timer was stopped in the night that it started, and the entry is for that night and within the minutes timed. Those run from the minute that the street's clock showed at the start to the one that it showed at the stop.
 - A correction that keeps the night and adds no minute keeps the entry's mark. Any other is judged afresh by when it's saved, even if the entry was timed. One that would make a prompt entry late is refused unless the form has warned of that.
+- The diary lists 30 entries to a page. If a page of older ones is empty, it says "There are no older entries.", and still offers the latest.
 - When an entry was first saved is kept as the street's clock showed it then.
 - Entries from before there were marks have no mark or time, and are neither prompt nor late. A summary says so if any of its nights has one, whether or not it's in the total. A correction that's judged afresh gives such an entry a mark, but no time.
 - *Prompt minutes* are those that would be totalled if only prompt entries existed. They're beside the total on the summary, for each of its nights and on a night's own screen, and are the spreadsheet's last column.

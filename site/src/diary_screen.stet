@@ -31,7 +31,11 @@ view DiaryScreen(before: Text? = none) at "/diary" in Shell {
   if @me.household is none {
     <p>"To log noise yourself, "<a href="/people">"put yourself in a household"</a>"."</p>
   }
-  if @dates.is_empty() { <p class="empty">"Nothing has been logged yet."</p> }
+  if @dates.is_empty() {
+    <p class="empty">
+      if before is none { "Nothing has been logged yet." } else { "There are no older entries." }
+    </p>
+  }
   for date in @dates key date {
     <section>
       <h2><a href="/nights/{date}">{words.long_night(date)}</a></h2>
