@@ -1,7 +1,7 @@
 # Notes
 
 ## Open questions
-- **Should a comparison say that the summary's last night isn't over?** It doesn't, since the ticket doesn't ask for that. The summary that opens by default ends tonight, so it sets a night that's still going, or is yet to be logged, against a whole one, and leans toward "less". A report can't include tonight.
+None.
 
 ## Rules that must always hold
 Who may see and do what:
@@ -55,15 +55,15 @@ Reports:
 - If any entries would change household, the form first says how many, and that totals and who reads the notes may change. The move is refused if that isn't the number that it would take.
 - Moving someone out to no household takes no date, and moves no entries.
 - Someone who tries to log a night before their first is told which that is. The log form never suggests one. If it's opened from such a night's screen, it starts at their first night, and says so.
-- The log form suggests last night until 6 PM, and afresh each time until it's touched. From then on it comes back whole on that device, with its night, after a reload, a link or a closed tab. That lasts until it's saved, canceled or discarded, they sign out, or six months pass without its being opened. A form that was opened from a night's screen comes back only from that screen.
+- The log form suggests last night until 6 PM, and afresh each time until it's touched. From then on it comes back whole on that device, with its night, after a reload, a link or a closed tab. That lasts until it's saved, canceled or discarded, their session ends, or six months pass without its being opened. A form that was opened from a night's screen comes back only from that screen. A second tab starts afresh, and offers to continue the first's.
 - If a change of time zone gives a timer another night, what was typed to finish it is quoted after a reload, and isn't put back.
 - In data from before there were first nights, everyone has lived in their present household from the start. An entry that a move had left behind stays until its author is next moved, and they can't log its night for another household. Someone who had been moved out by then, and has no entries, is taken never to have had a household.
+- The diary lists 30 entries to a page. If a page of older ones is empty, it says "There are no older entries.", and still offers the latest.
 - No two households have the same name, ignoring case.
-- A summary covers at most 366 nights, and none after tonight. Its "households confirming" are those that reported a minute of its total. Its "longest without a break" is within one night, and is the earliest if several are as long. The clocks going forward isn't a break.
+- A summary covers at most 366 nights, and none after tonight. Until noon, that's the night that began the day before. Its "households confirming" are those that reported a minute of its total. Its "longest without a break" is within one night, and is the earliest if several are as long. The clocks going forward isn't a break.
 - An entry is marked *prompt* if it's saved before the next night ends, by the street's clock, and otherwise *late*. For Friday night that's before noon on Sunday. Late entries count in bands and totals like any others.
 - An entry that's finished from a timer is also prompt if the timer was stopped in the night that it started, and the entry is for that night and within the minutes timed. Those run from the minute that the street's clock showed at the start to the one that it showed at the stop.
 - A correction that keeps the night and adds no minute keeps the entry's mark. Any other is judged afresh by when it's saved, even if the entry was timed. One that would make a prompt entry late is refused unless the form has warned of that.
-- The diary lists 30 entries to a page. If a page of older ones is empty, it says "There are no older entries.", and still offers the latest.
 - When an entry was first saved is kept as the street's clock showed it then.
 - Entries from before there were marks have no mark or time, and are neither prompt nor late. A summary says so if any of its nights has one, whether or not it's in the total. A correction that's judged afresh gives such an entry a mark, but no time.
 - *Prompt minutes* are those that would be totalled if only prompt entries existed. They're beside the total on the summary, for each of its nights and on a night's own screen, and are the spreadsheet's last column.

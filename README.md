@@ -15,6 +15,9 @@ Coordinators read every note, decide who lives in each household and from which 
 ## Limits
 - When the clocks go back, the repeated hour counts once, and reports of its two passes confirm each other. Noise from 1:50 until the second 1:10 can't be logged as one entry. A timer that's started or stopped in that hour vouches only for the minutes between the two times that the clock showed.
 - A night has one stretch of quiet hours, which can't cross noon. So a quiet afternoon as well can't be recorded.
+- The diary can't tell a quiet night from one that nobody logged. A comparison says how many of its earlier nights are from before the first entry, but any later night with no entries counts as quiet.
+- A comparison doesn't say that the summary's last night isn't over. So a summary that ends tonight, as the one that opens by default does, leans toward "less". No report can include such a night.
+- A first night is a whole night, and can't be after today. So if a household changes hands after noon, the new tenant can read what the last one logged since that noon, unless they're put in it the next day.
 - There's no cap on entries. A neighbor with a script could slow everyone's screens, and their entries could only be deleted one at a time, after moving them out.
 - Whether an entry is prompt goes by the server's clock, and by the time zone that a coordinator has set.
 - A report keeps its figures, names and hours. The page's fixed words around them, such as "How this was counted", are those of the release that draws it.
@@ -30,8 +33,9 @@ The proofs are about the server, and about calls that return. They take Stet's s
 - Logging, finishing a timer and correcting each save the night, times, rating and note that were given. Neither they nor deleting touch any other entry or note.
 - The step that saves a new entry accepts every valid one.
 - An entry is refused if it's wholly within the hour that's skipped when the clocks go forward.
+- Someone can start a timer just if they have a household, their first night there has begun, and they have no timer already.
 
-It's only tested that an end that's still to come is refused, and that a timer saves the moments when its buttons were pressed. A timed entry's mark rests on those moments too.
+It's only tested that an end that's still to come is refused, that nobody can log before their first night begins, and that a timer saves the moments when its buttons were pressed. A timed entry's mark rests on those moments too. That a half-written entry comes back with its night is only tested, on random ways of filling in the form and leaving it.
 
 **Marks** (src/marks.stet, src/diary.stet and src/timer.stet). It's proved that:
 - A new entry is prompt if it's saved before the next night ends, by the street's clock. It's also prompt if it's finished from a timer that started and stopped in its night, and ran for all of its minutes. Any other is late. Each is saved with the time that the clock showed.
@@ -53,12 +57,13 @@ When the form shows its warning is only tested.
 Finding the skipped hour is only tested, against every time zone's changes from 2000 to 2030. So is the number of households on a night's own screen.
 
 **A move** (src/households.stet). It's proved that:
-- It's accepted just if the person and the household exist, the first night is from the start or from 2000 up to tonight, nobody else has changed their home meanwhile, and the form sent the number of entries that the server finds to take.
+- It's accepted just if the person and the household exist, the first night is from the start or from 2000 up to today, nobody else has changed their home meanwhile, and the form sent the number of entries that the server finds to take.
 - It saves the household and the first night that were given, and changes nobody else's.
 - That person's entries from that night on are then in that household, and nothing else about any entry has changed. Moving out changes no entry.
 - Every entry's note reads the same to a coordinator afterward.
+- The first night that the server offers for another household shows them none of the entries that it then has for nights before today.
 
-The first night that the form offers, the number that it shows, and opening data from before there were first nights are only tested. The proofs take a first night on the coordinator's word. An entry from before there were any may be for a household that its author didn't live in on the night.
+Which such night the form offers, the number that it shows, and opening data from before there were first nights are only tested. The proofs take a first night on the coordinator's word. An entry from before there were any may be for a household that its author didn't live in on the night.
 
 **The summary** (src/summary.stet). It's proved that:
 - It has the dates that were asked for, unless they're after tonight, backward or over a year apart. Its total and its prompt minutes each add every night between its dates once.
@@ -74,15 +79,16 @@ The quiet hours that it states are only tested, against each night's own.
 - The earlier nights are its own, moved back by the fewest whole weeks that leave no night in both. There are as many, each is on the same weekday as the night that it's paired with, and none is in both periods.
 - Their total and nights disturbed count each of them once, by its own quiet hours. They're exactly what asking for the earlier dates gives.
 - It has figures if any earlier night has an entry, and otherwise has none. With figures, it says that the quiet hours weren't the same exactly when some pair of nights had different ones.
+- With figures, it says when the diary began exactly if that's after its first earlier night. That's the earliest night for which anybody has an entry, and it counts just the earlier nights before it.
 
-The page works out how much more or less the total is. That and the wording are only tested.
+The page works out how much more or less the total is, and how many earlier nights there are in all. Those and the wording are only tested.
 
 **Reports** (src/reports.stet). It's proved that:
 - A coordinator can keep a summary exactly when its last night has ended, and the fingerprint that the page sends matches the summary as it stands. That summary is saved whole, with its comparison, under a new number, with the title and the street's date.
 - Anyone who may see the street can open any report, and gets what was saved, and whether it's withdrawn. Withdrawing one marks no other.
 - "Since it was kept" lists exactly those of the report's own nights whose total or prompt minutes differ today, and today's figures are right. Reading a night's old figures out of the report is only tested.
 
-The fingerprint is a SHA-256 hash. That it changes whenever the summary does, so that what's kept is what was shown, is only tested. So are the list of reports, the name of a withdrawn report's spreadsheet, and that a report from before there were comparisons reads as it did.
+The fingerprint is a SHA-256 hash. That it changes whenever the summary does, so that what's kept is what was shown, is only tested. So are the page's check that the date fields match the summary, the list of reports, the name of a withdrawn report's spreadsheet, and that reports which earlier releases kept read as they did.
 
 **Every mutation** (src/rules.stet). These are proved, and checked again on every change:
 - Only a coordinator changes the households, who lives in them and since when, the quiet hours, the street's details or someone else's name.
@@ -106,19 +112,19 @@ Those proofs don't cover rows that another release saved, so the last three rule
 
 These proofs name the routes one by one, and say nothing of how long a reply takes. The other routes, and any that's added, are only tested, by playing a scene with a note and without, and comparing all that outsiders are sent. A new route that opens a note won't compile until it's listed in src/main.stet.
 
-**Everything else is only tested,** including accounts and who becomes a coordinator, that the diary leaves out none of a household's entries, who sees an email address or a timer, and all of the page. Its figures, and where it draws a band, are compared with answers worked out by hand. src/access.tests tries each route as each kind of user, and searches for requests that break a rule. src/moves_model.tests compares random moves, entries, reports and comparisons with a plain model. On the built server, test/full_year.py runs two years of entries, a year's summary and comparison, a report and a move. test/old_data.py and src/main.tests open data that earlier releases saved.
+**Everything else is only tested,** including accounts and who becomes a coordinator, that the diary leaves out none of a household's entries, who sees an email address or a timer, and all of the page. Its figures, and where it draws a band, are compared with answers worked out by hand. src/access.tests tries each route as each kind of user, and searches for requests that break a rule. src/moves_model.tests compares random moves, timers, entries, reports and comparisons with a plain model. On the built server, test/full_year.py runs two years of entries, a year's summary and comparison, a report and a move. test/old_data.py and src/main.tests open data that earlier releases saved.
 
 ## The code
 Start at src/state.stet for the data, src/rules.stet for how it may change, and src/access.stet for who may see it. The page starts in site/src/app.stet, and share/ has what both sides use.
 
-The page uses Stet's look, data tables, dialogs, menus, toasts, tooltips, combobox and icons. Two parts that might have fitted were left:
+The page uses Stet's look, data tables, dialogs, menus, toasts, tooltips, combobox, drafts and icons. Two parts that might have fitted were left:
 - The chart of nights isn't an extra/data_table. Its rows share one time axis, which would be lost when they turned into cards on a phone.
 - A household is picked with a plain select and not a combobox, since a street has few.
 
 ## Putting it online
 Stet's pages are experimental, and `stet doc KNOWN.pages` lists their known bugs.
 
-For a hosting service, run `stet release --verify --target x86_64-linux-gnu` and then `stet deploy docker`, which adds a Dockerfile and out/backup. Ship everything in out/, and give it these settings. `stet doc DEPLOY BACKUPS` has the rest. A release from before there were comparisons won't open this one's data once a report has been kept with one, so going back to it takes a backup.
+For a hosting service, run `stet release --verify --target x86_64-linux-gnu` and then `stet deploy docker`, which adds a Dockerfile and out/backup. Ship everything in out/, and give it these settings. `stet doc DEPLOY BACKUPS` has the rest. An earlier release may not open this one's data once a report has been kept, so going back to one takes a backup.
 - HOST=0.0.0.0 serves other machines, and PORT is 8080 by default. HOSTS lists the names that people call it by, separated by commas, such as notes.example.com or a router's nas.lan or nas.fritz.box. The server refuses any other, apart from an address or a local name such as localhost.
 - STET_BEHIND_PROXY=https says that a proxy in front of it handles TLS. With no proxy, as on a local network, set it to `none`. Passwords and cookies then travel unencrypted.
 - DATA is the folder that it saves in, which has to be on a disk that lasts. After the first start, set DATA_THERE=1, so that it won't start empty if that disk is missing. Back it up with `out/backup --from FOLDER --to NEW_FOLDER`, and never with cp.
