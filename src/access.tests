@@ -3,17 +3,22 @@ import server/request_search
 import server/scenarios { TestClient, anonymous, checkpoint }
 import server/two_worlds
 import ../share/night
-import ./account { joined, mailed_code, signed_in }
-import ./diary { diary_of, heard, log, saturday }
-import ./households { home_at, household_named, move, resident }
+import ./diary
+import ./helpers/accounts { invited, joined, mailed_code, signed_in }
+import ./helpers/entries { diary_of, heard, log, start_timer }
+import ./helpers/homes { home_at, household_named, move, resident }
+import ./helpers/streets { coordinator, setting_up, usual_hours }
+import ./helpers/times { saturday }
+import ./helpers/totals { keep_report }
+import ./households
 import ./main { play }
-import ./people { invited }
-import ./quiet_hours { usual_hours }
-import ./reports { keep_report }
-import ./street { coordinator, setting_up }
-import ./timer { start_timer }
+import ./people
+import ./quiet_hours
+import ./reports
 import ./reset
+import ./street
 import ./summary
+import ./timer
 
 // This fails if a user can see or change what's another's, or use what's only for coordinators. It
 // finds each export by itself.

@@ -1,41 +1,17 @@
 import test_tabs { BrowserTab, css }
-import server/scenarios { TestClient, kill, start, wait }
-import ./account { joined, signed_in }
-import ./households { household_named, move, resident }
+import server/scenarios { kill, start, wait }
+import ./helpers/accounts { joined, signed_in }
+import ./helpers/entries { diary_of, heard, log, start_timer }
+import ./helpers/homes { household_named, move, resident }
+import ./helpers/screens { texts }
+import ./helpers/streets { coordinator, london }
+import ./helpers/times { saturday }
+import ./households
 import ./main { play }
-import ./moves { london }
 import ./nights
-import ./street { coordinator }
-import ./timer { start_timer }
+import ./timer
 
 with scenarios
-
-// A scene starts on Monday 2027-03-01, just after 09:00 UTC.
-pub const saturday = "2027-02-27"
-
-pub fn heard(
-  date: Str,
-  began: Str,
-  ended: Str,
-  severity: Severity = :disruptive,
-  note: NoteText = "",
-) -> Details {
-  Details {
-    night: night.date(date),
-    began: night.clock(began),
-    ended: night.clock(ended),
-    severity,
-    note,
-  }
-}
-
-pub fn log(person: TestClient, details: Details) -> ignorable Entry {
-  person.send(Server.diary.to_edit(person.send(Server.diary.add(details))))
-}
-
-pub fn diary_of(person: TestClient) -> List<Entry> {
-  copy person.send(Server.diary.list(none)).entries
-}
 
 test "a disturbance that crosses midnight is one entry, in the night that it began" {
   play(() => {
@@ -204,11 +180,6 @@ test "a note is read by its household and the coordinator, until its author clea
 }
 
 // ## Through the page
-
-// A time has a narrow space before its AM or PM, which is easier to compare as a plain one.
-pub fn texts(tab: BrowserTab, selector: Literal) -> List<Text> {
-  tab.texts(css(selector)).map(text => text.replace("\u{202f}", " "))
-}
 
 fn fill_in(tab: BrowserTab, began: Str, ended: Str) {
   tab.type("Began", began)

@@ -1,13 +1,14 @@
 import test_tabs { BrowserTab, css }
 import server/scenarios { TestClient, becomes_true }
 import ../share/night { clock, date }
-import ./account { joined }
-import ./diary { heard, log, texts }
-import ./households { move }
+import ./helpers/accounts { joined }
+import ./helpers/entries { heard, log }
+import ./helpers/homes { move }
+import ./helpers/screens { texts }
+import ./helpers/streets { Neighbors, neighbors }
+import ./helpers/totals { keep_report }
 import ./main { play }
-import ./marks { neighbors, Neighbors }
 import ./quiet_hours { Agreement, Hours }
-import ./reports { keep_report }
 import ./summary { Summary }
 
 with scenarios

@@ -2,12 +2,13 @@
 import calls { Edit }
 import test_tabs { BrowserTab, css, TabStorageArea }
 import server/scenarios { TestClient, move_clock, wait }
-import ./diary { diary_of, log }
+import ./helpers/entries { diary_of, log, start_timer, two_hours }
+import ./helpers/streets { Neighbors, neighbors }
+import ./helpers/times { june }
+import ./helpers/totals { night_of }
 import ./main { play }
-import ./marks { neighbors, Neighbors }
-import ./moves { june, night_of, two_hours }
 import ./street
-import ./timer { start_timer }
+import ./timer
 
 with scenarios
 

@@ -1,15 +1,8 @@
 // Scenes run the real main on a simulated network, disk and clock.
 import test_tabs { css }
-import time
 import server/scenarios
-import ./account { joined, signed_in }  // `joined` is so that stet eval has it
-import ./diary { texts }
-
-// Sets the server's clock to a time in London's summer of 2026, such as "06-05 23:00".
-pub fn set_clock(day_and_time: Str) {
-  wanted = time.parse("2026-{day_and_time.replace(" ", "T")}:00+01:00") else panic("not a time")
-  scenarios.move_clock(wanted - Clock.now())
-}
+import ./helpers/accounts { joined, signed_in }  // `joined` is so that stet eval has it
+import ./helpers/screens { texts }
 
 // Starts the server and runs a scene. Cora is the coordinator.
 pub fn play(scene: fn()) {
@@ -24,8 +17,8 @@ pub fn play(scene: fn()) {
   scenarios.run(main, settings: settings, scene)
 }
 
-// The release before there were marks wrote test/before_marks. Its street is the one in
-// marks.tests, where Ann and Dev have each logged 23:00 to 01:00 on June 5, 2026.
+// The release before there were marks wrote test/before_marks. Its street is the one
+// in `neighbors`, where Ann and Dev have each logged 23:00 to 01:00 on June 5, 2026.
 const first_log: [u8] = embed "../test/before_marks/state.0"
 const second_log: [u8] = embed "../test/before_marks/state.1"
 const log_end: [u8] = embed "../test/before_marks/state.end"

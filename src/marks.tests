@@ -3,12 +3,15 @@ import test_tabs { css }
 import tzdata
 import server/scenarios { TestClient, wait }
 import ../share/night { date, span }
-import ./diary { diary_of, heard, log, texts }
-import ./households { move, resident }
-import ./main { play, set_clock }
-import ./moves { june, london, night_of, two_hours }
+import ./helpers/entries { diary_of, heard, log, start_timer, two_hours }
+import ./helpers/homes { move }
+import ./helpers/screens { texts }
+import ./helpers/streets { Neighbors, neighbors }
+import ./helpers/times { june, set_clock }
+import ./helpers/totals { night_of }
+import ./main { play }
 import ./street
-import ./timer { start_timer }
+import ./timer
 
 with scenarios
 
@@ -75,22 +78,6 @@ test "a correction keeps any mark unless it changes the night or adds a minute" 
 }
 
 // ## On the server
-
-// Ann and Ben live at No. 1 and Dev at No. 3, and No. 2 is empty.
-pub data Neighbors { cora: TestClient, ann: TestClient, ben: TestClient, dev: TestClient }
-
-// Sets the street up, by default on the morning after Friday, June 5.
-pub fn neighbors(at: Str = "06-06 09:00") -> Neighbors {
-  set_clock(at)
-  cora = london()
-  _ = cora.send(Server.households.add("No. 2"))
-  Neighbors {
-    ann: resident(cora, "ann", "No. 1"),
-    ben: resident(cora, "ben", "No. 1"),
-    dev: resident(cora, "dev", "No. 3"),
-    cora,
-  }
-}
 
 // A night's total, and its prompt minutes.
 fn minutes_of(person: TestClient, day: Int) -> (Int, Int) {

@@ -3,39 +3,20 @@ import calls { Edit, Seen }
 import tasks
 import test_tabs { BrowserTab, css }
 import server/scenarios { TestClient, wait }
-import ../share/night { clock, date }
-import ./account { joined }
-import ./diary { diary_of, heard, log }
-import ./households { home_at, move, resident, saved_home, set_home }
-import ./main { play, set_clock }
-import ./marks { neighbors, Neighbors }
-import ./nights
-import ./people { id_of }
-import ./quiet_hours { Agreement, Hours }
-import ./street { coordinator }
+import ../share/night { date }
+import ./diary
+import ./helpers/accounts { id_of, joined }
+import ./helpers/entries { diary_of, heard, log, two_hours }
+import ./helpers/homes { home_at, move, resident, saved_home, set_home }
+import ./helpers/streets { coordinator, london, Neighbors, neighbors }
+import ./helpers/times { june, set_clock }
+import ./helpers/totals { night_of }
+import ./households
+import ./main { play }
 import ./summary
-import ./timer { start_timer }
+import ./timer
 
 with scenarios
-
-// Returns the coordinator of a street in London, which has been quiet from 23:00 to 07:00 since
-// 2025.
-pub fn london() -> TestClient {
-  cora = coordinator("Europe/London")
-  nights = List.filled(7, some(Hours { from: clock("23:00"), until: clock("07:00") }))
-  cora.send(Server.quiet_hours.add(Agreement { first_night: date("2025-01-01"), nights }))
-  cora
-}
-
-pub fn june(day: Int) -> Text { "2026-06-{day.zero_pad(2)}" }
-
-pub fn two_hours(day: Int, note: diary.NoteText = "") -> diary.Details {
-  heard(june(day), "23:00", "01:00", note: note)
-}
-
-pub fn night_of(person: TestClient, day: Int) -> nights.NightDetail {
-  person.send(Server.nights.one(date(june(day))))
-}
 
 fn notes_of(person: TestClient) -> List<Text> { diary_of(person).map(it => Text(it.details.note)) }
 

@@ -3,14 +3,18 @@
 import calls { Edit, Seen }
 import server/scenarios { TestClient }
 import ../share/night { date }
-import ./diary { diary_of, heard }
+import ./diary
 import ./earlier_nights { EarlierNights, Figures, Unrecorded }
-import ./households { move, resident, set_home }
-import ./main { play, set_clock }
-import ./moves { london }
+import ./helpers/entries { diary_of, heard }
+import ./helpers/homes { move, resident, set_home }
+import ./helpers/streets { london }
+import ./helpers/times { set_clock }
+import ./helpers/totals { keep_report }
+import ./households
+import ./main { play }
 import ./nights
-import ./reports { keep_report }
-import ./summary { Summary }
+import ./reports
+import ./summary
 import ./timer
 
 type Who = ann | ben | cat

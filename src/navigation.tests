@@ -1,13 +1,12 @@
 // Getting from one screen to another.
 import test_tabs { BrowserTab, css }
 import server/scenarios
-import ./diary { heard, log }
-import ./main { play }
-import ./nights { noisy_street, Street }
-import ./reports { keep_report }
-import ./street { coordinator }
-import ./summary
 import ../share/night
+import ./helpers/entries { heard, log }
+import ./helpers/streets { coordinator, noisy_street, NoisyStreet }
+import ./helpers/totals { keep_report }
+import ./main { play }
+import ./summary
 
 with scenarios
 
@@ -26,7 +25,7 @@ test "Nights leads back to the first screen, and the menu marks where you are" w
 test "every link has an address, and pressing it opens a screen" with test_tabs {
   set_time_limit(5m)
   play(() => {
-    Street { cora, ann, .. } = noisy_street()
+    NoisyStreet { cora, ann, .. } = noisy_street()
 
     // These bring out the links to older entries, and to a timed one.
     for day in 1..=30 {

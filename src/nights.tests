@@ -1,42 +1,14 @@
 import tasks
 import test_tabs { BrowserTab, css }
-import server/scenarios { TestClient, becomes_true, kill, start }
-import ./diary { heard, log, saturday, texts }
-import ./households { resident }
+import server/scenarios { becomes_true, kill, start }
+import ./helpers/entries { heard, log }
+import ./helpers/homes { resident }
+import ./helpers/screens { style_of, texts }
+import ./helpers/streets { coordinator, noisy_street, NoisyStreet }
+import ./helpers/times { saturday }
 import ./main { play }
-import ./quiet_hours { usual_hours }
-import ./street { coordinator }
 
 with scenarios
-
-pub data Street { cora: TestClient, ann: TestClient, bo: TestClient }
-
-// Ann and Al live at No. 1, Bo at No. 2 and Cy at No. 3. These are the totals, worked out by hand:
-// - Saturday the 27th is quiet from 00:30, and has 00:30 to 01:45 and 03:00 to 03:10, or 85
-//   minutes.
-// - Friday the 26th has none, since only No. 1 reported.
-// - Thursday the 25th is quiet from 23:00, and has 23:00 to 23:40, or 40 minutes.
-// - Thursday the 18th has 23:50 to 00:20, or 30 minutes.
-// They're all logged on Monday morning, so only Saturday's are prompt.
-pub fn noisy_street() -> Street {
-  cora = coordinator()
-  cora.send(Server.quiet_hours.add(usual_hours()))
-  (ann, al) = (resident(cora, "ann", "No. 1"), resident(cora, "al", "No. 1"))
-  (bo, cy) = (resident(cora, "bo", "No. 2"), resident(cora, "cy", "No. 3"))
-
-  log(ann, heard(saturday, "23:00", "01:00", :noticeable, note: "The baby woke."))
-  log(al, heard(saturday, "23:30", "02:00", :noticeable))
-  log(bo, heard(saturday, "00:00", "01:45", :disruptive, note: "I slept in the bath."))
-  log(cy, heard(saturday, "01:00", "01:15", :unbearable))
-  for person in [copy bo, cy] { log(person, heard(saturday, "03:00", "03:10")) }
-  for person in [copy ann, al] { log(person, heard("2027-02-26", "00:00", "02:00")) }
-  for person in [copy ann, copy bo] {
-    log(person, heard("2027-02-25", "22:00", "23:40"))
-    log(person, heard("2027-02-18", "23:50", "00:20", :noticeable))
-  }
-
-  Street { cora, ann, bo }
-}
 
 fn saturday_band(tab: BrowserTab) -> Text {
   (tab.attribute(css(`[href="/nights/2027-02-27"] .band`), "aria-label") else "").replace(
@@ -65,10 +37,6 @@ test "each night has its band and its total, even after a restart" with test_tab
       "3:00 AM – 3:10 AM: 2 households",
     ]
   })
-}
-
-pub fn style_of(tab: BrowserTab, selector: Str) -> Text {
-  tab.attribute(css(selector), "style") else ""
 }
 
 // Adds up the parts of the rgb(…) in a style.
@@ -108,7 +76,7 @@ test "on a street of thirty households, each one that reports darkens the band" 
 
 test "an open screen follows households that log at the same moment" with test_tabs {
   play(() => {
-    Street { cora, ann, bo } = noisy_street()
+    NoisyStreet { cora, ann, bo } = noisy_street()
     (tab, people) = (cora.open_tab("/"), [copy ann, bo, ann])
     _ = tasks.map_index(3, i => log(people[i], heard("2027-02-28", "23:45", "00:05")))
     expect becomes_true(15s, () => texts(tab, ".night .total")[0] == "20 min")
@@ -155,7 +123,7 @@ test "a night's screen accounts for its total, stretch by stretch" with test_tab
 test "a night's screen has only a neighbor's own household and notes, but a coordinator's has all"
     with test_tabs {
   play(() => {
-    Street { cora, ann, .. } = noisy_street()
+    NoisyStreet { cora, ann, .. } = noisy_street()
     (anns, coras) = (ann.open_tab("/nights/2027-02-27"), cora.open_tab("/nights/2027-02-27"))
     expect texts(anns, ".lanes > span") == ["The street", "No. 1"]
     expect texts(anns, "blockquote") == ["The baby woke."]

@@ -1,22 +1,13 @@
 import test_tabs { css }
 import server/scenarios { TestClient }
 import ../share/night { date, span }
-import ./diary { texts }
-import ./households { resident }
+import ./helpers/homes { resident }
+import ./helpers/screens { texts }
+import ./helpers/streets { coordinator, usual_hours }
 import ./main { play }
 import ./nights
-import ./street { coordinator }
 
 with scenarios
-
-// It's quiet from 23:00 to 07:00, but on Friday and Saturday nights from 00:30 to 08:00.
-pub fn usual_hours(first_night: Str = "2027-01-01") -> Agreement {
-  (early, late) = (some(hours_of(span("23:00", "07:00"))), some(hours_of(span("00:30", "08:00"))))
-  Agreement {
-    first_night: date(first_night),
-    nights: [early, early, early, early, late, late, early],
-  }
-}
 
 test "a night has its weekday's hours, from the agreement that was in force" {
   var db = State {}, stricter = usual_hours("2027-02-20")

@@ -4,12 +4,15 @@ import tasks
 import test_tabs { BrowserTab, css }
 import server/scenarios { TestClient, becomes_true, kill, start, wait }
 import ../share/night { date }
-import ./account { joined }
-import ./diary { heard, log, texts }
-import ./households { move }
-import ./main { play, set_clock }
-import ./marks { neighbors, Neighbors }
-import ./moves { june, night_of, two_hours }
+import ./diary
+import ./helpers/accounts { joined }
+import ./helpers/entries { heard, log, two_hours }
+import ./helpers/homes { move }
+import ./helpers/screens { texts }
+import ./helpers/streets { Neighbors, neighbors }
+import ./helpers/times { june, set_clock }
+import ./helpers/totals { keep_report, night_of }
+import ./main { play }
 import ./quiet_hours
 import ./street
 
@@ -17,14 +20,6 @@ with scenarios
 
 fn june_summary(person: TestClient) -> Summary {
   person.send(Server.summary.between(date(june(1)), date(june(30))))
-}
-
-pub fn keep_report(
-  person: TestClient,
-  shown: Summary,
-  title: Title = "July meeting",
-) -> ignorable Int {
-  person.send(Server.reports.keep(shown.first, shown.last, Seen.of(shown.revision), title))
 }
 
 fn rename_venue(cora: TestClient) {

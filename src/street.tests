@@ -1,21 +1,11 @@
 import test_tabs { css }
-import server/scenarios { TestClient, anonymous }
-import ./account { joined, signed_in }
-import ./households { resident }
+import server/scenarios { anonymous }
+import ./helpers/accounts { joined, signed_in }
+import ./helpers/homes { resident }
+import ./helpers/streets { coordinator, setting_up }
 import ./main { play }
 
 with scenarios
-
-// Signs Cora in, and has her set the street up.
-pub fn coordinator(zone: Str = "UTC") -> TestClient {
-  cora = signed_in("cora")
-  _ = cora.send(Server.street.save(setting_up(zone)))
-  cora
-}
-
-pub fn setting_up(zone: Str) -> Edit<Details?> {
-  Edit.of(none, some(Details { name: "Alder Row", venue: "The Foundry", zone: Text(zone) }))
-}
 
 test "only a coordinator can set the street up, and only in a real time zone" {
   play(() => {

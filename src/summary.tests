@@ -2,12 +2,12 @@ import calls { Edit, Seen }
 import test_tabs { css }
 import server/scenarios
 import ../share/night { date }
-import ./diary { heard, log, texts }
-import ./households { move, resident }
+import ./diary
+import ./helpers/entries { heard, log }
+import ./helpers/homes { move, resident }
+import ./helpers/screens { style_of, texts }
+import ./helpers/streets { coordinator, noisy_street, NoisyStreet, usual_hours }
 import ./main { play }
-import ./nights { noisy_street, style_of, Street }
-import ./quiet_hours { usual_hours }
-import ./street { coordinator }
 
 with scenarios
 
@@ -71,7 +71,7 @@ test "a period stops at tonight and goes back at most a year, and the screen say
 
 test "the total follows a correction, a deletion and new quiet hours, but not a move from tonight" {
   play(() => {
-    Street { cora, ann, bo } = noisy_street()
+    NoisyStreet { cora, ann, bo } = noisy_street()
     asking = Server.summary.between(none, none)
     saved = log(bo, heard("2027-02-26", "01:00", "01:30"))
     expect ann.send(asking).total == 185

@@ -1,20 +1,16 @@
 import test_tabs { css }
-import server/scenarios { TestClient, kill, wait }
-import ./diary { diary_of, heard, saturday, texts }
-import ./households { resident }
+import server/scenarios { kill, wait }
+import ./helpers/entries { diary_of, heard, start_timer }
+import ./helpers/homes { resident }
+import ./helpers/screens { texts }
+import ./helpers/streets { coordinator }
+import ./helpers/times { saturday }
 import ./main { play }
-import ./street { coordinator }
 
 with scenarios
 
 // A scene starts at 23:00 on Sunday there.
 const honolulu = "Pacific/Honolulu"
-
-// Returns what later calls know the timer by.
-pub fn start_timer(person: TestClient) -> Moment {
-  person.send(Server.timer.start())
-  person.send(Server.timer.current())?.started else panic("it was just started")
-}
 
 test "a neighbor times some noise across midnight and a restart, and finishes the entry later"
     with test_tabs {
