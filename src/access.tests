@@ -7,9 +7,9 @@ import ./diary
 import ./helpers/accounts { invited, joined, mailed_code, signed_in }
 import ./helpers/entries { diary_of, heard, log, start_timer }
 import ./helpers/homes { home_at, household_named, move, resident }
-import ./helpers/streets { coordinator, setting_up, usual_hours }
+import ./helpers/streets { coordinator, set_venue, setting_up, usual_hours }
 import ./helpers/times { saturday }
-import ./helpers/totals { keep_report }
+import ./helpers/totals { keep_report, summary_of }
 import ./households
 import ./main { play }
 import ./people
@@ -113,10 +113,6 @@ fn try_calls(outsider: TestClient, entry_id: Str) {
   _ = outsider.post_call(Server.quiet_hours.remove(calls.Seen.of(hours)))
 }
 
-fn january_summary(person: TestClient) -> summary.Summary {
-  person.send(Server.summary.between(night.date("2027-01-30"), night.date("2027-01-31")))
-}
-
 fn play_on_street(scene: fn()) {
   play(() => {
     coordinator().send(Server.quiet_hours.add(usual_hours()))
@@ -151,7 +147,9 @@ fn set_up_users(name: Str) -> Customer {
 
   keep_a_diary(user, name)
   change_the_street_and_back(cora, name)
-  cora.send(Server.reports.withdraw(keep_report(cora, january_summary(cora))))
+  cora.send(
+    Server.reports.withdraw(keep_report(cora, summary_of(cora, "2027-01-30", "2027-01-31")))
+  )
   _ = cora.send(Server.households.assign(newcomer_id, calls.Seen.of(0), calls.Edit.of(none, home)))
   cora.send(Server.people.withdraw(newcomer_id))
   Customer {
@@ -193,10 +191,8 @@ fn keep_a_diary(user: TestClient, name: Str) {
 
 // Gives the search an example of each of these, and leaves things so that it can replay them.
 fn change_the_street_and_back(cora: TestClient, name: Str) {
-  details = cora.send(Server.street.details())
-  renamed = details.map(it => street.Details { ..it, venue: "The Forge" })
-  _ = cora.send(Server.street.save(calls.Edit.of(details, renamed)))
-  _ = cora.send(Server.street.save(calls.Edit.of(renamed, details)))
+  set_venue(cora, "The Forge")
+  set_venue(cora, "The Foundry")
 
   (hours, postponed) = (usual_hours("2027-02-01"), usual_hours("2027-02-08"))
   cora.send(Server.quiet_hours.add(hours))

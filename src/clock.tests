@@ -1,8 +1,7 @@
 import ../share/night { date, span }
+import ./helpers/times { moment, zone_named }
 
-fn zone_named(name: Str) -> Zone { tzdata.load(name) else panic("not a zone") }
 fn new_york() -> Zone { zone_named("America/New_York") }
-fn moment(text: Str) -> Moment { time.parse(text) else panic("not a moment") }
 
 test "1 AM on Saturday night has passed when the street's clock shows 1 AM on Sunday" {
   saturday = date("2027-02-27")

@@ -1,15 +1,15 @@
 import test_tabs { BrowserTab, css }
 import server/scenarios { TestClient, becomes_true }
-import ../share/night { clock, date }
+import ../share/night { date }
 import ./helpers/accounts { joined }
 import ./helpers/entries { heard, log }
 import ./helpers/homes { move }
 import ./helpers/screens { texts }
-import ./helpers/streets { Neighbors, neighbors }
-import ./helpers/totals { keep_report }
+import ./helpers/streets { every_night, Neighbors, neighbors }
+import ./helpers/totals { keep_report, summary_of }
 import ./main { play }
-import ./quiet_hours { Agreement, Hours }
-import ./summary { Summary }
+import ./quiet_hours
+import ./summary
 
 with scenarios
 
@@ -25,16 +25,10 @@ test "a period of any length moves back by the fewest weeks that leave no night 
   }
 }
 
-// Adds quiet hours that are the same every night, and end at 07:00.
-fn agree(cora: TestClient, first_night: Str, from: Str) {
-  nights = List.filled(7, some(Hours { from: clock(from), until: clock("07:00") }))
-  cora.send(Server.quiet_hours.add(Agreement { first_night: date(first_night), nights }))
-}
-
 // It's 3 PM on July 2, 2026, and the street has been quiet from 23:00 to 07:00 since 2024.
 fn street_in_july() -> Neighbors {
   street = neighbors(at: "07-02 15:00")
-  agree(street.cora, "2024-01-01", "23:00")
+  street.cora.send(Server.quiet_hours.add(every_night("2024-01-01", "23:00")))
   street
 }
 
@@ -43,19 +37,16 @@ fn log_nights(person: TestClient, nights: [Str], from: Str = "23:00", until: Str
   for day in nights { log(person, heard("2026-{day}", from, until)) }
 }
 
-fn summary_of(person: TestClient, first: Str, last: Str) -> Summary {
-  person.send(Server.summary.between(date("2026-{first}"), date("2026-{last}")))
-}
-
 test "the earlier figures are those that asking for the earlier dates gives" {
   play(() => {
     Neighbors { cora, ann, ben, dev } = street_in_july()
-    agree(cora, "2026-05-20", "00:00")
+    cora.send(Server.quiet_hours.add(every_night("2026-05-20", "00:00")))
     log_nights(ann, ["05-03", "05-04", "05-15", "05-31", "06-01"])
     log_nights(ben, ["05-03", "05-04", "05-22", "05-31", "06-01"])
     log_nights(dev, ["05-03", "05-04", "05-31", "06-01"], until: "00:30")
 
-    (shown, asked) = (summary_of(ann, "06-01", "06-28"), summary_of(ann, "05-04", "05-31"))
+    (shown, asked) =
+      (summary_of(ann, "2026-06-01", "2026-06-28"), summary_of(ann, "2026-05-04", "2026-05-31"))
     expect (shown.total, shown.nights.size) == (30, 1)
     expect (asked.total, asked.nights.size) == (120, 2)
     expect shown.earlier == EarlierNights {
@@ -72,9 +63,9 @@ test "the quiet hours are compared night by night, and only for the nights that 
     log_nights(ann, ["05-29"])
 
     // From Monday, June 1, Saturday has no quiet hours, and the other nights have the same.
-    var nights = List.filled(7, some(Hours { from: clock("23:00"), until: clock("07:00") }))
-    nights[5] = none
-    cora.send(Server.quiet_hours.add(Agreement { first_night: date("2026-06-01"), nights }))
+    var relaxed = every_night("2026-06-01", "23:00")
+    relaxed.nights[5] = none
+    cora.send(Server.quiet_hours.add(relaxed))
 
     for (first, last, differ) in [
       ("06-01", "06-05", false),
@@ -82,7 +73,8 @@ test "the quiet hours are compared night by night, and only for the nights that 
       ("06-01", "06-07", true),
       ("05-30", "06-05", false),
     ] {
-      expect summary_of(ann, first, last).earlier?.figures?.has_other_quiet_hours == differ
+      expect summary_of(ann, "2026-{first}", "2026-{last}").earlier?.figures?.has_other_quiet_hours
+        == differ
     }
   })
 }
@@ -92,7 +84,7 @@ test "a summary in the calendar's first week has no earlier nights" {
     ann = street_in_july().ann
     asking = Server.summary.between(date("0000-01-07"), date("0000-01-08"))
     expect ann.send(asking).earlier is none
-    expect ann.send(Server.summary.between(date("0000-01-08"), date("0000-01-08"))).earlier
+    expect summary_of(ann, "0000-01-08", "0000-01-08").earlier
       == EarlierNights { first: date("0000-01-01"), last: date("0000-01-01"), figures: none }
   })
 }
@@ -160,7 +152,10 @@ test "if the earlier nights have no entries, it says only that, even if the quie
     with test_tabs {
   play(() => {
     Neighbors { cora, ann, .. } = noisy_spring()
-    if each(false, true) { agree(cora, "2026-06-01", "22:00") }
+    if each(false, true) {
+      cora.send(Server.quiet_hours.add(every_night("2026-06-01", "22:00")))
+    }
+
     tab = ann.open_tab("/")
     expect read_summary(tab, "06-01", "06-08")
       == ["2 h", "Nothing was logged for the earlier nights, May 18, 2026 to May 25, 2026."]
@@ -197,7 +192,7 @@ test "each earlier night is counted by its own quiet hours, and it says if they 
     with test_tabs {
   play(() => {
     Neighbors { cora, ann, dev, .. } = street_in_july()
-    agree(cora, "2026-06-01", "00:00")
+    cora.send(Server.quiet_hours.add(every_night("2026-06-01", "00:00")))
     for person in [copy ann, dev] { log_nights(person, ["05-29", "06-05"]) }
     tab = ann.open_tab("/")
     expect read_summary(tab, "06-05", "06-05") == [
@@ -261,7 +256,7 @@ test "anybody's entry makes the diary begin earlier, but not in a report that's 
     with test_tabs {
   play(() => {
     Neighbors { cora, ben, dev, .. } = new_diary()
-    shown = summary_of(cora, "06-01", "06-28")
+    shown = summary_of(cora, "2026-06-01", "2026-06-28")
     keep_report(cora, shown)
     tab = dev.open_tab("/")
 

@@ -1,13 +1,11 @@
 // What becomes of an entry that's left half written.
-import calls { Edit }
 import test_tabs { BrowserTab, css, TabStorageArea }
 import server/scenarios { TestClient, move_clock, wait }
 import ./helpers/entries { diary_of, log, start_timer, two_hours }
-import ./helpers/streets { Neighbors, neighbors }
+import ./helpers/streets { Neighbors, neighbors, set_zone }
 import ./helpers/times { june }
 import ./helpers/totals { night_of }
 import ./main { play }
-import ./street
 import ./timer
 
 with scenarios
@@ -193,9 +191,7 @@ test "a timed entry that's half written isn't put back under another night" with
     expect fields_of(tab) == [june(5), "09:00", "09:10", "Drums"]
 
     // It was already the afternoon there.
-    details = cora.send(Server.street.details())
-    corrected = details.map(it => street.Details { ..it, zone: "Asia/Singapore" })
-    _ = cora.send(Server.street.save(Edit.of(details, corrected)))
+    set_zone(cora, "Asia/Singapore")
     tab.reload()
     expect fields_of(tab) == [june(6), "16:00", "16:10", ""]
     expect tab.has_text(css("#notices"), "Drums")

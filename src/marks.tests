@@ -1,22 +1,18 @@
-import calls { Edit }
 import test_tabs { css }
-import tzdata
 import server/scenarios { TestClient, wait }
 import ../share/night { date, span }
 import ./helpers/entries { diary_of, heard, log, start_timer, two_hours }
 import ./helpers/homes { move }
 import ./helpers/screens { texts }
-import ./helpers/streets { Neighbors, neighbors }
-import ./helpers/times { june, set_clock }
+import ./helpers/streets { Neighbors, neighbors, set_zone }
+import ./helpers/times { june, moment, set_clock, zone_named }
 import ./helpers/totals { night_of }
 import ./main { play }
-import ./street
 import ./timer
 
 with scenarios
 
-fn london_zone() -> Zone { tzdata.load("Europe/London") else never }
-fn moment(text: Str) -> Moment { time.parse(text) else panic("not a moment") }
+fn london_zone() -> Zone { zone_named("Europe/London") }
 
 test "the next night ends at noon on the street's clock, even if the clocks change before then" {
   (evening, noon) = each(
@@ -135,9 +131,7 @@ test "neither a move nor a new time zone changes a mark, or when an entry was fi
 
     set_clock("07-01 15:00")
     move(cora, "ben", "No. 2")
-    details = cora.send(Server.street.details())
-    abroad = details.map(it => street.Details { ..it, zone: "Pacific/Honolulu" })
-    _ = cora.send(Server.street.save(Edit.of(details, abroad)))
+    set_zone(cora, "Pacific/Honolulu")
     expect diary_of(ben).map(it => (it.is_late, it.first_saved)) == before
   })
 }

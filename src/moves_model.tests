@@ -5,16 +5,15 @@ import server/scenarios { TestClient }
 import ../share/night { date }
 import ./diary
 import ./earlier_nights { EarlierNights, Figures, Unrecorded }
-import ./helpers/entries { diary_of, heard }
+import ./helpers/entries { diary_of, two_hours }
 import ./helpers/homes { move, resident, set_home }
 import ./helpers/streets { london }
-import ./helpers/times { set_clock }
-import ./helpers/totals { keep_report }
+import ./helpers/times { june, set_clock }
+import ./helpers/totals { keep_report, summary_of }
 import ./households
 import ./main { play }
 import ./nights
 import ./reports
-import ./summary
 import ./timer
 
 type Who = ann | ben | cat
@@ -71,10 +70,8 @@ fn Model.is_left_behind(self, entry: Logged) -> Bool {
   not @is_home(entry.author, entry.house, entry.day)
 }
 
-fn june(day: Int) -> Text { "2026-06-{day.zero_pad(2)}" }
-
 fn details(day: Day, note: Str) -> diary.Details {
-  heard(june(day), "23:00", "01:00", note: diary.NoteText.of(note) else never)
+  two_hours(day, note: diary.NoteText.of(note) else never)
 }
 
 // Cora is the coordinator, and `people` is in the order of Who.
@@ -168,7 +165,7 @@ fn Street.take_step(self, edit model: Model, step: Step, note: Str) {
       set_clock("06-{model.today.zero_pad(2)} 09:00")
     }
     :keep => {
-      shown = @cora.send(Server.summary.between(date(june(1)), date(june(3))))
+      shown = summary_of(@cora, june(1), june(3))
       if model.today == 4 {
         expect keep_report(@cora, shown) fails e and e.kind is :invalid
       } else {
@@ -228,16 +225,15 @@ fn Street.expect_comparison(self, model: Model) {
 
   began = model.entries.map(it => it.day).min() else 1
   unrecorded = Unrecorded { diary_began: date(june(began)), nights: days.count(day => day < began) }
-  expect @cora.send(Server.summary.between(date("2026-06-08"), date("2026-06-10"))).earlier
-    == EarlierNights {
-      first: date(june(1)),
-      last: date(june(3)),
-      figures: if model.entries.is_empty() { none } else { figures },
-      unrecorded: if unrecorded.nights == 0 { none } else { unrecorded },
-    }
+  expect summary_of(@cora, "2026-06-08", "2026-06-10").earlier == EarlierNights {
+    first: date(june(1)),
+    last: date(june(3)),
+    figures: if model.entries.is_empty() { none } else { figures },
+    unrecorded: if unrecorded.nights == 0 { none } else { unrecorded },
+  }
 
   // These earlier nights start two before any that the model can log.
-  wider = @cora.send(Server.summary.between(date("2026-06-06"), date("2026-06-10"))).earlier
+  wider = summary_of(@cora, "2026-06-06", "2026-06-10").earlier
   expect wider?.unrecorded
     == if model.entries.is_empty() {
       none

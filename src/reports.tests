@@ -9,29 +9,17 @@ import ./helpers/accounts { joined }
 import ./helpers/entries { heard, log, two_hours }
 import ./helpers/homes { move }
 import ./helpers/screens { texts }
-import ./helpers/streets { Neighbors, neighbors }
+import ./helpers/streets { every_night, Neighbors, neighbors, set_venue }
 import ./helpers/times { june, set_clock }
-import ./helpers/totals { keep_report, night_of }
+import ./helpers/totals { keep_report, night_of, summary_of }
 import ./main { play }
 import ./quiet_hours
-import ./street
 
 with scenarios
 
-fn june_summary(person: TestClient) -> Summary {
-  person.send(Server.summary.between(date(june(1)), date(june(30))))
-}
-
-fn rename_venue(cora: TestClient) {
-  details = cora.send(Server.street.details())
-  renamed = details.map(it => street.Details { ..it, venue: "The Forge" })
-  _ = cora.send(Server.street.save(Edit.of(details, renamed)))
-}
-
 fn begin_quiet_hours_at(cora: TestClient, from: Str) {
   agreed = copy cora.send(Server.quiet_hours.list())[0]
-  hours = quiet_hours.Hours { from: night.clock(from), until: night.clock("07:00") }
-  edited = quiet_hours.Agreement { ..agreed, nights: List.filled(7, some(hours)) }
+  edited = every_night("{agreed.first_night}", from)
   _ = cora.send(Server.quiet_hours.change(agreed.first_night, Edit.of(agreed, edited)))
 }
 
@@ -42,7 +30,7 @@ test "only a coordinator keeps or withdraws a report, once its last night has en
     eve = joined("eve")
 
     set_clock("07-01 11:59")
-    shown = june_summary(cora)
+    shown = summary_of(cora, june(1), june(30))
     expect keep_report(cora, shown) fails e and e.message.starts_with("Its last night doesn't end")
     set_clock("07-01 12:00")
     expect keep_report(ann, shown) fails e and e.kind is :forbidden
@@ -74,7 +62,7 @@ test "only a coordinator keeps or withdraws a report, once its last night has en
 test "a title has up to 80 characters, and isn't blank" {
   play(() => {
     cora = neighbors(at: "07-02 00:30").cora
-    revision = june_summary(cora).revision
+    revision = summary_of(cora, june(1), june(30)).revision
     for (title, status) in [
       (Text(""), 400),
       (" \u{a0}", 400),
@@ -101,14 +89,14 @@ test "a report is refused if anything that the summary showed has changed, and o
     log(ann, two_hours(5))
     devs = log(dev, two_hours(5))
     set_clock("07-02 15:00")
-    shown = june_summary(cora)
+    shown = summary_of(cora, june(1), june(30))
     correcting =
       Server.diary.change(devs.id, Edit.of(devs.details, heard(june(5), "23:00", "00:30")))
     change = each("times", "rating", "venue", "hours", "earlier", "note", "between", "July")
     match change {
       "times" => _ = dev.send(correcting)
       "rating" => log(ben, heard(june(5), "23:00", "01:00", :unbearable))
-      "venue" => rename_venue(cora)
+      "venue" => set_venue(cora, "The Forge")
       "hours" => begin_quiet_hours_at(cora, "22:00")
       "earlier" => log(dev, heard("2026-05-26", "23:00", "01:00"))
       "between" => log(dev, heard("2026-05-27", "23:00", "01:00"))  // It's in neither period.
@@ -122,7 +110,8 @@ test "a report is refused if anything that the summary showed has changed, and o
       expect keep_report(cora, shown) fails e and e.code == "changed_elsewhere"
     }
 
-    expect keep_report(cora, if is_unchanged { shown } else { june_summary(cora) }) == 1
+    expect keep_report(cora, if is_unchanged { shown } else { summary_of(cora, june(1), june(30)) })
+      == 1
   })
 }
 
@@ -130,7 +119,7 @@ test "reports that are kept while someone logs are numbered with no gaps, and ar
   play(() => {
     Neighbors { cora, ann, dev, .. } = neighbors(at: "07-02 15:00")
     log(ann, two_hours(5))
-    (shown, logger) = (june_summary(cora), each(0..4))
+    (shown, logger) = (summary_of(cora, june(1), june(30)), each(0..4))
     replies = tasks.map_index(4, i => {
       if i == logger { return dev.post_call(Server.diary.add(two_hours(5))) }
       cora.post_call(Server.reports.keep(shown.first, shown.last, Seen.of(shown.revision), "July"))
@@ -177,11 +166,7 @@ test "a coordinator keeps the summary on their screen, and a neighbor lists and 
     tab.click("Keep as a report")
     expect tab.address() == "/reports/1"
 
-    keep_report(
-      cora,
-      cora.send(Server.summary.between(date(june(3)), date(june(3)))),
-      title: "One night",
-    )
+    keep_report(cora, summary_of(cora, june(3), june(3)), title: "One night")
     anns.click("Reports")
     expect texts(anns, "tbody td").chunks(6).map(cells => cells.join(" | ")) == [
       "2 | One night | Jun 3, 2026 to Jun 3, 2026 | Jul 2, 2026 | 2 h | 0 min",
@@ -330,7 +315,7 @@ test "a withdrawn report stays readable, and is marked in the list, on screen an
   play(() => {
     Neighbors { cora, ann, dev, .. } = neighbors(at: "07-02 15:00")
     for person in [ann, dev] { log(person, two_hours(5)) }
-    keep_report(cora, june_summary(cora))
+    keep_report(cora, summary_of(cora, june(1), june(30)))
     tab = cora.open_tab("/reports/1")
     expect tab.count(css(".withdrawn")) == 0
     tab.click("Withdraw")
@@ -357,7 +342,7 @@ test "a withdrawn report's spreadsheet says so in its name, and keeps its conten
   play(() => {
     Neighbors { cora, ann, dev, .. } = neighbors(at: "07-02 15:00")
     for person in [ann, dev] { log(person, two_hours(5)) }
-    keep_report(cora, june_summary(cora))
+    keep_report(cora, summary_of(cora, june(1), june(30)))
     tab = cora.open_tab("/reports/1")
     tab.click("Spreadsheet")
     tab.click("Withdraw")
@@ -387,7 +372,7 @@ test "a report and its spreadsheet outlast every change, and the nights that dif
     }
 
     set_clock("07-02 15:00")
-    expect keep_report(cora, june_summary(cora)) == 1
+    expect keep_report(cora, summary_of(cora, june(1), june(30))) == 1
     tab = ann.open_tab("/reports/1")
     expect texts(tab, ".headline :is(strong, b)") == ["4 h", "4 h"]
     expect tab.is_visible("None of its nights has a different total or prompt minutes today.")
@@ -398,7 +383,7 @@ test "a report and its spreadsheet outlast every change, and the nights that dif
     dev.send(Server.diary.delete(Seen.of(night_of(dev, 5).entries[0])))
     for person in [copy ann, dev] { log(person, two_hours(19)) }
     begin_quiet_hours_at(cora, "00:00")
-    rename_venue(cora)
+    set_venue(cora, "The Forge")
     kill()
     start([])
 
@@ -418,7 +403,8 @@ test "a report and its spreadsheet outlast every change, and the nights that dif
       "Fri, Jun 12 | 2 h | 1 h | 2 h | 1 h",
       "Fri, Jun 19 | 0 min | 1 h | 0 min | 0 min",
     ]
-    expect (june_summary(ann).total, june_summary(ann).prompt) == (120, 60)
+    today = summary_of(ann, june(1), june(30))
+    expect (today.total, today.prompt) == (120, 60)
   })
 }
 
@@ -430,7 +416,7 @@ test "a report keeps its comparison, whatever becomes of the earlier nights" wit
       log(person, two_hours(5))
     }
 
-    keep_report(cora, june_summary(cora))
+    keep_report(cora, summary_of(cora, june(1), june(30)))
     for person in [copy ann, dev] { log(person, heard("2026-05-08", "23:00", "01:00")) }
     kill()
     start([])
@@ -451,7 +437,7 @@ test "a night differs if only its prompt minutes do, and one outside the report 
     for person in [copy ann, ben] { log(person, two_hours(5)) }
     set_clock("07-02 15:00")
     log(dev, two_hours(5))
-    keep_report(cora, cora.send(Server.summary.between(date(june(5)), date(june(5)))))
+    keep_report(cora, summary_of(cora, june(5), june(5)))
     kept = ann.send(Server.reports.one(1))
 
     move(cora, "ben", "No. 2")

@@ -4,7 +4,7 @@ import server/scenarios { TestClient }
 import ../../share/night { clock, date }
 import ../households
 import ../quiet_hours { Agreement, Hours }
-import ../street { Details }
+import ../street { Details, PlaceName }
 import ./accounts { signed_in }
 import ./entries { heard, log }
 import ./homes { resident }
@@ -19,6 +19,23 @@ pub fn coordinator(zone: Str = "UTC") -> TestClient {
 
 pub fn setting_up(zone: Str) -> Edit<Details?> {
   Edit.of(none, some(Details { name: "Alder Row", venue: "The Foundry", zone: Text(zone) }))
+}
+
+pub fn set_venue(cora: TestClient, venue: PlaceName) {
+  change_details(cora, it => Details { ..it, venue })
+}
+
+pub fn set_zone(cora: TestClient, zone: Text) { change_details(cora, it => Details { ..it, zone }) }
+
+fn change_details(cora: TestClient, changed: fn(Details) -> Details) {
+  details = cora.send(Server.street.details())
+  _ = cora.send(Server.street.save(Edit.of(details, details.map(it => changed(it)))))
+}
+
+// Quiet hours that are the same all week, and end at 07:00.
+pub fn every_night(first_night: Str, from: Str) -> Agreement {
+  hours = Hours { from: clock(from), until: clock("07:00") }
+  Agreement { first_night: date(first_night), nights: List.filled(7, some(hours)) }
 }
 
 // It's quiet from 23:00 to 07:00, but on Friday and Saturday nights from 00:30 to 08:00.
@@ -64,8 +81,7 @@ pub fn noisy_street() -> NoisyStreet {
 // 2025.
 pub fn london() -> TestClient {
   cora = coordinator("Europe/London")
-  nights = List.filled(7, some(Hours { from: clock("23:00"), until: clock("07:00") }))
-  cora.send(Server.quiet_hours.add(Agreement { first_night: date("2025-01-01"), nights }))
+  cora.send(Server.quiet_hours.add(every_night("2025-01-01", "23:00")))
   cora
 }
 

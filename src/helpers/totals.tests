@@ -11,6 +11,10 @@ pub fn night_of(person: TestClient, day: Int) -> nights.NightDetail {
   person.send(Server.nights.one(date(june(day))))
 }
 
+pub fn summary_of(person: TestClient, first: Str, last: Str) -> Summary {
+  person.send(Server.summary.between(date(first), date(last)))
+}
+
 pub fn keep_report(
   person: TestClient,
   shown: Summary,
