@@ -112,7 +112,7 @@ Those proofs don't cover rows that another release saved, so the last three rule
 
 These proofs name the routes one by one, and say nothing of how long a reply takes. The other routes, and any that's added, are only tested, by playing a scene with a note and without, and comparing all that outsiders are sent. A new route that opens a note won't compile until it's listed in src/main.stet.
 
-**Everything else is only tested,** including accounts and who becomes a coordinator, that the diary leaves out none of a household's entries, who sees an email address or a timer, and all of the page. Its figures, and where it draws a band, are compared with answers worked out by hand. src/access.tests tries each route as each kind of user, and searches for requests that break a rule. src/moves_model.tests compares random moves, timers, entries, reports and comparisons with a plain model. On the built server, test/full_year.py runs two years of entries, a year's summary and comparison, a report and a move. test/old_data.py and src/main.tests open data that earlier releases saved.
+**Everything else is only tested,** including accounts and who becomes a coordinator, that the diary leaves out none of a household's entries, who sees an email address or a timer, and all of the page. Its figures, and where it draws a band, are compared with answers worked out by hand. src/access.tests tries each route as each kind of user, and searches for requests that break a rule. src/model.tests compares random moves, timers, entries, reports and comparisons with a plain model. On the built server, test/full_year.py runs two years of entries, a year's summary and comparison, a report and a move. test/old_data.py and src/main.tests open data that earlier releases saved.
 
 ## The code
 Start at src/state.stet for the data, src/rules.stet for how it may change, and src/access.stet for who may see it. The page starts in site/src/app.stet, and share/ has what both sides use.

@@ -4,7 +4,7 @@ import server/scenarios { TestClient, move_clock, wait }
 import ./helpers/entries { diary_of, log, start_timer, two_hours }
 import ./helpers/streets { Neighbors, neighbors, set_zone }
 import ./helpers/times { june }
-import ./helpers/totals { night_of }
+import ./helpers/totals { night_in_june }
 import ./main { play }
 import ./timer
 
@@ -53,8 +53,8 @@ test "Friday's entry, begun on Saturday, comes back on Sunday with its night" wi
     expect fields_of(tab) == [june(5), "23:00", "01:00", "Friday drums"]
     expect tab.is_checked("Unbearable")
     tab.click("Save entry")
-    expect (night_of(ann, 5).night.total, night_of(ann, 5).night.prompt) == (120, 120)
-    expect night_of(ann, 6).households == 0
+    expect (night_in_june(ann, 5).night.total, night_in_june(ann, 5).night.prompt) == (120, 120)
+    expect night_in_june(ann, 6).households == 0
 
     tab.click("Log a disturbance")
     expect fields_of(tab) == [june(6), "", "", ""]

@@ -6,7 +6,7 @@ import ./helpers/homes { move }
 import ./helpers/screens { texts }
 import ./helpers/streets { Neighbors, neighbors, set_zone }
 import ./helpers/times { june, moment, set_clock, zone_named }
-import ./helpers/totals { night_of }
+import ./helpers/totals { night_in_june }
 import ./main { play }
 import ./timer
 
@@ -77,7 +77,7 @@ test "a correction keeps any mark unless it changes the night or adds a minute" 
 
 // A night's total, and its prompt minutes.
 fn minutes_of(person: TestClient, day: Int) -> (Int, Int) {
-  drawn = night_of(person, day).night
+  drawn = night_in_june(person, day).night
   (drawn.total, drawn.prompt)
 }
 

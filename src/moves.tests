@@ -10,7 +10,7 @@ import ./helpers/entries { diary_of, heard, log, two_hours }
 import ./helpers/homes { home_at, move, resident, saved_home, set_home }
 import ./helpers/streets { coordinator, london, Neighbors, neighbors }
 import ./helpers/times { june, set_clock }
-import ./helpers/totals { night_of }
+import ./helpers/totals { night_in_june }
 import ./households
 import ./main { play }
 import ./summary
@@ -76,13 +76,13 @@ test "someone who has moved logs only from their first night on" {
       expect log(ben, two_hours(day)) fails e and e.message == too_early
     }
 
-    expect night_of(ann, 5).night.total == 0
+    expect night_in_june(ann, 5).night.total == 0
 
     saved = log(ben, two_hours(10))
     expect ben.send(Server.diary.change(saved.id, Edit.of(saved.details, two_hours(9)))) fails e
       and e.message == too_early
     log(ann, two_hours(10))
-    expect night_of(ann, 10).night.total == 120
+    expect night_in_june(ann, 10).night.total == 120
   })
 }
 
@@ -96,12 +96,12 @@ test "putting a slip right takes the entry and its note to the real household" {
     )
     log(ann, two_hours(12))
     saved = log(cat, two_hours(12, note: "baby woke"))
-    expect night_of(ann, 12).night.total == 120
+    expect night_in_june(ann, 12).night.total == 120
 
     expect move(cora, "cat", "No. 1") == 1
-    expect night_of(ann, 12).night.total == 0 and night_of(ann, 12).households == 1
+    expect night_in_june(ann, 12).night.total == 0 and night_in_june(ann, 12).households == 1
     for reader in [copy ann, copy cat] { expect notes_of(reader).sorted() == ["", "baby woke"] }
-    expect diary_of(dev).is_empty() and night_of(dev, 12).entries.is_empty()
+    expect diary_of(dev).is_empty() and night_in_june(dev, 12).entries.is_empty()
     expect cat.send(Server.diary.to_edit(saved.id)) == diary.Entry { ..saved, household: "No. 1" }
 
     seen = copy diary_of(ann).first_where(it => it.id == saved.id) else never
@@ -144,9 +144,9 @@ test "a new tenant sees the band of an earlier night, but not the last tenant's 
     eve = joined("eve")
     move(cora, "eve", "No. 1", from: june(6))
 
-    fifth = night_of(eve, 5)
+    fifth = night_in_june(eve, 5)
     expect diary_of(eve).is_empty() and fifth.entries.is_empty()
-    expect fifth.night.total == 120 and fifth.night == night_of(cora, 5).night
+    expect fifth.night.total == 120 and fifth.night == night_in_june(cora, 5).night
     for id in [copy anns.id, "unknown"] {
       expect eve.send(Server.diary.delete(Seen.of(diary.Entry { ..anns, id }))) fails e
         and e.kind is :not_found
@@ -168,11 +168,11 @@ test "someone who comes back doesn't see what they left behind, which still coun
     expect set_home(cora, "ben", none) == 0
     expect move(cora, "ben", "No. 1", from: "2026-07-01") == 0
 
-    expect night_of(ben, 5).night.total == 120 and diary_of(ben).is_empty()
+    expect night_in_june(ben, 5).night.total == 120 and diary_of(ben).is_empty()
     left = copy diary_of(ann)[0]
     expect left.household == "No. 1" and left.details.note == "I cried." and not left.may_edit
     ann.send(Server.diary.delete(Seen.of(left)))
-    expect night_of(ben, 5).night.total == 0
+    expect night_in_june(ben, 5).night.total == 0
   })
 }
 
@@ -310,7 +310,7 @@ test "a tenant who's moved in before noon gets nothing of last night, and can lo
     tab.type("First night", june(6))
     tab.click("Save")
 
-    expect diary_of(eve).is_empty() and night_of(eve, 5).night.total == 120
+    expect diary_of(eve).is_empty() and night_in_june(eve, 5).night.total == 120
     expect eve.send(Server.diary.delete(Seen.of(anns))) fails e and e.kind is :not_found
     for details in [two_hours(5), heard(june(6), "12:00", "12:30")] {
       expect log(eve, details) fails e and e.message == wait_for_noon
@@ -349,7 +349,7 @@ test "a move before noon leaves last night's entry behind, unless that night is 
     if is_backdated { tab.type("First night", june(5)) }
     tab.click("Save")
     expect tab.count(css("dialog")) == 0
-    expect (diary_of(ben).size, night_of(ann, 5).night.total)
+    expect (diary_of(ben).size, night_in_june(ann, 5).night.total)
       == if is_backdated { (1, 120) } else { (0, 0) }
   })
 }
@@ -367,7 +367,7 @@ test "someone who moves can't confirm a night that they spent with their old hou
     tab.type("Lives at", "No. 2")
     tab.click("Save")
     reply = ben.post_call(Server.diary.add(two_hours(5)))
-    expect night_of(ann, 5).night.total == 0
+    expect night_in_june(ann, 5).night.total == 0
     expect reply.contains("Your first night")
   })
 }

@@ -11,7 +11,7 @@ import ./helpers/homes { move }
 import ./helpers/screens { texts }
 import ./helpers/streets { every_night, Neighbors, neighbors, set_venue }
 import ./helpers/times { june, set_clock }
-import ./helpers/totals { keep_report, night_of, summary_of }
+import ./helpers/totals { keep_report, night_in_june, summary_of }
 import ./main { play }
 import ./quiet_hours
 
@@ -380,7 +380,7 @@ test "a report and its spreadsheet outlast every change, and the nights that dif
     tab.click("Spreadsheet")
 
     set_clock("07-03 15:00")
-    dev.send(Server.diary.delete(Seen.of(night_of(dev, 5).entries[0])))
+    dev.send(Server.diary.delete(Seen.of(night_in_june(dev, 5).entries[0])))
     for person in [copy ann, dev] { log(person, two_hours(19)) }
     begin_quiet_hours_at(cora, "00:00")
     set_venue(cora, "The Forge")

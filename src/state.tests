@@ -12,8 +12,8 @@ const saturday_noon = saturday.start_of_day() + 12h
 fn sample_state() -> State {
   var sample = State {}
   for id in ["one", "two"] { sample.households.insert(id, Household { name: "No. {id}" }) }
-  for id in ["ann", "al", "flo"] { sample.homes.insert(id, home_at("one")) }
-  for id in ["bo", "di"] { sample.homes.insert(id, home_at("two")) }
+  for id in ["ann", "al", "flo"] { sample.homes.insert(id, from_the_start_at("one")) }
+  for id in ["bo", "di"] { sample.homes.insert(id, from_the_start_at("two")) }
   sample.homes.insert("ed", Home { household_id: "one", first_night: :dated(sunday) })
   for id in ["ann", "di", "ed"] { sample.entries.insert("{id}'s", entry_by(id, "one")) }
   sample.notes.insert("ann's", note_of("one"))
@@ -28,7 +28,9 @@ fn report(title: ReportTitle) -> Report {
   Report { title, kept_on: sunday, summary: Summary { first: saturday, last: saturday } }
 }
 
-fn home_at(household_id: Str) -> Home { Home { household_id, first_night: :from_the_start } }
+fn from_the_start_at(household_id: Str) -> Home {
+  Home { household_id, first_night: :from_the_start }
+}
 
 fn note_of(household_id: Str, text: NoteText = "Bass") -> Private<Note> {
   Private(household_id, Note { text })
@@ -66,11 +68,11 @@ test "only a coordinator can change the households" {
 }
 
 test "only a coordinator can move someone, and only into a household that exists" {
-  expect is_allowed("cora", db => db.homes.put("al", home_at("two")))
-  expect not is_allowed("al", db => db.homes.put("al", home_at("two")))
+  expect is_allowed("cora", db => db.homes.put("al", from_the_start_at("two")))
+  expect not is_allowed("al", db => db.homes.put("al", from_the_start_at("two")))
   expect not is_allowed("ann", db => db.homes.remove("al"))
   expect not is_allowed("ann", db => db.moved_out.put("al", ()))
-  expect not is_allowed("cora", db => db.homes.put("al", home_at("nowhere")))
+  expect not is_allowed("cora", db => db.homes.put("al", from_the_start_at("nowhere")))
 }
 
 // Moves Ann to No. two, with her entry and its note.
@@ -255,7 +257,7 @@ test "the rules get through 40,000 rows in any table, however they're grouped" {
     for i in 0..rows {
       db.names.insert("{i}", "Someone")
       db.reports.insert(i + 3, report("Meeting"))
-      db.homes.insert("{i}", home_at("{i % groups}"))
+      db.homes.insert("{i}", from_the_start_at("{i % groups}"))
       db.quiet_hours.insert(Date.from_day_number(i), QuietWeek { nights: List.filled(7, none) })
     }
   })

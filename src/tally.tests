@@ -12,40 +12,40 @@ fn entry(household_id: Str, heard: Span) -> Entry {
   }
 }
 
-fn night_of(reports: [(Str, Str, Str)]) -> Evidence {
+fn evidence_of(logged: [(Str, Str, Str)]) -> Evidence {
   Evidence {
     date: date("2027-02-27"),
-    entries: reports.map(((household, from, until)) => entry(household, span(from, until))),
+    entries: logged.map(((household, from, until)) => entry(household, span(from, until))),
     quiet: span("23:00", "07:00"),
   }
 }
 
-expect night_of([]).total() == 0
+expect evidence_of([]).total() == 0
 
 test "a household's members can't confirm each other" {
-  one_household = night_of([("1", "23:00", "01:00"), ("1", "23:30", "02:00")])
+  one_household = evidence_of([("1", "23:00", "01:00"), ("1", "23:30", "02:00")])
   expect one_household.total() == 0 and one_household.households_at(night.midnight).size == 1
 }
 
 test "only the overlap counts, and only in quiet hours" {
-  expect night_of([("1", "22:00", "00:20"), ("2", "22:30", "01:00")]).total() == 80
-  expect night_of([("1", "06:50", "08:00"), ("2", "06:00", "08:00")]).total() == 10
-  expect night_of([("1", "23:00", "23:30"), ("2", "23:30", "00:00")]).total() == 0
+  expect evidence_of([("1", "22:00", "00:20"), ("2", "22:30", "01:00")]).total() == 80
+  expect evidence_of([("1", "06:50", "08:00"), ("2", "06:00", "08:00")]).total() == 10
+  expect evidence_of([("1", "23:00", "23:30"), ("2", "23:30", "00:00")]).total() == 0
 }
 
 test "a minute counts once, however many households confirm it" {
-  expect night_of([("3", "23:50", "00:10"), ("1", "23:50", "00:10"), ("2", "23:50", "00:10")])
+  expect evidence_of([("3", "23:50", "00:10"), ("1", "23:50", "00:10"), ("2", "23:50", "00:10")])
       .total()
     == 20
 }
 
 test "the hour that the clocks skipped doesn't count" {
-  heard = night_of([("1", "01:30", "03:30"), ("2", "01:30", "03:30")])
+  heard = evidence_of([("1", "01:30", "03:30"), ("2", "01:30", "03:30")])
   expect Evidence { ..heard, skipped: span("02:00", "03:00") }.total() == 60
 }
 
 test "a band breaks where the number of households changes, and where quiet hours begin" {
-  heard = night_of([
+  heard = evidence_of([
     ("2", "22:30", "00:30"), ("1", "22:00", "00:10"), ("1", "00:10", "00:20"),
     ("1", "02:00", "02:05"),
   ])
@@ -61,18 +61,18 @@ test "a band breaks where the number of households changes, and where quiet hour
 type House = Int where 0 <= it < 4
 
 test "a band matches a sheet on which each household ticks its minutes" (
-  reports: List<(House, Span)>,
+  logged: List<(House, Span)>,
   quiet: Span?,
   skipped: Span?,
 ) {
   var sheet = List.filled(1440, [false; 4])
-  for (house, heard) in reports {
+  for (house, heard) in logged {
     for minute in heard.start..heard.end { sheet[minute][house] = skipped?.has(minute) != true }
   }
 
   evidence = Evidence {
     date: date("2027-02-27"),
-    entries: reports.map(((house, heard)) => entry("{house}", heard)),
+    entries: logged.map(((house, heard)) => entry("{house}", heard)),
     quiet,
     skipped,
   }
@@ -88,11 +88,11 @@ test "a band matches a sheet on which each household ticks its minutes" (
 }
 
 test "prompt minutes are the total of the prompt entries alone, and the stretches share them out" (
-  reports: List<(House, Span, Mark)>,
+  logged: List<(House, Span, Mark)>,
   quiet: Span?,
   skipped: Span?,
 ) {
-  entries = reports.map(((house, heard, mark)) => Entry { ..entry("{house}", heard), mark })
+  entries = logged.map(((house, heard, mark)) => Entry { ..entry("{house}", heard), mark })
   evidence = Evidence { date: date("2027-02-27"), entries, quiet, skipped }
   drawn = Night(evidence)
   prompt_only = Evidence { ..evidence, entries: entries.filter(it => it.mark is :prompt) }

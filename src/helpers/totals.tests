@@ -7,7 +7,7 @@ import ../reports { Title }
 import ../summary { Summary }
 import ./times { june }
 
-pub fn night_of(person: TestClient, day: Int) -> nights.NightDetail {
+pub fn night_in_june(person: TestClient, day: Int) -> nights.NightDetail {
   person.send(Server.nights.one(date(june(day))))
 }
 

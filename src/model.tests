@@ -1,5 +1,6 @@
-// Plays random moves, entries and reports on the server, and on a plain model of the rules in
-// NOTES.md.
+// Plays random moves, timers, entries and reports on the server, and on a plain model of the
+// diary's rules. They have to agree on what's refused, on who reads what, and on every mark, total
+// and comparison.
 import calls { Edit, Seen }
 import server/scenarios { TestClient }
 import ../share/night { date }
@@ -74,14 +75,14 @@ fn details(day: Day, note: Str) -> diary.Details {
   two_hours(day, note: diary.NoteText.of(note) else never)
 }
 
-// Cora is the coordinator, and `people` is in the order of Who.
-data Street { cora: TestClient, people: List<TestClient> }
+// The real side. Cora is the coordinator, and `people` is in the order of Who.
+data Clients { cora: TestClient, people: List<TestClient> }
 
-fn Street.as_saved(self, entry: Logged) -> diary.Entry {
+fn Clients.as_saved(self, entry: Logged) -> diary.Entry {
   copy diary_of(@cora).first_where(it => it.details.note == entry.note) else panic("it was lost")
 }
 
-fn Street.move_in(self, edit model: Model, who: Who, house: House, first: Int?) {
+fn Clients.move_in(self, edit model: Model, who: Who, house: House, first: Int?) {
   var moved = 0
   for edit entry in model.entries {
     if entry.author == who and entry.day >= (first else 0) and entry.house != house {
@@ -96,7 +97,7 @@ fn Street.move_in(self, edit model: Model, who: Who, house: House, first: Int?) 
   expect move(@cora, who.name, name, from: from) == moved
 }
 
-fn Street.take_step(self, edit model: Model, step: Step, note: Str) {
+fn Clients.take_step(self, edit model: Model, step: Step, note: Str) {
   match step {
     :move_in(who, house, first) => @move_in(edit model, who, house, first.map(day => Int(day)))
     :move_in_today(who, house) => @move_in(edit model, who, house, copy model.today)
@@ -189,7 +190,7 @@ fn expect_diary(reader: TestClient, entries: [Logged]) {
       .sorted()
 }
 
-fn Street.expect_agrees(self, model: Model) {
+fn Clients.expect_agrees(self, model: Model) {
   expect_diary(@cora, model.entries)
   for who, _ in model.homes {
     expect_diary(
@@ -214,7 +215,7 @@ fn Street.expect_agrees(self, model: Model) {
 }
 
 // A week later, the model's nights are the earlier ones.
-fn Street.expect_comparison(self, model: Model) {
+fn Clients.expect_comparison(self, model: Model) {
   set_clock("06-20 09:00")
   totals = days.map(day => model.minutes(day).0)
   figures = Figures {
@@ -248,7 +249,7 @@ test "moves, entries, their marks, who reads them and reports agree with the mod
   play(() => {
     set_clock("06-04 09:00")
     cora = london()
-    street = Street { people: Who.all.map(who => resident(cora, who.name, "one")), cora }
+    clients = Clients { people: Who.all.map(who => resident(cora, who.name, "one")), cora }
     var model = Model { homes: Map.of(Who.all, who => (who, (House.one, none))) }
 
     // These give the random steps some entries to work on.
@@ -256,10 +257,10 @@ test "moves, entries, their marks, who reads them and reports agree with the mod
       :log(:ann, 1), :log(:ben, 1), :log(:ben, 2), :log(:cat, 2), :log(:ann, 3),
     ]
     for i, step in opening + steps {
-      street.take_step(edit model, step, "note {i}")
-      street.expect_agrees(model)
+      clients.take_step(edit model, step, "note {i}")
+      clients.expect_agrees(model)
     }
 
-    street.expect_comparison(model)
+    clients.expect_comparison(model)
   })
 }
