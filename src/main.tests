@@ -1,6 +1,6 @@
 // Scenes run the real main on a simulated network, disk and clock.
 import test_tabs { css }
-import server/scenarios
+import server/scenarios { TestClient }
 import ./helpers/accounts { joined, signed_in }  // `joined` is so that stet eval has it
 import ./helpers/screens { texts }
 
@@ -17,24 +17,25 @@ pub fn play(scene: fn()) {
   scenarios.run(main, settings: settings, scene)
 }
 
+// ## Data that earlier releases saved
+
+// Starts the server on these files, and gives the scene Cleo. She's a new coordinator, since a
+// scene can't check a real password's hash.
+fn play_on_old_data(saved: [(Str, [u8])], scene: fn(TestClient)) {
+  paths = saved.map(((name, _)) => Text("data/{name}"))
+  files = List.filled_by(saved.size, i => (paths[i][..], saved[i].1))
+  settings: [Str] = ["ADMIN_EMAIL=cleo@example.com", "ADMIN_PASSWORD=a-password"]
+  scenarios.run(main, settings: settings, files: files, () => scene(signed_in("cleo")))
+}
+
 // The release before there were marks wrote test/before_marks. Its street is the one
 // in `neighbors`, where Ann and Dev have each logged 23:00 to 01:00 on June 5, 2026.
-const first_log: [u8] = embed "../test/before_marks/state.0"
-const second_log: [u8] = embed "../test/before_marks/state.1"
-const log_end: [u8] = embed "../test/before_marks/state.end"
+const before_marks = embed "../test/before_marks/"
 
 test "entries from before there were marks are neither prompt nor late, and a summary says so"
     with scenarios, test_tabs {
-  files: [(Str, [u8])] = [
-    ("data/state.0", first_log),
-    ("data/state.1", second_log),
-    ("data/state.end", log_end),
-  ]
-
-  // A scene can't check a real password's hash, so this adds a coordinator.
-  settings: [Str] = ["ADMIN_EMAIL=cleo@example.com", "ADMIN_PASSWORD=a-password"]
-  scenarios.run(main, settings: settings, files: files, () => {
-    tab = signed_in("cleo").open_tab("/nights/2026-06-05")
+  play_on_old_data(before_marks, cleo => {
+    tab = cleo.open_tab("/nights/2026-06-05")
     expect texts(tab, ".stats dd")[..2] == ["2 h", "0 min"]
     expect tab.count(css(".entries li")) == 2 and tab.count(css(".late, .first-saved")) == 0
 
@@ -48,20 +49,11 @@ test "entries from before there were marks are neither prompt nor late, and a su
 
 // The release before there were comparisons wrote test/before_comparisons. Ann and Dev have each
 // logged 23:00 to 01:00 on May 1, May 8 and June 5, 2026, and June has been kept as report 1.
-const reported_first_log: [u8] = embed "../test/before_comparisons/state.0"
-const reported_second_log: [u8] = embed "../test/before_comparisons/state.1"
-const reported_log_end: [u8] = embed "../test/before_comparisons/state.end"
+const before_comparisons = embed "../test/before_comparisons/"
 
 test "a report from before there were comparisons reads as it did" with scenarios, test_tabs {
-  files: [(Str, [u8])] = [
-    ("data/state.0", reported_first_log),
-    ("data/state.1", reported_second_log),
-    ("data/state.end", reported_log_end),
-  ]
-
-  settings: [Str] = ["ADMIN_EMAIL=cleo@example.com", "ADMIN_PASSWORD=a-password"]
-  scenarios.run(main, settings: settings, files: files, () => {
-    tab = signed_in("cleo").open_tab("/reports/1")
+  play_on_old_data(before_comparisons, cleo => {
+    tab = cleo.open_tab("/reports/1")
     expect texts(tab, ".label :is(h2, p)") == ["Report 1: July meeting", "Kept on Jan 8, 2027"]
     expect texts(tab, ".headline :is(strong, b)") == ["2 h", "0 min"]
     expect texts(tab, ".headline + .stats dd")
@@ -77,20 +69,11 @@ test "a report from before there were comparisons reads as it did" with scenario
 // The release before a comparison said when the diary began wrote test/before_unrecorded_nights.
 // Ann and Dev have each logged 23:00 to 01:00 from May 29 to June 28, 2026, and June 1 to 28 has
 // been kept as report 1.
-const compared_first_log: [u8] = embed "../test/before_unrecorded_nights/state.0"
-const compared_second_log: [u8] = embed "../test/before_unrecorded_nights/state.1"
-const compared_log_end: [u8] = embed "../test/before_unrecorded_nights/state.end"
+const before_unrecorded_nights = embed "../test/before_unrecorded_nights/"
 
 test "a report that didn't say when the diary began still doesn't" with scenarios, test_tabs {
-  files: [(Str, [u8])] = [
-    ("data/state.0", compared_first_log),
-    ("data/state.1", compared_second_log),
-    ("data/state.end", compared_log_end),
-  ]
-
-  settings: [Str] = ["ADMIN_EMAIL=cleo@example.com", "ADMIN_PASSWORD=a-password"]
-  scenarios.run(main, settings: settings, files: files, () => {
-    tab = signed_in("cleo").open_tab("/reports/1")
+  play_on_old_data(before_unrecorded_nights, cleo => {
+    tab = cleo.open_tab("/reports/1")
     expect texts(tab, ".headline strong, .comparison") == [
       "56 h",
       "The earlier nights, May 4, 2026 to May 31, 2026, totalled 6 h, with 3 nights disturbed. This summary's total is 50 h more.",
