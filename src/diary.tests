@@ -1,10 +1,10 @@
 import test_tabs { BrowserTab, css }
 import server/scenarios { kill, start, wait }
 import ./helpers/accounts { joined, signed_in }
-import ./helpers/entries { diary_of, heard, log, start_timer }
+import ./helpers/entries { diary_of, heard, log, start_timer, two_hours }
 import ./helpers/homes { household_named, move, resident }
 import ./helpers/screens { texts }
-import ./helpers/streets { coordinator, london }
+import ./helpers/streets { coordinator, london, neighbors }
 import ./helpers/times { saturday }
 import ./households
 import ./main { play }
@@ -287,6 +287,20 @@ test "an entry is logged once, whatever the network does" with test_tabs {
     tab.click("Save entry")
     wait(45s)
     expect diary_of(ann).size == 1 and tab.address() == "/diary"
+  })
+}
+
+test "a correction that's canceled is gone when the entry is opened again" with test_tabs {
+  play(() => {
+    ann = neighbors().ann
+    log(ann, two_hours(5, note: "Bass"))
+    tab = ann.open_tab("/diary")
+    tab.click(css(".edit"))
+    tab.type("Ended", "00:30")
+    tab.type("Note", "Drums")
+    tab.click("Cancel")
+    tab.click(css(".edit"))
+    expect (tab.value("Ended"), tab.value("Note")) == ("01:00", "Bass")
   })
 }
 

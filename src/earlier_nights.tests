@@ -1,3 +1,4 @@
+import calls { Seen }
 import test_tabs { BrowserTab, css }
 import server/scenarios { TestClient, becomes_true }
 import ../share/night { date }
@@ -10,6 +11,7 @@ import ./helpers/totals { keep_report, summary_of }
 import ./main { play }
 import ./quiet_hours
 import ./summary
+import ./diary
 
 with scenarios
 
@@ -271,5 +273,22 @@ test "anybody's entry makes the diary begin earlier, but not in a report that's 
     expect read_summary(tab, "06-01", "06-28") == ["56 h", june_rise]
     tab.visit("/reports/1")
     expect texts(tab, ".comparison") == [since_may_29]
+  })
+}
+
+test "an open comparison follows the deletion of the diary's first entries" with test_tabs {
+  play(() => {
+    Neighbors { ann, dev, .. } = neighbors(at: "07-02 15:00")
+    firsts = [copy ann, copy dev].map(it => log(it, heard("2026-05-26", "23:00", "01:00")))
+    for person in [copy ann, copy dev] { log_nights(person, ["06-02"]) }
+    tab = ann.open_tab("/")
+    expect read_summary(tab, "06-01", "06-07") == [
+      "2 h",
+      "The earlier nights, May 25, 2026 to May 31, 2026, totalled 2 h, with 1 night disturbed. This summary's total is the same. Nothing was logged before May 26, 2026, which leaves 1 of the 7 earlier nights without a record.",
+    ]
+
+    for i, person in [ann, dev] { person.send(Server.diary.delete(Seen.of(firsts[i]))) }
+    nothing = "Nothing was logged for the earlier nights, May 25, 2026 to May 31, 2026."
+    expect becomes_true(10s, () => texts(tab, ".comparison") == [nothing])
   })
 }

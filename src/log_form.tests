@@ -1,6 +1,7 @@
 // What becomes of an entry that's left half written.
 import test_tabs { BrowserTab, css, TabStorageArea }
 import server/scenarios { TestClient, move_clock, wait }
+import ./helpers/accounts { sign_in_by_form }
 import ./helpers/entries { diary_of, log, start_timer, two_hours }
 import ./helpers/streets { Neighbors, neighbors, set_zone }
 import ./helpers/times { june }
@@ -61,6 +62,19 @@ test "Friday's entry, begun on Saturday, comes back on Sunday with its night" wi
   })
 }
 
+test "a second tab starts afresh, and can continue the first's entry, with its night"
+    with test_tabs {
+  play(() => {
+    ann = neighbors().ann
+    ann.open_tab("/log").type("Note", "Friday drums")
+    wait(23h)
+    second = ann.open_tab("/log")
+    expect fields_of(second) == [june(6), "", "", ""]
+    second.click("Continue here")
+    expect fields_of(second) == [june(5), "", "", "Friday drums"]
+  })
+}
+
 test "a form that wasn't touched suggests a night afresh" with test_tabs {
   play(() => {
     ann = neighbors().ann
@@ -93,6 +107,17 @@ test "Cancel, Discard and signing out each erase a half-written entry, and its n
 fn is_stored(tab: BrowserTab, text: Str) -> Bool {
   TabStorageArea.all.any(area => {
     tab.stored_keys(area).any(key => tab.stored(area, key)?.contains(text) == true)
+  })
+}
+
+test "the next person to sign in on a browser isn't shown a half-written note" with test_tabs {
+  play(() => {
+    tab = neighbors().ann.open_tab("/log")
+    tab.type("Note", "Friday drums")
+    for step in ["Account", "Sign out"] { tab.click(step) }
+    sign_in_by_form(tab, "dev", "a-password")
+    tab.click("Log a disturbance")
+    expect fields_of(tab) == [june(5), "", "", ""] and not tab.screen().contains("Friday drums")
   })
 }
 

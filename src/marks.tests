@@ -157,6 +157,29 @@ test "a timed entry is prompt however long after, if it's within a timer that wa
   })
 }
 
+test "a timed entry that's given an earlier start is late, even once that's put back"
+    with test_tabs {
+  play(() => {
+    Neighbors { ann, dev, .. } = neighbors(at: "06-12 23:05")
+    started = start_timer(ann)
+    set_clock("06-13 01:00")
+    ann.send(Server.timer.stop(started))
+    log(dev, two_hours(12))
+
+    set_clock("06-15 15:00")
+    tab = ann.open_tab("/log/timed")
+    tab.type("Began", "23:00")
+    tab.click("Disruptive")
+    tab.click("Save entry")
+    expect tab.is_visible("Late") and minutes_of(ann, 12) == (120, 0)
+
+    tab.click(css(".edit"))
+    tab.type("Began", "23:05")
+    tab.click("Save entry")
+    expect tab.is_visible("Late") and minutes_of(ann, 12) == (115, 0)
+  })
+}
+
 test "the form warns before a correction makes a prompt entry late, and only then" with test_tabs {
   play(() => {
     Neighbors { ann, dev, .. } = neighbors()

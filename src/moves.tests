@@ -6,7 +6,7 @@ import server/scenarios { TestClient, wait }
 import ../share/night { date }
 import ./diary
 import ./helpers/accounts { id_of, joined }
-import ./helpers/entries { diary_of, heard, log, two_hours }
+import ./helpers/entries { diary_of, heard, log, start_timer, two_hours }
 import ./helpers/homes { home_at, move, resident, saved_home, set_home }
 import ./helpers/streets { coordinator, london, Neighbors, neighbors }
 import ./helpers/times { june, set_clock }
@@ -351,6 +351,27 @@ test "a move before noon leaves last night's entry behind, unless that night is 
     expect tab.count(css("dialog")) == 0
     expect (diary_of(ben).size, night_in_june(ann, 5).night.total)
       == if is_backdated { (1, 120) } else { (0, 0) }
+  })
+}
+
+test "a timer from before a move can be stopped and discarded, but not logged" with test_tabs {
+  play(() => {
+    Neighbors { cora, ben, .. } = neighbors(at: "06-12 23:05")
+    _ = start_timer(ben)
+    set_clock("06-13 09:00")
+    tab = cora.open_tab("/people")
+    tab.click("Move ben@example.com")
+    tab.type("Lives at", "No. 3")
+    tab.click("Save")
+
+    bens = ben.open_tab("/", browser: "phone")
+    for step in ["It's stopped", "Finish the entry", "Disruptive", "Save entry"] {
+      bens.click(step)
+    }
+
+    expect bens.has_text(css("form"), "Your first night in this household is June 13, 2026.")
+    for step in ["Cancel", "Nights", "Discard", "Discard them"] { bens.click(step) }
+    expect ben.send(Server.timer.current()) is none and diary_of(ben).is_empty()
   })
 }
 

@@ -1,9 +1,12 @@
 import test_tabs { css }
 import server/scenarios { TestClient }
 import ../share/night { date, span }
+import ./helpers/entries { log, two_hours }
 import ./helpers/homes { resident }
 import ./helpers/screens { texts }
-import ./helpers/streets { coordinator, usual_hours }
+import ./helpers/streets { coordinator, every_night, Neighbors, neighbors, usual_hours }
+import ./helpers/times { june }
+import ./helpers/totals { night_in_june }
 import ./main { play }
 import ./nights
 
@@ -77,6 +80,23 @@ test "an agreement is shown as ending the night before the next one starts" with
 
     expect texts(cora.open_tab("/street"), "main h2")
       == ["From Feb 1, 2027", "Jan 1, 2027 to Jan 31, 2027"]
+  })
+}
+
+test "an agreement that's made to start before an older one hands its nights to that one"
+    with test_tabs {
+  play(() => {
+    Neighbors { cora, ann, dev, .. } = neighbors()
+    cora.send(Server.quiet_hours.add(every_night(june(1), "00:00")))
+    for person in [copy ann, dev] { log(person, two_hours(5)) }
+    expect night_in_june(ann, 5).night.total == 60
+
+    tab = cora.open_tab("/street")
+    tab.click("Edit the hours from Jun 1, 2026")
+    tab.type("First night", "2024-06-01")
+    tab.click("Save quiet hours")
+    expect texts(tab, "main h2") == ["From Jan 1, 2025", "Jun 1, 2024 to Dec 31, 2024"]
+    expect night_in_june(ann, 5).night.total == 120
   })
 }
 

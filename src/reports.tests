@@ -224,6 +224,25 @@ test "nothing is kept while a date field differs from the summary that's shown" 
   })
 }
 
+test "Show puts backward dates in order, and keeps the title" with test_tabs {
+  play(() => {
+    cora = neighbors(at: "07-02 15:00").cora
+    tab = cora.open_tab(april_screen)
+    tab.type("Report title", "May")
+
+    // The second time, the address already has those dates.
+    for _ in 0..each(1, 2) {
+      tab.type("First night", "2026-05-31")
+      tab.type("Last night", "2026-05-01")
+      tab.click("Show")
+      expect typed_in(tab) == ["2026-05-01", "2026-05-31", "May"]
+    }
+
+    tab.click("Keep as a report")
+    expect tab.address() == "/reports/1" and kept_dates(cora) == ["2026-05-01 2026-05-31"]
+  })
+}
+
 table Typed | text: Str {
   april     | "2026-04-01"
   april_end | "2026-04-30"
