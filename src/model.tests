@@ -207,8 +207,8 @@ fn Clients.expect_agrees(self, model: Model) {
   }
 
   for i, kept in model.reports {
-    report = @cora.send(Server.reports.one(i + 1)).summary
-    expect (report.total, report.prompt) == (kept.sum(it => it.0), kept.sum(it => it.1))
+    saved = @cora.send(Server.reports.one(i + 1)).summary
+    expect (saved.total, saved.prompt) == (kept.sum(it => it.0), kept.sum(it => it.1))
     expect @cora.send(Server.reports.differences(i + 1)).map(it => "{it.date}")
       == days.filter(day => kept[day - 1] != model.minutes(day)).map(june)
   }

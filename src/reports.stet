@@ -74,32 +74,32 @@ fn find(db: State, number: Int) -> Report {
 pub data Minutes { total: Size, prompt: Size }
 
 // One of a report's nights, as it was kept and as it stands today.
-pub data Comparison { date: Date, kept: Minutes, today: Minutes }
+pub data ThenAndNow { date: Date, kept: Minutes, today: Minutes }
 
 // Gives the nights between a report's dates whose figures differ today, earliest first.
-export query differences(user: User, db: State, number: Int) -> List<Comparison> {
+export query differences(user: User, db: State, number: Int) -> List<ThenAndNow> {
   claim succeeds == (access.may_see_street(db, user) and db.reports.row(number) is not none)
   claim if succeeds and db.reports.row(number) is some(saved) {
     reader = access.viewer(db, user)
     (every listed in result {
       saved.summary.first <= listed.date <= saved.summary.last
-        and listed == compare(db, reader, saved.summary, listed.date)
+        and listed == then_and_now(db, reader, saved.summary, listed.date)
         and listed.kept != listed.today
     })
       and every date in saved.summary.first.through(saved.summary.last) {
-        compared = compare(db, reader, saved.summary, date)
-        compared.kept == compared.today or result.has(compared)
+        figures = then_and_now(db, reader, saved.summary, date)
+        figures.kept == figures.today or result.has(figures)
       }
   }
 
   viewer = access.viewer(db, user)
   kept = find(db, number).summary
   kept.first.through(kept.last)
-    .map(date => compare(db, viewer, kept, date))
+    .map(date => then_and_now(db, viewer, kept, date))
     .filter(it => it.kept != it.today)
 }
 
-fn compare(db: State, viewer: Viewer, kept: Summary, date: Date) -> Comparison {
+fn then_and_now(db: State, viewer: Viewer, kept: Summary, date: Date) -> ThenAndNow {
   spec as_saved = nights.evidence(db, viewer, date)
   claim result.date == date
     and result.today.total == as_saved.minutes_to_count().size
@@ -108,7 +108,7 @@ fn compare(db: State, viewer: Viewer, kept: Summary, date: Date) -> Comparison {
   // A summary lists only the nights that have a total.
   listed = kept.nights.first_where(drawn => drawn.date == date)
   heard = nights.evidence(db, viewer, date)
-  Comparison {
+  ThenAndNow {
     date,
     kept: Minutes { total: listed?.total else 0, prompt: listed?.prompt else 0 },
     today: Minutes { total: heard.total(), prompt: heard.prompt_total() },

@@ -466,7 +466,7 @@ test "a night differs if only its prompt minutes do, and one outside the report 
 
     expect ann.send(Server.reports.one(1)) == kept
     expect ann.send(Server.reports.differences(1)) == [
-      Comparison {
+      ThenAndNow {
         date: date(june(5)),
         kept: Minutes { total: 120, prompt: 0 },
         today: Minutes { total: 120, prompt: 120 },

@@ -59,7 +59,7 @@ export query between(user: User, now: Now, db: State, first: Date?, last: Date?)
       and result.divides_up(period)
       and is_longest(result.longest, period)
       and result.counts_households(period)
-      and result.owns_up(period)
+      and result.says_if_unmarked(period)
   }
 
   claim if succeeds and result.earlier is some(earlier) {
@@ -206,7 +206,7 @@ fn summarize(first: Date, last: Date, period: [Evidence]) -> Summary {
   claim result.divides_up(period)
   claim is_longest(result.longest, period)
   claim result.counts_households(period)
-  claim result.owns_up(period)
+  claim result.says_if_unmarked(period)
 
   // No chart shows more or fewer minutes than the headline.
   claim result.by_weekday.sum() == result.total
@@ -251,7 +251,7 @@ spec fn Summary.adds_up(self, period: [Evidence]) -> Bool {
 }
 
 // It says so if any entry is from before there were marks, and not otherwise.
-spec fn Summary.owns_up(self, period: [Evidence]) -> Bool {
+spec fn Summary.says_if_unmarked(self, period: [Evidence]) -> Bool {
   @has_unmarked_entries == any heard in period {
     any entry in heard.entries { entry.mark is :unmarked }
   }

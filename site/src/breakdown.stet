@@ -6,19 +6,19 @@ import ./words
 
 data Bar { key label: Text, minutes: Int }
 
-pub view Breakdowns(report: Summary) {
+pub view Breakdowns(summary: Summary) {
   <div class="columns">
     <Bars
       title="By night of the week"
-      bars={labeled(report.by_weekday, i => locale.weekday_name(i + 1))}
+      bars={labeled(summary.by_weekday, i => locale.weekday_name(i + 1))}
     />
     <Bars
       title="By hour"
-      bars={without_empty_ends(labeled(report.by_hour, i => words.hour(i * 60)))}
+      bars={without_empty_ends(labeled(summary.by_hour, i => words.hour(i * 60)))}
     />
     <Bars
       title="By worst rating"
-      bars={labeled(report.by_worst_rating, i => Text(Severity.all[i].label))}
+      bars={labeled(summary.by_worst_rating, i => Text(Severity.all[i].label))}
     />
   </div>
 }

@@ -1,14 +1,14 @@
 // How a report's nights stand today. It isn't part of the report, so it's never printed.
 import fields
 import extra/data_table
-import ../../src/reports { Comparison }
+import ../../src/reports { ThenAndNow }
 import ./words
 
-data Row { night: Text, compared: Comparison }
+data Row { night: Text, figures: ThenAndNow }
 
 Row is fields.Fields
 
-pub view Differences(changed: List<Comparison>) {
+pub view Differences(changed: List<ThenAndNow>) {
   <section class="screen-only">
     <h2>"Since it was kept"</h2>
     if changed.is_empty() {
@@ -19,8 +19,8 @@ pub view Differences(changed: List<Comparison>) {
   </section>
 }
 
-view DifferenceTable(changed: List<Comparison>) {
-  live rows = changed.map(compared => Row { night: words.short_night(compared.date), compared })
+view DifferenceTable(changed: List<ThenAndNow>) {
+  live rows = changed.map(figures => Row { night: words.short_night(figures.date), figures })
   live columns = [
     data_table.column("night", "Night", sortable: false),
     figure("total_then", "Total then"),
@@ -28,16 +28,16 @@ view DifferenceTable(changed: List<Comparison>) {
     figure("prompt_then", "Prompt then"),
     figure("prompt_now", "Prompt now"),
   ]
-  live table = data_table.table(@rows, row => "{row.compared.date}", @columns, is_paged: false)
+  live table = data_table.table(@rows, row => "{row.figures.date}", @columns, is_paged: false)
 
   <data_table.Table table={@table} label="Nights that differ today">
     view cell(row, field) {
       match field {
-        "night" => <a href="/nights/{row.compared.date}">{row.night}</a>
-        "total_then" => "{words.length(row.compared.kept.total)}"
-        "total_now" => "{words.length(row.compared.today.total)}"
-        "prompt_then" => "{words.length(row.compared.kept.prompt)}"
-        else => "{words.length(row.compared.today.prompt)}"
+        "night" => <a href="/nights/{row.figures.date}">{row.night}</a>
+        "total_then" => "{words.length(row.figures.kept.total)}"
+        "total_now" => "{words.length(row.figures.today.total)}"
+        "prompt_then" => "{words.length(row.figures.kept.prompt)}"
+        else => "{words.length(row.figures.today.prompt)}"
       }
     }
   </data_table.Table>

@@ -27,7 +27,7 @@ view ReportScreen(number: Int) at "/reports/{number}" in Shell {
   }
 
   <title>"Report {number}: {@report.title}"</title>
-  <SummarySheet report={@report.summary} is_withdrawn={@report.is_withdrawn}>
+  <SummarySheet summary={@report.summary} is_withdrawn={@report.is_withdrawn}>
     <div class="row label">
       <hgroup>
         <h2>"Report {number}: {@report.title}"</h2>

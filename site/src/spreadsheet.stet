@@ -4,10 +4,10 @@ import csv
 import ../../share/night { Minute }
 import ../../src/summary { Summary }
 
-pub fn download(report: Summary, is_withdrawn: Bool) {
+pub fn download(summary: Summary, is_withdrawn: Bool) {
   var sheet = csv.Writer.for_people(',')
   sheet.write_row(["Evening of", "From", "Until", "Minutes", "Households", "Prompt minutes"])
-  for one in report.nights {
+  for one in summary.nights {
     for i, stretch in one.band {
       if not stretch.counts() { continue }
       span = stretch.span
@@ -23,7 +23,7 @@ pub fn download(report: Summary, is_withdrawn: Bool) {
   }
 
   ending = if is_withdrawn { "-withdrawn.csv" } else { ".csv" }
-  Files.download(File([sheet.take_text()], "noise-{report.first}-to-{report.last}{ending}"))
+  Files.download(File([sheet.take_text()], "noise-{summary.first}-to-{summary.last}{ending}"))
 }
 
 // Every spreadsheet reads a 24-hour time, whatever its language.

@@ -10,8 +10,8 @@ import ./summary_sheet { SummarySheet }
 
 view SummaryScreen(first: Date? = none, last: Date? = none) at "/summary" in Shell {
   live me = await Server.account.me()
-  live report = await Server.summary.between(first, last)
-  live shown = Dates { first: @report.first, last: @report.last }
+  live summary = await Server.summary.between(first, last)
+  live shown = Dates { first: @summary.first, last: @summary.last }
   var typed = @shown
   var is_typing = false
 
@@ -32,7 +32,7 @@ view SummaryScreen(first: Date? = none, last: Date? = none) at "/summary" in She
   }
 
   <title>"Summary"</title>
-  <SummarySheet report={@report}>
+  <SummarySheet summary={@summary}>
     <div class="row controls screen-only">
       <form class="row" on.input={@is_typing = true} on.submit={show(form)}>
         <Field label="First night" name="first" type="date" value={edit @typed.first} required/>
@@ -40,10 +40,10 @@ view SummaryScreen(first: Date? = none, last: Date? = none) at "/summary" in She
         <button>"Show"</button>
       </form>
       if @me.is_coordinator {
-        <KeepForm report={@report} is_as_typed={@typed == @shown}/>
+        <KeepForm summary={@summary} is_as_typed={@typed == @shown}/>
       }
     </div>
-    if first is some(asked) and asked != @report.first {
+    if first is some(asked) and asked != @summary.first {
       <p class="alert warning screen-only">
         "A summary covers from one night to a year, so its first night has been moved."
       </p>
@@ -56,12 +56,12 @@ data Dates { first: Date?, last: Date? }
 
 // This keeps its title when other dates are shown, but not the reason why the last ones weren't
 // kept.
-view KeepForm(report: Summary, is_as_typed: Bool) {
-  live decision = calls.deciding_on(report.revision)
+view KeepForm(summary: Summary, is_as_typed: Bool) {
+  live decision = calls.deciding_on(summary.revision)
   var refusal: Text? = none
 
   task forget_refusal {
-    restart on report.first, report.last, is_as_typed
+    restart on summary.first, summary.last, is_as_typed
 
     @refusal = none
   }
@@ -75,7 +75,7 @@ view KeepForm(report: Summary, is_as_typed: Bool) {
       }
 
       @refusal = none
-      number = await Server.reports.keep(report.first, report.last, @decision.seen, form) catch e {
+      number = await Server.reports.keep(summary.first, summary.last, @decision.seen, form) catch e {
         @refusal = e.message
         return
       }

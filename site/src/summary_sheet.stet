@@ -9,15 +9,15 @@ import ./spreadsheet
 import ./words
 
 // Its children go under the heading.
-pub view SummarySheet(report: Summary, is_withdrawn: Bool = false, children: view()) {
+pub view SummarySheet(summary: Summary, is_withdrawn: Bool = false, children: view()) {
   <header>
     <hgroup>
-      <h1>"Noise from {report.venue else "the venue"}"</h1>
+      <h1>"Noise from {summary.venue else "the venue"}"</h1>
       <p>
-        "As logged on {report.street else "the street"}, {words.period(report.first, report.last)}"
+        "As logged on {summary.street else "the street"}, {words.period(summary.first, summary.last)}"
       </p>
     </hgroup>
-    <button class="screen-only" on.click={spreadsheet.download(report, is_withdrawn)}>
+    <button class="screen-only" on.click={spreadsheet.download(summary, is_withdrawn)}>
       <Icon name={icons.download}/>"Spreadsheet"
     </button>
     <button class="primary screen-only" on.click={Window.print()}>
@@ -25,17 +25,17 @@ pub view SummarySheet(report: Summary, is_withdrawn: Bool = false, children: vie
     </button>
   </header>
   children()
-  <Figures report={report}/>
-  if report.nights.is_empty() {
+  <Figures summary={summary}/>
+  if summary.nights.is_empty() {
     <p class="empty">"No quiet-hour minutes were confirmed on these nights."</p>
   } else {
-    <Breakdowns report={report}/>
+    <Breakdowns summary={summary}/>
     <section>
       <h2>"The nights in question"</h2>
-      <NightChart shown={report.nights} shows_prompt/>
+      <NightChart shown={summary.nights} shows_prompt/>
     </section>
   }
-  <QuietTerms terms={report.quiet_hours}/>
+  <QuietTerms terms={summary.quiet_hours}/>
   <section class="method">
     <h2>"How this was counted"</h2>
     <p class="muted">
@@ -44,7 +44,7 @@ pub view SummarySheet(report: Summary, is_withdrawn: Bool = false, children: vie
     <p class="muted">
       "An entry is prompt if it was saved before the next night ended: for Friday night, before noon on Sunday. So is one that was timed as it happened. A correction that changes its night or adds minutes is judged by when that was saved. Other entries are late, and still count in the total. Prompt minutes are those that would be counted if only prompt entries existed."
     </p>
-    if report.earlier is not none {
+    if summary.earlier is not none {
       <p class="muted">
         "The earlier nights are this summary's own, moved back by the fewest whole weeks that leave no night in both, so there are as many, on the same days of the week."
       </p>
@@ -52,33 +52,33 @@ pub view SummarySheet(report: Summary, is_withdrawn: Bool = false, children: vie
   </section>
 }
 
-view Figures(report: Summary) {
+view Figures(summary: Summary) {
   <p class="headline">
-    <strong>{words.length(report.total)}</strong>
+    <strong>{words.length(summary.total)}</strong>
     <span>
       "of noise in the agreed quiet hours, confirmed minute by minute by at least two households"
     </span>
     <span class="prompt">
-      <b>{words.length(report.prompt)}</b>" prompt, that is, logged at the time"
+      <b>{words.length(summary.prompt)}</b>" prompt, that is, logged at the time"
     </span>
   </p>
-  if report.has_unmarked_entries {
+  if summary.has_unmarked_entries {
     <p class="alert unmarked">
       "Some entries for these nights are from before the time of saving was recorded. They count in the total, but not toward the prompt minutes."
     </p>
   }
-  if report.earlier is some(earlier) { <Comparison total={report.total} earlier={earlier}/> }
+  if summary.earlier is some(earlier) { <Comparison total={summary.total} earlier={earlier}/> }
   <dl class="stats">
     <div>
       <dt>"Nights disturbed"</dt>
-      <dd>"{report.nights.size}"</dd>
-      <dd>"of {report.nights_with_quiet_hours} with quiet hours"</dd>
+      <dd>"{summary.nights.size}"</dd>
+      <dd>"of {summary.nights_with_quiet_hours} with quiet hours"</dd>
     </div>
     <div>
       <dt>"Households confirming"</dt>
-      <dd>"{report.households}"</dd>
+      <dd>"{summary.households}"</dd>
     </div>
-    if report.longest is some(run) {
+    if summary.longest is some(run) {
       <div>
         <dt>"Longest without a break"</dt>
         <dd>{words.length(run.minutes)}</dd>
