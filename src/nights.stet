@@ -44,6 +44,17 @@ pub fn evidence(db: State, viewer: Viewer, date: Date) -> Evidence {
   }
 }
 
+pub fn evidence_between(db: State, viewer: Viewer, first: Date, last: Date) -> List<Evidence> {
+  // Each night is there once, with what's saved about it.
+  claim result.size == max(0, time.epoch_day(last) - time.epoch_day(first) + 1)
+  claim every i, heard in result {
+    time.epoch_day(heard.date) == time.epoch_day(first) + i
+      and heard == evidence(db, viewer, heard.date)
+  }
+
+  first.through(last).map(date => evidence(db, viewer, date))
+}
+
 pub fn Night.new(heard: Evidence) -> Night {
   claim result.date == heard.date and result.quiet == heard.quiet and result.band == heard.band()
   claim result.total == heard.minutes_to_count().size

@@ -12,7 +12,7 @@ import ../share/stretch { counted_minutes, Stretch }
 import ./access { Viewer }
 import ./clock
 import ./earlier_nights { EarlierNights }
-import ./nights { Night }
+import ./nights { evidence_between, Night }
 import ./quiet_hours { Term }
 import ./state { State }
 import ./tally { Evidence, Run }
@@ -72,7 +72,10 @@ export query between(user: User, now: Now, db: State, first: Date?, last: Date?)
       )
   }
 
-  claim if succeeds and result.earlier is some(earlier) { owns_up_to_unrecorded(db, earlier) }
+  claim if succeeds and result.earlier is some(earlier) {
+    earlier_nights.owns_up_to_unrecorded(db, earlier)
+  }
+
   claim if succeeds and result.first.year >= 2 { result.earlier is not none }
 
   // The dates are as asked, unless they're after tonight, backward or over a year apart.
@@ -98,70 +101,8 @@ pub fn for_dates(db: State, viewer: Viewer, now: Moment, first: Date?, last: Dat
   start = max(min(asked_start, end), night.shift(end, 1 - max_nights))
 
   period = evidence_between(db, viewer, start, end)
-  earlier = earlier_nights.dates(start, end)
-    .map(((from, until)) => compare(db, viewer, from, until, period))
-
+  earlier = earlier_nights.of(db, viewer, start, end, period)
   complete(summarize(start, end, period), earlier, db.street, period, db.quiet_hours.all().keys())
-}
-
-// Counts the earlier nights from `first` to `last`, which are paired with the summary's `own`.
-fn compare(db: State, viewer: Viewer, first: Date, last: Date, own: [Evidence]) -> EarlierNights {
-  claim result.first == first and result.last == last
-  claim earlier_nights.are_counted(result.figures, evidence_between(db, viewer, first, last), own)
-  claim owns_up_to_unrecorded(db, result)
-
-  period = evidence_between(db, viewer, first, last)
-  figures = earlier_nights.count(period, own)
-
-  // If there are figures, one of these nights has an entry, so the diary had begun by the last.
-  prove every heard in period {
-    if heard.entries.size > 0 {
-      heard.entries[0].night <= last and any id: Text { db.entries.row(id) == heard.entries[0] }
-    }
-  }
-
-  unrecorded = if figures is not none and access.first_logged_night(db, viewer) is some(began) {
-    earlier_nights.unrecorded(first, began)
-  } else {
-    none
-  }
-
-  EarlierNights { first, last, figures, unrecorded }
-}
-
-// Anyone who checks a comparison, by asking for its earlier dates, gets the same figures.
-pub proof fn comparison_can_be_checked(
-  db: State,
-  viewer: Viewer,
-  now: Moment,
-  first: Date?,
-  last: Date?,
-) {
-  claim if for_dates(db, viewer, now, first, last) returns shown
-      and shown.earlier is some(earlier)
-      and for_dates(db, viewer, now, earlier.first, earlier.last) returns asked {
-    asked.first == earlier.first
-      and asked.last == earlier.last
-      and asked.has_figures(earlier.figures)
-  }
-
-  if for_dates(db, viewer, now, first, last) returns summary
-      and summary.earlier is some(compared)
-      and for_dates(db, viewer, now, compared.first, compared.last) returns checked {
-    prove earlier_nights.are_moved_back(compared.first, compared.last, summary.first, summary.last)
-    prove checked.last == compared.last
-    prove checked.first == compared.first
-    proof counts_agree(
-      checked,
-      compared.figures,
-      evidence_between(db, viewer, compared.first, compared.last),
-      evidence_between(db, viewer, summary.first, summary.last),
-    )
-  }
-}
-
-spec fn Summary.has_figures(self, figures: earlier_nights.Figures?) -> Bool {
-  @total == (figures?.total else 0) and @nights.size == (figures?.nights_disturbed else 0)
 }
 
 // Adds all that a summary shows besides its own figures, and then its revision.
@@ -187,17 +128,6 @@ fn complete(
   summary.quiet_hours = quiet_hours.in_terms(period.map(it => (it.date, it.quiet)), first_nights)
   summary.revision = codec.hex(sha256.sha256(json.encode(summary)))
   summary
-}
-
-fn evidence_between(db: State, viewer: Viewer, first: Date, last: Date) -> List<Evidence> {
-  // Each night is there once, with what's saved about it.
-  claim result.size == max(0, epoch_day(last) - epoch_day(first) + 1)
-  claim every i, heard in result {
-    epoch_day(heard.date) == epoch_day(first) + i
-      and heard == nights.evidence(db, viewer, heard.date)
-  }
-
-  first.through(last).map(date => nights.evidence(db, viewer, date))
 }
 
 fn summarize(first: Date, last: Date, period: [Evidence]) -> Summary {
@@ -238,7 +168,7 @@ fn summarize(first: Date, last: Date, period: [Evidence]) -> Summary {
 }
 
 // The headline, and the nights that are listed under it.
-spec fn Summary.adds_up(self, period: [Evidence]) -> Bool {
+pub spec fn Summary.adds_up(self, period: [Evidence]) -> Bool {
   @total == period.sum(heard => heard.minutes_to_count().size)
     and @prompt == period.sum(heard => heard.prompt_minutes().size)
     and @prompt <= @total
@@ -254,20 +184,6 @@ spec fn Summary.adds_up(self, period: [Evidence]) -> Bool {
 spec fn Summary.says_if_unmarked(self, period: [Evidence]) -> Bool {
   @has_unmarked_entries == any heard in period {
     any entry in heard.entries { entry.mark is :unmarked }
-  }
-}
-
-// Figures are given without a caveat only if the diary had begun by the first of their nights.
-spec fn owns_up_to_unrecorded(db: State, earlier: EarlierNights) -> Bool {
-  if earlier.unrecorded is some(gap) {
-    earlier.figures is not none
-      and db.begins_on(gap.diary_began)
-      and earlier.first < gap.diary_began <= earlier.last
-      and gap.nights == epoch_day(gap.diary_began) - epoch_day(earlier.first)
-  } else {
-    earlier.figures is none or any id: Text {
-      db.entries.row(id) is some(saved) and saved.night <= earlier.first
-    }
   }
 }
 

@@ -1,4 +1,4 @@
-// Lemmas that tie a night's spans to the minutes that count, and a comparison to a summary.
+// Lemmas that tie a night's spans to the minutes that count.
 part of summary
 
 proof fn spans_are_counted(heard: Evidence, spans: [Span]) {
@@ -19,18 +19,4 @@ proof fn minutes_in_has(spans: [Span], minute: Int) {
   last = spans.last() else return
   minutes_in_has(spans[..spans.size - 1], minute)
   prove if last.has(minute) { last.minutes()[minute - last.start] == minute }
-}
-
-proof fn counts_agree(
-  asked: Summary,
-  figures: earlier_nights.Figures?,
-  period: [Evidence],
-  own: [Evidence],
-) {
-  require asked.adds_up(period) and earlier_nights.are_counted(figures, period, own)
-  claim asked.has_figures(figures)
-
-  prove every heard in period {
-    if heard.entries.size == 0 { heard.minutes_to_count().size == 0 }
-  }
 }
