@@ -25,7 +25,7 @@ pub data Night {
 // The latest night is first. `earlier` and `later` are what to pass as `last` to turn the page.
 pub data NightsPage { nights: List<Night>, earlier: Date, later: Date? }
 
-pub const nights_in_page = 28
+const nights_in_page = 28
 
 // Whether this is what's saved about its night, which doesn't depend on who asks.
 pub spec fn is_as_saved(db: State, heard: Evidence) -> Bool {

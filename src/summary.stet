@@ -15,6 +15,7 @@ import ./earlier_nights { EarlierNights }
 import ./nights { evidence_between, Night }
 import ./quiet_hours { Term }
 import ./state { State }
+import ./summary_dates
 import ./tally { Evidence, Run }
 
 // Each of the `by_` lists divides up the total. A report saves this, with all that's in it.
@@ -45,11 +46,7 @@ pub data Summary {
 
 Summary is Json
 
-// This keeps one request from tallying centuries.
-const max_nights = 366
-
-// Covers the last four weeks by default. Dates that can't be used are moved to the nearest that
-// can.
+// Covers the last four weeks by default.
 export query between(user: User, now: Now, db: State, first: Date?, last: Date?) -> Summary {
   claim succeeds == access.may_see_street(db, user)
   claim if succeeds {
@@ -95,11 +92,7 @@ export query between(user: User, now: Now, db: State, first: Date?, last: Date?)
 }
 
 pub fn for_dates(db: State, viewer: Viewer, now: Moment, first: Date?, last: Date?) -> Summary {
-  tonight = clock.night_at(clock.zone_of(db), now)
-  end = min(last else tonight, tonight)
-  asked_start = first else night.shift(end, 1 - nights.nights_in_page)
-  start = max(min(asked_start, end), night.shift(end, 1 - max_nights))
-
+  (start, end) = summary_dates.choose(first, last, clock.night_at(clock.zone_of(db), now))
   period = evidence_between(db, viewer, start, end)
   earlier = earlier_nights.of(db, viewer, start, end, period)
   complete(summarize(start, end, period), earlier, db.street, period, db.quiet_hours.all().keys())
