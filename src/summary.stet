@@ -1,9 +1,7 @@
 // What the street brings to a meeting. It names no household or person, and quotes no note.
-part proofs/summary
+part summary_charts, proofs/summary
 
-import codec
 import json { Json }
-import sha256
 import time { Date, epoch_day }
 import server/backend { Now, User }
 import ../share/night { Span }
@@ -14,6 +12,7 @@ import ./clock
 import ./earlier_nights { EarlierNights }
 import ./nights { evidence_between, Night }
 import ./quiet_hours { Term }
+import ./revision
 import ./state { State }
 import ./summary_dates
 import ./tally { Evidence, Run }
@@ -39,9 +38,7 @@ pub data Summary {
   // This is none in a report from before there were comparisons, and at the calendar's start.
   earlier: EarlierNights? = none,
 
-  // A hash of all the rest. A page says which summary it showed by this, since a year's can be too
-  // large to send back.
-  revision: Text = "",
+  revision: Text = "",  // a hash of all the rest
 }
 
 Summary is Json
@@ -119,7 +116,7 @@ fn complete(
   summary.street = street?.name
   summary.venue = street?.venue
   summary.quiet_hours = quiet_hours.in_terms(period.map(it => (it.date, it.quiet)), first_nights)
-  summary.revision = codec.hex(sha256.sha256(json.encode(summary)))
+  summary.revision = revision.of(summary)
   summary
 }
 
@@ -151,7 +148,7 @@ fn summarize(first: Date, last: Date, period: [Evidence]) -> Summary {
     spans = counted_spans(drawn.band)
     summary.add_to_charts(heard, spans)
     proof spans_are_counted(heard, spans)
-    keep_longest(edit summary.longest, heard)
+    update_longest(edit summary.longest, heard)
     add_households(edit households, heard, spans)
     summary.add_night(drawn)
   }
@@ -159,6 +156,39 @@ fn summarize(first: Date, last: Date, period: [Evidence]) -> Summary {
   has_unmarked_entries = period.any(heard => heard.entries.any(entry => entry.mark is :unmarked))
   Summary { ..summary, households: households.size, has_unmarked_entries }
 }
+
+fn counted_spans(band: [Stretch]) -> List<Span> {
+  claim minutes_in(result) == counted_minutes(band)
+
+  band.filter(stretch => stretch.counts()).map(stretch => stretch.span)
+}
+
+fn Summary.add_night(edit self, take drawn: Night) {
+  @total += drawn.total
+  @prompt += drawn.prompt
+  if drawn.quiet is not none { @nights_with_quiet_hours += 1 }
+  if drawn.total > 0 { @nights.push(drawn) }
+}
+
+fn update_longest(edit longest: Run?, heard: Evidence) {
+  claim longest == old longest or (longest is some(run) and heard.has_run(run))
+  claim (longest?.minutes else 0) >= ((old longest)?.minutes else 0)
+  claim heard.has_none_longer(longest?.minutes else 0)
+
+  found = heard.longest_run()
+  if (found?.minutes else 0) > (longest?.minutes else 0) { longest = found }
+}
+
+fn add_households(edit ids: Set<Text>, heard: Evidence, spans: [Span]) {
+  proved require are_counted_spans(spans, heard)
+  claim every id: Text { ids.has(id) == ((old ids).has(id) or confirms(id, heard)) }
+
+  for entry in heard.entries {
+    if spans.any(span => span.overlaps(entry.span)) { ids.add(entry.household_id) }
+  }
+}
+
+// ## What the claims say of it
 
 // The headline, and the nights that are listed under it.
 pub spec fn Summary.adds_up(self, period: [Evidence]) -> Bool {
@@ -185,34 +215,6 @@ spec fn are_drawn_from(listed: [Night], period: [Evidence]) -> Bool {
   every drawn in listed {
     any heard in period { drawn == Night(heard) }
   }
-}
-
-// Each minute of the total is in the bar for its weekday, its hour and its worst rating.
-spec fn Summary.divides_up(self, period: [Evidence]) -> Bool {
-  @by_weekday.size == 7
-    and @by_hour.size == 24
-    and @by_worst_rating.size == Severity.all.size
-    and (every day, bar in @by_weekday {
-      bar == period.sum(heard => on_weekday(heard, heard.minutes_to_count(), day))
-    })
-    and (every hour, bar in @by_hour {
-      bar == period.sum(heard => in_hour(heard.minutes_to_count(), hour))
-    })
-    and (every rating, bar in @by_worst_rating {
-      bar == period.sum(heard => with_rating(heard, heard.minutes_to_count(), rating))
-    })
-}
-
-spec fn on_weekday(heard: Evidence, minutes: [Int], since_monday: Int) -> Int {
-  if heard.date.weekday() == since_monday + 1 { minutes.size } else { 0 }
-}
-
-spec fn in_hour(minutes: [Int], since_noon: Int) -> Int {
-  minutes.count(minute => since_noon * 60 <= minute < since_noon * 60 + 60)
-}
-
-spec fn with_rating(heard: Evidence, minutes: [Int], rating: Int) -> Int {
-  minutes.count(minute => heard.is_worst_between(minute, minute + 1, rating))
 }
 
 // It's a run in one of the nights, and none of them has a longer one.
@@ -257,88 +259,3 @@ spec fn are_counted_spans(spans: [Span], heard: Evidence) -> Bool {
 }
 
 spec fn minutes_in(spans: [Span]) -> [Int] { spans.flat_map(span => span.minutes()) }
-
-fn counted_spans(band: [Stretch]) -> List<Span> {
-  claim minutes_in(result) == counted_minutes(band)
-
-  band.filter(stretch => stretch.counts()).map(stretch => stretch.span)
-}
-
-fn Summary.add_night(edit self, take drawn: Night) {
-  @total += drawn.total
-  @prompt += drawn.prompt
-  if drawn.quiet is not none { @nights_with_quiet_hours += 1 }
-  if drawn.total > 0 { @nights.push(drawn) }
-}
-
-fn keep_longest(edit longest: Run?, heard: Evidence) {
-  claim longest == old longest or (longest is some(run) and heard.has_run(run))
-  claim (longest?.minutes else 0) >= ((old longest)?.minutes else 0)
-  claim heard.has_none_longer(longest?.minutes else 0)
-
-  found = heard.longest_run()
-  if (found?.minutes else 0) > (longest?.minutes else 0) { longest = found }
-}
-
-fn add_households(edit ids: Set<Text>, heard: Evidence, spans: [Span]) {
-  proved require are_counted_spans(spans, heard)
-  claim every id: Text { ids.has(id) == ((old ids).has(id) or confirms(id, heard)) }
-
-  for entry in heard.entries {
-    if spans.any(span => span.overlaps(entry.span)) { ids.add(entry.household_id) }
-  }
-}
-
-fn Summary.add_to_charts(edit self, heard: Evidence, spans: [Span]) {
-  claim @has_charted(old self, heard, minutes_in(spans))
-
-  for done, span in spans {
-    invariant @has_charted(old self, heard, minutes_in(spans[..done]))
-
-    @add_span(heard, span)
-  }
-}
-
-fn Summary.add_span(edit self, heard: Evidence, span: Span) {
-  claim @has_charted(old self, heard, span.minutes())
-
-  day = heard.date.weekday() - 1
-  for minute in span.start..span.end {
-    invariant @has_charted(old self, heard, range_list(span.start, minute))
-
-    worst = heard.worst_during(Span { start: minute, end: minute + 1 })
-      else panic("a minute that counts was reported")
-    @by_weekday[day] += 1
-    @by_worst_rating[Int(worst)] += 1
-    @by_hour[minute / 60] += 1
-  }
-}
-
-// Whether all that's changed since `before` is that these minutes were added to each chart.
-spec fn Summary.has_charted(self, before: Summary, heard: Evidence, minutes: [Int]) -> Bool {
-  identical(self, Summary {
-    ..before,
-    by_weekday: @by_weekday,
-    by_hour: @by_hour,
-    by_worst_rating: @by_worst_rating,
-  })
-    and has_grown(
-      @by_weekday,
-      before.by_weekday,
-      minutes.size,
-      day => on_weekday(heard, minutes, day),
-    )
-    and has_grown(@by_hour, before.by_hour, minutes.size, hour => in_hour(minutes, hour))
-    and has_grown(
-      @by_worst_rating,
-      before.by_worst_rating,
-      minutes.size,
-      rating => with_rating(heard, minutes, rating),
-    )
-}
-
-spec fn has_grown(bars: [Int], before: [Int], in_all: Int, added_to: fn(Int) -> Int) -> Bool {
-  bars.size == before.size
-    and bars.sum() == before.sum() + in_all
-    and every i, bar in bars { bar == before[i] + added_to(i) }
-}
