@@ -14,6 +14,7 @@
 fieldset[name=code] { display: contents }
 
 .lone-card { max-width: 34rem; margin: 2rem auto }
+.entry-form { width: 100%; max-width: 46rem; margin-inline: auto }
 .fields { display: grid; gap: 1rem; grid-template-columns: repeat(auto-fit, minmax(9rem, 1fr)) }
 
 @media print { .shell > header, .screen-only { display: none } }

@@ -1,4 +1,5 @@
-// A page says which summary it showed by its revision, since a year's can be too large to send back.
+// A page says which summary it showed by its revision, since a year's can be too large to send
+// back.
 import codec
 import json { Json }
 import sha256

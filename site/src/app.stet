@@ -5,8 +5,9 @@ import site
 import ../../src/account
 import ./layout { Layout }
 import ./account_screen
+import ./correction_screen
 import ./diary_screen
-import ./entry_screens
+import ./log_screen
 import ./night_screen
 import ./nights_screen
 import ./people_screen
@@ -15,6 +16,7 @@ import ./reports_screen
 import ./reset_screens
 import ./street_screen
 import ./summary_screen
+import ./timed_screen
 import ./welcome { Waiting, Welcome }
 
 // A half-written entry has a private note, which mustn't stay on a device that someone has left.

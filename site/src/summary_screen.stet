@@ -75,7 +75,9 @@ view KeepForm(summary: Summary, is_as_typed: Bool) {
       }
 
       @refusal = none
-      number = await Server.reports.keep(summary.first, summary.last, @decision.seen, form) catch e {
+      number = await Server.reports.keep(
+        summary.first, summary.last, @decision.seen, form,
+      ) catch e {
         @refusal = e.message
         return
       }

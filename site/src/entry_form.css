@@ -1,7 +1,5 @@
-.entry-form { width: 100%; max-width: 46rem; margin-inline: auto }
 output { padding: .5rem .75rem; border-radius: var(--radius); background: var(--muted) }
 textarea { min-height: 5.5rem }
-.entry-form :global(.draft button:not(:last-child)) { margin-inline-end: .5rem }
 
 .severities { display: grid; gap: .5rem; grid-template-columns: repeat(auto-fit, minmax(13rem, 1fr)) }
 .severities label { padding: .75rem; border: 1px solid var(--border); border-radius: var(--radius); cursor: pointer }

@@ -1,0 +1,1 @@
+.entry-form :global(.draft button:not(:last-child)) { margin-inline-end: .5rem }
