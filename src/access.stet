@@ -49,10 +49,10 @@ pub fn home(db: State, viewer: Viewer) -> Home {
 
 // Returns the first night of someone who has been moved in ahead of it, until it begins at noon.
 pub fn first_night_to_come(db: State, own: Home, now: Moment) -> time.Date? {
-  claim (result is none) == own.first_night.has_come_by(clock.night_at(clock.zone_of(db), now))
+  claim (result is none) == own.first_night.has_come_by(clock.tonight(db, now))
 
   :dated(first) = own.first_night else return none
-  if clock.night_at(clock.zone_of(db), now) < first { first } else { none }
+  if clock.tonight(db, now) < first { first } else { none }
 }
 
 // Returns the viewer's home, if they may log or start a timer yet.

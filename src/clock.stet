@@ -11,6 +11,28 @@ pub fn zone_of(db: State) -> Zone {
   tzdata.load(db.street?.zone else "UTC") else panic("street.save only takes a zone that exists")
 }
 
+// Returns the date and the time that the street's clock shows.
+pub fn reading(db: State, now: Moment) -> LocalTime {
+  // The code and its claims both call this and the next two, so only their own claims would notice
+  // a mistake in them.
+  claim result == zone_of(db).to_local(now)
+
+  zone_of(db).to_local(now)
+}
+
+pub fn today(db: State, now: Moment) -> Date {
+  claim result == zone_of(db).to_local(now).date
+
+  reading(db, now).date
+}
+
+// Until noon, that's the night that began yesterday.
+pub fn tonight(db: State, now: Moment) -> Date {
+  claim result == night_at(zone_of(db), now)
+
+  night_at(zone_of(db), now)
+}
+
 // The minute that the street's clock showed, as `night.calendar_minute` counts it.
 pub spec fn minute_shown(street_zone: Zone, moment: Moment) -> Int {
   night.calendar_minute(street_zone.to_local(moment).date, street_zone.to_local(moment).time)

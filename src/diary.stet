@@ -114,7 +114,7 @@ export query likely_night(user: User, now: Now, db: State, came_from: Date?) -> 
   }
 
   home = access.home(db, access.viewer(db, user))
-  likely = came_from else clock.night_at(clock.zone_of(db), now - 6h)
+  likely = came_from else clock.tonight(db, now - 6h)
   if home.first_night is :dated(first) { max(first, likely) } else { likely }
 }
 
@@ -151,7 +151,7 @@ pub fn insert(
 
   var entry = checked_entry(db, author, details, now)
   entry.mark = marks.of_new(clock.zone_of(db), entry, now, timer)
-  entry.first_saved = clock.zone_of(db).to_local(now)
+  entry.first_saved = clock.reading(db, now)
   save_note(edit db, id, entry.household_id, details.note)
   db.entries.insert(id, entry)
 }
@@ -159,7 +159,7 @@ pub fn insert(
 spec fn is_acceptable(db: State, author: Viewer, details: Details, now: Moment) -> Bool {
   author.home is some(home)
     and db.households.row(home.household_id) is not none
-    and home.first_night.has_come_by(clock.night_at(clock.zone_of(db), now))
+    and home.first_night.has_come_by(clock.tonight(db, now))
     and home.first_night.has_come_by(details.night)
     and db.street is not none
     and details.night.year >= 2000
@@ -200,7 +200,7 @@ pub spec fn is_logged(db: State, id: Str, author: Viewer, details: Details) -> B
 // Whether a new entry has the time that it was saved, and the mark that it earned.
 pub spec fn is_marked(db: State, id: Str, now: Moment, timer: Timer?) -> Bool {
   db.entries.row(id) is some(saved)
-    and saved.first_saved == clock.zone_of(db).to_local(now)
+    and saved.first_saved == clock.reading(db, now)
     and saved.mark == marks.of_new(clock.zone_of(db), saved, now, timer)
 }
 

@@ -72,7 +72,7 @@ pub data Offer { name: PlaceName, home: Home }
 export query offers(_: Staff, now: Now, db: State, person_id: Text) -> List<Offer> {
   // Saving a move as it's offered never shows someone what their new household logged for a night
   // before today.
-  spec date_shown = clock.zone_of(db).to_local(now).date
+  spec date_shown = clock.today(db, now)
   claim if succeeds {
     every offer in result {
       db.homes.row(person_id)?.household_id == offer.home.household_id
@@ -81,7 +81,7 @@ export query offers(_: Staff, now: Now, db: State, person_id: Text) -> List<Offe
   }
 
   (present, is_new) = (db.homes.get(person_id), not has_had_household(db, person_id))
-  today = clock.zone_of(db).to_local(now).date
+  today = clock.today(db, now)
   db.households.all().to_list().map(((id, household)) => {
     first_night: FirstNight = if present is some(home) and home.household_id == id {
       home.first_night
@@ -194,7 +194,7 @@ spec fn is_acceptable(db: State, person_id: Str, new_home: Home?, told: Size, no
       db.households.row(household_id) is not none
         and told == db.entries_to_move(person_id, state.Home { household_id, first_night }).size
         and if first_night is :dated(date) {
-          date.year >= 2000 and date <= clock.zone_of(db).to_local(now).date
+          date.year >= 2000 and date <= clock.today(db, now)
         }
     }
 }
@@ -252,7 +252,7 @@ spec fn has_handed_over(
 fn checked_home(db: State, home: Home, now: Moment) -> state.Home {
   if home.first_night is :dated(date) {
     clock.check_year(date, "first_night.dated")
-    if date > clock.zone_of(db).to_local(now).date {
+    if date > clock.today(db, now) {
       fail calls.invalid("Their first night can't be after today.", field: "first_night.dated")
     }
   }

@@ -84,14 +84,14 @@ export query page(user: User, now: Now, db: State, last: Date?) -> NightsPage {
   }
 
   // A page is short only at the start of the calendar, long before 1970.
-  spec latest = clock.night_at(clock.zone_of(db), now)
+  spec latest = clock.tonight(db, now)
   spec wanted = if last is some(asked) and asked < latest { asked } else { latest }
   claim if succeeds and time.epoch_day(wanted) >= 0 {
     result.nights.size == 28 and result.nights[0].date == wanted
   }
 
   viewer = access.viewer(db, user)
-  tonight = clock.night_at(clock.zone_of(db), now)
+  tonight = clock.tonight(db, now)
   end = min(last else tonight, tonight)
   dates = night.shift(end, 1 - nights_in_page).through(end).reversed()
   NightsPage {
@@ -135,6 +135,6 @@ export query one(user: User, now: Now, db: State, date: Date) -> NightDetail {
     night: drawn,
     households: Set.of(heard.entries.map(entry => entry.household_id)).size,
     entries: diary.of_night(db, viewer, date),
-    next: if date < clock.night_at(clock.zone_of(db), now) { night.shift(date, 1) } else { none },
+    next: if date < clock.tonight(db, now) { night.shift(date, 1) } else { none },
   }
 }

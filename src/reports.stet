@@ -125,17 +125,15 @@ export mutation keep(
   revision: Seen<Text>,
   title: Title,
 ) -> Int {
-  spec street_zone = clock.zone_of(old db)
   spec current = summary.for_dates(old db, access.staff_viewer(old db, staff), now, first, last)
-  claim succeeds == (last < clock.night_at(street_zone, now) and revision.value == current.revision)
+  claim succeeds == (last < clock.tonight(old db, now) and revision.value == current.revision)
   claim if succeeds {
     db.reports.row(result)
-        == state.Report { title, kept_on: street_zone.to_local(now).date, summary: current }
+        == state.Report { title, kept_on: clock.today(old db, now), summary: current }
       and (old db).reports.row(result) is none
   }
 
-  zone = clock.zone_of(db)
-  if last >= clock.night_at(zone, now) {
+  if last >= clock.tonight(db, now) {
     fail calls.invalid(
       "Its last night doesn't end until noon. Choose an earlier last night, or wait until then."
     )
@@ -147,7 +145,7 @@ export mutation keep(
     message: "Nothing was kept, since the summary has changed. Check it, and try again.",
   )
   number = (db.reports.all().keys().max() else 0) + 1
-  db.reports.insert(number, state.Report { title, kept_on: zone.to_local(now).date, summary: kept })
+  db.reports.insert(number, state.Report { title, kept_on: clock.today(db, now), summary: kept })
   number
 }
 

@@ -73,7 +73,7 @@ export query between(user: User, now: Now, db: State, first: Date?, last: Date?)
   claim if succeeds and result.first.year >= 2 { result.earlier is not none }
 
   // The dates are as asked, unless they're after tonight, backward or over a year apart.
-  spec latest = clock.night_at(clock.zone_of(db), now)
+  spec latest = clock.tonight(db, now)
   claim if succeeds {
     result.last <= latest and 0 <= epoch_day(result.last) - epoch_day(result.first) < 366
   }
@@ -89,7 +89,7 @@ export query between(user: User, now: Now, db: State, first: Date?, last: Date?)
 }
 
 pub fn for_dates(db: State, viewer: Viewer, now: Moment, first: Date?, last: Date?) -> Summary {
-  (start, end) = summary_dates.choose(first, last, clock.night_at(clock.zone_of(db), now))
+  (start, end) = summary_dates.choose(first, last, clock.tonight(db, now))
   period = evidence_between(db, viewer, start, end)
   earlier = earlier_nights.of(db, viewer, start, end, period)
   complete(summarize(start, end, period), earlier, db.street, period, db.quiet_hours.all().keys())

@@ -63,7 +63,7 @@ export mutation start(user: User, now: Now, edit db: State) {
   claim succeeds
     == ((old db).homes.row(user.id) is some(home)
       and (old db).households.row(home.household_id) is not none
-      and home.first_night.has_come_by(clock.night_at(clock.zone_of(old db), now))
+      and home.first_night.has_come_by(clock.tonight(old db, now))
       and (old db).timers.row(user.id) is none)
 
   _ = access.home_to_log_for(db, access.viewer(db, user), now)
