@@ -47,6 +47,12 @@ pub fn clock_at(minute: Minute) -> TimeOfDay {
   TimeOfDay { hour: since_midnight / 60, minute: since_midnight % 60, second: 0, ms: 0 }
 }
 
+// Writes a minute as a 24-hour time, such as "01:05", whatever the reader's language.
+pub fn in_24_hours(minute: Minute) -> Text {
+  clock = clock_at(minute)
+  "{clock.hour.zero_pad(2)}:{clock.minute.zero_pad(2)}"
+}
+
 // Returns none unless `until` comes after `from` in the same night.
 pub fn span_between(from: TimeOfDay, until: TimeOfDay) -> Span? {
   // Whatever crosses midnight is one span, which has all the minutes on both sides.

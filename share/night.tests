@@ -10,6 +10,8 @@ expect span("23:59", "00:00").length() == 1
 expect span("12:00", "12:01") == Span { start: 0, end: 1 }
 expect span("11:00", "12:00") == Span { start: 1380, end: 1440 }
 
+expect [0, 785, 1440].map(in_24_hours) == ["12:00", "01:05", "12:00"]
+
 test "a span can't be empty, run backward or cross noon" {
   (from, until) = each(
     ("22:00", "22:00"),

@@ -5,7 +5,7 @@ import zone { LocalTime, Zone }
 import server/backend { Now, Tx, User }
 import server/private_rows { Private }
 import ../share/first_night { FirstNight }
-import ../share/night { Minute, Span }
+import ../share/night { Span }
 import ../share/severity { Severity }
 import ./access { Viewer }
 import ./account
@@ -327,11 +327,9 @@ fn checked_span(street_zone: Zone, details: Details, now: Moment) -> Span {
     field: "ended",
   )
 
-  if clock.skipped_in(street_zone, details.night) is some(gap)
-      and gap.start <= span.start
-      and span.end <= gap.end {
+  if clock.skipped_in(street_zone, details.night) is some(gap) and gap.contains(span) {
     fail calls.invalid(
-      "The clocks went forward from {on_the_clock(gap.start)} to {on_the_clock(gap.end)} that night, so that time never happened.",
+      "The clocks went forward from {night.in_24_hours(gap.start)} to {night.in_24_hours(gap.end)} that night, so that time never happened.",
       field: "began",
     )
   }
@@ -344,9 +342,4 @@ fn checked_span(street_zone: Zone, details: Details, now: Moment) -> Span {
   }
 
   span
-}
-
-fn on_the_clock(minute: Minute) -> Text {
-  time_shown = night.clock_at(minute)
-  "{time_shown.hour.zero_pad(2)}:{time_shown.minute.zero_pad(2)}"
 }

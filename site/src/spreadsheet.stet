@@ -1,7 +1,7 @@
 // The minutes behind a summary, for anyone who wants to check its sums.
 import browser
 import csv
-import ../../share/night { Minute }
+import ../../share/night
 import ../../src/summary { Summary }
 
 pub fn download(summary: Summary, is_withdrawn: Bool) {
@@ -11,10 +11,12 @@ pub fn download(summary: Summary, is_withdrawn: Bool) {
     for i, stretch in one.band {
       if not stretch.counts() { continue }
       span = stretch.span
+
+      // Every spreadsheet reads a 24-hour time.
       sheet.write_row([
         "{one.date}",
-        clock(span.start),
-        clock(span.end),
+        night.in_24_hours(span.start),
+        night.in_24_hours(span.end),
         "{span.length()}",
         "{stretch.households}",
         "{one.prompt_by_stretch[i]}",
@@ -24,10 +26,4 @@ pub fn download(summary: Summary, is_withdrawn: Bool) {
 
   ending = if is_withdrawn { "-withdrawn.csv" } else { ".csv" }
   Files.download(File([sheet.take_text()], "noise-{summary.first}-to-{summary.last}{ending}"))
-}
-
-// Every spreadsheet reads a 24-hour time, whatever its language.
-fn clock(minute: Minute) -> Text {
-  shown = night.clock_at(minute)
-  "{shown.hour.zero_pad(2)}:{shown.minute.zero_pad(2)}"
 }
