@@ -13,3 +13,14 @@ pub fn FirstNight.has_come_by(self, night: Date) -> Bool {
     :dated(first) => first <= night
   }
 }
+
+// Returns its date if they hadn't moved in by this night.
+pub fn FirstNight.if_after(self, night: Date) -> Date? {
+  claim if result is some(first) {
+    self == :dated(first) and night < first
+  } else {
+    @has_come_by(night)
+  }
+
+  if self is :dated(first) and night < first { first } else { none }
+}

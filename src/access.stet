@@ -4,6 +4,7 @@ import calls
 import time
 import server/backend { Staff, User }
 import server/private_rows
+import ../share/first_night { FirstNight }
 import ./clock
 import ./roles
 import ./state { Entry, Home, NoteText, State }
@@ -41,6 +42,10 @@ pub fn staff_viewer(db: State, staff: Staff) -> Viewer {
   Viewer { id: staff.id, home: db.homes.get(staff.id), is_coordinator: true }
 }
 
+// ## Who may log
+// A first night stops someone in two ways. They can log nothing until it begins, and never a night
+// before it. The second is asked apart, since a mistyped date or time has a more helpful refusal.
+
 // Refuses a coordinator who has no household.
 pub fn home(db: State, viewer: Viewer) -> Home {
   if viewer.home is some(own) and db.households.has(own.household_id) { return own }
@@ -51,8 +56,7 @@ pub fn home(db: State, viewer: Viewer) -> Home {
 pub fn first_night_to_come(db: State, own: Home, now: Moment) -> time.Date? {
   claim (result is none) == own.first_night.has_come_by(clock.tonight(db, now))
 
-  :dated(first) = own.first_night else return none
-  if clock.tonight(db, now) < first { first } else { none }
+  own.first_night.if_after(clock.tonight(db, now))
 }
 
 // Returns the viewer's home, if they may log or start a timer yet.
@@ -66,6 +70,20 @@ pub fn home_to_log_for(db: State, viewer: Viewer, now: Moment) -> Home {
 
   own
 }
+
+// Refuses an entry for a night before their first.
+pub fn check_moved_in(first_night: FirstNight, date: time.Date) {
+  claim succeeds == first_night.has_come_by(date)
+
+  if first_night.if_after(date) is some(first) {
+    fail calls.invalid(
+      "Your first night in this household is {clock.in_words(first)}, so you can't log an earlier one.",
+      field: "night",
+    )
+  }
+}
+
+// ## Who may read and change an entry
 
 // Whether the viewer may see an entry. Anyone else only sees it counted in a band.
 pub fn Viewer.may_read(self, saved: Entry) -> Bool {

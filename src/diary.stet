@@ -4,7 +4,6 @@ import time { Date, TimeOfDay }
 import zone { LocalTime, Zone }
 import server/backend { Now, Tx, User }
 import server/private_rows { Private }
-import ../share/first_night { FirstNight }
 import ../share/night { Span }
 import ../share/severity { Severity }
 import ./access { Viewer }
@@ -115,7 +114,7 @@ export query likely_night(user: User, now: Now, db: State, came_from: Date?) -> 
 
   home = access.home(db, access.viewer(db, user))
   likely = came_from else clock.tonight(db, now - 6h)
-  if home.first_night is :dated(first) { max(first, likely) } else { likely }
+  home.first_night.if_after(likely) else likely
 }
 
 export mutation add(user: User, now: Now, edit db: State, edit tx: Tx, details: Details) -> Text {
@@ -301,23 +300,12 @@ fn checked_entry(db: State, author: Viewer, details: Details, now: Moment) -> st
     severity: details.severity,
   }
 
-  check_moved_in(home.first_night, entry.night)
+  access.check_moved_in(home.first_night, entry.night)
   if db.is_for_second_household(entry) {
     fail calls.invalid("You've already logged that night for another household.")
   }
 
   entry
-}
-
-fn check_moved_in(first_night: FirstNight, date: Date) {
-  claim succeeds == first_night.has_come_by(date)
-
-  if first_night is :dated(first) and date < first {
-    fail calls.invalid(
-      "Your first night in this household is {clock.in_words(first)}, so you can't log an earlier one.",
-      field: "night",
-    )
-  }
 }
 
 fn checked_span(street_zone: Zone, details: Details, now: Moment) -> Span {
