@@ -12,7 +12,19 @@ import ./state { State }
 
 pub type PlaceName = state.PlaceName
 pub data Household { key id: Text, name: PlaceName, residents: List<Text> }
+
+// A home as the page sees and sends it. It's apart from state.Home, which has the same fields, so
+// that one which is added to the saved row isn't shown to a caller, or set by one.
 pub data Home { household_id: Text, first_night: FirstNight }
+
+pub fn home_of(db: State, person_id: Str) -> Home? {
+  saved = try db.homes.get(person_id)
+  Home { household_id: saved.household_id, first_night: saved.first_night }
+}
+
+fn to_saved(home: Home) -> state.Home {
+  state.Home { household_id: home.household_id, first_night: home.first_night }
+}
 
 fn find(db: State, id: Str) -> Household {
   saved = db.households.get(id) else fail calls.not_found("That household has been removed.")
@@ -59,11 +71,6 @@ export mutation remove(_: Staff, edit db: State, seen: Seen<Household>) {
   }
 
   db.households.remove(id)
-}
-
-pub fn home_of(db: State, person_id: Str) -> Home? {
-  saved = try db.homes.get(person_id)
-  Home { household_id: saved.household_id, first_night: saved.first_night }
 }
 
 // A household that someone could be put in, with the first night that the form starts with.
@@ -114,8 +121,8 @@ fn has_had_household(db: State, person_id: Str) -> Bool {
 
 // How many of their entries would change household, if they were moved to this home.
 export query entries_to_move(_: Staff, db: State, person_id: Text, home: Home?) -> Size {
-  Home { household_id, first_night } = home else return 0
-  db.entries_to_move(person_id, state.Home { household_id, first_night }).size
+  chosen = home else return 0
+  db.entries_to_move(person_id, to_saved(chosen)).size
 }
 
 // Moves a person into a household, or with none, out of the one that they're in. Changing their
@@ -193,9 +200,7 @@ spec fn is_acceptable(db: State, person_id: Str, new_home: Home?, told: Size, no
     and if new_home is some(Home { household_id, first_night }) {
       db.households.row(household_id) is not none
         and told == db.entries_to_move(person_id, state.Home { household_id, first_night }).size
-        and if first_night is :dated(date) {
-          date.year >= 2000 and date <= clock.today(db, now)
-        }
+        and if first_night is :dated(date) { date.year >= 2000 and date <= clock.today(db, now) }
     }
 }
 
@@ -257,5 +262,6 @@ fn checked_home(db: State, home: Home, now: Moment) -> state.Home {
     }
   }
 
-  state.Home { household_id: find(db, home.household_id).id, first_night: home.first_night }
+  _ = find(db, home.household_id)  // This refuses one that has been removed.
+  to_saved(home)
 }
