@@ -92,11 +92,11 @@ pub fn Viewer.may_read(self, saved: Entry) -> Bool {
 
 pub type Action = change | delete
 
-// Who keeps an entry, as the viewer sees it. That's its author, until it's left behind.
-type Keeper = the_viewer | someone_else | nobody
+// Who may edit an entry, as the viewer sees it. That's its author, until it's left behind.
+type Editor = the_viewer | someone_else | nobody
 
 // The first row that matches wins.
-table entry_rules(action: Action, keeper: Keeper) -> Str? {
+table entry_rules(action: Action, editor: Editor) -> Str? {
   _       | :the_viewer => none
   :delete | :nobody     => none
   :delete | _           => "Only the person who logged this can delete it."
@@ -107,7 +107,7 @@ table entry_rules(action: Action, keeper: Keeper) -> Str? {
 // Returns why the viewer may not do this to an entry that they can read, or none if they may. The
 // diary asks too, so the page offers only what the server would allow.
 pub fn refusal(db: State, viewer: Viewer, saved: Entry, action: Action) -> Str? {
-  keeper: Keeper = if db.is_left_behind(saved) {
+  editor: Editor = if db.is_left_behind(saved) {
     :nobody
   } else if saved.author_id == viewer.id {
     :the_viewer
@@ -115,7 +115,7 @@ pub fn refusal(db: State, viewer: Viewer, saved: Entry, action: Action) -> Str? 
     :someone_else
   }
 
-  entry_rules(action, keeper)
+  entry_rules(action, editor)
 }
 
 // An entry that the viewer can't read gets the same answer as one that doesn't exist.

@@ -145,7 +145,7 @@ fn set_up_users(name: Str) -> Customer {
   newcomer_id = invite_three(cora, user, name)
   home = home_at(household_named(cora, "{name} house")?.id else never, from: saturday)
 
-  keep_a_diary(user, name)
+  write_a_diary(user, name)
   change_the_street_and_back(cora, name)
   cora.send(
     Server.reports.withdraw(keep_report(cora, summary_of(cora, "2027-01-30", "2027-01-31")))
@@ -182,7 +182,7 @@ fn invite_three(cora: TestClient, sender: TestClient, name: Str) -> Text {
   cora.send(Server.people.invite("new-{name}", "new-{name}@example.com"))
 }
 
-fn keep_a_diary(user: TestClient, name: Str) {
+fn write_a_diary(user: TestClient, name: Str) {
   log(user, heard(saturday, "23:00", "01:00", note: "{name} woke up."))
   user.send(Server.diary.delete(calls.Seen.of(log(user, heard(saturday, "21:00", "22:00")))))
   user.send(Server.timer.finish(start_timer(user), heard(saturday, "02:00", "03:00")))

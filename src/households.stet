@@ -1,4 +1,4 @@
-// The street's households and who lives in them, which a coordinator keeps.
+// The street's households and who lives in them, which a coordinator manages.
 import calls { Edit, Seen }
 import time { Date }
 import unicode
@@ -112,7 +112,7 @@ spec fn hides_nights_before(db: State, home: Home, date: Date) -> Bool {
   }
 }
 
-// For someone who left before `moved_out` was kept, their entries are the only sign.
+// For someone who left before `moved_out` was recorded, their entries are the only sign.
 fn has_had_household(db: State, person_id: Str) -> Bool {
   db.homes.has(person_id)
     or db.moved_out.has(person_id)

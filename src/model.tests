@@ -153,9 +153,9 @@ fn Clients.take_step(self, edit model: Model, step: Step, note: Str) {
       if model.entries.is_empty() { return }
       at = Int(pick) % model.entries.size
       entry = copy model.entries[at]
-      is_kept = not model.is_left_behind(entry)
-      may_edit = is_kept and entry.author == who
-      is_allowed = model.is_home(who, entry.house, entry.day) and (may_edit or not is_kept)
+      is_left_behind = model.is_left_behind(entry)
+      may_edit = entry.author == who and not is_left_behind
+      is_allowed = model.is_home(who, entry.house, entry.day) and (may_edit or is_left_behind)
       seen = Seen.of(diary.Entry { ..@as_saved(entry), may_edit, may_delete: is_allowed })
       reply = @people[Int(who)].post_call(Server.diary.delete(seen))
       expect reply.status() < 500 and (reply.status() == 200) == is_allowed

@@ -26,99 +26,99 @@ pub State is saved_state.Stored {
     is_coordinator = roles.is_coordinator(tx.role)
 
     only_own_name = names.all_changes(before.names, (id, _, _) => id == tx.user_id)
-    kept_only_own_name = tx.keeps_rule(
+    obeys_name_rule = tx.keeps_rule(
       "only a coordinator can set someone else's name",
       only_own_name or is_coordinator,
     )
-    proved require kept_only_own_name
+    proved require obeys_name_rule
 
     is_street_unchanged = street == before.street
       and quiet_hours.all_changes(before.quiet_hours, (_, _, _) => false)
       and households.all_changes(before.households, (_, _, _) => false)
       and homes.all_changes(before.homes, (_, _, _) => false)
       and moved_out.all_changes(before.moved_out, (_, _, _) => false)
-    kept_street = tx.keeps_rule(
+    obeys_street_rule = tx.keeps_rule(
       "only a coordinator can change the street",
       is_coordinator or is_street_unchanged,
     )
-    proved require kept_street
+    proved require obeys_street_rule
 
     by_authors = entries.all_changes(before.entries, (_, was, now) => {
       before.allows_write(tx.user_id, was, now)
         or (is_coordinator and after.is_taken_along(was, now))
     })
 
-    kept_by_authors = tx.keeps_rule(
+    obeys_author_rule = tx.keeps_rule(
       "people write only their own entries, for their home since moving in",
       by_authors,
     )
-    proved require kept_by_authors
+    proved require obeys_author_rule
 
     marks_are_earned = entries.all_changes(before.entries, (_, was, now) => {
       entry = now else return true
       entry.mark is not :prompt or before.vouches_for(entry, was, tx.now)
     })
 
-    kept_marks_are_earned = tx.keeps_rule(
+    obeys_mark_rule = tx.keeps_rule(
       "every minute of a prompt entry was logged or timed at the time",
       marks_are_earned,
     )
-    proved require kept_marks_are_earned
+    proved require obeys_mark_rule
 
     first_saved_stays = entries.all_changes(before.entries, (_, old_entry, new_entry) => {
       (some(was), some(now)) = (old_entry, new_entry) else return true
       now.first_saved == was.first_saved
     })
 
-    kept_first_saved_stays =
+    obeys_first_saved_rule =
       tx.keeps_rule("when an entry was first saved never changes", first_saved_stays)
-    proved require kept_first_saved_stays
+    proved require obeys_first_saved_rule
 
     all_taken_along = homes.all_changes(before.homes, (id, _, new_home) => {
       home = new_home else return true
       after.entries_to_move(id, home).is_empty()
     })
 
-    kept_all_taken_along = tx.keeps_rule(
+    obeys_move_rule = tx.keeps_rule(
       "a move takes along its person's entries from their first night on",
       all_taken_along,
     )
-    proved require kept_all_taken_along
+    proved require obeys_move_rule
 
     deleted_fairly = entries.all_changes(before.entries, (_, old_entry, new_entry) => {
       (some(deleted), none) = (old_entry, new_entry) else return true
       before.allows_deleting(tx.user_id, is_coordinator, deleted)
     })
 
-    kept_deleted_fairly =
+    obeys_deletion_rule =
       tx.keeps_rule("only its author deletes an entry, until it's left behind", deleted_fairly)
-    proved require kept_deleted_fairly
+    proved require obeys_deletion_rule
 
     notes_by_authors = notes.all_changes(before.notes, (id, was, now) => {
       entry = entries.get(id) else return true
-      before.is_kept_by(entry, tx.user_id) or have_same_words(was, now)
+      before.is_editable_by(entry, tx.user_id) or have_same_words(was, now)
     })
 
-    kept_notes_by_authors =
-      tx.keeps_rule("only an entry's author changes its note", notes_by_authors)
-    proved require kept_notes_by_authors
+    obeys_note_rule = tx.keeps_rule("only an entry's author changes its note", notes_by_authors)
+    proved require obeys_note_rule
 
     only_own_timer = timers.all_changes(before.timers, (id, _, _) => id == tx.user_id)
-    kept_only_own_timer = tx.keeps_rule("nobody touches someone else's timer", only_own_timer)
-    proved require kept_only_own_timer
+    obeys_timer_rule = tx.keeps_rule("nobody touches someone else's timer", only_own_timer)
+    proved require obeys_timer_rule
 
     are_reports_unchanged = reports.all_changes(before.reports, (_, _, _) => false)
       and withdrawn_reports.all_changes(before.withdrawn_reports, (_, _, _) => false)
-    kept_reports_by_coordinators = tx.keeps_rule(
+    obeys_coordinator_rule = tx.keeps_rule(
       "only a coordinator keeps or withdraws a report",
       is_coordinator or are_reports_unchanged,
     )
-    proved require kept_reports_by_coordinators
+    proved require obeys_coordinator_rule
 
     reports_last = reports.all_old_rows(before.reports, _ => false)
       and withdrawn_reports.all_old_rows(before.withdrawn_reports, _ => false)
-    kept_reports_last = tx.keeps_rule("no report or withdrawal is changed or removed", reports_last)
-    proved require kept_reports_last
+    obeys_lasting_rule =
+      tx.keeps_rule("no report or withdrawal is changed or removed", reports_last)
+    proved require obeys_lasting_rule
 
     numbered_in_turn = reports.all_changes(before.reports, (number, _, _) => {
       number == 1 or reports.has(number - 1)
@@ -127,11 +127,11 @@ pub State is saved_state.Stored {
         before.withdrawn_reports,
         (number, _, _) => reports.has(number),
       )
-    kept_numbered_in_turn = tx.keeps_rule(
+    obeys_numbering_rule = tx.keeps_rule(
       "reports are numbered from 1 with no gaps, and only those are withdrawn",
       numbered_in_turn,
     )
-    proved require kept_numbered_in_turn
+    proved require obeys_numbering_rule
 
     // The last invariant shares its test with the mutations, so this says what it's for without it.
     if not tx.skips_proof {
@@ -153,23 +153,23 @@ pub State is saved_state.Stored {
         entry => entry.household_id,
         id => households.has(id),
       )
-    kept_homes_exist =
+    obeys_household_rule =
       checks.keeps_rule("people and entries are in households that exist", homes_exist)
-    proved require kept_homes_exist
+    proved require obeys_household_rule
 
     only_unused_go = households.all_changes(before.households, (id, _, _) => {
       households.has(id) or not (after.has_residents(id) or after.has_entries(id))
     })
 
-    kept_only_unused_go =
+    obeys_removal_rule =
       checks.keeps_rule("a household that's in use isn't removed", only_unused_go)
-    proved require kept_only_unused_go
+    proved require obeys_removal_rule
 
     notes_in_place = notes.all_changes(before.notes, (id, _, _) => after.is_note_in_place(id))
       and entries.all_changes(before.entries, (id, _, _) => after.is_note_in_place(id))
-    kept_notes_in_place =
+    obeys_note_rule =
       checks.keeps_rule("a note belongs to its entry's household, and goes with it", notes_in_place)
-    proved require kept_notes_in_place
+    proved require obeys_note_rule
 
     one_household_a_night = entries.all_new_values(
       before.entries,
@@ -177,9 +177,9 @@ pub State is saved_state.Stored {
       entry => not after.is_for_second_household(entry),
     )
 
-    kept_one_household_a_night =
+    obeys_night_rule =
       checks.keeps_rule("nobody logs for two households in one night", one_household_a_night)
-    proved require kept_one_household_a_night
+    proved require obeys_night_rule
   }
 }
 
@@ -199,7 +199,7 @@ spec fn State.nobody_confirms_themselves(self) -> Bool {
 
 pub proof fn nobody_confirms_themselves_at_first() { claim State {}.nobody_confirms_themselves() }
 
-fn State.is_kept_by(self, entry: Entry, user_id: Str) -> Bool {
+fn State.is_editable_by(self, entry: Entry, user_id: Str) -> Bool {
   entry.author_id == user_id and @is_home_to(user_id, entry)
 }
 
@@ -246,8 +246,8 @@ fn State.is_note_in_place(self, entry_id: Str) -> Bool {
 fn State.allows_write(self, user_id: Str, old_entry: Entry?, new_entry: Entry?) -> Bool {
   match (old_entry, new_entry) {
     (_, none) => true
-    (none, some(added)) => @is_kept_by(added, user_id)
-    (some(was), some(edited)) => @is_kept_by(was, user_id) and @is_kept_by(edited, user_id)
+    (none, some(added)) => @is_editable_by(added, user_id)
+    (some(was), some(edited)) => @is_editable_by(was, user_id) and @is_editable_by(edited, user_id)
   }
 }
 
@@ -280,5 +280,5 @@ fn have_same_words(old_note: Private<Note>?, new_note: Private<Note>?) -> Bool {
 
 fn State.allows_deleting(self, user_id: Str, is_coordinator: Bool, entry: Entry) -> Bool {
   may_read = is_coordinator or @is_home_to(user_id, entry)
-  @is_kept_by(entry, user_id) or (may_read and not @is_home_to(entry.author_id, entry))
+  @is_editable_by(entry, user_id) or (may_read and not @is_home_to(entry.author_id, entry))
 }

@@ -1,4 +1,4 @@
-// Where a coordinator keeps the households, and says who lives in each.
+// Where a coordinator manages the households, and says who lives in each.
 import icons { Icon }
 import widgets/dialog
 import widgets/toasts
