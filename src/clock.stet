@@ -28,7 +28,9 @@ pub fn today(db: State, now: Moment) -> Date {
 
 // Until noon, that's the night that began yesterday.
 pub fn tonight(db: State, now: Moment) -> Date {
-  claim result == night_at(zone_of(db), now)
+  claim if is_in_calendar(zone_of(db), now) {
+    night.noon_of(result) <= minute_shown(zone_of(db), now) < night.noon_of(result) + 24 * 60
+  }
 
   night_at(zone_of(db), now)
 }
