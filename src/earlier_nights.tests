@@ -2,6 +2,7 @@ import calls { Seen }
 import test_tabs { BrowserTab, css }
 import server/scenarios { TestClient, becomes_true }
 import ../share/night { date }
+import ./diary
 import ./helpers/accounts { joined }
 import ./helpers/entries { heard, log }
 import ./helpers/homes { move }
@@ -11,7 +12,6 @@ import ./helpers/totals { keep_report, summary_of }
 import ./main { play }
 import ./quiet_hours
 import ./summary
-import ./diary
 
 with scenarios
 
