@@ -27,19 +27,19 @@ Neighbors can also join by themselves, and then wait for a coordinator to put th
 
 `stet prove` checks the proofs, and `stet test --scripts` runs the tests, which need Node 22.15 or later, and for some, Chromium. The proofs are about the server, and about calls that return. They trust Stet's store and its word on who is calling, and they leave out the years 0 and 9999.
 
-**Totals.** It's proved that a night's total is exactly the quiet-hour minutes that two different households reported, and that its prompt minutes are those that two reported promptly. A household counts once in a minute, the band has every reported minute, and a disturbance that crosses midnight is one span in one night. Using the street's time zone, finding the hour that the clocks skip, and editing or removing quiet hours are only tested.
+**Totals.** It's proved that a night's total is exactly the quiet-hour minutes that two different households reported, leaving out any that the clocks skipped, and that its prompt minutes are those that two reported promptly. A household counts once in a minute, the band has every reported minute, and a disturbance that crosses midnight is one span in one night. Using the street's time zone, finding the hour that the clocks skip, and editing or removing quiet hours are only tested.
 
-**Entries.** It's proved that logging, correcting and finishing a timer each save what was given, with the mark that it earned, and touch no other entry. Refusing an end that's still to come, holding someone back until noon on their first day, and saving the moments when a timer's buttons were pressed are only tested.
+**Entries.** It's proved that logging, correcting and finishing a timer each save what was given, with the mark that it earned, and touch no other entry. It's only tested that an end that's still to come is refused, that nobody logs before their first night begins, and that a timer saves the moments when its buttons were pressed.
 
-**Moves.** It's proved that a move takes just that person's entries from their first night on, changes only their household, and loses or rewords no note. The first night is taken on the coordinator's word.
+**Moves.** It's proved that a move takes just that person's entries from their first night on, changes nothing about those but their household, and loses or rewords no note. The first night is taken on the coordinator's word.
 
 **Summaries.** It's proved that the total, the charts, the longest run and the households confirming are right for the summary's nights. The earlier nights are as many, fall on the same weekdays, and have the figures that asking for their dates gives. The quiet hours that a summary states are only tested.
 
-**Reports.** It's proved that only a coordinator keeps or withdraws one, that it's saved whole, and that it never changes. That the summary which is kept is the one that was on the screen is only tested.
+**Reports.** It's proved that only a coordinator keeps or withdraws one, that it's saved whole, and that it never changes, except to be marked withdrawn. It's only tested that what's kept is the summary that was on the screen.
 
 **Who may change what.** It's proved that no request breaks the rules in src/rules.stet, which are also checked on every change. For example, only a coordinator changes the street, people log only in their own name, and nobody has entries for two households in one night. Those proofs don't cover rows that another release saved.
 
-**Privacy.** It's proved that a note's text is given only to coordinators, and to those in its household who had moved in by its night. A note makes no difference to anyone else's reply from today's queries for neighbors, or from the mutations that write notes, though nothing is proved of how long a reply takes. Those queries show someone with no household only their own account. The other routes are only tested, as is that a night, a summary or a report names no other household.
+**Privacy.** It's proved that a note's text is given only to coordinators, and to those in its household who had moved in by its night. A note makes no difference to anyone else's reply from today's queries for neighbors, or from the mutations that write notes, though nothing is proved of how long a reply takes. Those queries show a neighbor who has no household only their own account. The other routes are only tested, as is that a night, a summary or a report names no other household.
 
 **Everything else is only tested,** including accounts, opening data that earlier releases saved, and all of the page, which works out how much more or less a total is. Figures are compared with answers that were worked out by hand, and with a plain model in src/model.tests. src/access.tests tries each route as each kind of user, and test/full_year.py runs two years of entries through the built server.
 
